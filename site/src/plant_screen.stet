@@ -1,0 +1,126 @@
+// The plant's units, stage by stage. The manager adds, edits and removes them here.
+import calls
+import editing { Draft }
+import icons { Icon }
+import widgets/dialog
+import ../../share/plant { Stage, Unit }
+import ../../share/wording { water }
+import ../../src/account
+import ../../src/units { UnitDetails }
+import ./layout { Field, Shell }
+
+view PlantScreen() at "/" in Shell {
+  live me = await Server.account.me()
+  live all_units = await Server.units.list()
+
+  <title>"Plant"</title>
+  <hgroup>
+    <h1>"Plant"</h1>
+    <p>"Water passes through all three stages, so the smallest of them sets the day's output."</p>
+  </hgroup>
+  <div class="columns stages">
+    for stage in Stage.all key stage {
+      <StageCard
+        stage={stage}
+        members={@all_units.filter(unit => unit.stage == stage)}
+        may_edit={@me.role is :manager}
+      />
+    }
+  </div>
+}
+
+view StageCard(stage: Stage, members: [Unit], may_edit: Bool) {
+  var is_adding = false
+
+  <article class="card stack stage-card {stage.name}">
+    <hgroup>
+      <h2>{stage.label}</h2>
+      <p>"{water(members.sum(unit => Int(unit.capacity)))} a day with every unit working"</p>
+    </hgroup>
+    if members.is_empty() { <p class="empty">"This stage has no units yet."</p> }
+    <ul class="list" tabindex="-1">
+      for unit in members { <UnitRow unit={unit} may_edit={may_edit}/> }
+    </ul>
+    if may_edit {
+      <button aria-label="Add a unit to {stage.label}" on.click={@is_adding = true}>
+        <Icon name={icons.plus}/>
+        "Add a unit"
+      </button>
+    }
+    if @is_adding { <NewUnit stage={stage} on.close={@is_adding = false}/> }
+  </article>
+}
+
+view UnitRow(unit: Unit, may_edit: Bool) {
+  live decision = calls.deciding_on(unit)
+  var is_editing = false
+
+  <li>
+    <div>{unit.name}</div>
+    <span class="number">{water(unit.capacity)}</span>
+    if may_edit {
+      <button class="ghost icon small" aria-label="Edit {unit.name}" on.click={@is_editing = true}>
+        <Icon name={icons.pencil}/>
+      </button>
+      <button
+        class="ghost icon small"
+        aria-label="Remove {unit.name}"
+        on.click={
+          if await dialog.confirm("Remove {unit.name}?", accept: "Remove", is_destructive: true) {
+            await Server.units.remove(@decision.seen)
+          }
+        }
+      >
+        <Icon name={icons.trash}/>
+      </button>
+    }
+    if @is_editing { <UnitEditor unit={unit} on.close={@is_editing = false}/> }
+  </li>
+}
+
+view NewUnit(stage: Stage, on.close) {
+  <dialog.Dialog aria-label="Add a unit" on.close={on.close()}>
+    <form
+      on.submit={
+        _ = await Server.units.add(stage, form)
+        on.close()
+      }
+    >
+      <h2>"Add a unit to {stage.label}"</h2>
+      <Field label="Name" name="name" required autocomplete="off"/>
+      <Field label="Capacity, in m³ a day" name="capacity" inputmode="numeric" required/>
+      <footer>
+        <button type="button" on.click={on.close()}>"Cancel"</button>
+        <button class="primary">"Add"</button>
+      </footer>
+    </form>
+  </dialog.Dialog>
+}
+
+view UnitEditor(unit: Unit, on.close) {
+  var draft = Draft.of(UnitDetails { name: unit.name, capacity: unit.capacity })
+
+  <dialog.Dialog aria-label="Edit a unit" on.close={on.close()}>
+    <form
+      edits={edit @draft}
+      key={unit.id}
+      on.submit={
+        await Server.units.update(unit.id, form)
+        on.close()
+      }
+    >
+      <h2>"Edit {unit.name}"</h2>
+      <Field label="Name" value={edit @draft.name} required autocomplete="off"/>
+      <Field
+        label="Capacity, in m³ a day"
+        value={edit @draft.capacity}
+        inputmode="numeric"
+        required
+      />
+      <footer>
+        <button type="button" on.click={on.close()}>"Cancel"</button>
+        <button class="primary">"Save"</button>
+      </footer>
+    </form>
+  </dialog.Dialog>
+}

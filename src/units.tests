@@ -1,0 +1,60 @@
+import test_tabs { BrowserTab, css }
+import server/scenarios
+import ./account { signed_in }
+import ./main { play }
+import ./people { invited }
+
+fn add_by_form(tab: BrowserTab, stage: Str, name: Str, capacity: Str) {
+  tab.click("Add a unit to {stage}")
+  tab.type("Name", name)
+  tab.type("Capacity, in m³ a day", capacity)
+  tab.click("Add")
+}
+
+test "the manager adds, edits and removes units, and each stage adds up" with scenarios, test_tabs {
+  play(() => {
+    tab = signed_in("manager").open_tab("/")
+    add_by_form(tab, "Intake", "Pump A", "60000")
+    add_by_form(tab, "Intake", "Pump B", "45000")
+    add_by_form(tab, "Filtering", "Bank 1", "70000")
+    expect tab.has_text(css(".stage-card.intake"), "105,000 m³ a day")
+
+    tab.click("Edit Pump B")
+    tab.type("Capacity, in m³ a day", "50000")
+    tab.click("Save")
+    expect tab.has_text(css(".stage-card.intake"), "110,000 m³ a day")
+
+    tab.click("Remove Pump A")
+    tab.click("Remove")
+    expect tab.texts(css(".stage-card li > div")) == ["Pump B", "Bank 1"]
+  })
+}
+
+test "a name that's taken, or a negative capacity, is explained" with scenarios, test_tabs {
+  play(() => {
+    tab = signed_in("manager").open_tab("/")
+    add_by_form(tab, "Intake", "Pump A", "60000")
+    add_by_form(tab, "Filtering", "pump a", "-5")
+    expect tab.is_visible("Enter a volume from 0 to 10,000,000 m³.")
+    tab.type("Capacity, in m³ a day", "5")
+    tab.click("Add")
+    expect tab.is_visible("There's already a unit called Pump A.")
+  })
+}
+
+test "an engineer sees the units, but can't change them" with scenarios, test_tabs {
+  play(() => {
+    (manager, (ivy, _)) = (signed_in("manager"), invited("ivy", :intake_engineer))
+    details = UnitDetails { name: "Pump A", capacity: 100 }
+    id = manager.send(Server.units.add(:intake, details))
+    tab = ivy.open_tab("/")
+    expect tab.is_visible("Pump A") and tab.count(css("main button")) == 0
+
+    refusal = "Only the plant manager can change the units."
+    unit = Unit { id, stage: :intake, name: "Pump A", capacity: 100 }
+    expect ivy.send(Server.units.add(:intake, details)) fails e and e.message == refusal
+    expect ivy.send(Server.units.update(id, Edit.of(details, details))) fails e
+      and e.message == refusal
+    expect ivy.send(Server.units.remove(Seen.of(unit))) fails e and e.message == refusal
+  })
+}
