@@ -9,7 +9,7 @@ import ./people { invited }
 // another role. It finds each export by itself.
 test "each route keeps users apart" with scenarios {
   set_time_limit(5m)
-  access_test.run(play, set_up_users, [:shared("/_calls/reset/*")])
+  access_test.run(play, set_up_users, [:shared("/_calls/reset/*"), :shared("/_calls/units/list")])
 }
 
 // This plays a scene twice, changing only a secret, and fails if any route then sends an outsider
@@ -41,7 +41,9 @@ fn set_up_users(name: Str) -> Customer {
   Customer {
     people: [copy observer],
     staff: [copy manager],
-    staff_only: ["/_calls/people/*"],
+    staff_only: [
+      "/_calls/people/*", "/_calls/units/add", "/_calls/units/update", "/_calls/units/remove",
+    ],
     refused: [(signed_out, "/_calls/account/me"), (observer, not_for_observers)],
     leavers: [(leaver, manager.new_call(Server.people.set_disabled(leaver_id, true)))],
   }

@@ -1,0 +1,71 @@
+// How much water the plant makes on a day, and whether that's enough.
+import ./calendar { Day, Span }
+import ./plant { Stage, Unit, Volume }
+
+// A unit that's out of service for some days.
+pub data Outage { unit_id: Text, days: Span }
+
+// All that output depends on. The server judges an approval by one of these, and the page draws
+// from one, so the two can't disagree.
+pub data Schedule { units: List<Unit>, outages: List<Outage>, demand: Map<Day, Volume> }
+
+pub fn Schedule.is_down(self, unit_id: Str, day: Day) -> Bool {
+  claim result == any outage in @outages {
+    outage.unit_id == unit_id and outage.days.first <= day <= outage.days.last
+  }
+
+  @outages.any(outage => outage.days.has(day) and outage.unit_id == unit_id)
+}
+
+// The total capacity of a stage's units that are working on a day.
+pub fn Schedule.capacity(self, stage: Stage, day: Day) -> Int {
+  @units.sum(unit => {
+    if unit.stage == stage and not @is_down(unit.id, day) { Int(unit.capacity) } else { 0 }
+  })
+}
+
+pub fn Schedule.output(self, day: Day) -> Int {
+  claim every stage: Stage { result <= @capacity(stage, day) }
+  claim any stage: Stage { result == @capacity(stage, day) }
+
+  min(@capacity(:intake, day), min(@capacity(:filtering, day), @capacity(:salt_removal, day)))
+}
+
+// The stages that hold output down. There are several if they tie.
+pub fn Schedule.limiting_stages(self, day: Day) -> List<Stage> {
+  claim every stage: Stage { result.has(stage) == (@capacity(stage, day) == @output(day)) }
+
+  output = @output(day)
+  Stage.all.filter(stage => @capacity(stage, day) == output)
+}
+
+// How far output is below demand. It's 0 on a day whose demand hasn't been entered.
+pub fn Schedule.shortfall(self, day: Day) -> Int {
+  demand = @demand.get(day) else return 0
+  max(0, demand - @output(day))
+}
+
+// Whether demand has been entered for all these days, and is met on each.
+pub fn Schedule.meets_demand(self, days: Span) -> Bool {
+  // Nobody goes without water: every stage can pass all that's wanted, on every one of the days.
+  claim result == every day in days.first..=days.last {
+    @demand.get(day) is some(wanted) and every stage: Stage { @capacity(stage, day) >= wanted }
+  }
+
+  for day in days.first..=days.last {
+    if not @demand.has(day) or @shortfall(day) > 0 { return false }
+  }
+
+  true
+}
+
+// The output on a day when nothing is shut down.
+pub fn Schedule.full_output(self) -> Int { @without_outages().output(0) }
+
+pub fn Schedule.without_outages(self) -> Schedule {
+  Schedule { units: @units, outages: [], demand: Map() }
+}
+
+pub fn Schedule.with_outage(self, outage: Outage) -> Schedule {
+  Schedule { ..self, outages: @outages + [outage] }
+}

@@ -1,0 +1,52 @@
+import ./calendar { march, march_days }
+
+// Intake can pass 120, filtering 110 and salt removal 100. Demand is 70 on each day of March.
+pub fn small_plant(outages: List<Outage>) -> Schedule {
+  units: List<Unit> = [
+    Unit { id: "pump a", stage: :intake, name: "Pump A", capacity: 40 },
+    Unit { id: "pump b", stage: :intake, name: "Pump B", capacity: 40 },
+    Unit { id: "pump c", stage: :intake, name: "Pump C", capacity: 40 },
+    Unit { id: "bank 1", stage: :filtering, name: "Bank 1", capacity: 30 },
+    Unit { id: "bank 2", stage: :filtering, name: "Bank 2", capacity: 80 },
+    Unit { id: "train 1", stage: :salt_removal, name: "Train 1", capacity: 25 },
+    Unit { id: "train 2", stage: :salt_removal, name: "Train 2", capacity: 75 },
+  ]
+
+  Schedule { units, outages, demand: Map.of(march_days(1, 31).days(), day => (day, Volume(70))) }
+}
+
+pub fn outage(unit_id: Str, first: Int, last: Int) -> Outage {
+  Outage { unit_id, days: march_days(first, last) }
+}
+
+test "output follows the smallest stage, from an outage's first day to its last" {
+  schedule = small_plant([outage("pump a", 2, 4), outage("train 1", 4, 5)])
+  expect march_days(1, 6).days().map(day => schedule.output(day)) == [100, 80, 80, 75, 75, 100]
+  expect schedule.limiting_stages(march(2)) == [:intake]
+  expect schedule.limiting_stages(march(4)) == [:salt_removal]
+  expect schedule.full_output() == 100
+}
+
+test "a unit that two jobs stop is only counted once" {
+  expect small_plant([outage("pump a", 1, 2), outage("pump a", 2, 3)]).output(march(2)) == 80
+}
+
+test "stages that tie are all limiting" {
+  schedule = small_plant([outage("pump a", 1, 1), outage("bank 1", 1, 1)])
+  expect schedule.limiting_stages(march(1)) == [:intake, :filtering]
+}
+
+test "a stage with no units makes nothing" {
+  var schedule = small_plant([])
+  schedule.units.retain(unit => unit.stage != :filtering)
+  expect schedule.output(march(1)) == 0
+}
+
+test "demand is met by exactly enough, and not by one less, or if it's unknown" {
+  var schedule = small_plant([outage("train 1", 1, 3)])
+  schedule.demand[march(3)] = 75
+  expect schedule.meets_demand(march_days(1, 3))
+  schedule.demand[march(3)] = 76
+  expect not schedule.meets_demand(march_days(1, 3)) and schedule.shortfall(march(3)) == 1
+  expect not schedule.meets_demand(march_days(31, 32))
+}
