@@ -27,6 +27,7 @@
 ## Other rules that a user would notice
 - Every volume is in whole cubic meters of finished water a day, so that the stages can be compared. A stage with no units makes nothing.
 - A shutdown takes one unit out for 1 to 90 whole days. Shutdowns and demand can be entered from today to 730 days ahead.
+- A day's demand can be changed, but not cleared.
 - Each job has a window, from its earliest start to its deadline, and its dates have to be inside that.
 - Only approved shutdowns count toward output, costs and suggestions. The overview can also show what the waiting requests would do.
 - A job's cost is the output without it, less the output with it, over all its days. So two jobs that shelter each other can each cost nothing, while together they cost water.

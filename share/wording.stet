@@ -1,5 +1,38 @@
-// How amounts and lists are written, on the page and in the server's refusals.
+// How amounts, dates and lists are written, on the page and in the server's refusals.
+import time
+import ./calendar { Day, Span, date_of }
+import ./plant { Stage }
+
+pub const weekday_names: [Str; 7] = ["Mon", "Tue", "Wed", "Thu", "Fri", "Sat", "Sun"]
 
 pub fn water(volume: Int) -> Text { "{volume.with_commas()} m³" }
 
-expect water(1_250_000) == "1,250,000 m³"
+// As in "1 Mar".
+pub fn short_day_text(day: Day) -> Text {
+  date = date_of(day)
+  "{date.day} {time.month_names[date.month - 1].first_bytes(3)}"
+}
+
+// As in "Mon 1 Mar 2027".
+pub fn day_text(day: Day) -> Text {
+  date = date_of(day)
+  "{weekday_names[date.weekday() - 1]} {short_day_text(day)} {date.year}"
+}
+
+// As in "1–3 Mar 2027". A month or a year that both ends share is only given once.
+pub fn span_text(days: Span) -> Text {
+  (first, last) = (date_of(days.first), date_of(days.last))
+  end = "{short_day_text(days.last)} {last.year}"
+  if first == last { return end }
+  if first.year != last.year { return "{short_day_text(days.first)} {first.year} – {end}" }
+  if first.month != last.month { return "{short_day_text(days.first)} – {end}" }
+  "{first.day}–{end}"
+}
+
+// As in "A, B and C".
+pub fn listed(names: [Text]) -> Text {
+  last = names.last() else return ""
+  if names.size == 1 { last } else { "{names[..names.size - 1].join(", ")} and {last}" }
+}
+
+pub fn stages_text(stages: [Stage]) -> Text { listed(stages.map(stage => Text(stage.label))) }

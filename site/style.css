@@ -12,6 +12,9 @@
 .account { height: auto; text-align: start; line-height: 1.2 }
 .account small { display: block; color: var(--muted-foreground); font-weight: 400 }
 .columns { align-items: start }
+.with-aside { display: flex; flex-wrap: wrap; gap: 1.5rem; align-items: start }
+.with-aside > :first-child { flex: 999 1 36rem; min-width: 0 }
+.with-aside > :nth-child(2) { flex: 1 1 21rem; min-width: 0 }
 .short-form { max-width: 26rem }
 .stage-card { border-top: 3px solid var(--stage) }
 

@@ -3,6 +3,7 @@
 import server/members
 import server/saved_state
 import server/store
+import ../share/calendar { Day }
 import ../share/plant { Stage, Unit, UnitName, Volume }
 import ../share/roles { Role }
 
@@ -20,9 +21,14 @@ pub fn SavedUnit.with_id(self, id: Str) -> Unit {
 pub type State {
   pub names: store.Table<Text, UserName> = store.Table(),   // by user id
   pub units: store.Table<Text, SavedUnit> = store.Table(),  // by id
+  pub demand: store.Table<Day, Volume> = store.Table(),
 }
 
 pub State is store.Tables
+
+pub fn State.unit_list(self) -> List<Unit> {
+  @units.all().to_list().map(((id, unit)) => unit.with_id(id))
+}
 
 pub const database = saved_state.Database<State>.new()
 
@@ -43,8 +49,9 @@ pub State is saved_state.Stored {
   // This runs after every change. If a rule is broken, nothing is saved. Each `proved require` has
   // `stet prove` show that no mutation can break its rule.
   fn rules(before: State, after: State, edit tx: saved_state.Tx) {
-    State { names, units } = after
+    State { names, units, demand } = after
     role = roles.with_rank(tx.role)
+    today = calendar.day_at(tx.now)
 
     only_own_name = names.all_changes(before.names, (member_id, _, _) => member_id == tx.user_id)
     tx.guard_rule("only the manager sets someone else's name", only_own_name or role == :manager)
@@ -52,5 +59,11 @@ pub State is saved_state.Stored {
     manager_sets_units = units.all_changes(before.units, (_, _, _) => role == :manager)
     kept_units = tx.keeps_rule("only the manager changes the units", manager_sets_units)
     proved require kept_units
+
+    manager_sets_demand =
+      demand.all_changes(before.demand, (day, _, _) => role == :manager and day >= today)
+    kept_demand =
+      tx.keeps_rule("only the manager enters demand, and not for the past", manager_sets_demand)
+    proved require kept_demand
   }
 }

@@ -1,7 +1,7 @@
 // The manager's list of the plant's units.
 import calls { Edit, Seen }
 import unicode
-import server/backend { Tx, User }
+import server/backend { Tx }
 import ../share/plant { Stage, Unit, UnitName, Volume }
 import ./access
 import ./state { SavedUnit, State }
@@ -9,10 +9,6 @@ import ./state { SavedUnit, State }
 // What can be changed about a unit. It never moves to another stage, since its shutdowns would then
 // belong to another team.
 pub data UnitDetails { name: UnitName, capacity: Volume }
-
-export query list(user: User, db: State) -> List<Unit> {
-  access.readable(db, user).units.all().map(row => row.value().with_id(row.key()))
-}
 
 export mutation add(edit db: State, edit tx: Tx, stage: Stage, details: UnitDetails) -> Text {
   access.check_is_manager(tx, "change the units")

@@ -5,13 +5,12 @@ import icons { Icon }
 import widgets/dialog
 import ../../share/plant { Stage, Unit }
 import ../../share/wording { water }
-import ../../src/account
+import ../../src/overview
 import ../../src/units { UnitDetails }
 import ./layout { Field, Shell }
 
 view PlantScreen() at "/" in Shell {
-  live me = await Server.account.me()
-  live all_units = await Server.units.list()
+  live current = await Server.overview.current()
 
   <title>"Plant"</title>
   <hgroup>
@@ -22,8 +21,8 @@ view PlantScreen() at "/" in Shell {
     for stage in Stage.all key stage {
       <StageCard
         stage={stage}
-        members={@all_units.filter(unit => unit.stage == stage)}
-        may_edit={@me.role is :manager}
+        members={@current.units.filter(unit => unit.stage == stage)}
+        may_edit={@current.role is :manager}
       />
     }
   </div>

@@ -1,0 +1,124 @@
+// Each day's demand, beside the output that's planned for it. The manager edits it here.
+import calls
+import fields
+import extra/data_table
+import extra/data_table/grid
+import widgets/toasts
+import ../../share/calendar { Day, Span, date_of, horizon }
+import ../../share/plan { Plan }
+import ../../share/plant { Volume }
+import ../../share/wording { day_text, stages_text }
+import ../../src/demand { DemandChange }
+import ../../src/overview
+import ./layout { Field, Shell }
+
+data DayRow { day: Day, demand: Volume?, output: Int, spare: Int?, limiting: Text }
+
+DayRow is fields.Fields
+
+view DemandScreen() at "/demand" in Shell {
+  live current = await Server.overview.current()
+
+  <title>"Demand"</title>
+  <hgroup>
+    <h1>"Demand"</h1>
+    <p>"A shutdown can be approved only on days whose demand has been entered and would be met."</p>
+  </hgroup>
+  <div class="with-aside">
+    <div><DemandGrid current={@current}/></div>
+    if @current.role is :manager { <RangeForm today={@current.today}/> }
+  </div>
+}
+
+view RangeForm(today: Day) {
+  live earliest = date_of(today)
+  live latest = date_of(today + horizon)
+
+  <form
+    class="card"
+    on.submit={
+      await Server.demand.set_days(form)
+      toasts.show("The demand has been saved.", kind: :success)
+    }
+  >
+    <h2>"Set a run of days"</h2>
+    <Field label="First day" name="first" type="date" min="{@earliest}" max="{@latest}" required/>
+    <Field label="Last day" name="last" type="date" min="{@earliest}" max="{@latest}" required/>
+    <Field label="Demand, in m³ a day" name="volume" inputmode="numeric" required/>
+    <button class="primary">"Set demand"</button>
+    <small class="muted">
+      "This replaces what those days had. You can also type in the table's Demand column, or paste a column of figures from a spreadsheet."
+    </small>
+  </form>
+}
+
+view DemandGrid(current: Plan) {
+  live rows = day_rows(current)
+  live columns = [
+    data_table.column("day", "Day", sortable: false, width: 160),
+    data_table.column("demand", "Demand (m³)", sortable: false, width: 140),
+    data_table.column("output", "Output (m³)", sortable: false, width: 140),
+    data_table.column("spare", "To spare (m³)", sortable: false, width: 140),
+    data_table.column("limiting", "Limiting stage", sortable: false),
+  ]
+  live table = data_table.table(@rows, row => "{row.day}", @columns, is_paged: false)
+  live cursor = grid.cursor(
+    @table,
+    can_edit: (_, field) => current.role is :manager and field == "demand",
+    on.edit: save(value),
+  )
+
+  <grid.Grid table={@table} cursor={@cursor} label="Daily demand" style.max-height="70vh">
+    view cell(row, field) { <DayCell row={row} field={field}/> }
+  </grid.Grid>
+}
+
+view DayCell(row: DayRow, field: Str) {
+  match field {
+    "day" => "{day_text(row.day)}"
+    "demand" => {
+      if row.demand is some(volume) {
+        {volume.with_commas()}
+      } else {
+        <span class="muted">"Not entered"</span>
+      }
+    }
+    "output" => "{row.output.with_commas()}"
+    "spare" => {
+      spare = row.spare else return
+      if spare < 0 {
+        <strong class="danger">"{spare.abs().with_commas()} short"</strong>
+      } else {
+        {spare.with_commas()}
+      }
+    }
+    else => "{row.limiting}"
+  }
+}
+
+fn day_rows(current: Plan) -> List<DayRow> {
+  days = Span { first: current.today, last: current.today + horizon }
+  schedule = current.approved(days)
+  days.days().map(day => {
+    (wanted, output) = (schedule.demand.get(day), schedule.output(day))
+    DayRow {
+      day,
+      demand: wanted,
+      output,
+      spare: wanted.map(volume => output - volume),
+      limiting: stages_text(schedule.limiting_stages(day)),
+    }
+  })
+}
+
+action save(edits: List<grid.Edit<DayRow>>) {
+  queue if running
+
+  var changes = List<DemandChange>()
+  for edited in edits {
+    volume = edited.after.demand else fail calls.invalid("Demand can be changed, but not cleared.")
+    changes.push(DemandChange { day: edited.before.day, was: edited.before.demand, volume })
+  }
+
+  await Server.demand.change(changes)
+}

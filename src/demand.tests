@@ -1,0 +1,75 @@
+import test_tabs { BrowserTab, css }
+import server/scenarios { wait }
+import ../share/calendar { march }
+import ./main { play }
+import ./people { invited }
+import ./scenes { plan_of, set_demand, set_up_plant }
+
+fn cells(tab: BrowserTab, day: Int) -> List<Text> {
+  tab.texts(css("tbody tr[aria-rowindex='{day + 1}'] td"))
+}
+
+test "the manager sets a run of days, and sees what each has to spare" with scenarios, test_tabs {
+  play(() => {
+    tab = set_up_plant().open_tab("/demand")
+    tab.type("First day", "2027-03-02")
+    tab.type("Last day", "2027-03-03")
+    tab.type("Demand, in m³ a day", "1,100")
+    tab.click("Set demand")
+    expect cells(tab, 1) == ["Mon 1 Mar 2027", "70", "100", "30", "Salt removal"]
+    expect cells(tab, 3) == ["Wed 3 Mar 2027", "1,100", "100", "1,000 short", "Salt removal"]
+    expect cells(tab, 4)[1] == "70"
+  })
+}
+
+test "the manager types one day's demand into the table" with scenarios, test_tabs {
+  play(() => {
+    manager = set_up_plant()
+    tab = manager.open_tab("/demand")
+    tab.double_click(css("tbody tr[aria-rowindex='3'] td:nth-child(2)"))
+    tab.type(css("tbody input"), "95")
+    tab.press("enter")
+    expect cells(tab, 2) == ["Tue 2 Mar 2027", "95", "100", "5", "Salt removal"]
+    expect plan_of(manager).demand.get(march(2)) == 95
+  })
+}
+
+test "cells that someone else has changed aren't overwritten, nor any sent with them"
+    with scenarios {
+  play(() => {
+    manager = set_up_plant()
+    set_demand(manager, 3, 3, 90)
+    changes = [2, 3].map(day => DemandChange { day: march(day), was: 70, volume: 80 })
+    expect manager.send(Server.demand.change(changes)) fails e
+      and e.message == "Someone has just changed the demand for Wed 3 Mar 2027. Look again."
+    expect [2, 3].map(day => plan_of(manager).demand.get(march(day))) == [some(70), some(90)]
+  })
+}
+
+test "demand can be entered from today to the horizon, and no further" with scenarios {
+  play(() => {
+    manager = set_up_plant()
+    wait(24h)
+    set_demand(manager, 2, 732, 80)
+    expect set_demand(manager, 1, 5, 90) fails e and "{e}".contains("has gone by")
+    expect set_demand(manager, 2, 733, 90) fails e and "{e}".contains("only be entered up to")
+    expect set_demand(manager, 5, 4, 90) fails e and "{e}".contains("can't be before the first")
+    far_off = DemandChange { day: Int.max_value(), was: 1, volume: 80 }
+    expect manager.send(Server.demand.change([far_off])) fails e and e.kind is :invalid
+    expect plan_of(manager).demand.get(march(2)) == 80
+  })
+}
+
+test "an engineer reads the demand, but can't enter it" with scenarios, test_tabs {
+  play(() => {
+    (_, (ivy, _)) = (set_up_plant(), invited("ivy", :intake_engineer))
+    tab = ivy.open_tab("/demand")
+    tab.double_click(css("tbody tr[aria-rowindex='2'] td:nth-child(2)"))
+    expect cells(tab, 1)[1] == "70" and tab.count(css("main input")) == 0
+
+    refusal = "Only the plant manager can enter demand."
+    lowering = DemandChange { day: march(1), was: 70, volume: 0 }
+    expect set_demand(ivy, 1, 1, 0) fails e and "{e}".contains(refusal)
+    expect ivy.send(Server.demand.change([lowering])) fails e and e.message == refusal
+  })
+}
