@@ -3,9 +3,16 @@ import ./calendar { Day, Span }
 import ./output { Schedule }
 import ./plant { Unit, Volume }
 import ./roles { Role }
+import ./shutdown { Shutdown }
 
 // `role` is that of the person who asked.
-pub data Plan { today: Day, role: Role, units: List<Unit>, demand: Map<Day, Volume> }
+pub data Plan {
+  today: Day,
+  role: Role,
+  units: List<Unit>,
+  demand: Map<Day, Volume>,
+  shutdowns: List<Shutdown>,
+}
 
 // The schedule that has been approved. It's only right for these days, which keeps it small.
 pub fn Plan.approved(self, days: Span) -> Schedule {

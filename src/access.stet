@@ -2,8 +2,9 @@
 // A mutation passes its transaction, since the rules in state.stet go by the role that's in that.
 import calls
 import server/backend { Tx, User }
+import ../share/plant { Stage }
 import ../share/roles
-import ./state { SavedUnit, State }
+import ./state { SavedShutdown, SavedUnit, State }
 
 // Teams can only share a shadow if they can see each other's work, so everyone who is signed in may
 // read the whole plan.
@@ -25,4 +26,26 @@ pub fn check_is_manager(tx: Tx, deed: Str) {
 pub fn unit_to_change(db: State, tx: Tx, id: Str) -> SavedUnit {
   check_is_manager(tx, "change the units")
   db.units.get(id) else fail calls.not_found("That unit has been removed.")
+}
+
+fn check_is_engineer_of(tx: Tx, stage: Stage) {
+  claim succeeds == (roles.with_rank(tx.role).stage() == stage)
+
+  if roles.with_rank(tx.role).stage() != stage {
+    fail calls.forbidden(
+      "Only an engineer of the {stage.label} stage can plan or change its shutdowns."
+    )
+  }
+}
+
+pub fn unit_to_stop(db: State, tx: Tx, id: Str) -> SavedUnit {
+  unit = db.units.get(id) else fail calls.not_found("That unit has been removed.")
+  check_is_engineer_of(tx, unit.stage)
+  unit
+}
+
+pub fn own_shutdown(db: State, tx: Tx, id: Str) -> SavedShutdown {
+  saved = db.shutdowns.get(id) else fail calls.not_found("There's no such shutdown.")
+  check_is_engineer_of(tx, saved.stage)
+  saved
 }

@@ -1,3 +1,4 @@
+import calls { Seen }
 import server/access_test { Customer }
 import server/scenarios { anonymous }
 import server/two_worlds
@@ -6,12 +7,20 @@ import ./account { signed_in }
 import ./demand { DemandChange }
 import ./main { play }
 import ./people { invited }
+import ./scenes { request, set_up_plant, shutdown_of }
+import ./units { UnitDetails }
+import ./shutdowns
 
 // This fails if a user can see or change what isn't meant to be shared, or use what's only for
 // another role. It finds each export by itself.
 test "each route keeps users apart" with scenarios {
   set_time_limit(5m)
-  access_test.run(play, set_up_users, [:shared("/_calls/reset/*"), :shared("/_calls/overview/*")])
+  access_test.run(play, set_up_users, [
+    :shared("/_calls/reset/*"),
+    :shared("/_calls/overview/*"),
+    :shared("/_calls/history/*"),
+    :shared("/_calls/shutdowns/*"),  // A stage's engineers work on the same shutdowns.
+  ])
 }
 
 // This plays a scene twice, changing only a secret, and fails if any route then sends an outsider
@@ -19,7 +28,7 @@ test "each route keeps users apart" with scenarios {
 test "only a manager can tell what someone's email address is" with scenarios {
   set_time_limit(5m)
   two_worlds.run(play, worlds => {
-    (manager, (bo, _)) = (signed_in("manager"), invited("bo", :intake_engineer))
+    (manager, (bo, _)) = (set_up_plant(), invited("bo", :intake_engineer))
     _ = worlds.secretly_either(
       owner: manager,
       outsiders: [bo, anonymous()],
@@ -27,7 +36,8 @@ test "only a manager can tell what someone's email address is" with scenarios {
       () => manager.post_call(Server.people.invite("Ann", "amy@example.com", :observer)),
     )
 
-    // The test can't make up arguments for this call.
+    // The test can't make up arguments for these calls.
+    _ = request(bo, "Pump A", 3, 5)
     _ = bo.post_call(Server.demand.change([DemandChange { day: march(1), was: none, volume: 1 }]))
   })
 }
@@ -35,19 +45,31 @@ test "only a manager can tell what someone's email address is" with scenarios {
 // What a role may use is listed after `except`, so that a route that's added later is refused too.
 const not_for_observers = """
   /_calls/* except /_calls/account/* /_calls/reset/* /_calls/session /_calls/sign_out
-  /_calls/overview/*
+  /_calls/overview/* /_calls/history/*
   """
+
+const not_for_engineers = "{not_for_observers} /_calls/shutdowns/*"
 
 // This is called for each of two users, on one server.
 fn set_up_users(name: Str) -> Customer {
   (manager, (observer, _)) = (signed_in("manager"), invited(name))
   ((signed_out, _), (leaver, leaver_id)) = (invited("old-{name}"), invited("left-{name}", :manager))
   expect signed_out.post("/_calls/sign_out", "").status() == 204
+  manager.send(Server.people.set_disabled(leaver_id, true))
+  (engineer, _) = invited("engineer-{name}", :intake_engineer)
+  _ = manager.send(Server.units.add(:intake, UnitDetails { name, capacity: 10 }))
+  _ = request(engineer, name, 3, 5)
+  unwanted = shutdown_of(engineer, request(engineer, name, 6, 7))
+  engineer.send(Server.shutdowns.cancel(Seen.of(unwanted)))
   Customer {
-    people: [copy observer],
+    people: [copy engineer, copy observer],
     staff: [copy manager],
     staff_only: ["/_calls/people/*", "/_calls/demand/*", "/_calls/units/*"],
-    refused: [(signed_out, "/_calls/account/me"), (observer, not_for_observers)],
-    leavers: [(leaver, manager.new_call(Server.people.set_disabled(leaver_id, true)))],
+    refused: [
+      (signed_out, "/_calls/account/me"),
+      (leaver, "/_calls/overview/* /_calls/history/* /_calls/people/*"),
+      (observer, not_for_observers),
+      (engineer, not_for_engineers),
+    ],
   }
 }

@@ -13,5 +13,6 @@ export query current(user: User, now: Now, db: State) -> Plan {
     role: roles.with_rank(user.role),
     units: saved.unit_list(),
     demand: saved.demand.all().to_map(),
+    shutdowns: saved.shutdowns.all().map(row => row.value().with_id(row.key())),
   }
 }

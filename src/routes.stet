@@ -4,9 +4,11 @@ import server/http
 import ./account
 import ./account_mail
 import ./demand
+import ./history
 import ./overview
 import ./people
 import ./reset
+import ./shutdowns
 import ./state { database }
 import ./units
 
@@ -21,9 +23,11 @@ pub fn config() -> http.Config {
 pub fn add(edit router: backend.Router) {
   account.add_routes(edit router)
   demand.add_routes(edit router)
+  history.add_routes(edit router)
   overview.add_routes(edit router)
   people.add_routes(edit router)
   reset.add_routes(edit router)
+  shutdowns.add_routes(edit router)
   units.add_routes(edit router)
   backend.add_sign_out(edit router, database)
   router.background(() => account_mail.send_links(database))

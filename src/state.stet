@@ -3,9 +3,11 @@
 import server/members
 import server/saved_state
 import server/store
-import ../share/calendar { Day }
+import ../share/calendar { Day, Span }
 import ../share/plant { Stage, Unit, UnitName, Volume }
 import ../share/roles { Role }
+import ../share/shutdown { Deed, Job, Shutdown, Status }
+import ./rules
 
 // A form shows the message that follows each `where`.
 pub type UserName = Text
@@ -17,11 +19,31 @@ pub fn SavedUnit.with_id(self, id: Str) -> Unit {
   Unit { id, stage: @stage, name: @name, capacity: @capacity }
 }
 
+pub data SavedShutdown { stage: Stage, job: Job, status: Status = :requested, revision: Int = 0 }
+
+pub fn SavedShutdown.with_id(self, id: Str) -> Shutdown {
+  Shutdown { id, stage: @stage, job: @job, status: @status, revision: @revision }
+}
+
+// A canceled shutdown is left out of this, so it doesn't keep its unit from being removed.
+pub data ShutdownIndexes { unit: store.Index<Text> }
+
+pub ShutdownIndexes is store.Indexes<Text, SavedShutdown> {
+  fn add_keys(edit self, _id: Text, saved: SavedShutdown) {
+    if saved.status != :canceled { @unit.add(saved.job.unit_id) }
+  }
+}
+
+// `days` are the shutdown's, just after the deed.
+pub data SavedEvent { at: Moment, user_id: Text, deed: Deed, days: Span, reason: Text }
+
 // Everyone who has been invited may see all of these rows, so no table is private.
 pub type State {
   pub names: store.Table<Text, UserName> = store.Table(),   // by user id
   pub units: store.Table<Text, SavedUnit> = store.Table(),  // by id
   pub demand: store.Table<Day, Volume> = store.Table(),
+  pub shutdowns: store.Table<Text, SavedShutdown, store.InMemory, ShutdownIndexes> = store.Table(),
+  pub history: store.Table<(Text, Text), SavedEvent> = store.Table(),  // by shutdown id, then age
 }
 
 pub State is store.Tables
@@ -49,7 +71,7 @@ pub State is saved_state.Stored {
   // This runs after every change. If a rule is broken, nothing is saved. Each `proved require` has
   // `stet prove` show that no mutation can break its rule.
   fn rules(before: State, after: State, edit tx: saved_state.Tx) {
-    State { names, units, demand } = after
+    State { names, units, demand, shutdowns, history } = after
     role = roles.with_rank(tx.role)
     today = calendar.day_at(tx.now)
 
@@ -65,5 +87,33 @@ pub State is saved_state.Stored {
     kept_demand =
       tx.keeps_rule("only the manager enters demand, and not for the past", manager_sets_demand)
     proved require kept_demand
+
+    own_stage = shutdowns.all_changes(
+      before.shutdowns,
+      (_, was, now) => rules.is_by_own_engineer(was, now, role),
+    )
+    kept_own_stage = tx.keeps_rule("engineers change only their own stage's shutdowns", own_stage)
+    proved require kept_own_stage
+
+    history_is_fixed = history.all_old_rows(before.history, _ => false)
+    kept_history = tx.keeps_rule("history is never edited or removed", history_is_fixed)
+    proved require kept_history
+  }
+
+  // Who may change a shutdown goes by its stage, so that has to be its unit's.
+  fn invariants(before: State, after: State, edit checks: saved_state.Checks) {
+    State { units, shutdowns, .. } = after
+    has_unit = shutdowns.all_new_values(
+      before.shutdowns,
+      saved => (saved.status == :canceled, saved.job.unit_id, saved.stage),
+      ((is_canceled, unit_id, stage)) => is_canceled or units.get(unit_id)?.stage == stage,
+    )
+    checks.guard_rule("a shutdown's unit is in its stage", has_unit)
+
+    unit_stays = units.all_changes(before.units, (id, was, now) => {
+      was is none or was?.stage == now?.stage or shutdowns.count_by(it => it.unit, id) == 0
+    })
+
+    checks.guard_rule("a unit that has shutdowns stays in its stage", unit_stays)
   }
 }

@@ -1,12 +1,29 @@
 // These tests break each rule in `State.rules` on purpose. The mutations never do, so nothing else
 // would notice if a rule were weakened or removed.
-import ../share/calendar { date_of, march }
+import ../share/calendar { date_of, march, march_days }
 
 // It's 10 March.
 fn sample_state() -> State {
   var sample = State {}
   sample.units.insert("pump", SavedUnit { stage: :intake, name: "Pump", capacity: 100 })
+  sample.shutdowns.insert("asked", pump_job(12, :requested))
+  event = SavedEvent {
+    at: Moment.epoch(),
+    user_id: "ann",
+    deed: :requested,
+    days: march_days(12, 14),
+    reason: "",
+  }
+
+  sample.history.insert(("asked", "1"), event)
   sample
+}
+
+// A shutdown of the pump, for three days.
+fn pump_job(first: Int, status: Status) -> SavedShutdown {
+  (earliest, deadline, start) = (date_of(march(1)), date_of(march(31)), date_of(march(first)))
+  job = Job { title: "Seals", unit_id: "pump", length: 3, earliest, deadline, start }
+  SavedShutdown { stage: :intake, job, status }
 }
 
 // Returns the name of the first rule that this edit breaks, when Ann makes it in this role.
@@ -37,4 +54,31 @@ test "only the manager enters demand, and not for the past" {
   expect broken_rule(:manager, db => db.demand.put(march(10), 5)) is none
   expect broken_rule(:manager, db => db.demand.put(march(9), 5)) == rule
   expect broken_rule(:intake_engineer, db => db.demand.put(march(10), 5)) == rule
+}
+
+test "engineers change only their own stage's shutdowns" {
+  rule = "engineers change only their own stage's shutdowns"
+  (id, row) = each(
+    ("new", pump_job(20, :requested)),
+    ("asked", pump_job(20, :requested)),
+    ("asked", pump_job(12, :canceled)),
+  )
+
+  expect broken_rule(:intake_engineer, db => db.shutdowns.put(id, row)) is none
+  outsider: Role = each(:observer, :filtering_engineer, :manager)
+  expect broken_rule(outsider, db => db.shutdowns.put(id, row)) == rule
+  expect broken_rule(outsider, db => db.shutdowns.remove("asked")) == rule
+}
+
+test "a shutdown can't be passed off as another stage's" {
+  disguised = SavedShutdown { ..pump_job(12, :requested), stage: :filtering }
+  expect broken_rule(:filtering_engineer, db => db.shutdowns.put(each("new", "asked"), disguised))
+    is not none
+  expect broken_rule(:manager, db => db.units.remove("pump"))
+    == "a unit that has shutdowns stays in its stage"
+}
+
+test "history is never edited or removed" {
+  expect broken_rule(:manager, db => db.history.remove(("asked", "1")))
+    == "history is never edited or removed"
 }

@@ -34,6 +34,10 @@ export mutation update(
 export mutation remove(edit db: State, edit tx: Tx, seen: Seen<Unit>) {
   id = seen.value.id
   seen.check_unchanged(access.unit_to_change(db, tx, id).with_id(id))
+  if db.shutdowns.count_by(it => it.unit, id) > 0 {
+    fail calls.invalid("{seen.value.name} has shutdowns in the plan, so it can't be removed.")
+  }
+
   db.units.remove(id)
 }
 

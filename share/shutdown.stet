@@ -1,0 +1,57 @@
+// A shutdown is a maintenance job, and how far it has got toward approval.
+import time
+import ./calendar { Day, Span }
+import ./output { Outage }
+import ./plant { Stage }
+
+pub type Title = Text
+  where not it.is_blank() and it.char_count() <= 80, "Name the job, in up to 80 characters."
+
+pub type Note = Text where it.char_count() <= 1_000, "Keep the note to 1,000 characters."
+pub type Length = Int where 1 <= it <= 90, "A shutdown lasts from 1 to 90 days."
+
+// What an engineer chooses. The job could be done any time from `earliest` to `deadline`, which is
+// its window, and is planned for `start`.
+pub data Job {
+  title: Title,
+  unit_id: Text,
+  length: Length,
+  earliest: time.Date,
+  deadline: time.Date,
+  start: time.Date,
+  note: Note = "",
+}
+
+pub fn Job.days(self) -> Span { Span.starting(@start.day_number(), @length) }
+pub fn Job.outage(self) -> Outage { Outage { unit_id: @unit_id, days: @days() } }
+
+pub type Status = requested | approved | declined | canceled
+
+// `revision` goes up with each change, so a decision about an earlier one is never taken for new.
+pub data Shutdown { key id: Text, stage: Stage, job: Job, status: Status, revision: Int }
+
+// Whether the unit has already lost a whole day to this, which can't be undone.
+pub fn Shutdown.has_begun(self, today: Day) -> Bool {
+  @status == :approved and @job.days().first < today
+}
+
+pub fn Shutdown.can_change(self, today: Day) -> Bool {
+  @status != :canceled and not @has_begun(today)
+}
+
+pub fn Shutdown.can_end_early(self, today: Day) -> Bool {
+  @status == :approved and @job.days().first <= today < @job.days().last
+}
+
+// Something that happened to a shutdown.
+pub table Deed | label: Str {
+  requested    | "requested"
+  moved        | "moved it to"
+  edited       | "edited the details, for"
+  asked_again  | "asked again for"
+  approved     | "approved"
+  declined     | "declined"
+  withdrawn    | "withdrew the approval for"
+  ended_early  | "ended it early, after"
+  canceled     | "canceled"
+}

@@ -1,0 +1,41 @@
+// Who did what to each shutdown.
+import server/backend { Tx, User }
+import ../share/calendar { Span }
+import ../share/shutdown { Deed }
+import ./access
+import ./account
+import ./state { SavedEvent, SavedShutdown, State }
+
+pub data Entry { key id: Text, at: Moment, person: Text, deed: Deed, days: Span, reason: Text }
+
+// Every shutdown is added by this and changed by `save`, so that each deed is recorded.
+pub fn add(edit db: State, edit tx: Tx, added: SavedShutdown) -> Text {
+  id = tx.new_id()
+  db.shutdowns.insert(id, added)
+  db.history.insert((id, tx.new_id()), event(tx, :requested, added, ""))
+  id
+}
+
+pub fn save(
+  edit db: State,
+  edit tx: Tx,
+  id: Str,
+  changed: SavedShutdown,
+  deed: Deed,
+  reason: Str = "",
+) {
+  db.shutdowns.put(id, SavedShutdown { ..changed, revision: changed.revision + 1 })
+  db.history.insert((id, tx.new_id()), event(tx, deed, changed, reason))
+}
+
+fn event(tx: Tx, deed: Deed, saved: SavedShutdown, reason: Str) -> SavedEvent {
+  SavedEvent { at: tx.now, user_id: tx.user_id, deed, days: saved.job.days(), reason }
+}
+
+// The newest comes first.
+export query of_shutdown(user: User, db: State, id: Text) -> List<Entry> {
+  access.readable(db, user).history.all().under(id).reversed().map(row => {
+    SavedEvent { at, user_id, deed, days, reason } = row.value()
+    Entry { id: row.key().1, at, person: account.name_of(db, user_id), deed, days, reason }
+  })
+}
