@@ -19,6 +19,10 @@ pub fn Schedule.is_down(self, unit_id: Str, day: Day) -> Bool {
 
 // The total capacity of a stage's units that are working on a day.
 pub fn Schedule.capacity(self, stage: Stage, day: Day) -> Int {
+  claim result == @units
+    .filter(unit => unit.stage == stage and not @is_down(unit.id, day))
+    .sum(unit => Int(unit.capacity))
+
   @units.sum(unit => {
     if unit.stage == stage and not @is_down(unit.id, day) { Int(unit.capacity) } else { 0 }
   })
@@ -68,4 +72,15 @@ pub fn Schedule.without_outages(self) -> Schedule {
 
 pub fn Schedule.with_outage(self, outage: Outage) -> Schedule {
   Schedule { ..self, outages: @outages + [outage] }
+}
+
+// Stopping a unit never makes more water, so canceling a shutdown can't leave anyone short.
+pub proof fn outage_never_adds_water(schedule: Schedule, outage: Outage, day: Day) {
+  claim schedule.with_outage(outage).output(day) <= schedule.output(day)
+
+  spec stopped = schedule.with_outage(outage)
+  prove every unit in schedule.units {
+    if schedule.is_down(unit.id, day) { stopped.is_down(unit.id, day) }
+  }
+  prove every stage: Stage { stopped.capacity(stage, day) <= schedule.capacity(stage, day) }
 }

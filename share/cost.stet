@@ -1,0 +1,127 @@
+// What a shutdown would cost in water, and the dates on which it costs the least.
+import ./calendar { Day, Span }
+import ./output { Outage, Schedule }
+import ./plant { Stage }
+
+// Whether a shutdown could be approved.
+pub type Verdict = fits | demand_unknown | short
+
+// `loss` is the additional water that's lost over all the days.
+pub data Quote { days: Span, loss: Int, verdict: Verdict }
+
+data DayEffect { loss: Int, is_short: Bool, has_demand: Bool }
+
+fn effect(schedule: Schedule, stopped: Schedule, day: Day) -> DayEffect {
+  DayEffect {
+    loss: schedule.output(day) - stopped.output(day),
+    is_short: stopped.shortfall(day) > 0,
+    has_demand: schedule.demand.has(day),
+  }
+}
+
+// What an outage does to each of its days.
+fn effects(schedule: Schedule, outage: Outage) -> List<DayEffect> {
+  stopped = schedule.with_outage(outage)
+  outage.days.days().map(day => effect(schedule, stopped, day))
+}
+
+// Two outages of a unit have the same effect on a day that both include.
+proof fn same_effect(schedule: Schedule, a: Outage, b: Outage, day: Day) {
+  require a.unit_id == b.unit_id and a.days.has(day) and b.days.has(day)
+  claim effect(schedule, schedule.with_outage(a), day)
+    == effect(schedule, schedule.with_outage(b), day)
+
+  spec with_a = schedule.with_outage(a)
+  spec with_b = schedule.with_outage(b)
+  prove every unit in schedule.units {
+    with_a.is_down(unit.id, day) == with_b.is_down(unit.id, day)
+  }
+
+  prove every stage: Stage { with_a.capacity(stage, day) == with_b.capacity(stage, day) }
+}
+
+// So any run of days in a window can be priced from one list of the window's effects.
+proof fn effects_of_part(schedule: Schedule, whole: Outage, part: Outage) {
+  require whole.unit_id == part.unit_id and whole.days.covers(part.days)
+
+  spec offset = part.days.first - whole.days.first
+  claim effects(schedule, part) == effects(schedule, whole)[offset..offset + part.days.length()]
+
+  prove every i in 0..part.days.length() {
+    effects(schedule, part)[i] == effects(schedule, whole)[offset + i]
+  } by {
+    same_effect(schedule, whole, part, part.days.first + i)
+  }
+}
+
+fn add_up(days: Span, daily: [DayEffect]) -> Quote {
+  verdict: Verdict = if daily.any(it => it.is_short) {
+    :short
+  } else if daily.all(it => it.has_demand) {
+    :fits
+  } else {
+    :demand_unknown
+  }
+
+  Quote { days, loss: daily.sum(it => it.loss), verdict }
+}
+
+pub fn quote(schedule: Schedule, outage: Outage) -> Quote {
+  claim result.days == outage.days
+  claim result.loss == outage.days.days()
+    .sum(day => schedule.output(day) - schedule.with_outage(outage).output(day))
+  claim (result.verdict == :fits) == schedule.with_outage(outage).meets_demand(outage.days)
+
+  daily = effects(schedule, outage)
+  prove every day in outage.days.first..=outage.days.last {
+    daily[day - outage.days.first] == effect(schedule, schedule.with_outage(outage), day)
+  }
+
+  add_up(outage.days, daily)
+}
+
+// A quote for each start date on which a job of this length fits in the window, in order.
+pub fn quotes_in(schedule: Schedule, unit_id: Str, length: Int, window: Span) -> List<Quote> {
+  require length >= 1
+  claim result.size == max(0, window.length() - length + 1)
+  claim every i, offered in result { offered.days == Span.starting(window.first + i, length) }
+  claim every offered in result {
+    offered == quote(schedule, Outage { unit_id, days: offered.days })
+  }
+
+  daily = effects(schedule, Outage { unit_id, days: window })
+  List.filled_by(max(0, window.length() - length + 1), i => {
+    days = Span.starting(window.first + i, length)
+    proof effects_of_part(schedule, Outage { unit_id, days: window }, Outage { unit_id, days })
+    add_up(days, daily[i..i + length])
+  })
+}
+
+// The quote that loses the least water without falling short of demand.
+pub fn cheapest(quotes: [Quote]) -> Quote? {
+  claim (result is none) == every offered in quotes { offered.verdict == :short }
+  claim if result is some(best) {
+    quotes.has(best)
+      and best.verdict != :short
+      and every other in quotes { other.verdict == :short or best.loss <= other.loss }
+  }
+
+  quotes
+    .filter(offered => offered.verdict != :short)
+    .min_by(offered => (offered.loss, offered.verdict != :fits, offered.days.first))
+}
+
+// Up to `count` choices, the cheapest first. None overlap, or they'd all be much the same week.
+pub fn suggestions(quotes: [Quote], count: Size) -> List<Quote> {
+  claim if count > 0 { result.first() == cheapest(quotes) }
+  claim every offered in result { offered.verdict != :short }
+
+  var chosen = List<Quote>(), left = quotes.list()
+  while chosen.size < count {
+    best = cheapest(left) else break
+    left.retain(offered => not offered.days.overlaps(best.days))
+    chosen.push(best)
+  }
+
+  chosen
+}
