@@ -82,5 +82,8 @@ pub proof fn outage_never_adds_water(schedule: Schedule, outage: Outage, day: Da
   prove every unit in schedule.units {
     if schedule.is_down(unit.id, day) { stopped.is_down(unit.id, day) }
   }
-  prove every stage: Stage { stopped.capacity(stage, day) <= schedule.capacity(stage, day) }
+
+  prove every stage: Stage {
+    stopped.capacity(stage, day) <= schedule.capacity(stage, day)
+  }
 }

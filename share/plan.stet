@@ -21,5 +21,10 @@ pub fn Plan.approved(self, days: Span) -> Schedule {
     if @demand.get(day) is some(volume) { demand[day] = volume }
   }
 
-  Schedule { units: @units, outages: [], demand }
+  outages = @approved_during(days).map(it => it.job.outage())
+  Schedule { units: @units, outages, demand }
+}
+
+pub fn Plan.approved_during(self, days: Span) -> List<Shutdown> {
+  @shutdowns.filter(it => it.status == :approved and it.job.days().overlaps(days))
 }

@@ -1,6 +1,7 @@
 // How amounts, dates and lists are written, on the page and in the server's refusals.
 import time
 import ./calendar { Day, Span, date_of }
+import ./output { Schedule }
 import ./plant { Stage }
 
 pub const weekday_names: [Str; 7] = ["Mon", "Tue", "Wed", "Thu", "Fri", "Sat", "Sun"]
@@ -36,3 +37,15 @@ pub fn listed(names: [Text]) -> Text {
 }
 
 pub fn stages_text(stages: [Stage]) -> Text { listed(stages.map(stage => Text(stage.label))) }
+
+// Says why a schedule doesn't meet demand on these days, or is empty if it does.
+pub fn demand_problem(schedule: Schedule, days: Span) -> Text {
+  if days.days().first_where(day => schedule.shortfall(day) > 0) is some(day) {
+    stages = stages_text(schedule.limiting_stages(day))
+    (output, missing) = (water(schedule.output(day)), water(schedule.shortfall(day)))
+    return "On {day_text(day)}, {stages} would hold output to {output}, which is {missing} below demand."
+  }
+
+  unknown = days.days().first_where(day => not schedule.demand.has(day)) else return ""
+  "No demand has been entered for {day_text(unknown)}."
+}

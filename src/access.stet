@@ -49,3 +49,8 @@ pub fn own_shutdown(db: State, tx: Tx, id: Str) -> SavedShutdown {
   check_is_engineer_of(tx, saved.stage)
   saved
 }
+
+pub fn shutdown_to_decide(db: State, tx: Tx, id: Str) -> SavedShutdown {
+  check_is_manager(tx, "approve or decline a shutdown")
+  db.shutdowns.get(id) else fail calls.not_found("There's no such shutdown.")
+}

@@ -64,7 +64,7 @@ fn set_up_users(name: Str) -> Customer {
   Customer {
     people: [copy engineer, copy observer],
     staff: [copy manager],
-    staff_only: ["/_calls/people/*", "/_calls/demand/*", "/_calls/units/*"],
+    staff_only: ["/_calls/people/*", "/_calls/approvals/*", "/_calls/demand/*", "/_calls/units/*"],
     refused: [
       (signed_out, "/_calls/account/me"),
       (leaver, "/_calls/overview/* /_calls/history/* /_calls/people/*"),

@@ -1,12 +1,15 @@
 // A small plant and its people, which most scenes start from.
-import calls { Edit, Seen }
+import calls { Edit, ExportCall, Seen }
 import server/scenarios { TestClient }
 import ../share/calendar { date_of, march }
+import ../share/cost
 import ../share/output { small_plant }
 import ../share/plan { Plan }
 import ../share/plant { Volume }
 import ../share/shutdown { Job, Shutdown }
 import ./account { signed_in }
+import ./approvals
+import ./people { invited }
 import ./shutdowns
 import ./units { UnitDetails }
 import ./demand
@@ -22,6 +25,11 @@ pub fn set_up_plant() -> TestClient {
 
   set_demand(manager, 1, 31, 70)
   manager
+}
+
+// Also returns Ivy, who is the intake engineer, and Sam, who has salt removal.
+pub fn set_up_team() -> (TestClient, TestClient, TestClient) {
+  (set_up_plant(), invited("ivy", :intake_engineer).0, invited("sam", :salt_removal_engineer).0)
 }
 
 pub fn set_demand(manager: TestClient, first: Int, last: Int, volume: Volume) {
@@ -56,4 +64,23 @@ pub fn move(engineer: TestClient, id: Str, first: Int) {
   Shutdown { job, status, .. } = shutdown_of(engineer, id)
   change = Edit.of(job, Job { ..job, start: date_of(march(first)) })
   _ = engineer.send(Server.shutdowns.revise(id, Seen.of(status), change))
+}
+
+// The call that approves a shutdown, as this person sees it now.
+pub fn approval(person: TestClient, id: Str) -> ExportCall<()> {
+  seen = shutdown_of(person, id)
+  schedule = plan_of(person).approved(seen.job.days())
+  Server.approvals.approve(Seen.of(seen), Seen.of(cost.quote(schedule, seen.job.outage()).loss))
+}
+
+pub fn approved(
+  manager: TestClient,
+  engineer: TestClient,
+  unit: Str,
+  first: Int,
+  last: Int,
+) -> Text {
+  id = request(engineer, unit, first, last)
+  manager.send(approval(manager, id))
+  id
 }

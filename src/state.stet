@@ -4,6 +4,7 @@ import server/members
 import server/saved_state
 import server/store
 import ../share/calendar { Day, Span }
+import ../share/output { Schedule }
 import ../share/plant { Stage, Unit, UnitName, Volume }
 import ../share/roles { Role }
 import ../share/shutdown { Deed, Job, Shutdown, Status }
@@ -52,6 +53,30 @@ pub fn State.unit_list(self) -> List<Unit> {
   @units.all().to_list().map(((id, unit)) => unit.with_id(id))
 }
 
+// The plant, with everything that has been approved.
+pub fn State.schedule(self) -> Schedule {
+  // An approval is judged by this, so it mustn't miss an approved shutdown, or count any other.
+  claim every id: Text {
+    if @shutdowns.row(id) is some(saved) and saved.status == :approved {
+      result.outages.has(saved.job.outage())
+    }
+  }
+
+  claim every outage in result.outages {
+    any id: Text {
+      @shutdowns.row(id) is some(saved)
+        and saved.status == :approved
+        and saved.job.outage() == outage
+    }
+  }
+
+  claim every day: Day { result.demand.get(day) == @demand.row(day) }
+
+  approved = @shutdowns.all().values().filter(saved => saved.status == :approved)
+  outages = approved.map(saved => saved.job.outage())
+  Schedule { units: @unit_list(), outages, demand: @demand.all().to_map() }
+}
+
 pub const database = saved_state.Database<State>.new()
 
 // Users sign in with an email address that they've shown is theirs. Their session is in a cookie.
@@ -94,6 +119,28 @@ pub State is saved_state.Stored {
     )
     kept_own_stage = tx.keeps_rule("engineers change only their own stage's shutdowns", own_stage)
     proved require kept_own_stage
+
+    manager_decides = shutdowns.all_changes(before.shutdowns, (_, was, now) => {
+      role == :manager or not (now is some(saved) and rules.is_decision(was, saved))
+    })
+
+    kept_decisions = tx.keeps_rule("only the manager approves or declines", manager_decides)
+    proved require kept_decisions
+
+    demand_is_met = shutdowns.all_changes(before.shutdowns, (_, was, now) => {
+      saved = now else return true
+      not rules.is_new_approval(was, saved) or after.schedule().meets_demand(saved.job.days())
+    })
+
+    kept_demand_met = tx.keeps_rule("no approval leaves output below demand", demand_is_met)
+    proved require kept_demand_met
+
+    past_is_fixed = shutdowns.all_changes(before.shutdowns, (_, was, now) => {
+      rules.past_outage(was, today) == rules.past_outage(now, today)
+    })
+
+    kept_past = tx.keeps_rule("days that have gone by keep their shutdowns", past_is_fixed)
+    proved require kept_past
 
     history_is_fixed = history.all_old_rows(before.history, _ => false)
     kept_history = tx.keeps_rule("history is never edited or removed", history_is_fixed)

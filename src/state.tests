@@ -2,10 +2,18 @@
 // would notice if a rule were weakened or removed.
 import ../share/calendar { date_of, march, march_days }
 
-// It's 10 March.
+// It's 10 March. The plant can spare its pump while demand is 50.
 fn sample_state() -> State {
   var sample = State {}
   sample.units.insert("pump", SavedUnit { stage: :intake, name: "Pump", capacity: 100 })
+  for stage in Stage.all {
+    capacity: Volume = if stage == :intake { 50 } else { 100 }
+    sample.units.insert(stage.name, SavedUnit { stage, name: stage.label, capacity })
+  }
+
+  for day in 1..=25 { sample.demand.put(march(day), 50) }
+  sample.shutdowns.insert("begun", pump_job(9, :approved))
+  sample.shutdowns.insert("agreed", pump_job(15, :approved))
   sample.shutdowns.insert("asked", pump_job(12, :requested))
   event = SavedEvent {
     at: Moment.epoch(),
@@ -81,4 +89,36 @@ test "a shutdown can't be passed off as another stage's" {
 test "history is never edited or removed" {
   expect broken_rule(:manager, db => db.history.remove(("asked", "1")))
     == "history is never edited or removed"
+}
+
+test "only the manager approves or declines" {
+  decided = pump_job(12, each(:approved, :declined))
+  expect broken_rule(:manager, db => db.shutdowns.put("asked", decided)) is none
+  expect broken_rule(:intake_engineer, db => db.shutdowns.put(each("asked", "new"), decided))
+    == "only the manager approves or declines"
+}
+
+test "an approval doesn't follow its job to other days, or to another unit" {
+  var changed = pump_job(15, :approved)
+  match each(1, 2, 3) {
+    1 => changed = pump_job(14, :approved)
+    2 => changed.job.length = 4
+    else => changed.job.unit_id = "intake"
+  }
+
+  expect broken_rule(:intake_engineer, db => db.shutdowns.put("agreed", changed))
+    == "only the manager approves or declines"
+}
+
+test "no approval leaves output below demand" {
+  expect broken_rule(:manager, db => {
+    if each(true, false) { db.demand.put(march(14), 51) } else { db.demand.remove(march(12)) }
+    db.shutdowns.put("asked", pump_job(12, :approved))
+  }) == "no approval leaves output below demand"
+}
+
+test "days that have gone by keep their shutdowns" {
+  undone = pump_job(9, each(:requested, :canceled))
+  expect broken_rule(:intake_engineer, db => db.shutdowns.put("begun", undone))
+    == "days that have gone by keep their shutdowns"
 }
