@@ -10,6 +10,7 @@ import ./people { invited }
 import ./scenes { request, set_up_plant, shutdown_of }
 import ./units { UnitDetails }
 import ./shutdowns
+import ./example
 
 // This fails if a user can see or change what isn't meant to be shared, or use what's only for
 // another role. It finds each export by itself.
@@ -37,6 +38,7 @@ test "only a manager can tell what someone's email address is" with scenarios {
     )
 
     // The test can't make up arguments for these calls.
+    _ = bo.post_call(Server.example.load())
     _ = request(bo, "Pump A", 3, 5)
     _ = bo.post_call(Server.demand.change([DemandChange { day: march(1), was: none, volume: 1 }]))
   })
@@ -64,7 +66,10 @@ fn set_up_users(name: Str) -> Customer {
   Customer {
     people: [copy engineer, copy observer],
     staff: [copy manager],
-    staff_only: ["/_calls/people/*", "/_calls/approvals/*", "/_calls/demand/*", "/_calls/units/*"],
+    staff_only: [
+      "/_calls/people/*", "/_calls/approvals/*", "/_calls/demand/*", "/_calls/example/*",
+      "/_calls/units/*",
+    ],
     refused: [
       (signed_out, "/_calls/account/me"),
       (leaver, "/_calls/overview/* /_calls/history/* /_calls/people/*"),

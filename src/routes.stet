@@ -5,6 +5,7 @@ import ./account
 import ./account_mail
 import ./approvals
 import ./demand
+import ./example
 import ./history
 import ./overview
 import ./people
@@ -25,6 +26,7 @@ pub fn add(edit router: backend.Router) {
   account.add_routes(edit router)
   approvals.add_routes(edit router)
   demand.add_routes(edit router)
+  example.add_routes(edit router)
   history.add_routes(edit router)
   overview.add_routes(edit router)
   people.add_routes(edit router)

@@ -49,7 +49,14 @@ pub type State {
 
 pub State is store.Tables
 
+pub fn State.is_empty(self) -> Bool { @units.size() == 0 and @demand.size() == 0 }
+
 pub fn State.unit_list(self) -> List<Unit> {
+  claim result.size == @units.size()
+  claim every id: Text {
+    if @units.row(id) is some(unit) { result.has(unit.with_id(id)) }
+  }
+
   @units.all().to_list().map(((id, unit)) => unit.with_id(id))
 }
 
@@ -113,9 +120,11 @@ pub State is saved_state.Stored {
       tx.keeps_rule("only the manager enters demand, and not for the past", manager_sets_demand)
     proved require kept_demand
 
+    is_loading_example = role == :manager and before.is_empty()
     own_stage = shutdowns.all_changes(
       before.shutdowns,
-      (_, was, now) => rules.is_by_own_engineer(was, now, role),
+      (_, was, now) => rules.is_by_own_engineer(was, now, role)
+        or (was is none and is_loading_example),
     )
     kept_own_stage = tx.keeps_rule("engineers change only their own stage's shutdowns", own_stage)
     proved require kept_own_stage

@@ -78,6 +78,13 @@ test "engineers change only their own stage's shutdowns" {
   expect broken_rule(outsider, db => db.shutdowns.remove("asked")) == rule
 }
 
+test "the manager can add the example's shutdowns only while the plant is empty" {
+  var after = sample_state(), tx = saved_state.fake_tx("ann", Moment.epoch(), Role.manager.rank)
+  saved_state.run_rules(State {}, after, edit tx)
+  expect tx.broken_rule is none
+  expect broken_rule(:manager, db => db.shutdowns.put("new", pump_job(20, :requested))) is not none
+}
+
 test "a shutdown can't be passed off as another stage's" {
   disguised = SavedShutdown { ..pump_job(12, :requested), stage: :filtering }
   expect broken_rule(:filtering_engineer, db => db.shutdowns.put(each("new", "asked"), disguised))

@@ -1,0 +1,90 @@
+// A made-up plant, which the manager can load to try the app out.
+import calls
+import server/backend { Tx }
+import ../share/calendar { Day, date_of }
+import ../share/plant { Stage, Volume }
+import ../share/shutdown { Job, Length }
+import ./access
+import ./approvals
+import ./history
+import ./rules
+import ./state { SavedShutdown, SavedUnit, State }
+
+// `wait` is how many days from today the job starts.
+table ExampleJob | title: Str | stage: Stage | unit: Int | wait: Int | length: Length
+    | is_approved: Bool {
+  membranes | "Replace membranes"        | :salt_removal | 2 | 3  | 8 | true
+  impeller  | "Overhaul impeller"        | :intake       | 2 | 5  | 4 | true
+  media     | "Renew filter media"       | :filtering    | 3 | 14 | 5 | true
+  screens   | "Dredge and clean screens" | :intake       | 4 | 33 | 6 | true
+  recovery  | "Service energy recovery"  | :salt_removal | 5 | 35 | 4 | true
+  valves    | "Replace backwash valves"  | :filtering    | 1 | 7  | 3 | false
+  motor     | "Rewind motor"             | :intake       | 1 | 19 | 3 | false
+  bearings  | "Change pump bearings"     | :salt_removal | 4 | 25 | 4 | false
+}
+
+export mutation load(edit db: State, edit tx: Tx) {
+  access.check_is_manager(tx, "load the example")
+  if not db.is_empty() {
+    fail calls.invalid("The example can only be loaded into an empty plant.")
+  }
+
+  today = calendar.day_at(tx.now)
+  add_units(edit db, :intake, "Intake pump", 4, 85_000)
+  add_units(edit db, :filtering, "Filter bank", 5, 66_000)
+  add_units(edit db, :salt_removal, "RO train", 6, 50_000)
+  add_demand(edit db, today)
+  for example in ExampleJob.all {
+    invariant every id: Text {
+      rules.past_outage(db.shutdowns.row(id), today)
+        == rules.past_outage(old db.shutdowns.row(id), today)
+    }
+
+    add_job(edit db, edit tx, example, today)
+  }
+
+  // Each approval was checked as it was made. This shows the prover that no later one spoiled it.
+  schedule = db.schedule()
+  for saved in db.shutdowns.all().values() {
+    if saved.status == :approved and not schedule.meets_demand(saved.job.days()) {
+      panic("the example's approved jobs meet its demand")
+    }
+  }
+}
+
+fn unit_id(stage: Stage, number: Int) -> Text { "{stage.name}-{number}" }
+
+fn add_units(edit db: State, stage: Stage, kind: Str, count: Int, capacity: Volume) {
+  for number in 1..=count {
+    db.units.put(unit_id(stage, number), SavedUnit { stage, name: "{kind} {number}", capacity })
+  }
+}
+
+fn add_demand(edit db: State, today: Day) {
+  for wait in 0..180 {
+    invariant every day: Day { day >= today or db.demand.row(day) == old db.demand.row(day) }
+
+    db.demand.put(today + wait, demand_after(wait))
+  }
+}
+
+// Demand has a weekly rhythm, and a hot spell in the fourth week.
+fn demand_after(wait: Int) -> Volume {
+  usual = [228_000, 230_000, 231_000, 234_000, 240_000, 238_000, 232_000][wait % 7]
+  if 23 <= wait <= 29 { usual + 30_000 } else { usual }
+}
+
+fn add_job(edit db: State, edit tx: Tx, example: ExampleJob, today: Day) {
+  job = Job {
+    title: example.title,
+    unit_id: unit_id(example.stage, example.unit),
+    length: example.length,
+    earliest: date_of(today + 1),
+    deadline: date_of(today + 56),
+    start: date_of(today + example.wait),
+  }
+
+  saved = SavedShutdown { stage: example.stage, job }
+  id = history.add(edit db, edit tx, saved)
+  if example.is_approved { approvals.grant(edit db, edit tx, id, saved) }
+}
