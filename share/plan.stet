@@ -28,3 +28,20 @@ pub fn Plan.approved(self, days: Span) -> Schedule {
 pub fn Plan.approved_during(self, days: Span) -> List<Shutdown> {
   @shutdowns.filter(it => it.status == :approved and it.job.days().overlaps(days))
 }
+
+// The requests that the manager could still approve, the soonest first.
+pub fn Plan.waiting(self) -> List<Shutdown> {
+  @shutdowns
+    .filter(it => it.status == :requested and it.job.days().first >= @today)
+    .sorted_by(it => it.job.start)
+}
+
+// The schedule on these days, if every waiting request were approved too.
+pub fn Plan.with_requests(self, days: Span) -> Schedule {
+  var schedule = @approved(days)
+  for request in @waiting() {
+    if request.job.days().overlaps(days) { schedule.outages.push(request.job.outage()) }
+  }
+
+  schedule
+}

@@ -1,4 +1,5 @@
 @import "stet/look";
+@import "./timeline.css";
 
 /* The build works out the page's colors from this one, the blue of the Gulf. */
 @palette { color: #0b6f9e; gray: cool }
@@ -17,6 +18,14 @@
 .with-aside > :nth-child(2) { flex: 1 1 21rem; min-width: 0 }
 .short-form { max-width: 26rem }
 .stage-card { border-top: 3px solid var(--stage) }
+.badge.stage { color: var(--stage); background: color-mix(in srgb, var(--stage) 12%, transparent) }
+.toolbar h2 { margin: 0 }
+.paging { --gap: 0 }
+.empty .row { justify-content: center }
+
+.stage-meter { display: grid; gap: .3rem }
+.meter { height: .5rem; border-radius: .25rem; background: var(--secondary) }
+.meter > div { height: 100%; border-radius: inherit; background: var(--stage); transition: width .15s }
 
 .sign-in { width: 100%; max-width: 26rem; margin-inline: auto }
 .sign-in .logo { width: 2.5rem; height: 2.5rem; color: var(--primary-text) }

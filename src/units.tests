@@ -13,7 +13,7 @@ fn add_by_form(tab: BrowserTab, stage: Str, name: Str, capacity: Str) {
 
 test "the manager adds, edits and removes units, and each stage adds up" with scenarios, test_tabs {
   play(() => {
-    tab = signed_in("manager").open_tab("/")
+    tab = signed_in("manager").open_tab("/plant")
     add_by_form(tab, "Intake", "Pump A", "60000")
     add_by_form(tab, "Intake", "Pump B", "45000")
     add_by_form(tab, "Filtering", "Bank 1", "70000")
@@ -32,7 +32,7 @@ test "the manager adds, edits and removes units, and each stage adds up" with sc
 
 test "a name that's taken, or a negative capacity, is explained" with scenarios, test_tabs {
   play(() => {
-    tab = signed_in("manager").open_tab("/")
+    tab = signed_in("manager").open_tab("/plant")
     add_by_form(tab, "Intake", "Pump A", "60000")
     add_by_form(tab, "Filtering", "pump a", "-5")
     expect tab.is_visible("Enter a volume from 0 to 10,000,000 m³.")
@@ -47,7 +47,7 @@ test "an engineer sees the units, but can't change them" with scenarios, test_ta
     (manager, (ivy, _)) = (signed_in("manager"), invited("ivy", :intake_engineer))
     details = UnitDetails { name: "Pump A", capacity: 100 }
     id = manager.send(Server.units.add(:intake, details))
-    tab = ivy.open_tab("/")
+    tab = ivy.open_tab("/plant")
     expect tab.is_visible("Pump A") and tab.count(css("main button")) == 0
 
     refusal = "Only the plant manager can change the units."

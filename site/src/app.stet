@@ -5,6 +5,7 @@ import site
 import ./layout { Plain }
 import ./account_screen
 import ./demand_screen
+import ./overview_screen
 import ./people_screen
 import ./plant_screen
 import ./reset_screens

@@ -35,8 +35,9 @@ pub view Shell(children: view()) in Layout {
     <header>
       <a class="brand" href="/"><Icon name={icons.droplets}/>"In the Shadow"</a>
       <nav>
+        <a href="/" aria-current={current("")}><Icon name={icons.chart_gantt}/>"Overview"</a>
         <a href="/demand" aria-current={current("demand")}><Icon name={icons.gauge}/>"Demand"</a>
-        <a href="/" aria-current={current("")}><Icon name={icons.factory}/>"Plant"</a>
+        <a href="/plant" aria-current={current("plant")}><Icon name={icons.factory}/>"Plant"</a>
       </nav>
       <AccountMenu me={@me}/>
     </header>

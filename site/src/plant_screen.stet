@@ -9,7 +9,7 @@ import ../../src/overview
 import ../../src/units { UnitDetails }
 import ./layout { Field, Shell }
 
-view PlantScreen() at "/" in Shell {
+view PlantScreen() at "/plant" in Shell {
   live current = await Server.overview.current()
 
   <title>"Plant"</title>

@@ -1,0 +1,52 @@
+// One day's sum: each stage's working capacity, and the smallest of them, which is the output.
+import ../../share/calendar { Day }
+import ../../share/output { Schedule }
+import ../../share/plant { Stage }
+import ../../share/wording { day_text, listed, water }
+
+pub view DayPanel(schedule: Schedule, day: Day) {
+  live output = schedule.output(day)
+  live largest =
+    Stage.all.map(stage => schedule.without_outages().capacity(stage, day)).max() else 0
+
+  <article class="card stack day-panel" aria-label="The chosen day">
+    <hgroup>
+      <h2>{day_text(day)}</h2>
+      <p>
+        "Output {water(@output)}, "
+        match schedule.demand.get(day) {
+          none => "demand not entered"
+          some(wanted) if wanted > @output => <strong class="danger">
+            "{water(wanted - @output)} short"
+          </strong>
+          some(wanted) => "{water(@output - wanted)} to spare"
+        }
+      </p>
+    </hgroup>
+    for stage in Stage.all key stage {
+      <StageMeter schedule={schedule} stage={stage} day={day} largest={@largest}/>
+    }
+  </article>
+}
+
+view StageMeter(schedule: Schedule, stage: Stage, day: Day, largest: Int) {
+  live capacity = schedule.capacity(stage, day)
+  live stopped =
+    schedule.units.filter(unit => unit.stage == stage and schedule.is_down(unit.id, day))
+
+  <div class="stage-meter {stage.name}">
+    <div class="row">
+      <strong>{stage.label}</strong>
+      if @capacity == schedule.output(day) { <span class="badge stage">"Limiting"</span> }
+      <span class="number end">{water(@capacity)}</span>
+    </div>
+    <div class="meter"><div style.width="{@capacity * 100 / max(1, largest)}%"></div></div>
+    <small class="muted">
+      if @stopped.is_empty() {
+        "Every unit is working"
+      } else {
+        "{listed(@stopped.map(unit => Text(unit.name)))} shut down"
+      }
+    </small>
+  </div>
+}

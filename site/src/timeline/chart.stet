@@ -1,0 +1,160 @@
+// Output against demand, and under it the stage that limits each day.
+import ../../../share/calendar { Day, Span }
+import ../../../share/output { Schedule }
+import ../../../share/plant { Stage }
+import ../../../share/wording { day_text, span_text, stages_text, water }
+import ./frame { Lane, Stretch }
+import ./scale { Axis }
+
+// `approved` is the output without whatever is only proposed.
+data Point { day: Day, approved: Int, output: Int, demand: Int?, limiting: List<Stage> }
+
+// `proposed` is `approved` with more outages, or else the same. The chart shows what those add.
+pub view OutputChart(
+  approved: Schedule,
+  proposed: Schedule,
+  shown: Span,
+  picked: Day,
+  on.pick: Day,
+) {
+  live full = approved.full_output()
+  live points = shown.days().map(day => Point {
+    day,
+    approved: approved.output(day),
+    output: proposed.output(day),
+    demand: proposed.demand.get(day).map(volume => Int(volume)),
+    limiting: proposed.limiting_stages(day),
+  })
+
+  live axis =
+    Axis.around(@points.map(it => it.output) + @points.filter_map(it => it.demand) + [@full])
+
+  <div class="lane chart">
+    <div class="lane-label">
+      for tick in @axis.ticks() key tick {
+        <span class="tick" style.top="{@axis.depth(tick)}%">{water(tick)}</span>
+      }
+    </div>
+    <div class="track">
+      <Plot points={@points} axis={@axis} full={@full}/>
+      <DayButtons points={@points} picked={picked} on.pick={on.pick(value)}/>
+    </div>
+  </div>
+  <Lane label="Limiting stage" class="limits">
+    for run in limit_runs(@points, @full) key run.days.first {
+      <Stretch
+        shown={shown}
+        days={run.days}
+        class="limit {run.stages[0].name}"
+        class.held-down={run.is_held_down}
+        data-tip="{stages_text(run.stages)}, {span_text(run.days)}"
+      >
+        <span>{stages_text(run.stages)}</span>
+      </Stretch>
+    }
+  </Lane>
+}
+
+// Each day is one unit wide, and the axis is 100 high.
+view Plot(points: [Point], axis: Axis, full: Int) {
+  live output_line = step_line(points.map(it => some(it.output)), axis)
+
+  <svg viewBox="0 0 {points.size} 100" preserveAspectRatio="none" aria-hidden="true">
+    for tick in axis.ticks() key tick {
+      <path class="gridline" d="M0 {axis.depth(tick)}H{points.size}"/>
+    }
+    <path class="water" d="{@output_line}V100H0Z"/>
+    for x, point in points key x {
+      <Gap class="lost" x={x} high={full} low={point.approved} axis={axis}/>
+      <Gap class="added" x={x} high={point.approved} low={point.output} axis={axis}/>
+      <Gap class="short" x={x} high={point.demand else 0} low={point.output} axis={axis}/>
+    }
+    <path class="output-line" d={@output_line}/>
+    <path class="demand-line" d={step_line(points.map(it => it.demand), axis)}/>
+  </svg>
+}
+
+view Gap(x: Int, high: Int, low: Int, axis: Axis, ...rect) {
+  if high > low {
+    <rect x={x} width="1" y={axis.depth(high)} height={axis.depth(low) - axis.depth(high)} .../>
+  }
+}
+
+// A path that's level across each day, and breaks off where a volume is missing.
+fn step_line(volumes: [Int?], axis: Axis) -> Text {
+  var path = ""
+  for x, volume in volumes {
+    y = axis.depth(volume else continue).to_fixed(1)
+    is_joined = x > 0 and volumes[x - 1] is not none
+    path.add(if is_joined { "V{y}h1" } else { "M{x} {y}h1" })
+  }
+
+  path
+}
+
+// These lie over the plot. They're one stop for the Tab key, and the arrows move among them.
+view DayButtons(points: [Point], picked: Day, on.pick: Day) {
+  live tab_stop = picked.clamp(points[0].day, points[points.size - 1].day)
+
+  fn go_to(day: Day) {
+    if points.any(point => point.day == day) {
+      on.pick(day)
+      Window.focus("day-{day}")
+    }
+  }
+
+  <div class="days" role="group" aria-label="Output on each day">
+    for point in points key point.day {
+      <button
+        type="button"
+        class="plain"
+        id="day-{point.day}"
+        tabindex={if point.day == @tab_stop { 0 } else { -1 }}
+        aria-label={describe(point)}
+        data-tip={describe(point)}
+        on.click={on.pick(point.day)}
+        on.keydown.left.prevent={go_to(point.day - 1)}
+        on.keydown.right.prevent={go_to(point.day + 1)}
+      ></button>
+    }
+  </div>
+}
+
+fn describe(point: Point) -> Text {
+  demand = point.demand.map(volume => water(volume)) else "not entered"
+  "{day_text(point.day)}: output {water(point.output)}, demand {demand}"
+}
+
+data LimitRun { days: Span, stages: List<Stage>, is_held_down: Bool }
+
+fn limit_runs(points: [Point], full: Int) -> List<LimitRun> {
+  var runs = List<LimitRun>()
+  for point in points {
+    is_held_down = point.output < full
+    if runs.last() is some(run)
+        and run.stages == point.limiting
+        and run.is_held_down == is_held_down {
+      runs[runs.size - 1].days.last = point.day
+    } else {
+      runs.push(LimitRun {
+        days: Span.starting(point.day, 1),
+        stages: point.limiting,
+        is_held_down,
+      })
+    }
+  }
+
+  runs
+}
+
+// `added` says what the proposed outages are, if there are any.
+pub view ChartLegend(added: Str?, children: view()) {
+  <ul class="legend">
+    <li><i class="output"></i>"Output"</li>
+    <li><i class="demand"></i>"Demand"</li>
+    <li><i class="lost"></i>"Lost to approved shutdowns"</li>
+    if added is some(label) { <li><i class="added"></i>{label}</li> }
+    <li><i class="short"></i>"Below demand"</li>
+    children()
+  </ul>
+}

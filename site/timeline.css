@@ -1,0 +1,61 @@
+/* The timeline, whose views are in src/timeline. */
+:root {
+  --water: light-dark(#1585bd, #55b8ea);
+  --lost: light-dark(#d9e0e7, #38424d);
+  --added: light-dark(#f3b65c, #b97f26);
+  --short: light-dark(#dc4444, #f06a6a);
+}
+
+.timeline { --label-width: 7.5rem; overflow-x: auto; font-size: .8125rem }
+.lanes { position: relative; min-width: 50rem }
+.lane { display: grid; grid-template-columns: var(--label-width) 1fr }
+.lane-label {
+  position: sticky; left: 0; z-index: 3; align-content: center; padding-right: .6rem;
+  overflow-x: clip; text-overflow: ellipsis; white-space: nowrap;
+  color: var(--muted-foreground); background: var(--card);
+}
+.track { position: relative }
+.stretch { position: absolute; top: 0; bottom: 0; white-space: nowrap }
+.overlay { position: absolute; inset: 1.35rem 0 0 var(--label-width); pointer-events: none }
+.marked { border: 1px solid color-mix(in srgb, var(--foreground) 45%, transparent); border-radius: 4px }
+
+.calendar { height: 2.75rem }
+.month { bottom: auto; padding-left: .35rem; overflow: hidden; font-weight: 600; border-left: 1px solid var(--border) }
+.date { top: 1.5rem; display: flex; justify-content: center; font-size: .6875rem; color: var(--muted-foreground) }
+.date.monday { font-weight: 700; color: var(--foreground) }
+.date.today { font-weight: 700; color: var(--primary-text); text-decoration: underline 2px }
+
+.chart { height: 12rem }
+.chart .lane-label { border-block: .6rem solid transparent }
+.chart .track { margin-block: .6rem }
+.tick { position: absolute; right: .6rem; translate: 0 -50%; font-size: .75rem; font-variant-numeric: tabular-nums }
+.chart svg { position: absolute; width: 100%; height: 100%; overflow: visible }
+.chart path { fill: none; vector-effect: non-scaling-stroke }
+.chart rect { shape-rendering: crispEdges }
+.chart .gridline { stroke: var(--border) }
+.chart .water { fill: var(--water); opacity: .16 }
+.chart .lost { fill: var(--lost) }
+.chart .added { fill: var(--added) }
+.chart .short { fill: var(--short) }
+.chart .output-line { stroke: var(--water); stroke-width: 2.5 }
+.chart .demand-line { stroke: var(--foreground); stroke-width: 1.5; stroke-dasharray: 4 3 }
+.days { position: absolute; inset: 0; display: flex }
+.days button { flex: 1; min-width: 0; height: 100%; border-radius: 0 }
+.days button:hover { background: color-mix(in srgb, var(--foreground) 7%, transparent) }
+
+.limits { height: 1.6rem }
+.limit {
+  align-content: center; overflow: hidden; text-overflow: ellipsis; text-align: center;
+  font-size: .75rem; color: var(--stage); background: color-mix(in srgb, var(--stage) 10%, var(--card));
+  border-inline: 1px solid var(--card); border-radius: 5px;
+}
+.limit.held-down { font-weight: 600; color: var(--card); background: var(--stage) }
+
+.legend { display: flex; flex-wrap: wrap; gap: .3rem 1.1rem; margin: 0; padding: 0; font-size: .75rem; color: var(--muted-foreground) }
+.legend li { display: flex; align-items: center; gap: .4rem; margin: 0 }
+.legend i { width: 1rem; height: .7rem; border-radius: 2px }
+.legend .output { height: 0; border-top: 3px solid var(--water) }
+.legend .demand { height: 0; border-top: 2px dashed var(--foreground); border-radius: 0 }
+.legend .lost { background: var(--lost) }
+.legend .added { background: var(--added) }
+.legend .short { background: var(--short) }

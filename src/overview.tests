@@ -1,0 +1,79 @@
+// The figures here are worked out by hand, for `small_plant` in share/output.tests.
+import test_tabs { BrowserTab, css }
+import server/scenarios
+import ./account { signed_in }
+import ./main { play }
+import ./people { invited }
+import ./scenes { approved, request, set_up_team }
+
+// Output is 100, but 80 on the 2nd and 3rd, and 75 from the 4th to the 6th. Pump B is only
+// requested.
+fn open_overview() -> BrowserTab {
+  (manager, ivy, sam) = set_up_team()
+  _ = approved(manager, ivy, "Pump A", 2, 5)
+  _ = approved(manager, sam, "Train 1", 4, 6)
+  _ = request(ivy, "Pump B", 5, 7)
+  ivy.open_tab("/")
+}
+
+fn figures(tab: BrowserTab) -> List<Text> { tab.texts(css(".stats dt + dd")) }
+
+test "the overview adds up what's approved, and then the requests too" with scenarios, test_tabs {
+  play(() => {
+    tab = open_overview()
+    expect figures(tab) == ["100 m³", "115 m³", "40 m³", "0"]
+    expect tab.is_visible("Limited by Salt removal")
+    expect tab.is_visible("No demand entered for 11 days")
+
+    // Both pumps are then down on the 5th, which leaves 40, and the 7th falls to 80.
+    tab.click("Count waiting requests")
+    expect figures(tab) == ["100 m³", "170 m³", "65 m³", "1"]
+    expect tab.count(css("rect.added")) == 2 and tab.attribute(css("rect.short"), "x") == "4"
+  })
+}
+
+test "the chart draws output and demand, and names each limiting stage" with scenarios, test_tabs {
+  play(() => {
+    tab = open_overview()
+    expect tab.texts(css(".tick")) == ["60 m³", "70 m³", "80 m³", "90 m³", "100 m³"]
+    output_line = tab.attribute(css(".output-line"), "d") else ""
+    expect output_line.starts_with("M0 0.0h1V50.0h1V50.0h1V62.5h1V62.5h1V62.5h1V0.0h1")
+    expect tab.attribute(css(".demand-line"), "d") == "M0 75.0h1{"V75.0h1".repeat(30)}"
+    expect tab.texts(css(".limit")) == ["Salt removal", "Intake", "Salt removal", "Salt removal"]
+    expect tab.attribute(css(".limit.intake"), "data-tip") == "Intake, 2–3 Mar 2027"
+  })
+}
+
+test "picking a day shows each stage's capacity" with scenarios, test_tabs {
+  play(() => {
+    tab = open_overview()
+    tab.click("Wed 3 Mar 2027: output 80 m³, demand 70 m³")
+    expect tab.texts(css(".stage-meter:has(.badge) strong")) == ["Intake"]
+    tab.press("ArrowRight")
+    expect tab.is_visible("Output 75 m³, 5 m³ to spare")
+    expect tab.texts(css(".stage-meter .number")) == ["80 m³", "110 m³", "75 m³"]
+    expect tab.texts(css(".stage-meter small"))
+      == ["Pump A shut down", "Every unit is working", "Train 1 shut down"]
+  })
+}
+
+test "the timeline moves through the year" with scenarios, test_tabs {
+  play(() => {
+    tab = open_overview()
+    tab.click("Later")
+    expect tab.is_visible("29 Mar – 9 May 2027") and figures(tab)[1] == "0 m³"
+    tab.click("Today")
+    tab.click("13 weeks")
+    expect tab.is_visible("1 Mar – 30 May 2027")
+  })
+}
+
+test "an empty plant offers the example to the manager alone" with scenarios, test_tabs {
+  play(() => {
+    (office, visitor) = (signed_in("manager").open_tab("/"), invited("ann").0.open_tab("/"))
+    expect visitor.is_visible("The plant has no units yet")
+    expect not visitor.is_visible("Load an example plant")
+    office.click("Load an example plant")
+    expect figures(office) == ["300,000 m³", "870,000 m³", "360,000 m³", "0"]
+  })
+}
