@@ -28,6 +28,11 @@ pub fn Span.has(self, day: Day) -> Bool { @first <= day <= @last }
 pub fn Span.covers(self, other: Span) -> Bool { @first <= other.first and other.last <= @last }
 pub fn Span.overlaps(self, other: Span) -> Bool { @first <= other.last and other.first <= @last }
 
+// The part that isn't before `day`, if there is any.
+pub fn Span.since(self, day: Day) -> Span? {
+  if @last < day { none } else { Span { first: max(@first, day), last: @last } }
+}
+
 pub fn Span.days(self) -> List<Day> {
   claim result.size == @length()
   claim every i, day in result { day == @first + i }

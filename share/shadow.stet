@@ -1,8 +1,38 @@
 // A shadow is a run of days on which output is already held down, so stopping a unit costs less
 // than it would by itself.
 import ./calendar { Day, Span }
-import ./output { Schedule }
+import ./cost
+import ./output { Outage, Schedule }
 import ./plant { Stage }
+
+// `loss` is what each of the days would cost.
+pub data Shadow { days: Span, loss: Int }
+
+// What an outage would cost if nothing else were shut down.
+pub fn loss_alone(schedule: Schedule, outage: Outage) -> Int {
+  cost.quote(schedule.without_outages(), outage).loss
+}
+
+// The shadows that a unit could use, so not those where it's down already or demand would be
+// missed.
+pub fn shadows_for(schedule: Schedule, unit_id: Str, days: Span) -> List<Shadow> {
+  usual = loss_alone(schedule, Outage { unit_id, days: Span.starting(days.first, 1) })
+  var found = List<Shadow>()
+  for offered in cost.quotes_in(schedule, unit_id, 1, days) {
+    day = offered.days.first
+    if offered.loss >= usual or offered.verdict == :short or schedule.is_down(unit_id, day) {
+      continue
+    }
+
+    if found.last() is some(last) and last.days.last == day - 1 and last.loss == offered.loss {
+      found[found.size - 1].days.last = day
+    } else {
+      found.push(Shadow { days: offered.days, loss: offered.loss })
+    }
+  }
+
+  found
+}
 
 pub fn water_lost(schedule: Schedule, days: Span) -> Int {
   full = schedule.full_output()

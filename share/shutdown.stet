@@ -47,6 +47,28 @@ pub fn Shutdown.can_end_early(self, today: Day) -> Bool {
   @status == :approved and @job.days().first <= today < @job.days().last
 }
 
+// A status as it's shown, which also depends on the date.
+pub table Phase | label: Str        | tone: Literal {
+  waiting       | "Waiting"         | "warning"
+  lapsed        | "Needs new dates" | "danger"
+  declined      | "Declined"        | "danger"
+  approved      | "Approved"        | "success"
+  under_way     | "Under way"       | "primary"
+  done          | "Done"            | "neutral"
+  canceled      | "Canceled"        | "neutral"
+}
+
+pub fn Shutdown.phase(self, today: Day) -> Phase {
+  days = @job.days()
+  match @status {
+    :requested => if days.first < today { :lapsed } else { :waiting }
+    :approved if days.last < today => :done
+    :approved => if days.has(today) { :under_way } else { :approved }
+    :declined => :declined
+    :canceled => :canceled
+  }
+}
+
 // Something that happened to a shutdown.
 pub table Deed | label: Str {
   requested    | "requested"

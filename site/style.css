@@ -9,13 +9,14 @@
 .filtering { --stage: light-dark(#a96508, #e8a94a) }
 .salt_removal { --stage: light-dark(#7453c9, #ab94f0) }
 
-.shell > main { max-width: 84rem }
+.shell > main { max-width: 96rem }
+@media (min-width: 48rem) { .shell > header { padding-inline: max(2.5rem, 50% - 45.5rem) } }
 .account { height: auto; text-align: start; line-height: 1.2 }
 .account small { display: block; color: var(--muted-foreground); font-weight: 400 }
 .columns { align-items: start }
 .with-aside { display: flex; flex-wrap: wrap; gap: 1.5rem; align-items: start }
 .with-aside > :first-child { flex: 999 1 36rem; min-width: 0 }
-.with-aside > :nth-child(2) { flex: 1 1 21rem; min-width: 0 }
+.with-aside > :nth-child(2) { flex: 1 1 20rem; min-width: 0 }
 .short-form { max-width: 26rem }
 .stage-card { border-top: 3px solid var(--stage) }
 .badge.stage { color: var(--stage); background: color-mix(in srgb, var(--stage) 12%, transparent) }

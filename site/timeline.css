@@ -1,7 +1,8 @@
 /* The timeline, whose views are in src/timeline. */
 :root {
   --water: light-dark(#1585bd, #55b8ea);
-  --lost: light-dark(#d9e0e7, #38424d);
+  --lost: light-dark(#e4e8ed, #303944);
+  --shade: light-dark(#aab7d3, #46547c);
   --added: light-dark(#f3b65c, #b97f26);
   --short: light-dark(#dc4444, #f06a6a);
 }
@@ -51,6 +52,20 @@
 }
 .limit.held-down { font-weight: 600; color: var(--card); background: var(--stage) }
 
+.stage-name { position: sticky; left: 0; width: fit-content; margin: .7rem 0 .2rem; font-size: inherit; font-weight: 600; color: var(--stage) }
+.unit-lane { height: calc(var(--rows) * 1.5rem + 1px); border-top: 1px solid color-mix(in srgb, var(--border) 60%, transparent) }
+.bar { top: calc(var(--row) * 1.5rem + 2px); bottom: auto; z-index: 2; height: calc(1.5rem - 4px) }
+.bar a {
+  display: block; height: 100%; align-content: center; padding-inline: .3rem; overflow: hidden; text-overflow: ellipsis;
+  font-size: .6875rem; font-weight: 600; line-height: 1; text-decoration: none;
+  color: var(--card); background: var(--stage); border: 1.5px solid var(--stage); border-radius: 5px;
+}
+.bar.requested a { color: var(--stage); background: var(--card); border-style: dashed }
+.shadow, .legend .free { background: var(--shade) }
+.shadow.partial, .legend .partial { background: repeating-linear-gradient(135deg, var(--shade) 0 2px, transparent 2px 6px) }
+.shadow a { display: block; height: 100% }
+.shadow a:hover { outline: 2px solid var(--stage); outline-offset: -2px }
+
 .legend { display: flex; flex-wrap: wrap; gap: .3rem 1.1rem; margin: 0; padding: 0; font-size: .75rem; color: var(--muted-foreground) }
 .legend li { display: flex; align-items: center; gap: .4rem; margin: 0 }
 .legend i { width: 1rem; height: .7rem; border-radius: 2px }
@@ -59,3 +74,4 @@
 .legend .lost { background: var(--lost) }
 .legend .added { background: var(--added) }
 .legend .short { background: var(--short) }
+.legend .request { border: 1.5px dashed var(--muted-foreground) }

@@ -3,6 +3,7 @@ import icons { Icon }
 import ../../share/calendar { Day, Span, horizon }
 import ../../share/output { Schedule }
 import ../../share/plan { Plan }
+import ../../share/plant { Stage }
 import ../../share/shadow
 import ../../share/wording { day_text, span_text, stages_text, water }
 import ../../src/example
@@ -11,6 +12,7 @@ import ./day_panel { DayPanel }
 import ./layout { Shell }
 import ./timeline/chart { ChartLegend, OutputChart }
 import ./timeline/frame { Timeline }
+import ./timeline/unit_lanes { ShadowLegend, StageLanes }
 
 // The timeline starts `offset` days from today.
 view OverviewScreen(
@@ -38,27 +40,34 @@ view OverviewScreen(
     <hgroup><h1>"Shutdown plan"</h1><p>"Today is {day_text(@current.today)}."</p></hgroup>
   </header>
   <Figures current={@current} schedule={@proposed} shown={@shown}/>
-  <div class="card stack">
-    <div class="row toolbar">
-      <h2>{span_text(@shown)}</h2>
-      <label class="end">
-        <input type="checkbox" role="switch" checked={edit @with_requests}/>
-        "Count waiting requests"
-      </label>
-      <Period offset={edit @offset} is_quarter={edit @is_quarter}/>
+  <div class="with-aside">
+    <div class="card stack">
+      <div class="row toolbar">
+        <h2>{span_text(@shown)}</h2>
+        <label class="end">
+          <input type="checkbox" role="switch" checked={edit @with_requests}/>
+          "Count waiting requests"
+        </label>
+        <Period offset={edit @offset} is_quarter={edit @is_quarter}/>
+      </div>
+      <Timeline shown={@shown} today={@current.today} marked={Span.starting(@picked, 1)}>
+        <OutputChart
+          approved={@approved}
+          proposed={@proposed}
+          shown={@shown}
+          picked={@picked}
+          on.pick={@clicked = value}
+        />
+        for stage in Stage.all key stage {
+          <StageLanes current={@current} approved={@approved} stage={stage} shown={@shown}/>
+        }
+      </Timeline>
+      <ChartLegend added={if @with_requests { "Lost to waiting requests" } else { none }}>
+        <ShadowLegend/>
+      </ChartLegend>
     </div>
-    <Timeline shown={@shown} today={@current.today} marked={Span.starting(@picked, 1)}>
-      <OutputChart
-        approved={@approved}
-        proposed={@proposed}
-        shown={@shown}
-        picked={@picked}
-        on.pick={@clicked = value}
-      />
-    </Timeline>
-    <ChartLegend added={if @with_requests { "Lost to waiting requests" } else { none }}/>
+    <div class="stack"><DayPanel schedule={@proposed} day={@picked}/></div>
   </div>
-  <DayPanel schedule={@proposed} day={@picked}/>
 }
 
 view Period(edit offset: Int, edit is_quarter: Bool) {

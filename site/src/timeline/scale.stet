@@ -11,6 +11,14 @@ pub fn width(shown: Span, part: Span) -> F64 {
   F64(max(0, visible)) * 100.0 / F64(shown.length())
 }
 
+expect left(Span.starting(10, 20), Span.starting(15, 2)) == 25.0
+expect width(Span.starting(10, 20), Span.starting(15, 2)) == 10.0
+
+expect (
+  left(Span.starting(10, 20), Span.starting(8, 3)),
+  width(Span.starting(10, 20), Span.starting(8, 3)),
+) == (0.0, 5.0)
+
 pub data Axis { bottom: Int, top: Int, step: Int } where bottom < top and step > 0
 
 // An axis in round steps, which has room for all these volumes. It needn't start at zero, since the
