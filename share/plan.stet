@@ -14,14 +14,22 @@ pub data Plan {
   shutdowns: List<Shutdown>,
 }
 
-// The schedule that has been approved. It's only right for these days, which keeps it small.
-pub fn Plan.approved(self, days: Span) -> Schedule {
+pub fn Plan.shutdown(self, id: Str) -> Shutdown? { @shutdowns.first_where(it => it.id == id) }
+
+// Only a canceled shutdown can outlast its unit.
+pub fn Plan.unit_name(self, id: Str) -> Text {
+  @units.first_where(unit => unit.id == id)?.name else "Removed unit"
+}
+
+// The schedule that has been approved, apart from the shutdown whose id is `except`. It's only
+// right for these days, which keeps it small.
+pub fn Plan.approved(self, days: Span, except: Str = "") -> Schedule {
   var demand = Map<Day, Volume>()
   for day in days.first..=days.last {
     if @demand.get(day) is some(volume) { demand[day] = volume }
   }
 
-  outages = @approved_during(days).map(it => it.job.outage())
+  outages = @approved_during(days).filter(it => it.id != except).map(it => it.job.outage())
   Schedule { units: @units, outages, demand }
 }
 

@@ -29,6 +29,12 @@ pub data Job {
 pub fn Job.days(self) -> Span { Span.starting(@start.day_number(), @length) }
 pub fn Job.outage(self) -> Outage { Outage { unit_id: @unit_id, days: @days() } }
 
+// What's left of the job's window, if anything is.
+pub fn Job.window(self, today: Day) -> Span? {
+  (first, last) = (max(today, @earliest.day_number()), @deadline.day_number())
+  if first <= last { Span { first, last } } else { none }
+}
+
 pub type Status = requested | approved | declined | canceled
 
 // `revision` goes up with each change, so a decision about an earlier one is never taken for new.

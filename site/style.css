@@ -24,6 +24,22 @@
 .paging { --gap: 0 }
 .empty .row { justify-content: center }
 
+.cost { display: flex; flex-wrap: wrap; align-items: baseline; gap: .2rem .9rem }
+.cost strong { font-size: 1.25rem; letter-spacing: -.01em }
+.better { display: flex; flex-wrap: wrap; align-items: center; justify-content: space-between; gap: .5rem }
+.related { display: grid; gap: .5rem }
+.related h3 { font-size: .8125rem; color: var(--muted-foreground) }
+.columns:not(:has(*)) { display: none }
+.job-link { padding-left: .6rem; border-left: 3px solid var(--stage); overflow-wrap: anywhere }
+.job-link a { font-weight: 600; color: inherit; text-decoration: none }
+.job-link a:hover { text-decoration: underline }
+.job-link small { display: block; color: var(--muted-foreground) }
+.facts { display: grid; grid-template-columns: auto 1fr; gap: .4rem 1rem }
+.facts dt { color: var(--muted-foreground); font-weight: 400 }
+.facts dd { margin: 0; text-align: end }
+.note { display: block; white-space: pre-line; overflow-wrap: anywhere }
+.history { display: grid; gap: .75rem; padding: 0; list-style: none }
+
 .stage-meter { display: grid; gap: .3rem }
 .meter { height: .5rem; border-radius: .25rem; background: var(--secondary) }
 .meter > div { height: 100%; border-radius: inherit; background: var(--stage); transition: width .15s }

@@ -9,6 +9,7 @@ import ./overview_screen
 import ./people_screen
 import ./plant_screen
 import ./reset_screens
+import ./shutdown_screen
 import ./sign_in { SignInForm }
 
 // The page's settings, which an ordinary app leaves as they are.

@@ -1,0 +1,59 @@
+import ./calendar { date_of, march, march_days }
+import ./output { small_plant }
+import ./shutdown { Status }
+
+// A job whose id is its unit's, and whose window is the whole of March.
+fn job(unit_id: Str, first: Int, last: Int, status: Status) -> Shutdown {
+  (earliest, deadline, start) = (date_of(march(1)), date_of(march(31)), date_of(march(first)))
+  details = Job { title: "Service", unit_id, length: last - first + 1, earliest, deadline, start }
+  Shutdown { id: unit_id, stage: :intake, job: details, status, revision: 0 }
+}
+
+fn plan_with(shutdowns: List<Shutdown>, today: Int = 1) -> Plan {
+  plant = small_plant([])
+  Plan { today: march(today), role: :observer, units: plant.units, demand: plant.demand, shutdowns }
+}
+
+fn ids(shutdowns: [Shutdown]) -> List<Text> { shutdowns.map(it => it.id) }
+
+test "a job is sheltered by approved work, and not by itself or by anything unapproved" {
+  pump = job("pump a", 3, 5, :approved)
+  unapproved = job("bank 1", 3, 5, each(:requested, :declined, :canceled))
+  current = plan_with([copy pump, job("train 1", 5, 8, :approved), unapproved])
+  found = appraise(current, pump.job.outage(), pump.id)
+  expect (found.quote.loss, found.saved, ids(found.shelter)) == (40, 20, ["train 1"])
+}
+
+test "a job shelters only those that would cost more without it" {
+  (bank, pump) = (job("bank 1", 3, 5, :approved), job("pump a", 3, 5, :requested))
+  train = job("train 1", 3, 5, :approved)
+  expect ids(sheltered_by(plan_with([copy bank, copy pump]), bank)) == ["pump a"]
+  expect ids(sheltered_by(plan_with([copy bank, copy pump, train]), bank)) == ["train 1"]
+  expect sheltered_by(plan_with([bank, copy pump]), pump).is_empty()
+}
+
+test "rivals are the waiting requests that would leave a job short" {
+  pump = job("pump a", 3, 5, :requested)
+  current = plan_with([
+    copy pump,
+    job("pump b", 5, 6, :requested),
+    job("pump c", 6, 7, :requested),
+    job("train 1", 3, 5, :requested),
+    job("train 2", 3, 5, :requested),
+  ])
+
+  expect ids(rivals(current, pump.job.outage(), pump.id)) == ["pump b"]
+}
+
+test "better dates are cheaper, and are never ones that have gone by" {
+  (pump, train) = (job("pump a", 20, 21, :approved), job("train 1", 5, 6, :approved))
+  expect better_dates(plan_with([copy pump, copy train]), pump)?.days == march_days(5, 6)
+  expect better_dates(plan_with([copy pump, train], today: 7), pump) is none
+}
+
+test "a job that's short, or has lapsed, is offered dates even if they cost as much" {
+  pump = job("pump a", 3, 4, :requested)
+  expect better_dates(plan_with([copy pump], today: 4), pump)?.days == march_days(4, 5)
+  crowded = plan_with([copy pump, job("pump b", 1, 4, :approved)])
+  expect better_dates(crowded, pump)?.days == march_days(5, 6)
+}

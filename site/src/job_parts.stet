@@ -1,0 +1,39 @@
+// The pieces that describe a job, wherever it's shown.
+import ../../share/appraisal { Appraisal }
+import ../../share/cost { Quote }
+import ../../share/plan { Plan }
+import ../../share/shutdown { Phase, Shutdown }
+import ../../share/wording { span_text, water }
+
+pub view PhaseBadge(phase: Phase) { <span class="badge {phase.tone}">{phase.label}</span> }
+
+pub fn cost_text(quote: Quote) -> Text {
+  if quote.loss == 0 { "Costs no water" } else { "Costs {water(quote.loss)}" }
+}
+
+// The cost, and whether that's thanks to a shadow.
+pub view CostLine(found: Appraisal) {
+  <p class="cost">
+    <strong class.success={found.quote.loss == 0}>{cost_text(found.quote)}</strong>
+    if found.saved > 0 {
+      <span class="muted">"The shadow saves {water(found.saved)}"</span>
+    }
+  </p>
+}
+
+// Other jobs that matter to the one that's shown. This draws nothing if there are none.
+pub view RelatedJobs(current: Plan, heading: Str, jobs: [Shutdown]) {
+  if jobs.is_empty() { return }
+
+  <div class="related" role="group" aria-label={heading}>
+    <h3>{heading}</h3>
+    for other in jobs { <JobLink current={current} planned={other}/> }
+  </div>
+}
+
+pub view JobLink(current: Plan, planned: Shutdown) {
+  <div class="job-link {planned.stage.name}">
+    <a href="/shutdowns/{planned.id}">{planned.job.title}</a>
+    <small>"{current.unit_name(planned.job.unit_id)} · {span_text(planned.job.days())}"</small>
+  </div>
+}

@@ -1,0 +1,76 @@
+// A shutdown's own screen, with its history.
+import test_tabs { css }
+import server/scenarios { becomes_true, wait }
+import ./main { play }
+import ./scenes { approved, move, request, set_up_team, shutdown_of }
+
+test "a shutdown shows its cost, its shelter and better dates" with scenarios, test_tabs {
+  play(() => {
+    (manager, ivy, sam) = set_up_team()
+    _ = approved(manager, sam, "Train 1", 4, 8)
+    tab = ivy.open_tab("/shutdowns/{request(ivy, "Pump A", 3, 5)}")
+    expect tab.is_visible("Costs 20 m³") and tab.is_visible("The shadow saves 40 m³")
+    expect tab.is_visible("Better dates: 4–6 Mar 2027. Costs no water.")
+    expect tab.count(css("rect.added")) == 1
+    expect tab.texts(css("[aria-label='In the shadow of'] small")) == ["Train 1 · 4–8 Mar 2027"]
+
+    tab.click("Service Train 1")
+    expect tab.is_visible("Costs 125 m³") and tab.count(css("main button:not(.plain)")) == 0
+    expect tab.texts(css("[aria-label='Its shadow shelters'] a")) == ["Service Pump A"]
+  })
+}
+
+test "the manager approves and then withdraws, and the engineer sees why"
+    with scenarios, test_tabs {
+  play(() => {
+    (manager, ivy, _) = set_up_team()
+    address = "/shutdowns/{request(ivy, "Pump A", 3, 5)}"
+    (office, workshop) = (manager.open_tab(address), ivy.open_tab(address))
+    office.click("Approve: Service Pump A")
+    expect becomes_true(15s, () => workshop.is_visible("Approved"))
+
+    office.click("Withdraw approval: Service Pump A")
+    office.type("Reason", "The minister is visiting.")
+    office.click(css("dialog button.danger"))
+    expect becomes_true(15s, () => workshop.is_visible("The minister is visiting."))
+    expect workshop.texts(css(".history p")) == [
+      "Plant manager withdrew the approval for 3–5 Mar 2027",
+      "Plant manager approved 3–5 Mar 2027",
+      "ivy requested 3–5 Mar 2027",
+    ]
+  })
+}
+
+test "Approve is stopped once if the dates have moved under the manager's eyes"
+    with scenarios, test_tabs {
+  play(() => {
+    (manager, ivy, _) = set_up_team()
+    id = request(ivy, "Pump A", 3, 5)
+    tab = manager.open_tab("/shutdowns/{id}")
+    move(ivy, id, 10)
+    expect becomes_true(15s, () => tab.is_visible("Pump A · 10–12 Mar 2027"))
+    tab.click("Approve: Service Pump A")
+    expect tab.has_text(css("body"), "has changed since")
+    expect shutdown_of(ivy, id).status == :requested
+    tab.click("Approve: Service Pump A")
+    expect shutdown_of(ivy, id).status == :approved
+  })
+}
+
+test "an engineer cancels one shutdown, and ends another early" with scenarios, test_tabs {
+  play(() => {
+    (manager, ivy, _) = set_up_team()
+    (begun, later) = (approved(manager, ivy, "Pump A", 1, 5), request(ivy, "Pump B", 9, 9))
+    wait(24h)
+    tab = ivy.open_tab("/shutdowns/{begun}")
+    expect tab.is_visible("Under way") and not tab.is_visible("Cancel the shutdown")
+    tab.click("End early")
+    tab.click("End it today")
+    expect tab.is_visible("Pump A · 1–2 Mar 2027") and tab.is_visible("Costs 40 m³")
+
+    tab.visit("/shutdowns/{later}")
+    tab.click("Cancel the shutdown")
+    tab.click("Cancel it")
+    expect tab.is_visible("Canceled") and not tab.is_visible("Cancel the shutdown")
+  })
+}
