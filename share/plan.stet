@@ -16,6 +16,9 @@ pub data Plan {
 
 pub fn Plan.shutdown(self, id: Str) -> Shutdown? { @shutdowns.first_where(it => it.id == id) }
 
+// The units that the person who asked may plan shutdowns for.
+pub fn Plan.own_units(self) -> List<Unit> { @units.filter(unit => @role.stage() == unit.stage) }
+
 // Only a canceled shutdown can outlast its unit.
 pub fn Plan.unit_name(self, id: Str) -> Text {
   @units.first_where(unit => unit.id == id)?.name else "Removed unit"

@@ -12,7 +12,9 @@ pub type Note = Text where it.char_count() <= 1_000, "Keep the note to 1,000 cha
 pub type Reason = Text
   where not it.is_blank() and it.char_count() <= 500, "Give a reason, in up to 500 characters."
 
-pub type Length = Int where 1 <= it <= 90, "A shutdown lasts from 1 to 90 days."
+pub const max_length = 90
+
+pub type Length = Int where 1 <= it <= max_length, "A shutdown lasts from 1 to 90 days."
 
 // What an engineer chooses. The job could be done any time from `earliest` to `deadline`, which is
 // its window, and is planned for `start`.

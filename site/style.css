@@ -1,4 +1,5 @@
 @import "stet/look";
+@import "./planner.css";
 @import "./timeline.css";
 
 /* The build works out the page's colors from this one, the blue of the Gulf. */

@@ -7,6 +7,7 @@ import ./account_screen
 import ./demand_screen
 import ./overview_screen
 import ./people_screen
+import ./planner/screens
 import ./plant_screen
 import ./reset_screens
 import ./shutdown_screen

@@ -89,5 +89,6 @@ pub view EngineerButtons(planned: Shutdown, today: Day) {
     >
       "Cancel the shutdown"
     </button>
+    <a class="button primary" href="/shutdowns/{planned.id}/edit">"Move or edit"</a>
   }
 }

@@ -1,4 +1,5 @@
 // The pieces that describe a job, wherever it's shown.
+import icons { Icon }
 import ../../share/appraisal { Appraisal }
 import ../../share/cost { Quote }
 import ../../share/plan { Plan }
@@ -6,6 +7,13 @@ import ../../share/shutdown { Phase, Shutdown }
 import ../../share/wording { span_text, water }
 
 pub view PhaseBadge(phase: Phase) { <span class="badge {phase.tone}">{phase.label}</span> }
+
+// This draws nothing for someone who isn't an engineer.
+pub view PlanButton(current: Plan) {
+  if current.role.stage() is not none {
+    <a class="button primary" href="/new"><Icon name={icons.plus}/>"Plan a shutdown"</a>
+  }
+}
 
 pub fn cost_text(quote: Quote) -> Text {
   if quote.loss == 0 { "Costs no water" } else { "Costs {water(quote.loss)}" }

@@ -9,6 +9,7 @@ import ../../share/wording { day_text, span_text, stages_text, water }
 import ../../src/example
 import ../../src/overview
 import ./day_panel { DayPanel }
+import ./job_parts { PlanButton }
 import ./layout { Shell }
 import ./timeline/chart { ChartLegend, OutputChart }
 import ./timeline/frame { Timeline }
@@ -38,6 +39,7 @@ view OverviewScreen(
   <title>"Overview"</title>
   <header>
     <hgroup><h1>"Shutdown plan"</h1><p>"Today is {day_text(@current.today)}."</p></hgroup>
+    <PlanButton current={@current}/>
   </header>
   <Figures current={@current} schedule={@proposed} shown={@shown}/>
   <div class="with-aside">

@@ -1,6 +1,7 @@
 // One shutdown: what it costs, which jobs it depends on, and what has happened to it.
 import widgets/relative_time { RelativeTime }
 import ../../share/appraisal
+import ../../share/calendar { date_of }
 import ../../share/plan { Plan }
 import ../../share/shutdown { Shutdown }
 import ../../share/wording { day_text, span_text }
@@ -71,6 +72,14 @@ view Effect(current: Plan, planned: Shutdown) {
   if appraisal.better_dates(current, planned) is some(better) {
     <div class="alert primary better">
       <span>"Better dates: {span_text(better.days)}. {cost_text(better)}."</span>
+      if current.role.stage() == planned.stage {
+        <a
+          class="button small"
+          href="/shutdowns/{planned.id}/edit?start={date_of(better.days.first)}"
+        >
+          "Move it there"
+        </a>
+      }
     </div>
   }
   <div class="card stack">

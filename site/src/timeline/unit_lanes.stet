@@ -1,10 +1,10 @@
 // A lane for each unit, with its shutdowns and the shadows that it could use.
-import ../../../share/calendar { Day, Span }
+import ../../../share/calendar { Day, Span, date_of }
 import ../../../share/output { Schedule }
 import ../../../share/plan { Plan }
 import ../../../share/plant { Stage, Unit }
 import ../../../share/shadow { Shadow }
-import ../../../share/shutdown { Shutdown }
+import ../../../share/shutdown { Shutdown, max_length }
 import ../../../share/wording { span_text, water }
 import ./frame { Lane, Stretch }
 
@@ -41,7 +41,15 @@ view UnitLane(current: Plan, approved: Schedule, unit: Unit, shown: Span) {
         class="shadow"
         class.partial={found.loss > 0}
         data-tip={describe(unit, found)}
-      />
+      >
+        if current.role.stage() == unit.stage {
+          (start, days) = (date_of(found.days.first), min(found.days.length(), max_length))
+          <a
+            href="/new?unit={unit.id}&start={start}&days={days}"
+            aria-label={describe(unit, found)}
+          ></a>
+        }
+      </Stretch>
     }
     for row, jobs in @rows key row {
       for planned in jobs {

@@ -1,0 +1,145 @@
+// The inside of the form that plans a new shutdown or moves one.
+import editing { Draft }
+import ../../../share/appraisal
+import ../../../share/calendar { Day, Span, date_of, horizon }
+import ../../../share/cost
+import ../../../share/output { Outage }
+import ../../../share/plan { Plan }
+import ../../../share/shadow
+import ../../../share/shutdown { Job }
+import ../../../share/wording { span_text }
+import ../job_chart { JobChart }
+import ../job_parts { CostLine, RelatedJobs }
+import ../layout { Field }
+import ./choices { CostCalendar, Suggestions }
+
+// Enough of a job to look for its dates.
+data Search { unit_id: Text, length: Int, window: Span }
+
+// `own_id` is empty for a new job. `children` is the end of the form, with its buttons.
+pub view Planner(current: Plan, own_id: Str, edit draft: Draft<Job>, children: view()) {
+  live search = search_in(@draft, current.today)
+  live chosen = chosen_days(@draft, @search)
+
+  <div class="planner">
+    <JobFields current={current} draft={edit @draft}/>
+    <div class="stack choices">
+      if @search is some(wanted) {
+        <Choices
+          current={current}
+          own_id={own_id}
+          search={wanted}
+          chosen={@chosen}
+          on.pick={@draft.start.set(date_of(value))}
+        />
+      } else {
+        <p class="empty">"Enter how long the job takes, and a window that has room for it."</p>
+      }
+    </div>
+    <div class="card stack outcome">
+      <Field label="Start" type="date" value={edit @draft.start} required/>
+      if @search is some(wanted) and @chosen is some(days) {
+        <Outcome
+          current={current}
+          outage={Outage { unit_id: wanted.unit_id, days }}
+          own_id={own_id}
+        />
+      } else {
+        <p class="muted">"Pick dates inside the job's window."</p>
+      }
+      children()
+    </div>
+  </div>
+}
+
+// The window is cut down to the days that can be planned, since a date can be half typed.
+fn search_in(draft: Draft<Job>, today: Day) -> Search? {
+  (unit_id, length) = (try draft.unit_id.value(), try draft.length.value())
+  first = max(today, (try draft.earliest.value()).day_number())
+  last = min(today + horizon, (try draft.deadline.value()).day_number())
+  if last - first + 1 < length { return none }
+  Search { unit_id, length, window: Span { first, last } }
+}
+
+fn chosen_days(draft: Draft<Job>, search: Search?) -> Span? {
+  wanted = try search
+  days = Span.starting((try draft.start.value()).day_number(), wanted.length)
+  if wanted.window.covers(days) { days } else { none }
+}
+
+view JobFields(current: Plan, edit draft: Draft<Job>) {
+  <div class="card stack job-fields">
+    <Field
+      label="Job"
+      value={edit @draft.title}
+      placeholder="Replace seals"
+      required
+      autocomplete="off"
+    />
+    <div class="pair">
+      <label>
+        "Unit"
+        <select value={edit @draft.unit_id}>
+          for unit in current.own_units() { <option value={unit.id}>{unit.name}</option> }
+        </select>
+      </label>
+      <Field label="Days" type="number" value={edit @draft.length} required/>
+      <Field label="Earliest start" type="date" value={edit @draft.earliest} required/>
+      <Field label="Deadline" type="date" value={edit @draft.deadline} required/>
+    </div>
+    <label>"Note" <textarea value={edit @draft.note}></textarea></label>
+  </div>
+}
+
+view Choices(current: Plan, own_id: Str, search: Search, chosen: Span?, on.pick: Day) {
+  live others = current.approved(search.window, except: own_id)
+  live quotes = cost.quotes_in(@others, search.unit_id, search.length, search.window)
+  live outage = Outage { unit_id: search.unit_id, days: chosen else @quotes[0].days }
+
+  <h2>"Best dates"</h2>
+  <Suggestions
+    current={current}
+    unit_id={search.unit_id}
+    own_id={own_id}
+    quotes={@quotes}
+    start={chosen?.first}
+    on.pick={on.pick(value)}
+  />
+  <div class="card stack">
+    <h2>"Water lost, in m³, for each start date"</h2>
+    <CostCalendar
+      quotes={@quotes}
+      usual={shadow.loss_alone(@others, @outage)}
+      chosen={chosen}
+      on.pick={on.pick(value)}
+    />
+  </div>
+  if chosen is some(days) {
+    <div class="card stack">
+      <JobChart
+        current={current}
+        outage={@outage}
+        own_id={own_id}
+        shown={
+          if search.window.length() <= 120 { search.window } else { job_chart.weeks_around(days) }
+        }
+        on.pick={if search.window.covers(Span.starting(value, search.length)) { on.pick(value) }}
+      />
+    </div>
+  }
+}
+
+view Outcome(current: Plan, outage: Outage, own_id: Str) {
+  live found = appraisal.appraise(current, outage, own_id)
+
+  <h2>{span_text(outage.days)}</h2>
+  <CostLine found={@found}/>
+  if not @found.problem.is_empty() {
+    <p class="alert warning">"As things stand, these dates can't be approved. {@found.problem}"</p>
+  }
+  <RelatedJobs
+    current={current}
+    heading="Can't be approved along with"
+    jobs={appraisal.rivals(current, outage, own_id)}
+  />
+}
