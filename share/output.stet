@@ -49,6 +49,11 @@ pub fn Schedule.shortfall(self, day: Day) -> Int {
   max(0, demand - @output(day))
 }
 
+// How far output is above demand on the tightest of these days that has one.
+pub fn Schedule.least_spare(self, days: Span) -> Int? {
+  days.days().filter_map(day => @demand.get(day).map(wanted => @output(day) - wanted)).min()
+}
+
 // Whether demand has been entered for all these days, and is met on each.
 pub fn Schedule.meets_demand(self, days: Span) -> Bool {
   // Nobody goes without water: every stage can pass all that's wanted, on every one of the days.

@@ -35,6 +35,9 @@
 .job-link a { font-weight: 600; color: inherit; text-decoration: none }
 .job-link a:hover { text-decoration: underline }
 .job-link small { display: block; color: var(--muted-foreground) }
+.request-card { display: grid; gap: 1rem 2rem; align-items: start }
+@media (min-width: 60rem) { .request-card { grid-template-columns: 18rem minmax(0, 1fr) auto } }
+.request-card .stack { --gap: .6rem }
 .facts { display: grid; grid-template-columns: auto 1fr; gap: .4rem 1rem }
 .facts dt { color: var(--muted-foreground); font-weight: 400 }
 .facts dd { margin: 0; text-align: end }

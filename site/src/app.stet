@@ -4,6 +4,7 @@ import calls { CallError }
 import site
 import ./layout { Plain }
 import ./account_screen
+import ./approvals_screen
 import ./demand_screen
 import ./overview_screen
 import ./people_screen

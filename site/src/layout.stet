@@ -7,6 +7,7 @@ import widgets/menus
 import widgets/toasts
 import widgets/tooltips
 import ../../src/account { Me }
+import ../../src/overview
 import ./sign_in { SignInAgain }
 
 // Goes around every screen.
@@ -27,6 +28,8 @@ pub view Plain(children: view()) in Layout { <main class="flow narrow">children(
 // Goes around the screens that need an account.
 pub view Shell(children: view()) in Layout {
   live me = await Server.account.me()
+  live whole_plan = await Server.overview.current()
+  live waiting = @whole_plan.waiting().size
 
   // One team's plan changes what another's costs, so every screen follows the others' changes.
   task live { await Server.follow_changes() }
@@ -36,6 +39,11 @@ pub view Shell(children: view()) in Layout {
       <a class="brand" href="/"><Icon name={icons.droplets}/>"In the Shadow"</a>
       <nav>
         <a href="/" aria-current={current("")}><Icon name={icons.chart_gantt}/>"Overview"</a>
+        <a href="/approvals" aria-current={current("approvals")}>
+          <Icon name={icons.stamp}/>
+          "Approvals"
+          if @waiting > 0 { <span class="badge warning">"{@waiting}"</span> }
+        </a>
         <a href="/demand" aria-current={current("demand")}><Icon name={icons.gauge}/>"Demand"</a>
         <a href="/plant" aria-current={current("plant")}><Icon name={icons.factory}/>"Plant"</a>
       </nav>

@@ -1,0 +1,62 @@
+// The requests that are waiting, each with what the manager needs to decide it.
+import ../../share/appraisal
+import ../../share/plan { Plan }
+import ../../share/shutdown { Shutdown }
+import ../../share/wording { span_text, water }
+import ../../src/overview
+import ./decisions { ManagerButtons }
+import ./job_parts { CostLine, JobLink, RelatedJobs, cost_text }
+import ./layout { Shell }
+
+view ApprovalsScreen() at "/approvals" in Shell {
+  live current = await Server.overview.current()
+  live waiting = @current.waiting()
+
+  <title>"Approvals"</title>
+  <hgroup>
+    <h1>"Approvals"</h1>
+    <p>"The soonest comes first. Each is judged against everything that's already approved."</p>
+  </hgroup>
+  if @waiting.is_empty() { <p class="empty">"No requests are waiting."</p> }
+  <div class="stack" tabindex="-1">
+    for request in @waiting { <Request current={@current} request={request}/> }
+  </div>
+}
+
+view Request(current: Plan, request: Shutdown) {
+  live outage = request.job.outage()
+  live found = appraisal.appraise(current, @outage, request.id)
+
+  <article class="card request-card" aria-label={request.job.title}>
+    <div class="stack">
+      <JobLink current={current} planned={request}/>
+      if not request.job.note.is_blank() { <p class="note muted">{request.job.note}</p> }
+    </div>
+    <div class="stack">
+      <CostLine found={@found}/>
+      if current.approved(@outage.days).with_outage(@outage).least_spare(@outage.days)
+            is some(spare)
+          and @found.problem.is_empty() {
+        <p class="status success">"Demand is met, with at least {water(spare)} a day to spare."</p>
+      } else {
+        <p class="alert danger">"This can't be approved. {@found.problem}"</p>
+      }
+      if appraisal.better_dates(current, request) is some(better) {
+        <p class="status primary">"Better dates: {span_text(better.days)}. {cost_text(better)}."</p>
+      }
+      <div class="columns">
+        <RelatedJobs current={current} heading="In the shadow of" jobs={@found.shelter}/>
+        <RelatedJobs
+          current={current}
+          heading="Can't be approved along with"
+          jobs={appraisal.rivals(current, @outage, request.id)}
+        />
+      </div>
+    </div>
+    <div class="row">
+      if current.role is :manager {
+        <ManagerButtons planned={request} quote={@found.quote} today={current.today}/>
+      }
+    </div>
+  </article>
+}
