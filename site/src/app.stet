@@ -12,6 +12,7 @@ import ./planner/screens
 import ./plant_screen
 import ./reset_screens
 import ./shutdown_screen
+import ./shutdowns_screen
 import ./sign_in { SignInForm }
 
 // The page's settings, which an ordinary app leaves as they are.

@@ -39,6 +39,9 @@ pub view Shell(children: view()) in Layout {
       <a class="brand" href="/"><Icon name={icons.droplets}/>"In the Shadow"</a>
       <nav>
         <a href="/" aria-current={current("")}><Icon name={icons.chart_gantt}/>"Overview"</a>
+        <a href="/shutdowns" aria-current={current("shutdowns")}>
+          <Icon name={icons.wrench}/>"Shutdowns"
+        </a>
         <a href="/approvals" aria-current={current("approvals")}>
           <Icon name={icons.stamp}/>
           "Approvals"
