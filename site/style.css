@@ -38,6 +38,8 @@
 .request-card { display: grid; gap: 1rem 2rem; align-items: start }
 @media (min-width: 60rem) { .request-card { grid-template-columns: 18rem minmax(0, 1fr) auto } }
 .request-card .stack { --gap: .6rem }
+.short-days { display: grid; gap: .6rem }
+.advice { margin-top: .25rem; padding-left: calc(.6rem + 3px); font-size: .8125rem; color: var(--primary-text) }
 .facts { display: grid; grid-template-columns: auto 1fr; gap: .4rem 1rem }
 .facts dt { color: var(--muted-foreground); font-weight: 400 }
 .facts dd { margin: 0; text-align: end }

@@ -4,7 +4,7 @@ import server/scenarios
 import ./account { signed_in }
 import ./main { play }
 import ./people { invited }
-import ./scenes { approved, request, set_up_team }
+import ./scenes { approved, request, set_demand, set_up_team }
 
 // Output is 100, but 80 on the 2nd and 3rd, and 75 from the 4th to the 6th. Pump B is only
 // requested.
@@ -92,5 +92,35 @@ test "each unit's lane has its jobs, and the shadows that it could use" with sce
     expect tab.attribute(css("[aria-label='Train 1'] .shadow.partial"), "data-tip")
       == "Train 1 can stop on 2–3 Mar 2027 and lose only 5 m³ more a day"
     expect tab.count(css("[aria-label='Train 2'] .shadow")) == 0
+  })
+}
+
+test "raising demand warns everyone of the short days and their jobs, however far off"
+    with scenarios, test_tabs {
+  play(() => {
+    (manager, ivy, sam) = set_up_team()
+    set_demand(manager, 62, 70, 70)
+    _ = (approved(manager, ivy, "Pump A", 62, 65), approved(manager, ivy, "Pump B", 67, 68))
+    expect sam.open_tab("/").count(css(".short-days")) == 0
+
+    set_demand(manager, 64, 66, 81)
+    tab = sam.open_tab("/")
+    expect tab.is_visible("The approved plan falls below demand on 3–4 May 2027.")
+    expect tab.texts(css(".short-days a")) == ["Service Pump A"]
+  })
+}
+
+test "an engineer is told which of their own jobs should move" with scenarios, test_tabs {
+  play(() => {
+    (manager, ivy, sam) = set_up_team()
+    _ = (approved(manager, sam, "Train 1", 10, 12), request(sam, "Train 2", 3, 4))
+    _ = (approved(manager, ivy, "Pump A", 3, 4), request(ivy, "Pump B", 4, 4))
+    _ = request(ivy, "Pump C", 12, 12)
+    expect ivy.open_tab("/").texts(css(".advice"))
+      == ["Save 40 m³ on 10–11 Mar 2027.", "Below demand. Try 10 Mar 2027."]
+
+    // Train 2 is too large to stop on any day, and Train 1 could share Pump A's two days.
+    expect sam.open_tab("/").texts(css(".advice"))
+      == ["Below demand.", "Save 40 m³ on 2–4 Mar 2027."]
   })
 }

@@ -8,6 +8,7 @@ import ../../share/shadow
 import ../../share/wording { day_text, span_text, stages_text, water }
 import ../../src/example
 import ../../src/overview
+import ./attention { ShortDays, WorthALook }
 import ./day_panel { DayPanel }
 import ./job_parts { PlanButton }
 import ./layout { Shell }
@@ -41,6 +42,7 @@ view OverviewScreen(
     <hgroup><h1>"Shutdown plan"</h1><p>"Today is {day_text(@current.today)}."</p></hgroup>
     <PlanButton current={@current}/>
   </header>
+  <ShortDays current={@current}/>
   <Figures current={@current} schedule={@proposed} shown={@shown}/>
   <div class="with-aside">
     <div class="card stack">
@@ -68,7 +70,9 @@ view OverviewScreen(
         <ShadowLegend/>
       </ChartLegend>
     </div>
-    <div class="stack"><DayPanel schedule={@proposed} day={@picked}/></div>
+    <div class="stack">
+      <DayPanel schedule={@proposed} day={@picked}/><WorthALook current={@current}/>
+    </div>
   </div>
 }
 

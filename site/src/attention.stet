@@ -1,0 +1,75 @@
+// What the overview asks people to act on.
+import ../../share/appraisal
+import ../../share/calendar { Span, horizon }
+import ../../share/plan { Plan }
+import ../../share/shadow
+import ../../share/shutdown { Shutdown }
+import ../../share/wording { listed, span_text, water }
+import ./job_parts { JobLink }
+
+// Demand can rise after an approval, so this looks at every day ahead, and not just those on
+// screen.
+pub view ShortDays(current: Plan) {
+  live ahead = Span { first: current.today, last: current.today + horizon }
+  live runs = calendar.runs_of(shadow.short_days(current.approved(@ahead), @ahead))
+
+  if @runs.is_empty() { return }
+
+  <div class="alert danger short-days" role="alert">
+    <strong>"The approved plan falls below demand on {runs_text(@runs)}."</strong>
+    <div class="columns">
+      for planned in current.approved_during(@ahead)
+          if @runs.any(run => run.overlaps(planned.job.days())) {
+        <JobLink current={current} planned={planned}/>
+      }
+    </div>
+  </div>
+}
+
+fn runs_text(runs: [Span]) -> Text {
+  var parts = runs[..min(runs.size, 3)].map(run => span_text(run))
+  if runs.size > 3 { parts.push("later days too") }
+  listed(parts)
+}
+
+data Prompt { planned: Shutdown, advice: Text }
+
+// An engineer gets their own stage's jobs, and anyone else gets every stage's.
+pub view WorthALook(current: Plan) {
+  live own_stage = current.role.stage()
+  live prompts = current.shutdowns
+    .filter(it => (@own_stage is none or @own_stage == it.stage) and it.can_change(current.today))
+    .sorted_by(it => it.job.start)
+    .filter_map(it => advice_on(current, it).map(advice => Prompt { planned: it, advice }))
+
+  <article class="card stack prompts">
+    <h2>
+      if @own_stage is none { "Jobs worth a look" } else { "Your jobs worth a look" }
+    </h2>
+    if @prompts.is_empty() {
+      <p class="muted">"None of the planned jobs would gain by moving."</p>
+    }
+    for prompt in @prompts key prompt.planned.id {
+      <div>
+        <JobLink current={current} planned={prompt.planned}/>
+        <p class="advice">{prompt.advice}</p>
+      </div>
+    }
+  </article>
+}
+
+fn advice_on(current: Plan, planned: Shutdown) -> Text? {
+  present = appraisal.quote_for(current, planned)
+  better = appraisal.better_dates(current, planned)
+  trouble = match planned.phase(current.today) {
+    :declined => "Declined."
+    :lapsed => "Its start has gone by."
+    _ if present.verdict is :short => "Below demand."
+    else => {
+      cheaper = try better
+      return "Save {water(present.loss - cheaper.loss)} on {span_text(cheaper.days)}."
+    }
+  }
+
+  if better is some(quote) { "{trouble} Try {span_text(quote.days)}." } else { trouble }
+}
