@@ -73,3 +73,19 @@ test "an engineer reads the demand, but can't enter it" with scenarios, test_tab
     expect ivy.send(Server.demand.change([lowering])) fails e and e.message == refusal
   })
 }
+
+test "the manager pastes a column from a spreadsheet, and is warned of a short day"
+    with scenarios, test_tabs {
+  play(() => {
+    manager = set_up_plant()
+    tab = manager.open_tab("/demand")
+    tab.click(css("tbody tr[aria-rowindex='3'] td:nth-child(2)"))
+    tab.paste(css("[role=grid]"), "85\n1,200\n90\n")
+    expect [1, 2, 3, 4, 5].map(day => cells(tab, day)[1]) == ["70", "85", "1,200", "90", "70"]
+    expect tab.is_visible("The approved plan falls below demand on 3 Mar 2027.")
+
+    tab.press("Delete")
+    expect tab.has_text(css("body"), "Demand can be changed, but not cleared.")
+    expect plan_of(manager).demand.get(march(2)) == 85
+  })
+}

@@ -1,6 +1,7 @@
 // Each day's demand, beside the output that's planned for it. The manager edits it here.
 import calls
 import fields
+import time
 import extra/data_table
 import extra/data_table/grid
 import widgets/toasts
@@ -10,9 +11,11 @@ import ../../share/plant { Volume }
 import ../../share/wording { day_text, stages_text }
 import ../../src/demand { DemandChange }
 import ../../src/overview
+import ./attention { ShortDays }
 import ./layout { Field, Shell }
 
-data DayRow { day: Day, demand: Volume?, output: Int, spare: Int?, limiting: Text }
+// The demand is text, since a column of numbers would refuse a spreadsheet's "240,000".
+data DayRow { day: time.Date, demand: Text, output: Int, spare: Int?, limiting: Text }
 
 DayRow is fields.Fields
 
@@ -20,10 +23,15 @@ view DemandScreen() at "/demand" in Shell {
   live current = await Server.overview.current()
 
   <title>"Demand"</title>
-  <hgroup>
-    <h1>"Demand"</h1>
-    <p>"A shutdown can be approved only on days whose demand has been entered and would be met."</p>
-  </hgroup>
+  <header>
+    <hgroup>
+      <h1>"Demand"</h1>
+      <p>
+        "A shutdown can be approved only on days whose demand has been entered and would be met."
+      </p>
+    </hgroup>
+  </header>
+  <ShortDays current={@current}/>
   <div class="with-aside">
     <div><DemandGrid current={@current}/></div>
     if @current.role is :manager { <RangeForm today={@current.today}/> }
@@ -56,7 +64,7 @@ view DemandGrid(current: Plan) {
   live rows = day_rows(current)
   live columns = [
     data_table.column("day", "Day", sortable: false, width: 160),
-    data_table.column("demand", "Demand (m³)", sortable: false, width: 140),
+    data_table.column("demand", "Demand (m³)", sortable: false, width: 140, numeric: true),
     data_table.column("output", "Output (m³)", sortable: false, width: 140),
     data_table.column("spare", "To spare (m³)", sortable: false, width: 140),
     data_table.column("limiting", "Limiting stage", sortable: false),
@@ -75,13 +83,9 @@ view DemandGrid(current: Plan) {
 
 view DayCell(row: DayRow, field: Str) {
   match field {
-    "day" => "{day_text(row.day)}"
+    "day" => "{day_text(row.day.day_number())}"
     "demand" => {
-      if row.demand is some(volume) {
-        {volume.with_commas()}
-      } else {
-        <span class="muted">"Not entered"</span>
-      }
+      if row.demand.is_empty() { <span class="muted">"Not entered"</span> } else { "{row.demand}" }
     }
     "output" => "{row.output.with_commas()}"
     "spare" => {
@@ -102,8 +106,8 @@ fn day_rows(current: Plan) -> List<DayRow> {
   days.days().map(day => {
     (wanted, output) = (schedule.demand.get(day), schedule.output(day))
     DayRow {
-      day,
-      demand: wanted,
+      day: date_of(day),
+      demand: wanted.map(volume => volume.with_commas()) else "",
       output,
       spare: wanted.map(volume => output - volume),
       limiting: stages_text(schedule.limiting_stages(day)),
@@ -114,11 +118,27 @@ fn day_rows(current: Plan) -> List<DayRow> {
 action save(edits: List<grid.Edit<DayRow>>) {
   queue if running
 
-  var changes = List<DemandChange>()
-  for edited in edits {
-    volume = edited.after.demand else fail calls.invalid("Demand can be changed, but not cleared.")
-    changes.push(DemandChange { day: edited.before.day, was: edited.before.demand, volume })
-  }
-
+  changes = edits.map(edited => change_for(edited.before, edited.after.demand))
   await Server.demand.change(changes)
 }
+
+fn change_for(row: DayRow, typed: Str) -> DemandChange {
+  if typed.is_blank() {
+    fail calls.invalid("Demand can be changed, but not cleared.")
+  }
+
+  volume = read_volume(typed) else fail calls.invalid(
+    "Nothing was changed. “{typed}” isn't a whole number from 0 to 10,000,000."
+  )
+  DemandChange { day: row.day.day_number(), was: read_volume(row.demand), volume }
+}
+
+// Commas have to be between thousands, so that "1,5" isn't taken for 15.
+fn read_volume(text: Str) -> Volume? {
+  figure = text.trim()
+  number = try figure.replace(",", "").to_int()
+  if figure.has(',') and figure != number.with_commas() { none } else { Volume.of(number) }
+}
+
+expect read_volume(each("240000", " 240,000 ")) == 240_000
+expect read_volume(each("", "1,5", "2.5", "-1", "10,000,001")) is none
