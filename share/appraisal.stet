@@ -29,13 +29,20 @@ pub fn quote_for(current: Plan, planned: Shutdown) -> Quote {
   cost.quote(current.approved(planned.job.days(), except: planned.id), planned.job.outage())
 }
 
-// The jobs that would cost more if this one were moved away.
+// The jobs that would cost more if this one were called off.
 pub fn sheltered_by(current: Plan, caster: Shutdown) -> List<Shutdown> {
+  dearer_after(current, caster, Shutdown { ..caster, status: :canceled })
+}
+
+// The other jobs that would cost more if `caster` became `changed`.
+pub fn dearer_after(current: Plan, caster: Shutdown, changed: Shutdown) -> List<Shutdown> {
   if caster.status != :approved { return [] }
-  rest = Plan { ..current, shutdowns: current.shutdowns.filter(it => it.id != caster.id) }
-  (rest.approved_during(caster.job.days()) + rest.waiting()).filter(other => {
-    other.job.days().overlaps(caster.job.days())
-      and quote_for(rest, other).loss > quote_for(current, other).loss
+  shutdowns = current.shutdowns.filter(it => it.id != caster.id) + [changed]
+  later = Plan { ..current, shutdowns }
+  (current.approved_during(caster.job.days()) + current.waiting()).filter(other => {
+    other.id != caster.id
+      and other.job.days().overlaps(caster.job.days())
+      and quote_for(later, other).loss > quote_for(current, other).loss
   })
 }
 

@@ -32,6 +32,12 @@ test "a job shelters only those that would cost more without it" {
   expect sheltered_by(plan_with([bank, copy pump]), pump).is_empty()
 }
 
+test "a move exposes only the jobs that it no longer covers" {
+  train = job("train 1", 3, 8, :approved)
+  current = plan_with([copy train, job("pump a", 3, 4, :approved), job("bank 1", 6, 7, :approved)])
+  expect ids(dearer_after(current, train, job("train 1", 4, 9, :approved))) == ["pump a"]
+}
+
 test "rivals are the waiting requests that would leave a job short" {
   pump = job("pump a", 3, 5, :requested)
   current = plan_with([

@@ -88,7 +88,8 @@ view EditForm(current: Plan, planned: Shutdown, start: time.Date?) {
   var draft =
     Draft.of(planned.job).preset((edit new) => if start is some(date) { new.start.set(date) })
   live decision = calls.deciding_on(planned.status)
-  live is_moved = @draft.value() is some(job) and job.outage() != planned.job.outage()
+  live edited = Shutdown { ..planned, job: @draft.value() else planned.job }
+  live is_moved = @edited.job.outage() != planned.job.outage()
 
   <form
     edits={edit @draft}
@@ -106,7 +107,7 @@ view EditForm(current: Plan, planned: Shutdown, start: time.Date?) {
         <RelatedJobs
           current={current}
           heading="These would lose its shadow"
-          jobs={appraisal.sheltered_by(current, planned)}
+          jobs={appraisal.dearer_after(current, planned, @edited)}
         />
       }
       <div class="row">
