@@ -21,9 +21,12 @@
 .short-form { max-width: 26rem }
 .stage-card { border-top: 3px solid var(--stage) }
 .badge.stage { color: var(--stage); background: color-mix(in srgb, var(--stage) 12%, transparent) }
+nav .badge { color: var(--warning); background: var(--warning-soft); font-weight: 600 }
+.people li { align-items: center; gap: .75rem }
+@media (max-width: 48rem) { .stats dt + dd { font-size: 1.375rem } }
 .toolbar h2 { margin: 0 }
 .paging { --gap: 0 }
-.empty .row { justify-content: center }
+.empty .row { justify-content: center; margin-block: 1rem }
 
 .cost { display: flex; flex-wrap: wrap; align-items: baseline; gap: .2rem .9rem }
 .cost strong { font-size: 1.25rem; letter-spacing: -.01em }
@@ -40,16 +43,18 @@
 .request-card .stack { --gap: .6rem }
 .short-days { display: grid; gap: .6rem }
 .advice { margin-top: .25rem; padding-left: calc(.6rem + 3px); font-size: .8125rem; color: var(--primary-text) }
-.facts { display: grid; grid-template-columns: auto 1fr; gap: .4rem 1rem }
+.facts { margin: 0; align-items: baseline; display: grid; grid-template-columns: auto 1fr; gap: .4rem 1rem }
 .facts dt { color: var(--muted-foreground); font-weight: 400 }
 .facts dd { margin: 0; text-align: end }
 .note { display: block; white-space: pre-line; overflow-wrap: anywhere }
-.history { display: grid; gap: .75rem; padding: 0; list-style: none }
+.history { display: grid; gap: .75rem; padding: 0; list-style: none; margin: 0 }
+.history p, .request-card .columns { margin: 0 }
 
 .stage-meter { display: grid; gap: .3rem }
 .meter { height: .5rem; border-radius: .25rem; background: var(--secondary) }
 .meter > div { height: 100%; border-radius: inherit; background: var(--stage); transition: width .15s }
 
+main.narrow { padding-top: 10vh }
 .sign-in { width: 100%; max-width: 26rem; margin-inline: auto }
 .sign-in .logo { width: 2.5rem; height: 2.5rem; color: var(--primary-text) }
 .signed-out { visibility: hidden }

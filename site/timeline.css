@@ -2,13 +2,14 @@
 :root {
   --water: light-dark(#1585bd, #55b8ea);
   --lost: light-dark(#e4e8ed, #303944);
-  --shade: light-dark(#aab7d3, #46547c);
+  --shade: light-dark(#b9c4dc, #46547c);
   --added: light-dark(#f3b65c, #b97f26);
   --short: light-dark(#dc4444, #f06a6a);
 }
 
 .timeline { --label-width: 7.5rem; overflow-x: auto; font-size: .8125rem }
-.lanes { position: relative; min-width: 50rem }
+.lanes { position: relative }
+.lanes:has(.unit-lane) { min-width: 50rem }
 .lane { display: grid; grid-template-columns: var(--label-width) 1fr }
 .lane-label {
   position: sticky; left: 0; z-index: 3; align-content: center; padding-right: .6rem;
@@ -21,10 +22,15 @@
 .marked { border: 1px solid color-mix(in srgb, var(--foreground) 45%, transparent); border-radius: 4px }
 
 .calendar { height: 2.75rem }
-.month { bottom: auto; padding-left: .35rem; overflow: hidden; font-weight: 600; border-left: 1px solid var(--border) }
+.month { bottom: auto; padding-left: .35rem; overflow: hidden; text-overflow: ellipsis; font-weight: 600; border-left: 1px solid var(--border) }
 .date { top: 1.5rem; display: flex; justify-content: center; font-size: .6875rem; color: var(--muted-foreground) }
 .date.monday { font-weight: 700; color: var(--foreground) }
 .date.today { font-weight: 700; color: var(--primary-text); text-decoration: underline 2px }
+
+@media (max-width: 48rem) {
+  .timeline { --label-width: 6rem }
+  .lanes:not(:has(.unit-lane)) .date:not(.monday) { display: none }
+}
 
 .chart { height: 12rem }
 .chart .lane-label { border-block: .6rem solid transparent }
@@ -54,13 +60,14 @@
 
 .stage-name { position: sticky; left: 0; width: fit-content; margin: .7rem 0 .2rem; font-size: inherit; font-weight: 600; color: var(--stage) }
 .unit-lane { height: calc(var(--rows) * 1.5rem + 1px); border-top: 1px solid color-mix(in srgb, var(--border) 60%, transparent) }
-.bar { top: calc(var(--row) * 1.5rem + 2px); bottom: auto; z-index: 2; height: calc(1.5rem - 4px) }
+.bar, .bar-title { top: calc(var(--row) * 1.5rem + 2px); bottom: auto; z-index: 2; height: calc(1.5rem - 4px) }
 .bar a {
   display: block; height: 100%; align-content: center; padding-inline: .3rem; overflow: hidden; text-overflow: ellipsis;
   font-size: .6875rem; font-weight: 600; line-height: 1; text-decoration: none;
   color: var(--card); background: var(--stage); border: 1.5px solid var(--stage); border-radius: 5px;
 }
 .bar.requested a { color: var(--stage); background: var(--card); border-style: dashed }
+.bar-title { align-content: center; padding-left: .3rem; overflow: hidden; text-overflow: ellipsis; font-size: .75rem; pointer-events: none }
 .shadow, .legend .free { background: var(--shade) }
 .shadow.partial, .legend .partial { background: repeating-linear-gradient(135deg, var(--shade) 0 2px, transparent 2px 6px) }
 .shadow a { display: block; height: 100% }

@@ -14,7 +14,7 @@ import ./state { SavedShutdown, SavedUnit, State }
 table ExampleJob | title: Str | stage: Stage | unit: Int | wait: Int | length: Length
     | is_approved: Bool {
   membranes | "Replace membranes"        | :salt_removal | 2 | 3  | 8 | true
-  impeller  | "Overhaul impeller"        | :intake       | 2 | 5  | 4 | true
+  impeller  | "Overhaul impeller"        | :intake       | 2 | 3  | 4 | true
   media     | "Renew filter media"       | :filtering    | 3 | 14 | 5 | true
   screens   | "Dredge and clean screens" | :intake       | 4 | 33 | 6 | true
   recovery  | "Service energy recovery"  | :salt_removal | 5 | 35 | 4 | true

@@ -1,6 +1,6 @@
 // The figures here are worked out by hand, for `small_plant` in share/output.tests.
 import test_tabs { BrowserTab, css }
-import server/scenarios
+import server/scenarios { wait }
 import ./account { signed_in }
 import ./main { play }
 import ./people { invited }
@@ -122,5 +122,13 @@ test "an engineer is told which of their own jobs should move" with scenarios, t
     // Train 2 is too large to stop on any day, and Train 1 could share Pump A's two days.
     expect sam.open_tab("/").texts(css(".advice"))
       == ["Below demand.", "Save 40 m³ on 2–4 Mar 2027."]
+  })
+}
+
+test "a screen that's left open moves on to the next day" with scenarios, test_tabs {
+  play(() => {
+    tab = open_overview()
+    wait(11h + 10m)
+    expect figures(tab)[0] == "80 m³" and tab.is_visible("Limited by Intake")
   })
 }

@@ -13,10 +13,12 @@ view ApprovalsScreen() at "/approvals" in Shell {
   live waiting = @current.waiting()
 
   <title>"Approvals"</title>
-  <hgroup>
-    <h1>"Approvals"</h1>
-    <p>"The soonest comes first. Each is judged against everything that's already approved."</p>
-  </hgroup>
+  <header>
+    <hgroup>
+      <h1>"Approvals"</h1>
+      <p>"The soonest comes first. Each is judged against everything that's already approved."</p>
+    </hgroup>
+  </header>
   if @waiting.is_empty() { <p class="empty">"No requests are waiting."</p> }
   <div class="stack" tabindex="-1">
     for request in @waiting { <Request current={@current} request={request}/> }

@@ -39,7 +39,10 @@ view OverviewScreen(
 
   <title>"Overview"</title>
   <header>
-    <hgroup><h1>"Shutdown plan"</h1><p>"Today is {day_text(@current.today)}."</p></hgroup>
+    <hgroup>
+      <h1>"Shutdown plan"</h1>
+      <p>"Today is {day_text(@current.today)}. On shaded days, output is already held down."</p>
+    </hgroup>
     <PlanButton current={@current}/>
   </header>
   <ShortDays current={@current}/>

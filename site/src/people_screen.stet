@@ -10,12 +10,16 @@ view PeopleScreen() at "/people" in Shell {
   live everyone = await Server.people.list()
 
   <title>"People"</title>
-  <hgroup>
-    <h1>"People"</h1>
-    <p>"Everyone sees the whole plan. An engineer can change only their own stage's shutdowns."</p>
-  </hgroup>
+  <header>
+    <hgroup>
+      <h1>"People"</h1>
+      <p>
+        "Everyone sees the whole plan. An engineer can change only their own stage's shutdowns."
+      </p>
+    </hgroup>
+  </header>
   <div class="columns">
-    <ul class="list wide">
+    <ul class="list wide people">
       for person in @everyone { <PersonRow person={person}/> }
     </ul>
     <InvitationForm/>
@@ -51,7 +55,7 @@ view PersonRow(person: Person) {
     <div>{person.name} <small>{person.email}</small></div>
     if person.is_invited { <span class="badge warning">"Invited"</span> }
     if person.is_disabled { <span class="badge danger">"Disabled"</span> }
-    <span class="badge">{person.role.label}</span>
+    <span>{person.role.label}</span>
     if person.may_change { <PersonMenu person={person}/> }
   </li>
 }

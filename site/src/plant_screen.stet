@@ -13,10 +13,12 @@ view PlantScreen() at "/plant" in Shell {
   live current = await Server.overview.current()
 
   <title>"Plant"</title>
-  <hgroup>
-    <h1>"Plant"</h1>
-    <p>"Water passes through all three stages, so the smallest of them sets the day's output."</p>
-  </hgroup>
+  <header>
+    <hgroup>
+      <h1>"Plant"</h1>
+      <p>"Water passes through all three stages, so the smallest of them sets the day's output."</p>
+    </hgroup>
+  </header>
   <div class="columns stages">
     for stage in Stage.all key stage {
       <StageCard

@@ -1,8 +1,8 @@
 // Every shutdown, in a table to search, filter and sort.
 import fields
+import time
 import extra/data_table { DataTable, FilterOption }
 import ../../share/appraisal
-import ../../share/calendar { Day }
 import ../../share/plan { Plan }
 import ../../share/plant { Stage }
 import ../../share/shutdown { Phase, Shutdown }
@@ -16,7 +16,7 @@ data JobRow {
   title: Text,
   stage: Stage,
   unit: Text,
-  start: Day,
+  start: time.Date,
   dates: Text,
   phase: Phase,
   loss: Int?,
@@ -57,9 +57,7 @@ fn columns() -> List<data_table.Column> {
     data_table.column("title", "Job", cell_class: "wrap"),
     data_table.column("stage", "Stage", options: stages),
     data_table.column("unit", "Unit"),
-    data_table.column("start", "Dates", cell_class: "dates", searchable: false, also_shows: [
-      "dates",
-    ]),
+    data_table.column("start", "Dates", searchable: false, also_shows: ["dates"]),
     data_table.column("phase", "Status", options: phases),
     data_table.column("loss", "Cost (m³)"),
   ]
@@ -71,7 +69,7 @@ fn row_for(current: Plan, planned: Shutdown) -> JobRow {
     title: planned.job.title,
     stage: planned.stage,
     unit: current.unit_name(planned.job.unit_id),
-    start: planned.job.days().first,
+    start: planned.job.start,
     dates: span_text(planned.job.days()),
     phase: planned.phase(current.today),
     loss: if planned.status is :canceled {

@@ -52,24 +52,46 @@ view UnitLane(current: Plan, approved: Schedule, unit: Unit, shown: Span) {
       </Stretch>
     }
     for row, jobs in @rows key row {
-      for planned in jobs {
-        <Bar planned={planned} row={row} shown={shown} today={current.today}/>
+      for i, planned in jobs {
+        next_start = jobs.get(i + 1).map(next => next.job.days().first) else shown.last + 1
+        <Bar
+          planned={planned}
+          row={row}
+          shown={shown}
+          next_start={next_start}
+          today={current.today}
+        />
       }
     }
   </Lane>
 }
 
-view Bar(planned: Shutdown, row: Int, shown: Span, today: Day) {
+// A short bar has its title after it, if there's more room there before `next_start`.
+view Bar(planned: Shutdown, row: Int, shown: Span, next_start: Day, today: Day) {
   live days = planned.job.days()
+  live inside = @days.last - max(@days.first, shown.first) + 1
+  live room = next_start - @days.last - 1
+  live is_title_after = @inside * 6 < shown.length() and @room > @inside
 
   <Stretch shown={shown} days={@days} class="bar {planned.status.name}" style.--row="{row}">
     <a
       href="/shutdowns/{planned.id}"
       data-tip="{planned.job.title}, {span_text(@days)} ({planned.phase(today).label})"
     >
-      {planned.job.title}
+      <span class.sr-only={@is_title_after}>{planned.job.title}</span>
     </a>
   </Stretch>
+  if @is_title_after {
+    <Stretch
+      shown={shown}
+      days={Span.starting(@days.last + 1, @room)}
+      class="bar-title"
+      style.--row="{row}"
+      aria-hidden="true"
+    >
+      {planned.job.title}
+    </Stretch>
+  }
 }
 
 fn describe(unit: Unit, found: Shadow) -> Text {
