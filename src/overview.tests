@@ -132,3 +132,14 @@ test "a screen that's left open moves on to the next day" with scenarios, test_t
     expect figures(tab)[0] == "80 m³" and tab.is_visible("Limited by Intake")
   })
 }
+
+test "only the eight soonest jobs are pointed out" with scenarios, test_tabs {
+  play(() => {
+    (_, _, sam) = set_up_team()
+    for day in reverse 2..=10 { _ = request(sam, "Train 2", day, day) }
+    jobs = sam.open_tab("/").texts(css(".prompts .job-link small"))
+    expect jobs.size == 8
+      and jobs[0] == "Train 2 · 2 Mar 2027"
+      and jobs[7] == "Train 2 · 9 Mar 2027"
+  })
+}

@@ -34,17 +34,32 @@ fn runs_text(runs: [Span]) -> Text {
 
 data Prompt { planned: Shutdown, advice: Text }
 
-// An engineer gets their own stage's jobs, and anyone else gets every stage's.
+const max_prompts = 8
+
+// An engineer gets their own stage's jobs, and anyone else gets every stage's. The soonest come
+// first.
+fn first_prompts(current: Plan) -> List<Prompt> {
+  own_stage = current.role.stage()
+  var prompts = List<Prompt>()
+  for planned in current.shutdowns.sorted_by(it => it.job.start) {
+    if prompts.size == max_prompts { break }
+    is_theirs = own_stage is none or own_stage == planned.stage
+    if is_theirs
+        and planned.can_change(current.today)
+        and advice_on(current, planned) is some(advice) {
+      prompts.push(Prompt { planned, advice })
+    }
+  }
+
+  prompts
+}
+
 pub view WorthALook(current: Plan) {
-  live own_stage = current.role.stage()
-  live prompts = current.shutdowns
-    .filter(it => (@own_stage is none or @own_stage == it.stage) and it.can_change(current.today))
-    .sorted_by(it => it.job.start)
-    .filter_map(it => advice_on(current, it).map(advice => Prompt { planned: it, advice }))
+  live prompts = first_prompts(current)
 
   <article class="card stack prompts">
     <h2>
-      if @own_stage is none { "Jobs worth a look" } else { "Your jobs worth a look" }
+      if current.role.stage() is none { "Jobs worth a look" } else { "Your jobs worth a look" }
     </h2>
     if @prompts.is_empty() {
       <p class="muted">"None of the planned jobs would gain by moving."</p>
@@ -54,6 +69,9 @@ pub view WorthALook(current: Plan) {
         <JobLink current={current} planned={prompt.planned}/>
         <p class="advice">{prompt.advice}</p>
       </div>
+    }
+    if @prompts.size == max_prompts {
+      <small class="muted">"These are the soonest. There may be more."</small>
     }
   </article>
 }
