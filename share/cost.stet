@@ -71,6 +71,9 @@ pub fn quote(schedule: Schedule, outage: Outage) -> Quote {
   claim result.loss == outage.days.days()
     .sum(day => schedule.output(day) - schedule.with_outage(outage).output(day))
   claim (result.verdict == :fits) == schedule.with_outage(outage).meets_demand(outage.days)
+  claim (result.verdict == :short) == any day in outage.days.days() {
+    schedule.demand.get(day) is some(wanted) and schedule.with_outage(outage).output(day) < wanted
+  }
 
   daily = effects(schedule, outage)
   prove every day in outage.days.first..=outage.days.last {

@@ -76,6 +76,14 @@ pub fn Schedule.without_outages(self) -> Schedule {
 }
 
 pub fn Schedule.with_outage(self, outage: Outage) -> Schedule {
+  claim result.units == @units and result.demand == @demand
+  claim every unit_id: Text {
+    every day: Day {
+      result.is_down(unit_id, day)
+        == (@is_down(unit_id, day) or (unit_id == outage.unit_id and outage.days.has(day)))
+    }
+  }
+
   Schedule { ..self, outages: @outages + [outage] }
 }
 

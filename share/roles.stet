@@ -29,3 +29,7 @@ pub table with_rank(rank: Int) -> Role {
 }
 
 claim every role: Role { with_rank(role.rank) == role }
+
+claim every role: Role {
+  if role.stage() is some(stage) { role.name == "{stage.name}_engineer" }
+}

@@ -28,7 +28,13 @@ pub data Job {
   note: Note = "",
 }
 
-pub fn Job.days(self) -> Span { Span.starting(@start.day_number(), @length) }
+pub fn Job.days(self) -> Span {
+  // The mutations and the rules both call this, so the rules wouldn't notice a mistake in it.
+  claim result.first == @start.day_number() and result.last - result.first + 1 == @length
+
+  Span.starting(@start.day_number(), @length)
+}
+
 pub fn Job.outage(self) -> Outage { Outage { unit_id: @unit_id, days: @days() } }
 
 // What's left of the job's window, if anything is.

@@ -16,6 +16,16 @@ pub fn is_by_own_engineer(was: SavedShutdown?, now: SavedShutdown?, role: Role) 
 
 // Whether this approves a unit or a day that the row didn't have approved before.
 pub fn is_new_approval(was: SavedShutdown?, now: SavedShutdown) -> Bool {
+  // No unit is ever down on a day that the manager didn't agree to.
+  claim if now.status == :approved and not result {
+    was is some(agreed)
+      and agreed.status == :approved
+      and agreed.job.unit_id == now.job.unit_id
+      and every day: Day {
+        if now.job.days().has(day) { agreed.job.days().has(day) }
+      }
+  }
+
   if now.status != :approved { return false }
   earlier = was else return true
   earlier.status != :approved
