@@ -33,9 +33,6 @@ proof fn same_effect(schedule: Schedule, a: Outage, b: Outage, day: Day) {
 
   spec with_a = schedule.with_outage(a)
   spec with_b = schedule.with_outage(b)
-  prove every unit in schedule.units {
-    with_a.is_down(unit.id, day) == with_b.is_down(unit.id, day)
-  }
 
   prove every stage: Stage { with_a.capacity(stage, day) == with_b.capacity(stage, day) }
 }

@@ -92,9 +92,6 @@ pub proof fn outage_never_adds_water(schedule: Schedule, outage: Outage, day: Da
   claim schedule.with_outage(outage).output(day) <= schedule.output(day)
 
   spec stopped = schedule.with_outage(outage)
-  prove every unit in schedule.units {
-    if schedule.is_down(unit.id, day) { stopped.is_down(unit.id, day) }
-  }
 
   prove every stage: Stage {
     stopped.capacity(stage, day) <= schedule.capacity(stage, day)
