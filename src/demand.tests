@@ -3,7 +3,7 @@ import server/scenarios { wait }
 import ../share/calendar { march }
 import ./main { play }
 import ./people { invited }
-import ./scenes { plan_of, set_demand, set_up_plant }
+import ./scenes { approved, plan_of, request, set_demand, set_up_plant, set_up_team }
 
 fn cells(tab: BrowserTab, day: Int) -> List<Text> {
   tab.texts(css("tbody tr[aria-rowindex='{day + 1}'] td"))
@@ -87,5 +87,15 @@ test "the manager pastes a column from a spreadsheet, and is warned of a short d
     tab.press("Delete")
     expect tab.has_text(css("body"), "Demand can be changed, but not cleared.")
     expect plan_of(manager).demand.get(march(2)) == 85
+  })
+}
+
+test "the table's output counts approved shutdowns, and not requests" with scenarios, test_tabs {
+  play(() => {
+    (manager, ivy, _) = set_up_team()
+    _ = (approved(manager, ivy, "Pump A", 2, 2), request(ivy, "Pump B", 2, 3))
+    tab = manager.open_tab("/demand")
+    expect cells(tab, 2) == ["Tue 2 Mar 2027", "70", "80", "10", "Intake"]
+    expect cells(tab, 3)[2] == "100"
   })
 }

@@ -1,3 +1,4 @@
+import test_tabs
 import server/scenarios
 import ./account { signed_in }
 import ./main { play }
@@ -22,5 +23,15 @@ test "the example doesn't overwrite real demand" with scenarios {
     manager = signed_in("manager")
     set_demand(manager, 1, 1, 70)
     expect manager.send(Server.example.load()) fails e and e.message == not_empty
+  })
+}
+
+test "random steps through the example break no screen" with scenarios, test_tabs {
+  set_time_limit(3m)
+  play(() => {
+    (manager, (ivy, _)) = (signed_in("manager"), invited("ivy", :intake_engineer))
+    manager.send(Server.example.load())
+    (person, address) = each((copy ivy, "/"), (ivy, "/new"), (manager, "/approvals"))
+    person.open_tab(address).run_random_steps(40)
   })
 }

@@ -12,6 +12,7 @@ test "a shutdown shows its cost, its shelter and better dates" with scenarios, t
     expect tab.is_visible("Costs 20 m³") and tab.is_visible("The shadow saves 40 m³")
     expect tab.is_visible("Better dates: 4–6 Mar 2027. Costs no water.")
     expect tab.count(css("rect.added")) == 1
+    expect tab.texts(css(".facts dd")) == ["3 days", "Mon 1 Mar 2027", "Wed 31 Mar 2027"]
     expect tab.texts(css("[aria-label='In the shadow of'] small")) == ["Train 1 · 4–8 Mar 2027"]
 
     tab.click("Service Train 1")

@@ -29,6 +29,8 @@ test "the overview adds up what's approved, and then the requests too" with scen
     tab.click("Count waiting requests")
     expect figures(tab) == ["100 m³", "170 m³", "65 m³", "1"]
     expect tab.count(css("rect.added")) == 2 and tab.attribute(css("rect.short"), "x") == "4"
+    tab.click("Fri 5 Mar 2027: output 40 m³, demand 70 m³")
+    expect tab.is_visible("Output 40 m³, 30 m³ short")
   })
 }
 

@@ -97,6 +97,7 @@ test "an engineer who moves an approved job is told what it gives up" with scena
     tab = sam.open_tab("/shutdowns/{train}")
     tab.click("Move or edit")
     expect tab.is_visible("Save")
+    expect suggestions(tab)[..2] == ["9–11 Mar 2027", "Costs 35 m³"]  // It's no shadow to itself.
     tab.click("20–22 Mar 2027: Costs 75 m³")
     expect tab.has_text(css(".outcome"), "Moving this gives up its approval")
     expect tab.texts(css("[aria-label='These would lose its shadow'] a")) == ["Service Pump A"]

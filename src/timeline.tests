@@ -1,0 +1,56 @@
+// Where things are drawn in the timeline, measured in a real browser.
+import calls { Seen }
+import test_tabs { BrowserTab, css }
+import server/scenarios { wait }
+import ./main { play }
+import ./scenes { approved, request, set_up_team, shutdown_of }
+import ./shutdowns
+
+// The days of March that each matching element lies over, when six weeks are shown from the 1st.
+fn days_under(tab: BrowserTab, selector: Str) -> List<(Int, Int)> {
+  track = tab.bounding_box(css(".chart .track"))
+  tab.bounding_boxes(css(selector)).map(box => {
+    (left, right) = (box.x - track.x, box.x + box.width - track.x)
+    (days_in(left / track.width) + 1, days_in(right / track.width))
+  })
+}
+
+fn days_in(share: F64) -> Int { (share * 42.0).round().to_int_clamped(-99, 99) }
+
+test "bars, shadows and limiting stages lie over their own days" with scenarios, test_tabs {
+  play(() => {
+    (manager, ivy, sam) = set_up_team()
+    _ = (approved(manager, sam, "Train 1", 4, 6), approved(manager, ivy, "Pump A", 10, 11))
+    ivy.send(Server.shutdowns.cancel(Seen.of(shutdown_of(ivy, request(ivy, "Pump B", 20, 21)))))
+    tab = ivy.open_tab("/")
+    expect days_under(tab, ".bar") == [(10, 11), (4, 6)]
+    expect days_under(tab, "[aria-label='Bank 1'] .shadow") == [(4, 6), (10, 11)]
+    expect days_under(tab, ".limit.held-down") == [(4, 6), (10, 11)]
+    expect days_under(tab, "rect.lost") == [(4, 4), (5, 5), (6, 6), (10, 10), (11, 11)]
+
+    _ = request(sam, "Train 1", 30, 30)
+    tab.visit("/?with_requests=true")
+    expect days_under(tab, "rect.added") == [(30, 30)] and tab.count(css("rect.lost")) == 5
+  })
+}
+
+test "two jobs on one unit don't hide each other" with scenarios, test_tabs {
+  play(() => {
+    (_, ivy, _) = set_up_team()
+    _ = (request(ivy, "Pump A", 3, 5), request(ivy, "Pump A", 5, 6), request(ivy, "Pump A", 7, 8))
+    tops = ivy.open_tab("/").bounding_boxes(css(".bar")).map(box => box.y)
+    expect tops[0] == tops[1] and tops[1] < tops[2]
+  })
+}
+
+test "days that have gone by offer no shadow, and their requests aren't waiting"
+    with scenarios, test_tabs {
+  play(() => {
+    (manager, ivy, sam) = set_up_team()
+    _ = (approved(manager, sam, "Train 1", 1, 6), request(ivy, "Pump A", 2, 5))
+    wait(48h)
+    tab = ivy.open_tab("/?offset=-2")
+    expect days_under(tab, "[aria-label='Bank 1'] .shadow") == [(3, 6)]
+    expect tab.count(css("nav .badge")) == 0
+  })
+}
