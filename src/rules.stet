@@ -5,13 +5,14 @@ import ../share/output { Outage }
 import ../share/roles { Role }
 import ./state { SavedShutdown }
 
-// Anyone but the stage's own engineer has to leave the job as it is, and can't cancel it.
-pub fn is_by_own_engineer(was: SavedShutdown?, now: SavedShutdown?, role: Role) -> Bool {
+// The manager can decide on a job, but has to leave it as it is, and can't cancel it. Anyone else
+// has to be an engineer of its stage.
+pub fn may_change(was: SavedShutdown?, now: SavedShutdown?, role: Role) -> Bool {
   changed = now else return false  // A shutdown is canceled, and never removed.
   is_own = role.stage() == changed.stage
   earlier = was else return is_own
-  is_left_alone = changed.job == earlier.job and changed.status != :canceled
-  changed.stage == earlier.stage and (is_own or is_left_alone)
+  is_decided = role == :manager and changed.job == earlier.job and changed.status != :canceled
+  changed.stage == earlier.stage and (is_own or is_decided)
 }
 
 // Whether this approves a unit or a day that the row didn't have approved before.

@@ -1,9 +1,10 @@
-import server/scenarios { TestClient, kill, start, wait }
+import server/scenarios { TestClient, anonymous, kill, start, wait }
 import ../share/calendar { date_of, march, march_days }
 import ./main { play }
 import ./people { invited }
 import ./scenes { job_for, move, plan_of, request, set_up_plant, shutdown_of }
 import ./units
+import ./overview
 
 fn intake_engineer() -> TestClient { invited("ivy", :intake_engineer).0 }
 
@@ -35,6 +36,17 @@ test "nobody but a stage's engineer plans, moves or ends its shutdowns" with sce
     expect move(other, id, 10) fails e and "{e}".contains(refusal)
     expect other.send(Server.shutdowns.cancel(seen)) fails e and e.message == refusal
     expect other.send(Server.shutdowns.end_early(seen)) fails e and e.message == refusal
+  })
+}
+
+test "a stranger can neither read the plan nor change it" with scenarios {
+  play(() => {
+    (_, ivy) = (set_up_plant(), intake_engineer())
+    id = request(ivy, "Pump A", 3, 5)
+    cancellation = Server.shutdowns.cancel(Seen.of(shutdown_of(ivy, id)))
+    expect anonymous().send(Server.overview.current()) fails e and e.kind is :signed_out
+    expect anonymous().send(Server.history.of_shutdown(id)) fails e and e.kind is :signed_out
+    expect anonymous().send(cancellation) fails e and e.kind is :signed_out
   })
 }
 

@@ -123,8 +123,7 @@ pub State is saved_state.Stored {
     is_loading_example = role == :manager and before.is_empty()
     own_stage = shutdowns.all_changes(
       before.shutdowns,
-      (_, was, now) => rules.is_by_own_engineer(was, now, role)
-        or (was is none and is_loading_example),
+      (_, was, now) => rules.may_change(was, now, role) or (was is none and is_loading_example),
     )
     kept_own_stage = tx.keeps_rule("engineers change only their own stage's shutdowns", own_stage)
     proved require kept_own_stage

@@ -78,6 +78,13 @@ test "engineers change only their own stage's shutdowns" {
   expect broken_rule(outsider, db => db.shutdowns.remove("asked")) == rule
 }
 
+test "another stage's engineer can't take an approval away" {
+  expect broken_rule(
+    :filtering_engineer,
+    db => db.shutdowns.put("agreed", pump_job(15, :requested)),
+  ) == "engineers change only their own stage's shutdowns"
+}
+
 test "the manager can add the example's shutdowns only while the plant is empty" {
   var after = sample_state(), tx = saved_state.fake_tx("ann", Moment.epoch(), Role.manager.rank)
   saved_state.run_rules(State {}, after, edit tx)
