@@ -38,4 +38,9 @@
 - The manager gives a reason for declining a job or withdrawing its approval.
 - A canceled shutdown stays in the list, and can't be brought back.
 - A unit stays in its stage, and can be removed only while it has no shutdowns but canceled ones. A change to its capacity applies to every day, including those that have gone by.
+- "Saved by sharing days" is how much more would be lost if each stage had its shutdowns on days of its own.
+- An approval is stopped if the job or its cost has changed since the manager's screen showed it.
+- No two units have the same name.
+- The overview points out at most eight jobs that should move, the soonest first.
+- The example can be loaded only while there are no units and no demand.
 - When stages tie for the smallest capacity, all of them are named as limiting.
