@@ -78,6 +78,7 @@ pub fn State.schedule(self) -> Schedule {
   }
 
   claim every day: Day { result.demand.get(day) == @demand.row(day) }
+  claim result.units == @unit_list()
 
   approved = @shutdowns.all().values().filter(saved => saved.status == :approved)
   outages = approved.map(saved => saved.job.outage())

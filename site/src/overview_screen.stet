@@ -74,7 +74,8 @@ view OverviewScreen(
       </ChartLegend>
     </div>
     <div class="stack">
-      <DayPanel schedule={@proposed} day={@picked}/><WorthALook current={@current}/>
+      <DayPanel schedule={@proposed} day={@picked}/>
+      <WorthALook current={@current}/>
     </div>
   </div>
 }
