@@ -3,6 +3,7 @@
 import ../share/calendar { Day, Span }
 import ../share/output { Outage }
 import ../share/roles { Role }
+import ../share/shutdown { Job }
 import ./state { SavedShutdown }
 
 // The manager can decide on a job, but has to leave it as it is, and can't cancel it. Anyone else
@@ -15,8 +16,18 @@ pub fn may_change(was: SavedShutdown?, now: SavedShutdown?, role: Role) -> Bool 
   changed.stage == earlier.stage and (is_own or is_decided)
 }
 
-// Whether this approves a unit or a day that the row didn't have approved before.
-pub fn is_new_approval(was: SavedShutdown?, now: SavedShutdown) -> Bool {
+// Whether this cuts a shutdown that's under way short, to end today, and does nothing else to it.
+pub fn is_early_end(was: SavedShutdown, now: SavedShutdown, today: Day) -> Bool {
+  was.status == :approved
+    and now.status == :approved
+    and now.job == Job { ..was.job, length: now.job.length }
+    and now.job.days().last == today
+    and today < was.job.days().last
+}
+
+// Whether the row is approved for a unit or for dates that it wasn't approved for before. Ending a
+// shutdown early is the one change of dates that keeps its approval.
+pub fn is_new_approval(was: SavedShutdown?, now: SavedShutdown, today: Day) -> Bool {
   // No unit is ever down on a day that the manager didn't agree to.
   claim if now.status == :approved and not result {
     was is some(agreed)
@@ -27,15 +38,27 @@ pub fn is_new_approval(was: SavedShutdown?, now: SavedShutdown) -> Bool {
       }
   }
 
+  // Nor does a shadow that others count on shrink while it's shown as approved, unless the work is
+  // over today.
+  claim if now.status == :approved and not result and was is some(agreed) {
+    now.job.start == agreed.job.start
+      and (now.job.length == agreed.job.length or now.job.days().last == today)
+  }
+
   if now.status != :approved { return false }
   earlier = was else return true
-  earlier.status != :approved
-    or earlier.job.unit_id != now.job.unit_id
-    or not earlier.job.days().covers(now.job.days())
+  is_unmoved = earlier.status == :approved and earlier.job.outage() == now.job.outage()
+  not is_unmoved and not is_early_end(earlier, now, today)
 }
 
-pub fn is_decision(was: SavedShutdown?, now: SavedShutdown) -> Bool {
-  is_new_approval(was, now) or (now.status == :declined and was?.status != :declined)
+pub fn is_decision(was: SavedShutdown?, now: SavedShutdown, today: Day) -> Bool {
+  is_new_approval(was, now, today) or (now.status == :declined and was?.status != :declined)
+}
+
+// Once an approved shutdown's first day has gone by, it can only be ended early.
+pub fn respects_work_begun(was: SavedShutdown?, now: SavedShutdown?, today: Day) -> Bool {
+  earlier = was else return true
+  past_outage(was, today) is none or (now is some(saved) and is_early_end(earlier, saved, today))
 }
 
 // The part of an approved shutdown that has already happened.

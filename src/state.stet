@@ -130,7 +130,7 @@ pub State is saved_state.Stored {
     proved require kept_own_stage
 
     manager_decides = shutdowns.all_changes(before.shutdowns, (_, was, now) => {
-      role == :manager or not (now is some(saved) and rules.is_decision(was, saved))
+      role == :manager or not (now is some(saved) and rules.is_decision(was, saved, today))
     })
 
     kept_decisions = tx.keeps_rule("only the manager approves or declines", manager_decides)
@@ -138,7 +138,8 @@ pub State is saved_state.Stored {
 
     demand_is_met = shutdowns.all_changes(before.shutdowns, (_, was, now) => {
       saved = now else return true
-      not rules.is_new_approval(was, saved) or after.schedule().meets_demand(saved.job.days())
+      not rules.is_new_approval(was, saved, today)
+        or after.schedule().meets_demand(saved.job.days())
     })
 
     kept_demand_met = tx.keeps_rule("no approval leaves output below demand", demand_is_met)
@@ -150,6 +151,13 @@ pub State is saved_state.Stored {
 
     kept_past = tx.keeps_rule("days that have gone by keep their shutdowns", past_is_fixed)
     proved require kept_past
+
+    begun_stays = shutdowns.all_changes(before.shutdowns, (_, was, now) => {
+      rules.respects_work_begun(was, now, today)
+    })
+
+    kept_begun = tx.keeps_rule("a shutdown that has begun can only be ended early", begun_stays)
+    proved require kept_begun
 
     history_is_fixed = history.all_old_rows(before.history, _ => false)
     kept_history = tx.keeps_rule("history is never edited or removed", history_is_fixed)

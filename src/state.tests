@@ -114,9 +114,11 @@ test "only the manager approves or declines" {
 
 test "an approval doesn't follow its job to other days, or to another unit" {
   var changed = pump_job(15, :approved)
-  match each(1, 2, 3) {
+  match each(1..=5) {
     1 => changed = pump_job(14, :approved)
     2 => changed.job.length = 4
+    3 => changed.job.length = 2
+    4 => changed.job = Job { ..changed.job, start: date_of(march(16)), length: 1 }
     else => changed.job.unit_id = "intake"
   }
 
@@ -135,4 +137,18 @@ test "days that have gone by keep their shutdowns" {
   undone = pump_job(9, each(:requested, :canceled))
   expect broken_rule(:intake_engineer, db => db.shutdowns.put("begun", undone))
     == "days that have gone by keep their shutdowns"
+}
+
+test "a shutdown that has begun can be ended today, and not changed in any other way" {
+  var changed = pump_job(9, :approved)
+  changed.job.length = 2
+  expect broken_rule(:intake_engineer, db => db.shutdowns.put("begun", changed)) is none
+
+  changed.job.length = 1  // That would end it yesterday.
+  expect broken_rule(:intake_engineer, db => db.shutdowns.put("begun", changed))
+    == "only the manager approves or declines"
+
+  changed.job = Job { ..changed.job, length: 3, title: "Something else" }
+  expect broken_rule(:intake_engineer, db => db.shutdowns.put("begun", changed))
+    == "a shutdown that has begun can only be ended early"
 }
