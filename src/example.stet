@@ -1,7 +1,7 @@
 // A made-up plant, which the manager can load to try the app out.
 import calls
 import server/backend { Tx }
-import ../share/calendar { Day, date_of }
+import ../share/calendar { Day, date_of, horizon }
 import ../share/plant { Stage, Volume }
 import ../share/shutdown { Job, Length }
 import ./access
@@ -36,8 +36,8 @@ export mutation load(edit db: State, edit tx: Tx) {
   add_demand(edit db, today)
   for example in ExampleJob.all {
     invariant every id: Text {
-      rules.past_outage(db.shutdowns.row(id), today)
-        == rules.past_outage(old db.shutdowns.row(id), today)
+      (was, now) = (old db.shutdowns.row(id), db.shutdowns.row(id))
+      now == was or (was is none and now is some(added) and rules.has_open_dates(was, added, today))
     }
 
     add_job(edit db, edit tx, example, today)
@@ -62,7 +62,10 @@ fn add_units(edit db: State, stage: Stage, kind: Str, count: Int, capacity: Volu
 
 fn add_demand(edit db: State, today: Day) {
   for wait in 0..180 {
-    invariant every day: Day { day >= today or db.demand.row(day) == old db.demand.row(day) }
+    invariant every day: Day {
+      db.demand.row(day) == old db.demand.row(day)
+        or (today <= day <= today + horizon and db.demand.row(day) is not none)
+    }
 
     db.demand.put(today + wait, demand_after(wait))
   }

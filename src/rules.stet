@@ -1,19 +1,27 @@
 // The rules about how one shutdown may change. Each is given the row as it was, which is none for a
 // new one, and as it is now. `State.rules` applies them to every change.
-import ../share/calendar { Day, Span }
+import ../share/calendar { Day, Span, horizon }
 import ../share/output { Outage }
 import ../share/roles { Role }
-import ../share/shutdown { Job }
+import ../share/shutdown { Job, Status }
 import ./state { SavedShutdown }
 
-// The manager can decide on a job, but has to leave it as it is, and can't cancel it. Anyone else
+// The manager can approve or decline a job, but has to leave it as it is. Anyone else
 // has to be an engineer of its stage.
 pub fn may_change(was: SavedShutdown?, now: SavedShutdown?, role: Role) -> Bool {
   changed = now else return false  // A shutdown is canceled, and never removed.
   is_own = role.stage() == changed.stage
   earlier = was else return is_own
-  is_decided = role == :manager and changed.job == earlier.job and changed.status != :canceled
+  is_decided =
+    role == :manager and changed.job == earlier.job and changed.status is :approved | :declined
   changed.stage == earlier.stage and (is_own or is_decided)
+}
+
+// A new shutdown isn't covered, since the example's are requested and approved in one change.
+pub table may_follow(was: Status, now: Status) -> Bool {
+  :canceled | _                      => false
+  :declined | :approved or :declined => false  // Its engineer has to ask again first.
+  _         | _                      => true
 }
 
 // Whether this cuts a shutdown that's under way short, to end today, and does nothing else to it.
@@ -59,6 +67,12 @@ pub fn is_decision(was: SavedShutdown?, now: SavedShutdown, today: Day) -> Bool 
 pub fn respects_work_begun(was: SavedShutdown?, now: SavedShutdown?, today: Day) -> Bool {
   earlier = was else return true
   past_outage(was, today) is none or (now is some(saved) and is_early_end(earlier, saved, today))
+}
+
+// A job can't be put on days that have gone by, and its window can't reach past the horizon.
+pub fn has_open_dates(was: SavedShutdown?, now: SavedShutdown, today: Day) -> Bool {
+  (was?.job.start == now.job.start or now.job.days().first >= today)
+    and (was?.job.deadline == now.job.deadline or now.job.deadline.day_number() <= today + horizon)
 }
 
 // The part of an approved shutdown that has already happened.

@@ -3,7 +3,7 @@
 import server/members
 import server/saved_state
 import server/store
-import ../share/calendar { Day, Span }
+import ../share/calendar { Day, Span, horizon }
 import ../share/output { Schedule }
 import ../share/plant { Stage, Unit, UnitName, Volume }
 import ../share/roles { Role }
@@ -121,6 +121,14 @@ pub State is saved_state.Stored {
       tx.keeps_rule("only the manager enters demand, and not for the past", manager_sets_demand)
     proved require kept_demand
 
+    // The warning of short days needs each day's demand, and looks no further than the horizon.
+    demand_is_kept = demand.all_changes(before.demand, (day, _, now) => {
+      now is not none and day <= today + horizon
+    })
+
+    kept_range = tx.keeps_rule("demand isn't cleared, or entered past the horizon", demand_is_kept)
+    proved require kept_range
+
     is_loading_example = role == :manager and before.is_empty()
     own_stage = shutdowns.all_changes(
       before.shutdowns,
@@ -135,6 +143,23 @@ pub State is saved_state.Stored {
 
     kept_decisions = tx.keeps_rule("only the manager approves or declines", manager_decides)
     proved require kept_decisions
+
+    status_in_order = shutdowns.all_changes(before.shutdowns, (_, was, now) => {
+      earlier = was else return true
+      now is some(saved) and rules.may_follow(earlier.status, saved.status)
+    })
+
+    kept_order =
+      tx.keeps_rule("a canceled job stays so, and a declined one asks again", status_in_order)
+    proved require kept_order
+
+    dates_are_open = shutdowns.all_changes(before.shutdowns, (_, was, now) => {
+      saved = now else return true
+      rules.has_open_dates(was, saved, today)
+    })
+
+    kept_dates = tx.keeps_rule("a job is planned between today and the horizon", dates_are_open)
+    proved require kept_dates
 
     demand_is_met = shutdowns.all_changes(before.shutdowns, (_, was, now) => {
       saved = now else return true

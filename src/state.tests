@@ -15,6 +15,9 @@ fn sample_state() -> State {
   sample.shutdowns.insert("begun", pump_job(9, :approved))
   sample.shutdowns.insert("agreed", pump_job(15, :approved))
   sample.shutdowns.insert("asked", pump_job(12, :requested))
+  sample.shutdowns.insert("late", pump_job(24, :requested))
+  sample.shutdowns.insert("refused", pump_job(20, :declined))
+  sample.shutdowns.insert("dropped", pump_job(20, :canceled))
   event = SavedEvent {
     at: Moment.epoch(),
     user_id: "ann",
@@ -64,6 +67,13 @@ test "only the manager enters demand, and not for the past" {
   expect broken_rule(:intake_engineer, db => db.demand.put(march(10), 5)) == rule
 }
 
+test "demand isn't cleared, or entered past the horizon" {
+  rule = "demand isn't cleared, or entered past the horizon"
+  expect broken_rule(:manager, db => db.demand.put(march(740), 5)) is none
+  expect broken_rule(:manager, db => db.demand.put(march(741), 5)) == rule
+  expect broken_rule(:manager, db => db.demand.remove(march(16))) == rule
+}
+
 test "engineers change only their own stage's shutdowns" {
   rule = "engineers change only their own stage's shutdowns"
   (id, row) = each(
@@ -78,15 +88,16 @@ test "engineers change only their own stage's shutdowns" {
   expect broken_rule(outsider, db => db.shutdowns.remove("asked")) == rule
 }
 
-test "another stage's engineer can't take an approval away" {
+test "an outsider can't turn an approved job back into a request" {
   expect broken_rule(
-    :filtering_engineer,
+    each(:filtering_engineer, :manager),
     db => db.shutdowns.put("agreed", pump_job(15, :requested)),
   ) == "engineers change only their own stage's shutdowns"
 }
 
 test "the manager can add the example's shutdowns only while the plant is empty" {
-  var after = sample_state(), tx = saved_state.fake_tx("ann", Moment.epoch(), Role.manager.rank)
+  var after = sample_state()
+  var tx = saved_state.fake_tx("ann", date_of(march(1)).start_of_day(), Role.manager.rank)
   saved_state.run_rules(State {}, after, edit tx)
   expect tx.broken_rule is none
   expect broken_rule(:manager, db => db.shutdowns.put("new", pump_job(20, :requested))) is not none
@@ -127,10 +138,34 @@ test "an approval doesn't follow its job to other days, or to another unit" {
 }
 
 test "no approval leaves output below demand" {
+  rule = "no approval leaves output below demand"
   expect broken_rule(:manager, db => {
-    if each(true, false) { db.demand.put(march(14), 51) } else { db.demand.remove(march(12)) }
+    db.demand.put(march(14), 51)
     db.shutdowns.put("asked", pump_job(12, :approved))
-  }) == "no approval leaves output below demand"
+  }) == rule
+
+  // The 26th has no demand.
+  expect broken_rule(:manager, db => db.shutdowns.put("late", pump_job(24, :approved))) == rule
+}
+
+test "a canceled job stays so, and a declined one asks again" {
+  rule = "a canceled job stays so, and a declined one asks again"
+  (asked, agreed) = (pump_job(20, :requested), pump_job(20, :approved))
+  expect broken_rule(:intake_engineer, db => db.shutdowns.put("refused", asked)) is none
+  expect broken_rule(:manager, db => db.shutdowns.put(each("refused", "dropped"), agreed)) == rule
+  expect broken_rule(:intake_engineer, db => db.shutdowns.put("dropped", asked)) == rule
+  expect broken_rule(:intake_engineer, db => db.shutdowns.put("dropped", pump_job(21, :canceled)))
+    == rule
+}
+
+test "a job is planned between today and the horizon" {
+  (id, rule) = (each("new", "asked"), "a job is planned between today and the horizon")
+  var row = pump_job(10, :requested)
+  row.job.deadline = date_of(march(740))
+  expect broken_rule(:intake_engineer, db => db.shutdowns.put(id, row)) is none
+  row.job.deadline = date_of(march(741))
+  expect broken_rule(:intake_engineer, db => db.shutdowns.put(id, row)) == rule
+  expect broken_rule(:intake_engineer, db => db.shutdowns.put(id, pump_job(9, :requested))) == rule
 }
 
 test "days that have gone by keep their shutdowns" {
