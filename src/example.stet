@@ -40,6 +40,8 @@ export mutation load(edit db: State, edit tx: Tx) {
       now == was or (was is none and now is some(added) and rules.has_open_dates(was, added, today))
     }
 
+    invariant history.records_changes(old db, db)
+
     add_job(edit db, edit tx, example, today)
   }
 
@@ -78,6 +80,8 @@ fn demand_after(wait: Int) -> Volume {
 }
 
 fn add_job(edit db: State, edit tx: Tx, example: ExampleJob, today: Day) {
+  claim history.records_changes(old db, db)
+
   job = Job {
     title: example.title,
     unit_id: unit_id(example.stage, example.unit),

@@ -8,8 +8,18 @@ import ./state { SavedEvent, SavedShutdown, State }
 
 pub data Entry { key id: Text, at: Moment, person: Text, deed: Deed, days: Span, reason: Text }
 
+// No shutdown's history is shorter than it was, and it's longer if the shutdown has changed.
+pub spec fn records_changes(before: State, after: State) -> Bool {
+  every id: Text {
+    (had, has) = (before.history.count_in(:under(id)), after.history.count_in(:under(id)))
+    has > had or (has == had and identical(after.shutdowns.row(id), before.shutdowns.row(id)))
+  }
+}
+
 // Every shutdown is added by this and changed by `save`, so that each deed is recorded.
 pub fn add(edit db: State, edit tx: Tx, added: SavedShutdown) -> Text {
+  claim records_changes(old db, db)
+
   id = tx.new_id()
   db.shutdowns.insert(id, added)
   db.history.insert((id, tx.new_id()), event(tx, :requested, added, ""))
@@ -24,6 +34,8 @@ pub fn save(
   deed: Deed,
   reason: Str = "",
 ) {
+  claim records_changes(old db, db)
+
   db.shutdowns.put(id, SavedShutdown { ..changed, revision: changed.revision + 1 })
   db.history.insert((id, tx.new_id()), event(tx, deed, changed, reason))
 }

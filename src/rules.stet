@@ -4,7 +4,7 @@ import ../share/calendar { Day, Span, horizon }
 import ../share/output { Outage }
 import ../share/roles { Role }
 import ../share/shutdown { Job, Status }
-import ./state { SavedShutdown }
+import ./state { SavedEvent, SavedShutdown }
 
 // The manager can approve or decline a job, but has to leave it as it is. Anyone else
 // has to be an engineer of its stage.
@@ -81,4 +81,29 @@ pub fn past_outage(row: SavedShutdown?, today: Day) -> Outage? {
   days = saved.job.days()
   if saved.status != :approved or days.first >= today { return none }
   Outage { unit_id: saved.job.unit_id, days: Span { ..days, last: min(days.last, today - 1) } }
+}
+
+// Whether an entry in a shutdown's history is a true account of how its row changed.
+pub fn describes(event: SavedEvent, was: SavedShutdown?, now: SavedShutdown?) -> Bool {
+  saved = now else return false
+  if event.days != saved.job.days() { return false }
+
+  earlier = was else {
+    // The example's jobs are requested and approved in one change.
+    return event.deed == :requested or (event.deed == :approved and saved.status == :approved)
+  }
+
+  step = (earlier.status, saved.status)
+  is_moved = saved.job.outage() != earlier.job.outage()
+  match event.deed {
+    :requested => false
+    :moved => is_moved and saved.status == :requested
+    :edited => not is_moved and saved.status == earlier.status and saved.job != earlier.job
+    :asked_again => not is_moved and step is (:declined, :requested)
+    :approved => step is (:requested, :approved)
+    :declined => step is (:requested, :declined) and not event.reason.is_blank()
+    :withdrawn => step is (:approved, :declined) and not event.reason.is_blank()
+    :ended_early => step is (:approved, :approved) and saved.job.length < earlier.job.length
+    :canceled => saved.status == :canceled and earlier.status != :canceled
+  }
 }

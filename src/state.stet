@@ -187,6 +187,32 @@ pub State is saved_state.Stored {
     history_is_fixed = history.all_old_rows(before.history, _ => false)
     kept_history = tx.keeps_rule("history is never edited or removed", history_is_fixed)
     proved require kept_history
+
+    is_recorded = shutdowns.all_changes(before.shutdowns, (id, _, _) => {
+      history.count_under(id) > before.history.count_under(id)
+    })
+
+    kept_record = tx.keeps_rule("each change to a shutdown is in its history", is_recorded)
+    proved require kept_record
+
+    entries_are_true = history.all_changes(before.history, ((id, _), _, entry) => {
+      entry is some(event)
+        and event.user_id == tx.user_id
+        and event.at == tx.now
+        and rules.describes(event, before.shutdowns.get(id), shutdowns.get(id))
+    })
+
+    kept_truth = tx.keeps_rule("the history says who did what, and when", entries_are_true)
+    proved require kept_truth
+
+    // Otherwise a job that was moved away and back would look as it did on an old screen.
+    is_revised = shutdowns.all_changes(before.shutdowns, (_, was, now) => {
+      earlier = was else return true
+      now is some(saved) and saved.revision > earlier.revision
+    })
+
+    kept_revision = tx.keeps_rule("each change to a shutdown raises its revision", is_revised)
+    proved require kept_revision
   }
 
   // Who may change a shutdown goes by its stage, so that has to be its unit's.

@@ -18,15 +18,7 @@ fn sample_state() -> State {
   sample.shutdowns.insert("late", pump_job(24, :requested))
   sample.shutdowns.insert("refused", pump_job(20, :declined))
   sample.shutdowns.insert("dropped", pump_job(20, :canceled))
-  event = SavedEvent {
-    at: Moment.epoch(),
-    user_id: "ann",
-    deed: :requested,
-    days: march_days(12, 14),
-    reason: "",
-  }
-
-  sample.history.insert(("asked", "1"), event)
+  sample.history.insert(("asked", "1"), entry(:requested, march_days(12, 14)))
   sample
 }
 
@@ -37,11 +29,23 @@ fn pump_job(first: Int, status: Status) -> SavedShutdown {
   SavedShutdown { stage: :intake, job, status }
 }
 
+fn tenth_of_march() -> Moment { date_of(march(10)).start_of_day() }
+
+fn entry(deed: Deed, days: Span) -> SavedEvent {
+  SavedEvent { at: tenth_of_march(), user_id: "ann", deed, days, reason: "It's needed." }
+}
+
+// Saves a row as a fair change has to, with a new revision and an entry in its history.
+fn record(edit db: State, id: Str, row: SavedShutdown, deed: Deed) {
+  db.shutdowns.put(id, SavedShutdown { ..row, revision: 1 })
+  db.history.insert((id, "2"), entry(deed, row.job.days()))
+}
+
 // Returns the name of the first rule that this edit breaks, when Ann makes it in this role.
 fn broken_rule(role: Role, make_edit: fn(edit State)) -> Text? {
   before = sample_state()
   var after = copy before
-  var tx = saved_state.fake_tx("ann", date_of(march(10)).start_of_day(), role.rank)
+  var tx = saved_state.fake_tx("ann", tenth_of_march(), role.rank)
   make_edit(edit after)
   saved_state.run_rules(before, after, edit tx)
   tx.broken_rule.map(rule => "{rule.text()}")
@@ -76,15 +80,15 @@ test "demand isn't cleared, or entered past the horizon" {
 
 test "engineers change only their own stage's shutdowns" {
   rule = "engineers change only their own stage's shutdowns"
-  (id, row) = each(
-    ("new", pump_job(20, :requested)),
-    ("asked", pump_job(20, :requested)),
-    ("asked", pump_job(12, :canceled)),
+  (id, row, deed) = each(
+    ("new", pump_job(20, :requested), Deed.requested),
+    ("asked", pump_job(20, :requested), Deed.moved),
+    ("asked", pump_job(12, :canceled), Deed.canceled),
   )
 
-  expect broken_rule(:intake_engineer, db => db.shutdowns.put(id, row)) is none
+  expect broken_rule(:intake_engineer, db => record(edit db, id, row, deed)) is none
   outsider: Role = each(:observer, :filtering_engineer, :manager)
-  expect broken_rule(outsider, db => db.shutdowns.put(id, row)) == rule
+  expect broken_rule(outsider, db => record(edit db, id, row, deed)) == rule
   expect broken_rule(outsider, db => db.shutdowns.remove("asked")) == rule
 }
 
@@ -96,17 +100,22 @@ test "an outsider can't turn an approved job back into a request" {
 }
 
 test "the manager can add the example's shutdowns only while the plant is empty" {
-  var after = sample_state()
-  var tx = saved_state.fake_tx("ann", date_of(march(1)).start_of_day(), Role.manager.rank)
+  added = pump_job(20, :requested)
+  var after = State {}, tx = saved_state.fake_tx("ann", tenth_of_march(), Role.manager.rank)
+  after.units.insert("pump", SavedUnit { stage: :intake, name: "Pump", capacity: 100 })
+  record(edit after, "new", added, :requested)
   saved_state.run_rules(State {}, after, edit tx)
   expect tx.broken_rule is none
-  expect broken_rule(:manager, db => db.shutdowns.put("new", pump_job(20, :requested))) is not none
+  expect broken_rule(:manager, db => record(edit db, "new", added, :requested))
+    == "engineers change only their own stage's shutdowns"
 }
 
 test "a shutdown can't be passed off as another stage's" {
   disguised = SavedShutdown { ..pump_job(12, :requested), stage: :filtering }
-  expect broken_rule(:filtering_engineer, db => db.shutdowns.put(each("new", "asked"), disguised))
-    is not none
+  expect broken_rule(:filtering_engineer, db => record(edit db, "new", disguised, :requested))
+    == "a shutdown's unit is in its stage"
+  expect broken_rule(:filtering_engineer, db => record(edit db, "asked", disguised, :edited))
+    == "engineers change only their own stage's shutdowns"
   expect broken_rule(:manager, db => db.units.remove("pump"))
     == "a unit that has shutdowns stays in its stage"
 }
@@ -117,8 +126,9 @@ test "history is never edited or removed" {
 }
 
 test "only the manager approves or declines" {
-  decided = pump_job(12, each(:approved, :declined))
-  expect broken_rule(:manager, db => db.shutdowns.put("asked", decided)) is none
+  (status, deed) = each((Status.approved, Deed.approved), (Status.declined, Deed.declined))
+  decided = pump_job(12, status)
+  expect broken_rule(:manager, db => record(edit db, "asked", decided, deed)) is none
   expect broken_rule(:intake_engineer, db => db.shutdowns.put(each("asked", "new"), decided))
     == "only the manager approves or declines"
 }
@@ -151,7 +161,8 @@ test "no approval leaves output below demand" {
 test "a canceled job stays so, and a declined one asks again" {
   rule = "a canceled job stays so, and a declined one asks again"
   (asked, agreed) = (pump_job(20, :requested), pump_job(20, :approved))
-  expect broken_rule(:intake_engineer, db => db.shutdowns.put("refused", asked)) is none
+  expect broken_rule(:intake_engineer, db => record(edit db, "refused", asked, :asked_again))
+    is none
   expect broken_rule(:manager, db => db.shutdowns.put(each("refused", "dropped"), agreed)) == rule
   expect broken_rule(:intake_engineer, db => db.shutdowns.put("dropped", asked)) == rule
   expect broken_rule(:intake_engineer, db => db.shutdowns.put("dropped", pump_job(21, :canceled)))
@@ -159,10 +170,11 @@ test "a canceled job stays so, and a declined one asks again" {
 }
 
 test "a job is planned between today and the horizon" {
-  (id, rule) = (each("new", "asked"), "a job is planned between today and the horizon")
+  rule = "a job is planned between today and the horizon"
+  (id, deed) = each(("new", Deed.requested), ("asked", Deed.moved))
   var row = pump_job(10, :requested)
   row.job.deadline = date_of(march(740))
-  expect broken_rule(:intake_engineer, db => db.shutdowns.put(id, row)) is none
+  expect broken_rule(:intake_engineer, db => record(edit db, id, row, deed)) is none
   row.job.deadline = date_of(march(741))
   expect broken_rule(:intake_engineer, db => db.shutdowns.put(id, row)) == rule
   expect broken_rule(:intake_engineer, db => db.shutdowns.put(id, pump_job(9, :requested))) == rule
@@ -177,7 +189,8 @@ test "days that have gone by keep their shutdowns" {
 test "a shutdown that has begun can be ended today, and not changed in any other way" {
   var changed = pump_job(9, :approved)
   changed.job.length = 2
-  expect broken_rule(:intake_engineer, db => db.shutdowns.put("begun", changed)) is none
+  expect broken_rule(:intake_engineer, db => record(edit db, "begun", changed, :ended_early))
+    is none
 
   changed.job.length = 1  // That would end it yesterday.
   expect broken_rule(:intake_engineer, db => db.shutdowns.put("begun", changed))
@@ -186,4 +199,58 @@ test "a shutdown that has begun can be ended today, and not changed in any other
   changed.job = Job { ..changed.job, length: 3, title: "Something else" }
   expect broken_rule(:intake_engineer, db => db.shutdowns.put("begun", changed))
     == "a shutdown that has begun can only be ended early"
+}
+
+test "each change to a shutdown is in its own history, and raises its revision" {
+  moved = pump_job(13, :requested)
+  expect broken_rule(:intake_engineer, db => db.shutdowns.put(each("new", "asked"), moved))
+    == "each change to a shutdown is in its history"
+  expect broken_rule(:intake_engineer, db => {
+    record(edit db, "new", moved, :requested)
+    db.shutdowns.put("asked", SavedShutdown { ..moved, revision: 1 })
+  }) == "each change to a shutdown is in its history"
+
+  expect broken_rule(:intake_engineer, db => {
+    record(edit db, "asked", moved, :moved)
+    db.shutdowns.put("asked", moved)
+  }) == "each change to a shutdown raises its revision"
+}
+
+test "an entry can't name another person, time or dates, or leave out a reason" {
+  honest = entry(:declined, march_days(12, 14))
+  untrue = each(
+    SavedEvent { ..honest, user_id: "bo" },
+    SavedEvent { ..honest, at: honest.at - 1h },
+    SavedEvent { ..honest, days: march_days(12, 13) },
+    SavedEvent { ..honest, reason: " " },
+  )
+
+  expect broken_rule(:manager, db => {
+    record(edit db, "asked", pump_job(12, :declined), :declined)
+    db.history.put(("asked", "2"), untrue)
+  }) == "the history says who did what, and when"
+}
+
+test "each change can be recorded as just one deed, and nothing is recorded without a change" {
+  var renamed = pump_job(15, :approved), ended = pump_job(9, :approved)
+  renamed.job.title = "New seals"
+  ended.job.length = 2
+  (role, id, row, true_deed) = each(
+    (Role.intake_engineer, "new", pump_job(20, :requested), Deed.requested),
+    (Role.intake_engineer, "agreed", pump_job(16, :requested), Deed.moved),
+    (Role.intake_engineer, "agreed", renamed, Deed.edited),
+    (Role.intake_engineer, "refused", pump_job(20, :requested), Deed.asked_again),
+    (Role.intake_engineer, "begun", ended, Deed.ended_early),
+    (Role.intake_engineer, "agreed", pump_job(15, :canceled), Deed.canceled),
+    (Role.manager, "asked", pump_job(12, :approved), Deed.approved),
+    (Role.manager, "asked", pump_job(12, :declined), Deed.declined),
+    (Role.manager, "agreed", pump_job(15, :declined), Deed.withdrawn),
+  )
+
+  for deed in Deed.all {
+    is_allowed = broken_rule(role, db => record(edit db, id, row, deed)) is none
+    expect is_allowed == (deed == true_deed)
+    expect broken_rule(role, db => db.history.insert((id, "2"), entry(deed, row.job.days())))
+      == "the history says who did what, and when"
+  }
 }
