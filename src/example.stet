@@ -41,6 +41,7 @@ export mutation load(edit db: State, edit tx: Tx) {
     }
 
     invariant history.records_changes(old db, db)
+    invariant if (old db).is_valid() { db.is_valid() }
 
     add_job(edit db, edit tx, example, today)
   }
@@ -81,6 +82,7 @@ fn demand_after(wait: Int) -> Volume {
 
 fn add_job(edit db: State, edit tx: Tx, example: ExampleJob, today: Day) {
   claim history.records_changes(old db, db)
+  claim if (old db).is_valid() { db.is_valid() }
 
   job = Job {
     title: example.title,
@@ -91,7 +93,8 @@ fn add_job(edit db: State, edit tx: Tx, example: ExampleJob, today: Day) {
     start: date_of(today + example.wait),
   }
 
-  saved = SavedShutdown { stage: example.stage, job }
+  unit = db.units.get(job.unit_id) else panic("the example's jobs are on its units")
+  saved = SavedShutdown { stage: unit.stage, job }
   id = history.add(edit db, edit tx, saved)
   if example.is_approved { approvals.grant(edit db, edit tx, id, saved) }
 }

@@ -69,6 +69,10 @@ pub fn respects_work_begun(was: SavedShutdown?, now: SavedShutdown?, today: Day)
   past_outage(was, today) is none or (now is some(saved) and is_early_end(earlier, saved, today))
 }
 
+pub fn is_inside_window(job: Job) -> Bool {
+  job.earliest.day_number() <= job.days().first and job.days().last <= job.deadline.day_number()
+}
+
 // A job can't be put on days that have gone by, and its window can't reach past the horizon.
 pub fn has_open_dates(was: SavedShutdown?, now: SavedShutdown, today: Day) -> Bool {
   (was?.job.start == now.job.start or now.job.days().first >= today)

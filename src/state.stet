@@ -85,6 +85,25 @@ pub fn State.schedule(self) -> Schedule {
   Schedule { units: @unit_list(), outages, demand: @demand.all().to_map() }
 }
 
+// Who may change a shutdown goes by the stage that it's filed under, so that has to be its unit's.
+// A canceled one may have outlasted its unit, and is never changed again.
+pub spec fn State.is_valid(self) -> Bool {
+  every id: Text {
+    if @shutdowns.row(id) is some(saved) {
+      rules.is_inside_window(saved.job)
+        and (saved.status == :canceled or @units.row(saved.job.unit_id)?.stage == saved.stage)
+    }
+  }
+}
+
+spec fn State.is_on_own_unit(self, row: SavedShutdown?, role: Role) -> Bool {
+  if row is some(saved) {
+    @units.row(saved.job.unit_id) is some(unit) and role.stage() == unit.stage
+  }
+}
+
+pub proof fn new_state_is_valid() { claim State {}.is_valid() }
+
 pub const database = saved_state.Database<State>.new()
 
 // Users sign in with an email address that they've shown is theirs. Their session is in a cookie.
@@ -114,6 +133,13 @@ pub State is saved_state.Stored {
     manager_sets_units = units.all_changes(before.units, (_, _, _) => role == :manager)
     kept_units = tx.keeps_rule("only the manager changes the units", manager_sets_units)
     proved require kept_units
+
+    stage_is_fixed = units.all_changes(
+      before.units,
+      (_, was, now) => was is none or now is none or was?.stage == now?.stage,
+    )
+    kept_stage = tx.keeps_rule("a unit never moves to another stage", stage_is_fixed)
+    proved require kept_stage
 
     manager_sets_demand =
       demand.all_changes(before.demand, (day, _, _) => role == :manager and day >= today)
@@ -213,9 +239,22 @@ pub State is saved_state.Stored {
 
     kept_revision = tx.keeps_rule("each change to a shutdown raises its revision", is_revised)
     proved require kept_revision
+
+    // Only the tests that break a rule on purpose skip this. package.stet stops the server from it.
+    if not tx.skips_proof {
+      proved require if before.is_valid() { after.is_valid() }
+
+      // No engineer stops another team's unit or frees it, whatever the job is filed under.
+      proved require if before.is_valid() and role != :manager {
+        every id: Text {
+          (was, now) = (before.shutdowns.row(id), shutdowns.row(id))
+          was == now or (before.is_on_own_unit(was, role) and before.is_on_own_unit(now, role))
+        }
+      }
+    }
   }
 
-  // Who may change a shutdown goes by its stage, so that has to be its unit's.
+  // A start runs this on all the rows, so the proofs can rely on `is_valid`, whatever saved them.
   fn invariants(before: State, after: State, edit checks: saved_state.Checks) {
     State { units, shutdowns, .. } = after
     has_unit = shutdowns.all_new_values(
@@ -230,5 +269,9 @@ pub State is saved_state.Stored {
     })
 
     checks.guard_rule("a unit that has shutdowns stays in its stage", unit_stays)
+
+    fits = shutdowns.all_new_values(before.shutdowns, saved => saved.job, rules.is_inside_window)
+    checks.guard_rule("a job's dates are inside its window", fits)
+    proved require if before.is_valid() and checks.have_passed() { after.is_valid() }
   }
 }

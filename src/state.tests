@@ -64,6 +64,13 @@ test "only the manager changes the units" {
     == "only the manager changes the units"
 }
 
+test "a unit never moves to another stage, even if it has no shutdowns" {
+  moved = SavedUnit { stage: :intake, name: "Filtering", capacity: 100 }
+  expect broken_rule(:manager, db => db.units.put("filtering", moved))
+    == "a unit never moves to another stage"
+  expect broken_rule(:manager, db => db.units.remove("filtering")) is none
+}
+
 test "only the manager enters demand, and not for the past" {
   rule = "only the manager enters demand, and not for the past"
   expect broken_rule(:manager, db => db.demand.put(march(10), 5)) is none
@@ -184,6 +191,15 @@ test "days that have gone by keep their shutdowns" {
   undone = pump_job(9, each(:requested, :canceled))
   expect broken_rule(:intake_engineer, db => db.shutdowns.put("begun", undone))
     == "days that have gone by keep their shutdowns"
+}
+
+test "a job's dates are inside its window" {
+  var row = pump_job(20, :requested)
+  row.job = Job { ..row.job, earliest: date_of(march(20)), deadline: date_of(march(22)) }
+  expect broken_rule(:intake_engineer, db => record(edit db, "asked", row, :moved)) is none
+  row.job.start = date_of(march(each(19, 21)))
+  expect broken_rule(:intake_engineer, db => record(edit db, "asked", row, :moved))
+    == "a job's dates are inside its window"
 }
 
 test "a shutdown that has begun can be ended today, and not changed in any other way" {
