@@ -80,6 +80,21 @@ pub fn quote(schedule: Schedule, outage: Outage) -> Quote {
   add_up(outage.days, daily)
 }
 
+// A job's quote depends only on its own days.
+pub proof fn same_quote(a: Schedule, b: Schedule, days: Span, outage: Outage) {
+  require a.agrees_with(b, days) and days.covers(outage.days)
+  claim quote(a, outage) == quote(b, outage)
+
+  prove every day in outage.days.first..=outage.days.last {
+    effect(a, a.with_outage(outage), day) == effect(b, b.with_outage(outage), day)
+  } by {
+    output.same_output(a, b, days, day)
+    output.same_output(a.with_outage(outage), b.with_outage(outage), days, day)
+  }
+
+  prove effects(a, outage) == effects(b, outage)
+}
+
 // A quote for each start date on which a job of this length fits in the window, in order.
 pub fn quotes_in(schedule: Schedule, unit_id: Str, length: Int, window: Span) -> List<Quote> {
   require length >= 1

@@ -45,6 +45,11 @@ pub fn Schedule.limiting_stages(self, day: Day) -> List<Stage> {
 
 // How far output is below demand. It's 0 on a day whose demand hasn't been entered.
 pub fn Schedule.shortfall(self, day: Day) -> Int {
+  claim match @demand.get(day) {
+    some(wanted) if wanted > @output(day) => @output(day) + result == wanted
+    else => result == 0
+  }
+
   demand = @demand.get(day) else return 0
   max(0, demand - @output(day))
 }
@@ -96,4 +101,19 @@ pub proof fn outage_never_adds_water(schedule: Schedule, outage: Outage, day: Da
   prove every stage: Stage {
     stopped.capacity(stage, day) <= schedule.capacity(stage, day)
   }
+}
+
+// Whether two schedules have the same units, and on these days the same demand and units down.
+pub spec fn Schedule.agrees_with(self, other: Schedule, days: Span) -> Bool {
+  @units == other.units and every day in days.first..=days.last {
+    @demand.get(day) == other.demand.get(day)
+      and every unit_id: Text { @is_down(unit_id, day) == other.is_down(unit_id, day) }
+  }
+}
+
+// Nothing else bears on a day, so a schedule can be cut down to the days that are wanted.
+pub proof fn same_output(a: Schedule, b: Schedule, days: Span, day: Day) {
+  require a.agrees_with(b, days) and days.has(day)
+  claim every stage: Stage { a.capacity(stage, day) == b.capacity(stage, day) }
+  claim a.output(day) == b.output(day) and a.shortfall(day) == b.shortfall(day)
 }

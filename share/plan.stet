@@ -24,16 +24,47 @@ pub fn Plan.unit_name(self, id: Str) -> Text {
   @units.first_where(unit => unit.id == id)?.name else "Removed unit"
 }
 
+// Everything that has been approved, on any day, apart from the shutdown whose id is `except`.
+// The claims about the page's figures go by this, and the server's schedule is proved to match it.
+pub spec fn Plan.whole(self, except: Str) -> Schedule {
+  // A request, a job that was declined or canceled, and the job's own old dates cast no shadow.
+  claim every day: Day {
+    every unit_id: Text {
+      result.is_down(unit_id, day) == any it in @shutdowns {
+        it.status == :approved and it.id != except and it.job.stops(unit_id, day)
+      }
+    }
+  }
+
+  counted = @shutdowns.filter(it => it.status == :approved and it.id != except)
+  Schedule { units: @units, outages: counted.map(it => it.job.outage()), demand: @demand }
+}
+
 // The schedule that has been approved, apart from the shutdown whose id is `except`. It's only
 // right for these days, which keeps it small.
 pub fn Plan.approved(self, days: Span, except: Str = "") -> Schedule {
+  claim result.agrees_with(@whole(except), days)
+
   var demand = Map<Day, Volume>()
   for day in days.first..=days.last {
+    invariant every other: Day {
+      demand.get(other) == if days.first <= other < day { @demand.get(other) } else { none }
+    }
+
     if @demand.get(day) is some(volume) { demand[day] = volume }
   }
 
   outages = @approved_during(days).filter(it => it.id != except).map(it => it.job.outage())
-  Schedule { units: @units, outages, demand }
+  schedule = Schedule { units: @units, outages, demand }
+  prove every day in days.first..=days.last {
+    every unit_id: Text {
+      schedule.is_down(unit_id, day) == any it in @shutdowns {
+        it.status == :approved and it.id != except and it.job.stops(unit_id, day)
+      }
+    }
+  }
+
+  schedule
 }
 
 pub fn Plan.approved_during(self, days: Span) -> List<Shutdown> {
@@ -42,6 +73,9 @@ pub fn Plan.approved_during(self, days: Span) -> List<Shutdown> {
 
 // The requests that the manager could still approve, the soonest first.
 pub fn Plan.waiting(self) -> List<Shutdown> {
+  claim is_permutation(result, @shutdowns.filter(it => it.phase(@today) == :waiting))
+  claim every i in 1..result.size { result[i - 1].job.start <= result[i].job.start }
+
   @shutdowns
     .filter(it => it.status == :requested and it.job.days().first >= @today)
     .sorted_by(it => it.job.start)
@@ -49,10 +83,15 @@ pub fn Plan.waiting(self) -> List<Shutdown> {
 
 // The schedule on these days, if every waiting request were approved too.
 pub fn Plan.with_requests(self, days: Span) -> Schedule {
-  var schedule = @approved(days)
-  for request in @waiting() {
-    if request.job.days().overlaps(days) { schedule.outages.push(request.job.outage()) }
+  claim result.units == @units
+  claim every day in days.first..=days.last {
+    result.demand.get(day) == @demand.get(day) and every unit_id: Text {
+      result.is_down(unit_id, day)
+        == (@whole("").is_down(unit_id, day) or any it in @waiting() { it.job.stops(unit_id, day) })
+    }
   }
 
-  schedule
+  approved = @approved(days)
+  asked = @waiting().filter(it => it.job.days().overlaps(days)).map(it => it.job.outage())
+  Schedule { ..approved, outages: approved.outages + asked }
 }

@@ -37,8 +37,17 @@ pub fn Job.days(self) -> Span {
 
 pub fn Job.outage(self) -> Outage { Outage { unit_id: @unit_id, days: @days() } }
 
+pub spec fn Job.stops(self, unit_id: Str, day: Day) -> Bool {
+  @unit_id == unit_id and 0 <= day - @start.day_number() < @length
+}
+
 // What's left of the job's window, if anything is.
 pub fn Job.window(self, today: Day) -> Span? {
+  claim every day: Day {
+    (result is some(left) and left.first <= day <= left.last)
+      == (day >= today and @earliest.day_number() <= day <= @deadline.day_number())
+  }
+
   (first, last) = (max(today, @earliest.day_number()), @deadline.day_number())
   if first <= last { Span { first, last } } else { none }
 }
