@@ -112,6 +112,14 @@ pub fn quotes_in(schedule: Schedule, unit_id: Str, length: Int, window: Span) ->
   })
 }
 
+// The order in which dates are offered. Of those that cost the same, dates whose demand has been
+// entered come first, and then the earliest.
+pub spec fn Quote.is_as_good_as(self, other: Quote) -> Bool {
+  if @loss != other.loss { return @loss < other.loss }
+  if @verdict != other.verdict { return @verdict == :fits }
+  @days.first <= other.days.first
+}
+
 // The quote that loses the least water without falling short of demand.
 pub fn cheapest(quotes: [Quote]) -> Quote? {
   claim (result is none) == every offered in quotes { offered.verdict == :short }
@@ -121,9 +129,20 @@ pub fn cheapest(quotes: [Quote]) -> Quote? {
       and every other in quotes { other.verdict == :short or best.loss <= other.loss }
   }
 
+  claim if result is some(best) {
+    every other in quotes { other.verdict == :short or best.is_as_good_as(other) }
+  }
+
   quotes
     .filter(offered => offered.verdict != :short)
     .min_by(offered => (offered.loss, offered.verdict != :fits, offered.days.first))
+}
+
+// Whether these dates could be offered after those that have been chosen.
+spec fn Quote.can_follow(self, chosen: [Quote]) -> Bool {
+  @verdict != :short and every earlier in chosen {
+    @days.last < earlier.days.first or earlier.days.last < @days.first
+  }
 }
 
 // Up to `count` choices, the cheapest first. None overlap, or they'd all be much the same week.
@@ -131,8 +150,29 @@ pub fn suggestions(quotes: [Quote], count: Size) -> List<Quote> {
   claim if count > 0 { result.first() == cheapest(quotes) }
   claim every offered in result { offered.verdict != :short }
 
+  // Each is the best of those that were left, and there are fewer than `count` only if none is.
+  claim every i, offered in result { quotes.has(offered) and offered.can_follow(result[..i]) }
+  claim every i, offered in result {
+    every other in quotes {
+      if other.can_follow(result[..i]) { offered.is_as_good_as(other) }
+    }
+  }
+
+  claim result.size == count
+    or (result.size < count and every other in quotes { not other.can_follow(result) })
+
   var chosen = List<Quote>(), left = quotes.list()
   while chosen.size < count {
+    invariant every other in quotes {
+      if other.can_follow(chosen) { left.has(other) }
+    }
+
+    invariant every i, offered in chosen {
+      every other in quotes {
+        if other.can_follow(chosen[..i]) { offered.is_as_good_as(other) }
+      }
+    }
+
     best = cheapest(left) else break
     left.retain(offered => not offered.days.overlaps(best.days))
     chosen.push(best)
