@@ -1,5 +1,6 @@
 // What a shutdown would cost in water, and the dates on which it costs the least.
 import ./calendar { Day, Span }
+import ./model { Price }
 import ./output { Outage, Schedule }
 import ./plant { Stage }
 
@@ -8,6 +9,8 @@ pub type Verdict = fits | demand_unknown | short
 
 // `loss` is the additional water that's lost over all the days.
 pub data Quote { days: Span, loss: Int, verdict: Verdict }
+
+pub spec fn Quote.price(self) -> Price { Price { days: @days, loss: @loss, verdict: @verdict } }
 
 data DayEffect { loss: Int, is_short: Bool, has_demand: Bool }
 
@@ -21,6 +24,14 @@ fn effect(schedule: Schedule, stopped: Schedule, day: Day) -> DayEffect {
 
 // What an outage does to each of its days.
 fn effects(schedule: Schedule, outage: Outage) -> List<DayEffect> {
+  claim result.size == outage.days.length()
+  claim every i, it in result {
+    day = outage.days.first + i
+    it.loss == model.loss(schedule, day, outage.unit_id)
+      and it.is_short == model.is_short(schedule, day, some(outage.unit_id))
+      and it.has_demand == schedule.demand.has(day)
+  }
+
   stopped = schedule.with_outage(outage)
   outage.days.days().map(day => effect(schedule, stopped, day))
 }
@@ -63,6 +74,29 @@ fn add_up(days: Span, daily: [DayEffect]) -> Quote {
   Quote { days, loss: daily.sum(it => it.loss), verdict }
 }
 
+proof fn adds_up_to_price(schedule: Schedule, outage: Outage, daily: [DayEffect]) {
+  spec (days, unit_id) = (outage.days, outage.unit_id)
+
+  require daily.size == days.last - days.first + 1
+  require every i, it in daily {
+    it.loss == model.loss(schedule, days.first + i, unit_id)
+      and it.is_short == model.is_short(schedule, days.first + i, some(unit_id))
+      and it.has_demand == schedule.demand.has(days.first + i)
+  }
+
+  spec price = model.price(schedule, unit_id, days)
+  claim price.loss == daily.sum(it => it.loss)
+  claim (price.verdict == :short) == daily.any(it => it.is_short)
+  claim if price.verdict != :short { (price.verdict == :fits) == daily.all(it => it.has_demand) }
+
+  prove daily.map(it => it.loss)
+    == range_list(days.first, days.last + 1).map(day => model.loss(schedule, day, unit_id))
+  prove every day in days.first..=days.last {
+    daily[day - days.first].is_short == model.is_short(schedule, day, some(unit_id))
+      and daily[day - days.first].has_demand == schedule.demand.has(day)
+  }
+}
+
 pub fn quote(schedule: Schedule, outage: Outage) -> Quote {
   claim result.days == outage.days
   claim result.loss == outage.days.days()
@@ -72,27 +106,15 @@ pub fn quote(schedule: Schedule, outage: Outage) -> Quote {
     schedule.demand.get(day) is some(wanted) and schedule.with_outage(outage).output(day) < wanted
   }
 
+  claim result.price() == model.price(schedule, outage.unit_id, outage.days)
+
   daily = effects(schedule, outage)
+  proof adds_up_to_price(schedule, outage, daily)
   prove every day in outage.days.first..=outage.days.last {
     daily[day - outage.days.first] == effect(schedule, schedule.with_outage(outage), day)
   }
 
   add_up(outage.days, daily)
-}
-
-// A job's quote depends only on its own days.
-pub proof fn same_quote(a: Schedule, b: Schedule, days: Span, outage: Outage) {
-  require a.agrees_with(b, days) and days.covers(outage.days)
-  claim quote(a, outage) == quote(b, outage)
-
-  prove every day in outage.days.first..=outage.days.last {
-    effect(a, a.with_outage(outage), day) == effect(b, b.with_outage(outage), day)
-  } by {
-    output.same_output(a, b, days, day)
-    output.same_output(a.with_outage(outage), b.with_outage(outage), days, day)
-  }
-
-  prove effects(a, outage) == effects(b, outage)
 }
 
 // A quote for each start date on which a job of this length fits in the window, in order.
@@ -104,20 +126,16 @@ pub fn quotes_in(schedule: Schedule, unit_id: Str, length: Int, window: Span) ->
     offered == quote(schedule, Outage { unit_id, days: offered.days })
   }
 
+  claim every offered in result {
+    offered.price() == model.price(schedule, unit_id, offered.days)
+  }
+
   daily = effects(schedule, Outage { unit_id, days: window })
   List.filled_by(max(0, window.length() - length + 1), i => {
     days = Span.starting(window.first + i, length)
     proof effects_of_part(schedule, Outage { unit_id, days: window }, Outage { unit_id, days })
     add_up(days, daily[i..i + length])
   })
-}
-
-// The order in which dates are offered. Of those that cost the same, dates whose demand has been
-// entered come first, and then the earliest.
-pub spec fn Quote.is_as_good_as(self, other: Quote) -> Bool {
-  if @loss != other.loss { return @loss < other.loss }
-  if @verdict != other.verdict { return @verdict == :fits }
-  @days.first <= other.days.first
 }
 
 // The quote that loses the least water without falling short of demand.
@@ -130,7 +148,9 @@ pub fn cheapest(quotes: [Quote]) -> Quote? {
   }
 
   claim if result is some(best) {
-    every other in quotes { other.verdict == :short or best.is_as_good_as(other) }
+    every other in quotes {
+      other.verdict == :short or best.price().is_as_good_as(other.price())
+    }
   }
 
   quotes
@@ -154,7 +174,7 @@ pub fn suggestions(quotes: [Quote], count: Size) -> List<Quote> {
   claim every i, offered in result { quotes.has(offered) and offered.can_follow(result[..i]) }
   claim every i, offered in result {
     every other in quotes {
-      if other.can_follow(result[..i]) { offered.is_as_good_as(other) }
+      if other.can_follow(result[..i]) { offered.price().is_as_good_as(other.price()) }
     }
   }
 
@@ -169,7 +189,7 @@ pub fn suggestions(quotes: [Quote], count: Size) -> List<Quote> {
 
     invariant every i, offered in chosen {
       every other in quotes {
-        if other.can_follow(chosen[..i]) { offered.is_as_good_as(other) }
+        if other.can_follow(chosen[..i]) { offered.price().is_as_good_as(other.price()) }
       }
     }
 

@@ -1,5 +1,6 @@
 // How much water the plant makes on a day, and whether that's enough.
 import ./calendar { Day, Span }
+import ./model
 import ./plant { Stage, Unit, Volume }
 
 // A unit that's out of service for some days.
@@ -31,6 +32,7 @@ pub fn Schedule.capacity(self, stage: Stage, day: Day) -> Int {
 pub fn Schedule.output(self, day: Day) -> Int {
   claim every stage: Stage { result <= @capacity(stage, day) }
   claim any stage: Stage { result == @capacity(stage, day) }
+  claim result == model.output(self, day, none)
 
   min(@capacity(:intake, day), min(@capacity(:filtering, day), @capacity(:salt_removal, day)))
 }
@@ -89,6 +91,10 @@ pub fn Schedule.with_outage(self, outage: Outage) -> Schedule {
     }
   }
 
+  claim every day in outage.days.first..=outage.days.last {
+    model.output(result, day, none) == model.output(self, day, some(outage.unit_id))
+  }
+
   Schedule { ..self, outages: @outages + [outage] }
 }
 
@@ -101,19 +107,4 @@ pub proof fn outage_never_adds_water(schedule: Schedule, outage: Outage, day: Da
   prove every stage: Stage {
     stopped.capacity(stage, day) <= schedule.capacity(stage, day)
   }
-}
-
-// Whether two schedules have the same units, and on these days the same demand and units down.
-pub spec fn Schedule.agrees_with(self, other: Schedule, days: Span) -> Bool {
-  @units == other.units and every day in days.first..=days.last {
-    @demand.get(day) == other.demand.get(day)
-      and every unit_id: Text { @is_down(unit_id, day) == other.is_down(unit_id, day) }
-  }
-}
-
-// Nothing else bears on a day, so a schedule can be cut down to the days that are wanted.
-pub proof fn same_output(a: Schedule, b: Schedule, days: Span, day: Day) {
-  require a.agrees_with(b, days) and days.has(day)
-  claim every stage: Stage { a.capacity(stage, day) == b.capacity(stage, day) }
-  claim a.output(day) == b.output(day) and a.shortfall(day) == b.shortfall(day)
 }

@@ -1,5 +1,6 @@
 // The whole plan, as the server sends it to the page.
 import ./calendar { Day, Span }
+import ./model
 import ./output { Schedule }
 import ./plant { Unit, Volume }
 import ./roles { Role }
@@ -30,7 +31,7 @@ pub spec fn Plan.whole(self, except: Str) -> Schedule {
   // A request, a job that was declined or canceled, and the job's own old dates cast no shadow.
   claim every day: Day {
     every unit_id: Text {
-      result.is_down(unit_id, day) == any it in @shutdowns {
+      model.is_down(result, unit_id, day) == any it in @shutdowns {
         it.status == :approved and it.id != except and it.job.stops(unit_id, day)
       }
     }
@@ -43,7 +44,7 @@ pub spec fn Plan.whole(self, except: Str) -> Schedule {
 // The schedule that has been approved, apart from the shutdown whose id is `except`. It's only
 // right for these days, which keeps it small.
 pub fn Plan.approved(self, days: Span, except: Str = "") -> Schedule {
-  claim result.agrees_with(@whole(except), days)
+  claim model.agree(result, @whole(except), days)
 
   var demand = Map<Day, Volume>()
   for day in days.first..=days.last {
@@ -58,7 +59,7 @@ pub fn Plan.approved(self, days: Span, except: Str = "") -> Schedule {
   schedule = Schedule { units: @units, outages, demand }
   prove every day in days.first..=days.last {
     every unit_id: Text {
-      schedule.is_down(unit_id, day) == any it in @shutdowns {
+      model.is_down(schedule, unit_id, day) == any it in @shutdowns {
         it.status == :approved and it.id != except and it.job.stops(unit_id, day)
       }
     }
@@ -86,8 +87,9 @@ pub fn Plan.with_requests(self, days: Span) -> Schedule {
   claim result.units == @units
   claim every day in days.first..=days.last {
     result.demand.get(day) == @demand.get(day) and every unit_id: Text {
-      result.is_down(unit_id, day)
-        == (@whole("").is_down(unit_id, day) or any it in @waiting() { it.job.stops(unit_id, day) })
+      model.is_down(result, unit_id, day)
+        == (model.is_down(@whole(""), unit_id, day)
+          or any it in @waiting() { it.job.stops(unit_id, day) })
     }
   }
 

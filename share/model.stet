@@ -1,0 +1,92 @@
+// The spec's sums, written as plainly as they can be, for claims to compare the code with. None of
+// this is ever run. Keep it apart from the code, so that one slip can't change both.
+import ./calendar { Day, Span }
+import ./cost { Verdict }
+import ./output { Schedule }
+import ./plant { Stage }
+
+pub spec fn is_down(schedule: Schedule, unit_id: Str, day: Day) -> Bool {
+  any outage in schedule.outages {
+    outage.unit_id == unit_id and outage.days.first <= day <= outage.days.last
+  }
+}
+
+// Whether two schedules have the same units, and on these days the same demand and units down.
+pub spec fn agree(a: Schedule, b: Schedule, days: Span) -> Bool {
+  a.units == b.units and every day in days.first..=days.last {
+    a.demand.get(day) == b.demand.get(day)
+      and every unit_id: Text { is_down(a, unit_id, day) == is_down(b, unit_id, day) }
+  }
+}
+
+// `also_down` is the id of one more unit to leave out.
+pub spec fn capacity(schedule: Schedule, stage: Stage, day: Day, also_down: Text?) -> Int {
+  schedule.units.sum(unit => {
+    is_working = also_down != unit.id and not is_down(schedule, unit.id, day)
+    if unit.stage == stage and is_working { Int(unit.capacity) } else { 0 }
+  })
+}
+
+pub spec fn output(schedule: Schedule, day: Day, also_down: Text?) -> Int {
+  intake = capacity(schedule, :intake, day, also_down)
+  filtering = capacity(schedule, :filtering, day, also_down)
+  min(min(intake, filtering), capacity(schedule, :salt_removal, day, also_down))
+}
+
+pub spec fn is_short(schedule: Schedule, day: Day, also_down: Text?) -> Bool {
+  schedule.demand.get(day) is some(wanted) and output(schedule, day, also_down) < wanted
+}
+
+// The additional water that's lost on a day by stopping a unit.
+pub spec fn loss(schedule: Schedule, day: Day, unit_id: Text) -> Int {
+  output(schedule, day, none) - output(schedule, day, some(unit_id))
+}
+
+// What a Quote should say.
+pub spec data Price { days: Span, loss: Int, verdict: Verdict }
+
+pub spec fn price(schedule: Schedule, unit_id: Text, days: Span) -> Price {
+  verdict: Verdict = if any day in days.first..=days.last {
+    is_short(schedule, day, some(unit_id))
+  } {
+    :short
+  } else if every day in days.first..=days.last { schedule.demand.has(day) } {
+    :fits
+  } else {
+    :demand_unknown
+  }
+
+  total = range_list(days.first, days.last + 1).sum(day => loss(schedule, day, unit_id))
+  Price { days, loss: total, verdict }
+}
+
+// The order in which dates are offered. Of those that cost the same, dates whose demand has been
+// entered come first, and then the earliest.
+pub spec fn Price.is_as_good_as(self, other: Price) -> Bool {
+  if @loss != other.loss { return @loss < other.loss }
+  if @verdict != other.verdict { return @verdict == :fits }
+  @days.first <= other.days.first
+}
+
+// Nothing else bears on a day, so a schedule can be cut down to the days that are wanted.
+pub proof fn same_output(a: Schedule, b: Schedule, days: Span, day: Day, also_down: Text?) {
+  require agree(a, b, days) and days.has(day)
+  claim every stage: Stage {
+    capacity(a, stage, day, also_down) == capacity(b, stage, day, also_down)
+  }
+
+  claim output(a, day, also_down) == output(b, day, also_down)
+}
+
+pub proof fn same_price(a: Schedule, b: Schedule, days: Span, unit_id: Text, part: Span) {
+  require agree(a, b, days) and days.covers(part)
+  claim price(a, unit_id, part) == price(b, unit_id, part)
+
+  prove every day in part.first..=part.last {
+    loss(a, day, unit_id) == loss(b, day, unit_id)
+      and is_short(a, day, some(unit_id)) == is_short(b, day, some(unit_id))
+  } by {
+    same_output(a, b, days, day, none)
+    same_output(a, b, days, day, some(unit_id))
+  }
+}
