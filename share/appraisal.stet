@@ -1,18 +1,29 @@
 // What one job costs, given the rest of the plan, and which other jobs that depends on.
+import ./calendar { Day, Span }
 import ./cost { Quote }
+import ./model { Price }
 import ./output { Outage }
 import ./plan { Plan }
 import ./shadow
-import ./shutdown { Job, Shutdown }
+import ./shutdown { Job, Length, Shutdown }
 import ./wording
 
 // `problem` says why it couldn't be approved, and is empty if it could. `shelter` has the approved
 // jobs whose shadow it's in, and `saved` is the water that they save it.
 pub data Appraisal { quote: Quote, saved: Int, shelter: List<Shutdown>, problem: Text }
 
+// What an outage really costs, with the whole plan counted. The code looks at fewer days.
+pub spec fn true_price(current: Plan, outage: Outage, own_id: Str) -> Price {
+  model.price(current.whole(own_id), outage.unit_id, outage.days)
+}
+
 // `own_id` is the job's, if it has been saved, so that it isn't taken to be in its own shadow.
 pub fn appraise(current: Plan, outage: Outage, own_id: Str) -> Appraisal {
+  claim result.quote.price() == true_price(current, outage, own_id)
+  claim result.problem.is_empty() == (result.quote.verdict == :fits)
+
   others = current.approved(outage.days, except: own_id)
+  proof model.same_price(others, current.whole(own_id), outage.days, outage.unit_id, outage.days)
   quote = cost.quote(others, outage)
   alone = shadow.loss_alone(others, outage)
   saved = max(0, alone - quote.loss)
@@ -26,7 +37,66 @@ pub fn appraise(current: Plan, outage: Outage, own_id: Str) -> Appraisal {
 }
 
 pub fn quote_for(current: Plan, planned: Shutdown) -> Quote {
-  cost.quote(current.approved(planned.job.days(), except: planned.id), planned.job.outage())
+  claim result.price() == true_price(current, planned.job.outage(), planned.id)
+
+  outage = planned.job.outage()
+  others = current.approved(outage.days, except: planned.id)
+  proof model.same_price(
+    others,
+    current.whole(planned.id),
+    outage.days,
+    outage.unit_id,
+    outage.days,
+  )
+  cost.quote(others, outage)
+}
+
+// Enough of a job to look for its dates. `own_id` is empty for a new job.
+pub data Search { own_id: Text, unit_id: Text, length: Length, window: Span }
+
+pub spec fn Search.price_at(self, current: Plan, first: Day) -> Price {
+  model.price(current.whole(@own_id), @unit_id, Span { first, last: first + @length - 1 })
+}
+
+// A quote for each start date, in order.
+pub fn Search.quotes(self, current: Plan) -> List<Quote> {
+  claim result.size == max(0, @window.length() - @length + 1)
+  claim every i, offered in result { offered.price() == @price_at(current, @window.first + i) }
+
+  others = current.approved(@window, except: @own_id)
+  quotes = cost.quotes_in(others, @unit_id, @length, @window)
+  prove every i, offered in quotes { offered.price() == @price_at(current, @window.first + i) } by {
+    model.same_price(others, current.whole(@own_id), @window, @unit_id, offered.days)
+  }
+
+  quotes
+}
+
+// Whether `best` loses the least water of any dates in the window that don't fall below demand, and
+// is none only if they all do.
+pub spec fn Search.has_best(self, current: Plan, best: Quote?) -> Bool {
+  last_start = @window.last - @length + 1
+  is_genuine = if best is some(offered) {
+    @window.first <= offered.days.first <= last_start
+      and offered.price() == @price_at(current, offered.days.first)
+      and offered.verdict != :short
+  }
+
+  is_genuine and every first in @window.first..=last_start {
+    other = @price_at(current, first)
+    other.verdict == :short or (best is some(offered) and offered.price().is_as_good_as(other))
+  }
+}
+
+// The first of the planner's suggestions.
+pub fn Search.best(self, current: Plan) -> Quote? {
+  claim @has_best(current, result)
+
+  cost.cheapest(@quotes(current))
+}
+
+fn search_for(planned: Shutdown, window: Span) -> Search {
+  Search { own_id: planned.id, unit_id: planned.job.unit_id, length: planned.job.length, window }
 }
 
 // The jobs that would cost more if this one were called off.
@@ -60,10 +130,36 @@ pub fn rivals(current: Plan, outage: Outage, own_id: Str) -> List<Shutdown> {
 
 // The best dates in a job's window, if they beat the ones that it has.
 pub fn better_dates(current: Plan, planned: Shutdown) -> Quote? {
+  spec now = true_price(current, planned.job.outage(), planned.id)
+  spec is_stuck = now.verdict == :short or planned.job.days().first < current.today
+  claim if result is some(better) {
+    planned.can_change(current.today)
+      and (is_stuck or better.loss < now.loss)
+      and planned.job.window(current.today) is some(window)
+      and search_for(planned, window).has_best(current, result)
+  }
+
+  // It's never left unsaid that a job could move to dates that would help.
+  claim if result is none
+      and planned.can_change(current.today)
+      and planned.job.window(current.today) is some(window) {
+    every first in window.first..=window.last - planned.job.length + 1 {
+      other = search_for(planned, window).price_at(current, first)
+      other.verdict == :short or (not is_stuck and now.loss <= other.loss)
+    }
+  }
+
+  // Nobody is sent to the dates that they have, or to any that the server would turn away.
+  claim if result is some(better) {
+    better.days != planned.job.days()
+      and better.days.length() == planned.job.length
+      and better.days.first >= max(current.today, planned.job.earliest.day_number())
+      and better.days.last <= planned.job.deadline.day_number()
+  }
+
   if not planned.can_change(current.today) { return none }
   window = try planned.job.window(current.today)
-  others = current.approved(window, except: planned.id)
-  best = try cost.cheapest(cost.quotes_in(others, planned.job.unit_id, planned.job.length, window))
+  best = try search_for(planned, window).best(current)
   present = quote_for(current, planned)
   has_to_move = present.verdict == :short or present.days.first < current.today
   if has_to_move or best.loss < present.loss { best } else { none }

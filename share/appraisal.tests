@@ -63,3 +63,20 @@ test "a job that's short, or has lapsed, is offered dates even if they cost as m
   crowded = plan_with([copy pump, job("pump b", 1, 4, :approved)])
   expect better_dates(crowded, pump)?.days == march_days(5, 6)
 }
+
+test "better dates stay in the job's window, which may have no room left" {
+  var pump = job("pump a", 20, 21, :approved)
+  train = job("train 1", 5, 6, :approved)
+  pump.job.earliest = date_of(march(6))
+  expect better_dates(plan_with([copy pump, copy train]), pump)?.days == march_days(6, 7)
+
+  pump.status = :requested
+  expect better_dates(plan_with([copy pump, train], today: each(31, 32)), pump) is none
+}
+
+test "a search counts a shadow that began before its window, and not the job's own dates" {
+  current = plan_with([job("train 1", 1, 4, :approved), job("pump a", 6, 7, :approved)])
+  search = Search { own_id: "pump a", unit_id: "pump a", length: 2, window: march_days(4, 7) }
+  expect search.quotes(current).map(it => it.loss) == [20, 40, 40]
+  expect Search { ..search, own_id: "" }.quotes(current).map(it => it.loss) == [20, 20, 0]
+}

@@ -36,6 +36,7 @@ pub fn Span.since(self, day: Day) -> Span? {
 pub fn Span.days(self) -> List<Day> {
   claim result.size == @length()
   claim every i, day in result { day == @first + i }
+  claim every day in @first..=@last { result[day - @first] == day }
 
   List.filled_by(@length(), i => @first + i)
 }

@@ -1,6 +1,6 @@
 // A shutdown is a maintenance job, and how far it has got toward approval.
 import time
-import ./calendar { Day, Span }
+import ./calendar { Day, Span, horizon }
 import ./output { Outage }
 import ./plant { Stage }
 
@@ -42,13 +42,16 @@ pub spec fn Job.stops(self, unit_id: Str, day: Day) -> Bool {
 }
 
 // What's left of the job's window, if anything is.
-pub fn Job.window(self, today: Day) -> Span? {
+pub fn Job.window(self, today: Day) -> Span? { open_window(@earliest, @deadline, today) }
+
+// The days between two dates that can still be planned, if there are any.
+pub fn open_window(earliest: time.Date, deadline: time.Date, today: Day) -> Span? {
   claim every day: Day {
-    (result is some(left) and left.first <= day <= left.last)
-      == (day >= today and @earliest.day_number() <= day <= @deadline.day_number())
+    (result is some(open) and open.first <= day <= open.last)
+      == (today <= day <= today + horizon and earliest.day_number() <= day <= deadline.day_number())
   }
 
-  (first, last) = (max(today, @earliest.day_number()), @deadline.day_number())
+  (first, last) = (max(today, earliest.day_number()), min(today + horizon, deadline.day_number()))
   if first <= last { Span { first, last } } else { none }
 }
 

@@ -40,6 +40,8 @@ pub fn stages_text(stages: [Stage]) -> Text { listed(stages.map(stage => Text(st
 
 // Says why a schedule doesn't meet demand on these days, or is empty if it does.
 pub fn demand_problem(schedule: Schedule, days: Span) -> Text {
+  claim result.is_empty() == schedule.meets_demand(days)
+
   if days.days().first_where(day => schedule.shortfall(day) > 0) is some(day) {
     stages = stages_text(schedule.limiting_stages(day))
     (output, missing) = (water(schedule.output(day)), water(schedule.shortfall(day)))

@@ -2,6 +2,9 @@
 // import that file here.
 import calls { CallError }
 import site
+import ../../share/appraisal
+import ../../share/cost
+import ../../share/shadow
 import ./layout { Plain }
 import ./account_screen
 import ./approvals_screen
@@ -14,6 +17,16 @@ import ./reset_screens
 import ./shutdown_screen
 import ./shutdowns_screen
 import ./sign_in { SignInForm }
+
+// Every screen gets its prices from a function that's proved to count the whole plan.
+claim never uses cost.quotes_in except [appraisal.Search.quotes, shadow.shadows_for]
+
+claim never uses cost.quote except [
+  appraisal.appraise,
+  appraisal.quote_for,
+  appraisal.rivals,
+  shadow.loss_alone,
+]
 
 // The page's settings, which an ordinary app leaves as they are.
 const config = site.Config {}

@@ -1,8 +1,7 @@
 // The inside of the form that plans a new shutdown or moves one.
 import editing { Draft }
-import ../../../share/appraisal
-import ../../../share/calendar { Day, Span, date_of, horizon }
-import ../../../share/cost
+import ../../../share/appraisal { Search }
+import ../../../share/calendar { Day, Span, date_of }
 import ../../../share/output { Outage }
 import ../../../share/plan { Plan }
 import ../../../share/shadow
@@ -13,12 +12,9 @@ import ../job_parts { CostLine, RelatedJobs }
 import ../layout { Field }
 import ./choices { CostCalendar, Suggestions }
 
-// Enough of a job to look for its dates.
-data Search { unit_id: Text, length: Int, window: Span }
-
 // `own_id` is empty for a new job. `children` is the end of the form, with its buttons.
 pub view Planner(current: Plan, own_id: Str, edit draft: Draft<Job>, children: view()) {
-  live search = search_in(@draft, current.today)
+  live search = search_in(@draft, own_id, current.today)
   live chosen = chosen_days(@draft, @search)
 
   <div class="planner">
@@ -27,7 +23,6 @@ pub view Planner(current: Plan, own_id: Str, edit draft: Draft<Job>, children: v
       if @search is some(wanted) {
         <Choices
           current={current}
-          own_id={own_id}
           search={wanted}
           chosen={@chosen}
           on.pick={@draft.start.set(date_of(value))}
@@ -53,12 +48,10 @@ pub view Planner(current: Plan, own_id: Str, edit draft: Draft<Job>, children: v
 }
 
 // The window is cut down to the days that can be planned, since a date can be half typed.
-fn search_in(draft: Draft<Job>, today: Day) -> Search? {
+fn search_in(draft: Draft<Job>, own_id: Str, today: Day) -> Search? {
   (unit_id, length) = (try draft.unit_id.value(), try draft.length.value())
-  first = max(today, (try draft.earliest.value()).day_number())
-  last = min(today + horizon, (try draft.deadline.value()).day_number())
-  if last - first + 1 < length { return none }
-  Search { unit_id, length, window: Span { first, last } }
+  window = try shutdown.open_window(try draft.earliest.value(), try draft.deadline.value(), today)
+  if window.length() < length { none } else { Search { own_id, unit_id, length, window } }
 }
 
 fn chosen_days(draft: Draft<Job>, search: Search?) -> Span? {
@@ -91,16 +84,15 @@ view JobFields(current: Plan, edit draft: Draft<Job>) {
   </div>
 }
 
-view Choices(current: Plan, own_id: Str, search: Search, chosen: Span?, on.pick: Day) {
-  live others = current.approved(search.window, except: own_id)
-  live quotes = cost.quotes_in(@others, search.unit_id, search.length, search.window)
+view Choices(current: Plan, search: Search, chosen: Span?, on.pick: Day) {
+  live quotes = search.quotes(current)
   live outage = Outage { unit_id: search.unit_id, days: chosen else @quotes[0].days }
 
   <h2>"Best dates"</h2>
   <Suggestions
     current={current}
     unit_id={search.unit_id}
-    own_id={own_id}
+    own_id={search.own_id}
     quotes={@quotes}
     start={chosen?.first}
     on.pick={on.pick(value)}
@@ -109,7 +101,7 @@ view Choices(current: Plan, own_id: Str, search: Search, chosen: Span?, on.pick:
     <h2>"Water lost, in m³, for each start date"</h2>
     <CostCalendar
       quotes={@quotes}
-      usual={shadow.loss_alone(@others, @outage)}
+      usual={shadow.loss_alone(current.approved(@outage.days), @outage)}
       chosen={chosen}
       on.pick={on.pick(value)}
     />
@@ -119,7 +111,7 @@ view Choices(current: Plan, own_id: Str, search: Search, chosen: Span?, on.pick:
       <JobChart
         current={current}
         outage={@outage}
-        own_id={own_id}
+        own_id={search.own_id}
         shown={
           if search.window.length() <= 120 { search.window } else { job_chart.weeks_around(days) }
         }

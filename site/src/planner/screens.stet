@@ -3,9 +3,8 @@ import calls
 import editing { Draft }
 import router
 import time
-import ../../../share/appraisal
+import ../../../share/appraisal { Search }
 import ../../../share/calendar { Span, date_of, horizon }
-import ../../../share/cost
 import ../../../share/plan { Plan }
 import ../../../share/plant { Unit }
 import ../../../share/shutdown { Job, Length, Shutdown }
@@ -55,7 +54,7 @@ fn suggest(edit draft: Draft<Job>, current: Plan, unit: Unit, start: time.Date?,
   wanted = start.map(date => date.day_number().clamp(current.today, last_day))
   first = min(current.today + 1, wanted else last_day)
   window = Span { first, last: min(last_day, max(first + 55, (wanted else first) + length - 1)) }
-  best = cost.cheapest(cost.quotes_in(current.approved(window), unit.id, length, window))
+  best = Search { own_id: "", unit_id: unit.id, length, window }.best(current)
 
   draft.unit_id.set(unit.id)
   draft.length.set(length)
