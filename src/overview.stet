@@ -1,12 +1,30 @@
 // The one query that the planning screens draw from.
 import server/backend { Now, User }
+import ../share/appraisal
 import ../share/calendar
+import ../share/model
+import ../share/output { Schedule }
 import ../share/plan { Plan }
 import ../share/roles
+import ../share/shutdown { Job }
 import ./access
 import ./state { State }
 
+// Whether a plan has all of the saved units, demand and shutdowns, and no others.
+pub spec fn is_up_to_date(shown: Plan, db: State) -> Bool {
+  db.has_plant(shown.units, shown.demand)
+    and (every it in shown.shutdowns {
+      db.shutdowns.row(it.id) is some(saved) and saved.with_id(it.id) == it
+    })
+    and every id: Text {
+      if db.shutdowns.row(id) is some(saved) { shown.shutdowns.has(saved.with_id(id)) }
+    }
+}
+
 export query current(user: User, now: Now, db: State) -> Plan {
+  claim succeeds and is_up_to_date(result, db) and result.shutdowns.size == db.shutdowns.size()
+  claim succeeds and result.today == calendar.day_at(now)
+
   saved = access.readable(db, user)
   Plan {
     today: calendar.day_at(now),
@@ -15,4 +33,22 @@ export query current(user: User, now: Now, db: State) -> Plan {
     demand: saved.demand.all().to_map(),
     shutdowns: saved.shutdowns.all().map(row => row.value().with_id(row.key())),
   }
+}
+
+// The page and the server put the same price on a job that hasn't been approved.
+pub proof fn page_agrees_with_server(
+  shown: Plan,
+  db: State,
+  schedule: Schedule,
+  id: Text,
+  job: Job,
+) {
+  require is_up_to_date(shown, db) and db.is_scheduled_as(schedule)
+  require db.shutdowns.row(id)?.status != :approved
+  claim appraisal.true_price(shown, job.outage(), id)
+    == model.price(schedule, job.unit_id, job.days())
+
+  prove model.agree(shown.whole(id), schedule, job.days())
+
+  model.same_price(shown.whole(id), schedule, job.days(), job.unit_id, job.days())
 }

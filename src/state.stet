@@ -4,6 +4,7 @@ import server/members
 import server/saved_state
 import server/store
 import ../share/calendar { Day, Span, horizon }
+import ../share/model
 import ../share/output { Schedule }
 import ../share/plant { Stage, Unit, UnitName, Volume }
 import ../share/roles { Role }
@@ -52,12 +53,30 @@ pub State is store.Tables
 pub fn State.is_empty(self) -> Bool { @units.size() == 0 and @demand.size() == 0 }
 
 pub fn State.unit_list(self) -> List<Unit> {
+  claim result == @units.entries().map(((id, unit)) => unit.with_id(id))
   claim result.size == @units.size()
   claim every id: Text {
     if @units.row(id) is some(unit) { result.has(unit.with_id(id)) }
   }
 
   @units.all().to_list().map(((id, unit)) => unit.with_id(id))
+}
+
+pub spec fn State.has_plant(self, units: [Unit], demand: Map<Day, Volume>) -> Bool {
+  units == @units.entries().map(((id, unit)) => unit.with_id(id))
+    and every day: Day { demand.get(day) == @demand.row(day) }
+}
+
+pub spec fn State.is_scheduled_as(self, schedule: Schedule) -> Bool {
+  @has_plant(schedule.units, schedule.demand) and every day: Day {
+    every unit_id: Text {
+      model.is_down(schedule, unit_id, day) == any id: Text {
+        @shutdowns.row(id) is some(saved)
+          and saved.status == :approved
+          and saved.job.stops(unit_id, day)
+      }
+    }
+  }
 }
 
 // The plant, with everything that has been approved.
@@ -77,6 +96,7 @@ pub fn State.schedule(self) -> Schedule {
     }
   }
 
+  claim @is_scheduled_as(result)
   claim every day: Day { result.demand.get(day) == @demand.row(day) }
   claim result.units == @unit_list()
 
