@@ -1,18 +1,42 @@
 // The manager's decisions.
 import calls { Seen }
 import server/backend { Tx }
+import ../share/appraisal
 import ../share/calendar
 import ../share/cost
-import ../share/shutdown { Deed, Reason, Shutdown }
+import ../share/model
+import ../share/output { Schedule }
+import ../share/plan { Plan }
+import ../share/plant { Stage }
+import ../share/roles
+import ../share/shutdown { Deed, Job, Reason, Shutdown }
 import ../share/wording
 import ./access
 import ./history
+import ./overview
 import ./shutdowns
 import ./state { SavedShutdown, State }
 
 // `loss` is the cost that the manager was shown. Another team's move can change that, even though
 // this shutdown is as it was.
 export mutation approve(edit db: State, edit tx: Tx, seen: Seen<Shutdown>, loss: Seen<Int>) {
+  // It's accepted just when a screen that's up to date says that it fits, and at that screen's
+  // cost.
+  claim every shown: Plan {
+    if overview.is_up_to_date(shown, old db) {
+      price = appraisal.true_price(shown, seen.value.job.outage(), seen.value.id)
+      succeeds
+        == (roles.with_rank(old tx.role) == :manager
+          and shown.shutdowns.has(seen.value)
+          and seen.value.phase(calendar.day_at(old tx.now)) == :waiting
+          and price.verdict == :fits
+          and price.loss == loss.value)
+    }
+  }
+
+  claim if succeeds { db.has_saved(seen.value.id, seen.value.job, :approved) }
+  claim db.shutdowns.differs_only_at(old db.shutdowns, seen.value.id)
+
   id = seen.value.id
   saved = access.shutdown_to_decide(db, tx, id)
   if saved.status != :requested {
@@ -20,7 +44,17 @@ export mutation approve(edit db: State, edit tx: Tx, seen: Seen<Shutdown>, loss:
   }
 
   seen.check_unchanged(saved.with_id(id))
-  current_loss = cost.quote(db.schedule(), saved.job.outage()).loss
+  schedule = db.schedule()
+  current_loss = cost.quote(schedule, saved.job.outage()).loss
+  prove every shown: Plan {
+    if overview.is_up_to_date(shown, db) {
+      appraisal.true_price(shown, saved.job.outage(), id)
+        == model.price(schedule, saved.job.unit_id, saved.job.days())
+    }
+  } by {
+    overview.page_agrees_with_server(shown, db, schedule, id, saved.job)
+  }
+
   grant(edit db, edit tx, id, saved)
   loss.check_unchanged(
     current_loss,
@@ -30,6 +64,14 @@ export mutation approve(edit db: State, edit tx: Tx, seen: Seen<Shutdown>, loss:
 
 // This judges the schedule with the shutdown already in it. A failure then undoes the edit.
 pub fn grant(edit db: State, edit tx: Tx, id: Str, saved: SavedShutdown) {
+  claim every before: Schedule {
+    if (old db).is_scheduled_as(before) and (old db.shutdowns.row(id))?.status != :approved {
+      succeeds
+        == (saved.job.days().first >= calendar.day_at(old tx.now)
+          and model.price(before, saved.job.unit_id, saved.job.days()).verdict == :fits)
+    }
+  }
+
   days = saved.job.days()
   if days.first < calendar.day_at(tx.now) {
     fail calls.invalid("Its start date has gone by, so its engineer has to move it first.")
@@ -37,6 +79,7 @@ pub fn grant(edit db: State, edit tx: Tx, id: Str, saved: SavedShutdown) {
 
   history.save(edit db, edit tx, id, SavedShutdown { ..saved, status: :approved }, :approved)
   schedule = db.schedule()
+  proof approval_adds_outage(old db, db, schedule, id, saved.job)
   if not schedule.meets_demand(days) {
     fail calls.invalid("This can't be approved. {wording.demand_problem(schedule, days)}")
   }
@@ -54,4 +97,42 @@ export mutation decline(edit db: State, edit tx: Tx, seen: Seen<Shutdown>, reaso
   seen.check_unchanged(saved.with_id(id))
   deed: Deed = if saved.status == :approved { :withdrawn } else { :declined }
   history.save(edit db, edit tx, id, SavedShutdown { ..saved, status: :declined }, deed, reason)
+}
+
+// So judging the schedule after an approval is the same as pricing the job before it.
+proof fn approval_adds_outage(was: State, now: State, after: Schedule, id: Text, job: Job) {
+  require identical(now.units, was.units) and identical(now.demand, was.demand)
+  require now.shutdowns.differs_only_at(was.shutdowns, id) and now.has_saved(id, job, :approved)
+  require now.is_scheduled_as(after)
+
+  spec days = job.days()
+  claim every before: Schedule {
+    if was.is_scheduled_as(before) and was.shutdowns.row(id)?.status != :approved {
+      every day in days.first..=days.last {
+        model.is_short(after, day, none) == model.is_short(before, day, some(job.unit_id))
+      }
+    }
+  } by {
+    prove every day in days.first..=days.last {
+      model.is_short(after, day, none) == model.is_short(before, day, some(job.unit_id))
+    } by {
+      prove now.shutdowns.row(id) is some(saved) and saved.job.stops(job.unit_id, day)
+      prove model.is_down(after, job.unit_id, day)
+      prove every unit_id: Text {
+        if model.is_down(before, unit_id, day) { model.is_down(after, unit_id, day) }
+      }
+
+      prove every unit_id: Text {
+        if unit_id != job.unit_id and model.is_down(after, unit_id, day) {
+          model.is_down(before, unit_id, day)
+        }
+      }
+
+      prove after.units == before.units
+      prove every stage: Stage {
+        model.capacity(after, stage, day, none)
+          == model.capacity(before, stage, day, some(job.unit_id))
+      }
+    }
+  }
 }

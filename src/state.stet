@@ -62,6 +62,10 @@ pub fn State.unit_list(self) -> List<Unit> {
   @units.all().to_list().map(((id, unit)) => unit.with_id(id))
 }
 
+pub spec fn State.has_saved(self, id: Str, job: Job, status: Status) -> Bool {
+  @shutdowns.row(id) is some(saved) and saved.job == job and saved.status == status
+}
+
 pub spec fn State.has_plant(self, units: [Unit], demand: Map<Day, Volume>) -> Bool {
   units == @units.entries().map(((id, unit)) => unit.with_id(id))
     and every day: Day { demand.get(day) == @demand.row(day) }
