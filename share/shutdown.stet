@@ -66,10 +66,19 @@ pub fn Shutdown.has_begun(self, today: Day) -> Bool {
 }
 
 pub fn Shutdown.can_change(self, today: Day) -> Bool {
+  claim result
+    == (@status is :requested | :declined
+      or (@status == :approved and @job.start.day_number() >= today))
+
   @status != :canceled and not @has_begun(today)
 }
 
 pub fn Shutdown.can_end_early(self, today: Day) -> Bool {
+  claim result
+    == (@status == :approved
+      and @job.stops(@job.unit_id, today)
+      and @job.stops(@job.unit_id, today + 1))
+
   @status == :approved and @job.days().first <= today < @job.days().last
 }
 

@@ -87,6 +87,14 @@ pub fn grant(edit db: State, edit tx: Tx, id: Str, saved: SavedShutdown) {
 
 // Declines a request, or withdraws an approval.
 export mutation decline(edit db: State, edit tx: Tx, seen: Seen<Shutdown>, reason: Reason) {
+  claim succeeds
+    == (roles.with_rank(old tx.role) == :manager
+      and (old db).is_saved_as(seen.value)
+      and seen.value.status != :declined
+      and seen.value.can_change(calendar.day_at(old tx.now)))
+  claim if succeeds { db.has_saved(seen.value.id, seen.value.job, :declined) }
+  claim db.shutdowns.differs_only_at(old db.shutdowns, seen.value.id)
+
   id = seen.value.id
   saved = access.shutdown_to_decide(db, tx, id)
   shutdowns.check_can_change(saved.with_id(id), calendar.day_at(tx.now))

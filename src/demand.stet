@@ -5,6 +5,7 @@ import time
 import server/backend { Tx }
 import ../share/calendar { Day, horizon }
 import ../share/plant { Volume }
+import ../share/roles
 import ../share/wording { day_text }
 import ./access
 import ./state { State }
@@ -19,12 +20,30 @@ export mutation set_days(
   last: time.Date,
   volume: Volume,
 ) {
+  spec today = calendar.day_at(old tx.now)
+  claim succeeds
+    == (roles.with_rank(old tx.role) == :manager
+      and today <= first.day_number() <= last.day_number() <= today + horizon)
+  claim if succeeds {
+    every day: Day {
+      db.demand.row(day)
+        == if first.day_number() <= day <= last.day_number() {
+          some(volume)
+        } else {
+          old db.demand.row(day)
+        }
+    }
+  }
+
   access.check_is_manager(tx, "enter demand")
   if last < first {
     fail calls.invalid("The last day can't be before the first.", field: "last")
   }
 
   for day in first.day_number()..=last.day_number() {
+    invariant day == first.day_number()
+      or (today <= first.day_number() and day - 1 <= today + horizon)
+
     check_is_open(tx, day)
     db.demand.put(day, volume)
   }

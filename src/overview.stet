@@ -13,9 +13,7 @@ import ./state { State }
 // Whether a plan has all of the saved units, demand and shutdowns, and no others.
 pub spec fn is_up_to_date(shown: Plan, db: State) -> Bool {
   db.has_plant(shown.units, shown.demand)
-    and (every it in shown.shutdowns {
-      db.shutdowns.row(it.id) is some(saved) and saved.with_id(it.id) == it
-    })
+    and (every it in shown.shutdowns { db.is_saved_as(it) })
     and every id: Text {
       if db.shutdowns.row(id) is some(saved) { shown.shutdowns.has(saved.with_id(id)) }
     }

@@ -2,13 +2,34 @@
 import calls { Edit, Seen }
 import server/backend { Tx }
 import ../share/calendar { Day, horizon }
+import ../share/roles
 import ../share/shutdown { Deed, Job, Shutdown, Status }
 import ../share/wording { day_text }
 import ./access
 import ./history
+import ./rules
 import ./state { SavedShutdown, State }
 
+// Whether the user may ask for this job. It needn't be one that could be approved.
+spec fn may_ask_for(db: State, tx: Tx, job: Job) -> Bool {
+  today = calendar.day_at(tx.now)
+  db.units.row(job.unit_id) is some(unit)
+    and roles.with_rank(tx.role).stage() == unit.stage
+    and rules.is_inside_window(job)
+    and today <= job.days().first
+    and job.deadline.day_number() <= today + horizon
+}
+
+spec fn is_own_and_unchanged(db: State, tx: Tx, seen: Shutdown) -> Bool {
+  db.is_saved_as(seen) and roles.with_rank(tx.role).stage() == seen.stage
+}
+
 export mutation request(edit db: State, edit tx: Tx, job: Job) -> Text {
+  claim succeeds == may_ask_for(old db, old tx, job)
+  claim if succeeds {
+    db.has_saved(result, job, :requested) and db.shutdowns.differs_only_at(old db.shutdowns, result)
+  }
+
   unit = access.unit_to_stop(db, tx, job.unit_id)
   check_dates(job, calendar.day_at(tx.now))
   history.add(edit db, edit tx, SavedShutdown { stage: unit.stage, job })
@@ -22,6 +43,24 @@ export mutation revise(
   status: Seen<Status>,
   change: Edit<Job>,
 ) -> Job {
+  claim if old db.shutdowns.row(id) is some(was) and change.over(was.job) returns wanted {
+    is_allowed = is_own_and_unchanged(old db, old tx, Shutdown {
+      ..was.with_id(id),
+      status: status.value,
+    })
+      and was.with_id(id).can_change(calendar.day_at(old tx.now))
+      and may_ask_for(old db, old tx, wanted)
+    if is_allowed { succeeds and result == wanted } else { fails }
+  }
+
+  claim db.shutdowns.differs_only_at(old db.shutdowns, id)
+  claim if succeeds and old db.shutdowns.row(id) is some(was) {
+    keeps_approval = was.status == :approved
+      and (was.job.unit_id, was.job.start, was.job.length)
+        == (result.unit_id, result.start, result.length)
+    db.has_saved(id, result, if keeps_approval { :approved } else { :requested })
+  }
+
   saved = access.own_shutdown(db, tx, id)
   today = calendar.day_at(tx.now)
   check_can_change(saved.with_id(id), today)
@@ -47,6 +86,12 @@ fn revision_kind(saved: SavedShutdown, job: Job) -> Deed? {
 }
 
 export mutation cancel(edit db: State, edit tx: Tx, seen: Seen<Shutdown>) {
+  claim succeeds
+    == (is_own_and_unchanged(old db, old tx, seen.value)
+      and seen.value.can_change(calendar.day_at(old tx.now)))
+  claim if succeeds { db.has_saved(seen.value.id, seen.value.job, :canceled) }
+  claim db.shutdowns.differs_only_at(old db.shutdowns, seen.value.id)
+
   id = seen.value.id
   saved = access.own_shutdown(db, tx, id)
   check_can_change(saved.with_id(id), calendar.day_at(tx.now))
@@ -56,6 +101,17 @@ export mutation cancel(edit db: State, edit tx: Tx, seen: Seen<Shutdown>) {
 
 // Makes today the last day. That can only add to output, so the approval stands.
 export mutation end_early(edit db: State, edit tx: Tx, seen: Seen<Shutdown>) {
+  claim succeeds
+    == (is_own_and_unchanged(old db, old tx, seen.value)
+      and seen.value.can_end_early(calendar.day_at(old tx.now)))
+  claim if succeeds {
+    db.shutdowns.row(seen.value.id) is some(ended)
+      and ended.status == :approved
+      and ended.job.days().last == calendar.day_at(old tx.now)
+  }
+
+  claim db.shutdowns.differs_only_at(old db.shutdowns, seen.value.id)
+
   id = seen.value.id
   saved = access.own_shutdown(db, tx, id)
   today = calendar.day_at(tx.now)

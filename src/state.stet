@@ -66,6 +66,10 @@ pub spec fn State.has_saved(self, id: Str, job: Job, status: Status) -> Bool {
   @shutdowns.row(id) is some(saved) and saved.job == job and saved.status == status
 }
 
+pub spec fn State.is_saved_as(self, seen: Shutdown) -> Bool {
+  @shutdowns.row(seen.id) is some(saved) and saved.with_id(seen.id) == seen
+}
+
 pub spec fn State.has_plant(self, units: [Unit], demand: Map<Day, Volume>) -> Bool {
   units == @units.entries().map(((id, unit)) => unit.with_id(id))
     and every day: Day { demand.get(day) == @demand.row(day) }
