@@ -43,8 +43,16 @@ pub fn Span.days(self) -> List<Day> {
 
 // Joins days that follow one another. They have to be in order.
 pub fn runs_of(days: [Day]) -> List<Span> {
+  claim every day: Day {
+    days.has(day) == any run in result { run.first <= day <= run.last }
+  }
+
   var runs = List<Span>()
-  for day in days {
+  for done, day in days {
+    invariant every other: Day {
+      days[..done].has(other) == any run in runs { run.first <= other <= run.last }
+    }
+
     if runs.last()?.last == day - 1 {
       runs[runs.size - 1].last = day
     } else {

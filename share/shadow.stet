@@ -1,8 +1,10 @@
 // A shadow is a run of days on which output is already held down, so stopping a unit costs less
 // than it would by itself.
-import ./calendar { Day, Span }
+import ./calendar { Day, Span, horizon }
 import ./cost
+import ./model
 import ./output { Outage, Schedule }
+import ./plan { Plan }
 import ./plant { Stage }
 
 // `loss` is what each of the days would cost.
@@ -48,5 +50,31 @@ pub fn water_saved(schedule: Schedule, days: Span) -> Int {
 }
 
 pub fn short_days(schedule: Schedule, days: Span) -> List<Day> {
+  claim every day: Day {
+    result.has(day) == (days.has(day) and model.is_short(schedule, day, none))
+  }
+
+  claim every i in 1..result.size { result[i - 1] < result[i] }
+
   days.days().filter(day => schedule.shortfall(day) > 0)
+}
+
+// The days ahead on which the approved plan falls below demand. Demand can rise after an approval,
+// or a capacity can fall, and nothing but this then tells anyone.
+pub fn shortages(current: Plan) -> List<Span> {
+  claim every day: Day {
+    (any run in result { run.first <= day <= run.last })
+      == (current.today <= day <= current.today + horizon
+        and model.is_short(current.whole(""), day, none))
+  }
+
+  ahead = Span { first: current.today, last: current.today + horizon }
+  schedule = current.approved(ahead)
+  prove every day in ahead.first..=ahead.last {
+    model.is_short(schedule, day, none) == model.is_short(current.whole(""), day, none)
+  } by {
+    model.same_output(schedule, current.whole(""), ahead, day, none)
+  }
+
+  calendar.runs_of(short_days(schedule, ahead))
 }

@@ -1,6 +1,6 @@
 // What the overview asks people to act on.
 import ../../share/appraisal
-import ../../share/calendar { Span, horizon }
+import ../../share/calendar { Span }
 import ../../share/plan { Plan }
 import ../../share/shadow
 import ../../share/shutdown { Shutdown }
@@ -10,16 +10,15 @@ import ./job_parts { JobLink }
 // Demand can rise after an approval, so this looks at every day ahead, and not just those on
 // screen.
 pub view ShortDays(current: Plan) {
-  live ahead = Span { first: current.today, last: current.today + horizon }
-  live runs = calendar.runs_of(shadow.short_days(current.approved(@ahead), @ahead))
+  live runs = shadow.shortages(current)
 
   if @runs.is_empty() { return }
 
   <div class="alert danger short-days" role="alert">
     <strong>"The approved plan falls below demand on {runs_text(@runs)}."</strong>
     <div class="columns">
-      for planned in current.approved_during(@ahead)
-          if @runs.any(run => run.overlaps(planned.job.days())) {
+      for planned in current.shutdowns
+          if planned.status is :approved and @runs.any(run => run.overlaps(planned.job.days())) {
         <JobLink current={current} planned={planned}/>
       }
     </div>
