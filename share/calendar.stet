@@ -34,6 +34,7 @@ pub fn Span.since(self, day: Day) -> Span? {
 }
 
 pub fn Span.days(self) -> List<Day> {
+  claim result == range_list(@first, @last + 1)
   claim result.size == @length()
   claim every i, day in result { day == @first + i }
   claim every day in @first..=@last { result[day - @first] == day }

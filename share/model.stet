@@ -42,6 +42,33 @@ pub spec fn loss(schedule: Schedule, day: Day, unit_id: Text) -> Int {
   output(schedule, day, none) - output(schedule, day, some(unit_id))
 }
 
+// The same plant with nothing shut down.
+pub spec fn untouched(schedule: Schedule) -> Schedule { Schedule { ..schedule, outages: [] } }
+
+// Whether a unit that's working could stop for less than it usually costs, and leave nobody short.
+pub spec fn is_in_shadow(schedule: Schedule, day: Day, unit_id: Text) -> Bool {
+  not is_down(schedule, unit_id, day)
+    and not is_short(schedule, day, some(unit_id))
+    and loss(schedule, day, unit_id) < loss(untouched(schedule), day, unit_id)
+}
+
+pub spec fn lost_to_shutdowns(schedule: Schedule, day: Day) -> Int {
+  output(untouched(schedule), day, none) - output(schedule, day, none)
+}
+
+// What a day would lose if only this stage's shutdowns took place.
+pub spec fn lost_to_stage(schedule: Schedule, day: Day, stage: Stage) -> Int {
+  full = output(untouched(schedule), day, none)
+  full - min(full, capacity(schedule, stage, day, none))
+}
+
+pub spec fn saved_by_sharing(schedule: Schedule, day: Day) -> Int {
+  lost_to_stage(schedule, day, :intake)
+    + lost_to_stage(schedule, day, :filtering)
+    + lost_to_stage(schedule, day, :salt_removal)
+    - lost_to_shutdowns(schedule, day)
+}
+
 // What a Quote should say.
 pub spec data Price { days: Span, loss: Int, verdict: Verdict }
 
@@ -88,5 +115,24 @@ pub proof fn same_price(a: Schedule, b: Schedule, days: Span, unit_id: Text, par
   } by {
     same_output(a, b, days, day, none)
     same_output(a, b, days, day, some(unit_id))
+  }
+}
+
+// With nothing shut down, every day is alike.
+pub proof fn same_every_day(a: Schedule, b: Schedule, day: Day, other: Day, also_down: Text?) {
+  require a.units == b.units and a.outages.is_empty() and b.outages.is_empty()
+  claim output(a, day, also_down) == output(b, other, also_down)
+
+  prove every stage: Stage {
+    capacity(a, stage, day, also_down) == capacity(b, stage, other, also_down)
+  }
+}
+
+// Shutdowns never add water, and sharing days never costs any.
+pub proof fn totals_are_not_negative(schedule: Schedule, day: Day) {
+  claim lost_to_shutdowns(schedule, day) >= 0 and saved_by_sharing(schedule, day) >= 0
+
+  prove every stage: Stage {
+    capacity(schedule, stage, day, none) <= capacity(untouched(schedule), stage, day, none)
   }
 }

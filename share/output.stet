@@ -23,6 +23,7 @@ pub fn Schedule.capacity(self, stage: Stage, day: Day) -> Int {
   claim result == @units
     .filter(unit => unit.stage == stage and not @is_down(unit.id, day))
     .sum(unit => Int(unit.capacity))
+  claim result == model.capacity(self, stage, day, none)
 
   @units.sum(unit => {
     if unit.stage == stage and not @is_down(unit.id, day) { Int(unit.capacity) } else { 0 }
@@ -80,7 +81,13 @@ pub fn Schedule.meets_demand(self, days: Span) -> Bool {
 }
 
 // The output on a day when nothing is shut down.
-pub fn Schedule.full_output(self) -> Int { @without_outages().output(0) }
+pub fn Schedule.full_output(self) -> Int {
+  claim every day: Day { result == model.output(model.untouched(self), day, none) } by {
+    model.same_every_day(@without_outages(), model.untouched(self), 0, day, none)
+  }
+
+  @without_outages().output(0)
+}
 
 pub fn Schedule.without_outages(self) -> Schedule {
   Schedule { units: @units, outages: [], demand: Map() }

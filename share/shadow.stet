@@ -12,16 +12,67 @@ pub data Shadow { days: Span, loss: Int }
 
 // What an outage would cost if nothing else were shut down.
 pub fn loss_alone(schedule: Schedule, outage: Outage) -> Int {
+  claim result == model.price(model.untouched(schedule), outage.unit_id, outage.days).loss
+
+  prove every day in outage.days.first..=outage.days.last {
+    model.loss(schedule.without_outages(), day, outage.unit_id)
+      == model.loss(model.untouched(schedule), day, outage.unit_id)
+  } by {
+    model.same_every_day(schedule.without_outages(), model.untouched(schedule), day, day, none)
+    model.same_every_day(
+      schedule.without_outages(),
+      model.untouched(schedule),
+      day,
+      day,
+      some(outage.unit_id),
+    )
+  }
+
   cost.quote(schedule.without_outages(), outage).loss
 }
 
 // The shadows that a unit could use, so not those where it's down already or demand would be
 // missed.
 pub fn shadows_for(schedule: Schedule, unit_id: Str, days: Span) -> List<Shadow> {
+  claim every day: Day {
+    (any it in result { it.days.has(day) })
+      == (days.has(day) and model.is_in_shadow(schedule, day, unit_id))
+  }
+
+  claim every it in result {
+    every day in it.days.first..=it.days.last { it.loss == model.loss(schedule, day, unit_id) }
+  }
+
   usual = loss_alone(schedule, Outage { unit_id, days: Span.starting(days.first, 1) })
   var found = List<Shadow>()
-  for offered in cost.quotes_in(schedule, unit_id, 1, days) {
+  for done, offered in cost.quotes_in(schedule, unit_id, 1, days) {
+    invariant every day: Day {
+      (any it in found { it.days.has(day) })
+        == (days.first <= day < days.first + done and model.is_in_shadow(schedule, day, unit_id))
+    }
+
+    invariant every it in found {
+      every day in it.days.first..=it.days.last { it.loss == model.loss(schedule, day, unit_id) }
+    }
+
     day = offered.days.first
+    proof model.same_every_day(
+      model.untouched(schedule),
+      model.untouched(schedule),
+      days.first,
+      day,
+      none,
+    )
+    proof model.same_every_day(
+      model.untouched(schedule),
+      model.untouched(schedule),
+      days.first,
+      day,
+      some(unit_id),
+    )
+    prove usual == model.loss(model.untouched(schedule), day, unit_id)
+    prove offered.loss == model.loss(schedule, day, unit_id)
+    prove (offered.verdict == :short) == model.is_short(schedule, day, some(unit_id))
     if offered.loss >= usual or offered.verdict == :short or schedule.is_down(unit_id, day) {
       continue
     }
@@ -37,16 +88,29 @@ pub fn shadows_for(schedule: Schedule, unit_id: Str, days: Span) -> List<Shadow>
 }
 
 pub fn water_lost(schedule: Schedule, days: Span) -> Int {
+  claim result
+    == range_list(days.first, days.last + 1).sum(day => model.lost_to_shutdowns(schedule, day))
+
   full = schedule.full_output()
   days.days().sum(day => full - schedule.output(day))
 }
 
 // How much more would be lost if each stage had its shutdowns on days of its own.
 pub fn water_saved(schedule: Schedule, days: Span) -> Int {
+  claim result
+    == range_list(days.first, days.last + 1).sum(day => model.saved_by_sharing(schedule, day))
+
   full = schedule.full_output()
-  apart =
-    days.days().sum(day => Stage.all.sum(stage => max(0, full - schedule.capacity(stage, day))))
-  apart - water_lost(schedule, days)
+  days.days().sum(day => saved_on(schedule, day, full))
+}
+
+fn saved_on(schedule: Schedule, day: Day, full: Int) -> Int {
+  claim if full == model.output(model.untouched(schedule), day, none) {
+    result == model.saved_by_sharing(schedule, day)
+  }
+
+  apart = Stage.all.sum(stage => max(0, full - schedule.capacity(stage, day)))
+  apart - (full - schedule.output(day))
 }
 
 pub fn short_days(schedule: Schedule, days: Span) -> List<Day> {
