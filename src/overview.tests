@@ -1,13 +1,11 @@
 // The figures here are worked out by hand, for `small_plant` in share/output.tests.
-import calls { Edit }
 import test_tabs { BrowserTab, css }
 import server/scenarios { wait }
 import ../share/plant { Volume }
 import ./account { signed_in }
 import ./main { play }
 import ./people { invited }
-import ./scenes { approved, plan_of, request, set_demand, set_up_team }
-import ./units { UnitDetails }
+import ./scenes { approved, request, set_capacity, set_demand, set_up_team }
 
 // Output is 100, but 80 on the 2nd and 3rd, and 75 from the 4th to the 6th. Pump B is only
 // requested.
@@ -122,11 +120,8 @@ test "so does lowering a capacity, from today to the last day that can be planne
     set_demand(manager, 731, 731, 70)
     _ = (approved(manager, ivy, "Pump A", 1, 1), approved(manager, ivy, "Pump B", 731, 731))
     _ = request(sam, "Train 1", 1, 1)
-    pump = plan_of(manager).units[2]
-    details = UnitDetails { name: pump.name, capacity: pump.capacity }
     (capacity, is_short) = each((Volume(30), false), (Volume(29), true))
-    lowered = Edit.of(details, UnitDetails { ..details, capacity })
-    _ = manager.send(Server.units.update(pump.id, lowered))
+    set_capacity(manager, "Pump C", capacity)
 
     tab = sam.open_tab("/")
     expect tab.is_visible("The approved plan falls below demand on 1 Mar 2027 and 28 Feb 2029.")

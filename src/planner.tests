@@ -3,7 +3,9 @@ import test_tabs { BrowserTab, css }
 import server/scenarios { becomes_true, wait }
 import ../share/calendar { march_days }
 import ./main { play }
-import ./scenes { approved, move, plan_of, request, set_demand, set_up_team, shutdown_of }
+import ./scenes {
+  approved, move, plan_of, request, set_capacity, set_demand, set_up_team, shutdown_of,
+}
 
 fn suggestions(tab: BrowserTab) -> List<Text> {
   tab.texts(css(".suggestion .dates, .suggestion strong"))
@@ -26,6 +28,20 @@ test "an engineer is offered another team's shadow first, and requests it"
     tab.type("Job", "New seals")
     tab.click("Request approval")
     expect tab.is_visible("Waiting") and tab.is_visible("Pump A · 10–12 Mar 2027")
+  })
+}
+
+test "a shadow that only two jobs together cast is still called one" with scenarios, test_tabs {
+  play(() => {
+    (manager, ivy, sam) = set_up_team()
+    set_capacity(manager, "Pump A", 15)
+    set_capacity(manager, "Pump B", 15)
+    set_capacity(manager, "Pump C", 90)
+    _ = (approved(manager, ivy, "Pump A", 10, 12), approved(manager, ivy, "Pump B", 10, 12))
+    tab = sam.open_tab("/new")
+    expect suggestions(tab)[..2] == ["10–12 Mar 2027", "Costs 45 m³"]
+    expect tab.texts(css(".suggestion small"))[..2]
+      == ["In the shadow of several jobs together", "No shadow on these days"]
   })
 }
 

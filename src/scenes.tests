@@ -5,7 +5,7 @@ import ../share/calendar { date_of, march }
 import ../share/cost
 import ../share/output { small_plant }
 import ../share/plan { Plan }
-import ../share/plant { Volume }
+import ../share/plant { Unit, Volume }
 import ../share/shutdown { Job, Shutdown }
 import ./account { signed_in }
 import ./approvals
@@ -36,6 +36,17 @@ pub fn set_demand(manager: TestClient, first: Int, last: Int, volume: Volume) {
   manager.send(Server.demand.set_days(date_of(march(first)), date_of(march(last)), volume))
 }
 
+pub fn set_capacity(manager: TestClient, unit_name: Str, capacity: Volume) {
+  unit = unit_named(manager, unit_name)
+  details = UnitDetails { name: unit.name, capacity: unit.capacity }
+  change = Edit.of(details, UnitDetails { ..details, capacity })
+  _ = manager.send(Server.units.update(unit.id, change))
+}
+
+fn unit_named(person: TestClient, name: Str) -> Unit {
+  plan_of(person).units.first_where(it => it.name == name) else panic("there's no such unit")
+}
+
 pub fn plan_of(person: TestClient) -> Plan { person.send(Server.overview.current()) }
 
 pub fn shutdown_of(person: TestClient, id: Str) -> Shutdown {
@@ -44,11 +55,9 @@ pub fn shutdown_of(person: TestClient, id: Str) -> Shutdown {
 
 // A job that's planned for these days of March, and could be done on any of the month's.
 pub fn job_for(person: TestClient, unit_name: Str, first: Int, last: Int) -> Job {
-  units = plan_of(person).units
-  unit = units.first_where(it => it.name == unit_name) else panic("there's no such unit")
   Job {
     title: "Service {unit_name}",
-    unit_id: unit.id,
+    unit_id: unit_named(person, unit_name).id,
     length: last - first + 1,
     earliest: date_of(march(1)),
     deadline: date_of(march(max(last, 31))),
