@@ -1,7 +1,7 @@
 import calls { Edit }
 import tasks
 import server/scenarios { TestClient, wait }
-import ../share/calendar { march, march_days }
+import ../share/calendar { date_of, march, march_days }
 import ../share/shutdown { Job, Status }
 import ./main { play }
 import ./people { invited }
@@ -67,6 +67,34 @@ test "of three clashing requests that managers approve at once, just one is appr
     })
 
     expect plan_of(ivy).shutdowns.count(it => it.status == :approved) == 1
+  })
+}
+
+test "of an approval and a move that are sent at once, just one is saved" with scenarios {
+  play(() => {
+    (manager, ivy, _) = set_up_team()
+    id = request(ivy, "Pump A", 3, 5)
+    job = shutdown_of(ivy, id).job
+    change = Edit.of(job, Job { ..job, start: date_of(march(10)) })
+    moving = Server.shutdowns.revise(id, Seen.of(Status.requested), change)
+    approving = approval(manager, id)
+    replies = simulate(only: [], () => {
+      tasks.map_index(2, i => if i == 0 {
+        manager.post_call(approving)
+      } else {
+        ivy.post_call(moving)
+      })
+    })
+
+    is_refused = replies.map(reply => reply.contains("changed_elsewhere"))
+    saved = shutdown_of(ivy, id)
+    expect is_refused[0] != is_refused[1] and saved.revision == 1
+    expect (saved.status, saved.job.days())
+      == if is_refused[0] {
+        (:requested, march_days(10, 12))
+      } else {
+        (:approved, march_days(3, 5))
+      }
   })
 }
 
