@@ -37,6 +37,12 @@ pub spec fn is_short(schedule: Schedule, day: Day, also_down: Text?) -> Bool {
   schedule.demand.get(day) is some(wanted) and output(schedule, day, also_down) < wanted
 }
 
+pub spec fn meets_demand(schedule: Schedule, days: Span, also_down: Text?) -> Bool {
+  every day in days.first..=days.last {
+    schedule.demand.has(day) and not is_short(schedule, day, also_down)
+  }
+}
+
 // The additional water that's lost on a day by stopping a unit.
 pub spec fn loss(schedule: Schedule, day: Day, unit_id: Text) -> Int {
   output(schedule, day, none) - output(schedule, day, some(unit_id))

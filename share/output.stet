@@ -69,9 +69,7 @@ pub fn Schedule.meets_demand(self, days: Span) -> Bool {
     @demand.get(day) is some(wanted) and every stage: Stage { @capacity(stage, day) >= wanted }
   }
 
-  claim result == every day in days.first..=days.last {
-    @demand.has(day) and not model.is_short(self, day, none)
-  }
+  claim result == model.meets_demand(self, days, none)
 
   for day in days.first..=days.last {
     if not @demand.has(day) or @shortfall(day) > 0 { return false }

@@ -1,6 +1,7 @@
 // How amounts, dates and lists are written, on the page and in the server's refusals.
 import time
 import ./calendar { Day, Span, date_of }
+import ./model
 import ./output { Schedule }
 import ./plant { Stage }
 
@@ -40,7 +41,7 @@ pub fn stages_text(stages: [Stage]) -> Text { listed(stages.map(stage => Text(st
 
 // Says why a schedule doesn't meet demand on these days, or is empty if it does.
 pub fn demand_problem(schedule: Schedule, days: Span) -> Text {
-  claim result.is_empty() == schedule.meets_demand(days)
+  claim result.is_empty() == model.meets_demand(schedule, days, none)
 
   if days.days().first_where(day => schedule.shortfall(day) > 0) is some(day) {
     stages = stages_text(schedule.limiting_stages(day))

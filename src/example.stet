@@ -34,16 +34,14 @@ export mutation load(edit db: State, edit tx: Tx) {
   add_units(edit db, :filtering, "Filter bank", 5, 66_000)
   add_units(edit db, :salt_removal, "RO train", 6, 50_000)
   add_demand(edit db, today)
+  spec bare = db
   for example in ExampleJob.all {
-    invariant every id: Text {
-      (was, now) = (old db.shutdowns.row(id), db.shutdowns.row(id))
-      now == was or (was is none and now is some(added) and rules.has_open_dates(was, added, today))
-    }
-
+    invariant only_adds_jobs(bare, db, old tx)
+    invariant (tx.user_id, tx.role, tx.now) == (old tx.user_id, old tx.role, old tx.now)
     invariant history.records_changes(old db, db)
     invariant if (old db).is_valid() { db.is_valid() }
 
-    add_job(edit db, edit tx, example, today)
+    add_job(edit db, edit tx, example)
   }
 
   // Each approval was checked as it was made. This shows the prover that no later one spoiled it.
@@ -80,10 +78,40 @@ fn demand_after(wait: Int) -> Volume {
   if 23 <= wait <= 29 { usual + 30_000 } else { usual }
 }
 
-fn add_job(edit db: State, edit tx: Tx, example: ExampleJob, today: Day) {
+// All that has changed is that new shutdowns were added on open dates, with true entries about
+// them.
+spec fn only_adds_jobs(before: State, after: State, tx: Tx) -> Bool {
+  has_only_new_jobs = every id: Text {
+    (was, now) = (before.shutdowns.row(id), after.shutdowns.row(id))
+    identical(now, was)
+      or (was is none
+        and now is some(added)
+        and rules.has_open_dates(none, added, calendar.day_at(tx.now)))
+  }
+
+  has_only_new_entries = every key: (Text, Text) {
+    (was, now) = (before.history.row(key), after.history.row(key))
+    identical(now, was)
+      or (was is none
+        and before.shutdowns.row(key.0) is none
+        and now is some(event)
+        and (event.user_id, event.at) == (tx.user_id, tx.now)
+        and rules.describes(event, none, after.shutdowns.row(key.0)))
+  }
+
+  identical(after.units, before.units)
+    and identical(after.demand, before.demand)
+    and has_only_new_jobs
+    and has_only_new_entries
+}
+
+fn add_job(edit db: State, edit tx: Tx, example: ExampleJob) {
+  claim (tx.user_id, tx.role, tx.now) == (old tx.user_id, old tx.role, old tx.now)
+  claim only_adds_jobs(old db, db, old tx)
   claim history.records_changes(old db, db)
   claim if (old db).is_valid() { db.is_valid() }
 
+  today = calendar.day_at(tx.now)
   job = Job {
     title: example.title,
     unit_id: unit_id(example.stage, example.unit),
