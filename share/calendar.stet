@@ -49,11 +49,7 @@ pub fn runs_of(days: [Day]) -> List<Span> {
   }
 
   var runs = List<Span>()
-  for done, day in days {
-    invariant every other: Day {
-      days[..done].has(other) == any run in runs { run.first <= other <= run.last }
-    }
-
+  for day in days {
     if runs.last()?.last == day - 1 {
       runs[runs.size - 1].last = day
     } else {

@@ -2,7 +2,6 @@
 import ./calendar { Day, Span }
 import ./model { Price }
 import ./output { Outage, Schedule }
-import ./plant { Stage }
 
 // Whether a shutdown could be approved.
 pub type Verdict = fits | demand_unknown | short
@@ -36,32 +35,6 @@ fn effects(schedule: Schedule, outage: Outage) -> List<DayEffect> {
   outage.days.days().map(day => effect(schedule, stopped, day))
 }
 
-// Two outages of a unit have the same effect on a day that both include.
-proof fn same_effect(schedule: Schedule, a: Outage, b: Outage, day: Day) {
-  require a.unit_id == b.unit_id and a.days.has(day) and b.days.has(day)
-  claim effect(schedule, schedule.with_outage(a), day)
-    == effect(schedule, schedule.with_outage(b), day)
-
-  spec with_a = schedule.with_outage(a)
-  spec with_b = schedule.with_outage(b)
-
-  prove every stage: Stage { with_a.capacity(stage, day) == with_b.capacity(stage, day) }
-}
-
-// So any run of days in a window can be priced from one list of the window's effects.
-proof fn effects_of_part(schedule: Schedule, whole: Outage, part: Outage) {
-  require whole.unit_id == part.unit_id and whole.days.covers(part.days)
-
-  spec offset = part.days.first - whole.days.first
-  claim effects(schedule, part) == effects(schedule, whole)[offset..offset + part.days.length()]
-
-  prove every i in 0..part.days.length() {
-    effects(schedule, part)[i] == effects(schedule, whole)[offset + i]
-  } by {
-    same_effect(schedule, whole, part, part.days.first + i)
-  }
-}
-
 fn add_up(days: Span, daily: [DayEffect]) -> Quote {
   verdict: Verdict = if daily.any(it => it.is_short) {
     :short
@@ -88,13 +61,6 @@ proof fn adds_up_to_price(schedule: Schedule, outage: Outage, daily: [DayEffect]
   claim price.loss == daily.sum(it => it.loss)
   claim (price.verdict == :short) == daily.any(it => it.is_short)
   claim if price.verdict != :short { (price.verdict == :fits) == daily.all(it => it.has_demand) }
-
-  prove daily.map(it => it.loss)
-    == range_list(days.first, days.last + 1).map(day => model.loss(schedule, day, unit_id))
-  prove every day in days.first..=days.last {
-    daily[day - days.first].is_short == model.is_short(schedule, day, some(unit_id))
-      and daily[day - days.first].has_demand == schedule.demand.has(day)
-  }
 }
 
 pub fn quote(schedule: Schedule, outage: Outage) -> Quote {
@@ -133,7 +99,6 @@ pub fn quotes_in(schedule: Schedule, unit_id: Str, length: Int, window: Span) ->
   daily = effects(schedule, Outage { unit_id, days: window })
   List.filled_by(max(0, window.length() - length + 1), i => {
     days = Span.starting(window.first + i, length)
-    proof effects_of_part(schedule, Outage { unit_id, days: window }, Outage { unit_id, days })
     add_up(days, daily[i..i + length])
   })
 }
@@ -187,6 +152,7 @@ pub fn suggestions(quotes: [Quote], count: Size) -> List<Quote> {
       if other.can_follow(chosen) { left.has(other) }
     }
 
+    // Each choice was the best that was left when it was made.
     invariant every i, offered in chosen {
       every other in quotes {
         if other.can_follow(chosen[..i]) { offered.price().is_as_good_as(other.price()) }

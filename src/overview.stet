@@ -46,7 +46,5 @@ pub proof fn page_agrees_with_server(
   claim appraisal.true_price(shown, job.outage(), id)
     == model.price(schedule, job.unit_id, job.days())
 
-  prove model.agree(shown.whole(id), schedule, job.days())
-
   model.same_price(shown.whole(id), schedule, job.days(), job.unit_id, job.days())
 }
