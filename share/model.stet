@@ -134,6 +134,20 @@ pub proof fn same_every_day(a: Schedule, b: Schedule, day: Day, other: Day, also
   }
 }
 
+pub proof fn same_usual_loss(
+  bare: Schedule,
+  schedule: Schedule,
+  day: Day,
+  other: Day,
+  unit_id: Text,
+) {
+  require bare.units == schedule.units and bare.outages.is_empty()
+  claim loss(bare, day, unit_id) == loss(untouched(schedule), other, unit_id)
+
+  same_every_day(bare, untouched(schedule), day, other, none)
+  same_every_day(bare, untouched(schedule), day, other, some(unit_id))
+}
+
 // Shutdowns never add water, and sharing days never costs any.
 pub proof fn totals_are_not_negative(schedule: Schedule, day: Day) {
   claim lost_to_shutdowns(schedule, day) >= 0 and saved_by_sharing(schedule, day) >= 0

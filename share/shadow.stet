@@ -18,14 +18,7 @@ pub fn loss_alone(schedule: Schedule, outage: Outage) -> Int {
     model.loss(schedule.without_outages(), day, outage.unit_id)
       == model.loss(model.untouched(schedule), day, outage.unit_id)
   } by {
-    model.same_every_day(schedule.without_outages(), model.untouched(schedule), day, day, none)
-    model.same_every_day(
-      schedule.without_outages(),
-      model.untouched(schedule),
-      day,
-      day,
-      some(outage.unit_id),
-    )
+    model.same_usual_loss(schedule.without_outages(), schedule, day, day, outage.unit_id)
   }
 
   cost.quote(schedule.without_outages(), outage).loss
@@ -56,20 +49,7 @@ pub fn shadows_for(schedule: Schedule, unit_id: Str, days: Span) -> List<Shadow>
     }
 
     day = offered.days.first
-    proof model.same_every_day(
-      model.untouched(schedule),
-      model.untouched(schedule),
-      days.first,
-      day,
-      none,
-    )
-    proof model.same_every_day(
-      model.untouched(schedule),
-      model.untouched(schedule),
-      days.first,
-      day,
-      some(unit_id),
-    )
+    proof model.same_usual_loss(model.untouched(schedule), schedule, days.first, day, unit_id)
     prove usual == model.loss(model.untouched(schedule), day, unit_id)
     prove offered.loss == model.loss(schedule, day, unit_id)
     prove (offered.verdict == :short) == model.is_short(schedule, day, some(unit_id))
