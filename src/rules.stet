@@ -94,7 +94,8 @@ pub fn describes(event: SavedEvent, was: SavedShutdown?, now: SavedShutdown?) ->
 
   earlier = was else {
     // The example's jobs are requested and approved in one change.
-    return event.deed == :requested or (event.deed == :approved and saved.status == :approved)
+    return (event.deed, saved.status) is (:requested, :requested)
+      | (:requested | :approved, :approved)
   }
 
   step = (earlier.status, saved.status)

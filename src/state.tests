@@ -270,3 +270,9 @@ test "each change can be recorded as just one deed, and nothing is recorded with
       == "the history says who did what, and when"
   }
 }
+
+test "a shutdown that's recorded as requested can't start out canceled" {
+  added = pump_job(20, :canceled)
+  expect broken_rule(:intake_engineer, db => record(edit db, "new", added, :requested))
+    == "the history says who did what, and when"
+}
