@@ -11,10 +11,10 @@
 2. No shutdown is approved if output would fall below demand on any of its days, counting everything that's already approved.
 3. Only a stage's own engineers move, edit or cancel its shutdowns. Nobody else plans one either, apart from the examples that the manager can load into an empty plant.
 4. Only the manager approves or declines a shutdown, enters demand, or changes the plant's units.
-5. An approval is for one unit and its dates. A shutdown that's moved has to be approved again.
+5. An approval is for one unit and its dates. A shutdown that's moved or shortened has to be approved again, unless it's ended early.
 6. Days that have gone by aren't rewritten: no approved shutdown is added to one or taken off it, and its demand stays.
 7. The first dates that an engineer is offered lose the least additional water of any in the job's window that don't fall below demand.
-8. A shutdown's history is never edited or removed.
+8. Each change to a shutdown is recorded in its history, which is never edited or removed.
 
 ## Who may see and do what
 | Person | Sees | Does |
@@ -32,6 +32,8 @@
 - Only approved shutdowns count toward output, costs and suggestions. The overview can also show what the waiting requests would do.
 - A job's cost is the output without it, less the output with it, over all its days. So two jobs that shelter each other can each cost nothing, while together they cost water.
 - Of dates that cost the same, those whose demand has been entered come first, and then the earliest. Later suggestions don't overlap earlier ones.
+- A day with no demand entered doesn't count as below demand. So the cheapest dates may be ones that can't be approved yet, which the planner says.
+- "In the shadow of" names the jobs that would each lower the cost by themselves. If it takes several together, none is named.
 - An engineer may ask for dates that can't be approved yet, and is warned.
 - Changing only a job's title, note or window keeps its approval. Saving a declined job asks again.
 - Once an approved shutdown's first day has gone by, it can only be ended early, which makes today its last day. If it overruns, the engineer plans another on the same unit.

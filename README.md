@@ -10,27 +10,49 @@ Open http://127.0.0.1:8080 and sign in with those, as the plant manager. Add you
 [NOTES.md](NOTES.md) has the rules, who may do what, and the open questions. Any manager can demote or disable another.
 
 ## What's proved
-`stet prove` shows these for every change that the server can save. Each is also checked on every save.
-- No shutdown is approved unless each of its days has a demand, which every stage can still meet with everything that's approved counted. Raising demand or changing the units afterward can still leave a day short, and the app then warns everyone.
-- Only a stage's own engineers add, move, edit or cancel its shutdowns. The one exception is that a manager can add shutdowns to an empty plant, which is how the example is loaded.
-- Only a manager approves, declines, enters demand or changes the units. An approval doesn't follow a job to another unit or to other days.
-- A day that has gone by keeps its demand and its approved shutdowns, and no history is edited or removed.
+`stet prove` shows these for every change that the server can save, including any that's added later. Each is also checked on every save.
+- No shutdown is approved unless each of its days has a demand, which every stage can still meet with everything that's approved counted. Raising demand or changing the units afterward can still leave a day short.
+- Only the engineers of a unit's stage add, move, edit or cancel its shutdowns. The one exception is that a manager can add shutdowns to an empty plant, which is how the example is loaded. A shutdown is filed under its unit's stage, and a unit never changes stage.
+- Only a manager approves, declines, enters demand or changes the units. Demand is never cleared.
+- An approval doesn't survive a change of unit or of dates, unless the job is ended early, which makes today its last day. Nothing else can be done to an approved job once its first day has gone by.
+- A canceled job never changes again, and a declined one isn't approved until it's asked for again.
+- A job is inside its window. Neither a job nor demand is entered for a day that has gone by, or for more than 730 days ahead. A day that has gone by keeps its demand and its approved shutdowns.
+- Each change to a shutdown raises its revision, and is added to its history with the right person, time, deed and dates, and a reason if it was declined. No history is edited or removed.
 
-It shows these of the sums, for any schedule that they're given.
+It shows these of what the server accepts.
+- An approval succeeds just when a manager sends it for a waiting job that hasn't changed, the job fits demand on an up-to-date plan, and the cost that's sent is the one that the page works out from that plan.
+- Requesting, moving, editing, canceling, ending early and declining succeed just when they're allowed and the job is as the person saw it. Each saves what was asked for, and changes no other shutdown. Entering demand for a run of days sets just those days.
+- The plan that the page is sent has all of the saved units, demand and shutdowns, and no others.
+
+It shows these of the page's sums, by comparing them with the plain ones in share/model.stet. They count every approved job in that plan but the job's own, and no other.
+- A job's cost is the output without it less the output with it, over its days. The page gives a reason why it can't be approved just when a day's demand would be missed or hasn't been entered.
+- Every start date in a window is priced. The first suggestion costs the least of those that don't fall below demand. Ties go to dates whose demand has been entered, and then to the earliest.
+- Each later suggestion is the best of those that overlap no earlier one, and there are fewer than three only when none is left.
+- "Better dates" are the best in what's left of the job's window. They're offered just when the job can still be changed, and they cost less, or its present dates are short or have gone by.
+- The warning of short days finds every day from today to 730 days ahead on which output is below demand, and no other.
+
+It shows these for whatever schedule and days they're given. It also shows that a schedule that's built for some days, with or without the waiting requests, is right on those days.
 - A day's output is the smallest of the stages' working capacities, and the limiting stages are just those that equal it. Stopping a unit never raises output.
-- A job's cost is the output without it less the output with it, over its days.
-- Every start date in a window is priced. The first suggestion costs the least of those that don't fall below demand, no suggestion falls below it, and there's one whenever such a date exists.
+- A unit's shadows are just the days on which it's working, and could stop for less than usual without falling below demand. Each has the right cost.
+- "Lost to shutdowns", "Saved by sharing days" and "Days below demand" are right, and no day adds a negative amount to them.
+
+### Where the proofs stop
+- They cover calls that return, and not one that panics, as on an overflow. They take Stet's word for its store, for who is signed in and in what role, and for a new id's not being empty.
+- They end at the functions in share/. The compiler checks that no screen goes around them to price a job on a schedule of its own, but not what a screen passes to them or draws.
+- Rows that another release saved are checked when the server starts, and only for their stage and their window.
+- That the example's approvals still meet demand once all of them are in is checked on every load.
+- That only a manager sets someone else's name is only checked on every save.
 
 ## What's only tested
-- Everything on the page, including the schedule that it builds and hands to those sums, the shaded shadows, the totals, and which jobs shelter or clash with which.
-- That a valid request or approval is accepted and recorded in the history, and that one from a screen that's out of date is refused.
+- The screens: that each passes the job, the window and the days that it shows, and draws the answer, including the warning of short days.
+- Which jobs shelter or clash with which, what a shadow saves one job, the water to spare, and which jobs are "worth a look".
+- That a valid change to the units or to single cells of demand is accepted, that no two units share a name, and that an edit from a form that's out of date is refused.
 - Which day is today, signing in, invitations, and that only managers see email addresses. Everyone who is signed in may read the whole plan, so no table is private.
-- That a shutdown is filed under its unit's stage. This is checked on every save too.
 
 `stet test --scripts` runs the tests, which need Node 22.15 or later, Chromium and Python 3.9 or later. They include people acting at once, lost replies, crashes, and 1,000 shutdowns through the built server.
 
 ## Finding your way
-- share/ has the sums, which the server and the page both use. Start with output.stet and cost.stet.
+- share/ has the sums, which the server and the page both use. Start with output.stet and cost.stet. model.stet says what they should come to.
 - src/ is the server. state.stet has the saved data and its rules, and access.stet says who may do what. The tests of the screens are here too, since they run against the real server.
 - site/ is the page, which starts in site/src/app.stet.
 
