@@ -1,7 +1,7 @@
 import test_tabs { css }
 import server/scenarios { becomes_true, wait }
 import ./main { play }
-import ./scenes { approval, request, set_demand, set_up_team, shutdown_of }
+import ./scenes { approval, approved, move, request, set_demand, set_up_team, shutdown_of }
 
 test "approving one request reprices the others, and rules out its rival"
     with scenarios, test_tabs {
@@ -41,6 +41,24 @@ test "an approval that's overtaken by its rival's is refused, and says why"
     expect becomes_true(15s, () => tab.has_text(css("body"), "which is 30 m³ below demand"))
     wait(10s)
     expect shutdown_of(ivy, second).status == :requested
+  })
+}
+
+test "Approve is stopped once if the shadow has moved away under the manager's eyes"
+    with scenarios, test_tabs {
+  play(() => {
+    (manager, ivy, sam) = set_up_team()
+    (train, pump) = (approved(manager, sam, "Train 1", 3, 5), request(ivy, "Pump A", 3, 5))
+    tab = manager.open_tab("/approvals")
+    expect tab.is_visible("Costs no water")
+    move(sam, train, 10)
+    expect becomes_true(15s, () => tab.is_visible("Costs 60 m³"))
+
+    tab.click("Approve: Service Pump A")
+    expect shutdown_of(ivy, pump).status == :requested
+    expect tab.has_text(css("body"), "This would now cost 60 m³. Look again.")
+    tab.click("Approve: Service Pump A")
+    expect shutdown_of(ivy, pump).status == :approved
   })
 }
 
