@@ -41,7 +41,7 @@
 - A canceled shutdown stays in the list, and can't be brought back.
 - A unit stays in its stage, and can be removed only while it has no shutdowns but canceled ones. A change to its capacity applies to every day, including those that have gone by.
 - "Saved by sharing days" is how much more would be lost if each stage had its shutdowns on days of its own.
-- An approval is stopped if the job or its cost has changed since the manager's screen showed it.
+- An approval is stopped once if the job has changed or got dearer while the manager's screen was showing it, or if that screen is out of date.
 - No two units have the same name.
 - The overview points out at most eight jobs that should move, the soonest first.
 - The example can be loaded only while there are no units and no demand.

@@ -15,6 +15,16 @@ pub view ManagerButtons(planned: Shutdown, quote: Quote, today: Day) {
   live verb = if planned.status is :approved { "Withdraw approval" } else { "Decline" }
   var is_declining = false
 
+  // The cost changes as the manager watches, and they may have read it when it was lowest. Sending
+  // that stops a press after a rise, and not after a fall, which their own approvals often cause.
+  var lowest_loss = quote.loss
+
+  task follow_cost {
+    restart on quote.loss
+
+    @lowest_loss = min(@lowest_loss, quote.loss)
+  }
+
   if planned.can_change(today) and planned.status is not :declined {
     <button aria-label="{@verb}: {planned.job.title}" on.click={@is_declining = true}>
       {@verb}
@@ -26,8 +36,10 @@ pub view ManagerButtons(planned: Shutdown, quote: Quote, today: Day) {
       aria-label="Approve: {planned.job.title}"
       disabled={quote.verdict is not :fits}
       on.click={
-        // allow(unchecked-edit): each approval changes the others' costs as the manager watches.
-        await Server.approvals.approve(@decision.seen, Seen.of(quote.loss))
+        agreed_loss = @lowest_loss
+        @lowest_loss = quote.loss  // The refusal names the new cost, so the next press agrees to it.
+        // allow(unchecked-edit): `deciding_on` would stop a press after a fall too.
+        await Server.approvals.approve(@decision.seen, Seen.of(agreed_loss))
         toasts.show("“{planned.job.title}” is approved.", kind: :success)
       }
     >
