@@ -2,10 +2,10 @@
 import ../../share/appraisal
 import ../../share/plan { Plan }
 import ../../share/shutdown { Shutdown }
-import ../../share/wording { span_text, water }
+import ../../share/wording { water }
 import ../../src/overview
 import ./decisions { ManagerButtons }
-import ./job_parts { CostLine, JobLink, RelatedJobs, cost_text }
+import ./job_parts { CostLine, JobLink, RelatedJobs, better_text }
 import ./layout { Shell }
 
 view ApprovalsScreen() at "/approvals" in Shell {
@@ -44,7 +44,7 @@ view Request(current: Plan, request: Shutdown) {
         <p class="alert danger">"This can't be approved. {@found.problem}"</p>
       }
       if appraisal.better_dates(current, request) is some(better) {
-        <p class="status primary">"Better dates: {span_text(better.days)}. {cost_text(better)}."</p>
+        <p class="status primary">{better_text(better)}</p>
       }
       <div class="columns">
         <RelatedJobs current={current} heading="In the shadow of" jobs={@found.shelter}/>

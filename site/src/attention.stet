@@ -5,7 +5,7 @@ import ../../share/plan { Plan }
 import ../../share/shadow
 import ../../share/shutdown { Shutdown }
 import ../../share/wording { listed, span_text, water }
-import ./job_parts { JobLink }
+import ./job_parts { JobLink, caveat }
 
 // Demand can rise after an approval, so this looks at every day ahead, and not just those on
 // screen.
@@ -84,9 +84,11 @@ fn advice_on(current: Plan, planned: Shutdown) -> Text? {
     _ if present.verdict is :short => "Below demand."
     else => {
       cheaper = try better
-      return "Save {water(present.loss - cheaper.loss)} on {span_text(cheaper.days)}."
+      saving = water(present.loss - cheaper.loss)
+      return "Save {saving} on {span_text(cheaper.days)}.{caveat(cheaper)}"
     }
   }
 
-  if better is some(quote) { "{trouble} Try {span_text(quote.days)}." } else { trouble }
+  offered = better else return trouble
+  "{trouble} Try {span_text(offered.days)}.{caveat(offered)}"
 }

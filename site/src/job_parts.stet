@@ -19,6 +19,19 @@ pub fn cost_text(quote: Quote) -> Text {
   if quote.loss == 0 { "Costs no water" } else { "Costs {water(quote.loss)}" }
 }
 
+// The cheapest dates may be ones whose demand hasn't been entered, so every offer ends with this.
+pub fn caveat(offered: Quote) -> Str {
+  match offered.verdict {
+    :fits => ""
+    :demand_unknown => " Demand isn't entered yet, so that can't be approved."
+    :short => panic("dates that are below demand are never offered")
+  }
+}
+
+pub fn better_text(better: Quote) -> Text {
+  "Better dates: {span_text(better.days)}. {cost_text(better)}.{caveat(better)}"
+}
+
 // The cost, and whether that's thanks to a shadow.
 pub view CostLine(found: Appraisal) {
   <p class="cost">

@@ -9,7 +9,7 @@ import ../../src/history { Entry }
 import ../../src/overview
 import ./decisions { EngineerButtons, ManagerButtons }
 import ./job_chart { JobChart, weeks_around }
-import ./job_parts { CostLine, PhaseBadge, RelatedJobs, cost_text }
+import ./job_parts { CostLine, PhaseBadge, RelatedJobs, better_text }
 import ./layout { Shell }
 
 view ShutdownScreen(id: Text) at "/shutdowns/{id}" in Shell {
@@ -71,7 +71,7 @@ view Effect(current: Plan, planned: Shutdown) {
   }
   if appraisal.better_dates(current, planned) is some(better) {
     <div class="alert primary better">
-      <span>"Better dates: {span_text(better.days)}. {cost_text(better)}."</span>
+      <span>{better_text(better)}</span>
       if current.role.stage() == planned.stage {
         <a
           class="button small"
