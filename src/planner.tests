@@ -45,6 +45,19 @@ test "a shadow that only two jobs together cast is still called one" with scenar
   })
 }
 
+test "a shadow on one day isn't hidden by a dearer day beside it" with scenarios, test_tabs {
+  play(() => {
+    // Pump A usually costs 20 a day. It costs nothing on the 2nd, and 40 on the 3rd.
+    (manager, ivy, sam) = set_up_team()
+    set_demand(manager, 3, 3, 40)
+    _ = (approved(manager, sam, "Train 1", 2, 2), approved(manager, ivy, "Pump B", 3, 3))
+    tab = ivy.open_tab("/new?start=2027-03-02&days=2")
+    expect suggestions(tab)[..2] == ["2–3 Mar 2027", "Costs 40 m³"]
+    expect tab.texts(css(".suggestion small"))[0] == "In the shadow of Train 1"
+    expect tab.is_visible("The shadow saves 20 m³")
+  })
+}
+
 test "the calendar prices each start in the window, and marks those that fall short"
     with scenarios, test_tabs {
   play(() => {
