@@ -37,7 +37,8 @@ pub view ManagerButtons(planned: Shutdown, quote: Quote, today: Day) {
       disabled={quote.verdict is not :fits}
       on.click={
         agreed_loss = @lowest_loss
-        @lowest_loss = quote.loss  // The refusal names the new cost, so the next press agrees to it.
+        // The refusal names the new cost, so the next press agrees to it.
+        @lowest_loss = quote.loss
         // allow(unchecked-edit): `deciding_on` would stop a press after a fall too.
         await Server.approvals.approve(@decision.seen, Seen.of(agreed_loss))
         toasts.show("“{planned.job.title}” is approved.", kind: :success)
