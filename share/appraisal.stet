@@ -21,6 +21,12 @@ pub spec fn true_price(current: Plan, outage: Outage, own_id: Str) -> Price {
 pub fn appraise(current: Plan, outage: Outage, own_id: Str) -> Appraisal {
   claim result.quote.price() == true_price(current, outage, own_id)
   claim result.problem.is_empty() == (result.quote.verdict == :fits)
+  claim result.saved == shadow.true_saving(current.whole(own_id), outage)
+
+  // No job is said to be in no shadow, if the overview would shade one of its days.
+  claim every day in outage.days.first..=outage.days.last {
+    if model.is_in_shadow(current.whole(own_id), day, outage.unit_id) { result.saved > 0 }
+  }
 
   others = current.approved(outage.days, except: own_id)
   proof model.same_price(others, current.whole(own_id), outage.days, outage.unit_id, outage.days)

@@ -24,6 +24,14 @@ pub fn loss_alone(schedule: Schedule, outage: Outage) -> Int {
   cost.quote(schedule.without_outages(), outage).loss
 }
 
+// How much less than usual an outage costs, on those of its days that are cheaper.
+pub spec fn true_saving(schedule: Schedule, outage: Outage) -> Int {
+  range_list(outage.days.first, outage.days.last + 1).sum(day => {
+    usual = model.loss(model.untouched(schedule), day, outage.unit_id)
+    max(0, usual - model.loss(schedule, day, outage.unit_id))
+  })
+}
+
 // The shadows that a unit could use, so not those where it's down already or demand would be
 // missed.
 pub fn shadows_for(schedule: Schedule, unit_id: Str, days: Span) -> List<Shadow> {
