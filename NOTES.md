@@ -33,6 +33,7 @@
 - A job's cost is the output without it, less the output with it, over all its days. So two jobs that shelter each other can each cost nothing, while together they cost water.
 - Of dates that cost the same, those whose demand has been entered come first, and then the earliest. Later suggestions don't overlap earlier ones.
 - A day with no demand entered doesn't count as below demand. So the cheapest dates may be ones that can't be approved yet, which is said wherever they're offered.
+- "The shadow saves" adds up the days on which a job costs less than usual. A day on which it costs more takes nothing off that.
 - "In the shadow of" names the jobs that would each lower the cost by themselves. If it takes several together, none is named.
 - An engineer may ask for dates that can't be approved yet, and is warned.
 - Changing only a job's title, note or window keeps its approval. Saving a declined job asks again.

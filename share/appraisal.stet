@@ -26,19 +26,25 @@ pub fn appraise(current: Plan, outage: Outage, own_id: Str) -> Appraisal {
   // No job is said to be in no shadow, if the overview would shade one of its days.
   claim every day in outage.days.first..=outage.days.last {
     if model.is_in_shadow(current.whole(own_id), day, outage.unit_id) { result.saved > 0 }
+  } by {
+    shadow.shaded_day_saves(current.whole(own_id), outage, day)
   }
 
   others = current.approved(outage.days, except: own_id)
   proof model.same_price(others, current.whole(own_id), outage.days, outage.unit_id, outage.days)
   quote = cost.quote(others, outage)
   alone = shadow.loss_alone(others, outage)
-  saved = max(0, alone - quote.loss)
+  saved = shadow.saving(others, outage)
+  proof shadow.same_saving(others, current.whole(own_id), outage)
   shelter = current.approved_during(outage.days).filter(other => {
     with_other = others.without_outages().with_outage(other.job.outage())
     saved > 0 and other.id != own_id and cost.quote(with_other, outage).loss < alone
   })
 
-  problem = wording.demand_problem(others.with_outage(outage), outage.days)
+  stopped = others.with_outage(outage)
+  prove model.meets_demand(stopped, outage.days, none)
+    == model.meets_demand(others, outage.days, some(outage.unit_id))
+  problem = wording.demand_problem(stopped, outage.days)
   Appraisal { quote, saved, shelter, problem }
 }
 
