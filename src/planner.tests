@@ -135,6 +135,16 @@ test "an engineer who moves an approved job is told what it gives up" with scena
   })
 }
 
+test "an engineer who moves an approved job is told of the request that it would clash with"
+    with scenarios, test_tabs {
+  play(() => {
+    (manager, ivy, _) = set_up_team()
+    (pump, _) = (approved(manager, ivy, "Pump A", 3, 5), request(ivy, "Pump B", 5, 7))
+    tab = ivy.open_tab("/shutdowns/{pump}/edit?start=2027-03-06")
+    expect tab.texts(css("[aria-label=\"Can't be approved along with\"] a")) == ["Service Pump B"]
+  })
+}
+
 test "a link to better dates, or from a shadow, fills in the form" with scenarios, test_tabs {
   play(() => {
     (manager, ivy, sam) = set_up_team()
