@@ -51,6 +51,35 @@ test "rivals are the waiting requests that would leave a job short" {
   expect ids(rivals(current, pump.job.outage(), pump.id)) == ["pump b"]
 }
 
+type UnitNumber = Int where 0 <= it < 7
+type DayOfMonth = Int where 1 <= it <= 5
+data Booking { unit: UnitNumber, first: DayOfMonth, is_approved: Bool }
+
+fn Booking.saved(self, id: Str) -> Shutdown {
+  status: Status = if @is_approved { :approved } else { :requested }
+  Shutdown { ..job(small_plant([]).units[@unit].id, @first, @first + 1, status), id }
+}
+
+test "the rivals of new dates are the requests that the manager would then have to choose between" (
+  own: Booking,
+  first: DayOfMonth,
+  bookings: (Booking, Booking),
+) {
+  others = [bookings.0.saved("one"), bookings.1.saved("two")].list()
+  moved = Booking { ..own, first, is_approved: false }.saved("own")
+  after_move = plan_with(others + [copy moved])
+  after_approval = plan_with(others + [Shutdown { ..moved, status: :approved }])
+  blocked = others.filter(other => {
+    other.status == :requested
+      and quote_for(after_move, moved).verdict == :fits
+      and quote_for(after_move, other).verdict == :fits
+      and quote_for(after_approval, other).verdict == :short
+  })
+
+  before_move = plan_with(others + [own.saved("own")])
+  expect ids(rivals(before_move, moved.job.outage(), "own")).sorted() == ids(blocked)
+}
+
 test "better dates are cheaper, and are never ones that have gone by" {
   (pump, train) = (job("pump a", 20, 21, :approved), job("train 1", 5, 6, :approved))
   expect better_dates(plan_with([copy pump, copy train]), pump)?.days == march_days(5, 6)
