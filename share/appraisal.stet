@@ -129,14 +129,16 @@ pub fn dearer_after(current: Plan, caster: Shutdown, changed: Shutdown) -> List<
 }
 
 // The waiting requests that this outage couldn't be approved beside, though each fits by itself.
+// The job's old dates don't count against either, since a move gives them up.
 pub fn rivals(current: Plan, outage: Outage, own_id: Str) -> List<Shutdown> {
   others = current.approved(outage.days, except: own_id)
   if cost.quote(others, outage).verdict == :short { return [] }
   current.waiting().filter(other => {
+    rival = other.job.outage()
     other.id != own_id
-      and other.job.days().overlaps(outage.days)
-      and cost.quote(others.with_outage(other.job.outage()), outage).verdict == :short
-      and quote_for(current, other).verdict != :short
+      and rival.days.overlaps(outage.days)
+      and cost.quote(others.with_outage(rival), outage).verdict == :short
+      and cost.quote(current.approved(rival.days, except: own_id), rival).verdict != :short
   })
 }
 
