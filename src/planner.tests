@@ -145,6 +145,15 @@ test "an engineer who moves an approved job is told of the request that it would
   })
 }
 
+test "a job that was never in its shadow isn't said to lose it" with scenarios, test_tabs {
+  play(() => {
+    (manager, ivy, _) = set_up_team()
+    (pump, _) = (approved(manager, ivy, "Pump A", 3, 5), request(ivy, "Pump B", 5, 7))
+    tab = ivy.open_tab("/shutdowns/{pump}/edit?start=2027-03-06")
+    expect tab.texts(css("[aria-label='These would lose its shadow'] a")) == []
+  })
+}
+
 test "a link to better dates, or from a shadow, fills in the form" with scenarios, test_tabs {
   play(() => {
     (manager, ivy, sam) = set_up_team()
