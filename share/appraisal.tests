@@ -80,6 +80,21 @@ test "the rivals of new dates are the requests that the manager would then have 
   expect ids(rivals(before_move, moved.job.outage(), "own")).sorted() == ids(blocked)
 }
 
+test "a move exposes just the jobs that it sheltered, and that then cost more" (
+  own: Booking,
+  first: DayOfMonth,
+  neighbor: Booking,
+) {
+  caster = Booking { ..own, is_approved: true }.saved("own")
+  moved = Booking { ..own, first, is_approved: true }.saved("own")
+  other = neighbor.saved("other")
+  current = plan_with([copy other, copy caster])
+  present = quote_for(current, other).loss
+  is_exposed = present < quote_for(plan_with([copy other]), other).loss
+    and present < quote_for(plan_with([copy other, copy moved]), other).loss
+  expect ids(dearer_after(current, caster, moved)) == if is_exposed { ["other"] } else { [] }
+}
+
 test "better dates are cheaper, and are never ones that have gone by" {
   (pump, train) = (job("pump a", 20, 21, :approved), job("train 1", 5, 6, :approved))
   expect better_dates(plan_with([copy pump, copy train]), pump)?.days == march_days(5, 6)
