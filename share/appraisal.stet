@@ -113,19 +113,22 @@ fn search_for(planned: Shutdown, window: Span) -> Search {
 
 // The jobs that would cost more if this one were called off.
 pub fn sheltered_by(current: Plan, caster: Shutdown) -> List<Shutdown> {
-  dearer_after(current, caster, Shutdown { ..caster, status: :canceled })
+  if caster.status != :approved { return [] }
+  days = caster.job.days()
+  beside = (current.approved_during(days) + current.waiting())
+    .filter(other => other.id != caster.id and other.job.days().overlaps(days))
+  dearer_after(current, Shutdown { ..caster, status: :canceled }, beside)
 }
 
-// The other jobs that would cost more if `caster` became `changed`.
-pub fn dearer_after(current: Plan, caster: Shutdown, changed: Shutdown) -> List<Shutdown> {
-  if caster.status != :approved { return [] }
-  shutdowns = current.shutdowns.filter(it => it.id != caster.id) + [changed]
+// The jobs in `caster`'s shadow that would cost more if it became `moved`.
+pub fn exposed_by_move(current: Plan, caster: Shutdown, moved: Shutdown) -> List<Shutdown> {
+  dearer_after(current, moved, sheltered_by(current, caster))
+}
+
+fn dearer_after(current: Plan, changed: Shutdown, jobs: [Shutdown]) -> List<Shutdown> {
+  shutdowns = current.shutdowns.filter(it => it.id != changed.id) + [changed]
   later = Plan { ..current, shutdowns }
-  (current.approved_during(caster.job.days()) + current.waiting()).filter(other => {
-    other.id != caster.id
-      and other.job.days().overlaps(caster.job.days())
-      and quote_for(later, other).loss > quote_for(current, other).loss
-  })
+  jobs.filter(other => quote_for(later, other).loss > quote_for(current, other).loss)
 }
 
 // The waiting requests that this outage couldn't be approved beside, though each fits by itself.

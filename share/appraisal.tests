@@ -35,7 +35,7 @@ test "a job shelters only those that would cost more without it" {
 test "a move exposes only the jobs that it no longer covers" {
   train = job("train 1", 3, 8, :approved)
   current = plan_with([copy train, job("pump a", 3, 4, :approved), job("bank 1", 6, 7, :approved)])
-  expect ids(dearer_after(current, train, job("train 1", 4, 9, :approved))) == ["pump a"]
+  expect ids(exposed_by_move(current, train, job("train 1", 4, 9, :approved))) == ["pump a"]
 }
 
 test "rivals are the waiting requests that would leave a job short" {
@@ -92,7 +92,7 @@ test "a move exposes just the jobs that it sheltered, and that then cost more" (
   present = quote_for(current, other).loss
   is_exposed = present < quote_for(plan_with([copy other]), other).loss
     and present < quote_for(plan_with([copy other, copy moved]), other).loss
-  expect ids(dearer_after(current, caster, moved)) == if is_exposed { ["other"] } else { [] }
+  expect ids(exposed_by_move(current, caster, moved)) == if is_exposed { ["other"] } else { [] }
 }
 
 test "better dates are cheaper, and are never ones that have gone by" {

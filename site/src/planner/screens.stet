@@ -106,7 +106,7 @@ view EditForm(current: Plan, planned: Shutdown, start: time.Date?) {
         <RelatedJobs
           current={current}
           heading="These would lose its shadow"
-          jobs={appraisal.dearer_after(current, planned, @edited)}
+          jobs={appraisal.exposed_by_move(current, planned, @edited)}
         />
       }
       <div class="row">
