@@ -3,6 +3,7 @@ import server/scenarios
 import ./account { signed_in }
 import ./main { play }
 import ./people { invited }
+import ./scenes { approved, set_up_team }
 
 fn add_by_form(tab: BrowserTab, stage: Str, name: Str, capacity: Str) {
   tab.click("Add a unit to {stage}")
@@ -39,6 +40,18 @@ test "a name that's taken, or a negative capacity, is explained" with scenarios,
     tab.type("Capacity, in m³ a day", "5")
     tab.click("Add")
     expect tab.is_visible("There's already a unit called Pump A.")
+  })
+}
+
+test "a manager who removes a unit is told that an approved job now falls short"
+    with scenarios, test_tabs {
+  play(() => {
+    (manager, ivy, _) = set_up_team()
+    _ = approved(manager, ivy, "Pump A", 3, 5)
+    tab = manager.open_tab("/plant")
+    tab.click("Remove Pump C")
+    tab.click("Remove")
+    expect tab.is_visible("The approved plan falls below demand on 3–5 Mar 2027.")
   })
 }
 
