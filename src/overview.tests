@@ -164,3 +164,42 @@ test "only the eight soonest jobs are pointed out" with scenarios, test_tabs {
       and jobs[7] == "Train 2 · 9 Mar 2027"
   })
 }
+
+type Squeeze = demand_run | demand_cell | capacity | removal
+
+test "whichever way the manager makes a day short, the screen that they did it on says so"
+    with scenarios, test_tabs {
+  set_time_limit(2m)
+  play(() => {
+    (manager, ivy, _) = set_up_team()
+    _ = approved(manager, ivy, "Pump A", 3, 3)
+    squeeze = each(Squeeze.all)
+    tab = manager.open_tab(if squeeze is :capacity | :removal { "/plant" } else { "/demand" })
+    expect tab.count(css(".short-days")) == 0
+    match squeeze {
+      :demand_run => {
+        tab.type("First day", "2027-03-03")
+        tab.type("Last day", "2027-03-04")
+        tab.type("Demand, in m³ a day", "81")
+        tab.click("Set demand")
+      }
+      :demand_cell => {
+        tab.double_click(css("tbody tr[aria-rowindex='4'] td:nth-child(2)"))
+        tab.type(css("tbody input"), "81")
+        tab.press("enter")
+      }
+      :capacity => {
+        tab.click("Edit Pump C")
+        tab.type("Capacity, in m³ a day", "29")
+        tab.click("Save")
+      }
+      :removal => {
+        tab.click("Remove Pump C")
+        tab.click("Remove")
+      }
+    }
+
+    expect tab.is_visible("The approved plan falls below demand on 3 Mar 2027.")
+    expect tab.texts(css(".short-days a")) == ["Service Pump A"]
+  })
+}
