@@ -1,7 +1,7 @@
 # Notes
 
 ## Open questions for the owner
-- **May demand be raised above what the approved plan can make?** We allow it, since demand is a fact and not a choice. The same goes for lowering a unit's capacity. Approvals stand, and everyone is shown the short days until the manager withdraws one or an engineer moves a job.
+- **May demand be raised above what the approved plan can make?** We allow it, since demand is a fact and not a choice. The same goes for lowering a unit's capacity, or removing a unit. Approvals stand, and Overview, Demand and Plant show everyone the short days until the manager withdraws one or an engineer moves a job.
 - **May a job that costs no water be approved on a day that's already short?** We refuse it, since output would be below demand.
 - **May a job be approved before its days' demand has been entered?** We refuse it, since nothing shows that it's safe.
 - **Which time zone is the plant in?** We use Gulf Standard Time, UTC+4 (share/calendar.stet).

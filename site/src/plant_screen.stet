@@ -7,6 +7,7 @@ import ../../share/plant { Stage, Unit }
 import ../../share/wording { water }
 import ../../src/overview
 import ../../src/units { UnitDetails }
+import ./attention { ShortDays }
 import ./layout { Field, Shell }
 
 view PlantScreen() at "/plant" in Shell {
@@ -19,6 +20,7 @@ view PlantScreen() at "/plant" in Shell {
       <p>"Water passes through all three stages, so the smallest of them sets the day's output."</p>
     </hgroup>
   </header>
+  <ShortDays current={@current}/>
   <div class="columns stages">
     for stage in Stage.all key stage {
       <StageCard
