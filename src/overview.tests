@@ -98,6 +98,25 @@ test "each unit's lane has its jobs, and the shadows that it could use" with sce
   })
 }
 
+// The tooltips that the Tab key brings up, on its way through the screen.
+fn tips_by_keyboard(tab: BrowserTab) -> List<Text> {
+  var tips = List<Text>()
+  for _ in 0..40 {
+    tab.press("tab")
+    wait(1s)
+    tips.append(tab.texts(css("[role=tooltip]")))
+  }
+
+  tips
+}
+
+test "the keyboard can find what another stage's shadow costs" with scenarios, test_tabs {
+  play(() => {
+    tips = tips_by_keyboard(open_overview())
+    expect tips.has("Train 1 can stop on 2–3 Mar 2027 and lose only 5 m³ more a day")
+  })
+}
+
 test "raising demand warns everyone of the short days and their jobs, however far off"
     with scenarios, test_tabs {
   play(() => {
