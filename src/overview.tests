@@ -2,6 +2,7 @@
 import test_tabs { BrowserTab, css }
 import server/scenarios { wait }
 import ../share/plant { Volume }
+import ../share/roles { Role }
 import ./account { signed_in }
 import ./main { play }
 import ./people { invited }
@@ -114,6 +115,18 @@ test "the keyboard can find what another stage's shadow costs" with scenarios, t
   play(() => {
     tips = tips_by_keyboard(open_overview())
     expect tips.has("Train 1 can stop on 2–3 Mar 2027 and lose only 5 m³ more a day")
+  })
+}
+
+test "in any role, the keyboard brings up every tooltip in the units' lanes"
+    with scenarios, test_tabs {
+  set_time_limit(2m)
+  play(() => {
+    _ = open_overview()
+    tab = invited("bo", each(Role.all)).0.open_tab("/")
+    tips = Set.of(tips_by_keyboard(tab))
+    in_lanes = tips.keys().count(tip => tip.contains(" can stop on ") or tip.starts_with("Service"))
+    expect in_lanes == tab.count(css(".unit-lane [data-tip]")) and in_lanes == 8
   })
 }
 
