@@ -115,8 +115,9 @@ fn search_for(planned: Shutdown, window: Span) -> Search {
 pub fn sheltered_by(current: Plan, caster: Shutdown) -> List<Shutdown> {
   if caster.status != :approved { return [] }
   days = caster.job.days()
-  beside = (current.approved_during(days) + current.waiting())
-    .filter(other => other.id != caster.id and other.job.days().overlaps(days))
+  beside = (current.approved_during(days) + current.waiting()).filter(
+    other => other.id != caster.id and other.job.days().overlaps(days)
+  )
   dearer_after(current, Shutdown { ..caster, status: :canceled }, beside)
 }
 

@@ -70,7 +70,7 @@
 .bar-title { align-content: center; padding-left: .3rem; overflow: hidden; text-overflow: ellipsis; font-size: .75rem; pointer-events: none }
 .shadow, .legend .free { background: var(--shade) }
 .shadow.partial, .legend .partial { background: repeating-linear-gradient(135deg, var(--shade) 0 2px, transparent 2px 6px) }
-.shadow a { display: block; height: 100% }
+.shadow > * { display: block; height: 100% }
 .shadow a:hover { outline: 2px solid var(--stage); outline-offset: -2px }
 
 .legend { display: flex; flex-wrap: wrap; gap: .3rem 1.1rem; margin: 0; padding: 0; font-size: .75rem; color: var(--muted-foreground) }

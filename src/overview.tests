@@ -89,11 +89,11 @@ test "each unit's lane has its jobs, and the shadows that it could use" with sce
     expect tab.texts(css(".bar.requested")) == ["Service Pump B"]
 
     // Pump C can't stop while Pump A has, and Bank 1 can stop under either team's work.
-    expect tab.attribute(css("[aria-label='Pump C'] .shadow"), "data-tip")
+    expect tab.attribute(css("[aria-label='Pump C'] .shadow > *"), "data-tip")
       == "Pump C can stop on 6 Mar 2027 and lose no more water"
-    expect tab.attribute(css("[aria-label='Bank 1'] .shadow"), "data-tip")
+    expect tab.attribute(css("[aria-label='Bank 1'] .shadow > *"), "data-tip")
       == "Bank 1 can stop on 2–6 Mar 2027 and lose no more water"
-    expect tab.attribute(css("[aria-label='Train 1'] .shadow.partial"), "data-tip")
+    expect tab.attribute(css("[aria-label='Train 1'] .shadow.partial > *"), "data-tip")
       == "Train 1 can stop on 2–3 Mar 2027 and lose only 5 m³ more a day"
     expect tab.count(css("[aria-label='Train 2'] .shadow")) == 0
   })

@@ -35,19 +35,17 @@ view UnitLane(current: Plan, approved: Schedule, unit: Unit, shown: Span) {
     style.--rows="{max(1, @rows.size)}"
   >
     for found in @shadows else [] key found.days.first {
-      <Stretch
-        shown={shown}
-        days={found.days}
-        class="shadow"
-        class.partial={found.loss > 0}
-        data-tip={describe(unit, found)}
-      >
+      <Stretch shown={shown} days={found.days} class="shadow" class.partial={found.loss > 0}>
+        tip = describe(unit, found)
         if current.role.stage() == unit.stage {
           (start, days) = (date_of(found.days.first), min(found.days.length(), max_length))
           <a
             href="/new?unit={unit.id}&start={start}&days={days}"
-            aria-label={describe(unit, found)}
+            aria-label={tip}
+            data-tip={tip}
           ></a>
+        } else {
+          <div role="img" tabindex="0" aria-label={tip} data-tip={tip}></div>
         }
       </Stretch>
     }
