@@ -2,6 +2,7 @@
 """Runs the built server with a large plant and 1,000 shutdowns over two years.
 
 Each approval and refusal is compared with a model here, which shares no code with the server.
+The page is then timed in Chromium, since that's where dates are searched for.
 """
 import contextlib
 import datetime
@@ -9,6 +10,8 @@ import json
 import os
 import random
 import re
+import select
+import shutil
 import subprocess
 import tempfile
 import time
@@ -20,6 +23,7 @@ PASSWORD = "a-long-password"
 SETTINGS = {"ADMIN_EMAIL": "manager@example.com", "ADMIN_PASSWORD": PASSWORD, "SMTP": "log"}
 CAPACITY = {"intake": 33_000, "filtering": 32_000, "salt_removal": 30_000}
 UNITS_PER_STAGE, DEMAND, JOBS = 20, 510_000, 1_000
+SCREEN_SECONDS = 15  # This leaves room for a slow machine.
 
 
 def wait_for(find):
@@ -45,7 +49,8 @@ def server(settings):
 
 class Client:
     def __init__(self, email=None):
-        self.opener = urllib.request.build_opener(urllib.request.HTTPCookieProcessor())
+        self.cookies = urllib.request.HTTPCookieProcessor()
+        self.opener = urllib.request.build_opener(self.cookies)
         if email:
             self.call("account/sign_in", email=email, password=PASSWORD)
 
@@ -53,6 +58,50 @@ class Client:
         headers = {"content-type": "application/json", "origin": URL}
         request = urllib.request.Request(f"{URL}/_calls/{path}", json.dumps(arguments).encode(), headers)
         return json.loads(self.opener.open(request).read() or "null")
+
+
+class Tab:
+    """A tab of Chromium, which takes DevTools commands on descriptor 3 and answers on 4."""
+
+    def __init__(self):
+        program = next(filter(None, map(shutil.which, ["chromium", "chromium-browser", "google-chrome"])))
+        flags = ["--headless", "--no-sandbox", "--remote-debugging-pipe", f"--user-data-dir={os.getcwd()}/profile"]
+        command = ["sh", "-c", 'exec "$@" 3<&0 4>&1 >/dev/null 2>&1', "sh", program, *flags]
+        self.process = subprocess.Popen(command, stdin=subprocess.PIPE, stdout=subprocess.PIPE, bufsize=0)
+        self.unread, self.count, self.session, self.deadline = b"", 0, {}, time.monotonic() + 60
+        target = self.send("Target.createTarget", url="about:blank")["targetId"]
+        self.session = self.send("Target.attachToTarget", targetId=target, flatten=True)
+
+    def send(self, method, **params):
+        self.count += 1
+        message = {"id": self.count, "method": method, "params": params} | self.session
+        self.process.stdin.write(json.dumps(message).encode() + b"\0")
+        while True:
+            while b"\0" not in self.unread:
+                left = self.deadline - time.monotonic()
+                if left <= 0 or not select.select([self.process.stdout], [], [], left)[0]:
+                    raise TimeoutError
+                self.unread += self.process.stdout.read(1 << 16)
+            text, self.unread = self.unread.split(b"\0", 1)
+            if (reply := json.loads(text)).get("id") == self.count:
+                return reply.get("result", {})
+
+    def check_opens(self, client, address, part):
+        """Fails unless the element that `part` selects is drawn in time."""
+        self.deadline = time.monotonic() + SCREEN_SECONDS
+        is_drawn = f"document.querySelector({json.dumps(part)}) != null"
+        try:
+            for cookie in client.cookies.cookiejar:
+                self.send("Network.setCookie", name=cookie.name, value=cookie.value, url=URL, secure=cookie.secure)
+            self.send("Page.navigate", url=URL + address)
+            while not self.send("Runtime.evaluate", expression=is_drawn).get("result", {}).get("value"):
+                time.sleep(0.05)
+        except TimeoutError:
+            raise AssertionError(f"{address} wasn't drawn in {SCREEN_SECONDS} s") from None
+
+    def close(self):
+        self.process.stdin.close()  # Chromium quits when its pipe is closed.
+        self.process.wait()
 
 
 def mailed_codes():
@@ -106,7 +155,7 @@ def fill_plan(manager):
         start = chance.randint(first, last - length + 1)
         job = {
             "title": f"Job {number}", "unit_id": unit_id, "length": length, "start": date(start), "note": "",
-            "earliest": date(max(first, start - 30)), "deadline": date(min(last, start + 45)),
+            "earliest": date(first), "deadline": date(last),
         }
         shutdown_id = engineers[stage].call("shutdowns/request", job=job)
         shutdown = {"id": shutdown_id, "stage": stage, "job": job, "status": "requested", "revision": 0}
@@ -122,6 +171,17 @@ def fill_plan(manager):
     return approved
 
 
+def check_screens(manager):
+    # With this much to spare, no intake job would gain by moving, so each has to be looked at.
+    for unit in manager.call("overview/current")["units"]:
+        if unit["stage"] == "intake":
+            was = {"name": unit["name"], "capacity": unit["capacity"]}
+            manager.call("units/update", id=unit["id"], change={"was": was, "now": was | {"capacity": 60_000}})
+
+    with contextlib.closing(Tab()) as tab:
+        tab.check_opens(Client("intake@example.com"), "/", ".prompts")
+
+
 def main():
     with server({}):  # It has to start with no settings and no data.
         pass
@@ -129,7 +189,9 @@ def main():
         approved = fill_plan(Client(SETTINGS["ADMIN_EMAIL"]))
     assert 0 < approved < JOBS, "the plan should have both approvals and refusals"
     with server(SETTINGS):
-        shutdowns = Client(SETTINGS["ADMIN_EMAIL"]).call("overview/current")["shutdowns"]
+        manager = Client(SETTINGS["ADMIN_EMAIL"])
+        shutdowns = manager.call("overview/current")["shutdowns"]
+        check_screens(manager)
     assert len(shutdowns) == JOBS
     assert sum(it["status"] == "approved" for it in shutdowns) == approved
 
