@@ -178,8 +178,24 @@ def check_screens(manager):
             was = {"name": unit["name"], "capacity": unit["capacity"]}
             manager.call("units/update", id=unit["id"], change={"was": was, "now": was | {"capacity": 60_000}})
 
+    engineer, jobs = Client("intake@example.com"), manager.call("overview/current")["shutdowns"]
+    own_jobs = [it for it in jobs if it["stage"] == "intake" and it["status"] == "approved"]
+    longest = max(own_jobs, key=lambda it: it["job"]["length"])["id"]
+    screens = {
+        "/approvals": ".request-card",
+        "/": ".prompts",
+        "/?is_quarter=true&with_requests=true": ".prompts",
+        "/shutdowns?with_closed=true": ".row-link",
+        f"/shutdowns/{longest}": ".cost",
+        "/demand": "tbody tr",
+        "/plant": ".stage-card",
+    }
     with contextlib.closing(Tab()) as tab:
-        tab.check_opens(Client("intake@example.com"), "/", ".prompts")
+        for address, part in screens.items():
+            tab.check_opens(manager, address, part)
+            tab.check_opens(engineer, address, part)
+        for address in ["/new?days=90", f"/shutdowns/{longest}/edit"]:
+            tab.check_opens(engineer, address, ".months")
 
 
 def main():
