@@ -25,8 +25,19 @@ pub fn Schedule.capacity(self, stage: Stage, day: Day) -> Int {
     .sum(unit => Int(unit.capacity))
   claim result == model.capacity(self, stage, day, none)
 
+  @capacity_without(stage, @units_down(day))
+}
+
+// A plan has many outages and a day has few, so they're picked out once, and not for each unit.
+fn Schedule.units_down(self, day: Day) -> List<Text> {
+  claim every unit_id: Text { result.has(unit_id) == @is_down(unit_id, day) }
+
+  @outages.filter_map(outage => if outage.days.has(day) { some(outage.unit_id) } else { none })
+}
+
+fn Schedule.capacity_without(self, stage: Stage, down: [Text]) -> Int {
   @units.sum(unit => {
-    if unit.stage == stage and not @is_down(unit.id, day) { Int(unit.capacity) } else { 0 }
+    if unit.stage == stage and not down.has(unit.id) { Int(unit.capacity) } else { 0 }
   })
 }
 
@@ -35,7 +46,9 @@ pub fn Schedule.output(self, day: Day) -> Int {
   claim any stage: Stage { result == @capacity(stage, day) }
   claim result == model.output(self, day, none)
 
-  min(@capacity(:intake, day), min(@capacity(:filtering, day), @capacity(:salt_removal, day)))
+  down = @units_down(day)
+  (intake, filtering) = (@capacity_without(:intake, down), @capacity_without(:filtering, down))
+  min(intake, min(filtering, @capacity_without(:salt_removal, down)))
 }
 
 // The stages that hold output down. There are several if they tie.
