@@ -177,8 +177,21 @@ pub fn better_dates(current: Plan, planned: Shutdown) -> Quote? {
 
   if not planned.can_change(current.today) { return none }
   window = try planned.job.window(current.today)
-  best = try search_for(planned, window).best(current)
   present = quote_for(current, planned)
   has_to_move = present.verdict == :short or present.days.first < current.today
+
+  // The search is slow, and nothing beats dates that are free.
+  if present.loss == 0 and not has_to_move {
+    prove every first in window.first..=window.last - planned.job.length + 1 {
+      search_for(planned, window).price_at(current, first).loss >= 0
+    } by {
+      days = Span { first, last: first + planned.job.length - 1 }
+      model.price_is_not_negative(current.whole(planned.id), planned.job.unit_id, days)
+    }
+
+    return none
+  }
+
+  best = try search_for(planned, window).best(current)
   if has_to_move or best.loss < present.loss { best } else { none }
 }

@@ -156,3 +156,13 @@ pub proof fn totals_are_not_negative(schedule: Schedule, day: Day) {
     capacity(schedule, stage, day, none) <= capacity(untouched(schedule), stage, day, none)
   }
 }
+
+pub proof fn price_is_not_negative(schedule: Schedule, unit_id: Text, days: Span) {
+  claim price(schedule, unit_id, days).loss >= 0
+
+  prove every day in days.first..=days.last { loss(schedule, day, unit_id) >= 0 } by {
+    prove every stage: Stage {
+      capacity(schedule, stage, day, some(unit_id)) <= capacity(schedule, stage, day, none)
+    }
+  }
+}

@@ -172,7 +172,7 @@ def fill_plan(manager):
 
 
 def check_screens(manager):
-    # With this much to spare, no intake job would gain by moving, so each has to be looked at.
+    # With this much to spare, no intake job would gain by moving, so the overview goes through them all.
     for unit in manager.call("overview/current")["units"]:
         if unit["stage"] == "intake":
             was = {"name": unit["name"], "capacity": unit["capacity"]}
