@@ -75,7 +75,9 @@ pub fn is_inside_window(job: Job) -> Bool {
 
 // A job can't be put on days that have gone by, and its window can't reach past the horizon.
 pub fn has_open_dates(was: SavedShutdown?, now: SavedShutdown, today: Day) -> Bool {
-  (was?.job.start == now.job.start or now.job.days().first >= today)
+  keeps_days = was is some(earlier)
+    and (earlier.job.outage() == now.job.outage() or is_early_end(earlier, now, today))
+  (keeps_days or now.job.days().first >= today)
     and (was?.job.deadline == now.job.deadline or now.job.deadline.day_number() <= today + horizon)
 }
 
@@ -109,6 +111,6 @@ pub fn describes(event: SavedEvent, was: SavedShutdown?, now: SavedShutdown?) ->
     :declined => step is (:requested, :declined) and not event.reason.is_blank()
     :withdrawn => step is (:approved, :declined) and not event.reason.is_blank()
     :ended_early => step is (:approved, :approved) and saved.job.length < earlier.job.length
-    :canceled => saved.status == :canceled and earlier.status != :canceled
+    :canceled => step is (:requested | :approved | :declined, :canceled) and saved.job == earlier.job
   }
 }

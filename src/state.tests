@@ -16,6 +16,7 @@ fn sample_state() -> State {
   sample.shutdowns.insert("agreed", pump_job(15, :approved))
   sample.shutdowns.insert("asked", pump_job(12, :requested))
   sample.shutdowns.insert("late", pump_job(24, :requested))
+  sample.shutdowns.insert("lapsed", pump_job(9, :requested))
   sample.shutdowns.insert("refused", pump_job(20, :declined))
   sample.shutdowns.insert("dropped", pump_job(20, :canceled))
   sample.history.insert(("asked", "1"), entry(:requested, march_days(12, 14)))
@@ -275,4 +276,23 @@ test "a shutdown that's recorded as requested can't start out canceled" {
   added = pump_job(20, :canceled)
   expect broken_rule(:intake_engineer, db => record(edit db, "new", added, :requested))
     == "the history says who did what, and when"
+}
+
+test "a cancellation can't hide a change to the job" {
+  var row = pump_job(12, :canceled)
+  match each(1..=3) {
+    1 => row.job.title = "Something else"
+    2 => row.job.unit_id = "intake"
+    else => row.job.start = date_of(march(13))
+  }
+
+  expect broken_rule(:intake_engineer, db => record(edit db, "asked", row, :canceled))
+    == "the history says who did what, and when"
+}
+
+test "a request whose start has gone by can't be given other days or another unit" {
+  var changed = pump_job(9, :requested)
+  if each(true, false) { changed.job.length = 4 } else { changed.job.unit_id = "intake" }
+  expect broken_rule(:intake_engineer, db => record(edit db, "lapsed", changed, :moved))
+    == "a job is planned between today and the horizon"
 }
