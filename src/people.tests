@@ -1,3 +1,4 @@
+import tasks
 import test_tabs
 import server/scenarios { TestClient, anonymous, checkpoint }
 import ../share/roles { Role }
@@ -59,5 +60,17 @@ test "a manager can disable another, even the first, but not themselves" with sc
     ann.send(Server.people.set_disabled(id_of(ann, "manager"), true))
     expect first.send(Server.people.list()) fails e and e.kind is :signed_out
     expect ann.send(Server.people.set_disabled(ann_id, true)) fails e and e.kind is :forbidden
+  })
+}
+
+test "of two managers who demote each other at once, one is left" with scenarios {
+  play(() => {
+    ((ann, ann_id), (bo, bo_id)) = (invited("ann", :manager), invited("bo", :manager))
+    (senders, targets) = ([ann, bo], [bo_id, ann_id])
+    _ = simulate(only: [], () => {
+      tasks.map_index(2, i => senders[i].post_call(Server.people.set_role(targets[i], :observer)))
+    })
+
+    expect senders.count(it => it.send(Server.account.me()).role == :manager) == 1
   })
 }
