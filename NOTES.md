@@ -4,6 +4,12 @@
 - **May demand be raised above what the approved plan can make?** We allow it, since demand is a fact and not a choice. The same goes for lowering a unit's capacity, or removing a unit. Approvals stand, and Overview, Demand and Plant show everyone the short days until the manager withdraws one or an engineer moves a job.
 - **May a job that costs no water be approved on a day that's already short?** We refuse it, since output would be below demand.
 - **May a job be approved before its days' demand has been entered?** We refuse it, since nothing shows that it's safe.
+- **Should days that have gone by keep their output when the units change?** A capacity has no dates, so adding, removing or resizing a unit redraws past output, costs and short days. Setting a worn-out pump to 0 can show last week as short. The alternative is to date each capacity, which would also let a unit be retired, or one be planned ahead.
+- **Should dates that can be approved now come before cheaper ones with no demand yet?** We offer the cheapest first, with a warning, so all three suggestions may have to wait for the manager to enter demand.
+- **Should the history name the unit?** It has only the dates. After a job is switched to another unit, it reads "moved it to" the same dates, and nothing shows which unit was approved before.
+- **Should the example be removable?** One press loads it for good: its demand can't be cleared, and a unit can't be removed once one of its approved jobs has begun. A real plant then needs a new data folder.
+- **Should a job that's sheltered only by several others together name them all?** It names none, though each of their pages lists it.
+- **Should old declined and lapsed jobs leave "Jobs worth a look"?** They stay until an engineer moves or cancels them, and come first, so eight of them hide every saving.
 - **Which time zone is the plant in?** We use Gulf Standard Time, UTC+4 (share/calendar.stet).
 
 ## Rules that must always hold

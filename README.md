@@ -16,7 +16,7 @@ Open http://127.0.0.1:8080 and sign in with those, as the plant manager. Add you
 - Only a manager approves, declines, enters demand or changes the units. Demand is never cleared.
 - An approval doesn't survive a change of unit or of dates, unless the job is ended early, which makes today its last day. Nothing else can be done to an approved job once its first day has gone by.
 - A canceled job never changes again, and a declined one isn't approved until it's asked for again.
-- A job is inside its window. Neither a job nor demand is entered for a day that has gone by, or for more than 730 days ahead. A day that has gone by keeps its demand and its approved shutdowns.
+- A job is inside its window. No job is added or moved, and no demand is entered, on a day that has gone by or that's more than 730 days ahead. A day that has gone by keeps its demand and its approved shutdowns.
 - Each change to a shutdown raises its revision, and is added to its history with the right person, time, deed and dates, and a reason if it was declined. No history is edited or removed.
 
 It shows these of what the server accepts.
@@ -26,6 +26,7 @@ It shows these of what the server accepts.
 
 It shows these of the page's sums, by comparing them with the plain ones in share/model.stet. They count every approved job in that plan but the job's own, and no other.
 - A job's cost is the output without it less the output with it, over its days. The page gives a reason why it can't be approved just when a day's demand would be missed or hasn't been entered.
+- What a shadow saves a job is how much less than usual it costs, added up over the days on which it's cheaper. That's more than nothing if any of its days is in a shadow.
 - Every start date in a window is priced. The first suggestion costs the least of those that don't fall below demand. Ties go to dates whose demand has been entered, and then to the earliest.
 - Each later suggestion is the best of those that overlap no earlier one, and there are fewer than three only when none is left.
 - "Better dates" are the best in what's left of the job's window. They're offered just when the job can still be changed, and they cost less, or its present dates are short or have gone by.
@@ -38,18 +39,19 @@ It shows these for whatever schedule and days they're given. It also shows that 
 
 ### Where the proofs stop
 - They cover calls that return, and not one that panics, as on an overflow. They take Stet's word for its store, for who is signed in and in what role, and for a new id's not being empty.
-- They end at the functions in share/. The compiler checks that no screen goes around them to price a job on a schedule of its own, but not what a screen passes to them or draws.
+- They end at the functions in share/. The compiler checks that no screen asks for a quote on a schedule of its own, but not what a screen passes to them, works out from a day's output, or draws. The overview's shadows and totals are right only if it passes the right schedule.
 - Rows that another release saved are checked when the server starts, and only for their stage and their window.
 - That the example's approvals still meet demand once all of them are in is checked on every load.
 - That only a manager sets someone else's name is only checked on every save.
 
 ## What's only tested
-- The screens: that each passes the job, the window and the days that it shows, and draws the answer, including the warning of short days.
-- Which jobs shelter or clash with which, what a shadow saves one job, the water to spare, and which jobs are "worth a look".
+- The screens: that each passes the job, the window and the days that it shows, and draws the answer, including the warnings of short days and of dates that have no demand yet.
+- That Approve is stopped once if the job has got dearer while it was on the screen.
+- Which jobs shelter or clash with which, the water to spare, and which jobs are "worth a look".
 - That a valid change to the units or to single cells of demand is accepted, that no two units share a name, and that an edit from a form that's out of date is refused.
 - Which day is today, signing in, invitations, and that only managers see email addresses. Everyone who is signed in may read the whole plan, so no table is private.
 
-`stet test --scripts` runs the tests, which need Node 22.15 or later, Chromium and Python 3.9 or later. They include people acting at once, lost replies, crashes, and 1,000 shutdowns through the built server.
+`stet test --scripts` runs the tests, which need Node 22.15 or later, Chromium and Python 3.9 or later. They include people acting at once, lost replies, crashes, and 1,000 shutdowns on 60 units through the built server and its screens. At that size, a screen takes about a second. Approvals is slower if the queue is very long, and took 5 s with 700 requests whose windows were two years wide.
 
 ## Finding your way
 - share/ has the sums, which the server and the page both use. Start with output.stet and cost.stet. model.stet says what they should come to.

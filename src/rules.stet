@@ -111,6 +111,7 @@ pub fn describes(event: SavedEvent, was: SavedShutdown?, now: SavedShutdown?) ->
     :declined => step is (:requested, :declined) and not event.reason.is_blank()
     :withdrawn => step is (:approved, :declined) and not event.reason.is_blank()
     :ended_early => step is (:approved, :approved) and saved.job.length < earlier.job.length
-    :canceled => step is (:requested | :approved | :declined, :canceled) and saved.job == earlier.job
+    :canceled =>
+      step is (:requested | :approved | :declined, :canceled) and saved.job == earlier.job
   }
 }

@@ -18,7 +18,8 @@ import ./shutdown_screen
 import ./shutdowns_screen
 import ./sign_in { SignInForm }
 
-// Every screen gets its prices from a function that's proved to count the whole plan.
+// No screen asks for a quote on a schedule of its own. The prices that are shown come from
+// functions that are proved to count the whole plan, and `rivals` and `loss_alone` only compare.
 claim never uses cost.quotes_in except [appraisal.Search.quotes, shadow.shadows_for]
 
 claim never uses cost.quote except [
