@@ -8,7 +8,7 @@
 - **Should dates that can be approved now come before cheaper ones with no demand yet?** We offer the cheapest first, with a warning, so all three suggestions may have to wait for the manager to enter demand.
 - **Should the history name the unit?** It has only the dates. After a job is switched to another unit, it reads "moved it to" the same dates, and nothing shows which unit was approved before.
 - **Should the example be removable?** One press loads it for good: its demand can't be cleared, and a unit can't be removed once one of its approved jobs has begun. A real plant then needs a new data folder.
-- **Should a job that's sheltered only by several others together name them all?** It names none, though each of their pages lists it.
+- **Should a job that's sheltered only by several others together name them all?** It names none, though its cost and its saving are right.
 - **Should old declined and lapsed jobs leave "Jobs worth a look"?** They stay until an engineer moves or cancels them, and come first, so eight of them hide every saving.
 - **Which time zone is the plant in?** We use Gulf Standard Time, UTC+4 (share/calendar.stet).
 

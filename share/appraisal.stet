@@ -21,13 +21,13 @@ pub spec fn true_price(current: Plan, outage: Outage, own_id: Str) -> Price {
 pub fn appraise(current: Plan, outage: Outage, own_id: Str) -> Appraisal {
   claim result.quote.price() == true_price(current, outage, own_id)
   claim result.problem.is_empty() == (result.quote.verdict == :fits)
-  claim result.saved == shadow.true_saving(current.whole(own_id), outage)
+  claim result.saved == model.saving(current.whole(own_id), outage.unit_id, outage.days)
 
   // No job is said to be in no shadow, if the overview would shade one of its days.
   claim every day in outage.days.first..=outage.days.last {
     if model.is_in_shadow(current.whole(own_id), day, outage.unit_id) { result.saved > 0 }
   } by {
-    shadow.shaded_day_saves(current.whole(own_id), outage, day)
+    model.shaded_day_saves(current.whole(own_id), outage.unit_id, outage.days, day)
   }
 
   others = current.approved(outage.days, except: own_id)
@@ -35,7 +35,7 @@ pub fn appraise(current: Plan, outage: Outage, own_id: Str) -> Appraisal {
   quote = cost.quote(others, outage)
   alone = shadow.loss_alone(others, outage)
   saved = shadow.saving(others, outage)
-  proof shadow.same_saving(others, current.whole(own_id), outage)
+  proof model.same_saving(others, current.whole(own_id), outage.unit_id, outage.days)
   shelter = current.approved_during(outage.days).filter(other => {
     with_other = others.without_outages().with_outage(other.job.outage())
     saved > 0 and other.id != own_id and cost.quote(with_other, outage).loss < alone

@@ -58,6 +58,12 @@ pub spec fn is_in_shadow(schedule: Schedule, day: Day, unit_id: Text) -> Bool {
     and loss(schedule, day, unit_id) < loss(untouched(schedule), day, unit_id)
 }
 
+// How much less than usual it costs to stop a unit, on those of these days that are cheaper.
+pub spec fn saving(schedule: Schedule, unit_id: Text, days: Span) -> Int {
+  range_list(days.first, days.last + 1)
+    .sum(day => max(0, loss(untouched(schedule), day, unit_id) - loss(schedule, day, unit_id)))
+}
+
 pub spec fn lost_to_shutdowns(schedule: Schedule, day: Day) -> Int {
   output(untouched(schedule), day, none) - output(schedule, day, none)
 }
@@ -165,4 +171,25 @@ pub proof fn price_is_not_negative(schedule: Schedule, unit_id: Text, days: Span
       capacity(schedule, stage, day, some(unit_id)) <= capacity(schedule, stage, day, none)
     }
   }
+}
+
+pub proof fn same_saving(a: Schedule, b: Schedule, unit_id: Text, days: Span) {
+  require agree(a, b, days)
+  claim saving(a, unit_id, days) == saving(b, unit_id, days)
+
+  prove every day in days.first..=days.last {
+    loss(a, day, unit_id) == loss(b, day, unit_id)
+      and loss(untouched(a), day, unit_id) == loss(untouched(b), day, unit_id)
+  } by {
+    same_output(a, b, days, day, none)
+    same_output(a, b, days, day, some(unit_id))
+    same_usual_loss(untouched(a), b, day, day, unit_id)
+  }
+}
+
+pub proof fn shaded_day_saves(schedule: Schedule, unit_id: Text, days: Span, day: Day) {
+  require days.has(day) and is_in_shadow(schedule, day, unit_id)
+  claim saving(schedule, unit_id, days) > 0
+
+  prove range_list(days.first, days.last + 1)[day - days.first] == day
 }

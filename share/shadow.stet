@@ -24,17 +24,9 @@ pub fn loss_alone(schedule: Schedule, outage: Outage) -> Int {
   cost.quote(schedule.without_outages(), outage).loss
 }
 
-// How much less than usual an outage costs, on those of its days that are cheaper.
-pub spec fn true_saving(schedule: Schedule, outage: Outage) -> Int {
-  range_list(outage.days.first, outage.days.last + 1).sum(day => {
-    usual = model.loss(model.untouched(schedule), day, outage.unit_id)
-    max(0, usual - model.loss(schedule, day, outage.unit_id))
-  })
-}
-
 // Each day is taken by itself, so that a dear one doesn't hide another's shadow.
 pub fn saving(schedule: Schedule, outage: Outage) -> Int {
-  claim result == true_saving(schedule, outage)
+  claim result == model.saving(schedule, outage.unit_id, outage.days)
 
   (first, unit_id) = (outage.days.first, outage.unit_id)
   usual = loss_alone(schedule, Outage { unit_id, days: Span.starting(first, 1) })
@@ -46,31 +38,6 @@ pub fn saving(schedule: Schedule, outage: Outage) -> Int {
 
   stopped = schedule.with_outage(outage)
   outage.days.days().sum(day => max(0, usual - (schedule.output(day) - stopped.output(day))))
-}
-
-pub proof fn same_saving(a: Schedule, b: Schedule, outage: Outage) {
-  spec (days, unit_id) = (outage.days, outage.unit_id)
-
-  require model.agree(a, b, days)
-
-  claim true_saving(a, outage) == true_saving(b, outage)
-
-  prove every day in days.first..=days.last {
-    model.loss(a, day, unit_id) == model.loss(b, day, unit_id)
-      and model.loss(model.untouched(a), day, unit_id)
-        == model.loss(model.untouched(b), day, unit_id)
-  } by {
-    model.same_output(a, b, days, day, none)
-    model.same_output(a, b, days, day, some(unit_id))
-    model.same_usual_loss(model.untouched(a), b, day, day, unit_id)
-  }
-}
-
-pub proof fn shaded_day_saves(schedule: Schedule, outage: Outage, day: Day) {
-  require outage.days.has(day) and model.is_in_shadow(schedule, day, outage.unit_id)
-  claim true_saving(schedule, outage) > 0
-
-  prove range_list(outage.days.first, outage.days.last + 1)[day - outage.days.first] == day
 }
 
 // The shadows that a unit could use, so not those where it's down already or demand would be
