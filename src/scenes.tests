@@ -5,7 +5,7 @@ import ../share/calendar { date_of, march }
 import ../share/cost
 import ../share/output { small_plant }
 import ../share/plan { Plan }
-import ../share/plant { Unit, Volume }
+import ../share/plant { Stage, Unit, UnitName, Volume }
 import ../share/shutdown { Job, Shutdown }
 import ./account { signed_in }
 import ./approvals
@@ -34,6 +34,14 @@ pub fn set_up_team() -> (TestClient, TestClient, TestClient) {
 
 pub fn set_demand(manager: TestClient, first: Int, last: Int, volume: Volume) {
   manager.send(Server.demand.set_days(date_of(march(first)), date_of(march(last)), volume))
+}
+
+pub fn add_unit(manager: TestClient, stage: Stage, name: UnitName, capacity: Volume) {
+  _ = manager.send(Server.units.add(stage, UnitDetails { name, capacity }))
+}
+
+pub fn remove_unit(manager: TestClient, name: Str) {
+  manager.send(Server.units.remove(Seen.of(unit_named(manager, name))))
 }
 
 pub fn set_capacity(manager: TestClient, unit_name: Str, capacity: Volume) {
