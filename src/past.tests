@@ -1,9 +1,14 @@
 // A change to the units takes effect from today, and leaves earlier days as they were.
 import test_tabs { BrowserTab, css }
-import server/scenarios { kill, move_clock, start }
+import server/scenarios { TestClient, kill, move_clock, start }
 import ../share/calendar { march, march_days }
+import ../share/appraisal
+import ../share/output { Outage, small_plant }
+import ../share/plant { Stage, UnitName }
+import ../share/shadow
 import ./main { play }
-import ./scenes { add_unit, approved, remove_unit, set_capacity, set_up_team }
+import ./people { invited }
+import ./scenes { add_unit, approved, plan_of, remove_unit, rename_unit, set_capacity, set_up_team }
 
 // What the chart says of each of these days' output.
 fn outputs(tab: BrowserTab, first: Int, last: Int) -> List<Int?> {
@@ -62,5 +67,112 @@ test "a pump that's added during a job helps from that day, at the day's last ca
     expect outputs(tab, 4, 7) == [80, 80, 95, 95]
     tab.visit("/shutdowns/{id}")
     expect tab.texts(css(".cost > *")) == ["Costs 50 m³"]
+  })
+}
+
+type Few = Int where 0 <= it < 4
+type Step = next_day | add(Stage, Few) | resize(Few, Few) | rename(Few) | remove(Few) | stop(Few)
+type Steps = List<Step> where it.size <= 14
+
+// A plain model of one day, which shares no code with the real sums. The next day begins as a copy.
+data ModelUnit { name: Text, stage: Stage, capacity: Int, is_down: Bool = false }
+data ModelDay { units: List<ModelUnit> }
+
+fn ModelDay.passes(self, stage: Stage) -> Int {
+  @units.filter(it => it.stage == stage and not it.is_down).sum(it => it.capacity)
+}
+
+fn ModelDay.output(self) -> Int { Stage.all.map(stage => @passes(stage)).sorted()[0] }
+
+fn ModelDay.restarted(self) -> ModelDay {
+  ModelDay { units: @units.map(it => ModelUnit { ..it, is_down: false }) }
+}
+
+fn ModelDay.loss(self, at: Int) -> Int {
+  var stopped = copy self
+  stopped.units[at].is_down = true
+  @output() - stopped.output()
+}
+
+// Takes a step on the server, and on the last of the model's days.
+fn take_step(step: Step, new_name: UnitName, team: [TestClient], edit days: List<ModelDay>) {
+  (manager, today) = (team[3], days.size)
+  edit units = days[today - 1].units
+  match step {
+    :next_day => {
+      move_clock(24h)
+      days.push(days[today - 1].restarted())
+    }
+    :add(stage, size) => {
+      add_unit(manager, stage, new_name, 20 * size)
+      units.push(ModelUnit { name: new_name, stage, capacity: 20 * size })
+    }
+    :resize(pick, size) if pick < units.size => {
+      edit unit = units[units.size - 1 - pick]
+      set_capacity(manager, unit.name, 20 * size)
+      unit.capacity = 20 * size
+    }
+    :rename(pick) if pick < units.size => {
+      was = copy units[pick].name
+      rename_unit(manager, was, new_name)
+      for edit day in days {
+        for edit unit in day.units {
+          if unit.name == was { unit.name = new_name }
+        }
+      }
+    }
+    :remove(pick) if pick < units.size => {
+      at = units.size - 1 - pick
+      remove_unit(manager, units[at].name) catch refusal {
+        expect refusal.message.contains("has shutdowns in the plan")
+        return
+      }
+
+      units.remove(at)
+    }
+    :stop(pick) if pick < units.size => {
+      edit unit = units[pick]
+      _ = approved(manager, team[Int(unit.stage)], unit.name, today, today) catch refusal {
+        expect refusal.message.contains("below demand")
+        return
+      }
+
+      unit.is_down = true
+    }
+    else => {}
+  }
+}
+
+test "whatever is done to the units, each day's figures come from that day's" (steps: Steps)
+    with scenarios {
+  set_time_limit(3m)
+  play(() => {
+    (manager, ivy, sam) = set_up_team()
+    team = [ivy, invited("flo", :filtering_engineer).0, sam, copy manager]
+    units = small_plant([]).units
+      .map(it => ModelUnit { name: it.name, stage: it.stage, capacity: it.capacity })
+
+    // Every run has a day that has gone by, with a shutdown on it.
+    var days: List<ModelDay> = [ModelDay { units }]
+    for number, step in [Step.stop(0), :next_day].list() + steps {
+      take_step(step, "Unit {number}", team, edit days)
+    }
+
+    current = plan_of(manager)
+    for at, model in days {
+      (day, span) = (march(at + 1), march_days(at + 1, at + 1))
+      schedule = current.approved(march_days(1, 31))
+      expect schedule.output(day) == model.output()
+      expect schedule.limiting_stages(day)
+        == Stage.all.filter(it => model.passes(it) == model.output())
+      expect schedule.shortfall(day) == max(0, 70 - model.output())
+      expect shadow.water_lost(schedule, span) == model.restarted().output() - model.output()
+      for index, unit in model.units {
+        unit_id = current.units.first_where(it => it.name == unit.name)?.id else panic("it's gone")
+        found = appraisal.appraise(current, Outage { unit_id, days: span }, "")
+        expect found.quote.loss == model.loss(index)
+        expect found.saved == max(0, model.restarted().loss(index) - model.loss(index))
+      }
+    }
   })
 }

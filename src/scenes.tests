@@ -45,10 +45,17 @@ pub fn remove_unit(manager: TestClient, name: Str) {
 }
 
 pub fn set_capacity(manager: TestClient, unit_name: Str, capacity: Volume) {
-  unit = unit_named(manager, unit_name)
+  edit_unit(manager, unit_name, details => UnitDetails { ..details, capacity })
+}
+
+pub fn rename_unit(manager: TestClient, unit_name: Str, name: UnitName) {
+  edit_unit(manager, unit_name, details => UnitDetails { ..details, name })
+}
+
+fn edit_unit(manager: TestClient, name: Str, changed: fn(UnitDetails) -> UnitDetails) {
+  unit = unit_named(manager, name)
   details = UnitDetails { name: unit.name, capacity: unit.capacity }
-  change = Edit.of(details, UnitDetails { ..details, capacity })
-  _ = manager.send(Server.units.update(unit.id, change))
+  _ = manager.send(Server.units.update(unit.id, Edit.of(details, changed(details))))
 }
 
 fn unit_named(person: TestClient, name: Str) -> Unit {
