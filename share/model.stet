@@ -23,7 +23,10 @@ pub spec fn agree(a: Schedule, b: Schedule, days: Span) -> Bool {
 pub spec fn capacity(schedule: Schedule, stage: Stage, day: Day, also_down: Text?) -> Int {
   schedule.units.sum(unit => {
     is_working = also_down != unit.id and not is_down(schedule, unit.id, day)
-    if unit.stage == stage and is_working { Int(unit.capacity) } else { 0 }
+    match unit.capacities.on(day) {
+      some(volume) if unit.stage == stage and is_working => Int(volume)
+      else => 0
+    }
   })
 }
 
@@ -130,28 +133,16 @@ pub proof fn same_price(a: Schedule, b: Schedule, days: Span, unit_id: Text, par
   }
 }
 
-// With nothing shut down, every day is alike.
-pub proof fn same_every_day(a: Schedule, b: Schedule, day: Day, other: Day, also_down: Text?) {
-  require a.units == b.units and a.outages.is_empty() and b.outages.is_empty()
-  claim output(a, day, also_down) == output(b, other, also_down)
+// With nothing shut down, only the units matter.
+pub proof fn same_usual_loss(bare: Schedule, schedule: Schedule, day: Day, unit_id: Text) {
+  require bare.units == schedule.units and bare.outages.is_empty()
+  claim loss(bare, day, unit_id) == loss(untouched(schedule), day, unit_id)
 
   prove every stage: Stage {
-    capacity(a, stage, day, also_down) == capacity(b, stage, other, also_down)
+    every also_down: Text? {
+      capacity(bare, stage, day, also_down) == capacity(untouched(schedule), stage, day, also_down)
+    }
   }
-}
-
-pub proof fn same_usual_loss(
-  bare: Schedule,
-  schedule: Schedule,
-  day: Day,
-  other: Day,
-  unit_id: Text,
-) {
-  require bare.units == schedule.units and bare.outages.is_empty()
-  claim loss(bare, day, unit_id) == loss(untouched(schedule), other, unit_id)
-
-  same_every_day(bare, untouched(schedule), day, other, none)
-  same_every_day(bare, untouched(schedule), day, other, some(unit_id))
 }
 
 // Shutdowns never add water, and sharing days never costs any.
@@ -183,7 +174,7 @@ pub proof fn same_saving(a: Schedule, b: Schedule, unit_id: Text, days: Span) {
   } by {
     same_output(a, b, days, day, none)
     same_output(a, b, days, day, some(unit_id))
-    same_usual_loss(untouched(a), b, day, day, unit_id)
+    same_usual_loss(untouched(a), b, day, unit_id)
   }
 }
 

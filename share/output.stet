@@ -22,10 +22,10 @@ pub fn Schedule.is_down(self, unit_id: Str, day: Day) -> Bool {
 pub fn Schedule.capacity(self, stage: Stage, day: Day) -> Int {
   claim result == @units
     .filter(unit => unit.stage == stage and not @is_down(unit.id, day))
-    .sum(unit => Int(unit.capacity))
+    .sum(unit => unit.capacity(day))
   claim result == model.capacity(self, stage, day, none)
 
-  @capacity_without(stage, @units_down(day))
+  @capacity_without(stage, day, @units_down(day))
 }
 
 // A plan has many outages and a day has few, so they're picked out once, and not for each unit.
@@ -35,9 +35,9 @@ fn Schedule.units_down(self, day: Day) -> List<Text> {
   @outages.filter_map(outage => if outage.days.has(day) { some(outage.unit_id) } else { none })
 }
 
-fn Schedule.capacity_without(self, stage: Stage, down: [Text]) -> Int {
+fn Schedule.capacity_without(self, stage: Stage, day: Day, down: [Text]) -> Int {
   @units.sum(unit => {
-    if unit.stage == stage and not down.has(unit.id) { Int(unit.capacity) } else { 0 }
+    if unit.stage == stage and not down.has(unit.id) { unit.capacity(day) } else { 0 }
   })
 }
 
@@ -46,9 +46,13 @@ pub fn Schedule.output(self, day: Day) -> Int {
   claim any stage: Stage { result == @capacity(stage, day) }
   claim result == model.output(self, day, none)
 
-  down = @units_down(day)
-  (intake, filtering) = (@capacity_without(:intake, down), @capacity_without(:filtering, down))
-  min(intake, min(filtering, @capacity_without(:salt_removal, down)))
+  @output_without(day, @units_down(day))
+}
+
+fn Schedule.output_without(self, day: Day, down: [Text]) -> Int {
+  intake = @capacity_without(:intake, day, down)
+  filtering = @capacity_without(:filtering, day, down)
+  min(intake, min(filtering, @capacity_without(:salt_removal, day, down)))
 }
 
 // The stages that hold output down. There are several if they tie.
@@ -91,13 +95,18 @@ pub fn Schedule.meets_demand(self, days: Span) -> Bool {
   true
 }
 
-// The output on a day when nothing is shut down.
-pub fn Schedule.full_output(self) -> Int {
-  claim every day: Day { result == model.output(model.untouched(self), day, none) } by {
-    model.same_every_day(@without_outages(), model.untouched(self), 0, day, none)
-  }
+// What a day's output would be if nothing were shut down.
+pub fn Schedule.full_output(self, day: Day) -> Int {
+  claim result == model.output(model.untouched(self), day, none)
 
-  @without_outages().output(0)
+  @output_without(day, [])
+}
+
+// What stopping a unit would cost on a day if nothing else were shut down.
+pub fn Schedule.usual_loss(self, unit_id: Text, day: Day) -> Int {
+  claim result == model.loss(model.untouched(self), day, unit_id)
+
+  @full_output(day) - @output_without(day, [unit_id])
 }
 
 pub fn Schedule.without_outages(self) -> Schedule {

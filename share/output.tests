@@ -1,15 +1,18 @@
 import ./calendar { march, march_days }
+import ./plant { Capacities }
+
+pub fn always(capacity: Volume) -> Capacities { Capacities { original: capacity } }
 
 // Intake can pass 120, filtering 110 and salt removal 100. Demand is 70 on each day of March.
 pub fn small_plant(outages: List<Outage>) -> Schedule {
   units: List<Unit> = [
-    Unit { id: "pump a", stage: :intake, name: "Pump A", capacity: 40 },
-    Unit { id: "pump b", stage: :intake, name: "Pump B", capacity: 40 },
-    Unit { id: "pump c", stage: :intake, name: "Pump C", capacity: 40 },
-    Unit { id: "bank 1", stage: :filtering, name: "Bank 1", capacity: 30 },
-    Unit { id: "bank 2", stage: :filtering, name: "Bank 2", capacity: 80 },
-    Unit { id: "train 1", stage: :salt_removal, name: "Train 1", capacity: 25 },
-    Unit { id: "train 2", stage: :salt_removal, name: "Train 2", capacity: 75 },
+    Unit { id: "pump a", stage: :intake, name: "Pump A", capacities: always(40) },
+    Unit { id: "pump b", stage: :intake, name: "Pump B", capacities: always(40) },
+    Unit { id: "pump c", stage: :intake, name: "Pump C", capacities: always(40) },
+    Unit { id: "bank 1", stage: :filtering, name: "Bank 1", capacities: always(30) },
+    Unit { id: "bank 2", stage: :filtering, name: "Bank 2", capacities: always(80) },
+    Unit { id: "train 1", stage: :salt_removal, name: "Train 1", capacities: always(25) },
+    Unit { id: "train 2", stage: :salt_removal, name: "Train 2", capacities: always(75) },
   ]
 
   Schedule { units, outages, demand: Map.of(march_days(1, 31).days(), day => (day, Volume(70))) }
@@ -24,7 +27,7 @@ test "output follows the smallest stage, from an outage's first day to its last"
   expect march_days(1, 6).days().map(day => schedule.output(day)) == [100, 80, 80, 75, 75, 100]
   expect schedule.limiting_stages(march(2)) == [:intake]
   expect schedule.limiting_stages(march(4)) == [:salt_removal]
-  expect schedule.full_output() == 100
+  expect schedule.full_output(march(2)) == 100
 }
 
 test "a unit that two jobs stop is only counted once" {

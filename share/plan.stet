@@ -6,7 +6,7 @@ import ./plant { Unit, Volume }
 import ./roles { Role }
 import ./shutdown { Shutdown }
 
-// `role` is that of the person who asked.
+// `role` is that of the person who asked. `units` includes those that have been removed.
 pub data Plan {
   today: Day,
   role: Role,
@@ -17,12 +17,16 @@ pub data Plan {
 
 pub fn Plan.shutdown(self, id: Str) -> Shutdown? { @shutdowns.first_where(it => it.id == id) }
 
+pub fn Plan.present_units(self) -> List<Unit> { @units.filter(unit => not unit.is_removed()) }
+
 // The units that the person who asked may plan shutdowns for.
-pub fn Plan.own_units(self) -> List<Unit> { @units.filter(unit => @role.stage() == unit.stage) }
+pub fn Plan.own_units(self) -> List<Unit> {
+  @present_units().filter(unit => @role.stage() == unit.stage)
+}
 
 // Only a canceled shutdown can outlast its unit.
 pub fn Plan.unit_name(self, id: Str) -> Text {
-  @units.first_where(unit => unit.id == id)?.name else "Removed unit"
+  @units.first_where(unit => unit.id == id and not unit.is_removed())?.name else "Removed unit"
 }
 
 // Everything that has been approved, on any day, apart from the shutdown whose id is `except`.

@@ -14,30 +14,18 @@ pub data Shadow { days: Span, loss: Int }
 pub fn loss_alone(schedule: Schedule, outage: Outage) -> Int {
   claim result == model.price(model.untouched(schedule), outage.unit_id, outage.days).loss
 
-  prove every day in outage.days.first..=outage.days.last {
-    model.loss(schedule.without_outages(), day, outage.unit_id)
-      == model.loss(model.untouched(schedule), day, outage.unit_id)
-  } by {
-    model.same_usual_loss(schedule.without_outages(), schedule, day, day, outage.unit_id)
-  }
-
-  cost.quote(schedule.without_outages(), outage).loss
+  outage.days.days().sum(day => schedule.usual_loss(outage.unit_id, day))
 }
 
 // Each day is taken by itself, so that a dear one doesn't hide another's shadow.
 pub fn saving(schedule: Schedule, outage: Outage) -> Int {
   claim result == model.saving(schedule, outage.unit_id, outage.days)
 
-  (first, unit_id) = (outage.days.first, outage.unit_id)
-  usual = loss_alone(schedule, Outage { unit_id, days: Span.starting(first, 1) })
-  prove every day in first..=outage.days.last {
-    usual == model.loss(model.untouched(schedule), day, unit_id)
-  } by {
-    model.same_usual_loss(model.untouched(schedule), schedule, first, day, unit_id)
-  }
-
   stopped = schedule.with_outage(outage)
-  outage.days.days().sum(day => max(0, usual - (schedule.output(day) - stopped.output(day))))
+  outage.days.days().sum(day => {
+    loss = schedule.output(day) - stopped.output(day)
+    max(0, schedule.usual_loss(outage.unit_id, day) - loss)
+  })
 }
 
 // The shadows that a unit could use, so not those where it's down already or demand would be
@@ -52,7 +40,6 @@ pub fn shadows_for(schedule: Schedule, unit_id: Str, days: Span) -> List<Shadow>
     every day in it.days.first..=it.days.last { it.loss == model.loss(schedule, day, unit_id) }
   }
 
-  usual = loss_alone(schedule, Outage { unit_id, days: Span.starting(days.first, 1) })
   var found = List<Shadow>()
   for done, offered in cost.quotes_in(schedule, unit_id, 1, days) {
     invariant every day: Day {
@@ -65,8 +52,7 @@ pub fn shadows_for(schedule: Schedule, unit_id: Str, days: Span) -> List<Shadow>
     }
 
     day = offered.days.first
-    proof model.same_usual_loss(model.untouched(schedule), schedule, days.first, day, unit_id)
-    prove usual == model.loss(model.untouched(schedule), day, unit_id)
+    usual = schedule.usual_loss(unit_id, day)
     prove offered.loss == model.loss(schedule, day, unit_id)
     prove (offered.verdict == :short) == model.is_short(schedule, day, some(unit_id))
     if offered.loss >= usual or offered.verdict == :short or schedule.is_down(unit_id, day) {
@@ -87,8 +73,7 @@ pub fn water_lost(schedule: Schedule, days: Span) -> Int {
   claim result
     == range_list(days.first, days.last + 1).sum(day => model.lost_to_shutdowns(schedule, day))
 
-  full = schedule.full_output()
-  days.days().sum(day => full - schedule.output(day))
+  days.days().sum(day => schedule.full_output(day) - schedule.output(day))
 }
 
 // How much more would be lost if each stage had its shutdowns on days of its own.
@@ -96,15 +81,13 @@ pub fn water_saved(schedule: Schedule, days: Span) -> Int {
   claim result
     == range_list(days.first, days.last + 1).sum(day => model.saved_by_sharing(schedule, day))
 
-  full = schedule.full_output()
-  days.days().sum(day => saved_on(schedule, day, full))
+  days.days().sum(day => saved_on(schedule, day))
 }
 
-fn saved_on(schedule: Schedule, day: Day, full: Int) -> Int {
-  claim if full == model.output(model.untouched(schedule), day, none) {
-    result == model.saved_by_sharing(schedule, day)
-  }
+fn saved_on(schedule: Schedule, day: Day) -> Int {
+  claim result == model.saved_by_sharing(schedule, day)
 
+  full = schedule.full_output(day)
   apart = Stage.all.sum(stage => max(0, full - schedule.capacity(stage, day)))
   apart - (full - schedule.output(day))
 }

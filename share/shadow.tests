@@ -1,5 +1,5 @@
 import ./calendar { march, march_days }
-import ./output { outage, small_plant }
+import ./output { always, outage, small_plant }
 
 test "a shadow is split where its cost changes, and ends where the unit is down or would be short" {
   // Output is 75 from the 2nd to the 9th, and 80 until the 11th. Without Train 1 it's at most 75.
@@ -8,8 +8,8 @@ test "a shadow is split where its cost changes, and ends where the unit is down 
     == [Shadow { days: march_days(10, 11), loss: 5 }]
 
   schedule.demand[march(4)] = 76
-  schedule.units[0].capacity = 42
-  schedule.units[1].capacity = 38
+  schedule.units[0].capacities = always(42)
+  schedule.units[1].capacities = always(38)
   expect shadows_for(schedule, "pump a", march_days(3, 31)).map(it => (it.days, it.loss))
     == [(march_days(3, 3), 0), (march_days(5, 9), 0), (march_days(10, 11), 2)]
 }

@@ -25,7 +25,7 @@ pub fn check_is_manager(tx: Tx, deed: Str) {
 
 pub fn unit_to_change(db: State, tx: Tx, id: Str) -> SavedUnit {
   check_is_manager(tx, "change the units")
-  db.units.get(id) else fail calls.not_found("That unit has been removed.")
+  db.present_unit(id) else fail calls.not_found("That unit has been removed.")
 }
 
 fn check_is_engineer_of(tx: Tx, stage: Stage) {
@@ -39,7 +39,7 @@ fn check_is_engineer_of(tx: Tx, stage: Stage) {
 }
 
 pub fn unit_to_stop(db: State, tx: Tx, id: Str) -> SavedUnit {
-  unit = db.units.get(id) else fail calls.not_found("That unit has been removed.")
+  unit = db.present_unit(id) else fail calls.not_found("That unit has been removed.")
   check_is_engineer_of(tx, unit.stage)
   unit
 }

@@ -30,9 +30,9 @@ export mutation load(edit db: State, edit tx: Tx) {
   }
 
   today = calendar.day_at(tx.now)
-  add_units(edit db, :intake, "Intake pump", 4, 85_000)
-  add_units(edit db, :filtering, "Filter bank", 5, 66_000)
-  add_units(edit db, :salt_removal, "RO train", 6, 50_000)
+  add_units(edit db, :intake, "Intake pump", 4, 85_000, today)
+  add_units(edit db, :filtering, "Filter bank", 5, 66_000, today)
+  add_units(edit db, :salt_removal, "RO train", 6, 50_000, today)
   add_demand(edit db, today)
   spec bare = db
   for example in ExampleJob.all {
@@ -55,9 +55,12 @@ export mutation load(edit db: State, edit tx: Tx) {
 
 fn unit_id(stage: Stage, number: Int) -> Text { "{stage.name}-{number}" }
 
-fn add_units(edit db: State, stage: Stage, kind: Str, count: Int, capacity: Volume) {
+fn add_units(edit db: State, stage: Stage, kind: Str, count: Int, capacity: Volume, today: Day) {
   for number in 1..=count {
-    db.units.put(unit_id(stage, number), SavedUnit { stage, name: "{kind} {number}", capacity })
+    db.units.insert(
+      unit_id(stage, number),
+      SavedUnit.added(stage, "{kind} {number}", capacity, today),
+    )
   }
 }
 
@@ -121,7 +124,7 @@ fn add_job(edit db: State, edit tx: Tx, example: ExampleJob) {
     start: date_of(today + example.wait),
   }
 
-  unit = db.units.get(job.unit_id) else panic("the example's jobs are on its units")
+  unit = db.present_unit(job.unit_id) else panic("the example's jobs are on its units")
   saved = SavedShutdown { stage: unit.stage, job }
   id = history.add(edit db, edit tx, saved)
   if example.is_approved { approvals.grant(edit db, edit tx, id, saved) }

@@ -150,7 +150,7 @@ test "whatever is done to the units, each day's figures come from that day's" (s
     (manager, ivy, sam) = set_up_team()
     team = [ivy, invited("flo", :filtering_engineer).0, sam, copy manager]
     units = small_plant([]).units
-      .map(it => ModelUnit { name: it.name, stage: it.stage, capacity: it.capacity })
+      .map(it => ModelUnit { name: it.name, stage: it.stage, capacity: it.capacity(march(1)) })
 
     // Every run has a day that has gone by, with a shutdown on it.
     var days: List<ModelDay> = [ModelDay { units }]

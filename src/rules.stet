@@ -1,10 +1,11 @@
-// The rules about how one shutdown may change. Each is given the row as it was, which is none for a
-// new one, and as it is now. `State.rules` applies them to every change.
+// The rules about how one shutdown or unit may change. Each is given the row as it was, which is
+// none for a new one, and as it is now. `State.rules` applies them to every change.
 import ../share/calendar { Day, Span, horizon }
 import ../share/output { Outage }
+import ../share/plant { Capacities }
 import ../share/roles { Role }
 import ../share/shutdown { Job, Status }
-import ./state { SavedEvent, SavedShutdown }
+import ./state { SavedEvent, SavedShutdown, SavedUnit }
 
 // The manager can approve or decline a job, but has to leave it as it is. Anyone else
 // has to be an engineer of its stage.
@@ -87,6 +88,12 @@ pub fn past_outage(row: SavedShutdown?, today: Day) -> Outage? {
   days = saved.job.days()
   if saved.status != :approved or days.first >= today { return none }
   Outage { unit_id: saved.job.unit_id, days: Span { ..days, last: min(days.last, today - 1) } }
+}
+
+// A unit's row is never deleted, and a new one has no capacity before today.
+pub fn keeps_past_capacities(was: SavedUnit?, now: SavedUnit?, today: Day) -> Bool {
+  saved = now else return false
+  saved.capacities.before(today) == (was?.capacities else Capacities {}).before(today)
 }
 
 // Whether an entry in a shutdown's history is a true account of how its row changed.

@@ -19,8 +19,7 @@ import ./overview
 pub fn set_up_plant() -> TestClient {
   manager = signed_in("manager")
   for unit in small_plant([]).units {
-    details = UnitDetails { name: unit.name, capacity: unit.capacity }
-    _ = manager.send(Server.units.add(unit.stage, details))
+    _ = manager.send(Server.units.add(unit.stage, details_of(unit)))
   }
 
   set_demand(manager, 1, 31, 70)
@@ -54,12 +53,20 @@ pub fn rename_unit(manager: TestClient, unit_name: Str, name: UnitName) {
 
 fn edit_unit(manager: TestClient, name: Str, changed: fn(UnitDetails) -> UnitDetails) {
   unit = unit_named(manager, name)
-  details = UnitDetails { name: unit.name, capacity: unit.capacity }
+  details = details_of(unit)
   _ = manager.send(Server.units.update(unit.id, Edit.of(details, changed(details))))
 }
 
-fn unit_named(person: TestClient, name: Str) -> Unit {
-  plan_of(person).units.first_where(it => it.name == name) else panic("there's no such unit")
+fn details_of(unit: Unit) -> UnitDetails {
+  UnitDetails {
+    name: unit.name,
+    capacity: unit.capacities.latest() else panic("it's been removed"),
+  }
+}
+
+pub fn unit_named(person: TestClient, name: Str) -> Unit {
+  plan_of(person).present_units().first_where(it => it.name == name)
+    else panic("there's no such unit")
 }
 
 pub fn plan_of(person: TestClient) -> Plan { person.send(Server.overview.current()) }

@@ -13,7 +13,7 @@ import ./state { SavedShutdown, State }
 // Whether the user may ask for this job. It needn't be one that could be approved.
 spec fn may_ask_for(db: State, tx: Tx, job: Job) -> Bool {
   today = calendar.day_at(tx.now)
-  db.units.row(job.unit_id) is some(unit)
+  db.present_unit(job.unit_id) is some(unit)
     and roles.with_rank(tx.role).stage() == unit.stage
     and rules.is_inside_window(job)
     and today <= job.days().first

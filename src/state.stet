@@ -6,7 +6,7 @@ import server/store
 import ../share/calendar { Day, Span, horizon }
 import ../share/model
 import ../share/output { Schedule }
-import ../share/plant { Stage, Unit, UnitName, Volume }
+import ../share/plant { Capacities, Stage, Unit, UnitName, Volume }
 import ../share/roles { Role }
 import ../share/shutdown { Deed, Job, Shutdown, Status }
 import ./rules
@@ -15,10 +15,34 @@ import ./rules
 pub type UserName = Text
   where not it.is_blank() and it.char_count() <= 100, "Enter a name of up to 100 characters."
 
-pub data SavedUnit { stage: Stage, name: UnitName, capacity: Volume }
+pub data SavedUnit { stage: Stage, name: UnitName, capacities: Capacities }
+
+pub SavedUnit is store.Row {
+  version = 2
+
+  // It counts as always having had the capacity that was saved.
+  fn upgrade(take old: SavedUnitV1) -> SavedUnit {
+    SavedUnit {
+      stage: old.stage,
+      name: old.name,
+      capacities: Capacities { original: old.capacity },
+    }
+  }
+}
+
+// A unit as it was saved before capacities had dates.
+data SavedUnitV1 { stage: Stage, name: UnitName, capacity: Volume }
+
+pub SavedUnitV1 is store.Row
+
+pub fn SavedUnit.added(stage: Stage, name: UnitName, capacity: Volume, today: Day) -> SavedUnit {
+  SavedUnit { stage, name, capacities: Capacities {}.changed(today, capacity) }
+}
+
+pub fn SavedUnit.is_removed(self) -> Bool { @capacities.latest() is none }
 
 pub fn SavedUnit.with_id(self, id: Str) -> Unit {
-  Unit { id, stage: @stage, name: @name, capacity: @capacity }
+  Unit { id, stage: @stage, name: @name, capacities: @capacities }
 }
 
 pub data SavedShutdown { stage: Stage, job: Job, status: Status = :requested, revision: Int = 0 }
@@ -42,7 +66,7 @@ pub data SavedEvent { at: Moment, user_id: Text, deed: Deed, days: Span, reason:
 // Everyone who has been invited may see all of these rows, so no table is private.
 pub type State {
   pub names: store.Table<Text, UserName> = store.Table(),   // by user id
-  pub units: store.Table<Text, SavedUnit> = store.Table(),  // by id
+  pub units: store.Table<Text, SavedUnit> = store.Table(),  // by id, with the removed ones
   pub demand: store.Table<Day, Volume> = store.Table(),
   pub shutdowns: store.Table<Text, SavedShutdown, store.InMemory, ShutdownIndexes> = store.Table(),
   pub history: store.Table<(Text, Text), SavedEvent> = store.Table(),  // by shutdown id, then age
@@ -50,7 +74,15 @@ pub type State {
 
 pub State is store.Tables
 
-pub fn State.is_empty(self) -> Bool { @units.size() == 0 and @demand.size() == 0 }
+pub fn State.is_empty(self) -> Bool {
+  @demand.size() == 0 and @units.all().values().all(unit => unit.is_removed())
+}
+
+// This is none if the unit has been removed.
+pub fn State.present_unit(self, id: Str) -> SavedUnit? {
+  unit = try @units.get(id)
+  if unit.is_removed() { none } else { unit }
+}
 
 pub fn State.unit_list(self) -> List<Unit> {
   claim result == @units.entries().map(((id, unit)) => unit.with_id(id))
@@ -119,7 +151,7 @@ pub spec fn State.is_valid(self) -> Bool {
   every id: Text {
     if @shutdowns.row(id) is some(saved) {
       rules.is_inside_window(saved.job)
-        and (saved.status == :canceled or @units.row(saved.job.unit_id)?.stage == saved.stage)
+        and (saved.status == :canceled or @present_unit(saved.job.unit_id)?.stage == saved.stage)
     }
   }
 }
@@ -168,6 +200,17 @@ pub State is saved_state.Stored {
     )
     kept_stage = tx.keeps_rule("a unit never moves to another stage", stage_is_fixed)
     proved require kept_stage
+
+    past_units_stay = units.all_changes(before.units, (_, was, now) => {
+      rules.keeps_past_capacities(was, now, today)
+    })
+
+    kept_past_units = tx.keeps_rule("days that have gone by keep their units", past_units_stay)
+    proved require kept_past_units
+
+    removal_is_final = units.all_old_rows(before.units, unit => not unit.is_removed())
+    kept_removal = tx.keeps_rule("a removed unit never changes again", removal_is_final)
+    proved require kept_removal
 
     manager_sets_demand =
       demand.all_changes(before.demand, (day, _, _) => role == :manager and day >= today)
@@ -288,12 +331,14 @@ pub State is saved_state.Stored {
     has_unit = shutdowns.all_new_values(
       before.shutdowns,
       saved => (saved.status == :canceled, saved.job.unit_id, saved.stage),
-      ((is_canceled, unit_id, stage)) => is_canceled or units.get(unit_id)?.stage == stage,
+      ((is_canceled, unit_id, stage)) => is_canceled or after.present_unit(unit_id)?.stage == stage,
     )
     checks.guard_rule("a shutdown's unit is in its stage", has_unit)
 
-    unit_stays = units.all_changes(before.units, (id, was, now) => {
-      was is none or was?.stage == now?.stage or shutdowns.count_by(it => it.unit, id) == 0
+    unit_stays = units.all_changes(before.units, (id, was, _) => {
+      was is none
+        or was?.stage == after.present_unit(id)?.stage
+        or shutdowns.count_by(it => it.unit, id) == 0
     })
 
     checks.guard_rule("a unit that has shutdowns stays in its stage", unit_stays)

@@ -1,14 +1,20 @@
 // These tests break each rule in `State.rules` on purpose. The mutations never do, so nothing else
 // would notice if a rule were weakened or removed.
 import ../share/calendar { date_of, march, march_days }
+import ../share/output { always }
 
 // It's 10 March. The plant can spare its pump while demand is 50.
 fn sample_state() -> State {
   var sample = State {}
-  sample.units.insert("pump", SavedUnit { stage: :intake, name: "Pump", capacity: 100 })
+  sample.units.insert("pump", SavedUnit { stage: :intake, name: "Pump", capacities: always(100) })
+  sample.units.insert("scrapped", changed_unit(:intake, 8, none))
   for stage in Stage.all {
     capacity: Volume = if stage == :intake { 50 } else { 100 }
-    sample.units.insert(stage.name, SavedUnit { stage, name: stage.label, capacity })
+    sample.units.insert(stage.name, SavedUnit {
+      stage,
+      name: stage.label,
+      capacities: always(capacity),
+    })
   }
 
   for day in 1..=25 { sample.demand.put(march(day), 50) }
@@ -21,6 +27,11 @@ fn sample_state() -> State {
   sample.shutdowns.insert("dropped", pump_job(20, :canceled))
   sample.history.insert(("asked", "1"), entry(:requested, march_days(12, 14)))
   sample
+}
+
+// A unit whose capacity was 100 until this day of March.
+fn changed_unit(stage: Stage, day: Int, capacity: Volume?) -> SavedUnit {
+  SavedUnit { stage, name: "Unit", capacities: always(100).changed(march(day), capacity) }
 }
 
 // A shutdown of the pump, for three days.
@@ -59,17 +70,46 @@ test "only the manager sets someone else's name" {
 }
 
 test "only the manager changes the units" {
-  larger = SavedUnit { stage: :intake, name: "Pump", capacity: 200 }
+  larger = changed_unit(:intake, 10, 200)
   expect broken_rule(:manager, db => db.units.put("pump", larger)) is none
   expect broken_rule(each(:observer, :intake_engineer), db => db.units.put("pump", larger))
     == "only the manager changes the units"
 }
 
 test "a unit never moves to another stage, even if it has no shutdowns" {
-  moved = SavedUnit { stage: :intake, name: "Filtering", capacity: 100 }
+  moved = SavedUnit { stage: :intake, name: "Filtering", capacities: always(100) }
   expect broken_rule(:manager, db => db.units.put("filtering", moved))
     == "a unit never moves to another stage"
-  expect broken_rule(:manager, db => db.units.remove("filtering")) is none
+  expect broken_rule(:manager, db => db.units.put("filtering", changed_unit(:filtering, 10, none)))
+    is none
+}
+
+test "days that have gone by keep their units" {
+  rule = "days that have gone by keep their units"
+  capacity: Volume? = each(some(0), some(200), none)
+  (today, yesterday) =
+    (changed_unit(:filtering, 10, capacity), changed_unit(:filtering, 9, capacity))
+  expect broken_rule(:manager, db => db.units.put("filtering", today)) is none
+  expect broken_rule(:manager, db => db.units.put("filtering", yesterday)) == rule
+  expect broken_rule(:manager, db => db.units.remove(each("filtering", "scrapped"))) == rule
+}
+
+test "a new unit has no capacity before today" {
+  added = SavedUnit.added(:intake, "New", 5, march(10))
+  expect broken_rule(:manager, db => db.units.put("new", added)) is none
+  backdated = each(SavedUnit.added(:intake, "New", 5, march(9)), changed_unit(:intake, 10, 5))
+  expect broken_rule(:manager, db => db.units.put("new", backdated))
+    == "days that have gone by keep their units"
+}
+
+test "a removed unit never changes again, and takes no shutdown" {
+  var revived = changed_unit(:intake, 8, none), job = pump_job(20, :requested)
+  revived.capacities = revived.capacities.changed(march(10), 100)
+  expect broken_rule(:manager, db => db.units.put("scrapped", revived))
+    == "a removed unit never changes again"
+  job.job.unit_id = "scrapped"
+  expect broken_rule(:intake_engineer, db => record(edit db, "new", job, :requested))
+    == "a shutdown's unit is in its stage"
 }
 
 test "only the manager enters demand, and not for the past" {
@@ -110,7 +150,7 @@ test "an outsider can't turn an approved job back into a request" {
 test "the manager can add the example's shutdowns only while the plant is empty" {
   added = pump_job(20, :requested)
   var after = State {}, tx = saved_state.fake_tx("ann", tenth_of_march(), Role.manager.rank)
-  after.units.insert("pump", SavedUnit { stage: :intake, name: "Pump", capacity: 100 })
+  after.units.insert("pump", SavedUnit.added(:intake, "Pump", 100, march(10)))
   record(edit after, "new", added, :requested)
   saved_state.run_rules(State {}, after, edit tx)
   expect tx.broken_rule is none
@@ -124,7 +164,7 @@ test "a shutdown can't be passed off as another stage's" {
     == "a shutdown's unit is in its stage"
   expect broken_rule(:filtering_engineer, db => record(edit db, "asked", disguised, :edited))
     == "engineers change only their own stage's shutdowns"
-  expect broken_rule(:manager, db => db.units.remove("pump"))
+  expect broken_rule(:manager, db => db.units.put("pump", changed_unit(:intake, 10, none)))
     == "a unit that has shutdowns stays in its stage"
 }
 

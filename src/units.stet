@@ -1,7 +1,8 @@
-// The manager's list of the plant's units.
+// The manager's list of the plant's units. Each change takes effect from today.
 import calls { Edit, Seen }
 import unicode
 import server/backend { Tx }
+import ../share/calendar
 import ../share/plant { Stage, Unit, UnitName, Volume }
 import ./access
 import ./state { SavedUnit, State }
@@ -14,7 +15,8 @@ export mutation add(edit db: State, edit tx: Tx, stage: Stage, details: UnitDeta
   access.check_is_manager(tx, "change the units")
   id = tx.new_id()
   check_name_is_free(db, details.name, id)
-  db.units.insert(id, SavedUnit { stage, name: details.name, capacity: details.capacity })
+  today = calendar.day_at(tx.now)
+  db.units.insert(id, SavedUnit.added(stage, details.name, details.capacity, today))
   id
 }
 
@@ -25,27 +27,31 @@ export mutation update(
   change: Edit<UnitDetails>,
 ) -> UnitDetails {
   unit = access.unit_to_change(db, tx, id)
-  details = change.over(UnitDetails { name: unit.name, capacity: unit.capacity })
+  capacity = unit.capacities.latest() else panic("a removed unit can't be changed")
+  details = change.over(UnitDetails { name: unit.name, capacity })
   check_name_is_free(db, details.name, id)
-  db.units.put(id, SavedUnit { ..unit, name: details.name, capacity: details.capacity })
+  capacities = unit.capacities.changed(calendar.day_at(tx.now), details.capacity)
+  db.units.put(id, SavedUnit { ..unit, name: details.name, capacities })
   details
 }
 
 export mutation remove(edit db: State, edit tx: Tx, seen: Seen<Unit>) {
   id = seen.value.id
-  seen.check_unchanged(access.unit_to_change(db, tx, id).with_id(id))
+  unit = access.unit_to_change(db, tx, id)
+  seen.check_unchanged(unit.with_id(id))
   if db.shutdowns.count_by(it => it.unit, id) > 0 {
     fail calls.invalid("{seen.value.name} has shutdowns in the plan, so it can't be removed.")
   }
 
-  db.units.remove(id)
+  capacities = unit.capacities.changed(calendar.day_at(tx.now), none)
+  db.units.put(id, SavedUnit { ..unit, capacities })
 }
 
 fn check_name_is_free(db: State, name: Str, own_id: Str) {
   wanted = unicode.name_key(name)
   for row in db.units.all() {
     unit = row.value()
-    if row.key() != own_id and unicode.name_key(unit.name) == wanted {
+    if row.key() != own_id and not unit.is_removed() and unicode.name_key(unit.name) == wanted {
       fail calls.invalid("There's already a unit called {unit.name}.", field: "name")
     }
   }

@@ -1,9 +1,10 @@
 import test_tabs { BrowserTab, css }
-import server/scenarios
+import server/scenarios { move_clock }
 import ./account { signed_in }
 import ./main { play }
+import ./shutdowns
 import ./people { invited }
-import ./scenes { approved, set_up_team }
+import ./scenes { approved, job_for, remove_unit, set_capacity, set_up_team, unit_named }
 
 fn add_by_form(tab: BrowserTab, stage: Str, name: Str, capacity: Str) {
   tab.click("Add a unit to {stage}")
@@ -64,10 +65,42 @@ test "an engineer sees the units, but can't change them" with scenarios, test_ta
     expect tab.is_visible("Pump A") and tab.count(css("main button")) == 0
 
     refusal = "Only the plant manager can change the units."
-    unit = Unit { id, stage: :intake, name: "Pump A", capacity: 100 }
+    unit = unit_named(ivy, "Pump A")
     expect ivy.send(Server.units.add(:intake, details)) fails e and e.message == refusal
     expect ivy.send(Server.units.update(id, Edit.of(details, details))) fails e
       and e.message == refusal
     expect ivy.send(Server.units.remove(Seen.of(unit))) fails e and e.message == refusal
+  })
+}
+
+test "a removed unit can't be changed or stopped, and its name is free again"
+    with scenarios, test_tabs {
+  play(() => {
+    (manager, ivy, _) = set_up_team()
+    (pump, job) = (unit_named(manager, "Pump C"), job_for(ivy, "Pump C", 3, 5))
+    move_clock(24h)
+    remove_unit(manager, "Pump C")
+    (details, refusal) =
+      (UnitDetails { name: "Pump C", capacity: 40 }, "That unit has been removed.")
+    expect manager.send(Server.units.update(pump.id, Edit.of(details, details))) fails e
+      and e.message == refusal
+    expect manager.send(Server.units.remove(Seen.of(pump))) fails e and e.message == refusal
+    expect ivy.send(Server.shutdowns.request(job)) fails e and e.message == refusal
+    expect ivy.open_tab("/new").texts(css("option")) == ["Pump A", "Pump B"]
+    expect ivy.open_tab("/").texts(css(".intake .lane-label")) == ["Pump A", "Pump B"]
+
+    tab = manager.open_tab("/plant")
+    add_by_form(tab, "Intake", "Pump C", "5")
+    expect tab.texts(css(".intake li > .number")) == ["40 m³", "40 m³", "5 m³"]
+    expect tab.has_text(css(".stage-card.intake"), "85 m³ a day")
+  })
+}
+
+test "a unit isn't removed from a screen that shows an old capacity" with scenarios {
+  play(() => {
+    (manager, _, _) = set_up_team()
+    seen = Seen.of(unit_named(manager, "Pump C"))
+    set_capacity(manager, "Pump C", 50)
+    expect manager.send(Server.units.remove(seen)) fails e and e.message.contains("has changed")
   })
 }

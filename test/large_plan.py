@@ -175,7 +175,7 @@ def check_screens(manager):
     # With this much to spare, no intake job would gain by moving, so the overview goes through them all.
     for unit in manager.call("overview/current")["units"]:
         if unit["stage"] == "intake":
-            was = {"name": unit["name"], "capacity": unit["capacity"]}
+            was = {"name": unit["name"], "capacity": CAPACITY["intake"]}
             manager.call("units/update", id=unit["id"], change={"was": was, "now": was | {"capacity": 60_000}})
 
     engineer, jobs = Client("intake@example.com"), manager.call("overview/current")["shutdowns"]

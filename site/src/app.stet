@@ -19,15 +19,10 @@ import ./shutdowns_screen
 import ./sign_in { SignInForm }
 
 // No screen asks for a quote on a schedule of its own. The prices that are shown come from
-// functions that are proved to count the whole plan, and `rivals` and `loss_alone` only compare.
+// functions that are proved to count the whole plan, and `rivals` only compares.
 claim never uses cost.quotes_in except [appraisal.Search.quotes, shadow.shadows_for]
 
-claim never uses cost.quote except [
-  appraisal.appraise,
-  appraisal.quote_for,
-  appraisal.rivals,
-  shadow.loss_alone,
-]
+claim never uses cost.quote except [appraisal.appraise, appraisal.quote_for, appraisal.rivals]
 
 // The page's settings, which an ordinary app leaves as they are.
 const config = site.Config {}

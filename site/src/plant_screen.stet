@@ -3,7 +3,7 @@ import calls
 import editing { Draft }
 import icons { Icon }
 import widgets/dialog
-import ../../share/plant { Stage, Unit }
+import ../../share/plant { Stage, Unit, Volume }
 import ../../share/wording { water }
 import ../../src/overview
 import ../../src/units { UnitDetails }
@@ -25,7 +25,7 @@ view PlantScreen() at "/plant" in Shell {
     for stage in Stage.all key stage {
       <StageCard
         stage={stage}
-        members={@current.units.filter(unit => unit.stage == stage)}
+        members={@current.present_units().filter(unit => unit.stage == stage)}
         may_edit={@current.role is :manager}
       />
     }
@@ -33,16 +33,20 @@ view PlantScreen() at "/plant" in Shell {
 }
 
 view StageCard(stage: Stage, members: [Unit], may_edit: Bool) {
+  live total = members.filter_map(unit => unit.capacities.latest()).sum(volume => Int(volume))
   var is_adding = false
 
   <article class="card stack stage-card {stage.name}">
     <hgroup>
       <h2>{stage.label}</h2>
-      <p>"{water(members.sum(unit => Int(unit.capacity)))} a day with every unit working"</p>
+      <p>"{water(@total)} a day with every unit working"</p>
     </hgroup>
     if members.is_empty() { <p class="empty">"This stage has no units yet."</p> }
     <ul class="list" tabindex="-1">
-      for unit in members { <UnitRow unit={unit} may_edit={may_edit}/> }
+      for unit in members {
+        capacity = unit.capacities.latest() else continue
+        <UnitRow unit={unit} capacity={capacity} may_edit={may_edit}/>
+      }
     </ul>
     if may_edit {
       <button aria-label="Add a unit to {stage.label}" on.click={@is_adding = true}>
@@ -54,13 +58,13 @@ view StageCard(stage: Stage, members: [Unit], may_edit: Bool) {
   </article>
 }
 
-view UnitRow(unit: Unit, may_edit: Bool) {
+view UnitRow(unit: Unit, capacity: Volume, may_edit: Bool) {
   live decision = calls.deciding_on(unit)
   var is_editing = false
 
   <li>
     <div>{unit.name}</div>
-    <span class="number">{water(unit.capacity)}</span>
+    <span class="number">{water(capacity)}</span>
     if may_edit {
       <button class="ghost icon small" aria-label="Edit {unit.name}" on.click={@is_editing = true}>
         <Icon name={icons.pencil}/>
@@ -77,7 +81,9 @@ view UnitRow(unit: Unit, may_edit: Bool) {
         <Icon name={icons.trash}/>
       </button>
     }
-    if @is_editing { <UnitEditor unit={unit} on.close={@is_editing = false}/> }
+    if @is_editing {
+      <UnitEditor unit={unit} capacity={capacity} on.close={@is_editing = false}/>
+    }
   </li>
 }
 
@@ -100,8 +106,8 @@ view NewUnit(stage: Stage, on.close) {
   </dialog.Dialog>
 }
 
-view UnitEditor(unit: Unit, on.close) {
-  var draft = Draft.of(UnitDetails { name: unit.name, capacity: unit.capacity })
+view UnitEditor(unit: Unit, capacity: Volume, on.close) {
+  var draft = Draft.of(UnitDetails { name: unit.name, capacity })
 
   <dialog.Dialog aria-label="Edit a unit" on.close={on.close()}>
     <form

@@ -6,8 +6,8 @@ import ../../../share/wording { day_text, span_text, stages_text, water }
 import ./frame { Lane, Stretch }
 import ./scale { Axis }
 
-// `approved` is the output without whatever is only proposed.
-data Point { day: Day, approved: Int, output: Int, demand: Int?, limiting: List<Stage> }
+// `full` is the output with nothing shut down, and `approved` without whatever is only proposed.
+data Point { day: Day, full: Int, approved: Int, output: Int, demand: Int?, limiting: List<Stage> }
 
 // `proposed` is `approved` with more outages, or else the same. The chart shows what those add.
 pub view OutputChart(
@@ -17,9 +17,9 @@ pub view OutputChart(
   picked: Day,
   on.pick: Day,
 ) {
-  live full = approved.full_output()
   live points = shown.days().map(day => Point {
     day,
+    full: approved.full_output(day),
     approved: approved.output(day),
     output: proposed.output(day),
     demand: proposed.demand.get(day).map(volume => Int(volume)),
@@ -27,7 +27,7 @@ pub view OutputChart(
   })
 
   live axis =
-    Axis.around(@points.map(it => it.output) + @points.filter_map(it => it.demand) + [@full])
+    Axis.around(@points.flat_map(it => [it.output, it.full]) + @points.filter_map(it => it.demand))
 
   <div class="lane chart">
     <div class="lane-label">
@@ -36,12 +36,12 @@ pub view OutputChart(
       }
     </div>
     <div class="track">
-      <Plot points={@points} axis={@axis} full={@full}/>
+      <Plot points={@points} axis={@axis}/>
       <DayButtons points={@points} picked={picked} on.pick={on.pick(value)}/>
     </div>
   </div>
   <Lane label="Limiting stage" class="limits">
-    for run in limit_runs(@points, @full) key run.days.first {
+    for run in limit_runs(@points) key run.days.first {
       <Stretch
         shown={shown}
         days={run.days}
@@ -56,7 +56,7 @@ pub view OutputChart(
 }
 
 // Each day is one unit wide, and the axis is 100 high.
-view Plot(points: [Point], axis: Axis, full: Int) {
+view Plot(points: [Point], axis: Axis) {
   live output_line = step_line(points.map(it => some(it.output)), axis)
 
   <svg viewBox="0 0 {points.size} 100" preserveAspectRatio="none" aria-hidden="true">
@@ -65,7 +65,7 @@ view Plot(points: [Point], axis: Axis, full: Int) {
     }
     <path class="water" d="{@output_line}V100H0Z"/>
     for x, point in points key x {
-      <Gap class="lost" x={x} high={full} low={point.approved} axis={axis}/>
+      <Gap class="lost" x={x} high={point.full} low={point.approved} axis={axis}/>
       <Gap class="added" x={x} high={point.approved} low={point.output} axis={axis}/>
       <Gap class="short" x={x} high={point.demand else 0} low={point.output} axis={axis}/>
     }
@@ -127,10 +127,10 @@ fn describe(point: Point) -> Text {
 
 data LimitRun { days: Span, stages: List<Stage>, is_held_down: Bool }
 
-fn limit_runs(points: [Point], full: Int) -> List<LimitRun> {
+fn limit_runs(points: [Point]) -> List<LimitRun> {
   var runs = List<LimitRun>()
   for point in points {
-    is_held_down = point.output < full
+    is_held_down = point.output < point.full
     if runs.last() is some(run)
         and run.stages == point.limiting
         and run.is_held_down == is_held_down {

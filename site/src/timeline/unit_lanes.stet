@@ -11,7 +11,7 @@ import ./frame { Lane, Stretch }
 pub view StageLanes(current: Plan, approved: Schedule, stage: Stage, shown: Span) {
   <div class={stage.name}>
     <h3 class="stage-name">{stage.label}</h3>
-    for unit in current.units if unit.stage == stage {
+    for unit in current.present_units() if unit.stage == stage {
       <UnitLane current={current} approved={approved} unit={unit} shown={shown}/>
     }
   </div>
