@@ -19,6 +19,14 @@ pub spec fn agree(a: Schedule, b: Schedule, days: Span) -> Bool {
   }
 }
 
+// Whether no unit has been given a capacity for this day or an earlier one.
+pub spec fn is_blank(schedule: Schedule, day: Day) -> Bool {
+  every unit in schedule.units {
+    unit.capacities.original is none
+      and every change in unit.capacities.changes { change.day > day or change.capacity is none }
+  }
+}
+
 // `also_down` is the id of one more unit to leave out.
 pub spec fn capacity(schedule: Schedule, stage: Stage, day: Day, also_down: Text?) -> Int {
   schedule.units.sum(unit => {
@@ -143,6 +151,11 @@ pub proof fn same_usual_loss(bare: Schedule, schedule: Schedule, day: Day, unit_
       capacity(bare, stage, day, also_down) == capacity(untouched(schedule), stage, day, also_down)
     }
   }
+}
+
+pub proof fn blank_day_adds_nothing(schedule: Schedule, day: Day) {
+  require is_blank(schedule, day)
+  claim lost_to_shutdowns(schedule, day) == 0 and saved_by_sharing(schedule, day) == 0
 }
 
 // Shutdowns never add water, and sharing days never costs any.

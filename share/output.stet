@@ -18,6 +18,14 @@ pub fn Schedule.is_down(self, unit_id: Str, day: Day) -> Bool {
   @outages.any(outage => outage.days.has(day) and outage.unit_id == unit_id)
 }
 
+// Whether this is before the plant had any unit. Such a day is shown with no output or limiting
+// stage, and isn't counted as short.
+pub fn Schedule.is_blank(self, day: Day) -> Bool {
+  claim result == model.is_blank(self, day)
+
+  not @units.any(unit => unit.capacities.has_begun(day))
+}
+
 // The total capacity of a stage's units that are working on a day.
 pub fn Schedule.capacity(self, stage: Stage, day: Day) -> Int {
   claim result == @units

@@ -29,6 +29,12 @@ pub fn Capacities.latest(self) -> Volume? {
   change.capacity
 }
 
+pub fn Capacities.has_begun(self, day: Day) -> Bool {
+  claim if @on(day) is not none { result }
+
+  @original is not none or @changes.any(it => it.day <= day and it.capacity is not none)
+}
+
 // As they stood when this day began.
 pub fn Capacities.before(self, day: Day) -> Capacities {
   claim every earlier: Day {

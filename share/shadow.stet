@@ -94,12 +94,15 @@ fn saved_on(schedule: Schedule, day: Day) -> Int {
 
 pub fn short_days(schedule: Schedule, days: Span) -> List<Day> {
   claim every day: Day {
-    result.has(day) == (days.has(day) and model.is_short(schedule, day, none))
+    result.has(day)
+      == (days.has(day)
+        and not model.is_blank(schedule, day)
+        and model.is_short(schedule, day, none))
   }
 
   claim every i in 1..result.size { result[i - 1] < result[i] }
 
-  days.days().filter(day => schedule.shortfall(day) > 0)
+  days.days().filter(day => schedule.shortfall(day) > 0 and not schedule.is_blank(day))
 }
 
 // The days ahead on which the approved plan falls below demand. Demand can rise after an approval,
@@ -108,6 +111,7 @@ pub fn shortages(current: Plan) -> List<Span> {
   claim every day: Day {
     (any run in result { run.first <= day <= run.last })
       == (current.today <= day <= current.today + horizon
+        and not model.is_blank(current.whole(""), day)
         and model.is_short(current.whole(""), day, none))
   }
 

@@ -6,9 +6,13 @@ import ../share/appraisal
 import ../share/output { Outage, small_plant }
 import ../share/plant { Stage, UnitName }
 import ../share/shadow
+import ./account { signed_in }
 import ./main { play }
 import ./people { invited }
-import ./scenes { add_unit, approved, plan_of, remove_unit, rename_unit, set_capacity, set_up_team }
+import ./scenes {
+  add_unit, approved, plan_of, remove_unit, rename_unit, set_capacity, set_demand, set_up_plant,
+  set_up_team,
+}
 
 // What the chart says of each of these days' output.
 fn outputs(tab: BrowserTab, first: Int, last: Int) -> List<Int?> {
@@ -47,6 +51,7 @@ test "a pump that wears out or is removed still counts on its earlier days"
 
     tab.visit("/shutdowns/{id}")
     expect tab.texts(css(".cost > *")) == ["Costs 60 m³"]
+    expect outputs(tab, 0, 1) == [none, 80]
   })
 }
 
@@ -67,6 +72,55 @@ test "a pump that's added during a job helps from that day, at the day's last ca
     expect outputs(tab, 4, 7) == [80, 80, 95, 95]
     tab.visit("/shutdowns/{id}")
     expect tab.texts(css(".cost > *")) == ["Costs 50 m³"]
+  })
+}
+
+test "days before the plant had a unit are blank, and leave the chart's scale alone"
+    with scenarios, test_tabs {
+  play(() => {
+    tab = set_up_plant().open_tab("/?offset=-2")
+    expect outputs(tab, -1, 1) == [none, none, 100]
+    expect tab.texts(css(".tick")) == ["60 m³", "70 m³", "80 m³", "90 m³", "100 m³"]
+    expect tab.attribute(css(".water"), "d") == "M2 0.0h1{"V0.0h1".repeat(39)}V100H2Z"
+    expect tab.attribute(css(".limit"), "data-tip") == "Salt removal, 1 Mar – 9 Apr 2027"
+    expect tab.texts(css(".day-panel p")) == ["The plant had no units yet."]
+    expect tab.count(css(".stage-meter")) == 0
+
+    tab.visit("/?offset=-42")
+    expect tab.count(css(".tick, .limit, .chart svg")) == 0
+    expect figures(tab) == ["100 m³", "0 m³", "0 m³", "0"]
+  })
+}
+
+test "demand that's entered before the plant has a unit makes no day short"
+    with scenarios, test_tabs {
+  play(() => {
+    manager = signed_in("manager")
+    set_demand(manager, 1, 3, 70)
+    tab = manager.open_tab("/demand")
+    expect tab.texts(css("tbody tr[aria-rowindex='2'] td")) == ["Mon 1 Mar 2027", "70", "", "", ""]
+    expect tab.count(css(".short-days")) == 0
+
+    // A unit that's removed on the day that it was added never counts.
+    add_unit(manager, :intake, "Mistake", 40)
+    remove_unit(manager, "Mistake")
+    move_clock(48h)
+    add_unit(manager, :intake, "Pump A", 40)
+    tab.visit("/?offset=-2")
+    expect outputs(tab, 1, 3) == [none, none, 0]
+    expect figures(tab)[3] == "1" and tab.count(css("rect.short")) == 1
+  })
+}
+
+test "a plant whose units have all been removed keeps its past, and makes nothing from then on"
+    with scenarios, test_tabs {
+  play(() => {
+    manager = set_up_plant()
+    move_clock(24h)
+    for unit in small_plant([]).units { remove_unit(manager, unit.name) }
+    tab = manager.open_tab("/?offset=-2")
+    expect tab.is_visible("Add the units")
+    expect outputs(tab, 0, 2) == [none, 100, 0] and figures(tab)[3] == "30"
   })
 }
 

@@ -5,28 +5,38 @@ import ../../share/plant { Stage }
 import ../../share/wording { day_text, listed, water }
 
 pub view DayPanel(schedule: Schedule, day: Day) {
-  live output = schedule.output(day)
+  live is_blank = schedule.is_blank(day)
   live largest =
     Stage.all.map(stage => schedule.without_outages().capacity(stage, day)).max() else 0
 
   <article class="card stack day-panel" aria-label="The chosen day">
     <hgroup>
       <h2>{day_text(day)}</h2>
-      <p>
-        "Output {water(@output)}, "
-        match schedule.demand.get(day) {
-          none => "demand not entered"
-          some(wanted) if wanted > @output => <strong class="danger">
-            "{water(wanted - @output)} short"
-          </strong>
-          some(wanted) => "{water(@output - wanted)} to spare"
-        }
-      </p>
+      if @is_blank {
+        <p>"The plant had no units yet."</p>
+      } else {
+        <Balance schedule={schedule} day={day}/>
+      }
     </hgroup>
-    for stage in Stage.all key stage {
+    for stage in Stage.all if not @is_blank key stage {
       <StageMeter schedule={schedule} stage={stage} day={day} largest={@largest}/>
     }
   </article>
+}
+
+view Balance(schedule: Schedule, day: Day) {
+  live output = schedule.output(day)
+
+  <p>
+    "Output {water(@output)}, "
+    match schedule.demand.get(day) {
+      none => "demand not entered"
+      some(wanted) if wanted > @output => <strong class="danger">
+        "{water(wanted - @output)} short"
+      </strong>
+      some(wanted) => "{water(@output - wanted)} to spare"
+    }
+  </p>
 }
 
 view StageMeter(schedule: Schedule, stage: Stage, day: Day, largest: Int) {

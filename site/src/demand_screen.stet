@@ -15,7 +15,7 @@ import ./attention { ShortDays }
 import ./layout { Field, Shell }
 
 // The demand is text, since a column of numbers would refuse a spreadsheet's "240,000".
-data DayRow { day: time.Date, demand: Text, output: Int, spare: Int?, limiting: Text }
+data DayRow { day: time.Date, demand: Text, output: Int?, spare: Int?, limiting: Text }
 
 DayRow is fields.Fields
 
@@ -87,7 +87,10 @@ view DayCell(row: DayRow, field: Str) {
     "demand" => {
       if row.demand.is_empty() { <span class="muted">"Not entered"</span> } else { "{row.demand}" }
     }
-    "output" => "{row.output.with_commas()}"
+    "output" => {
+      output = row.output else return
+      "{output.with_commas()}"
+    }
     "spare" => {
       spare = row.spare else return
       if spare < 0 {
@@ -105,9 +108,14 @@ fn day_rows(current: Plan) -> List<DayRow> {
   schedule = current.approved(days)
   days.days().map(day => {
     (wanted, output) = (schedule.demand.get(day), schedule.output(day))
+    demand = wanted.map(volume => volume.with_commas()) else ""
+    if schedule.is_blank(day) {
+      return DayRow { day: date_of(day), demand, output: none, spare: none, limiting: "" }
+    }
+
     DayRow {
       day: date_of(day),
-      demand: wanted.map(volume => volume.with_commas()) else "",
+      demand,
       output,
       spare: wanted.map(volume => output - volume),
       limiting: stages_text(schedule.limiting_stages(day)),

@@ -32,8 +32,12 @@ view OverviewScreen(
   var clicked: Day? = none
   live picked = if @clicked is some(day) and @shown.has(day) { day } else { @shown.first }
 
-  if @current.units.is_empty() {
-    <EmptyPlant current={@current}/>
+  if @approved.is_blank(@current.today) {
+    <div class="empty">
+      <Icon name={icons.droplets}/>
+      <h1>"The plant has no units yet"</h1>
+      <FirstSteps current={@current}/>
+    </div>
     return
   }
 
@@ -45,6 +49,12 @@ view OverviewScreen(
     </hgroup>
     <PlanButton current={@current}/>
   </header>
+  if @current.present_units().is_empty() {
+    <div class="empty">
+      <h2>"Every unit has been removed"</h2>
+      <FirstSteps current={@current}/>
+    </div>
+  }
   <ShortDays current={@current}/>
   <Figures current={@current} schedule={@proposed} shown={@shown}/>
   <div class="with-aside">
@@ -137,23 +147,20 @@ view Figures(current: Plan, schedule: Schedule, shown: Span) {
   </dl>
 }
 
-view EmptyPlant(current: Plan) {
-  <div class="empty">
-    <Icon name={icons.droplets}/>
-    <h1>"The plant has no units yet"</h1>
-    if current.role is :manager {
-      <p>"Add each stage's units, enter the daily demand, and invite your engineers."</p>
-      <div class="row">
-        <a class="button primary" href="/plant">"Add the units"</a>
-        if current.demand.is_empty() {
-          <button on.click={await Server.example.load()}>"Load an example plant"</button>
-        }
-      </div>
+// What to do about a plant that has no units.
+view FirstSteps(current: Plan) {
+  if current.role is :manager {
+    <p>"Add each stage's units, enter the daily demand, and invite your engineers."</p>
+    <div class="row">
+      <a class="button primary" href="/plant">"Add the units"</a>
       if current.demand.is_empty() {
-        <small>"The example is for a trial. Its made-up jobs stay in the records."</small>
+        <button on.click={await Server.example.load()}>"Load an example plant"</button>
       }
-    } else {
-      <p>"The plan will be shown here once the plant manager has added them."</p>
+    </div>
+    if current.demand.is_empty() {
+      <small>"The example is for a trial. Its made-up jobs stay in the records."</small>
     }
-  </div>
+  } else {
+    <p>"The plan will be shown here once the plant manager has added them."</p>
+  }
 }

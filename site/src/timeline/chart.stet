@@ -17,7 +17,8 @@ pub view OutputChart(
   picked: Day,
   on.pick: Day,
 ) {
-  live points = shown.days().map(day => Point {
+  // Blank days have no point. They all come before the others.
+  live points = shown.days().filter(day => not approved.is_blank(day)).map(day => Point {
     day,
     full: approved.full_output(day),
     approved: approved.output(day),
@@ -31,13 +32,13 @@ pub view OutputChart(
 
   <div class="lane chart">
     <div class="lane-label">
-      for tick in @axis.ticks() key tick {
+      for tick in @axis.ticks() if not @points.is_empty() key tick {
         <span class="tick" style.top="{@axis.depth(tick)}%">{water(tick)}</span>
       }
     </div>
     <div class="track">
-      <Plot points={@points} axis={@axis}/>
-      <DayButtons points={@points} picked={picked} on.pick={on.pick(value)}/>
+      if not @points.is_empty() { <Plot points={@points} axis={@axis} shown={shown}/> }
+      <DayButtons shown={shown} points={@points} picked={picked} on.pick={on.pick(value)}/>
     </div>
   </div>
   <Lane label="Limiting stage" class="limits">
@@ -56,21 +57,23 @@ pub view OutputChart(
 }
 
 // Each day is one unit wide, and the axis is 100 high.
-view Plot(points: [Point], axis: Axis) {
-  live output_line = step_line(points.map(it => some(it.output)), axis)
+view Plot(points: [Point], axis: Axis, shown: Span) {
+  live left = points[0].day - shown.first
+  live output_line = step_line(points.map(it => some(it.output)), @left, axis)
 
-  <svg viewBox="0 0 {points.size} 100" preserveAspectRatio="none" aria-hidden="true">
+  <svg viewBox="0 0 {shown.length()} 100" preserveAspectRatio="none" aria-hidden="true">
     for tick in axis.ticks() key tick {
-      <path class="gridline" d="M0 {axis.depth(tick)}H{points.size}"/>
+      <path class="gridline" d="M0 {axis.depth(tick)}H{shown.length()}"/>
     }
-    <path class="water" d="{@output_line}V100H0Z"/>
-    for x, point in points key x {
+    <path class="water" d="{@output_line}V100H{@left}Z"/>
+    for i, point in points key i {
+      x = @left + i
       <Gap class="lost" x={x} high={point.full} low={point.approved} axis={axis}/>
       <Gap class="added" x={x} high={point.approved} low={point.output} axis={axis}/>
       <Gap class="short" x={x} high={point.demand else 0} low={point.output} axis={axis}/>
     }
     <path class="output-line" d={@output_line}/>
-    <path class="demand-line" d={step_line(points.map(it => it.demand), axis)}/>
+    <path class="demand-line" d={step_line(points.map(it => it.demand), @left, axis)}/>
   </svg>
 }
 
@@ -81,48 +84,50 @@ view Gap(x: Int, high: Int, low: Int, axis: Axis, ...rect) {
 }
 
 // A path that's level across each day, and breaks off where a volume is missing.
-fn step_line(volumes: [Int?], axis: Axis) -> Text {
+fn step_line(volumes: [Int?], left: Int, axis: Axis) -> Text {
   var path = ""
-  for x, volume in volumes {
+  for i, volume in volumes {
     y = axis.depth(volume else continue).to_fixed(1)
-    is_joined = x > 0 and volumes[x - 1] is not none
-    path.add(if is_joined { "V{y}h1" } else { "M{x} {y}h1" })
+    is_joined = i > 0 and volumes[i - 1] is not none
+    path.add(if is_joined { "V{y}h1" } else { "M{left + i} {y}h1" })
   }
 
   path
 }
 
 // These lie over the plot. They're one stop for the Tab key, and the arrows move among them.
-view DayButtons(points: [Point], picked: Day, on.pick: Day) {
-  live tab_stop = picked.clamp(points[0].day, points[points.size - 1].day)
+view DayButtons(shown: Span, points: [Point], picked: Day, on.pick: Day) {
+  live tab_stop = picked.clamp(shown.first, shown.last)
 
   fn go_to(day: Day) {
-    if points.any(point => point.day == day) {
+    if shown.has(day) {
       on.pick(day)
       Window.focus("day-{day}")
     }
   }
 
   <div class="days" role="group" aria-label="Output on each day">
-    for point in points key point.day {
+    for day in shown.days() key day {
+      label = describe(day, points)
       <button
         type="button"
         class="plain"
-        id="day-{point.day}"
-        tabindex={if point.day == @tab_stop { 0 } else { -1 }}
-        aria-label={describe(point)}
-        data-tip={describe(point)}
-        on.click={on.pick(point.day)}
-        on.keydown.left.prevent={go_to(point.day - 1)}
-        on.keydown.right.prevent={go_to(point.day + 1)}
+        id="day-{day}"
+        tabindex={if day == @tab_stop { 0 } else { -1 }}
+        aria-label={label}
+        data-tip={label}
+        on.click={on.pick(day)}
+        on.keydown.left.prevent={go_to(day - 1)}
+        on.keydown.right.prevent={go_to(day + 1)}
       ></button>
     }
   </div>
 }
 
-fn describe(point: Point) -> Text {
+fn describe(day: Day, points: [Point]) -> Text {
+  point = points.first_where(it => it.day == day) else return "{day_text(day)}: no units yet"
   demand = point.demand.map(volume => water(volume)) else "not entered"
-  "{day_text(point.day)}: output {water(point.output)}, demand {demand}"
+  "{day_text(day)}: output {water(point.output)}, demand {demand}"
 }
 
 data LimitRun { days: Span, stages: List<Stage>, is_held_down: Bool }
