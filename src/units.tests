@@ -4,7 +4,9 @@ import ./account { signed_in }
 import ./main { play }
 import ./shutdowns
 import ./people { invited }
-import ./scenes { approved, job_for, remove_unit, set_capacity, set_up_team, unit_named }
+import ./scenes {
+  approved, job_for, remove_unit, set_capacity, set_up_plant, set_up_team, unit_named,
+}
 
 fn add_by_form(tab: BrowserTab, stage: Str, name: Str, capacity: Str) {
   tab.click("Add a unit to {stage}")
@@ -29,6 +31,14 @@ test "the manager adds, edits and removes units, and each stage adds up" with sc
     tab.click("Remove Pump A")
     tab.click("Remove")
     expect tab.texts(css(".stage-card li > div")) == ["Pump B", "Bank 1"]
+  })
+}
+
+test "each way to change the units says that it's from today" with scenarios, test_tabs {
+  play(() => {
+    tab = set_up_plant().open_tab("/plant")
+    tab.click(each("Add a unit to Intake", "Edit Pump A", "Remove Pump A"))
+    expect tab.has_text(css("dialog"), "from today")
   })
 }
 

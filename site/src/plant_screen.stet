@@ -73,9 +73,13 @@ view UnitRow(unit: Unit, capacity: Volume, may_edit: Bool) {
         class="ghost icon small"
         aria-label="Remove {unit.name}"
         on.click={
-          if await dialog.confirm("Remove {unit.name}?", accept: "Remove", is_destructive: true) {
-            await Server.units.remove(@decision.seen)
-          }
+          is_sure = await dialog.confirm(
+            "Remove {unit.name}?",
+            detail: "It's out of the plant from today, and still counts on earlier days.",
+            accept: "Remove",
+            is_destructive: true,
+          )
+          if is_sure { await Server.units.remove(@decision.seen) }
         }
       >
         <Icon name={icons.trash}/>
@@ -96,6 +100,7 @@ view NewUnit(stage: Stage, on.close) {
       }
     >
       <h2>"Add a unit to {stage.label}"</h2>
+      <p class="muted">"It counts from today. Earlier days stay as they were."</p>
       <Field label="Name" name="name" required autocomplete="off"/>
       <Field label="Capacity, in m³ a day" name="capacity" inputmode="numeric" required/>
       <footer>
@@ -119,6 +124,7 @@ view UnitEditor(unit: Unit, capacity: Volume, on.close) {
       }
     >
       <h2>"Edit {unit.name}"</h2>
+      <p class="muted">"A new capacity counts from today. A new name applies to every day."</p>
       <Field label="Name" value={edit @draft.name} required autocomplete="off"/>
       <Field
         label="Capacity, in m³ a day"
