@@ -15,7 +15,7 @@ import ./scenes {
 }
 
 // What the chart says of each of these days' output.
-fn outputs(tab: BrowserTab, first: Int, last: Int) -> List<Int?> {
+pub fn outputs(tab: BrowserTab, first: Int, last: Int) -> List<Int?> {
   march_days(first, last).days().map(day => {
     label = tab.attribute(css("#day-{day}"), "aria-label") else panic("the day isn't shown")
     (try label.cut_text("output ").1).cut(' ').0.to_int()

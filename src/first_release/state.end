@@ -1,0 +1,2 @@
+
+3473308079 13791 23 2 4823

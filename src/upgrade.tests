@@ -1,0 +1,32 @@
+// first_release/ is the data folder that the first release left after a scene on 1 March 2027, in
+// which `set_up_plant` was called, and Ivy's job on Pump A was approved for 1–3 March.
+import test_tabs { css }
+import server/scenarios { kill, move_clock, start }
+import ./account { signed_in }
+import ./main
+import ./past { outputs }
+import ./scenes { plan_of, set_capacity }
+
+const first_release = embed "first_release/"
+
+test "a plant that the first release saved has always had its units, and keeps its history"
+    with scenarios, test_tabs {
+  paths = first_release.map(((name, _)) => Text("data/{name}"))
+  files = List.filled_by(paths.size, i => (paths[i][..], first_release[i].1))
+  scenarios.run(main.main, autostart: false, files: files, () => {
+    move_clock(24h * 5)
+    start([])
+    manager = signed_in("manager")
+    set_capacity(manager, "Pump B", 0)
+    if each(false, true) {
+      kill()
+      start([])
+    }
+
+    tab = manager.open_tab("/?offset=-6")
+    expect outputs(tab, 0, 6) == [100, 80, 80, 80, 100, 100, 80]
+    tab.visit("/shutdowns/{plan_of(manager).shutdowns[0].id}")
+    expect tab.texts(css(".history p"))
+      == ["Plant manager approved 1–3 Mar 2027", "ivy requested 1–3 Mar 2027"]
+  })
+}
