@@ -92,9 +92,16 @@ pub fn request(engineer: TestClient, unit_name: Str, first: Int, last: Int) -> T
 }
 
 pub fn move(engineer: TestClient, id: Str, first: Int) {
+  revise(engineer, id, job => Job { ..job, start: date_of(march(first)) })
+}
+
+pub fn switch_unit(engineer: TestClient, id: Str, unit_name: Str) {
+  revise(engineer, id, job => Job { ..job, unit_id: unit_named(engineer, unit_name).id })
+}
+
+pub fn revise(engineer: TestClient, id: Str, changed: fn(Job) -> Job) {
   Shutdown { job, status, .. } = shutdown_of(engineer, id)
-  change = Edit.of(job, Job { ..job, start: date_of(march(first)) })
-  _ = engineer.send(Server.shutdowns.revise(id, Seen.of(status), change))
+  _ = engineer.send(Server.shutdowns.revise(id, Seen.of(status), Edit.of(job, changed(job))))
 }
 
 // The call that approves a shutdown, as this person sees it now.
