@@ -47,7 +47,7 @@ fn event(tx: Tx, deed: Deed, saved: SavedShutdown, reason: Str) -> SavedEvent {
 // The newest comes first.
 export query of_shutdown(user: User, db: State, id: Text) -> List<Entry> {
   access.readable(db, user).history.all().under(id).reversed().map(row => {
-    SavedEvent { at, user_id, deed, days, reason } = row.value()
+    SavedEvent { at, user_id, deed, days, reason, unit_id: _ } = row.value()
     Entry { id: row.key().1, at, person: account.name_of(db, user_id), deed, days, reason }
   })
 }

@@ -99,7 +99,7 @@ pub fn keeps_past_capacities(was: SavedUnit?, now: SavedUnit?, today: Day) -> Bo
 // Whether an entry in a shutdown's history is a true account of how its row changed.
 pub fn describes(event: SavedEvent, was: SavedShutdown?, now: SavedShutdown?) -> Bool {
   saved = now else return false
-  if event.days != saved.job.days() { return false }
+  if event.days != saved.job.days() or event.unit_id != saved.job.unit_id { return false }
 
   earlier = was else {
     // The example's jobs are requested and approved in one change.

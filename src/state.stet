@@ -60,8 +60,15 @@ pub ShutdownIndexes is store.Indexes<Text, SavedShutdown> {
   }
 }
 
-// `days` are the shutdown's, just after the deed.
-pub data SavedEvent { at: Moment, user_id: Text, deed: Deed, days: Span, reason: Text }
+// `days` and `unit_id` are the shutdown's, just after the deed. The first release saved no unit.
+pub data SavedEvent {
+  at: Moment,
+  user_id: Text,
+  deed: Deed,
+  days: Span,
+  reason: Text,
+  unit_id: Text? = none,
+}
 
 // Everyone who has been invited may see all of these rows, so no table is private.
 pub type State {

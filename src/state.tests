@@ -44,13 +44,23 @@ fn pump_job(first: Int, status: Status) -> SavedShutdown {
 fn tenth_of_march() -> Moment { date_of(march(10)).start_of_day() }
 
 fn entry(deed: Deed, days: Span) -> SavedEvent {
-  SavedEvent { at: tenth_of_march(), user_id: "ann", deed, days, reason: "It's needed." }
+  SavedEvent {
+    at: tenth_of_march(),
+    user_id: "ann",
+    deed,
+    days,
+    reason: "It's needed.",
+    unit_id: "pump",
+  }
 }
 
 // Saves a row as a fair change has to, with a new revision and an entry in its history.
 fn record(edit db: State, id: Str, row: SavedShutdown, deed: Deed) {
   db.shutdowns.put(id, SavedShutdown { ..row, revision: 1 })
-  db.history.insert((id, "2"), entry(deed, row.job.days()))
+  db.history.insert((id, "2"), SavedEvent {
+    ..entry(deed, row.job.days()),
+    unit_id: row.job.unit_id,
+  })
 }
 
 // Returns the name of the first rule that this edit breaks, when Ann makes it in this role.
@@ -273,12 +283,14 @@ test "each change to a shutdown is in its own history, and raises its revision" 
   }) == "each change to a shutdown raises its revision"
 }
 
-test "an entry can't name another person, time or dates, or leave out a reason" {
+test "an entry can't name another person, time, dates or unit, or leave out the unit or a reason" {
   honest = entry(:declined, march_days(12, 14))
   untrue = each(
     SavedEvent { ..honest, user_id: "bo" },
     SavedEvent { ..honest, at: honest.at - 1h },
     SavedEvent { ..honest, days: march_days(12, 13) },
+    SavedEvent { ..honest, unit_id: "intake" },
+    SavedEvent { ..honest, unit_id: none },
     SavedEvent { ..honest, reason: " " },
   )
 
