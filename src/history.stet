@@ -6,7 +6,16 @@ import ./access
 import ./account
 import ./state { SavedEvent, SavedShutdown, State }
 
-pub data Entry { key id: Text, at: Moment, person: Text, deed: Deed, days: Span, reason: Text }
+// `unit` is the latest name of the unit that the job was then on, if that was recorded.
+pub data Entry {
+  key id: Text,
+  at: Moment,
+  person: Text,
+  deed: Deed,
+  days: Span,
+  unit: Text?,
+  reason: Text,
+}
 
 // No shutdown's history is shorter than it was, and it's longer if the shutdown has changed.
 pub spec fn records_changes(before: State, after: State) -> Bool {
@@ -41,13 +50,15 @@ pub fn save(
 }
 
 fn event(tx: Tx, deed: Deed, saved: SavedShutdown, reason: Str) -> SavedEvent {
-  SavedEvent { at: tx.now, user_id: tx.user_id, deed, days: saved.job.days(), reason }
+  (days, unit_id) = (saved.job.days(), saved.job.unit_id)
+  SavedEvent { at: tx.now, user_id: tx.user_id, deed, days, reason, unit_id }
 }
 
 // The newest comes first.
 export query of_shutdown(user: User, db: State, id: Text) -> List<Entry> {
   access.readable(db, user).history.all().under(id).reversed().map(row => {
-    SavedEvent { at, user_id, deed, days, reason, unit_id: _ } = row.value()
-    Entry { id: row.key().1, at, person: account.name_of(db, user_id), deed, days, reason }
+    SavedEvent { at, user_id, deed, days, reason, unit_id } = row.value()
+    unit = unit_id.map(it => db.units.get(it)?.name else panic("a removed unit keeps its row"))
+    Entry { id: row.key().1, at, person: account.name_of(db, user_id), deed, days, unit, reason }
   })
 }

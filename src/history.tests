@@ -38,9 +38,9 @@ test "the manager approves and then withdraws, and the engineer sees why"
     office.click(css("dialog button.danger"))
     expect becomes_true(15s, () => workshop.is_visible("The minister is visiting."))
     expect workshop.texts(css(".history p")) == [
-      "Plant manager withdrew the approval for 3–5 Mar 2027",
-      "Plant manager approved 3–5 Mar 2027",
-      "ivy requested 3–5 Mar 2027",
+      "Plant manager withdrew the approval for 3–5 Mar 2027 on Pump A",
+      "Plant manager approved 3–5 Mar 2027 on Pump A",
+      "ivy requested 3–5 Mar 2027 on Pump A",
     ]
   })
 }

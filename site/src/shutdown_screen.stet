@@ -131,7 +131,11 @@ view History(entries: [Entry]) {
     <ol class="history">
       for entry in entries {
         <li>
-          <p><strong>{entry.person}</strong> " {entry.deed.label} {span_text(entry.days)}"</p>
+          <p>
+            <strong>{entry.person}</strong>
+            " {entry.deed.label} {span_text(entry.days)}"
+            if entry.unit is some(name) { " on {name}" }
+          </p>
           if not entry.reason.is_empty() { <q class="note">{entry.reason}</q> }
           <small class="muted"><RelativeTime at={entry.at} is_past={true}/></small>
         </li>
