@@ -1,6 +1,6 @@
 // The figures here are worked out by hand, for `small_plant` in share/output.tests.
 import test_tabs { BrowserTab, css }
-import server/scenarios { wait }
+import server/scenarios { move_clock, wait }
 import ../share/plant { Volume }
 import ../share/roles { Role }
 import ./account { signed_in }
@@ -194,6 +194,21 @@ test "only the eight soonest jobs are pointed out" with scenarios, test_tabs {
     expect jobs.size == 8
       and jobs[0] == "Train 2 · 2 Mar 2027"
       and jobs[7] == "Train 2 · 9 Mar 2027"
+  })
+}
+
+test "lapsed requests don't hide a job that could save water" with scenarios, test_tabs {
+  play(() => {
+    (manager, ivy, sam) = set_up_team()
+    for _ in 0..8 { _ = request(ivy, "Pump A", 1, 1) }
+    _ = (approved(manager, sam, "Train 1", 20, 22), request(ivy, "Pump B", 10, 12))
+    move_clock(48h)
+    tab = manager.open_tab("/")
+    titles = tab.texts(css(".prompts a"))
+    expect titles[0] == "Service Pump B" and titles[1..] == List<Text>.filled(7, "Service Pump A")
+    advice = tab.texts(css(".advice"))
+    expect advice[0] == "Save 60 m³ on 20–22 Mar 2027."
+    expect advice[1..].all(it => it.starts_with("Its start has gone by."))
   })
 }
 
