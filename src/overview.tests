@@ -209,6 +209,7 @@ test "lapsed requests don't hide a job that could save water" with scenarios, te
     advice = tab.texts(css(".advice"))
     expect advice[0] == "Save 60 m³ on 20–22 Mar 2027."
     expect advice[1..].all(it => it.starts_with("Its start has gone by."))
+    expect tab.is_visible("There may be older ones too.")
   })
 }
 

@@ -1,6 +1,6 @@
 // What the overview asks people to act on.
 import ../../share/appraisal
-import ../../share/calendar { Span }
+import ../../share/calendar { Day, Span }
 import ../../share/plan { Plan }
 import ../../share/shadow
 import ../../share/shutdown { Shutdown }
@@ -35,12 +35,18 @@ data Prompt { planned: Shutdown, advice: Text }
 
 const max_prompts = 8
 
-// An engineer gets their own stage's jobs, and anyone else gets every stage's. The soonest come
+// The soonest come first. Those whose start has gone by come after all the others, the latest
 // first.
+fn prompt_order(planned: Shutdown, today: Day) -> (Bool, Int) {
+  wait = planned.job.days().first - today
+  (wait < 0, wait.abs())
+}
+
+// An engineer gets their own stage's jobs, and anyone else gets every stage's.
 fn first_prompts(current: Plan) -> List<Prompt> {
   own_stage = current.role.stage()
   var prompts = List<Prompt>()
-  for planned in current.shutdowns.sorted_by(it => it.job.start) {
+  for planned in current.shutdowns.sorted_by(it => prompt_order(it, current.today)) {
     if prompts.size == max_prompts { break }
     is_theirs = own_stage is none or own_stage == planned.stage
     if is_theirs
@@ -70,7 +76,13 @@ pub view WorthALook(current: Plan) {
       </div>
     }
     if @prompts.size == max_prompts {
-      <small class="muted">"These are the soonest. There may be more."</small>
+      <small class="muted">
+        if @prompts[max_prompts - 1].planned.job.days().first < current.today {
+          "There may be older ones too."
+        } else {
+          "These are the soonest. There may be more."
+        }
+      </small>
     }
   </article>
 }
