@@ -24,6 +24,21 @@ test "a shutdown shows its cost, its shelter and better dates" with scenarios, t
   })
 }
 
+test "a shadow that several jobs cast together names them, wherever its saving is shown"
+    with scenarios, test_tabs {
+  play(() => {
+    (manager, ivy, sam) = set_up_team()
+    add_unit(manager, :intake, "Pump D", 40)
+    _ = (approved(manager, ivy, "Pump A", 10, 12), approved(manager, ivy, "Pump B", 10, 12))
+    id = request(sam, "Train 1", 10, 12)
+    tab = sam.open_tab(each("/shutdowns/{id}", "/approvals", "/shutdowns/{id}/edit"))
+    expect tab.texts(css(".cost > *")) == ["Costs 15 m³", "The shadow saves 60 m³"]
+    expect tab.texts(css("[aria-label='In the shadow of these together'] a"))
+      == ["Service Pump A", "Service Pump B"]
+    expect tab.count(css("[aria-label='In the shadow of']")) == 0
+  })
+}
+
 test "the manager approves and then withdraws, and the engineer sees why"
     with scenarios, test_tabs {
   play(() => {
