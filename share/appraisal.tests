@@ -1,5 +1,6 @@
 import ./calendar { date_of, march, march_days }
-import ./output { small_plant }
+import ./output { always, small_plant }
+import ./plant { Volume }
 import ./shutdown { Status }
 
 // A job whose id is its unit's, and whose window is the whole of March.
@@ -57,7 +58,51 @@ data Booking { unit: UnitNumber, first: DayOfMonth, is_approved: Bool }
 
 fn Booking.saved(self, id: Str) -> Shutdown {
   status: Status = if @is_approved { :approved } else { :requested }
-  Shutdown { ..job(small_plant([]).units[@unit].id, @first, @first + 1, status), id }
+  unit = copy small_plant([]).units[@unit]
+  Shutdown { ..job(unit.id, @first, @first + 1, status), id, stage: unit.stage }
+}
+
+// Intake can spare Pump A or Pump B here, so it takes both to cast a shadow.
+fn plan_with_small_pumps(shutdowns: List<Shutdown>) -> Plan {
+  var current = plan_with(shutdowns)
+  for at, capacity in [Volume(20), 20, 80] { current.units[at].capacities = always(capacity) }
+  current
+}
+
+fn loss_beside(others: List<Shutdown>, own: Shutdown, days: Span) -> Int {
+  appraise(plan_with_small_pumps(others), Outage { unit_id: own.job.unit_id, days }, "").quote.loss
+}
+
+test "a saving names the jobs that each cast its shadow, or else all that do so together" (
+  own: Booking,
+  pumps: (DayOfMonth, DayOfMonth),
+  more: (Booking, Booking),
+) {
+  planned = own.saved("own")
+  others = [
+    Booking { unit: 0, first: pumps.0, is_approved: true }.saved("a"),
+    Booking { unit: 1, first: pumps.1, is_approved: true }.saved("b"),
+    more.0.saved("c"),
+    more.1.saved("d"),
+  ].list()
+
+  days = planned.job.days()
+  singly =
+    others.filter(it => loss_beside([copy it], planned, days) < loss_beside([], planned, days))
+  cheaper_days = days.days()
+    .map(day => Span.starting(day, 1))
+    .filter(day => loss_beside(others, planned, day) < loss_beside([], planned, day))
+  together = others.filter(it => {
+    it.status == :approved
+      and it.stage != planned.stage
+      and cheaper_days.any(day => it.job.days().covers(day))
+  })
+
+  found = appraise(plan_with_small_pumps(others + [copy planned]), planned.job.outage(), "own")
+  expect (found.saved > 0) == not found.shelter.is_empty()
+  if found.saved > 0 {
+    expect found.shelter == if singly.is_empty() { together } else { singly }
+  }
 }
 
 test "the rivals of new dates are the requests that the manager would then have to choose between" (
