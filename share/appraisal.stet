@@ -2,15 +2,22 @@
 import ./calendar { Day, Span }
 import ./cost { Quote }
 import ./model { Price }
-import ./output { Outage }
+import ./output { Outage, Schedule }
 import ./plan { Plan }
 import ./shadow
 import ./shutdown { Job, Length, Shutdown }
 import ./wording
 
 // `problem` says why it couldn't be approved, and is empty if it could. `shelter` has the approved
-// jobs whose shadow it's in, and `saved` is the water that they save it.
-pub data Appraisal { quote: Quote, saved: Int, shelter: List<Shutdown>, problem: Text }
+// jobs whose shadow it's in, and `saved` is the water that they save it. `is_joint` says that they
+// only do so together.
+pub data Appraisal {
+  quote: Quote,
+  saved: Int,
+  shelter: List<Shutdown>,
+  is_joint: Bool,
+  problem: Text,
+}
 
 // What an outage really costs, with the whole plan counted. The code looks at fewer days.
 pub spec fn true_price(current: Plan, outage: Outage, own_id: Str) -> Price {
@@ -36,16 +43,28 @@ pub fn appraise(current: Plan, outage: Outage, own_id: Str) -> Appraisal {
   alone = shadow.loss_alone(others, outage)
   saved = shadow.saving(others, outage)
   proof model.same_saving(others, current.whole(own_id), outage.unit_id, outage.days)
-  shelter = current.approved_during(outage.days).filter(other => {
+  casters = current.approved_during(outage.days).filter(other => {
     with_other = others.without_outages().with_outage(other.job.outage())
     saved > 0 and other.id != own_id and cost.quote(with_other, outage).loss < alone
   })
+
+  is_joint = saved > 0 and casters.is_empty()
+  shelter = if is_joint { joint_casters(current, others, outage) } else { casters }
 
   stopped = others.with_outage(outage)
   prove model.meets_demand(stopped, outage.days, none)
     == model.meets_demand(others, outage.days, some(outage.unit_id))
   problem = wording.demand_problem(stopped, outage.days)
-  Appraisal { quote, saved, shelter, problem }
+  Appraisal { quote, saved, shelter, is_joint, problem }
+}
+
+// The other stages' approved jobs that share a day on which the outage costs less than usual.
+fn joint_casters(current: Plan, others: Schedule, outage: Outage) -> List<Shutdown> {
+  stage = current.units.first_where(unit => unit.id == outage.unit_id)?.stage
+  cheaper_days = outage.days.days().filter(day => shadow.saving_on(others, outage.unit_id, day) > 0)
+  current.approved_during(outage.days).filter(other => {
+    other.stage != stage and cheaper_days.any(day => other.job.days().has(day))
+  })
 }
 
 pub fn quote_for(current: Plan, planned: Shutdown) -> Quote {

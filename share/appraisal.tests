@@ -100,6 +100,7 @@ test "a saving names the jobs that each cast its shadow, or else all that do so 
 
   found = appraise(plan_with_small_pumps(others + [copy planned]), planned.job.outage(), "own")
   expect (found.saved > 0) == not found.shelter.is_empty()
+  expect found.is_joint == (found.saved > 0 and singly.is_empty())
   if found.saved > 0 {
     expect found.shelter == if singly.is_empty() { together } else { singly }
   }
@@ -168,4 +169,18 @@ test "a search counts a shadow that began before its window, and not the job's o
   search = Search { own_id: "pump a", unit_id: "pump a", length: 2, window: march_days(4, 7) }
   expect search.quotes(current).map(it => it.loss) == [20, 40, 40]
   expect Search { ..search, own_id: "" }.quotes(current).map(it => it.loss) == [20, 20, 0]
+}
+
+test "a joint shadow leaves out the job itself, requests, and work on days that are no cheaper" {
+  // Of the job's two days, Pumps A and B are both down only on the first.
+  current = plan_with_small_pumps([
+    Booking { unit: 0, first: 1, is_approved: true }.saved("a"),
+    Booking { unit: 1, first: 1, is_approved: true }.saved("b"),
+    Booking { unit: 0, first: 3, is_approved: true }.saved("later"),
+    Booking { unit: 2, first: 1, is_approved: false }.saved("waiting"),
+    Booking { unit: 5, first: 2, is_approved: true }.saved("own"),
+  ])
+
+  found = appraise(current, Outage { unit_id: "train 1", days: march_days(2, 3) }, "own")
+  expect (found.saved, found.is_joint, ids(found.shelter)) == (20, true, ["a", "b"])
 }

@@ -110,6 +110,14 @@ pub fn Schedule.full_output(self, day: Day) -> Int {
   @output_without(day, [])
 }
 
+// The additional water that's lost on a day by stopping a unit.
+pub fn Schedule.loss(self, unit_id: Text, day: Day) -> Int {
+  claim result == model.loss(self, day, unit_id)
+
+  down = @units_down(day)
+  @output_without(day, down) - @output_without(day, down + [unit_id])
+}
+
 // What stopping a unit would cost on a day if nothing else were shut down.
 pub fn Schedule.usual_loss(self, unit_id: Text, day: Day) -> Int {
   claim result == model.loss(model.untouched(self), day, unit_id)

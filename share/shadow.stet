@@ -21,11 +21,15 @@ pub fn loss_alone(schedule: Schedule, outage: Outage) -> Int {
 pub fn saving(schedule: Schedule, outage: Outage) -> Int {
   claim result == model.saving(schedule, outage.unit_id, outage.days)
 
-  stopped = schedule.with_outage(outage)
-  outage.days.days().sum(day => {
-    loss = schedule.output(day) - stopped.output(day)
-    max(0, schedule.usual_loss(outage.unit_id, day) - loss)
-  })
+  outage.days.days().sum(day => saving_on(schedule, outage.unit_id, day))
+}
+
+// How much less than usual it costs to stop a unit on a day, or 0 if it's no cheaper.
+pub fn saving_on(schedule: Schedule, unit_id: Text, day: Day) -> Int {
+  claim result
+    == max(0, model.loss(model.untouched(schedule), day, unit_id) - model.loss(schedule, day, unit_id))
+
+  max(0, schedule.usual_loss(unit_id, day) - schedule.loss(unit_id, day))
 }
 
 // The shadows that a unit could use, so not those where it's down already or demand would be

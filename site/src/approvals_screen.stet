@@ -5,7 +5,7 @@ import ../../share/shutdown { Shutdown }
 import ../../share/wording { water }
 import ../../src/overview
 import ./decisions { ManagerButtons }
-import ./job_parts { CostLine, JobLink, RelatedJobs, better_text }
+import ./job_parts { CostLine, JobLink, RelatedJobs, Shelter, better_text }
 import ./layout { Shell }
 
 view ApprovalsScreen() at "/approvals" in Shell {
@@ -47,7 +47,7 @@ view Request(current: Plan, request: Shutdown) {
         <p class="status primary">{better_text(better)}</p>
       }
       <div class="columns">
-        <RelatedJobs current={current} heading="In the shadow of" jobs={@found.shelter}/>
+        <Shelter current={current} found={@found}/>
         <RelatedJobs
           current={current}
           heading="Can't be approved along with"

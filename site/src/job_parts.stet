@@ -42,6 +42,14 @@ pub view CostLine(found: Appraisal) {
   </p>
 }
 
+pub view Shelter(current: Plan, found: Appraisal) {
+  <RelatedJobs
+    current={current}
+    heading={if found.is_joint { "In the shadow of these together" } else { "In the shadow of" }}
+    jobs={found.shelter}
+  />
+}
+
 // Other jobs that matter to the one that's shown. This draws nothing if there are none.
 pub view RelatedJobs(current: Plan, heading: Str, jobs: [Shutdown]) {
   if jobs.is_empty() { return }

@@ -9,7 +9,7 @@ import ../../src/history { Entry }
 import ../../src/overview
 import ./decisions { EngineerButtons, ManagerButtons }
 import ./job_chart { JobChart, weeks_around }
-import ./job_parts { CostLine, PhaseBadge, RelatedJobs, better_text }
+import ./job_parts { CostLine, PhaseBadge, RelatedJobs, Shelter, better_text }
 import ./layout { Shell }
 
 view ShutdownScreen(id: Text) at "/shutdowns/{id}" in Shell {
@@ -91,7 +91,7 @@ view Effect(current: Plan, planned: Shutdown) {
       shown={weeks_around(@outage.days)}
     />
     <div class="columns">
-      <RelatedJobs current={current} heading="In the shadow of" jobs={@found.shelter}/>
+      <Shelter current={current} found={@found}/>
       <RelatedJobs
         current={current}
         heading="Its shadow shelters"

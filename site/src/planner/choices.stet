@@ -44,9 +44,9 @@ pub view Suggestions(
 
 fn reason(current: Plan, outage: Outage, own_id: Str) -> Text {
   found = appraisal.appraise(current, outage, own_id)
+  if found.is_joint { return "In the shadow of several jobs together" }
   units = Set.of(found.shelter.map(it => current.unit_name(it.job.unit_id))).keys()
   if not units.is_empty() { return "In the shadow of {listed(units)}" }
-  if found.saved > 0 { return "In the shadow of several jobs together" }
   if found.quote.loss == 0 { "The stage has capacity to spare" } else { "No shadow on these days" }
 }
 

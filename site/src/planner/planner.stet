@@ -8,7 +8,7 @@ import ../../../share/shadow
 import ../../../share/shutdown { Job }
 import ../../../share/wording { span_text }
 import ../job_chart { JobChart }
-import ../job_parts { CostLine, RelatedJobs }
+import ../job_parts { CostLine, RelatedJobs, Shelter }
 import ../layout { Field }
 import ./choices { CostCalendar, Suggestions }
 
@@ -126,6 +126,8 @@ view Outcome(current: Plan, outage: Outage, own_id: Str) {
 
   <h2>{span_text(outage.days)}</h2>
   <CostLine found={@found}/>
+  // A suggestion names the units whose shadow it's in, unless it takes several jobs together.
+  if @found.is_joint { <Shelter current={current} found={@found}/> }
   if not @found.problem.is_empty() {
     <p class="alert warning">"As things stand, these dates can't be approved. {@found.problem}"</p>
   }
