@@ -1,9 +1,10 @@
 import test_tabs
-import server/scenarios
+import server/scenarios { move_clock }
+import ../share/plant { Stage }
 import ./account { signed_in }
 import ./main { play }
 import ./people { invited }
-import ./scenes { plan_of, set_demand }
+import ./scenes { add_unit, plan_of, remove_unit, set_demand }
 
 const not_empty = "The example can only be loaded into an empty plant."
 
@@ -23,6 +24,37 @@ test "the example doesn't overwrite real demand" with scenarios {
     manager = signed_in("manager")
     set_demand(manager, 1, 1, 70)
     expect manager.send(Server.example.load()) fails e and e.message == not_empty
+  })
+}
+
+test "the manager is warned that the example stays, and can back out" with scenarios, test_tabs {
+  play(() => {
+    manager = signed_in("manager")
+    (empty, tab) = (plan_of(manager), manager.open_tab("/"))
+    tab.click("Load an example plant")
+    expect tab.is_visible("It can't be removed, so a real plant will need a fresh installation.")
+    if each(true, false) { tab.click("Cancel") } else { tab.press("escape") }
+    expect plan_of(manager) == empty and tab.is_visible("The plant has no units yet")
+
+    tab.click("Load an example plant")
+    tab.click("Load it")
+    expect plan_of(manager).units.size == 15
+  })
+}
+
+test "the example can follow units that were removed, and leaves their days alone"
+    with scenarios, test_tabs {
+  play(() => {
+    manager = signed_in("manager")
+    for stage in Stage.all { add_unit(manager, stage, stage.label, 50) }
+    move_clock(24h)
+    expect manager.send(Server.example.load()) fails e and e.message == not_empty
+    for stage in Stage.all { remove_unit(manager, stage.label) }
+    tab = manager.open_tab("/?offset=-1")
+    tab.click("Load an example plant")
+    tab.click("Load it")
+    expect tab.is_visible("Mon 1 Mar 2027: output 50 m³, demand not entered")
+    expect tab.is_visible("Tue 2 Mar 2027: output 300,000 m³, demand 228,000 m³")
   })
 }
 

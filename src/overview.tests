@@ -78,6 +78,7 @@ test "an empty plant offers the example to the manager alone" with scenarios, te
     expect visitor.is_visible("The plant has no units yet")
     expect not visitor.is_visible("Load an example plant")
     office.click("Load an example plant")
+    office.click("Load it")
     expect figures(office) == ["300,000 m³", "870,000 m³", "360,000 m³", "0"]
   })
 }

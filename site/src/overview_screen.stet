@@ -1,5 +1,6 @@
 // The first screen: what the plant will make in the coming weeks, and why.
 import icons { Icon }
+import widgets/dialog
 import ../../share/calendar { Day, Span, horizon }
 import ../../share/output { Schedule }
 import ../../share/plan { Plan }
@@ -154,7 +155,18 @@ view FirstSteps(current: Plan) {
     <div class="row">
       <a class="button primary" href="/plant">"Add the units"</a>
       if current.demand.is_empty() {
-        <button on.click={await Server.example.load()}>"Load an example plant"</button>
+        <button
+          on.click={
+            is_sure = await dialog.confirm(
+              "Load an example plant?",
+              detail: "It can't be removed, so a real plant will need a fresh installation.",
+              accept: "Load it",
+            )
+            if is_sure { await Server.example.load() }
+          }
+        >
+          "Load an example plant"
+        </button>
       }
     </div>
     if current.demand.is_empty() {
