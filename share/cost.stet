@@ -13,11 +13,13 @@ pub spec fn Quote.price(self) -> Price { Price { days: @days, loss: @loss, verdi
 
 data DayEffect { loss: Int, is_short: Bool, has_demand: Bool }
 
-fn effect(schedule: Schedule, stopped: Schedule, day: Day) -> DayEffect {
+fn effect(schedule: Schedule, unit_id: Text, day: Day) -> DayEffect {
+  (output, left) = schedule.output_before_and_after(unit_id, day)
+  demand = schedule.demand.get(day)
   DayEffect {
-    loss: schedule.output(day) - stopped.output(day),
-    is_short: stopped.shortfall(day) > 0,
-    has_demand: schedule.demand.has(day),
+    loss: output - left,
+    is_short: demand is some(wanted) and left < wanted,
+    has_demand: demand is not none,
   }
 }
 
@@ -31,8 +33,7 @@ fn effects(schedule: Schedule, outage: Outage) -> List<DayEffect> {
       and it.has_demand == schedule.demand.has(day)
   }
 
-  stopped = schedule.with_outage(outage)
-  outage.days.days().map(day => effect(schedule, stopped, day))
+  outage.days.days().map(day => effect(schedule, outage.unit_id, day))
 }
 
 fn add_up(days: Span, daily: [DayEffect]) -> Quote {
@@ -77,7 +78,7 @@ pub fn quote(schedule: Schedule, outage: Outage) -> Quote {
   daily = effects(schedule, outage)
   proof adds_up_to_price(schedule, outage, daily)
   prove every day in outage.days.first..=outage.days.last {
-    daily[day - outage.days.first] == effect(schedule, schedule.with_outage(outage), day)
+    daily[day - outage.days.first] == effect(schedule, outage.unit_id, day)
   }
 
   add_up(outage.days, daily)

@@ -110,12 +110,12 @@ pub fn Schedule.full_output(self, day: Day) -> Int {
   @output_without(day, [])
 }
 
-// The additional water that's lost on a day by stopping a unit.
-pub fn Schedule.loss(self, unit_id: Text, day: Day) -> Int {
-  claim result == model.loss(self, day, unit_id)
+// A day's output as it is, and with one more unit stopped.
+pub fn Schedule.output_before_and_after(self, unit_id: Text, day: Day) -> (Int, Int) {
+  claim result == (model.output(self, day, none), model.output(self, day, some(unit_id)))
 
   down = @units_down(day)
-  @output_without(day, down) - @output_without(day, down + [unit_id])
+  (@output_without(day, down), @output_without(day, down + [unit_id]))
 }
 
 // What stopping a unit would cost on a day if nothing else were shut down.

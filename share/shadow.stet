@@ -26,10 +26,13 @@ pub fn saving(schedule: Schedule, outage: Outage) -> Int {
 
 // How much less than usual it costs to stop a unit on a day, or 0 if it's no cheaper.
 pub fn saving_on(schedule: Schedule, unit_id: Text, day: Day) -> Int {
-  claim result
-    == max(0, model.loss(model.untouched(schedule), day, unit_id) - model.loss(schedule, day, unit_id))
+  claim result == max(
+    0,
+    model.loss(model.untouched(schedule), day, unit_id) - model.loss(schedule, day, unit_id),
+  )
 
-  max(0, schedule.usual_loss(unit_id, day) - schedule.loss(unit_id, day))
+  (output, left) = schedule.output_before_and_after(unit_id, day)
+  max(0, schedule.usual_loss(unit_id, day) - (output - left))
 }
 
 // The shadows that a unit could use, so not those where it's down already or demand would be
