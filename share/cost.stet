@@ -66,21 +66,19 @@ proof fn adds_up_to_price(schedule: Schedule, outage: Outage, daily: [DayEffect]
 
 pub fn quote(schedule: Schedule, outage: Outage) -> Quote {
   claim result.days == outage.days
-  claim result.loss == outage.days.days()
-    .sum(day => schedule.output(day) - schedule.with_outage(outage).output(day))
-  claim (result.verdict == :fits) == schedule.with_outage(outage).meets_demand(outage.days)
-  claim (result.verdict == :short) == any day in outage.days.days() {
-    schedule.demand.get(day) is some(wanted) and schedule.with_outage(outage).output(day) < wanted
+  claim result.loss == range_list(outage.days.first, outage.days.last + 1).sum(
+    day => model.output(schedule, day, none) - model.output(schedule, day, some(outage.unit_id))
+  )
+  claim (result.verdict == :fits) == model.meets_demand(schedule, outage.days, some(outage.unit_id))
+  claim (result.verdict == :short) == any day in outage.days.first..=outage.days.last {
+    schedule.demand.get(day) is some(wanted)
+      and model.output(schedule, day, some(outage.unit_id)) < wanted
   }
 
   claim result.price() == model.price(schedule, outage.unit_id, outage.days)
 
   daily = effects(schedule, outage)
   proof adds_up_to_price(schedule, outage, daily)
-  prove every day in outage.days.first..=outage.days.last {
-    daily[day - outage.days.first] == effect(schedule, outage.unit_id, day)
-  }
-
   add_up(outage.days, daily)
 }
 

@@ -3,7 +3,7 @@
 import ./calendar { Day, Span }
 import ./cost { Verdict }
 import ./output { Schedule }
-import ./plant { Stage }
+import ./plant { Stage, Unit }
 
 pub spec fn is_down(schedule: Schedule, unit_id: Str, day: Day) -> Bool {
   any outage in schedule.outages {
@@ -19,6 +19,16 @@ pub spec fn agree(a: Schedule, b: Schedule, days: Span) -> Bool {
   }
 }
 
+// The last capacity that a unit was given by this day. It passes nothing if it has none.
+pub spec fn unit_capacity(unit: Unit, day: Day) -> Int {
+  claim result >= 0
+
+  match unit.capacities.changes.last_where(change => change.day <= day) {
+    some(change) => change.capacity else 0
+    none => unit.capacities.original else 0
+  }
+}
+
 // Whether no unit has been given a capacity for this day or an earlier one.
 pub spec fn is_blank(schedule: Schedule, day: Day) -> Bool {
   every unit in schedule.units {
@@ -31,10 +41,7 @@ pub spec fn is_blank(schedule: Schedule, day: Day) -> Bool {
 pub spec fn capacity(schedule: Schedule, stage: Stage, day: Day, also_down: Text?) -> Int {
   schedule.units.sum(unit => {
     is_working = also_down != unit.id and not is_down(schedule, unit.id, day)
-    match unit.capacities.on(day) {
-      some(volume) if unit.stage == stage and is_working => Int(volume)
-      else => 0
-    }
+    if unit.stage == stage and is_working { unit_capacity(unit, day) } else { 0 }
   })
 }
 

@@ -115,7 +115,12 @@ pub fn Schedule.output_before_and_after(self, unit_id: Text, day: Day) -> (Int, 
   claim result == (model.output(self, day, none), model.output(self, day, some(unit_id)))
 
   down = @units_down(day)
-  (@output_without(day, down), @output_without(day, down + [unit_id]))
+  more_down = down + [unit_id]
+  prove every id: Text {
+    more_down.has(id) == (id == unit_id or model.is_down(self, id, day))
+  }
+
+  (@output_without(day, down), @output_without(day, more_down))
 }
 
 // What stopping a unit would cost on a day if nothing else were shut down.

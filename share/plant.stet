@@ -1,5 +1,6 @@
 // The plant: its three stages, and the units that work side by side in each.
 import ./calendar { Day }
+import ./model
 
 pub table Stage | label: Str {
   intake        | "Intake"
@@ -63,4 +64,8 @@ pub data Unit { key id: Text, stage: Stage, name: UnitName, capacities: Capaciti
 pub fn Unit.is_removed(self) -> Bool { @capacities.latest() is none }
 
 // What it can pass on a day if it's working, which is nothing if the plant didn't have it then.
-pub fn Unit.capacity(self, day: Day) -> Int { @capacities.on(day) else 0 }
+pub fn Unit.capacity(self, day: Day) -> Int {
+  claim result == model.unit_capacity(self, day)
+
+  @capacities.on(day) else 0
+}

@@ -57,6 +57,11 @@ fn unit_id(stage: Stage, number: Int) -> Text { "{stage.name}-{number}" }
 
 fn add_units(edit db: State, stage: Stage, kind: Str, count: Int, capacity: Volume, today: Day) {
   for number in 1..=count {
+    invariant every id: Text {
+      (was, now) = (old db.units.row(id), db.units.row(id))
+      identical(now, was) or (was is none and rules.keeps_past_capacities(none, now, today))
+    }
+
     db.units.insert(
       unit_id(stage, number),
       SavedUnit.added(stage, "{kind} {number}", capacity, today),

@@ -126,6 +126,7 @@ view Outcome(current: Plan, outage: Outage, own_id: Str) {
 
   <h2>{span_text(outage.days)}</h2>
   <CostLine found={@found}/>
+
   // A suggestion names the units whose shadow it's in, unless it takes several jobs together.
   if @found.is_joint { <Shelter current={current} found={@found}/> }
   if not @found.problem.is_empty() {
