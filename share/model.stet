@@ -29,12 +29,14 @@ pub spec fn unit_capacity(unit: Unit, day: Day) -> Int {
   }
 }
 
-// Whether no unit has been given a capacity for this day or an earlier one.
+// Whether a unit has been given a capacity for this day or an earlier one.
+pub spec fn was_added(unit: Unit, day: Day) -> Bool {
+  unit.capacities.original is not none
+    or any change in unit.capacities.changes { change.day <= day and change.capacity is not none }
+}
+
 pub spec fn is_blank(schedule: Schedule, day: Day) -> Bool {
-  every unit in schedule.units {
-    unit.capacities.original is none
-      and every change in unit.capacities.changes { change.day > day or change.capacity is none }
-  }
+  every unit in schedule.units { not was_added(unit, day) }
 }
 
 // `also_down` is the id of one more unit to leave out.
@@ -97,6 +99,17 @@ pub spec fn saved_by_sharing(schedule: Schedule, day: Day) -> Int {
     + lost_to_stage(schedule, day, :filtering)
     + lost_to_stage(schedule, day, :salt_removal)
     - lost_to_shutdowns(schedule, day)
+}
+
+// Whether a day has the same output, limiting stages, demand and losses in two schedules.
+pub spec fn is_same_day(a: Schedule, b: Schedule, day: Day) -> Bool {
+  is_blank(a, day) == is_blank(b, day)
+    and a.demand.get(day) == b.demand.get(day)
+    and output(a, day, none) == output(b, day, none)
+    and every stage: Stage {
+      capacity(a, stage, day, none) == capacity(b, stage, day, none)
+        and capacity(untouched(a), stage, day, none) == capacity(untouched(b), stage, day, none)
+    }
 }
 
 // What a Quote should say.
@@ -203,4 +216,60 @@ pub proof fn shaded_day_saves(schedule: Schedule, unit_id: Text, days: Span, day
   claim saving(schedule, unit_id, days) > 0
 
   prove range_list(days.first, days.last + 1)[day - days.first] == day
+}
+
+pub spec fn is_same_unit(a: Unit, b: Unit, day: Day) -> Bool {
+  (a.id, a.stage) == (b.id, b.stage)
+    and unit_capacity(a, day) == unit_capacity(b, day)
+    and was_added(a, day) == was_added(b, day)
+}
+
+// Whether `later` has each of the units as it was on this day, and otherwise only ones added since.
+pub spec fn has_same_units(earlier: [Unit], later: [Unit], day: Day) -> Bool {
+  earlier.all_distinct(unit => unit.id)
+    and later.all_distinct(unit => unit.id)
+    and (every a in earlier {
+      any b in later { is_same_unit(a, b, day) }
+    })
+    and every b in later {
+      not was_added(b, day) or any a in earlier { a.id == b.id }
+    }
+}
+
+pub proof fn same_units_same_day(a: Schedule, b: Schedule, day: Day) {
+  require has_same_units(a.units, b.units, day) and a.demand.get(day) == b.demand.get(day)
+  require every unit_id: Text { is_down(a, unit_id, day) == is_down(b, unit_id, day) }
+  claim is_same_day(a, b, day)
+
+  prove every stage: Stage {
+    capacity(a, stage, day, none) == capacity(b, stage, day, none)
+  } by {
+    same_total(a.units, b.units, a, stage, day)
+  }
+
+  prove every stage: Stage {
+    capacity(untouched(a), stage, day, none) == capacity(untouched(b), stage, day, none)
+  } by {
+    same_total(a.units, b.units, untouched(a), stage, day)
+  }
+}
+
+spec fn share_of(unit: Unit, schedule: Schedule, stage: Stage, day: Day) -> Int {
+  if unit.stage == stage and not is_down(schedule, unit.id, day) {
+    unit_capacity(unit, day)
+  } else {
+    0
+  }
+}
+
+// The induction takes one unit out of both lists.
+proof fn same_total(earlier: [Unit], later: [Unit], schedule: Schedule, stage: Stage, day: Day) {
+  require has_same_units(earlier, later, day)
+  claim earlier.sum(unit => share_of(unit, schedule, stage, day))
+    == later.sum(unit => share_of(unit, schedule, stage, day))
+
+  if earlier.size > 0 and later.find_where(it => it.id == earlier[0].id) is some(at) {
+    same_total(earlier[1..], later.without(at), schedule, stage, day)
+    sum_without(later, at, unit => share_of(unit, schedule, stage, day))
+  }
 }

@@ -213,19 +213,19 @@ test "whatever is done to the units, each day's figures come from that day's" (s
     }
 
     current = plan_of(manager)
-    for at, model in days {
+    for at, plain in days {
       (day, span) = (march(at + 1), march_days(at + 1, at + 1))
       schedule = current.approved(march_days(1, 31))
-      expect schedule.output(day) == model.output()
+      expect schedule.output(day) == plain.output()
       expect schedule.limiting_stages(day)
-        == Stage.all.filter(it => model.passes(it) == model.output())
-      expect schedule.shortfall(day) == max(0, 70 - model.output())
-      expect shadow.water_lost(schedule, span) == model.restarted().output() - model.output()
-      for index, unit in model.units {
+        == Stage.all.filter(it => plain.passes(it) == plain.output())
+      expect schedule.shortfall(day) == max(0, 70 - plain.output())
+      expect shadow.water_lost(schedule, span) == plain.restarted().output() - plain.output()
+      for index, unit in plain.units {
         unit_id = current.units.first_where(it => it.name == unit.name)?.id else panic("it's gone")
         found = appraisal.appraise(current, Outage { unit_id, days: span }, "")
-        expect found.quote.loss == model.loss(index)
-        expect found.saved == max(0, model.restarted().loss(index) - model.loss(index))
+        expect found.quote.loss == plain.loss(index)
+        expect found.saved == max(0, plain.restarted().loss(index) - plain.loss(index))
       }
     }
   })

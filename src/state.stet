@@ -9,6 +9,7 @@ import ../share/output { Schedule }
 import ../share/plant { Capacities, Stage, Unit, UnitName, Volume }
 import ../share/roles { Role }
 import ../share/shutdown { Deed, Job, Shutdown, Status }
+import ./past
 import ./rules
 
 // A form shows the message that follows each `where`.
@@ -321,6 +322,10 @@ pub State is saved_state.Stored {
     // Only the tests that break a rule on purpose skip this. package.stet stops the server from it.
     if not tx.skips_proof {
       proved require if before.is_valid() { after.is_valid() }
+
+      // Nothing changes the output, limiting stages or shortfall of a day that has gone by.
+      proof past.rules_keep_the_past(before, after, today)
+      proved require past.is_unchanged(before, after, today)
 
       // No engineer stops another team's unit or frees it, whatever the job is filed under.
       proved require if before.is_valid() and role != :manager {
