@@ -2,7 +2,7 @@
 import calls { Edit, Seen }
 import unicode
 import server/backend { Tx }
-import ../share/calendar
+import ../share/calendar { Day }
 import ../share/plant { Stage, Unit, UnitName, Volume }
 import ./access
 import ./state { SavedUnit, State }
@@ -11,7 +11,19 @@ import ./state { SavedUnit, State }
 // belong to another team.
 pub data UnitDetails { name: UnitName, capacity: Volume }
 
+spec fn is_set_from_today(db: State, tx: Tx, id: Str, capacity: Volume?) -> Bool {
+  db.units.row(id) is some(unit) and every day: Day {
+    if day >= calendar.day_at(tx.now) { unit.capacities.on(day) == capacity }
+  }
+}
+
 export mutation add(edit db: State, edit tx: Tx, stage: Stage, details: UnitDetails) -> Text {
+  claim if succeeds {
+    is_set_from_today(db, old tx, result, some(details.capacity))
+  }
+
+  claim if succeeds { db.units.differs_only_at(old db.units, result) }
+
   access.check_is_manager(tx, "change the units")
   id = tx.new_id()
   check_name_is_free(db, details.name, id)
@@ -26,6 +38,9 @@ export mutation update(
   id: Text,
   change: Edit<UnitDetails>,
 ) -> UnitDetails {
+  claim if succeeds { is_set_from_today(db, old tx, id, some(result.capacity)) }
+  claim db.units.differs_only_at(old db.units, id)
+
   unit = access.unit_to_change(db, tx, id)
   capacity = unit.capacities.latest() else panic("a removed unit can't be changed")
   details = change.over(UnitDetails { name: unit.name, capacity })
@@ -36,6 +51,9 @@ export mutation update(
 }
 
 export mutation remove(edit db: State, edit tx: Tx, seen: Seen<Unit>) {
+  claim if succeeds { is_set_from_today(db, old tx, seen.value.id, none) }
+  claim db.units.differs_only_at(old db.units, seen.value.id)
+
   id = seen.value.id
   unit = access.unit_to_change(db, tx, id)
   seen.check_unchanged(unit.with_id(id))
