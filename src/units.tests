@@ -1,3 +1,4 @@
+import tasks
 import test_tabs { BrowserTab, css }
 import server/scenarios { move_clock }
 import ./account { signed_in }
@@ -5,7 +6,8 @@ import ./main { play }
 import ./shutdowns
 import ./people { invited }
 import ./scenes {
-  approved, job_for, remove_unit, set_capacity, set_up_plant, set_up_team, unit_named,
+  approved, job_for, remove_unit, request, shutdown_of, plan_of, set_capacity, set_up_plant,
+  set_up_team, unit_named,
 }
 
 fn add_by_form(tab: BrowserTab, stage: Str, name: Str, capacity: Str) {
@@ -112,5 +114,33 @@ test "a unit isn't removed from a screen that shows an old capacity" with scenar
     seen = Seen.of(unit_named(manager, "Pump C"))
     set_capacity(manager, "Pump C", 50)
     expect manager.send(Server.units.remove(seen)) fails e and e.message.contains("has changed")
+  })
+}
+
+test "a canceled job isn't shown under its removed unit's name, which another may take"
+    with scenarios, test_tabs {
+  play(() => {
+    (manager, ivy, _) = set_up_team()
+    id = request(ivy, "Pump C", 3, 5)
+    ivy.send(Server.shutdowns.cancel(Seen.of(shutdown_of(ivy, id))))
+    remove_unit(manager, "Pump C")
+    tab = ivy.open_tab("/shutdowns/{id}")
+    expect tab.is_visible("Removed unit · 3–5 Mar 2027")
+    expect tab.texts(css(".history p"))[0] == "ivy canceled 3–5 Mar 2027 on Pump C"
+  })
+}
+
+test "of a unit's removal and a request for it at once, just one succeeds" with scenarios {
+  play(() => {
+    (manager, ivy, _) = set_up_team()
+    removal = Server.units.remove(Seen.of(unit_named(manager, "Pump C")))
+    asking = Server.shutdowns.request(job_for(ivy, "Pump C", 3, 5))
+    simulate(only: [], () => {
+      (removed, asked) = tasks.all(() => manager.post_call(removal), () => ivy.post_call(asking))
+      expect removed.contains("has shutdowns") != asked.contains("has been removed")
+    })
+
+    current = plan_of(ivy)
+    expect current.present_units().size == 6 + current.shutdowns.size
   })
 }
