@@ -1,24 +1,27 @@
 # Notes
 
 ## Open questions for the owner
-None.
+- Should "The shadow saves" count the days on which a job's own unit is already stopped? It does, as it always has, since the ticket only moves the names. So case 5's job says that the shadow saves 40 m³, above "Already stopped for". "Its shadow shelters" still names a job on the same unit, too.
+- Should an overrun that hasn't started keep a real breakdown of its unit from being reported? It does, since a unit has one open breakdown at most. The engineer has to take the overrun back first.
 
 ## Rules that must always hold
-1. A day's output is the smallest of the three stages' total working capacities, from the units that the plant had that day. A unit that two jobs stop at once is only counted once.
-2. No shutdown is approved if output would fall below demand on any of its days, counting everything that's already approved. So nothing is approved on a day that's already short, even if it costs no water, or on a day that has no demand.
+1. A day's output is the smallest of the three stages' total working capacities, from the units that the plant had that day. A unit that's stopped twice, by jobs or breakdowns, is only counted once.
+2. No shutdown is approved if output would fall below demand on any of its days, counting the breakdowns and everything that's already approved. So nothing is approved on a day that's already short, even if it costs no water, or on a day that has no demand.
 3. Only a stage's own engineers move, edit or cancel its shutdowns. Nobody else plans one either, apart from the examples that the manager can load into an empty plant.
 4. Only the manager approves or declines a shutdown, enters demand, or changes the plant's units.
 5. An approval is for one unit and its dates. A shutdown that's moved or shortened has to be approved again, unless it's ended early.
-6. Nothing that anyone does changes the output, limiting stages or shortfall of a day that has gone by. It keeps its units and their capacities, its approved shutdowns and its demand.
+6. Nothing that anyone does changes the output, limiting stages or shortfall of a day that has gone by. It keeps its units and their capacities, its approved shutdowns, its breakdowns and its demand.
 7. The first dates that an engineer is offered lose the least additional water of any in the job's window that don't fall below demand.
-8. Each change to a shutdown is recorded in its history, and each new entry names the unit that the job was then on. No entry is ever edited or removed.
+8. Each change to a shutdown is recorded in its history, and each new entry names the unit that the job was then on. Each change to a breakdown is recorded too, with its dates. No entry is ever edited or removed.
+9. A reported unit counts as down on every day from its first up to today, until its own stage's engineer closes the breakdown. Nobody else reports or changes one.
+10. A unit has one open breakdown at most, and can't be removed while it has one. A closed breakdown never changes.
 
 ## Who may see and do what
 | Person | Sees | Does |
 |-|-|-|
 | Visitor | The sign-in form | Nothing. People join only by the manager's invitation |
-| Observer | The whole plan: units, demand, shutdowns and their history | Nothing |
-| Engineer, of one stage | The same | Plans, moves, edits and cancels that stage's shutdowns, and ends one early |
+| Observer | The whole plan: units, demand, shutdowns, breakdowns and their history | Nothing |
+| Engineer, of one stage | The same | Plans, moves, edits and cancels that stage's shutdowns, and ends one early. Reports and follows up that stage's breakdowns |
 | Plant manager | The same, and people's email addresses | Enters units and demand, approves, declines, withdraws an approval, invites people and gives roles |
 
 ## Other rules that a user would notice
@@ -27,26 +30,38 @@ None.
 - A shutdown takes one unit out for 1 to 90 whole days. Shutdowns and demand can be entered from today to 730 days ahead.
 - A day's demand can be changed, but not cleared.
 - Each job has a window, from its earliest start to its deadline, and its dates have to be inside that.
-- Only approved shutdowns count toward output, costs and suggestions. The overview can also show what the waiting requests would do.
+- Only approved shutdowns and breakdowns count toward output, costs and suggestions. The overview can also show what the waiting requests would do.
 - A job's cost is the output without it, less the output with it, over all its days. So two jobs that shelter each other can each cost nothing, while together they cost water.
 - Of dates that cost the same, those whose demand has been entered come first, and then the earliest. Later suggestions don't overlap earlier ones.
 - A day with no demand entered doesn't count as below demand. The cheapest dates come first even if they can't be approved yet, which is said wherever they're offered.
-- "The shadow saves" adds up the days on which a job costs less than usual. A day on which it costs more takes nothing off that.
-- "In the shadow of" names the jobs that would each lower the cost by themselves. If the shadow saves water and there's no such job, "In the shadow of these together" names every approved job of another stage that shares one of the cheaper days. The planner shows that list too.
+- "The shadow saves" adds up the days on which a job costs less than usual, which is with nothing down. A day on which it costs more takes nothing off that.
+- "In the shadow of" names the jobs and breakdowns on other units that would each lower the cost by themselves. If there's none, "In the shadow of these together" names every approved job and breakdown of another stage that shares one of the cheaper days, leaving out days on which the unit is already stopped. The planner shows the list too, if it's the second kind or has a breakdown in it.
+- "Already stopped for" names every approved job and breakdown on the job's own unit that shares one of its days.
 - An engineer may ask for dates that can't be approved yet, and is warned.
 - Changing only a job's title, note or window keeps its approval. Saving a declined job asks again.
-- Once an approved shutdown's first day has gone by, it can only be ended early, which makes today its last day. If it overruns, the engineer plans another on the same unit.
+- Once an approved shutdown's first day has gone by, it can only be ended early, which makes today its last day. If it overruns, the engineer reports that.
 - The manager gives a reason for declining a job or withdrawing its approval.
 - A canceled shutdown stays in the list, and can't be brought back.
-- A unit stays in its stage, and can be removed only while it has no shutdowns but canceled ones. A removed unit has no lane, and its canceled jobs are listed under "Removed unit".
+- A unit stays in its stage, and can be removed only while it has no open breakdown, and no shutdowns but canceled ones. A removed unit has no lane, and its canceled jobs are listed under "Removed unit".
 - Adding a unit, removing one or changing a capacity takes effect from today, today included. Of several changes on one day, the last counts. A removed unit still counts on its earlier days.
 - Units that the first release saved count as always having had the capacity that it saved.
 - Days before the plant had any unit are blank, with no output or limiting stage. They add to no total and are never short, even if they have a demand. Until the first unit is added, that includes today and the days ahead. If every unit is removed later, the days from then on make nothing.
 - Demand may be raised, a capacity lowered or a unit removed, even if the approved plan then falls short. Approvals stand, and Overview, Demand and Plant warn everyone of the short days.
 - A unit's new name applies to every day. The history names a unit by its latest name, even after it's removed. Entries that the first release saved name no unit.
-- "Saved by sharing days" is how much more would be lost if each stage had its shutdowns on days of its own.
+- "Saved by sharing days" is how much more would be lost if each stage had its shutdowns and breakdowns on days of its own.
 - An approval is stopped once if the job has changed or got dearer while the manager's screen was showing it, or if that screen is out of date.
 - No two units have the same name, but a removed unit's name is free again.
 - The overview points out at most eight jobs that should move, the soonest first. Declined and lapsed jobs whose start has gone by come after all the others, the latest start first.
 - The example can be loaded only while there are no units and no demand. It stays for good, so the manager is asked to confirm, and is told that a real plant will need a fresh installation.
-- When stages tie for the smallest capacity, all of them are named as limiting.
+- When stages tie for the smallest capacity, all of them are named as limiting. The band under the chart gives their initials, which its legend explains.
+- A breakdown's report says what happened, in up to 80 characters, and its expected last day down. It starts today, needs no approval, and is never refused for demand. Its form shows which of its days would be short.
+- An overrun is a breakdown that starts the day after a job's last. It's reported while the job is under way, also says what happened, and stands whatever later happens to the job.
+- The expected last day can be changed. It can't be put before today or the first day, or more than 730 days ahead. Saving the same day again records nothing.
+- An open breakdown counts through its expected last day or today, whichever is later. Past the expected day, it's "Overdue".
+- From its first day on, "Back in service" closes a breakdown, with today as its last day down. Until its first day has gone by it can be taken back, which closes it, and it then never counts.
+- An action on a breakdown, or a report of an overrun, is refused if the breakdown or the job has changed since the screen showed it.
+- Approvals stand after a report. The warning of short days names the breakdowns on those days.
+- "Lost to breakdowns" is the output with every unit working, less the output with only the breakdowns counted. "Lost to shutdowns" is whatever more the shutdowns lose.
+- The overview lists the open breakdowns, overdue ones first, then by first day. The Breakdowns screen has the closed ones too.
+- A closed breakdown keeps its days after its unit is removed, and names it as in "Train 2 (removed)".
+- The day's panel says "broken down" of a unit that has both a breakdown and a shutdown.
