@@ -18,13 +18,14 @@ form:has(> .planner) { max-width: none }
 .suggestion strong { font-size: 1.125rem }
 .suggestion small:not(.warning) { color: var(--muted-foreground) }
 
-.months { display: grid; grid-template-columns: repeat(auto-fit, minmax(17rem, 1fr)); gap: 1rem 1.5rem; max-height: 38rem; overflow-y: auto }
+.months { display: grid; grid-template-columns: repeat(auto-fit, minmax(min(19rem, 100%), 1fr)); gap: 1rem 1.5rem; max-height: 38rem; overflow-y: auto }
 .month-grid { max-width: 32rem; display: grid; grid-template-columns: repeat(7, minmax(0, 1fr)); gap: 2px; align-content: start }
 .month-grid h3 { grid-column: 1 / -1; font-size: .875rem }
 .month-grid > small { text-align: center; font-size: .6875rem; color: var(--muted-foreground) }
-button.price { display: grid; place-content: center; gap: 0; height: 2.4rem; text-align: center; line-height: 1.15; border-radius: 5px }
+button.price { display: grid; place-content: center; gap: 0; height: 2.6rem; text-align: center; line-height: 1.15; border-radius: 5px }
 button.price span { font-size: .8125rem; font-weight: 600 }
 button.price small { font-size: .6875rem; color: inherit }
+button.price.too-low small { font-size: .625rem; line-height: 1; white-space: normal }
 button.price:enabled:hover { filter: brightness(.94) }
 .price.outside span { font-weight: 400 }
 .price.no-cost { color: #fff; background: #177a45 }

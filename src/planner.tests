@@ -68,7 +68,8 @@ test "the calendar prices each start in the window, and marks those that fall sh
     tab.type("Days", "2")
     tab.type("Deadline", "2027-03-10")
     expect tab.texts(css("button.price small"))
-      == ["40", "20", "0", "20", "40", "short", "short", "40"]
+      == ["40", "20", "0", "20", "40", "misses demand", "misses demand", "40"]
+    expect tab.texts(css(".legend li:has(.too-low)")) == ["Demand would be missed"]
     expect tab.texts(css(".no-cost span")) == ["4"]
       and tab.texts(css(".reduced span")) == ["3", "5"]
 

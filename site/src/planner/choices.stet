@@ -77,7 +77,7 @@ pub view CostCalendar(quotes: [Quote], usual: Int, chosen: Span?, on.pick: Day) 
     <li><i class="price no-cost"></i>"No water"</li>
     <li><i class="price reduced"></i>"Less than usual"</li>
     <li><i class="price full"></i>"Full cost"</li>
-    <li><i class="price too-low"></i>"Below demand"</li>
+    <li><i class="price too-low"></i>"Demand would be missed"</li>
   </ul>
 }
 
@@ -96,7 +96,7 @@ view DayCell(date: time.Date, offered: Quote?, usual: Int, ...button) {
     <span>"{date.day}"</span>
     if offered is some(quote) {
       <small>
-        if quote.verdict is :short { "short" } else { {rounded(quote.loss)} }
+        if quote.verdict is :short { "misses demand" } else { {rounded(quote.loss)} }
       </small>
     }
   </button>
