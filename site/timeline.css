@@ -50,13 +50,15 @@
 .days button { flex: 1; min-width: 0; height: 100%; border-radius: 0 }
 .days button:hover { background: color-mix(in srgb, var(--foreground) 7%, transparent) }
 
-.limits { height: 1.6rem }
+/* Tied stages stack up in a narrow run. One that has no room for a letter has only its color and tooltip. */
+.limits { height: 2.1rem }
 .limit {
-  align-content: center; overflow: hidden; text-overflow: ellipsis; text-align: center;
-  font-size: .75rem; color: var(--stage); background: color-mix(in srgb, var(--stage) 10%, var(--card));
+  container-type: inline-size; display: flex; flex-wrap: wrap; place-content: center; column-gap: .3em;
+  font-size: .6875rem; line-height: 1; color: var(--stage); background: color-mix(in srgb, var(--stage) 10%, var(--card));
   border-inline: 1px solid var(--card); border-radius: 5px;
 }
 .limit.held-down { font-weight: 600; color: var(--card); background: var(--stage) }
+@container (width < 4px) { .limit abbr { visibility: hidden } }
 
 .stage-name { position: sticky; left: 0; width: fit-content; margin: .7rem 0 .2rem; font-size: inherit; font-weight: 600; color: var(--stage) }
 .unit-lane { height: calc(var(--rows) * 1.5rem + 1px); border-top: 1px solid color-mix(in srgb, var(--border) 60%, transparent) }
@@ -76,6 +78,7 @@
 .legend { display: flex; flex-wrap: wrap; gap: .3rem 1.1rem; margin: 0; padding: 0; font-size: .75rem; color: var(--muted-foreground) }
 .legend li { display: flex; align-items: center; gap: .4rem; margin: 0 }
 .legend i { width: 1rem; height: .7rem; border-radius: 2px }
+.legend b { width: 1rem; text-align: center; color: var(--card); background: var(--stage); border-radius: 3px }
 .legend .output { height: 0; border-top: 3px solid var(--water) }
 .legend .demand { height: 0; border-top: 2px dashed var(--foreground); border-radius: 0 }
 .legend .lost { background: var(--lost) }

@@ -43,7 +43,9 @@ test "the chart draws output and demand, and names each limiting stage" with sce
     output_line = tab.attribute(css(".output-line"), "d") else ""
     expect output_line.starts_with("M0 0.0h1V50.0h1V50.0h1V62.5h1V62.5h1V62.5h1V0.0h1")
     expect tab.attribute(css(".demand-line"), "d") == "M0 75.0h1{"V75.0h1".repeat(30)}"
-    expect tab.texts(css(".limit")) == ["Salt removal", "Intake", "Salt removal", "Salt removal"]
+    expect tab.texts(css(".limit")) == ["S", "I", "S", "S"]
+    expect tab.texts(css(".initials li"))
+      == ["Limiting stage:", "I Intake", "F Filtering", "S Salt removal"]
     expect tab.attribute(css(".limit.intake"), "data-tip") == "Intake, 2–3 Mar 2027"
   })
 }

@@ -3,7 +3,8 @@ import calls { Seen }
 import test_tabs { BrowserTab, css }
 import server/scenarios { wait }
 import ./main { play }
-import ./scenes { approved, request, set_up_team, shutdown_of }
+import ./people { invited }
+import ./scenes { approved, request, set_capacity, set_up_team, shutdown_of }
 import ./shutdowns
 
 // The days of March that each matching element lies over, when six weeks are shown from the 1st.
@@ -52,5 +53,29 @@ test "days that have gone by offer no shadow, and their requests aren't waiting"
     tab = ivy.open_tab("/?offset=-2")
     expect days_under(tab, "[aria-label='Bank 1'] .shadow") == [(3, 6)]
     expect tab.count(css("nav .badge")) == 0
+  })
+}
+
+test "the band's initials fit a run of one day, even if all three stages tie"
+    with scenarios, test_tabs {
+  play(() => {
+    (manager, ivy, sam) = set_up_team()
+    set_capacity(manager, "Train 1", 20)
+    set_capacity(manager, "Train 2", 80)
+    for (engineer, unit) in [
+      (ivy, "Pump A"),
+      (invited("flo", :filtering_engineer).0, "Bank 1"),
+      (sam, "Train 1"),
+    ] {
+      _ = approved(manager, engineer, unit, 4, 4)
+    }
+
+    tab = manager.open_tab(each("/", "/?is_quarter=true"))
+    expect tab.texts(css(".held-down abbr")) == ["I", "F", "S"]
+    run = tab.bounding_box(css(".held-down"))
+    for letter in tab.bounding_boxes(css(".held-down abbr")) {
+      expect run.x <= letter.x and letter.x + letter.width <= run.x + run.width
+      expect run.y <= letter.y and letter.y + letter.height <= run.y + run.height
+    }
   })
 }

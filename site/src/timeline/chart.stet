@@ -50,7 +50,7 @@ pub view OutputChart(
         class.held-down={run.is_held_down}
         data-tip="{stages_text(run.stages)}, {span_text(run.days)}"
       >
-        <span>{stages_text(run.stages)}</span>
+        for stage in run.stages key stage { <abbr>{initial(stage)}</abbr> }
       </Stretch>
     }
   </Lane>
@@ -130,6 +130,9 @@ fn describe(day: Day, points: [Point]) -> Text {
   "{day_text(day)}: output {water(point.output)}, demand {demand}"
 }
 
+// A run may be just a day wide, which has no room for a name.
+fn initial(stage: Stage) -> Str { stage.label.first_bytes(1) }
+
 data LimitRun { days: Span, stages: List<Stage>, is_held_down: Bool }
 
 fn limit_runs(points: [Point]) -> List<LimitRun> {
@@ -161,5 +164,11 @@ pub view ChartLegend(added: Str?, children: view()) {
     if added is some(label) { <li><i class="added"></i>{label}</li> }
     <li><i class="short"></i>"Below demand"</li>
     children()
+  </ul>
+  <ul class="legend initials">
+    <li>"Limiting stage:"</li>
+    for stage in Stage.all key stage {
+      <li class={stage.name}><b>{initial(stage)}</b>" {stage.label}"</li>
+    }
   </ul>
 }
