@@ -9,13 +9,14 @@ import ./shutdown { Job, Length, Shutdown }
 import ./wording
 
 // `problem` says why it couldn't be approved, and is empty if it could. `shelter` has the approved
-// jobs whose shadow it's in, and `saved` is the water that they save it. `is_joint` says that they
-// only do so together.
+// jobs whose shadow it's in, and `is_joint` says that they only cast it together. `on_own_unit` has
+// those that its unit is already stopped for. `saved` is the water that they all save it.
 pub data Appraisal {
   quote: Quote,
   saved: Int,
   shelter: List<Shutdown>,
   is_joint: Bool,
+  on_own_unit: List<Shutdown>,
   problem: Text,
 }
 
@@ -43,26 +44,39 @@ pub fn appraise(current: Plan, outage: Outage, own_id: Str) -> Appraisal {
   alone = shadow.loss_alone(others, outage)
   saved = shadow.saving(others, outage)
   proof model.same_saving(others, current.whole(own_id), outage.unit_id, outage.days)
-  casters = current.approved_during(outage.days).filter(other => {
+  beside = current.approved_during(outage.days).filter(other => other.id != own_id)
+  on_own_unit = beside.filter(other => other.job.unit_id == outage.unit_id)
+  casters = beside.filter(other => {
     with_other = others.without_outages().with_outage(other.job.outage())
-    saved > 0 and other.id != own_id and cost.quote(with_other, outage).loss < alone
+    saved > 0
+      and other.job.unit_id != outage.unit_id
+      and cost.quote(with_other, outage).loss < alone
   })
 
-  is_joint = saved > 0 and casters.is_empty()
-  shelter = if is_joint { joint_casters(current, others, outage) } else { casters }
+  shelter = if saved > 0 and casters.is_empty() {
+    joint_casters(beside, others, outage)
+  } else {
+    casters
+  }
+
+  is_joint = casters.is_empty() and not shelter.is_empty()
 
   stopped = others.with_outage(outage)
   prove model.meets_demand(stopped, outage.days, none)
     == model.meets_demand(others, outage.days, some(outage.unit_id))
   problem = wording.demand_problem(stopped, outage.days)
-  Appraisal { quote, saved, shelter, is_joint, problem }
+  Appraisal { quote, saved, shelter, is_joint, on_own_unit, problem }
 }
 
-// The other stages' approved jobs that share a day on which the outage costs less than usual.
-fn joint_casters(current: Plan, others: Schedule, outage: Outage) -> List<Shutdown> {
-  stage = current.units.first_where(unit => unit.id == outage.unit_id)?.stage
-  cheaper_days = outage.days.days().filter(day => shadow.saving_on(others, outage.unit_id, day) > 0)
-  current.approved_during(outage.days).filter(other => {
+// The other stages' jobs that share a day on which the outage costs less than usual, although its
+// unit is working.
+fn joint_casters(beside: [Shutdown], others: Schedule, outage: Outage) -> List<Shutdown> {
+  stage = others.units.first_where(unit => unit.id == outage.unit_id)?.stage
+  cheaper_days = outage.days.days().filter(day => {
+    not others.is_down(outage.unit_id, day) and shadow.saving_on(others, outage.unit_id, day) > 0
+  })
+
+  beside.filter(other => {
     other.stage != stage and cheaper_days.any(day => other.job.days().has(day))
   })
 }

@@ -87,11 +87,21 @@ test "a saving names the jobs that each cast its shadow, or else all that do so 
   ].list()
 
   days = planned.job.days()
-  singly =
-    others.filter(it => loss_beside([copy it], planned, days) < loss_beside([], planned, days))
+  same_unit = others.filter(it => {
+    it.status == :approved
+      and it.job.unit_id == planned.job.unit_id
+      and it.job.days().overlaps(days)
+  })
+
+  singly = others.filter(it => {
+    it.job.unit_id != planned.job.unit_id
+      and loss_beside([copy it], planned, days) < loss_beside([], planned, days)
+  })
+
   cheaper_days = days.days()
     .map(day => Span.starting(day, 1))
     .filter(day => loss_beside(others, planned, day) < loss_beside([], planned, day))
+    .filter(day => not same_unit.any(it => it.job.days().covers(day)))
   together = others.filter(it => {
     it.status == :approved
       and it.stage != planned.stage
@@ -99,10 +109,13 @@ test "a saving names the jobs that each cast its shadow, or else all that do so 
   })
 
   found = appraise(plan_with_small_pumps(others + [copy planned]), planned.job.outage(), "own")
-  expect (found.saved > 0) == not found.shelter.is_empty()
-  expect found.is_joint == (found.saved > 0 and singly.is_empty())
+  expect found.on_own_unit == same_unit
+  expect found.is_joint == (singly.is_empty() and not cheaper_days.is_empty())
   if found.saved > 0 {
+    expect not found.shelter.is_empty() or (cheaper_days.is_empty() and not same_unit.is_empty())
     expect found.shelter == if singly.is_empty() { together } else { singly }
+  } else {
+    expect found.shelter.is_empty()
   }
 }
 

@@ -39,6 +39,19 @@ test "a shadow that several jobs cast together names them, wherever its saving i
   })
 }
 
+test "a second job on a unit isn't said to be in that unit's shadow" with scenarios, test_tabs {
+  play(() => {
+    (manager, ivy, _) = set_up_team()
+    _ = approved(manager, ivy, "Pump A", 10, 12)
+    id = request(ivy, "Pump A", 11, 12)
+    tab = ivy.open_tab(each("/shutdowns/{id}", "/approvals", "/shutdowns/{id}/edit"))
+    expect tab.texts(css("[aria-label='Already stopped for'] small")) == ["Pump A · 10–12 Mar 2027"]
+    expect not tab.has_text(css("main"), "In the shadow of")
+    tab.visit("/new")
+    expect tab.texts(css(".suggestion small"))[0] == "Already stopped for Service Pump A"
+  })
+}
+
 test "the manager approves and then withdraws, and the engineer sees why"
     with scenarios, test_tabs {
   play(() => {

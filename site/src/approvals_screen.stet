@@ -5,7 +5,7 @@ import ../../share/shutdown { Shutdown }
 import ../../share/wording { water }
 import ../../src/overview
 import ./decisions { ManagerButtons }
-import ./job_parts { CostLine, JobLink, RelatedJobs, Shelter, better_text }
+import ./job_parts { AlreadyStopped, CostLine, JobLink, RelatedJobs, Shelter, better_text }
 import ./layout { Shell }
 
 view ApprovalsScreen() at "/approvals" in Shell {
@@ -48,6 +48,7 @@ view Request(current: Plan, request: Shutdown) {
       }
       <div class="columns">
         <Shelter current={current} found={@found}/>
+        <AlreadyStopped current={current} found={@found}/>
         <RelatedJobs
           current={current}
           heading="Can't be approved along with"

@@ -50,6 +50,10 @@ pub view Shelter(current: Plan, found: Appraisal) {
   />
 }
 
+pub view AlreadyStopped(current: Plan, found: Appraisal) {
+  <RelatedJobs current={current} heading="Already stopped for" jobs={found.on_own_unit}/>
+}
+
 // Other jobs that matter to the one that's shown. This draws nothing if there are none.
 pub view RelatedJobs(current: Plan, heading: Str, jobs: [Shutdown]) {
   if jobs.is_empty() { return }

@@ -9,7 +9,7 @@ import ../../src/history { Entry }
 import ../../src/overview
 import ./decisions { EngineerButtons, ManagerButtons }
 import ./job_chart { JobChart, weeks_around }
-import ./job_parts { CostLine, PhaseBadge, RelatedJobs, Shelter, better_text }
+import ./job_parts { AlreadyStopped, CostLine, PhaseBadge, RelatedJobs, Shelter, better_text }
 import ./layout { Shell }
 
 view ShutdownScreen(id: Text) at "/shutdowns/{id}" in Shell {
@@ -92,6 +92,7 @@ view Effect(current: Plan, planned: Shutdown) {
     />
     <div class="columns">
       <Shelter current={current} found={@found}/>
+      <AlreadyStopped current={current} found={@found}/>
       <RelatedJobs
         current={current}
         heading="Its shadow shelters"

@@ -47,6 +47,8 @@ fn reason(current: Plan, outage: Outage, own_id: Str) -> Text {
   if found.is_joint { return "In the shadow of several jobs together" }
   units = Set.of(found.shelter.map(it => current.unit_name(it.job.unit_id))).keys()
   if not units.is_empty() { return "In the shadow of {listed(units)}" }
+  titles = found.on_own_unit.map(it => Text(it.job.title))
+  if not titles.is_empty() { return "Already stopped for {listed(titles)}" }
   if found.quote.loss == 0 { "The stage has capacity to spare" } else { "No shadow on these days" }
 }
 

@@ -8,7 +8,7 @@ import ../../../share/shadow
 import ../../../share/shutdown { Job }
 import ../../../share/wording { span_text }
 import ../job_chart { JobChart }
-import ../job_parts { CostLine, RelatedJobs, Shelter }
+import ../job_parts { AlreadyStopped, CostLine, RelatedJobs, Shelter }
 import ../layout { Field }
 import ./choices { CostCalendar, Suggestions }
 
@@ -129,6 +129,7 @@ view Outcome(current: Plan, outage: Outage, own_id: Str) {
 
   // A suggestion names the units whose shadow it's in, unless it takes several jobs together.
   if @found.is_joint { <Shelter current={current} found={@found}/> }
+  <AlreadyStopped current={current} found={@found}/>
   if not @found.problem.is_empty() {
     <p class="alert warning">"As things stand, these dates can't be approved. {@found.problem}"</p>
   }
