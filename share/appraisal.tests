@@ -12,7 +12,14 @@ fn job(unit_id: Str, first: Int, last: Int, status: Status) -> Shutdown {
 
 fn plan_with(shutdowns: List<Shutdown>, today: Int = 1) -> Plan {
   plant = small_plant([])
-  Plan { today: march(today), role: :observer, units: plant.units, demand: plant.demand, shutdowns }
+  Plan {
+    today: march(today),
+    role: :observer,
+    units: plant.units,
+    demand: plant.demand,
+    shutdowns,
+    breakdowns: [],
+  }
 }
 
 fn ids(shutdowns: [Shutdown]) -> List<Text> { shutdowns.map(it => it.id) }

@@ -1,4 +1,5 @@
 // The whole plan, as the server sends it to the page.
+import ./breakdown { Breakdown }
 import ./calendar { Day, Span }
 import ./model
 import ./output { Schedule }
@@ -13,6 +14,7 @@ pub data Plan {
   units: List<Unit>,
   demand: Map<Day, Volume>,
   shutdowns: List<Shutdown>,
+  breakdowns: List<Breakdown>,
 }
 
 pub fn Plan.shutdown(self, id: Str) -> Shutdown? { @shutdowns.first_where(it => it.id == id) }
@@ -29,24 +31,32 @@ pub fn Plan.unit_name(self, id: Str) -> Text {
   @units.first_where(unit => unit.id == id and not unit.is_removed())?.name else "Removed unit"
 }
 
-// Everything that has been approved, on any day, apart from the shutdown whose id is `except`.
-// The claims about the page's figures go by this, and the server's schedule is proved to match it.
+// Whether a breakdown has a unit down on a day.
+pub spec fn Plan.is_broken(self, unit_id: Str, day: Day) -> Bool {
+  any it in @breakdowns { it.stops(unit_id, day, @today) }
+}
+
+// The breakdowns and everything that has been approved, on any day, apart from the shutdown whose
+// id is `except`. The claims about the page's figures go by this, and the server's schedule is
+// proved to match it.
 pub spec fn Plan.whole(self, except: Str) -> Schedule {
   // A request, a job that was declined or canceled, and the job's own old dates cast no shadow.
   claim every day: Day {
     every unit_id: Text {
-      model.is_down(result, unit_id, day) == any it in @shutdowns {
-        it.status == :approved and it.id != except and it.job.stops(unit_id, day)
-      }
+      model.is_down(result, unit_id, day)
+        == (@is_broken(unit_id, day) or any it in @shutdowns {
+          it.status == :approved and it.id != except and it.job.stops(unit_id, day)
+        })
     }
   }
 
   counted = @shutdowns.filter(it => it.status == :approved and it.id != except)
-  Schedule { units: @units, outages: counted.map(it => it.job.outage()), demand: @demand }
+  broken = @breakdowns.filter(it => it.counts()).map(it => it.outage(@today))
+  Schedule { units: @units, outages: counted.map(it => it.job.outage()) + broken, demand: @demand }
 }
 
-// The schedule that has been approved, apart from the shutdown whose id is `except`. It's only
-// right for these days, which keeps it small.
+// The breakdowns and the schedule that has been approved, apart from the shutdown whose id is
+// `except`. It's only right for these days, which keeps it small.
 pub fn Plan.approved(self, days: Span, except: Str = "") -> Schedule {
   claim model.agree(result, @whole(except), days)
 
@@ -59,13 +69,15 @@ pub fn Plan.approved(self, days: Span, except: Str = "") -> Schedule {
     if @demand.get(day) is some(volume) { demand[day] = volume }
   }
 
-  outages = @approved_during(days).filter(it => it.id != except).map(it => it.job.outage())
-  schedule = Schedule { units: @units, outages, demand }
+  planned = @approved_during(days).filter(it => it.id != except).map(it => it.job.outage())
+  broken = @breakdowns_during(days).map(it => it.outage(@today))
+  schedule = Schedule { units: @units, outages: planned + broken, demand }
   prove every day in days.first..=days.last {
     every unit_id: Text {
-      model.is_down(schedule, unit_id, day) == any it in @shutdowns {
-        it.status == :approved and it.id != except and it.job.stops(unit_id, day)
-      }
+      model.is_down(schedule, unit_id, day)
+        == (@is_broken(unit_id, day) or any it in @shutdowns {
+          it.status == :approved and it.id != except and it.job.stops(unit_id, day)
+        })
     }
   }
 
@@ -74,6 +86,10 @@ pub fn Plan.approved(self, days: Span, except: Str = "") -> Schedule {
 
 pub fn Plan.approved_during(self, days: Span) -> List<Shutdown> {
   @shutdowns.filter(it => it.status == :approved and it.job.days().overlaps(days))
+}
+
+pub fn Plan.breakdowns_during(self, days: Span) -> List<Breakdown> {
+  @breakdowns.filter(it => it.counts() and it.days_down(@today).overlaps(days))
 }
 
 // The requests that the manager could still approve, the soonest first.

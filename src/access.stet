@@ -28,13 +28,11 @@ pub fn unit_to_change(db: State, tx: Tx, id: Str) -> SavedUnit {
   db.present_unit(id) else fail calls.not_found("That unit has been removed.")
 }
 
-fn check_is_engineer_of(tx: Tx, stage: Stage) {
+fn check_is_engineer_of(tx: Tx, stage: Stage, deed: Str = "plan or change its shutdowns") {
   claim succeeds == (roles.with_rank(tx.role).stage() == stage)
 
   if roles.with_rank(tx.role).stage() != stage {
-    fail calls.forbidden(
-      "Only an engineer of the {stage.label} stage can plan or change its shutdowns."
-    )
+    fail calls.forbidden("Only an engineer of the {stage.label} stage can {deed}.")
   }
 }
 
@@ -53,4 +51,10 @@ pub fn own_shutdown(db: State, tx: Tx, id: Str) -> SavedShutdown {
 pub fn shutdown_to_decide(db: State, tx: Tx, id: Str) -> SavedShutdown {
   check_is_manager(tx, "approve or decline a shutdown")
   db.shutdowns.get(id) else fail calls.not_found("There's no such shutdown.")
+}
+
+pub fn unit_to_report(db: State, tx: Tx, id: Str) -> SavedUnit {
+  unit = db.present_unit(id) else fail calls.not_found("That unit has been removed.")
+  check_is_engineer_of(tx, unit.stage, "report its breakdowns")
+  unit
 }

@@ -7,7 +7,7 @@ import ./account { signed_in }
 import ./demand { DemandChange }
 import ./main { play }
 import ./people { invited }
-import ./scenes { request, set_up_plant, shutdown_of }
+import ./scenes { break_down, request, set_up_plant, shutdown_of }
 import ./units { UnitDetails }
 import ./shutdowns
 import ./example
@@ -21,6 +21,7 @@ test "each route keeps users apart" with scenarios {
     :shared("/_calls/overview/*"),
     :shared("/_calls/history/*"),
     :shared("/_calls/shutdowns/*"),  // A stage's engineers work on the same shutdowns.
+    :shared("/_calls/breakdowns/*"),
   ])
 }
 
@@ -50,7 +51,7 @@ const not_for_observers = """
   /_calls/overview/* /_calls/history/*
   """
 
-const not_for_engineers = "{not_for_observers} /_calls/shutdowns/*"
+const not_for_engineers = "{not_for_observers} /_calls/shutdowns/* /_calls/breakdowns/*"
 
 // This is called for each of two users, on one server.
 fn set_up_users(name: Str) -> Customer {
@@ -61,6 +62,7 @@ fn set_up_users(name: Str) -> Customer {
   (engineer, _) = invited("engineer-{name}", :intake_engineer)
   _ = manager.send(Server.units.add(:intake, UnitDetails { name, capacity: 10 }))
   _ = request(engineer, name, 3, 5)
+  _ = break_down(engineer, name, 3)
   unwanted = shutdown_of(engineer, request(engineer, name, 6, 7))
   engineer.send(Server.shutdowns.cancel(Seen.of(unwanted)))
   Customer {

@@ -2,7 +2,7 @@
 import calls { Seen }
 import server/backend { Tx }
 import ../share/appraisal
-import ../share/calendar
+import ../share/calendar { Day }
 import ../share/cost
 import ../share/model
 import ../share/output { Schedule }
@@ -23,7 +23,7 @@ export mutation approve(edit db: State, edit tx: Tx, seen: Seen<Shutdown>, loss:
   // It's accepted just when a screen that's up to date says that it fits, and at that screen's
   // cost.
   claim every shown: Plan {
-    if overview.is_up_to_date(shown, old db) {
+    if overview.is_up_to_date(shown, old db, calendar.day_at(old tx.now)) {
       price = appraisal.true_price(shown, seen.value.job.outage(), seen.value.id)
       succeeds
         == (roles.with_rank(old tx.role) == :manager
@@ -44,10 +44,11 @@ export mutation approve(edit db: State, edit tx: Tx, seen: Seen<Shutdown>, loss:
   }
 
   seen.check_unchanged(saved.with_id(id))
-  schedule = db.schedule()
+  today = calendar.day_at(tx.now)
+  schedule = db.schedule(today)
   current_loss = cost.quote(schedule, saved.job.outage()).loss
   prove every shown: Plan {
-    if overview.is_up_to_date(shown, db) {
+    if overview.is_up_to_date(shown, db, today) {
       appraisal.true_price(shown, saved.job.outage(), id)
         == model.price(schedule, saved.job.unit_id, saved.job.days())
     }
@@ -65,21 +66,22 @@ export mutation approve(edit db: State, edit tx: Tx, seen: Seen<Shutdown>, loss:
 // This judges the schedule with the shutdown already in it. A failure then undoes the edit.
 pub fn grant(edit db: State, edit tx: Tx, id: Str, saved: SavedShutdown) {
   claim every before: Schedule {
-    if (old db).is_scheduled_as(before) and (old db.shutdowns.row(id))?.status != :approved {
+    if (old db).is_scheduled_as(before, calendar.day_at(old tx.now))
+        and (old db.shutdowns.row(id))?.status != :approved {
       succeeds
         == (saved.job.days().first >= calendar.day_at(old tx.now)
           and model.price(before, saved.job.unit_id, saved.job.days()).verdict == :fits)
     }
   }
 
-  days = saved.job.days()
-  if days.first < calendar.day_at(tx.now) {
+  (days, today) = (saved.job.days(), calendar.day_at(tx.now))
+  if days.first < today {
     fail calls.invalid("Its start date has gone by, so its engineer has to move it first.")
   }
 
   history.save(edit db, edit tx, id, SavedShutdown { ..saved, status: :approved }, :approved)
-  schedule = db.schedule()
-  proof approval_adds_outage(old db, db, schedule, id, saved.job)
+  schedule = db.schedule(today)
+  proof approval_adds_outage(old db, db, schedule, id, saved.job, today)
   if not schedule.meets_demand(days) {
     fail calls.invalid("This can't be approved. {wording.demand_problem(schedule, days)}")
   }
@@ -108,14 +110,22 @@ export mutation decline(edit db: State, edit tx: Tx, seen: Seen<Shutdown>, reaso
 }
 
 // So judging the schedule after an approval is the same as pricing the job before it.
-proof fn approval_adds_outage(was: State, now: State, after: Schedule, id: Text, job: Job) {
+proof fn approval_adds_outage(
+  was: State,
+  now: State,
+  after: Schedule,
+  id: Text,
+  job: Job,
+  today: Day,
+) {
   require identical(now.units, was.units) and identical(now.demand, was.demand)
+  require identical(now.breakdowns, was.breakdowns)
   require now.shutdowns.differs_only_at(was.shutdowns, id) and now.has_saved(id, job, :approved)
-  require now.is_scheduled_as(after)
+  require now.is_scheduled_as(after, today)
 
   spec days = job.days()
   claim every before: Schedule {
-    if was.is_scheduled_as(before) and was.shutdowns.row(id)?.status != :approved {
+    if was.is_scheduled_as(before, today) and was.shutdowns.row(id)?.status != :approved {
       every day in days.first..=days.last {
         model.is_short(after, day, none) == model.is_short(before, day, some(job.unit_id))
       }

@@ -45,7 +45,7 @@ export mutation load(edit db: State, edit tx: Tx) {
   }
 
   // Each approval was checked as it was made. This shows the prover that no later one spoiled it.
-  schedule = db.schedule()
+  schedule = db.schedule(today)
   for saved in db.shutdowns.all().values() {
     if saved.status == :approved and not schedule.meets_demand(saved.job.days()) {
       panic("the example's approved jobs meet its demand")

@@ -1,10 +1,11 @@
-// Who did what to each shutdown.
+// Who did what to each shutdown and each breakdown.
 import server/backend { Tx, User }
+import ../share/breakdown { Step }
 import ../share/calendar { Span }
 import ../share/shutdown { Deed }
 import ./access
 import ./account
-import ./state { SavedEvent, SavedShutdown, State }
+import ./state { SavedBreakdown, SavedEvent, SavedShutdown, SavedStep, State }
 
 // `unit` is the latest name of the unit that the job was then on, if that was recorded.
 pub data Entry {
@@ -60,5 +61,22 @@ export query of_shutdown(user: User, db: State, id: Text) -> List<Entry> {
     SavedEvent { at, user_id, deed, days, reason, unit_id } = row.value()
     unit = unit_id.map(it => db.units.get(it)?.name else panic("a removed unit keeps its row"))
     Entry { id: row.key().1, at, person: account.name_of(db, user_id), deed, days, unit, reason }
+  })
+}
+
+// Every breakdown is added or changed by this, so that each step is recorded.
+pub fn save_breakdown(edit db: State, edit tx: Tx, id: Str, changed: SavedBreakdown, step: Step) {
+  db.breakdowns.put(id, SavedBreakdown { ..changed, revision: changed.revision + 1 })
+  entry = SavedStep { at: tx.now, user_id: tx.user_id, step, days: changed.days }
+  db.breakdown_history.insert((id, tx.new_id()), entry)
+}
+
+pub data StepEntry { key id: Text, at: Moment, person: Text, step: Step, days: Span }
+
+// The newest comes first.
+export query of_breakdown(user: User, db: State, id: Text) -> List<StepEntry> {
+  access.readable(db, user).breakdown_history.all().under(id).reversed().map(row => {
+    SavedStep { at, user_id, step, days } = row.value()
+    StepEntry { id: row.key().1, at, person: account.name_of(db, user_id), step, days }
   })
 }

@@ -11,7 +11,9 @@ pub spec fn is_unchanged(before: State, after: State, today: Day) -> Bool {
   every was: Schedule {
     every now: Schedule {
       every day: Day {
-        if before.is_scheduled_as(was) and after.is_scheduled_as(now) and day < today {
+        if before.is_scheduled_as(was, today)
+            and after.is_scheduled_as(now, today)
+            and day < today {
           model.is_same_day(was, now, day)
         }
       }
@@ -46,7 +48,9 @@ pub proof fn rules_keep_the_past(before: State, after: State, today: Day) {
   prove every was: Schedule {
     every now: Schedule {
       every day: Day {
-        if before.is_scheduled_as(was) and after.is_scheduled_as(now) and day < today {
+        if before.is_scheduled_as(was, today)
+            and after.is_scheduled_as(now, today)
+            and day < today {
           model.is_same_day(was, now, day)
         }
       }
@@ -97,7 +101,7 @@ proof fn same_units_down(
   day: Day,
 ) {
   require keeps_shutdowns(before, after, today) and day < today
-  require before.is_scheduled_as(was) and after.is_scheduled_as(now)
+  require before.is_scheduled_as(was, today) and after.is_scheduled_as(now, today)
   claim every unit_id: Text {
     model.is_down(was, unit_id, day) == model.is_down(now, unit_id, day)
   }

@@ -4,6 +4,7 @@ import server/http
 import ./account
 import ./account_mail
 import ./approvals
+import ./breakdowns
 import ./demand
 import ./example
 import ./history
@@ -25,6 +26,7 @@ pub fn config() -> http.Config {
 pub fn add(edit router: backend.Router) {
   account.add_routes(edit router)
   approvals.add_routes(edit router)
+  breakdowns.add_routes(edit router)
   demand.add_routes(edit router)
   example.add_routes(edit router)
   history.add_routes(edit router)

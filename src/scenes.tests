@@ -1,6 +1,7 @@
 // A small plant and its people, which most scenes start from.
 import calls { Edit, ExportCall, Seen }
 import server/scenarios { TestClient }
+import ../share/breakdown { Breakdown }
 import ../share/calendar { date_of, march }
 import ../share/cost
 import ../share/output { small_plant }
@@ -9,6 +10,7 @@ import ../share/plant { Stage, Unit, UnitName, Volume }
 import ../share/shutdown { Job, Shutdown }
 import ./account { signed_in }
 import ./approvals
+import ./breakdowns
 import ./people { invited }
 import ./shutdowns
 import ./units { UnitDetails }
@@ -121,4 +123,14 @@ pub fn approved(
   id = request(engineer, unit, first, last)
   manager.send(approval(manager, id))
   id
+}
+
+// Reports that a unit is down, and is expected to be through this day of March.
+pub fn break_down(engineer: TestClient, unit_name: Str, last: Int) -> Text {
+  unit_id = unit_named(engineer, unit_name).id
+  engineer.send(Server.breakdowns.report(unit_id, "{unit_name} tripped", date_of(march(last))))
+}
+
+pub fn breakdown_of(person: TestClient, id: Str) -> Breakdown {
+  plan_of(person).breakdowns.first_where(it => it.id == id) else panic("it isn't in the plan")
 }

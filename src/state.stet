@@ -3,6 +3,7 @@
 import server/members
 import server/saved_state
 import server/store
+import ../share/breakdown { Account, Breakdown, Standing, Step }
 import ../share/calendar { Day, Span, horizon }
 import ../share/model
 import ../share/output { Schedule }
@@ -71,6 +72,31 @@ pub data SavedEvent {
   unit_id: Text? = none,
 }
 
+pub data SavedBreakdown {
+  stage: Stage,
+  unit_id: Text,
+  account: Account,
+  days: Span,
+  standing: Standing = :open,
+  revision: Int = 0,
+}
+
+pub fn SavedBreakdown.with_id(self, id: Str) -> Breakdown {
+  SavedBreakdown { stage, unit_id, account, days, standing, revision } = self
+  Breakdown { id, stage, unit_id, account, days, standing, revision }
+}
+
+pub data BreakdownIndexes { open_on: store.Index<Text> }  // by unit id
+
+pub BreakdownIndexes is store.Indexes<Text, SavedBreakdown> {
+  fn add_keys(edit self, _id: Text, saved: SavedBreakdown) {
+    if saved.standing == :open { @open_on.add(saved.unit_id) }
+  }
+}
+
+// `days` are the breakdown's, just after the step.
+pub data SavedStep { at: Moment, user_id: Text, step: Step, days: Span }
+
 // Everyone who has been invited may see all of these rows, so no table is private.
 pub type State {
   pub names: store.Table<Text, UserName> = store.Table(),   // by user id
@@ -78,6 +104,9 @@ pub type State {
   pub demand: store.Table<Day, Volume> = store.Table(),
   pub shutdowns: store.Table<Text, SavedShutdown, store.InMemory, ShutdownIndexes> = store.Table(),
   pub history: store.Table<(Text, Text), SavedEvent> = store.Table(),  // by shutdown id, then age
+  pub breakdowns: store.Table<Text, SavedBreakdown, store.InMemory, BreakdownIndexes> =
+    store.Table(),
+  pub breakdown_history: store.Table<(Text, Text), SavedStep> = store.Table(),  // by id, then age
 }
 
 pub State is store.Tables
@@ -90,6 +119,14 @@ pub fn State.is_empty(self) -> Bool {
 pub fn State.present_unit(self, id: Str) -> SavedUnit? {
   unit = try @units.get(id)
   if unit.is_removed() { none } else { unit }
+}
+
+pub fn State.has_open_breakdown(self, unit_id: Str) -> Bool {
+  claim result == any id: Text {
+    @breakdowns.row(id) is some(saved) and saved.standing == :open and saved.unit_id == unit_id
+  }
+
+  @breakdowns.count_by(it => it.open_on, unit_id) > 0
 }
 
 pub fn State.unit_list(self) -> List<Unit> {
@@ -115,20 +152,43 @@ pub spec fn State.has_plant(self, units: [Unit], demand: Map<Day, Volume>) -> Bo
     and every day: Day { demand.get(day) == @demand.row(day) }
 }
 
-pub spec fn State.is_scheduled_as(self, schedule: Schedule) -> Bool {
+pub spec fn State.is_shut_down(self, unit_id: Str, day: Day) -> Bool {
+  any id: Text {
+    @shutdowns.row(id) is some(saved)
+      and saved.status == :approved
+      and saved.job.stops(unit_id, day)
+  }
+}
+
+pub spec fn State.is_broken(self, unit_id: Str, day: Day, today: Day) -> Bool {
+  any id: Text {
+    @breakdowns.row(id) is some(saved) and saved.with_id(id).stops(unit_id, day, today)
+  }
+}
+
+pub spec fn State.is_scheduled_as(self, schedule: Schedule, today: Day) -> Bool {
   @has_plant(schedule.units, schedule.demand) and every day: Day {
     every unit_id: Text {
-      model.is_down(schedule, unit_id, day) == any id: Text {
-        @shutdowns.row(id) is some(saved)
-          and saved.status == :approved
-          and saved.job.stops(unit_id, day)
-      }
+      model.is_down(schedule, unit_id, day)
+        == (@is_shut_down(unit_id, day) or @is_broken(unit_id, day, today))
     }
   }
 }
 
-// The plant, with everything that has been approved.
-pub fn State.schedule(self) -> Schedule {
+pub fn State.breakdown_list(self) -> List<Breakdown> {
+  claim every it in result {
+    @breakdowns.row(it.id) is some(saved) and saved.with_id(it.id) == it
+  }
+
+  claim every id: Text {
+    if @breakdowns.row(id) is some(saved) { result.has(saved.with_id(id)) }
+  }
+
+  @breakdowns.all().to_list().map(((id, saved)) => saved.with_id(id))
+}
+
+// The plant, with its breakdowns and everything that has been approved.
+pub fn State.schedule(self, today: Day) -> Schedule {
   // An approval is judged by this, so it mustn't miss an approved shutdown, or count any other.
   claim every id: Text {
     if @shutdowns.row(id) is some(saved) and saved.status == :approved {
@@ -138,18 +198,22 @@ pub fn State.schedule(self) -> Schedule {
 
   claim every outage in result.outages {
     any id: Text {
-      @shutdowns.row(id) is some(saved)
-        and saved.status == :approved
-        and saved.job.outage() == outage
+      (@shutdowns.row(id) is some(saved)
+          and saved.status == :approved
+          and saved.job.outage() == outage)
+        or (@breakdowns.row(id) is some(broken)
+          and broken.standing != :taken_back
+          and broken.with_id(id).outage(today) == outage)
     }
   }
 
-  claim @is_scheduled_as(result)
+  claim @is_scheduled_as(result, today)
   claim every day: Day { result.demand.get(day) == @demand.row(day) }
   claim result.units == @unit_list()
 
   approved = @shutdowns.all().values().filter(saved => saved.status == :approved)
-  outages = approved.map(saved => saved.job.outage())
+  broken = @breakdown_list().filter(it => it.counts()).map(it => it.outage(today))
+  outages = approved.map(saved => saved.job.outage()) + broken
   Schedule { units: @unit_list(), outages, demand: @demand.all().to_map() }
 }
 
@@ -191,7 +255,7 @@ pub State is saved_state.Stored {
   // This runs after every change. If a rule is broken, nothing is saved. Each `proved require` has
   // `stet prove` show that no mutation can break its rule.
   fn rules(before: State, after: State, edit tx: saved_state.Tx) {
-    State { names, units, demand, shutdowns, history } = after
+    State { names, units, demand, shutdowns, history, breakdowns, breakdown_history } = after
     role = roles.with_rank(tx.role)
     today = calendar.day_at(tx.now)
 
@@ -269,7 +333,7 @@ pub State is saved_state.Stored {
     demand_is_met = shutdowns.all_changes(before.shutdowns, (_, was, now) => {
       saved = now else return true
       not rules.is_new_approval(was, saved, today)
-        or after.schedule().meets_demand(saved.job.days())
+        or after.schedule(today).meets_demand(saved.job.days())
     })
 
     kept_demand_met = tx.keeps_rule("no approval leaves output below demand", demand_is_met)
@@ -290,6 +354,7 @@ pub State is saved_state.Stored {
     proved require kept_begun
 
     history_is_fixed = history.all_old_rows(before.history, _ => false)
+      and breakdown_history.all_old_rows(before.breakdown_history, _ => false)
     kept_history = tx.keeps_rule("history is never edited or removed", history_is_fixed)
     proved require kept_history
 
@@ -318,6 +383,16 @@ pub State is saved_state.Stored {
 
     kept_revision = tx.keeps_rule("each change to a shutdown raises its revision", is_revised)
     proved require kept_revision
+
+    own_breakdowns = breakdowns.all_changes(before.breakdowns, (_, was, now) => {
+      now is some(saved)
+        and role.stage() == saved.stage
+        and (was is none or was?.stage == saved.stage)
+    })
+
+    kept_own_breakdowns =
+      tx.keeps_rule("engineers report and change only their own stage's breakdowns", own_breakdowns)
+    proved require kept_own_breakdowns
 
     // Only the tests that break a rule on purpose skip this. package.stet stops the server from it.
     if not tx.skips_proof {

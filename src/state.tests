@@ -26,7 +26,29 @@ fn sample_state() -> State {
   sample.shutdowns.insert("refused", pump_job(20, :declined))
   sample.shutdowns.insert("dropped", pump_job(20, :canceled))
   sample.history.insert(("asked", "1"), entry(:requested, march_days(12, 14)))
+  sample.units.insert("spare", SavedUnit {
+    stage: :filtering,
+    name: "Spare",
+    capacities: always(5),
+  })
+
+  sample.breakdowns.insert("overdue", spare_down(7, 8))
+  sample.breakdown_history.insert(("overdue", "1"), step_entry(:reported, march_days(7, 8)))
   sample
+}
+
+fn spare_down(first: Int, last: Int, standing: Standing = :open) -> SavedBreakdown {
+  days = march_days(first, last)
+  SavedBreakdown { stage: :filtering, unit_id: "spare", account: "Leak", days, standing }
+}
+
+fn step_entry(step: Step, days: Span) -> SavedStep {
+  SavedStep { at: tenth_of_march(), user_id: "ann", step, days }
+}
+
+fn record_step(edit db: State, id: Str, row: SavedBreakdown, step: Step) {
+  db.breakdowns.put(id, SavedBreakdown { ..row, revision: 1 })
+  db.breakdown_history.insert((id, "2"), step_entry(step, row.days))
 }
 
 // A unit whose capacity was 100 until this day of March.
@@ -180,6 +202,8 @@ test "a shutdown can't be passed off as another stage's" {
 
 test "history is never edited or removed" {
   expect broken_rule(:manager, db => db.history.remove(("asked", "1")))
+    == "history is never edited or removed"
+  expect broken_rule(:filtering_engineer, db => db.breakdown_history.remove(("overdue", "1")))
     == "history is never edited or removed"
 }
 
@@ -347,4 +371,21 @@ test "a request whose start has gone by can't be given other days or another uni
   if each(true, false) { changed.job.length = 4 } else { changed.job.unit_id = "intake" }
   expect broken_rule(:intake_engineer, db => record(edit db, "lapsed", changed, :moved))
     == "a job is planned between today and the horizon"
+}
+
+test "engineers report and change only their own stage's breakdowns, and nobody deletes one" {
+  rule = "engineers report and change only their own stage's breakdowns"
+  (id, row, step) = each(
+    ("new", SavedBreakdown { ..spare_down(10, 12), unit_id: "filtering" }, Step.reported),
+    ("overdue", spare_down(7, 12), Step.revised),
+    ("overdue", spare_down(7, 10, :back_in_service), Step.back_in_service),
+  )
+
+  expect broken_rule(:filtering_engineer, db => record_step(edit db, id, row, step)) is none
+  outsider: Role = each(:observer, :intake_engineer, :manager)
+  expect broken_rule(outsider, db => record_step(edit db, id, row, step)) == rule
+  expect broken_rule(:filtering_engineer, db => db.breakdowns.remove("overdue")) == rule
+  stolen = SavedBreakdown { ..spare_down(7, 12), stage: :intake }
+  expect broken_rule(:intake_engineer, db => record_step(edit db, "overdue", stolen, :revised))
+    == rule
 }

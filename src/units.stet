@@ -61,6 +61,10 @@ export mutation remove(edit db: State, edit tx: Tx, seen: Seen<Unit>) {
     fail calls.invalid("{seen.value.name} has shutdowns in the plan, so it can't be removed.")
   }
 
+  if db.has_open_breakdown(id) {
+    fail calls.invalid("{seen.value.name} has an open breakdown, so it can't be removed.")
+  }
+
   capacities = unit.capacities.changed(calendar.day_at(tx.now), none)
   db.units.put(id, SavedUnit { ..unit, capacities })
 }

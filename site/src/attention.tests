@@ -34,6 +34,7 @@ test "jobs that are still ahead come first, and old ones only fill what's left o
     units: plant.units,
     demand: plant.demand,
     shutdowns,
+    breakdowns: [],
   }
 
   expect first_prompts(current).map(it => (it.planned.job.days().first, it.planned.status))

@@ -1,0 +1,56 @@
+// A breakdown is a unit that really is down, whatever was planned. It needs nobody's approval.
+import ./calendar { Day, Span }
+import ./output { Outage }
+import ./plant { Stage }
+
+pub type Account = Text
+  where not it.is_blank() and it.char_count() <= 80, "Say what happened, in up to 80 characters."
+
+pub type Standing = open | back_in_service | taken_back
+
+// `days` ends on the last day that's expected, or on the real one once the unit is back in service.
+// `revision` goes up with each change.
+pub data Breakdown {
+  key id: Text,
+  stage: Stage,
+  unit_id: Text,
+  account: Account,
+  days: Span,
+  standing: Standing,
+  revision: Int,
+}
+
+// Whether this has a unit down on a day, as things stand today.
+pub spec fn Breakdown.stops(self, unit_id: Str, day: Day, today: Day) -> Bool {
+  @unit_id == unit_id and @days.first <= day and match @standing {
+    :open => day <= @days.last or day <= today
+    :back_in_service => day <= @days.last
+    :taken_back => false
+  }
+}
+
+pub fn Breakdown.counts(self) -> Bool { @standing != :taken_back }
+
+// A unit never comes back by itself, so an open breakdown lasts at least until today.
+pub fn Breakdown.days_down(self, today: Day) -> Span {
+  if @standing == :open { Span { ..@days, last: max(@days.last, today) } } else { @days }
+}
+
+pub fn Breakdown.outage(self, today: Day) -> Outage {
+  claim every unit_id: Text {
+    every day: Day {
+      @stops(unit_id, day, today)
+        == (@counts() and result.unit_id == unit_id and result.days.has(day))
+    }
+  }
+
+  Outage { unit_id: @unit_id, days: @days_down(today) }
+}
+
+// Something that happened to a breakdown.
+pub table Step    | label: Str {
+  reported        | "reported it, expected"
+  revised         | "changed the expected days to"
+  back_in_service | "put the unit back in service, after"
+  taken_back      | "took back the report for"
+}

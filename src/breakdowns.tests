@@ -1,0 +1,92 @@
+// What the server does with reports of breakdowns. The cases are those of the owner's ticket.
+import server/scenarios { TestClient, anonymous, move_clock }
+import ../share/calendar { date_of, march, march_days }
+import ./main { play }
+import ./people { invited }
+import ./scenes {
+  approval, approved, break_down, breakdown_of, plan_of, remove_unit, request, set_up_team,
+  shutdown_of, unit_named,
+}
+
+fn outputs(person: TestClient, first: Int, last: Int) -> List<Int> {
+  days = march_days(first, last)
+  schedule = plan_of(person).approved(days)
+  days.days().map(day => schedule.output(day))
+}
+
+test "a report counts at once, even below demand, and approvals stand" with scenarios {
+  play(() => {
+    (manager, ivy, _) = set_up_team()
+    job = approved(manager, ivy, "Pump B", 2, 3)
+    id = break_down(ivy, "Pump A", 2)
+    expect outputs(manager, 1, 4) == [80, 40, 80, 100] and shutdown_of(ivy, job).status == :approved
+    expect manager.send(Server.history.of_breakdown(id)).map(it => (it.person, it.step, it.days))
+      == [("ivy", :reported, march_days(1, 2))]
+  })
+}
+
+test "a unit never comes back by itself, and approvals are judged by that" with scenarios {
+  play(() => {
+    (manager, ivy, _) = set_up_team()
+    _ = break_down(ivy, "Pump A", 2)
+    move_clock(24h * 4)
+    expect outputs(manager, 1, 6) == [80, 80, 80, 80, 80, 100]
+    expect approved(manager, ivy, "Pump B", 5, 5) fails e and e.message.contains("below demand")
+    _ = approved(manager, ivy, "Pump B", 6, 6)
+  })
+}
+
+test "a broken unit can't be removed, and a job that's free beside it may still be refused"
+    with scenarios {
+  play(() => {
+    (manager, ivy, sam) = set_up_team()
+    _ = break_down(sam, "Train 2", 9)
+    expect manager.send(approval(manager, request(ivy, "Pump A", 2, 2))) fails e
+      and e.message.contains("Salt removal would hold output to 25 m³")
+    expect remove_unit(manager, "Train 2") fails e
+      and e.message == "Train 2 has an open breakdown, so it can't be removed."
+  })
+}
+
+test "case 8: nobody but the stage's engineer reports a breakdown" with scenarios {
+  play(() => {
+    (_, ivy, _) = set_up_team()
+    (other, _) = invited("bo", each(:manager, :observer, :salt_removal_engineer))
+    expect break_down(other, "Pump A", 3) fails e
+      and e.message == "Only an engineer of the Intake stage can report its breakdowns."
+    expect plan_of(ivy).breakdowns.is_empty()
+    id = break_down(ivy, "Pump A", 3)
+    expect anonymous().send(Server.history.of_breakdown(id)) fails e and e.kind is :signed_out
+  })
+}
+
+test "case 8: a report needs a last day from today to the horizon, and a unit takes only one"
+    with scenarios {
+  play(() => {
+    (_, ivy, _) = set_up_team()
+    expect break_down(ivy, "Pump A", 0) fails e
+      and e.message == "The last day can't be before Mon 1 Mar 2027."
+    expect break_down(ivy, "Pump A", 732) fails e
+      and e.message == "The plan only goes up to Wed 28 Feb 2029."
+    expect plan_of(ivy).breakdowns.is_empty()
+
+    last = each(1, 731)
+    id = break_down(ivy, "Pump A", last)
+    expect break_down(ivy, "Pump A", 3) fails e
+      and e.message == "That unit already has an open breakdown."
+    expect plan_of(ivy).breakdowns.size == 1 and breakdown_of(ivy, id).days == march_days(1, last)
+  })
+}
+
+test "case 8: an account can't be blank, or over 80 characters" with scenarios {
+  play(() => {
+    (_, ivy, _) = set_up_team()
+    (account, is_valid) =
+      each(("", false), ("  ", false), ("é".repeat(81)[..], false), ("é".repeat(80)[..], true))
+    unit_id = unit_named(ivy, "Pump A").id
+    body = `{"unit_id":"` + unit_id + `","account":"` + account + `","expected_last":"2027-03-03"}`
+    reply = ivy.post("/_calls/breakdowns/report", body)
+    expect reply.contains("Say what happened") == not is_valid
+    expect plan_of(ivy).breakdowns.size == if is_valid { 1 } else { 0 }
+  })
+}
