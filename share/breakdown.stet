@@ -47,6 +47,14 @@ pub fn Breakdown.outage(self, today: Day) -> Outage {
   Outage { unit_id: @unit_id, days: @days_down(today) }
 }
 
+pub fn Breakdown.can_return(self, today: Day) -> Bool {
+  @standing == :open and @days.first <= today
+}
+
+pub fn Breakdown.can_take_back(self, today: Day) -> Bool {
+  @standing == :open and today <= @days.first
+}
+
 // Something that happened to a breakdown.
 pub table Step    | label: Str {
   reported        | "reported it, expected"

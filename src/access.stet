@@ -4,7 +4,7 @@ import calls
 import server/backend { Tx, User }
 import ../share/plant { Stage }
 import ../share/roles
-import ./state { SavedShutdown, SavedUnit, State }
+import ./state { SavedBreakdown, SavedShutdown, SavedUnit, State }
 
 // Teams can only share a shadow if they can see each other's work, so everyone who is signed in may
 // read the whole plan.
@@ -57,4 +57,10 @@ pub fn unit_to_report(db: State, tx: Tx, id: Str) -> SavedUnit {
   unit = db.present_unit(id) else fail calls.not_found("That unit has been removed.")
   check_is_engineer_of(tx, unit.stage, "report its breakdowns")
   unit
+}
+
+pub fn own_breakdown(db: State, tx: Tx, id: Str) -> SavedBreakdown {
+  saved = db.breakdowns.get(id) else fail calls.not_found("There's no such breakdown.")
+  check_is_engineer_of(tx, saved.stage, "follow up its breakdowns")
+  saved
 }

@@ -1,9 +1,9 @@
 // An engineer reports that one of their stage's units is down, and follows that up. Nothing here is
 // refused for demand, since hiding a breakdown wouldn't make the water.
-import calls
+import calls { Seen }
 import time
 import server/backend { Tx }
-import ../share/breakdown { Account }
+import ../share/breakdown { Account, Breakdown }
 import ../share/calendar { Day, Span, horizon }
 import ../share/wording { day_text }
 import ./access
@@ -31,6 +31,58 @@ fn add(edit db: State, edit tx: Tx, reported: SavedBreakdown) -> Text {
   id = tx.new_id()
   history.save_breakdown(edit db, edit tx, id, reported, :reported)
   id
+}
+
+// Changes the expected last day.
+export mutation revise(
+  edit db: State,
+  edit tx: Tx,
+  seen: Seen<Breakdown>,
+  expected_last: time.Date,
+) {
+  saved = still_open(db, tx, seen)
+  days = expected_days(saved.days.first, expected_last, calendar.day_at(tx.now))
+  if days == saved.days { return }
+  history.save_breakdown(
+    edit db,
+    edit tx,
+    seen.value.id,
+    SavedBreakdown { ..saved, days },
+    :revised,
+  )
+}
+
+// Makes today its last day down.
+export mutation back_in_service(edit db: State, edit tx: Tx, seen: Seen<Breakdown>) {
+  (saved, today) = (still_open(db, tx, seen), calendar.day_at(tx.now))
+  if not seen.value.can_return(today) {
+    fail calls.invalid("This hasn't started yet, so it can only be taken back.")
+  }
+
+  days = Span { first: saved.days.first, last: today }
+  closed = SavedBreakdown { ..saved, days, standing: :back_in_service }
+  history.save_breakdown(edit db, edit tx, seen.value.id, closed, :back_in_service)
+}
+
+export mutation take_back(edit db: State, edit tx: Tx, seen: Seen<Breakdown>) {
+  saved = still_open(db, tx, seen)
+  if not seen.value.can_take_back(calendar.day_at(tx.now)) {
+    fail calls.invalid("Its first day has gone by, so it can't be taken back.")
+  }
+
+  closed = SavedBreakdown { ..saved, standing: :taken_back }
+  history.save_breakdown(edit db, edit tx, seen.value.id, closed, :taken_back)
+}
+
+// The breakdown that the engineer saw, if it's theirs to change and hasn't changed since.
+fn still_open(db: State, tx: Tx, seen: Seen<Breakdown>) -> SavedBreakdown {
+  saved = access.own_breakdown(db, tx, seen.value.id)
+  if saved.standing != :open {
+    fail calls.invalid("This breakdown has been closed, so it can't be changed.")
+  }
+
+  seen.check_unchanged(saved.with_id(seen.value.id))
+  saved
 }
 
 fn expected_days(first: Day, expected_last: time.Date, today: Day) -> Span {

@@ -1,12 +1,15 @@
 // What the server does with reports of breakdowns. The cases are those of the owner's ticket.
+import tasks
 import server/scenarios { TestClient, anonymous, move_clock }
+import ../share/breakdown { Step }
 import ../share/calendar { date_of, march, march_days }
 import ./main { play }
 import ./people { invited }
 import ./scenes {
-  approval, approved, break_down, breakdown_of, plan_of, remove_unit, request, set_up_team,
-  shutdown_of, unit_named,
+  FollowUp, approval, approved, break_down, breakdown_of, follow_up, follow_up_call, plan_of,
+  remove_unit, request, set_up_team, shutdown_of, unit_named,
 }
+import ./units
 
 fn outputs(person: TestClient, first: Int, last: Int) -> List<Int> {
   days = march_days(first, last)
@@ -88,5 +91,118 @@ test "case 8: an account can't be blank, or over 80 characters" with scenarios {
     reply = ivy.post("/_calls/breakdowns/report", body)
     expect reply.contains("Say what happened") == not is_valid
     expect plan_of(ivy).breakdowns.size == if is_valid { 1 } else { 0 }
+  })
+}
+
+const follow_ups: List<FollowUp> = [:expect_through(5), :back_in_service, :take_back]
+
+fn steps(person: TestClient, id: Str) -> List<Step> {
+  person.send(Server.history.of_breakdown(id)).map(it => it.step)
+}
+
+test "case 8: nobody but the stage's engineers follows a breakdown up" with scenarios {
+  play(() => {
+    (_, ivy, _) = set_up_team()
+    id = break_down(ivy, "Pump A", 3)
+    (before, (other, _)) =
+      (plan_of(ivy), invited("bo", each(:manager, :observer, :salt_removal_engineer)))
+    for action in follow_ups {
+      expect follow_up(other, id, action) fails e
+        and e.message == "Only an engineer of the Intake stage can follow up its breakdowns."
+    }
+
+    expect plan_of(ivy) == before and steps(ivy, id) == [:reported]
+    follow_up(invited("ian", :intake_engineer).0, id, :back_in_service)
+  })
+}
+
+test "the expected last day can be changed within the same limits" with scenarios {
+  play(() => {
+    (_, ivy, _) = set_up_team()
+    id = break_down(ivy, "Pump A", 2)
+    move_clock(24h * 3)
+    expect follow_up(ivy, id, :expect_through(each(2, 3))) fails e
+      and e.message == "The last day can't be before Thu 4 Mar 2027."
+    expect follow_up(ivy, id, :expect_through(735)) fails e
+      and e.message.contains("only goes up to")
+    for last in [734, 4, 4] { follow_up(ivy, id, :expect_through(last)) }
+    expect outputs(ivy, 1, 5) == [80, 80, 80, 80, 100]
+    expect steps(ivy, id) == [:revised, :revised, :reported]
+  })
+}
+
+test "back in service makes today the last day down, whatever was expected" with scenarios {
+  play(() => {
+    (_, ivy, _) = set_up_team()
+    id = break_down(ivy, "Pump A", each(1, 9))
+    move_clock(24h * 2)
+    follow_up(ivy, id, :back_in_service)
+    move_clock(24h * 2)
+    expect outputs(ivy, 1, 5) == [80, 80, 80, 100, 100]
+    for action in follow_ups {
+      expect follow_up(ivy, id, action) fails e and e.message.contains("has been closed")
+    }
+  })
+}
+
+test "a report can be taken back only until its first day has gone by" with scenarios {
+  play(() => {
+    (_, ivy, _) = set_up_team()
+    first = break_down(ivy, "Pump A", 3)
+    follow_up(ivy, first, :take_back)
+    expect outputs(ivy, 1, 3) == [100, 100, 100] and steps(ivy, first) == [:taken_back, :reported]
+
+    second = break_down(ivy, "Pump A", 3)
+    move_clock(11h)  // It's just after midnight in the Gulf.
+    expect follow_up(ivy, second, :take_back) fails e and e.message.contains("has gone by")
+    for action in follow_ups {
+      expect follow_up(ivy, first, action) fails e and e.message.contains("has been closed")
+    }
+  })
+}
+
+test "an action from an out-of-date screen is refused, even if the dates were changed back"
+    with scenarios {
+  play(() => {
+    (_, ivy, _) = set_up_team()
+    id = break_down(ivy, "Pump A", 3)
+    stale = follow_ups.map(action => follow_up_call(ivy, id, action))
+    for last in [9, 3] { follow_up(ivy, id, :expect_through(last)) }
+    for call in stale {
+      expect ivy.send(call) fails e and e.code == "changed_elsewhere"
+    }
+  })
+}
+
+test "of three follow-ups that are sent at once, just one is saved" with scenarios {
+  play(() => {
+    (_, ivy, _) = set_up_team()
+    id = break_down(ivy, "Pump A", 3)
+    calls_to_make = follow_ups.map(action => follow_up_call(ivy, id, action))
+    replies = simulate(only: [], () => tasks.map_index(3, i => ivy.post_call(calls_to_make[i])))
+    saved = [0, 1, 2].filter(i => replies[i].status() < 300)
+    expect saved.size == 1
+    expect steps(ivy, id) == [[Step.revised, :back_in_service, :taken_back][saved[0]], :reported]
+  })
+}
+
+test "of two reports on a unit and its removal at once, just one is saved" with scenarios {
+  play(() => {
+    (manager, ivy, _) = set_up_team()
+    pump = unit_named(ivy, "Pump A")
+    removal = Server.units.remove(Seen.of(pump))
+    reporting = Server.breakdowns.report(pump.id, "Leak", date_of(march(3)))
+    replies = simulate(only: [], () => {
+      tasks.map_index(3, i => if i == 0 {
+        manager.post_call(removal)
+      } else {
+        ivy.post_call(reporting)
+      })
+    })
+
+    current = plan_of(ivy)
+    expect replies.count(reply => reply.status() < 300) == 1
+      and replies.all(it => it.status() < 500)
+    expect current.present_units().size == 6 + current.breakdowns.size
   })
 }

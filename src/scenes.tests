@@ -134,3 +134,19 @@ pub fn break_down(engineer: TestClient, unit_name: Str, last: Int) -> Text {
 pub fn breakdown_of(person: TestClient, id: Str) -> Breakdown {
   plan_of(person).breakdowns.first_where(it => it.id == id) else panic("it isn't in the plan")
 }
+
+pub type FollowUp = expect_through(Int) | back_in_service | take_back
+
+// The call that follows up a breakdown, as this person sees it now.
+pub fn follow_up_call(person: TestClient, id: Str, action: FollowUp) -> ExportCall<()> {
+  seen = Seen.of(breakdown_of(person, id))
+  match action {
+    :expect_through(last) => Server.breakdowns.revise(seen, date_of(march(last)))
+    :back_in_service => Server.breakdowns.back_in_service(seen)
+    :take_back => Server.breakdowns.take_back(seen)
+  }
+}
+
+pub fn follow_up(person: TestClient, id: Str, action: FollowUp) {
+  person.send(follow_up_call(person, id, action))
+}
