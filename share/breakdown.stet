@@ -9,12 +9,14 @@ pub type Account = Text
 pub type Standing = open | back_in_service | taken_back
 
 // `days` ends on the last day that's expected, or on the real one once the unit is back in service.
-// `revision` goes up with each change.
+// `overrun_of` is the id of the shutdown that it follows on from, if it's an overrun. `revision`
+// goes up with each change.
 pub data Breakdown {
   key id: Text,
   stage: Stage,
   unit_id: Text,
   account: Account,
+  overrun_of: Text?,
   days: Span,
   standing: Standing,
   revision: Int,

@@ -7,7 +7,9 @@ import ./account { signed_in }
 import ./demand { DemandChange }
 import ./main { play }
 import ./people { invited }
-import ./scenes { break_down, follow_up, request, set_up_plant, shutdown_of }
+import ./scenes {
+  approved, break_down, follow_up, overrun, request, set_demand, set_up_plant, shutdown_of,
+}
 import ./units { UnitDetails }
 import ./shutdowns
 import ./example
@@ -62,7 +64,8 @@ fn set_up_users(name: Str) -> Customer {
   (engineer, _) = invited("engineer-{name}", :intake_engineer)
   _ = manager.send(Server.units.add(:intake, UnitDetails { name, capacity: 10 }))
   _ = request(engineer, name, 3, 5)
-  follow_up(engineer, break_down(engineer, name, 3), :take_back)
+  set_demand(manager, 1, 1, 0)
+  follow_up(engineer, overrun(engineer, approved(manager, engineer, name, 1, 1), 3), :take_back)
   follow_up(engineer, break_down(engineer, name, 3), :back_in_service)
   follow_up(engineer, break_down(engineer, name, 3), :expect_through(4))
   unwanted = shutdown_of(engineer, request(engineer, name, 6, 7))

@@ -5,6 +5,7 @@ import time
 import server/backend { Tx }
 import ../share/breakdown { Account, Breakdown }
 import ../share/calendar { Day, Span, horizon }
+import ../share/shutdown { Shutdown }
 import ../share/wording { day_text }
 import ./access
 import ./history
@@ -21,6 +22,33 @@ export mutation report(
   today = calendar.day_at(tx.now)
   days = expected_days(today, expected_last, today)
   add(edit db, edit tx, SavedBreakdown { stage: unit.stage, unit_id, account, days })
+}
+
+// It starts the day after the job's last, and stands whatever later happens to the job.
+export mutation report_overrun(
+  edit db: State,
+  edit tx: Tx,
+  seen: Seen<Shutdown>,
+  account: Account,
+  expected_last: time.Date,
+) -> Text {
+  (job_id, today) = (seen.value.id, calendar.day_at(tx.now))
+  saved = access.own_shutdown(db, tx, job_id)
+  seen.check_unchanged(saved.with_id(job_id))
+  if saved.with_id(job_id).phase(today) != :under_way {
+    fail calls.invalid("Only a job that's under way can overrun.")
+  }
+
+  unit_id = saved.job.unit_id
+  unit = access.unit_to_report(db, tx, unit_id)
+  days = expected_days(saved.job.days().last + 1, expected_last, today)
+  add(edit db, edit tx, SavedBreakdown {
+    stage: unit.stage,
+    unit_id,
+    account,
+    overrun_of: job_id,
+    days,
+  })
 }
 
 fn add(edit db: State, edit tx: Tx, reported: SavedBreakdown) -> Text {

@@ -3,11 +3,12 @@ import tasks
 import server/scenarios { TestClient, anonymous, move_clock }
 import ../share/breakdown { Step }
 import ../share/calendar { date_of, march, march_days }
+import ./shutdowns
 import ./main { play }
 import ./people { invited }
 import ./scenes {
-  FollowUp, approval, approved, break_down, breakdown_of, follow_up, follow_up_call, plan_of,
-  remove_unit, request, set_up_team, shutdown_of, unit_named,
+  FollowUp, approval, approved, break_down, breakdown_of, follow_up, follow_up_call, move, overrun,
+  plan_of, remove_unit, request, set_up_team, shutdown_of, unit_named,
 }
 import ./units
 
@@ -204,5 +205,67 @@ test "of two reports on a unit and its removal at once, just one is saved" with 
     expect replies.count(reply => reply.status() < 300) == 1
       and replies.all(it => it.status() < 500)
     expect current.present_units().size == 6 + current.breakdowns.size
+  })
+}
+
+test "case 8: only a job that's under way can overrun, and only its engineers say so"
+    with scenarios {
+  play(() => {
+    (manager, ivy, sam) = set_up_team()
+    (done, running) =
+      (approved(manager, ivy, "Pump A", 1, 1), approved(manager, ivy, "Pump B", 2, 2))
+    (ahead, asked) = (approved(manager, ivy, "Pump C", 3, 4), request(ivy, "Pump A", 2, 3))
+    move_clock(24h)
+    for id in [done, ahead, asked] {
+      expect overrun(ivy, id, 9) fails e and e.message == "Only a job that's under way can overrun."
+    }
+
+    for other in [manager, sam] {
+      expect overrun(other, running, 9) fails e and e.kind is :forbidden
+    }
+
+    expect overrun(ivy, running, 2) fails e and e.message.contains("before Wed 3 Mar")
+    expect overrun(ivy, running, 733) fails e and e.message.contains("only goes up to")
+    expect plan_of(ivy).breakdowns.is_empty()
+
+    expect breakdown_of(ivy, overrun(ivy, running, 3)).days == march_days(3, 3)
+    expect overrun(ivy, running, 4) fails e and e.message.contains("already has an open breakdown")
+  })
+}
+
+test "an overrun stands whatever happens to its job" with scenarios {
+  play(() => {
+    (manager, ivy, _) = set_up_team()
+    job = approved(manager, ivy, "Pump A", 1, 3)
+    _ = overrun(ivy, job, 5)
+    seen = Seen.of(shutdown_of(ivy, job))
+    match each(1..=3) {
+      1 => ivy.send(Server.shutdowns.end_early(seen))
+      2 => ivy.send(Server.shutdowns.cancel(seen))
+      else => move(ivy, job, 10)
+    }
+
+    expect outputs(ivy, 2, 6) == [100, 100, 80, 80, 100]
+    expect remove_unit(manager, "Pump A") fails _
+    expect ivy.send(Server.breakdowns.report_overrun(seen, "Late", date_of(march(9)))) fails e
+      and e.code == "changed_elsewhere"
+  })
+}
+
+test "until an overrun starts it can only be taken back, and on its first day either will do"
+    with scenarios {
+  play(() => {
+    (manager, ivy, _) = set_up_team()
+    id = overrun(ivy, approved(manager, ivy, "Pump A", 1, 2), 5)
+    expect follow_up(ivy, id, :back_in_service) fails e and e.message.contains("hasn't started")
+    expect follow_up(ivy, id, :expect_through(2)) fails e and e.message.contains("before Wed 3 Mar")
+    (days, action, third) = each(
+      (0, FollowUp.take_back, 100),
+      (2, FollowUp.take_back, 100),
+      (2, FollowUp.back_in_service, 80),
+    )
+    move_clock(24h * days)
+    follow_up(ivy, id, action)
+    expect outputs(ivy, 2, 4) == [80, third, 100]
   })
 }

@@ -131,6 +131,11 @@ pub fn break_down(engineer: TestClient, unit_name: Str, last: Int) -> Text {
   engineer.send(Server.breakdowns.report(unit_id, "{unit_name} tripped", date_of(march(last))))
 }
 
+pub fn overrun(engineer: TestClient, job_id: Str, last: Int) -> Text {
+  seen = Seen.of(shutdown_of(engineer, job_id))
+  engineer.send(Server.breakdowns.report_overrun(seen, "Parts are late", date_of(march(last))))
+}
+
 pub fn breakdown_of(person: TestClient, id: Str) -> Breakdown {
   plan_of(person).breakdowns.first_where(it => it.id == id) else panic("it isn't in the plan")
 }

@@ -76,14 +76,15 @@ pub data SavedBreakdown {
   stage: Stage,
   unit_id: Text,
   account: Account,
+  overrun_of: Text? = none,
   days: Span,
   standing: Standing = :open,
   revision: Int = 0,
 }
 
 pub fn SavedBreakdown.with_id(self, id: Str) -> Breakdown {
-  SavedBreakdown { stage, unit_id, account, days, standing, revision } = self
-  Breakdown { id, stage, unit_id, account, days, standing, revision }
+  SavedBreakdown { stage, unit_id, account, overrun_of, days, standing, revision } = self
+  Breakdown { id, stage, unit_id, account, overrun_of, days, standing, revision }
 }
 
 pub data BreakdownIndexes { open_on: store.Index<Text> }  // by unit id
