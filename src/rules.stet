@@ -1,11 +1,11 @@
-// The rules about how one shutdown or unit may change. Each is given the row as it was, which is
-// none for a new one, and as it is now. `State.rules` applies them to every change.
+// The rules about how one shutdown, breakdown or unit may change. Each is given the row as it was,
+// which is none for a new one, and as it is now. `State.rules` applies them to every change.
 import ../share/calendar { Day, Span, horizon }
 import ../share/output { Outage }
 import ../share/plant { Capacities }
 import ../share/roles { Role }
 import ../share/shutdown { Job, Status }
-import ./state { SavedEvent, SavedShutdown, SavedUnit }
+import ./state { SavedBreakdown, SavedEvent, SavedShutdown, SavedStep, SavedUnit, State }
 
 // The manager can approve or decline a job, but has to leave it as it is. Anyone else
 // has to be an engineer of its stage.
@@ -120,5 +120,46 @@ pub fn describes(event: SavedEvent, was: SavedShutdown?, now: SavedShutdown?) ->
     :ended_early => step is (:approved, :approved) and saved.job.length < earlier.job.length
     :canceled =>
       step is (:requested | :approved | :declined, :canceled) and saved.job == earlier.job
+  }
+}
+
+// A breakdown starts today, or else it's an overrun, and follows a job that's under way on its
+// unit.
+pub fn is_fair_report(reported: SavedBreakdown, before: State, today: Day) -> Bool {
+  if reported.standing != :open { return false }
+  job_id = reported.overrun_of else return reported.days.first == today
+  before.shutdowns.get(job_id) is some(saved)
+    and saved.status == :approved
+    and saved.job.days().has(today)
+    and saved.job.unit_id == reported.unit_id
+    and reported.days.first == saved.job.days().last + 1
+}
+
+// Only its last day and its standing can change, and the revision has to go up.
+pub fn keeps_report(was: SavedBreakdown, now: SavedBreakdown) -> Bool {
+  now == SavedBreakdown { ..was, days: now.days, standing: now.standing, revision: now.revision }
+    and now.days.first == was.days.first
+    and now.revision > was.revision
+}
+
+// Whether a breakdown can be saved with these days today.
+pub fn has_fair_days(now: SavedBreakdown, today: Day) -> Bool {
+  match now.standing {
+    :open => today <= now.days.last <= today + horizon
+    :back_in_service => now.days.last == today
+    :taken_back => today <= now.days.first
+  }
+}
+
+// Whether an entry in a breakdown's history is a true account of how its row changed.
+pub fn describes_step(entry: SavedStep, was: SavedBreakdown?, now: SavedBreakdown?) -> Bool {
+  saved = now else return false
+  if entry.days != saved.days { return false }
+  earlier = was else return entry.step == :reported
+  earlier.standing == :open and match entry.step {
+    :reported => false
+    :revised => saved.standing == :open and saved.days != earlier.days
+    :back_in_service => saved.standing == :back_in_service
+    :taken_back => saved.standing == :taken_back and saved.days == earlier.days
   }
 }

@@ -395,6 +395,47 @@ pub State is saved_state.Stored {
       tx.keeps_rule("engineers report and change only their own stage's breakdowns", own_breakdowns)
     proved require kept_own_breakdowns
 
+    closed_stays = breakdowns.all_old_rows(before.breakdowns, saved => saved.standing == :open)
+    kept_closed = tx.keeps_rule("a closed breakdown never changes", closed_stays)
+    proved require kept_closed
+
+    report_stands = breakdowns.all_changes(before.breakdowns, (_, was, now) => {
+      saved = now else return false
+      earlier = was else return rules.is_fair_report(saved, before, today)
+      rules.keeps_report(earlier, saved)
+    })
+
+    kept_report = tx.keeps_rule(
+      "a breakdown starts today or after its job, and stays as reported",
+      report_stands,
+    )
+    proved require kept_report
+
+    days_are_fair = breakdowns.all_changes(before.breakdowns, (_, _, now) => {
+      now is some(saved) and rules.has_fair_days(saved, today)
+    })
+
+    kept_days = tx.keeps_rule("a breakdown ends between today and the horizon", days_are_fair)
+    proved require kept_days
+
+    step_is_recorded = breakdowns.all_changes(before.breakdowns, (id, _, _) => {
+      breakdown_history.count_under(id) > before.breakdown_history.count_under(id)
+    })
+
+    kept_steps = tx.keeps_rule("each change to a breakdown is in its history", step_is_recorded)
+    proved require kept_steps
+
+    steps_are_true = breakdown_history.all_changes(before.breakdown_history, ((id, _), _, now) => {
+      now is some(entry)
+        and entry.user_id == tx.user_id
+        and entry.at == tx.now
+        and rules.describes_step(entry, before.breakdowns.get(id), breakdowns.get(id))
+    })
+
+    kept_true_steps =
+      tx.keeps_rule("a breakdown's history says who did what, and when", steps_are_true)
+    proved require kept_true_steps
+
     // Only the tests that break a rule on purpose skip this. package.stet stops the server from it.
     if not tx.skips_proof {
       proved require if before.is_valid() { after.is_valid() }
@@ -415,7 +456,7 @@ pub State is saved_state.Stored {
 
   // A start runs this on all the rows, so the proofs can rely on `is_valid`, whatever saved them.
   fn invariants(before: State, after: State, edit checks: saved_state.Checks) {
-    State { units, shutdowns, .. } = after
+    State { units, shutdowns, breakdowns, .. } = after
     has_unit = shutdowns.all_new_values(
       before.shutdowns,
       saved => (saved.status == :canceled, saved.job.unit_id, saved.stage),
@@ -430,6 +471,23 @@ pub State is saved_state.Stored {
     })
 
     checks.guard_rule("a unit that has shutdowns stays in its stage", unit_stays)
+
+    is_only_one = breakdowns.all_new_values(
+      before.breakdowns,
+      saved => (saved.standing == :open, saved.unit_id, saved.stage),
+      ((is_open, unit_id, stage)) => {
+        not is_open
+          or (after.present_unit(unit_id)?.stage == stage
+            and breakdowns.count_by(it => it.open_on, unit_id) <= 1)
+      },
+    )
+    checks.guard_rule("an open breakdown is its unit's only one, and in its stage", is_only_one)
+
+    broken_unit_stays = units.all_changes(before.units, (id, was, _) => {
+      was is none or was?.stage == after.present_unit(id)?.stage or not after.has_open_breakdown(id)
+    })
+
+    checks.guard_rule("a unit that has an open breakdown isn't removed", broken_unit_stays)
 
     fits = shutdowns.all_new_values(before.shutdowns, saved => saved.job, rules.is_inside_window)
     checks.guard_rule("a job's dates are inside its window", fits)
