@@ -46,7 +46,7 @@ pub fn Breakdown.outage(self, today: Day) -> Outage {
     }
   }
 
-  Outage { unit_id: @unit_id, days: @days_down(today) }
+  Outage { unit_id: @unit_id, days: @days_down(today), is_breakdown: true }
 }
 
 pub fn Breakdown.can_return(self, today: Day) -> Bool {

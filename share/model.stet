@@ -68,8 +68,13 @@ pub spec fn loss(schedule: Schedule, day: Day, unit_id: Text) -> Int {
   output(schedule, day, none) - output(schedule, day, some(unit_id))
 }
 
-// The same plant with nothing shut down.
+// The same plant with every unit working.
 pub spec fn untouched(schedule: Schedule) -> Schedule { Schedule { ..schedule, outages: [] } }
+
+// The same plant with nothing shut down on purpose.
+pub spec fn only_breakdowns(schedule: Schedule) -> Schedule {
+  Schedule { ..schedule, outages: schedule.outages.filter(outage => outage.is_breakdown) }
+}
 
 // Whether a unit that's working could stop for less than it usually costs, and leave nobody short.
 pub spec fn is_in_shadow(schedule: Schedule, day: Day, unit_id: Text) -> Bool {
@@ -84,11 +89,15 @@ pub spec fn saving(schedule: Schedule, unit_id: Text, days: Span) -> Int {
     .sum(day => max(0, loss(untouched(schedule), day, unit_id) - loss(schedule, day, unit_id)))
 }
 
-pub spec fn lost_to_shutdowns(schedule: Schedule, day: Day) -> Int {
-  output(untouched(schedule), day, none) - output(schedule, day, none)
+pub spec fn lost_to_breakdowns(schedule: Schedule, day: Day) -> Int {
+  output(untouched(schedule), day, none) - output(only_breakdowns(schedule), day, none)
 }
 
-// What a day would lose if only this stage's shutdowns took place.
+pub spec fn lost_to_shutdowns(schedule: Schedule, day: Day) -> Int {
+  output(only_breakdowns(schedule), day, none) - output(schedule, day, none)
+}
+
+// What a day would lose if only this stage had its shutdowns and breakdowns.
 pub spec fn lost_to_stage(schedule: Schedule, day: Day, stage: Stage) -> Int {
   full = output(untouched(schedule), day, none)
   full - min(full, capacity(schedule, stage, day, none))
@@ -98,6 +107,7 @@ pub spec fn saved_by_sharing(schedule: Schedule, day: Day) -> Int {
   lost_to_stage(schedule, day, :intake)
     + lost_to_stage(schedule, day, :filtering)
     + lost_to_stage(schedule, day, :salt_removal)
+    - lost_to_breakdowns(schedule, day)
     - lost_to_shutdowns(schedule, day)
 }
 
@@ -176,14 +186,18 @@ pub proof fn same_usual_loss(bare: Schedule, schedule: Schedule, day: Day, unit_
 pub proof fn blank_day_adds_nothing(schedule: Schedule, day: Day) {
   require is_blank(schedule, day)
   claim lost_to_shutdowns(schedule, day) == 0 and saved_by_sharing(schedule, day) == 0
+  claim lost_to_breakdowns(schedule, day) == 0
 }
 
-// Shutdowns never add water, and sharing days never costs any.
+// Shutdowns and breakdowns never add water, and sharing days never costs any.
 pub proof fn totals_are_not_negative(schedule: Schedule, day: Day) {
   claim lost_to_shutdowns(schedule, day) >= 0 and saved_by_sharing(schedule, day) >= 0
+  claim lost_to_breakdowns(schedule, day) >= 0
 
   prove every stage: Stage {
-    capacity(schedule, stage, day, none) <= capacity(untouched(schedule), stage, day, none)
+    capacity(schedule, stage, day, none)
+      <= capacity(only_breakdowns(schedule), stage, day, none)
+      <= capacity(untouched(schedule), stage, day, none)
   }
 }
 

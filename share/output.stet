@@ -4,7 +4,7 @@ import ./model
 import ./plant { Stage, Unit, Volume }
 
 // A unit that's out of service for some days.
-pub data Outage { unit_id: Text, days: Span }
+pub data Outage { unit_id: Text, days: Span, is_breakdown: Bool = false }
 
 // All that output depends on. The server judges an approval by one of these, and the page draws
 // from one, so the two can't disagree.
@@ -132,6 +132,12 @@ pub fn Schedule.usual_loss(self, unit_id: Text, day: Day) -> Int {
 
 pub fn Schedule.without_outages(self) -> Schedule {
   Schedule { units: @units, outages: [], demand: Map() }
+}
+
+pub fn Schedule.only_breakdowns(self) -> Schedule {
+  claim result == model.only_breakdowns(self)
+
+  Schedule { ..self, outages: @outages.filter(outage => outage.is_breakdown) }
 }
 
 pub fn Schedule.with_outage(self, outage: Outage) -> Schedule {

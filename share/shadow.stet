@@ -76,14 +76,24 @@ pub fn shadows_for(schedule: Schedule, unit_id: Str, days: Span) -> List<Shadow>
   found
 }
 
-pub fn water_lost(schedule: Schedule, days: Span) -> Int {
+pub fn lost_to_breakdowns(schedule: Schedule, days: Span) -> Int {
+  claim result
+    == range_list(days.first, days.last + 1).sum(day => model.lost_to_breakdowns(schedule, day))
+
+  broken = schedule.only_breakdowns()
+  days.days().sum(day => schedule.full_output(day) - broken.output(day))
+}
+
+// What the shutdowns lose on top of the breakdowns.
+pub fn lost_to_shutdowns(schedule: Schedule, days: Span) -> Int {
   claim result
     == range_list(days.first, days.last + 1).sum(day => model.lost_to_shutdowns(schedule, day))
 
-  days.days().sum(day => schedule.full_output(day) - schedule.output(day))
+  broken = schedule.only_breakdowns()
+  days.days().sum(day => broken.output(day) - schedule.output(day))
 }
 
-// How much more would be lost if each stage had its shutdowns on days of its own.
+// How much more would be lost if each stage had its outages on days of its own.
 pub fn water_saved(schedule: Schedule, days: Span) -> Int {
   claim result
     == range_list(days.first, days.last + 1).sum(day => model.saved_by_sharing(schedule, day))

@@ -16,9 +16,17 @@ test "a shadow is split where its cost changes, and ends where the unit is down 
 
 test "days that two stages share are lost only once" {
   schedule = small_plant([outage("pump a", 1, 3), outage("train 1", 3, 4), outage("bank 1", 3, 3)])
-  expect water_lost(schedule, march_days(1, 31)) == 20 + 20 + 25 + 25
+  expect lost_to_shutdowns(schedule, march_days(1, 31)) == 20 + 20 + 25 + 25
   expect water_saved(schedule, march_days(1, 31)) == 20 + 20
   expect water_saved(schedule, march_days(4, 31)) == 0
+}
+
+test "breakdowns are charged first, and shutdowns only for what more they lose" {
+  broken = Outage { ..outage("pump a", 1, 3), is_breakdown: true }
+  schedule = small_plant([outage("pump a", 3, 4), broken, outage("train 1", 1, 1)])
+  expect lost_to_breakdowns(schedule, march_days(1, 31)) == 20 + 20 + 20
+  expect lost_to_shutdowns(schedule, march_days(1, 31)) == 5 + 0 + 0 + 20
+  expect water_saved(schedule, march_days(1, 31)) == 20
 }
 
 test "a day is short only if its demand has been entered" {

@@ -2,6 +2,7 @@
 :root {
   --water: light-dark(#1585bd, #55b8ea);
   --lost: light-dark(#e4e8ed, #303944);
+  --broken: light-dark(#f3c4dc, #6b2f4d);
   --shade: light-dark(#b9c4dc, #46547c);
   --added: light-dark(#f3b65c, #b97f26);
   --short: light-dark(#dc4444, #f06a6a);
@@ -41,6 +42,7 @@
 .chart rect { shape-rendering: crispEdges }
 .chart .gridline { stroke: var(--border) }
 .chart .water { fill: var(--water); opacity: .16 }
+.chart .broken { fill: var(--broken) }
 .chart .lost { fill: var(--lost) }
 .chart .added { fill: var(--added) }
 .chart .short { fill: var(--short) }
@@ -81,6 +83,7 @@
 .legend b { width: 1rem; text-align: center; color: var(--card); background: var(--stage); border-radius: 3px }
 .legend .output { height: 0; border-top: 3px solid var(--water) }
 .legend .demand { height: 0; border-top: 2px dashed var(--foreground); border-radius: 0 }
+.legend .broken { background: var(--broken) }
 .legend .lost { background: var(--lost) }
 .legend .added { background: var(--added) }
 .legend .short { background: var(--short) }

@@ -6,7 +6,7 @@ import ../share/roles { Role }
 import ./account { signed_in }
 import ./main { play }
 import ./people { invited }
-import ./scenes { approved, request, set_capacity, set_demand, set_up_team }
+import ./scenes { approved, break_down, request, set_capacity, set_demand, set_up_team }
 
 // Output is 100, but 80 on the 2nd and 3rd, and 75 from the 4th to the 6th. Pump B is only
 // requested.
@@ -23,13 +23,13 @@ fn figures(tab: BrowserTab) -> List<Text> { tab.texts(css(".stats dt + dd")) }
 test "the overview adds up what's approved, and then the requests too" with scenarios, test_tabs {
   play(() => {
     tab = open_overview()
-    expect figures(tab) == ["100 m³", "115 m³", "40 m³", "0"]
+    expect figures(tab) == ["100 m³", "0 m³", "115 m³", "40 m³", "0"]
     expect tab.is_visible("Limited by Salt removal")
     expect tab.is_visible("No demand entered for 11 days")
 
     // Both pumps are then down on the 5th, which leaves 40, and the 7th falls to 80.
     tab.click("Count waiting requests")
-    expect figures(tab) == ["100 m³", "170 m³", "65 m³", "1"]
+    expect figures(tab) == ["100 m³", "0 m³", "170 m³", "65 m³", "1"]
     expect tab.count(css("rect.added")) == 2 and tab.attribute(css("rect.short"), "x") == "4"
     tab.click("Fri 5 Mar 2027: output 40 m³, demand 70 m³")
     expect tab.is_visible("Output 40 m³, 30 m³ short")
@@ -63,11 +63,25 @@ test "picking a day shows each stage's capacity" with scenarios, test_tabs {
   })
 }
 
+test "the chart and the day's panel tell breakdowns from shutdowns" with scenarios, test_tabs {
+  play(() => {
+    (manager, ivy, _) = set_up_team()
+    _ = (approved(manager, ivy, "Pump A", 1, 1), approved(manager, ivy, "Pump B", 2, 3))
+    _ = break_down(ivy, "Pump A", 2)
+    tab = manager.open_tab("/")
+    expect figures(tab) == ["80 m³", "40 m³", "60 m³", "0 m³", "1"]
+    expect tab.count(css("rect.broken")) == 2 and tab.count(css("rect.lost")) == 2
+    expect tab.texts(css(".intake.stage-meter small")) == ["Pump A broken down"]
+    tab.click("Tue 2 Mar 2027: output 40 m³, demand 70 m³")
+    expect tab.texts(css(".intake.stage-meter small")) == ["Pump A broken down, Pump B shut down"]
+  })
+}
+
 test "the timeline moves through the year" with scenarios, test_tabs {
   play(() => {
     tab = open_overview()
     tab.click("Later")
-    expect tab.is_visible("29 Mar – 9 May 2027") and figures(tab)[1] == "0 m³"
+    expect tab.is_visible("29 Mar – 9 May 2027") and figures(tab)[2] == "0 m³"
     tab.click("Today")
     tab.click("13 weeks")
     expect tab.is_visible("1 Mar – 30 May 2027")
@@ -81,7 +95,7 @@ test "an empty plant offers the example to the manager alone" with scenarios, te
     expect not visitor.is_visible("Load an example plant")
     office.click("Load an example plant")
     office.click("Load it")
-    expect figures(office) == ["300,000 m³", "870,000 m³", "360,000 m³", "0"]
+    expect figures(office) == ["300,000 m³", "0 m³", "870,000 m³", "360,000 m³", "0"]
   })
 }
 

@@ -22,7 +22,7 @@ pub fn outputs(tab: BrowserTab, first: Int, last: Int) -> List<Int?> {
   })
 }
 
-fn figures(tab: BrowserTab) -> List<Text> { tab.texts(css(".stats dt + dd")) }
+pub fn figures(tab: BrowserTab) -> List<Text> { tab.texts(css(".stats dt + dd")) }
 
 test "a pump that wears out or is removed still counts on its earlier days"
     with scenarios, test_tabs {
@@ -43,7 +43,7 @@ test "a pump that wears out or is removed still counts on its earlier days"
 
     tab = manager.open_tab("/?offset=-5")
     expect outputs(tab, 1, 6) == [80, 80, 80, 100, 100, 80]
-    expect figures(tab) == ["80 m³", "60 m³", "0 m³", "0"]
+    expect figures(tab) == ["80 m³", "0 m³", "60 m³", "0 m³", "0"]
     expect tab.count(css("rect.lost")) == 3 and tab.count(css(".limit.held-down")) == 1
     tab.click("Tue 2 Mar 2027: output 80 m³, demand 70 m³")
     expect tab.texts(css(".stage-meter:has(.badge) strong")) == ["Intake"]
@@ -88,7 +88,7 @@ test "days before the plant had a unit are blank, and leave the chart's scale al
 
     tab.visit("/?offset=-42")
     expect tab.count(css(".tick, .limit, .chart svg")) == 0
-    expect figures(tab) == ["100 m³", "0 m³", "0 m³", "0"]
+    expect figures(tab) == ["100 m³", "0 m³", "0 m³", "0 m³", "0"]
   })
 }
 
@@ -108,7 +108,7 @@ test "demand that's entered before the plant has a unit makes no day short"
     add_unit(manager, :intake, "Pump A", 40)
     tab.visit("/?offset=-2")
     expect outputs(tab, 1, 3) == [none, none, 0]
-    expect figures(tab)[3] == "1" and tab.count(css("rect.short")) == 1
+    expect figures(tab)[4] == "1" and tab.count(css("rect.short")) == 1
   })
 }
 
@@ -120,7 +120,7 @@ test "a plant whose units have all been removed keeps its past, and makes nothin
     for unit in small_plant([]).units { remove_unit(manager, unit.name) }
     tab = manager.open_tab("/?offset=-2")
     expect tab.is_visible("Add the units")
-    expect outputs(tab, 0, 2) == [none, 100, 0] and figures(tab)[3] == "30"
+    expect outputs(tab, 0, 2) == [none, 100, 0] and figures(tab)[4] == "30"
   })
 }
 
@@ -220,7 +220,7 @@ test "whatever is done to the units, each day's figures come from that day's" (s
       expect schedule.limiting_stages(day)
         == Stage.all.filter(it => plain.passes(it) == plain.output())
       expect schedule.shortfall(day) == max(0, 70 - plain.output())
-      expect shadow.water_lost(schedule, span) == plain.restarted().output() - plain.output()
+      expect shadow.lost_to_shutdowns(schedule, span) == plain.restarted().output() - plain.output()
       for index, unit in plain.units {
         unit_id = current.units.first_where(it => it.name == unit.name)?.id else panic("it's gone")
         found = appraisal.appraise(current, Outage { unit_id, days: span }, "")

@@ -41,8 +41,6 @@ view Balance(schedule: Schedule, day: Day) {
 
 view StageMeter(schedule: Schedule, stage: Stage, day: Day, largest: Int) {
   live capacity = schedule.capacity(stage, day)
-  live stopped =
-    schedule.units.filter(unit => unit.stage == stage and schedule.is_down(unit.id, day))
 
   <div class="stage-meter {stage.name}">
     <div class="row">
@@ -51,12 +49,25 @@ view StageMeter(schedule: Schedule, stage: Stage, day: Day, largest: Int) {
       <span class="number end">{water(@capacity)}</span>
     </div>
     <div class="meter"><div style.width="{@capacity * 100 / max(1, largest)}%"></div></div>
-    <small class="muted">
-      if @stopped.is_empty() {
-        "Every unit is working"
-      } else {
-        "{listed(@stopped.map(unit => Text(unit.name)))} shut down"
-      }
-    </small>
+    <small class="muted">{stopped_text(schedule, stage, day)}</small>
   </div>
+}
+
+// A unit that's both broken down and shut down is only named once.
+fn stopped_text(schedule: Schedule, stage: Stage, day: Day) -> Text {
+  only_breakdowns = schedule.only_breakdowns()
+  var broken = List<Text>(), shut = List<Text>()
+  for unit in schedule.units {
+    if unit.stage != stage or unit.capacities.on(day) is none { continue }
+    if only_breakdowns.is_down(unit.id, day) {
+      broken.push(unit.name)
+    } else if schedule.is_down(unit.id, day) {
+      shut.push(unit.name)
+    }
+  }
+
+  var parts = List<Text>()
+  if not broken.is_empty() { parts.push("{listed(broken)} broken down") }
+  if not shut.is_empty() { parts.push("{listed(shut)} shut down") }
+  if parts.is_empty() { "Every unit is working" } else { parts.join(", ") }
 }

@@ -127,8 +127,13 @@ view Figures(current: Plan, schedule: Schedule, shown: Span) {
       <dd>"Limited by {stages_text(@now.limiting_stages(current.today))}"</dd>
     </div>
     <div>
+      <dt>"Lost to breakdowns"</dt>
+      <dd>{water(shadow.lost_to_breakdowns(schedule, shown))}</dd>
+      <dd>{@period}</dd>
+    </div>
+    <div>
       <dt>"Lost to shutdowns"</dt>
-      <dd>{water(shadow.water_lost(schedule, shown))}</dd>
+      <dd>{water(shadow.lost_to_shutdowns(schedule, shown))}</dd>
       <dd>{@period}</dd>
     </div>
     <div>

@@ -6,8 +6,17 @@ import ../../../share/wording { day_text, span_text, stages_text, water }
 import ./frame { Lane, Stretch }
 import ./scale { Axis }
 
-// `full` is the output with nothing shut down, and `approved` without whatever is only proposed.
-data Point { day: Day, full: Int, approved: Int, output: Int, demand: Int?, limiting: List<Stage> }
+// `full` is the output with every unit working, `broken` with only the breakdowns counted, and
+// `approved` without whatever is only proposed.
+data Point {
+  day: Day,
+  full: Int,
+  broken: Int,
+  approved: Int,
+  output: Int,
+  demand: Int?,
+  limiting: List<Stage>,
+}
 
 // `proposed` is `approved` with more outages, or else the same. The chart shows what those add.
 pub view OutputChart(
@@ -17,10 +26,13 @@ pub view OutputChart(
   picked: Day,
   on.pick: Day,
 ) {
+  live only_breakdowns = approved.only_breakdowns()
+
   // Blank days have no point. They all come before the others.
   live points = shown.days().filter(day => not approved.is_blank(day)).map(day => Point {
     day,
     full: approved.full_output(day),
+    broken: @only_breakdowns.output(day),
     approved: approved.output(day),
     output: proposed.output(day),
     demand: proposed.demand.get(day).map(volume => Int(volume)),
@@ -68,7 +80,8 @@ view Plot(points: [Point], axis: Axis, shown: Span) {
     <path class="water" d="{@output_line}V100H{@left}Z"/>
     for i, point in points key i {
       x = @left + i
-      <Gap class="lost" x={x} high={point.full} low={point.approved} axis={axis}/>
+      <Gap class="broken" x={x} high={point.full} low={point.broken} axis={axis}/>
+      <Gap class="lost" x={x} high={point.broken} low={point.approved} axis={axis}/>
       <Gap class="added" x={x} high={point.approved} low={point.output} axis={axis}/>
       <Gap class="short" x={x} high={point.demand else 0} low={point.output} axis={axis}/>
     }
@@ -160,6 +173,7 @@ pub view ChartLegend(added: Str?, children: view()) {
   <ul class="legend">
     <li><i class="output"></i>"Output"</li>
     <li><i class="demand"></i>"Demand"</li>
+    <li><i class="broken"></i>"Lost to breakdowns"</li>
     <li><i class="lost"></i>"Lost to approved shutdowns"</li>
     if added is some(label) { <li><i class="added"></i>{label}</li> }
     <li><i class="short"></i>"Below demand"</li>
