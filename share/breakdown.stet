@@ -57,10 +57,32 @@ pub fn Breakdown.can_take_back(self, today: Day) -> Bool {
   @standing == :open and today <= @days.first
 }
 
+// A standing as it's shown, which also depends on the date.
+pub table Condition | label: Str        | tone: Literal {
+  not_started       | "Not started"     | "warning"
+  down              | "Broken down"     | "warning"
+  overdue           | "Overdue"         | "danger"
+  back_in_service   | "Back in service" | "success"
+  taken_back        | "Taken back"      | "neutral"
+}
+
+pub fn Breakdown.condition(self, today: Day) -> Condition {
+  match @standing {
+    :open if today < @days.first => :not_started
+    :open => if today > @days.last { :overdue } else { :down }
+    :back_in_service => :back_in_service
+    :taken_back => :taken_back
+  }
+}
+
+pub fn Breakdown.kind(self) -> Str {
+  if @overrun_of is none { "Breakdown" } else { "Overrun" }
+}
+
 // Something that happened to a breakdown.
 pub table Step    | label: Str {
-  reported        | "reported it, expected"
-  revised         | "changed the expected days to"
+  reported        | "reported it, expected down"
+  revised         | "changed the expected last day, making it"
   back_in_service | "put the unit back in service, after"
   taken_back      | "took back the report for"
 }

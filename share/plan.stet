@@ -19,6 +19,8 @@ pub data Plan {
 
 pub fn Plan.shutdown(self, id: Str) -> Shutdown? { @shutdowns.first_where(it => it.id == id) }
 
+pub fn Plan.breakdown(self, id: Str) -> Breakdown? { @breakdowns.first_where(it => it.id == id) }
+
 pub fn Plan.present_units(self) -> List<Unit> { @units.filter(unit => not unit.is_removed()) }
 
 // The units that the person who asked may plan shutdowns for.
@@ -29,6 +31,13 @@ pub fn Plan.own_units(self) -> List<Unit> {
 // Only a canceled shutdown can outlast its unit.
 pub fn Plan.unit_name(self, id: Str) -> Text {
   @units.first_where(unit => unit.id == id and not unit.is_removed())?.name else "Removed unit"
+}
+
+// A closed breakdown can outlast its unit, whose name another may then take.
+pub fn Plan.broken_unit_name(self, broken: Breakdown) -> Text {
+  unit =
+    @units.first_where(it => it.id == broken.unit_id) else panic("a removed unit keeps its row")
+  if unit.is_removed() { "{unit.name} (removed)" } else { unit.name }
 }
 
 // Whether a breakdown has a unit down on a day.

@@ -142,3 +142,16 @@ pub fn shortages(current: Plan) -> List<Span> {
 
   calendar.runs_of(short_days(schedule, ahead))
 }
+
+// Which of an outage's days would be below demand, if it were added to the plan.
+pub fn shortages_with(current: Plan, outage: Outage) -> List<Span> {
+  claim every day: Day {
+    (any run in result { run.first <= day <= run.last })
+      == (outage.days.has(day)
+        and not model.is_blank(current.whole(""), day)
+        and model.is_short(current.whole(""), day, some(outage.unit_id)))
+  }
+
+  schedule = current.approved(outage.days).with_outage(outage)
+  calendar.runs_of(short_days(schedule, outage.days))
+}

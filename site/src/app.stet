@@ -8,6 +8,7 @@ import ../../share/shadow
 import ./layout { Plain }
 import ./account_screen
 import ./approvals_screen
+import ./breakdown_screen
 import ./demand_screen
 import ./overview_screen
 import ./people_screen

@@ -1,12 +1,17 @@
 // The pieces that describe a job, wherever it's shown.
 import icons { Icon }
 import ../../share/appraisal { Appraisal }
+import ../../share/breakdown { Condition }
 import ../../share/cost { Quote }
 import ../../share/plan { Plan }
 import ../../share/shutdown { Phase, Shutdown }
 import ../../share/wording { span_text, water }
 
 pub view PhaseBadge(phase: Phase) { <span class="badge {phase.tone}">{phase.label}</span> }
+
+pub view ConditionBadge(condition: Condition) {
+  <span class="badge {condition.tone}">{condition.label}</span>
+}
 
 // This draws nothing for someone who isn't an engineer.
 pub view PlanButton(current: Plan) {
