@@ -21,6 +21,10 @@ pub fn Plan.shutdown(self, id: Str) -> Shutdown? { @shutdowns.first_where(it => 
 
 pub fn Plan.breakdown(self, id: Str) -> Breakdown? { @breakdowns.first_where(it => it.id == id) }
 
+pub fn Plan.open_breakdown(self, unit_id: Str) -> Breakdown? {
+  @breakdowns.first_where(it => it.standing == :open and it.unit_id == unit_id)
+}
+
 pub fn Plan.present_units(self) -> List<Unit> { @units.filter(unit => not unit.is_removed()) }
 
 // The units that the person who asked may plan shutdowns for.

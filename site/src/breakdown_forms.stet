@@ -1,14 +1,109 @@
 // The buttons and forms with which an engineer reports a breakdown, and follows it up.
 import calls
+import icons { Icon }
+import router
 import widgets/dialog
 import ../../share/breakdown { Breakdown }
 import ../../share/calendar { Day, Span, date_of, horizon }
 import ../../share/output { Outage }
 import ../../share/plan { Plan }
 import ../../share/shadow
-import ../../share/wording { listed, span_text }
+import ../../share/shutdown { Shutdown }
+import ../../share/wording { day_text, listed, span_text }
 import ../../src/breakdowns
 import ./layout { Field }
+
+// This draws nothing for someone who has no units of their own.
+pub view ReportButton(current: Plan) {
+  live own_units = current.own_units()
+  var is_reporting = false
+
+  unit = (@own_units.first_where(it => current.open_breakdown(it.id) is none)
+      else @own_units.first())
+    else return
+
+  <button on.click={@is_reporting = true}>
+    <Icon name={icons.triangle_alert}/>
+    "Report a breakdown"
+  </button>
+  if @is_reporting {
+    <ReportDialog current={current} first_choice={unit.id} on.close={@is_reporting = false}/>
+  }
+}
+
+view ReportDialog(current: Plan, first_choice: Text, on.close) {
+  var unit_id = first_choice
+
+  <dialog.Dialog aria-label="A new breakdown" on.close={on.close()}>
+    <form
+      on.submit={
+        id = await Server.breakdowns.report(form)
+        router.push("/breakdowns/{id}")
+      }
+    >
+      <h2>"Report a breakdown"</h2>
+      <p class="muted">"It counts from today, and needs no approval."</p>
+      <label>
+        "Unit"
+        <select name="unit_id" value={edit @unit_id}>
+          for unit in current.own_units() { <option value={unit.id}>{unit.name}</option> }
+        </select>
+      </label>
+      <ReportFields
+        current={current}
+        unit_id={@unit_id}
+        first={current.today}
+        on.cancel={on.close()}
+      />
+    </form>
+  </dialog.Dialog>
+}
+
+// This draws nothing unless the job is under way.
+pub view OverrunButton(current: Plan, planned: Shutdown) {
+  live decision = calls.deciding_on(planned)
+  live first = planned.job.days().last + 1
+  var is_reporting = false
+
+  if planned.phase(current.today) is not :under_way { return }
+  <button on.click={@is_reporting = true}>"Report an overrun"</button>
+  if @is_reporting {
+    <dialog.Dialog aria-label="A new overrun" on.close={@is_reporting = false}>
+      <form
+        on.submit={
+          id = await Server.breakdowns.report_overrun(@decision.seen, form)
+          router.push("/breakdowns/{id}")
+        }
+      >
+        <h2>"Report an overrun"</h2>
+        <p class="muted">
+          "{current.unit_name(planned.job.unit_id)} will count as broken down from {day_text(@first)}, the day after the job's last. That needs no approval."
+        </p>
+        <ReportFields
+          current={current}
+          unit_id={planned.job.unit_id}
+          first={@first}
+          on.cancel={@is_reporting = false}
+        />
+      </form>
+    </dialog.Dialog>
+  }
+}
+
+view ReportFields(current: Plan, unit_id: Str, first: Day, on.cancel) {
+  if current.open_breakdown(unit_id) is some(broken) {
+    <p class="alert warning">
+      "This unit already has an open breakdown: "
+      <a href="/breakdowns/{broken.id}">{broken.account}</a>
+    </p>
+  }
+  <Field label="What happened" name="account" required autocomplete="off"/>
+  <LastDay current={current} unit_id={unit_id} first={first}/>
+  <footer>
+    <button type="button" on.click={on.cancel()}>"Cancel"</button>
+    <button class="primary">"Report it"</button>
+  </footer>
+}
 
 // Each passes the breakdown as the engineer saw it, so a screen that's out of date changes nothing.
 pub view FollowUpButtons(current: Plan, broken: Breakdown) {

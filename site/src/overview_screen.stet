@@ -10,6 +10,7 @@ import ../../share/wording { day_text, span_text, stages_text, water }
 import ../../src/example
 import ../../src/overview
 import ./attention { ShortDays, WorthALook }
+import ./breakdown_forms { ReportButton }
 import ./day_panel { DayPanel }
 import ./job_parts { PlanButton }
 import ./layout { Shell }
@@ -48,7 +49,10 @@ view OverviewScreen(
       <h1>"Shutdown plan"</h1>
       <p>"Today is {day_text(@current.today)}. On shaded days, output is already held down."</p>
     </hgroup>
-    <PlanButton current={@current}/>
+    <div class="row">
+      <ReportButton current={@current}/>
+      <PlanButton current={@current}/>
+    </div>
   </header>
   if @current.present_units().is_empty() {
     <div class="empty">

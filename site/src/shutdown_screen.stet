@@ -7,6 +7,7 @@ import ../../share/shutdown { Shutdown }
 import ../../share/wording { day_text, span_text }
 import ../../src/history { Entry }
 import ../../src/overview
+import ./breakdown_forms { OverrunButton }
 import ./decisions { EngineerButtons, ManagerButtons }
 import ./job_chart { JobChart, weeks_around }
 import ./job_parts { AlreadyStopped, CostLine, PhaseBadge, RelatedJobs, Shelter, better_text }
@@ -52,6 +53,7 @@ view Heading(current: Plan, planned: Shutdown) {
         quote = appraisal.quote_for(current, planned)
         <ManagerButtons planned={planned} quote={quote} today={current.today}/>
       } else if current.role.stage() == planned.stage {
+        <OverrunButton current={current} planned={planned}/>
         <EngineerButtons planned={planned} today={current.today}/>
       }
     </div>
