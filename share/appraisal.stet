@@ -6,17 +6,18 @@ import ./output { Outage, Schedule }
 import ./plan { Plan }
 import ./shadow
 import ./shutdown { Job, Length, Shutdown }
+import ./stoppage { Stoppage }
 import ./wording
 
 // `problem` says why it couldn't be approved, and is empty if it could. `shelter` has the approved
-// jobs whose shadow it's in, and `is_joint` says that they only cast it together. `on_own_unit` has
-// those that its unit is already stopped for. `saved` is the water that they all save it.
+// jobs and breakdowns whose shadow it's in, and `is_joint` says that they only cast it together.
+// `on_own_unit` has those that its unit is already stopped for. `saved` is what they all save it.
 pub data Appraisal {
   quote: Quote,
   saved: Int,
-  shelter: List<Shutdown>,
+  shelter: List<Stoppage>,
   is_joint: Bool,
-  on_own_unit: List<Shutdown>,
+  on_own_unit: List<Stoppage>,
   problem: Text,
 }
 
@@ -44,17 +45,17 @@ pub fn appraise(current: Plan, outage: Outage, own_id: Str) -> Appraisal {
   alone = shadow.loss_alone(others, outage)
   saved = shadow.saving(others, outage)
   proof model.same_saving(others, current.whole(own_id), outage.unit_id, outage.days)
-  beside = current.approved_during(outage.days).filter(other => other.id != own_id)
-  on_own_unit = beside.filter(other => other.job.unit_id == outage.unit_id)
+  beside = current.stoppages_during(outage.days).filter(other => other.id() != own_id)
+  on_own_unit = beside.filter(other => other.outage(current.today).unit_id == outage.unit_id)
   casters = beside.filter(other => {
-    with_other = others.without_outages().with_outage(other.job.outage())
+    cast = other.outage(current.today)
     saved > 0
-      and other.job.unit_id != outage.unit_id
-      and cost.quote(with_other, outage).loss < alone
+      and cast.unit_id != outage.unit_id
+      and cost.quote(others.without_outages().with_outage(cast), outage).loss < alone
   })
 
   shelter = if saved > 0 and casters.is_empty() {
-    joint_casters(beside, others, outage)
+    joint_casters(beside, others, outage, current.today)
   } else {
     casters
   }
@@ -68,16 +69,22 @@ pub fn appraise(current: Plan, outage: Outage, own_id: Str) -> Appraisal {
   Appraisal { quote, saved, shelter, is_joint, on_own_unit, problem }
 }
 
-// The other stages' jobs that share a day on which the outage costs less than usual, although its
-// unit is working.
-fn joint_casters(beside: [Shutdown], others: Schedule, outage: Outage) -> List<Shutdown> {
+// The other stages' stoppages that share a day on which the outage costs less than usual, although
+// its unit is working.
+fn joint_casters(
+  beside: [Stoppage],
+  others: Schedule,
+  outage: Outage,
+  today: Day,
+) -> List<Stoppage> {
   stage = others.units.first_where(unit => unit.id == outage.unit_id)?.stage
   cheaper_days = outage.days.days().filter(day => {
     not others.is_down(outage.unit_id, day) and shadow.saving_on(others, outage.unit_id, day) > 0
   })
 
   beside.filter(other => {
-    other.stage != stage and cheaper_days.any(day => other.job.days().has(day))
+    days = other.outage(today).days
+    other.stage() != stage and cheaper_days.any(day => days.has(day))
   })
 }
 

@@ -1,3 +1,4 @@
+import ./breakdown { Breakdown }
 import ./calendar { date_of, march, march_days }
 import ./output { always, small_plant }
 import ./plant { Volume }
@@ -29,7 +30,8 @@ test "a job is sheltered by approved work, and not by itself or by anything unap
   unapproved = job("bank 1", 3, 5, each(:requested, :declined, :canceled))
   current = plan_with([copy pump, job("train 1", 5, 8, :approved), unapproved])
   found = appraise(current, pump.job.outage(), pump.id)
-  expect (found.quote.loss, found.saved, ids(found.shelter)) == (40, 20, ["train 1"])
+  expect (found.quote.loss, found.saved, found.shelter.map(it => Text(it.id())))
+    == (40, 20, ["train 1"])
 }
 
 test "a job shelters only those that would cost more without it" {
@@ -116,11 +118,12 @@ test "a saving names the jobs that each cast its shadow, or else all that do so 
   })
 
   found = appraise(plan_with_small_pumps(others + [copy planned]), planned.job.outage(), "own")
-  expect found.on_own_unit == same_unit
+  expect found.on_own_unit == same_unit.map(it => Stoppage.job(it))
   expect found.is_joint == (singly.is_empty() and not cheaper_days.is_empty())
   if found.saved > 0 {
     expect not found.shelter.is_empty() or (cheaper_days.is_empty() and not same_unit.is_empty())
-    expect found.shelter == if singly.is_empty() { together } else { singly }
+    casters = if singly.is_empty() { together } else { singly }
+    expect found.shelter == casters.map(it => Stoppage.job(it))
   } else {
     expect found.shelter.is_empty()
   }
@@ -202,5 +205,47 @@ test "a joint shadow leaves out the job itself, requests, and work on days that 
   ])
 
   found = appraise(current, Outage { unit_id: "train 1", days: march_days(2, 3) }, "own")
-  expect (found.saved, found.is_joint, ids(found.shelter)) == (20, true, ["a", "b"])
+  expect (found.saved, found.is_joint, found.shelter.map(it => Text(it.id())))
+    == (20, true, ["a", "b"])
+}
+
+// A breakdown on the booking's unit and days. It's one that was taken back, if that isn't approved.
+fn Booking.broken(self, id: Str) -> Breakdown {
+  Shutdown { stage, job: details, .. } = @saved(id)
+  Breakdown {
+    id,
+    stage,
+    unit_id: details.unit_id,
+    account: "Leak",
+    overrun_of: none,
+    days: details.days(),
+    standing: if @is_approved { :open } else { :taken_back },
+    revision: 1,
+  }
+}
+
+fn summary(found: Appraisal) -> Text {
+  named =
+    [found.shelter, found.on_own_unit].map(list => list.map(it => Text(it.id())).sorted().join(" "))
+  "{found.quote.loss}, {found.saved}, {found.is_joint}, {named.join(" / ")}, {found.problem}"
+}
+
+test "a breakdown is priced and named just as an approved job on its days would be" (
+  own: Booking,
+  pumps: (DayOfMonth, DayOfMonth),
+  more: Booking,
+) {
+  (a, b) = (
+    Booking { unit: 0, first: pumps.0, is_approved: true },
+    Booking { unit: 1, first: pumps.1, is_approved: true },
+  )
+
+  as_jobs = plan_with_small_pumps([a.saved("a"), b.saved("b"), more.saved("c")])
+  mixed = Plan {
+    ..plan_with_small_pumps([b.saved("b")]),
+    breakdowns: [a.broken("a"), more.broken("c")],
+  }
+
+  outage = own.saved("own").job.outage()
+  expect summary(appraise(mixed, outage, "")) == summary(appraise(as_jobs, outage, ""))
 }

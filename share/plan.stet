@@ -6,6 +6,7 @@ import ./output { Schedule }
 import ./plant { Unit, Volume }
 import ./roles { Role }
 import ./shutdown { Shutdown }
+import ./stoppage { Stoppage }
 
 // `role` is that of the person who asked. `units` includes those that have been removed.
 pub data Plan {
@@ -103,6 +104,12 @@ pub fn Plan.approved_during(self, days: Span) -> List<Shutdown> {
 
 pub fn Plan.breakdowns_during(self, days: Span) -> List<Breakdown> {
   @breakdowns.filter(it => it.counts() and it.days_down(@today).overlaps(days))
+}
+
+// All that has a unit down on any of these days, with the breakdowns first.
+pub fn Plan.stoppages_during(self, days: Span) -> List<Stoppage> {
+  @breakdowns_during(days).map(it => Stoppage.breakdown(it))
+    + @approved_during(days).map(it => Stoppage.job(it))
 }
 
 // The requests that the manager could still approve, the soonest first.

@@ -123,7 +123,7 @@ pub fn short_days(schedule: Schedule, days: Span) -> List<Day> {
 }
 
 // The days ahead on which the approved plan falls below demand. Demand can rise after an approval,
-// or a capacity can fall, and nothing but this then tells anyone.
+// a capacity can fall or a unit break down, and nothing but this then tells anyone.
 pub fn shortages(current: Plan) -> List<Span> {
   claim every day: Day {
     (any run in result { run.first <= day <= run.last })

@@ -10,6 +10,9 @@
 .filtering { --stage: light-dark(#a96508, #e8a94a) }
 .salt_removal { --stage: light-dark(#7453c9, #ab94f0) }
 
+/* A breakdown has a color that no stage has. */
+.breakdown { --stage: light-dark(#b3175f, #f57ab4) }
+
 .shell > main { max-width: 96rem }
 @media (min-width: 48rem) { .shell > header { padding-inline: max(2.5rem, 50% - 45.5rem) } }
 .account { height: auto; text-align: start; line-height: 1.2 }

@@ -5,10 +5,10 @@ import ../../share/plan { Plan }
 import ../../share/shadow
 import ../../share/shutdown { Shutdown }
 import ../../share/wording { listed, span_text, water }
-import ./job_parts { JobLink, caveat }
+import ./job_parts { BreakdownLink, JobLink, caveat }
 
-// Demand can rise after an approval, so this looks at every day ahead, and not just those on
-// screen.
+// Demand can rise after an approval, or a unit break down, so this looks at every day ahead, and
+// not just those on screen.
 pub view ShortDays(current: Plan) {
   live runs = shadow.shortages(current)
 
@@ -17,6 +17,10 @@ pub view ShortDays(current: Plan) {
   <div class="alert danger short-days" role="alert">
     <strong>"The approved plan falls below demand on {runs_text(@runs)}."</strong>
     <div class="columns">
+      for broken in current.breakdowns
+          if broken.counts() and @runs.any(run => run.overlaps(broken.days_down(current.today))) {
+        <BreakdownLink current={current} broken={broken}/>
+      }
       for planned in current.shutdowns
           if planned.status is :approved and @runs.any(run => run.overlaps(planned.job.days())) {
         <JobLink current={current} planned={planned}/>

@@ -1,10 +1,11 @@
-// The pieces that describe a job, wherever it's shown.
+// The pieces that describe a job or a breakdown, wherever it's shown.
 import icons { Icon }
 import ../../share/appraisal { Appraisal }
-import ../../share/breakdown { Condition }
+import ../../share/breakdown { Breakdown, Condition }
 import ../../share/cost { Quote }
 import ../../share/plan { Plan }
 import ../../share/shutdown { Phase, Shutdown }
+import ../../share/stoppage { Stoppage }
 import ../../share/wording { span_text, water }
 
 pub view PhaseBadge(phase: Phase) { <span class="badge {phase.tone}">{phase.label}</span> }
@@ -48,24 +49,34 @@ pub view CostLine(found: Appraisal) {
 }
 
 pub view Shelter(current: Plan, found: Appraisal) {
-  <RelatedJobs
+  <Related
     current={current}
     heading={if found.is_joint { "In the shadow of these together" } else { "In the shadow of" }}
-    jobs={found.shelter}
+    stoppages={found.shelter}
   />
 }
 
 pub view AlreadyStopped(current: Plan, found: Appraisal) {
-  <RelatedJobs current={current} heading="Already stopped for" jobs={found.on_own_unit}/>
+  <Related current={current} heading="Already stopped for" stoppages={found.on_own_unit}/>
 }
 
-// Other jobs that matter to the one that's shown. This draws nothing if there are none.
 pub view RelatedJobs(current: Plan, heading: Str, jobs: [Shutdown]) {
-  if jobs.is_empty() { return }
+  <Related current={current} heading={heading} stoppages={jobs.map(it => Stoppage.job(it))}/>
+}
+
+// Other jobs and breakdowns that matter to the one that's shown. This draws nothing if there are
+// none.
+view Related(current: Plan, heading: Str, stoppages: [Stoppage]) {
+  if stoppages.is_empty() { return }
 
   <div class="related" role="group" aria-label={heading}>
     <h3>{heading}</h3>
-    for other in jobs { <JobLink current={current} planned={other}/> }
+    for other in stoppages key other.id() {
+      match other {
+        :job(planned) => <JobLink current={current} planned={planned}/>
+        :breakdown(broken) => <BreakdownLink current={current} broken={broken}/>
+      }
+    }
   </div>
 }
 
@@ -73,5 +84,15 @@ pub view JobLink(current: Plan, planned: Shutdown) {
   <div class="job-link {planned.stage.name}">
     <a href="/shutdowns/{planned.id}">{planned.job.title}</a>
     <small>"{current.unit_name(planned.job.unit_id)} · {span_text(planned.job.days())}"</small>
+  </div>
+}
+
+pub view BreakdownLink(current: Plan, broken: Breakdown) {
+  live days = span_text(broken.days_down(current.today))
+
+  <div class="job-link breakdown">
+    <a href="/breakdowns/{broken.id}">{broken.account}</a>
+    <small>"{broken.kind()} · {current.broken_unit_name(broken)} · {@days}"</small>
+    if broken.condition(current.today) is :overdue { <ConditionBadge condition={:overdue}/> }
   </div>
 }

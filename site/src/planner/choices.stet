@@ -44,10 +44,18 @@ pub view Suggestions(
 
 fn reason(current: Plan, outage: Outage, own_id: Str) -> Text {
   found = appraisal.appraise(current, outage, own_id)
-  if found.is_joint { return "In the shadow of several jobs together" }
-  units = Set.of(found.shelter.map(it => current.unit_name(it.job.unit_id))).keys()
+  if found.is_joint {
+    has_breakdown = found.shelter.any(it => it is :breakdown(_))
+    return "In the shadow of several {if has_breakdown { "stopped units" } else { "jobs" }} together"
+  }
+
+  units = Set.of(found.shelter.map(it => match it {
+    :job(planned) => current.unit_name(planned.job.unit_id)
+    :breakdown(broken) => "{current.broken_unit_name(broken)}'s {broken.kind().lower_ascii()}"
+  })).keys()
+
   if not units.is_empty() { return "In the shadow of {listed(units)}" }
-  titles = found.on_own_unit.map(it => Text(it.job.title))
+  titles = found.on_own_unit.map(it => Text(it.title()))
   if not titles.is_empty() { return "Already stopped for {listed(titles)}" }
   if found.quote.loss == 0 { "The stage has capacity to spare" } else { "No shadow on these days" }
 }

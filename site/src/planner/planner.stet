@@ -127,8 +127,11 @@ view Outcome(current: Plan, outage: Outage, own_id: Str) {
   <h2>{span_text(outage.days)}</h2>
   <CostLine found={@found}/>
 
-  // A suggestion names the units whose shadow it's in, unless it takes several jobs together.
-  if @found.is_joint { <Shelter current={current} found={@found}/> }
+  // A suggestion names the units whose shadow it's in, unless it takes several jobs together. A
+  // breakdown is listed here too, since its last day is only a guess.
+  if @found.is_joint or @found.shelter.any(it => it is :breakdown(_)) {
+    <Shelter current={current} found={@found}/>
+  }
   <AlreadyStopped current={current} found={@found}/>
   if not @found.problem.is_empty() {
     <p class="alert warning">"As things stand, these dates can't be approved. {@found.problem}"</p>
