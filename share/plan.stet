@@ -106,6 +106,23 @@ pub fn Plan.breakdowns_during(self, days: Span) -> List<Breakdown> {
   @breakdowns.filter(it => it.counts() and it.days_down(@today).overlaps(days))
 }
 
+// Overdue ones come first, and then they go by their first day.
+pub fn Plan.open_breakdowns(self) -> List<Breakdown> {
+  claim is_permutation(result, @breakdowns.filter(it => it.standing == :open))
+  claim every i in 1..result.size {
+    (a, b) = (result[i - 1], result[i])
+    if (a.days.last < @today) == (b.days.last < @today) {
+      a.days.first <= b.days.first
+    } else {
+      a.days.last < @today
+    }
+  }
+
+  @breakdowns
+    .filter(it => it.standing == :open)
+    .sorted_by(it => (it.condition(@today) != :overdue, it.days.first))
+}
+
 // All that has a unit down on any of these days, with the breakdowns first.
 pub fn Plan.stoppages_during(self, days: Span) -> List<Stoppage> {
   @breakdowns_during(days).map(it => Stoppage.breakdown(it))

@@ -9,6 +9,7 @@ import ./layout { Plain }
 import ./account_screen
 import ./approvals_screen
 import ./breakdown_screen
+import ./breakdowns_screen
 import ./demand_screen
 import ./overview_screen
 import ./people_screen

@@ -35,6 +35,19 @@ fn runs_text(runs: [Span]) -> Text {
   listed(parts)
 }
 
+pub view OpenBreakdowns(current: Plan) {
+  live open = current.open_breakdowns()
+
+  <article class="card stack open-breakdowns">
+    <h2>"Open breakdowns"</h2>
+    if @open.is_empty() { <p class="muted">"No unit is reported down."</p> }
+    for broken in @open { <BreakdownLink current={current} broken={broken}/> }
+    if current.breakdowns.size > @open.size {
+      <a href="/breakdowns?with_closed=true">"See the closed ones too"</a>
+    }
+  </article>
+}
+
 data Prompt { planned: Shutdown, advice: Text }
 
 const max_prompts = 8

@@ -42,6 +42,9 @@ pub view Shell(children: view()) in Layout {
         <a href="/shutdowns" aria-current={current("shutdowns")}>
           <Icon name={icons.wrench}/>"Shutdowns"
         </a>
+        <a href="/breakdowns" aria-current={current("breakdowns")}>
+          <Icon name={icons.triangle_alert}/>"Breakdowns"
+        </a>
         <a href="/approvals" aria-current={current("approvals")}>
           <Icon name={icons.stamp}/>
           "Approvals"

@@ -9,7 +9,7 @@ import ../../share/shadow
 import ../../share/wording { day_text, span_text, stages_text, water }
 import ../../src/example
 import ../../src/overview
-import ./attention { ShortDays, WorthALook }
+import ./attention { OpenBreakdowns, ShortDays, WorthALook }
 import ./breakdown_forms { ReportButton }
 import ./day_panel { DayPanel }
 import ./job_parts { PlanButton }
@@ -90,6 +90,7 @@ view OverviewScreen(
     </div>
     <div class="stack">
       <DayPanel schedule={@proposed} day={@picked}/>
+      <OpenBreakdowns current={@current}/>
       <WorthALook current={@current}/>
     </div>
   </div>
