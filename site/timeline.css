@@ -71,6 +71,13 @@
   color: var(--card); background: var(--stage); border: 1.5px solid var(--stage); border-radius: 5px;
 }
 .bar.requested a { color: var(--stage); background: var(--card); border-style: dashed }
+.bar.breakdown a, .legend .breakdown {
+  background: repeating-linear-gradient(45deg, var(--stage) 0 4px, color-mix(in srgb, var(--stage) 70%, var(--foreground)) 4px 8px);
+  border: 1.5px solid var(--foreground); border-radius: 0;
+}
+.bar.breakdown a { display: flex; align-items: center; gap: .25rem; padding-inline: 1px }
+.bar.breakdown svg { flex: none; width: .75rem; height: .75rem }
+.bar.breakdown span { overflow: hidden; text-overflow: ellipsis; line-height: 1.3 }
 .bar-title { align-content: center; padding-left: .3rem; overflow: hidden; text-overflow: ellipsis; font-size: .75rem; pointer-events: none }
 .shadow, .legend .free { background: var(--shade) }
 .shadow.partial, .legend .partial { background: repeating-linear-gradient(135deg, var(--shade) 0 2px, transparent 2px 6px) }

@@ -4,7 +4,7 @@ import test_tabs { BrowserTab, css }
 import server/scenarios { wait }
 import ./main { play }
 import ./people { invited }
-import ./scenes { approved, request, set_capacity, set_up_team, shutdown_of }
+import ./scenes { approved, break_down, follow_up, request, set_capacity, set_up_team, shutdown_of }
 import ./shutdowns
 
 // The days of March that each matching element lies over, when six weeks are shown from the 1st.
@@ -32,6 +32,25 @@ test "bars, shadows and limiting stages lie over their own days" with scenarios,
     _ = request(sam, "Train 1", 30, 30)
     tab.visit("/?with_requests=true")
     expect days_under(tab, "rect.added") == [(30, 30)] and tab.count(css("rect.lost")) == 5
+  })
+}
+
+test "a breakdown lies in its unit's lane, up to today if it's overdue, and hides no job"
+    with scenarios, test_tabs {
+  play(() => {
+    (manager, ivy, sam) = set_up_team()
+    _ = (approved(manager, ivy, "Pump A", 2, 5), break_down(ivy, "Pump A", 1))
+    follow_up(ivy, break_down(ivy, "Pump B", 9), :take_back)
+    follow_up(sam, break_down(sam, "Train 1", 9), :back_in_service)
+    wait(48h)
+    tab = ivy.open_tab("/?offset=-2")
+    expect days_under(tab, ".bar.breakdown") == [(1, 3), (1, 1)]
+    expect days_under(tab, "rect.broken") == [(1, 1), (2, 2), (3, 3)]
+    expect days_under(tab, "rect.lost") == [(4, 4), (5, 5)]
+    bars = tab.bounding_boxes(css("[aria-label='Pump A'] .bar"))
+    expect bars.size == 2 and not bars[0].overlaps(bars[1])
+    tab.click("Breakdown: Pump A tripped, 1–3 Mar 2027 (Overdue)")
+    expect tab.texts(css("h1")) == ["Pump A tripped"]
   })
 }
 

@@ -1,10 +1,12 @@
-// A lane for each unit, with its shutdowns and the shadows that it could use.
+// A lane for each unit, with its shutdowns, its breakdowns and the shadows that it could use.
+import icons { Icon }
 import ../../../share/calendar { Day, Span, date_of }
 import ../../../share/output { Schedule }
 import ../../../share/plan { Plan }
 import ../../../share/plant { Stage, Unit }
 import ../../../share/shadow { Shadow }
-import ../../../share/shutdown { Shutdown, max_length }
+import ../../../share/shutdown { max_length }
+import ../../../share/stoppage { Stoppage }
 import ../../../share/wording { span_text, water }
 import ./frame { Lane, Stretch }
 
@@ -18,12 +20,7 @@ pub view StageLanes(current: Plan, approved: Schedule, stage: Stage, shown: Span
 }
 
 view UnitLane(current: Plan, approved: Schedule, unit: Unit, shown: Span) {
-  live rows = stack_up(current.shutdowns.filter(it => {
-    it.job.unit_id == unit.id
-      and it.status is :approved | :requested
-      and it.job.days().overlaps(shown)
-  }))
-
+  live rows = stack_up(stoppages_on(current, unit, shown), current.today)
   live shadows =
     shown.since(current.today).map(ahead => shadow.shadows_for(approved, unit.id, ahead))
 
@@ -49,11 +46,11 @@ view UnitLane(current: Plan, approved: Schedule, unit: Unit, shown: Span) {
         }
       </Stretch>
     }
-    for row, jobs in @rows key row {
-      for i, planned in jobs {
-        next_start = jobs.get(i + 1).map(next => next.job.days().first) else shown.last + 1
+    for row, bars in @rows key row {
+      for i, stoppage in bars key stoppage.id() {
+        next_start = bars.get(i + 1)?.outage(current.today).days.first else shown.last + 1
         <Bar
-          planned={planned}
+          stoppage={stoppage}
           row={row}
           shown={shown}
           next_start={next_start}
@@ -64,21 +61,46 @@ view UnitLane(current: Plan, approved: Schedule, unit: Unit, shown: Span) {
   </Lane>
 }
 
+fn stoppages_on(current: Plan, unit: Unit, shown: Span) -> List<Stoppage> {
+  broken = current.breakdowns_during(shown).filter(it => it.unit_id == unit.id)
+  jobs = current.shutdowns.filter(it => {
+    it.job.unit_id == unit.id
+      and it.status is :approved | :requested
+      and it.job.days().overlaps(shown)
+  })
+
+  broken.map(it => Stoppage.breakdown(it)) + jobs.map(it => Stoppage.job(it))
+}
+
 // A short bar has its title after it, if there's more room there before `next_start`.
-view Bar(planned: Shutdown, row: Int, shown: Span, next_start: Day, today: Day) {
-  live days = planned.job.days()
+view Bar(stoppage: Stoppage, row: Int, shown: Span, next_start: Day, today: Day) {
+  live days = stoppage.outage(today).days
   live inside = @days.last - max(@days.first, shown.first) + 1
   live room = next_start - @days.last - 1
   live is_title_after = @inside * 6 < shown.length() and @room > @inside
 
-  <Stretch shown={shown} days={@days} class="bar {planned.status.name}" style.--row="{row}">
-    <a
-      href="/shutdowns/{planned.id}"
-      data-tip="{planned.job.title}, {span_text(@days)} ({planned.phase(today).label})"
-    >
-      <span class.sr-only={@is_title_after}>{planned.job.title}</span>
-    </a>
-  </Stretch>
+  match stoppage {
+    :job(planned) => {
+      <Stretch shown={shown} days={@days} class="bar {planned.status.name}" style.--row="{row}">
+        <a
+          href="/shutdowns/{planned.id}"
+          data-tip="{planned.job.title}, {span_text(@days)} ({planned.phase(today).label})"
+        >
+          <span class.sr-only={@is_title_after}>{planned.job.title}</span>
+        </a>
+      </Stretch>
+    }
+    :breakdown(broken) => {
+      tip =
+        "{broken.kind()}: {broken.account}, {span_text(@days)} ({broken.condition(today).label})"
+      <Stretch shown={shown} days={@days} class="bar breakdown" style.--row="{row}">
+        <a href="/breakdowns/{broken.id}" aria-label={tip} data-tip={tip}>
+          <Icon name={icons.triangle_alert}/>
+          <span class.sr-only={@is_title_after}>{broken.account}</span>
+        </a>
+      </Stretch>
+    }
+  }
   if @is_title_after {
     <Stretch
       shown={shown}
@@ -87,7 +109,7 @@ view Bar(planned: Shutdown, row: Int, shown: Span, next_start: Day, today: Day) 
       style.--row="{row}"
       aria-hidden="true"
     >
-      {planned.job.title}
+      {stoppage.title()}
     </Stretch>
   }
 }
@@ -97,12 +119,13 @@ fn describe(unit: Unit, found: Shadow) -> Text {
   "{unit.name} can stop on {span_text(found.days)} and lose {amount}"
 }
 
-// Puts a unit's jobs in rows, so that none hides another.
-fn stack_up(jobs: [Shutdown]) -> List<List<Shutdown>> {
-  var rows = List<List<Shutdown>>()
-  for planned in jobs.sorted_by(it => it.job.start) {
-    free_row = rows.find_where(row => row.all(it => not it.job.days().overlaps(planned.job.days())))
-    if free_row is some(at) { rows[at].push(planned) } else { rows.push([planned]) }
+// Puts a unit's bars in rows, so that none hides another.
+fn stack_up(stoppages: [Stoppage], today: Day) -> List<List<Stoppage>> {
+  var rows = List<List<Stoppage>>()
+  for stoppage in stoppages.sorted_by(it => it.outage(today).days.first) {
+    days = stoppage.outage(today).days
+    free_row = rows.find_where(row => row.all(it => not it.outage(today).days.overlaps(days)))
+    if free_row is some(at) { rows[at].push(stoppage) } else { rows.push([stoppage]) }
   }
 
   rows
@@ -112,4 +135,5 @@ pub view ShadowLegend() {
   <li><i class="free"></i>"Shadow: stopping costs no water"</li>
   <li><i class="partial"></i>"Costs less than usual"</li>
   <li><i class="request"></i>"Not yet approved"</li>
+  <li><i class="breakdown"></i>"Broken down"</li>
 }
