@@ -15,6 +15,7 @@
 
 .shell > main { max-width: 96rem }
 @media (min-width: 48rem) { .shell > header { padding-inline: max(2.5rem, 50% - 45.5rem) } }
+@media (min-width: 48rem) and (max-width: 66rem) { .shell > header nav svg, .account .wide-only { display: none } }
 .account { height: auto; text-align: start; line-height: 1.2 }
 .account small { display: block; color: var(--muted-foreground); font-weight: 400 }
 .columns { align-items: start }

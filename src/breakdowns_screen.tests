@@ -3,7 +3,7 @@ import test_tabs { css }
 import server/scenarios { move_clock }
 import ./main { play }
 import ./people { invited }
-import ./scenes { approved, break_down, follow_up, overrun, set_up_team }
+import ./scenes { approved, break_down, follow_up, overrun, request, set_up_team }
 
 test "the overview lists open breakdowns, overdue ones first and then by first day"
     with scenarios, test_tabs {
@@ -49,5 +49,18 @@ test "closed breakdowns can be found too, the latest first" with scenarios, test
       == ["Broken down", "Taken back", "Back in service"]
     tab.click("Pump A tripped")
     expect tab.is_visible("Pump A · 1 Mar 2027")
+  })
+}
+
+test "the bar has room for every link and the menu, at any width" with scenarios, test_tabs {
+  play(() => {
+    (_, _, sam) = set_up_team()
+    _ = request(sam, "Train 1", 3, 4)
+    tab = sam.open_tab("/breakdowns")
+    for width in [360, 770, 900, 1_060] {
+      tab.resize(width, 700)
+      boxes = tab.bounding_boxes(css("nav a, .account"))
+      expect boxes.size == 7 and boxes.all(box => box.x + box.width <= F64(width))
+    }
   })
 }

@@ -56,7 +56,7 @@ test "an overrun is reported from its job, while that's under way" with scenario
       == ["Output would be below demand on 4–5 Mar 2027. You can still save this."]
     tab.click("Report it")
     expect tab.is_visible("Not started") and tab.is_visible("Pump A · 4–5 Mar 2027")
-    expect tab.texts(css("[aria-label='Reported on'] a")) == ["Service Pump A"]
+    expect tab.texts(css("[aria-label='The job that overran'] a")) == ["Service Pump A"]
     expect not tab.is_visible("Back in service")
   })
 }

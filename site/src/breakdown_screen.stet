@@ -69,7 +69,7 @@ view Details(current: Plan, broken: Breakdown) {
     </dl>
     <RelatedJobs
       current={current}
-      heading="Reported on"
+      heading="The job that overran"
       jobs={current.shutdowns.filter(it => broken.overrun_of == it.id)}
     />
   </article>
