@@ -5,7 +5,10 @@ import ../share/calendar { date_of, march, march_days }
 import ../share/shutdown { Job, Status }
 import ./main { play }
 import ./people { invited }
-import ./scenes { approval, approved, move, plan_of, request, set_demand, set_up_team, shutdown_of }
+import ./scenes {
+  approval, approved, move, plan_of, request, set_demand, set_up_team, shutdown_of, unit_named,
+}
+import ./breakdowns
 
 test "approval counts what's already approved, and not what's only requested" with scenarios {
   play(() => {
@@ -95,6 +98,22 @@ test "of an approval and a move that are sent at once, just one is saved" with s
       } else {
         (:approved, march_days(3, 5))
       }
+  })
+}
+
+test "of an approval and a report at once, the report is saved, and only demand stops the approval"
+    with scenarios {
+  play(() => {
+    (manager, ivy, _) = set_up_team()
+    id = request(ivy, "Pump B", 3, 5)
+    approving = approval(manager, id)
+    reporting = Server.breakdowns.report(unit_named(ivy, "Pump A").id, "Leak", date_of(march(3)))
+    (decided, reported) = simulate(
+      only: [],
+      () => tasks.all(() => manager.post_call(approving), () => ivy.post_call(reporting)),
+    )
+    expect reported.status() == 200 and plan_of(ivy).breakdowns.size == 1
+    expect decided.contains("below demand") == (shutdown_of(ivy, id).status == :requested)
   })
 }
 

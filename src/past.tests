@@ -1,4 +1,5 @@
-// A change to the units takes effect from today, and leaves earlier days as they were.
+// A change to the units or a breakdown takes effect from today, and leaves earlier days as they
+// were.
 import test_tabs { BrowserTab, css }
 import server/scenarios { TestClient, kill, move_clock, start }
 import ../share/calendar { march, march_days }
@@ -10,8 +11,8 @@ import ./account { signed_in }
 import ./main { play }
 import ./people { invited }
 import ./scenes {
-  add_unit, approved, plan_of, remove_unit, rename_unit, set_capacity, set_demand, set_up_plant,
-  set_up_team,
+  FollowUp, add_unit, approved, break_down, follow_up, overrun, plan_of, remove_unit, rename_unit,
+  set_capacity, set_demand, set_up_plant, set_up_team,
 }
 
 // What the chart says of each of these days' output.
@@ -125,26 +126,63 @@ test "a plant whose units have all been removed keeps its past, and makes nothin
 }
 
 type Few = Int where 0 <= it < 4
-type Step = next_day | add(Stage, Few) | resize(Few, Few) | rename(Few) | remove(Few) | stop(Few)
+
+type Step =
+  | next_day
+  | add(Stage, Few)
+  | resize(Few, Few)
+  | rename(Few)
+  | remove(Few)
+  | stop(Few)
+  | report(Few, Few)
+  | report_overrun(Few)
+  | follow(Few, Action)
+
+type Action = expect_more(Few) | back_in_service | take_back
 type Steps = List<Step> where it.size <= 14
 
 // A plain model of one day, which shares no code with the real sums. The next day begins as a copy.
-data ModelUnit { name: Text, stage: Stage, capacity: Int, is_down: Bool = false }
+data ModelUnit {
+  name: Text,
+  stage: Stage,
+  capacity: Int,
+  job_id: Text? = none,              // if it's shut down on this day
+  open_report: (Text, Int)? = none,  // its id and its first day
+  is_broken: Bool = false,
+  is_mended: Bool = false,  // It came back on this day, so that's still lost.
+}
+
 data ModelDay { units: List<ModelUnit> }
 
 fn ModelDay.passes(self, stage: Stage) -> Int {
-  @units.filter(it => it.stage == stage and not it.is_down).sum(it => it.capacity)
+  @units
+    .filter(it => it.stage == stage and it.job_id is none and not it.is_broken and not it.is_mended)
+    .sum(it => it.capacity)
 }
 
 fn ModelDay.output(self) -> Int { Stage.all.map(stage => @passes(stage)).sorted()[0] }
 
+fn ModelDay.without_jobs(self) -> ModelDay {
+  ModelDay { units: @units.map(it => ModelUnit { ..it, job_id: none }) }
+}
+
 fn ModelDay.restarted(self) -> ModelDay {
-  ModelDay { units: @units.map(it => ModelUnit { ..it, is_down: false }) }
+  ModelDay {
+    units: @units.map(it => ModelUnit { name: it.name, stage: it.stage, capacity: it.capacity }),
+  }
+}
+
+// Whatever was expected, a unit is broken for as long as its report is open.
+fn ModelDay.next(self) -> ModelDay {
+  ModelDay {
+    units: @without_jobs().units
+      .map(it => ModelUnit { ..it, is_broken: it.open_report is not none, is_mended: false }),
+  }
 }
 
 fn ModelDay.loss(self, at: Int) -> Int {
   var stopped = copy self
-  stopped.units[at].is_down = true
+  stopped.units[at].is_broken = true
   @output() - stopped.output()
 }
 
@@ -155,7 +193,7 @@ fn take_step(step: Step, new_name: UnitName, team: [TestClient], edit days: List
   match step {
     :next_day => {
       move_clock(24h)
-      days.push(days[today - 1].restarted())
+      days.push(days[today - 1].next())
     }
     :add(stage, size) => {
       add_unit(manager, stage, new_name, 20 * size)
@@ -179,26 +217,81 @@ fn take_step(step: Step, new_name: UnitName, team: [TestClient], edit days: List
       at = units.size - 1 - pick
       remove_unit(manager, units[at].name) catch refusal {
         expect refusal.message.contains("has shutdowns in the plan")
+          or (units[at].open_report is not none and refusal.message.contains("open breakdown"))
         return
       }
 
+      expect units[at].open_report is none
       units.remove(at)
     }
     :stop(pick) if pick < units.size => {
+      plain = ModelDay { units: copy units }
+      fits = plain.output() - plain.loss(pick) >= 70
       edit unit = units[pick]
-      _ = approved(manager, team[Int(unit.stage)], unit.name, today, today) catch refusal {
-        expect refusal.message.contains("below demand")
+      unit.job_id = approved(
+        manager,
+        team[Int(unit.stage)],
+        unit.name,
+        today,
+        today,
+      ) catch refusal {
+        expect not fits and refusal.message.contains("below demand")
         return
       }
 
-      unit.is_down = true
+      expect fits
+    }
+    :report(pick, wait) if pick < units.size => {
+      edit unit = units[units.size - 1 - pick]
+      id = break_down(team[Int(unit.stage)], unit.name, today + wait) catch _ {
+        expect unit.open_report is not none
+        return
+      }
+
+      expect unit.open_report is none
+      unit.open_report = (id, today)
+      unit.is_broken = true
+    }
+    :report_overrun(wait) => {
+      edit unit =
+        units[units.find_where(it => it.job_id is not none and it.open_report is none) else return]
+      job_id = unit.job_id else return
+      unit.open_report = (overrun(team[Int(unit.stage)], job_id, today + 1 + wait), today + 1)
+    }
+    :follow(pick, action) => {
+      reported =
+        List.filled_by(units.size, at => at).filter(at => units[at].open_report is not none)
+      if reported.is_empty() { return }
+      edit unit = units[reported[pick % reported.size]]
+      follow(edit unit, team[Int(unit.stage)], action, today)
     }
     else => {}
   }
 }
 
-test "whatever is done to the units, each day's figures come from that day's" (steps: Steps)
-    with scenarios {
+fn follow(edit unit: ModelUnit, engineer: TestClient, action: Action, today: Int) {
+  (id, first) = copy unit.open_report else panic("it has no open report")
+  (call, is_allowed) = match action {
+    :expect_more(wait) => (FollowUp.expect_through(today + wait), today + wait >= first)
+    :back_in_service => (FollowUp.back_in_service, today >= first)
+    :take_back => (FollowUp.take_back, today <= first)
+  }
+
+  follow_up(engineer, id, call) catch refusal {
+    expect not is_allowed and refusal.kind is :invalid
+    return
+  }
+
+  expect is_allowed
+  if action is :expect_more(_) { return }
+  unit.open_report = none
+  unit.is_broken = false
+  if action == :back_in_service { unit.is_mended = true }
+}
+
+test "whatever is done to the units or befalls them, each day's figures come from that day's" (
+  steps: Steps,
+) with scenarios {
   set_time_limit(3m)
   play(() => {
     (manager, ivy, sam) = set_up_team()
@@ -206,9 +299,9 @@ test "whatever is done to the units, each day's figures come from that day's" (s
     units = small_plant([]).units
       .map(it => ModelUnit { name: it.name, stage: it.stage, capacity: it.capacity(march(1)) })
 
-    // Every run has a day that has gone by, with a shutdown on it.
+    // Every run has a day that has gone by, with a shutdown and a breakdown on it.
     var days: List<ModelDay> = [ModelDay { units }]
-    for number, step in [Step.stop(0), :next_day].list() + steps {
+    for number, step in [Step.stop(0), :report(1, 0), :next_day].list() + steps {
       take_step(step, "Unit {number}", team, edit days)
     }
 
@@ -220,7 +313,10 @@ test "whatever is done to the units, each day's figures come from that day's" (s
       expect schedule.limiting_stages(day)
         == Stage.all.filter(it => plain.passes(it) == plain.output())
       expect schedule.shortfall(day) == max(0, 70 - plain.output())
-      expect shadow.lost_to_shutdowns(schedule, span) == plain.restarted().output() - plain.output()
+      expect shadow.lost_to_breakdowns(schedule, span)
+        == plain.restarted().output() - plain.without_jobs().output()
+      expect shadow.lost_to_shutdowns(schedule, span)
+        == plain.without_jobs().output() - plain.output()
       for index, unit in plain.units {
         unit_id = current.units.first_where(it => it.name == unit.name)?.id else panic("it's gone")
         found = appraisal.appraise(current, Outage { unit_id, days: span }, "")
