@@ -37,6 +37,7 @@ view ReportDialog(current: Plan, first_choice: Text, on.close) {
   <dialog.Dialog aria-label="A new breakdown" on.close={on.close()}>
     <form
       on.submit={
+        // allow(unchecked-edit): This adds a breakdown, and only suggests its unit.
         id = await Server.breakdowns.report(form)
         router.push("/breakdowns/{id}")
       }
