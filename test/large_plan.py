@@ -1,5 +1,5 @@
 #!/usr/bin/env python3
-"""Runs the built server with a large plant and 1,000 shutdowns over two years.
+"""Runs the built server with a large plant, and 1,000 shutdowns and 300 breakdowns over two years.
 
 Each approval and refusal is compared with a model here, which shares no code with the server.
 The page is then timed in Chromium, since that's where dates are searched for.
@@ -22,7 +22,7 @@ URL = os.environ["URL"]
 PASSWORD = "a-long-password"
 SETTINGS = {"ADMIN_EMAIL": "manager@example.com", "ADMIN_PASSWORD": PASSWORD, "SMTP": "log"}
 CAPACITY = {"intake": 33_000, "filtering": 32_000, "salt_removal": 30_000}
-UNITS_PER_STAGE, DEMAND, JOBS = 20, 510_000, 1_000
+UNITS_PER_STAGE, DEMAND, JOBS, BREAKDOWNS = 20, 510_000, 1_000, 300
 SCREEN_SECONDS = 15  # This leaves room for a slow machine.
 
 
@@ -136,6 +136,23 @@ def is_approved(manager, shutdown, loss):
     return True
 
 
+def report_breakdowns(engineers, units, stopped):
+    """Closes all but one in each stage, of which the longest lasts to the end of the plan."""
+    first, last = min(stopped), max(stopped)
+    still_open = dict(zip(units[::UNITS_PER_STAGE], [last, first + 90, first + 10]))
+    closed = [(units[n % len(units)], last) for n in range(BREAKDOWNS - len(still_open))]
+    for number, ((stage, unit_id), expected) in enumerate(closed + list(still_open.items())):
+        engineer = engineers[stage]
+        report = {"unit_id": unit_id, "account": "é" * 80, "expected_last": date(expected)}
+        breakdown_id = engineer.call("breakdowns/report", **report)
+        if number < len(closed):
+            seen = next(it for it in engineer.call("overview/current")["breakdowns"] if it["id"] == breakdown_id)
+            engineer.call("breakdowns/back_in_service", seen=seen)
+    for unit, expected in still_open.items():
+        for day in range(first, expected + 1):
+            stopped[day].add(unit)
+
+
 def fill_plan(manager):
     """Returns how many shutdowns were approved."""
     engineers = {stage: invite_engineer(manager, stage) for stage in CAPACITY}
@@ -149,6 +166,7 @@ def fill_plan(manager):
     manager.call("demand/set_days", first=date(first), last=date(last), volume=DEMAND)
 
     chance, stopped, approved = random.Random(1), {day: set() for day in range(first, last + 1)}, 0
+    report_breakdowns(engineers, units, stopped)
     for number in range(JOBS):
         unit = stage, unit_id = chance.choice(units)
         length = chance.choice([1, 2, 3, 5, 8, 14])
@@ -181,12 +199,15 @@ def check_screens(manager):
     engineer, jobs = Client("intake@example.com"), manager.call("overview/current")["shutdowns"]
     own_jobs = [it for it in jobs if it["stage"] == "intake" and it["status"] == "approved"]
     longest = max(own_jobs, key=lambda it: it["job"]["length"])["id"]
+    broken = manager.call("overview/current")["breakdowns"][-3]["id"]
     screens = {
         "/approvals": ".request-card",
         "/": ".prompts",
         "/?is_quarter=true&with_requests=true": ".prompts",
         "/shutdowns?with_closed=true": ".row-link",
         f"/shutdowns/{longest}": ".cost",
+        "/breakdowns?with_closed=true": ".row-link",
+        f"/breakdowns/{broken}": ".history",
         "/demand": "tbody tr",
         "/plant": ".stage-card",
     }
