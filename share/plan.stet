@@ -2,7 +2,7 @@
 import ./breakdown { Breakdown }
 import ./calendar { Day, Span }
 import ./model
-import ./output { Schedule }
+import ./output { Outage, Schedule }
 import ./plant { Unit, Volume }
 import ./roles { Role }
 import ./shutdown { Shutdown }
@@ -16,7 +16,7 @@ pub data Plan {
   demand: Map<Day, Volume>,
   shutdowns: List<Shutdown>,
   breakdowns: List<Breakdown>,
-}
+} where shutdowns.size + breakdowns.size <= Size.max_items()  // so that one list has room for both
 
 pub fn Plan.shutdown(self, id: Str) -> Shutdown? { @shutdowns.first_where(it => it.id == id) }
 
@@ -50,6 +50,15 @@ pub spec fn Plan.is_broken(self, unit_id: Str, day: Day) -> Bool {
   any it in @breakdowns { it.stops(unit_id, day, @today) }
 }
 
+// Whether a schedule puts down to breakdowns just the units that are broken on these days.
+pub spec fn Plan.has_breakdowns_of(self, schedule: Schedule, days: Span) -> Bool {
+  every day in days.first..=days.last {
+    every unit_id: Text {
+      model.is_down(model.only_breakdowns(schedule), unit_id, day) == @is_broken(unit_id, day)
+    }
+  }
+}
+
 // The breakdowns and everything that has been approved, on any day, apart from the shutdown whose
 // id is `except`. The claims about the page's figures go by this, and the server's schedule is
 // proved to match it.
@@ -73,6 +82,7 @@ pub spec fn Plan.whole(self, except: Str) -> Schedule {
 // `except`. It's only right for these days, which keeps it small.
 pub fn Plan.approved(self, days: Span, except: Str = "") -> Schedule {
   claim model.agree(result, @whole(except), days)
+  claim @has_breakdowns_of(result, days)
 
   var demand = Map<Day, Volume>()
   for day in days.first..=days.last {
@@ -84,8 +94,7 @@ pub fn Plan.approved(self, days: Span, except: Str = "") -> Schedule {
   }
 
   planned = @approved_during(days).filter(it => it.id != except).map(it => it.job.outage())
-  broken = @breakdowns_during(days).map(it => it.outage(@today))
-  schedule = Schedule { units: @units, outages: planned + broken, demand }
+  schedule = Schedule { units: @units, outages: planned + @broken_during(days), demand }
   prove every day in days.first..=days.last {
     every unit_id: Text {
       model.is_down(schedule, unit_id, day)
@@ -100,6 +109,19 @@ pub fn Plan.approved(self, days: Span, except: Str = "") -> Schedule {
 
 pub fn Plan.approved_during(self, days: Span) -> List<Shutdown> {
   @shutdowns.filter(it => it.status == :approved and it.job.days().overlaps(days))
+}
+
+// The outages of the breakdowns on these days.
+fn Plan.broken_during(self, days: Span) -> List<Outage> {
+  claim every outage in result { outage.is_breakdown }
+  claim every day in days.first..=days.last {
+    every unit_id: Text {
+      @is_broken(unit_id, day)
+        == any outage in result { outage.unit_id == unit_id and outage.days.has(day) }
+    }
+  }
+
+  @breakdowns_during(days).map(it => it.outage(@today))
 }
 
 pub fn Plan.breakdowns_during(self, days: Span) -> List<Breakdown> {
@@ -141,7 +163,7 @@ pub fn Plan.waiting(self) -> List<Shutdown> {
 
 // The schedule on these days, if every waiting request were approved too.
 pub fn Plan.with_requests(self, days: Span) -> Schedule {
-  claim result.units == @units
+  claim result.units == @units and @has_breakdowns_of(result, days)
   claim every day in days.first..=days.last {
     result.demand.get(day) == @demand.get(day) and every unit_id: Text {
       model.is_down(result, unit_id, day)

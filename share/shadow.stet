@@ -152,6 +152,14 @@ pub fn shortages_with(current: Plan, outage: Outage) -> List<Span> {
         and model.is_short(current.whole(""), day, some(outage.unit_id)))
   }
 
-  schedule = current.approved(outage.days).with_outage(outage)
+  others = current.approved(outage.days)
+  schedule = others.with_outage(outage)
+  prove every day in outage.days.first..=outage.days.last {
+    model.is_short(schedule, day, none)
+      == model.is_short(current.whole(""), day, some(outage.unit_id))
+  } by {
+    model.same_output(others, current.whole(""), outage.days, day, some(outage.unit_id))
+  }
+
   calendar.runs_of(short_days(schedule, outage.days))
 }

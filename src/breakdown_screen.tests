@@ -1,6 +1,7 @@
 // A breakdown's own screen, where it's followed up. The cases are those of the owner's ticket.
 import test_tabs { BrowserTab, css }
 import server/scenarios { becomes_true, kill, move_clock, start }
+import ../share/calendar { march_days }
 import ./main { play }
 import ./past { figures, outputs }
 import ./people { invited }
@@ -134,6 +135,7 @@ test "a press is stopped once if a colleague has changed the breakdown" with sce
     follow_up(ian, id, :expect_through(9))
     expect becomes_true(15s, () => tab.has_text(css("main header"), "1–9 Mar 2027"))
     tab.click("Save")
-    expect tab.has_text(css("body"), "has changed since") and breakdown_of(ivy, id).revision == 2
+    expect tab.has_text(css("body"), "has changed since")
+      and breakdown_of(ivy, id).days == march_days(1, 9)
   })
 }

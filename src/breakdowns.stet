@@ -3,13 +3,51 @@
 import calls { Seen }
 import time
 import server/backend { Tx }
-import ../share/breakdown { Account, Breakdown }
+import ../share/breakdown { Account, Breakdown, Standing }
 import ../share/calendar { Day, Span, horizon }
+import ../share/roles
 import ../share/shutdown { Shutdown }
 import ../share/wording { day_text }
 import ./access
 import ./history
 import ./state { SavedBreakdown, State }
+
+// Whether the user may report this unit down. Demand has no part in it.
+spec fn may_report(db: State, tx: Tx, unit_id: Str, first: Day, last: Day) -> Bool {
+  db.present_unit(unit_id) is some(unit)
+    and roles.with_rank(tx.role).stage() == unit.stage
+    and not db.has_open_breakdown(unit_id)
+    and may_expect(tx, first, last)
+}
+
+spec fn may_expect(tx: Tx, first: Day, last: Day) -> Bool {
+  today = calendar.day_at(tx.now)
+  first <= last and today <= last <= today + horizon
+}
+
+spec fn may_follow_up(db: State, tx: Tx, seen: Breakdown) -> Bool {
+  db.breakdowns.row(seen.id)?.with_id(seen.id) == seen
+    and seen.standing == :open
+    and roles.with_rank(tx.role).stage() == seen.stage
+}
+
+spec fn is_reported(db: State, id: Str, unit_id: Str, account: Str, first: Day, last: Day) -> Bool {
+  db.breakdowns.row(id) is some(saved)
+    and saved.standing == :open
+    and saved.unit_id == unit_id
+    and saved.account == account
+    and (saved.days.first, saved.days.last) == (first, last)
+}
+
+spec fn ends_as(db: State, id: Str, standing: Standing, last: Day) -> Bool {
+  db.breakdowns.row(id) is some(saved) and saved.standing == standing and saved.days.last == last
+}
+
+// So approvals stand, among other things.
+spec fn changes_only(before: State, after: State, id: Text) -> Bool {
+  after.breakdowns.differs_only_at(before.breakdowns, id)
+    and identical(after.shutdowns, before.shutdowns)
+}
 
 export mutation report(
   edit db: State,
@@ -18,6 +56,13 @@ export mutation report(
   account: Account,
   expected_last: time.Date,
 ) -> Text {
+  spec first = calendar.day_at(old tx.now)
+  spec last = expected_last.day_number()
+  claim succeeds == may_report(old db, old tx, unit_id, first, last)
+  claim if succeeds {
+    is_reported(db, result, unit_id, account, first, last) and changes_only(old db, db, result)
+  }
+
   unit = access.unit_to_report(db, tx, unit_id)
   today = calendar.day_at(tx.now)
   days = expected_days(today, expected_last, today)
@@ -32,6 +77,19 @@ export mutation report_overrun(
   account: Account,
   expected_last: time.Date,
 ) -> Text {
+  spec job = seen.value.job
+  spec first = job.start.day_number() + job.length
+  spec last = expected_last.day_number()
+  claim succeeds
+    == ((old db).is_saved_as(seen.value)
+      and roles.with_rank(old tx.role).stage() == seen.value.stage
+      and seen.value.status == :approved
+      and job.stops(job.unit_id, calendar.day_at(old tx.now))
+      and may_report(old db, old tx, job.unit_id, first, last))
+  claim if succeeds {
+    is_reported(db, result, job.unit_id, account, first, last) and changes_only(old db, db, result)
+  }
+
   (job_id, today) = (seen.value.id, calendar.day_at(tx.now))
   saved = access.own_shutdown(db, tx, job_id)
   seen.check_unchanged(saved.with_id(job_id))
@@ -56,9 +114,7 @@ fn add(edit db: State, edit tx: Tx, reported: SavedBreakdown) -> Text {
     fail calls.invalid("That unit already has an open breakdown.")
   }
 
-  id = tx.new_id()
-  history.save_breakdown(edit db, edit tx, id, reported, :reported)
-  id
+  history.add_breakdown(edit db, edit tx, reported)
 }
 
 // Changes the expected last day.
@@ -68,6 +124,13 @@ export mutation revise(
   seen: Seen<Breakdown>,
   expected_last: time.Date,
 ) {
+  spec last = expected_last.day_number()
+  claim succeeds
+    == (may_follow_up(old db, old tx, seen.value)
+      and may_expect(old tx, seen.value.days.first, last))
+  claim if succeeds { ends_as(db, seen.value.id, :open, last) }
+  claim changes_only(old db, db, seen.value.id)
+
   saved = still_open(db, tx, seen)
   days = expected_days(saved.days.first, expected_last, calendar.day_at(tx.now))
   if days == saved.days { return }
@@ -82,6 +145,15 @@ export mutation revise(
 
 // Makes today its last day down.
 export mutation back_in_service(edit db: State, edit tx: Tx, seen: Seen<Breakdown>) {
+  claim succeeds
+    == (may_follow_up(old db, old tx, seen.value)
+      and seen.value.days.first <= calendar.day_at(old tx.now))
+  claim if succeeds {
+    ends_as(db, seen.value.id, :back_in_service, calendar.day_at(old tx.now))
+  }
+
+  claim changes_only(old db, db, seen.value.id)
+
   (saved, today) = (still_open(db, tx, seen), calendar.day_at(tx.now))
   if not seen.value.can_return(today) {
     fail calls.invalid("This hasn't started yet, so it can only be taken back.")
@@ -93,6 +165,15 @@ export mutation back_in_service(edit db: State, edit tx: Tx, seen: Seen<Breakdow
 }
 
 export mutation take_back(edit db: State, edit tx: Tx, seen: Seen<Breakdown>) {
+  claim succeeds
+    == (may_follow_up(old db, old tx, seen.value)
+      and calendar.day_at(old tx.now) <= seen.value.days.first)
+  claim if succeeds {
+    ends_as(db, seen.value.id, :taken_back, seen.value.days.last)
+  }
+
+  claim changes_only(old db, db, seen.value.id)
+
   saved = still_open(db, tx, seen)
   if not seen.value.can_take_back(calendar.day_at(tx.now)) {
     fail calls.invalid("Its first day has gone by, so it can't be taken back.")

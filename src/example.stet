@@ -109,6 +109,8 @@ spec fn only_adds_jobs(before: State, after: State, tx: Tx) -> Bool {
 
   identical(after.units, before.units)
     and identical(after.demand, before.demand)
+    and identical(after.breakdowns, before.breakdowns)
+    and identical(after.breakdown_history, before.breakdown_history)
     and has_only_new_jobs
     and has_only_new_entries
 }

@@ -64,10 +64,21 @@ export query of_shutdown(user: User, db: State, id: Text) -> List<Entry> {
   })
 }
 
-// Every breakdown is added or changed by this, so that each step is recorded.
+// Every breakdown is added by this and changed by `save_breakdown`, so that each step is recorded.
+pub fn add_breakdown(edit db: State, edit tx: Tx, added: SavedBreakdown) -> Text {
+  id = tx.new_id()
+  db.breakdowns.insert(id, added)
+  record_step(edit db, edit tx, id, :reported, added.days)
+  id
+}
+
 pub fn save_breakdown(edit db: State, edit tx: Tx, id: Str, changed: SavedBreakdown, step: Step) {
   db.breakdowns.put(id, SavedBreakdown { ..changed, revision: changed.revision + 1 })
-  entry = SavedStep { at: tx.now, user_id: tx.user_id, step, days: changed.days }
+  record_step(edit db, edit tx, id, step, changed.days)
+}
+
+fn record_step(edit db: State, edit tx: Tx, id: Str, step: Step, days: Span) {
+  entry = SavedStep { at: tx.now, user_id: tx.user_id, step, days }
   db.breakdown_history.insert((id, tx.new_id()), entry)
 }
 

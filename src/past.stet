@@ -1,5 +1,5 @@
-// The rules keep each unit's, demand's and shutdown's past, a row at a time. This proves that
-// they're enough to keep a whole day as it was. None of it is ever run.
+// The rules keep the past of each unit, demand, shutdown and breakdown, a row at a time. This
+// proves that they're enough to keep a whole day as it was. None of it is ever run.
 import ../share/calendar { Day }
 import ../share/model
 import ../share/output { Schedule }
@@ -7,14 +7,18 @@ import ../share/plant { Stage, Unit }
 import ./rules
 import ./state { State }
 
+// `after` may be looked at on any later day, so this covers the time that passes between changes
+// too.
 pub spec fn is_unchanged(before: State, after: State, today: Day) -> Bool {
   every was: Schedule {
     every now: Schedule {
-      every day: Day {
-        if before.is_scheduled_as(was, today)
-            and after.is_scheduled_as(now, today)
-            and day < today {
-          model.is_same_day(was, now, day)
+      every later: Day {
+        every day: Day {
+          if day < today <= later
+              and before.is_scheduled_as(was, today)
+              and after.is_scheduled_as(now, later) {
+            model.is_same_day(was, now, day)
+          }
         }
       }
     }
@@ -37,8 +41,20 @@ spec fn keeps_shutdowns(before: State, after: State, today: Day) -> Bool {
   }
 }
 
+spec fn keeps_breakdowns(before: State, after: State, today: Day) -> Bool {
+  every id: Text {
+    (was, now) = (before.breakdowns.row(id), after.breakdowns.row(id))
+    was == now
+      or (now is some(saved) and rules.has_fair_days(saved, today) and match was {
+        some(earlier) => earlier.standing == :open and rules.keeps_report(earlier, saved)
+        none => rules.is_fair_report(saved, before, today)
+      })
+  }
+}
+
 pub proof fn rules_keep_the_past(before: State, after: State, today: Day) {
   require keeps_units(before, after, today) and keeps_shutdowns(before, after, today)
+  require keeps_breakdowns(before, after, today)
   require every day: Day {
     day >= today or before.demand.row(day) == after.demand.row(day)
   }
@@ -47,17 +63,19 @@ pub proof fn rules_keep_the_past(before: State, after: State, today: Day) {
 
   prove every was: Schedule {
     every now: Schedule {
-      every day: Day {
-        if before.is_scheduled_as(was, today)
-            and after.is_scheduled_as(now, today)
-            and day < today {
-          model.is_same_day(was, now, day)
+      every later: Day {
+        every day: Day {
+          if day < today <= later
+              and before.is_scheduled_as(was, today)
+              and after.is_scheduled_as(now, later) {
+            model.is_same_day(was, now, day)
+          }
         }
       }
     }
   } by {
     same_units(before, after, today, was, now, day)
-    same_units_down(before, after, today, was, now, day)
+    same_units_down(before, after, today, later, was, now, day)
     model.same_units_same_day(was, now, day)
   }
 }
@@ -96,12 +114,14 @@ proof fn same_units_down(
   before: State,
   after: State,
   today: Day,
+  later: Day,
   was: Schedule,
   now: Schedule,
   day: Day,
 ) {
-  require keeps_shutdowns(before, after, today) and day < today
-  require before.is_scheduled_as(was, today) and after.is_scheduled_as(now, today)
+  require keeps_shutdowns(before, after, today) and keeps_breakdowns(before, after, today)
+  require day < today <= later
+  require before.is_scheduled_as(was, today) and after.is_scheduled_as(now, later)
   claim every unit_id: Text {
     model.is_down(was, unit_id, day) == model.is_down(now, unit_id, day)
   }

@@ -122,10 +122,12 @@ pub fn State.present_unit(self, id: Str) -> SavedUnit? {
   if unit.is_removed() { none } else { unit }
 }
 
+spec fn State.is_open_on(self, id: Str, unit_id: Str) -> Bool {
+  @breakdowns.row(id) is some(saved) and saved.standing == :open and saved.unit_id == unit_id
+}
+
 pub fn State.has_open_breakdown(self, unit_id: Str) -> Bool {
-  claim result == any id: Text {
-    @breakdowns.row(id) is some(saved) and saved.standing == :open and saved.unit_id == unit_id
-  }
+  claim result == any id: Text { @is_open_on(id, unit_id) }
 
   @breakdowns.count_by(it => it.open_on, unit_id) > 0
 }
@@ -218,13 +220,34 @@ pub fn State.schedule(self, today: Day) -> Schedule {
   Schedule { units: @unit_list(), outages, demand: @demand.all().to_map() }
 }
 
+pub spec fn State.is_valid(self) -> Bool { @has_valid_shutdowns() and @has_valid_breakdowns() }
+
 // Who may change a shutdown goes by the stage that it's filed under, so that has to be its unit's.
 // A canceled one may have outlasted its unit, and is never changed again.
-pub spec fn State.is_valid(self) -> Bool {
+spec fn State.has_valid_shutdowns(self) -> Bool {
   every id: Text {
     if @shutdowns.row(id) is some(saved) {
       rules.is_inside_window(saved.job)
         and (saved.status == :canceled or @present_unit(saved.job.unit_id)?.stage == saved.stage)
+    }
+  }
+}
+
+// An open breakdown is on a unit that the plant has, and is filed under that unit's stage.
+spec fn State.has_valid_breakdowns(self) -> Bool {
+  every id: Text {
+    if @breakdowns.row(id) is some(saved) and saved.standing == :open {
+      @present_unit(saved.unit_id)?.stage == saved.stage
+    }
+  }
+}
+
+spec fn State.has_one_open_at_most(self) -> Bool {
+  every id: Text {
+    every other_id: Text {
+      if @breakdowns.row(id) is some(saved) and saved.standing == :open and other_id != id {
+        not @is_open_on(other_id, saved.unit_id)
+      }
     }
   }
 }
@@ -439,10 +462,28 @@ pub State is saved_state.Stored {
     // Only the tests that break a rule on purpose skip this. package.stet stops the server from it.
     if not tx.skips_proof {
       proved require if before.is_valid() { after.is_valid() }
+      proved require if before.has_one_open_at_most() { after.has_one_open_at_most() }
 
       // Nothing changes the output, limiting stages or shortfall of a day that has gone by.
       proof past.rules_keep_the_past(before, after, today)
       proved require past.is_unchanged(before, after, today)
+
+      // Until one of its own stage's engineers closes the breakdown, a reported unit is down on
+      // each day from its first, whichever day it has got to and whatever was expected.
+      proved require if before.is_valid() {
+        every id: Text {
+          if before.breakdowns.row(id) is some(was) and was.standing == :open {
+            breakdowns.row(id) is some(now)
+              and if now.standing == :open {
+                every later: Day {
+                  every day in was.days.first..=later { after.is_broken(was.unit_id, day, later) }
+                }
+              } else {
+                before.units.row(was.unit_id) is some(unit) and role.stage() == unit.stage
+              }
+          }
+        }
+      }
 
       // No engineer stops another team's unit or frees it, whatever the job is filed under.
       proved require if before.is_valid() and role != :manager {
@@ -472,19 +513,24 @@ pub State is saved_state.Stored {
 
     checks.guard_rule("a unit that has shutdowns stays in its stage", unit_stays)
 
-    is_only_one = breakdowns.all_new_values(
+    is_on_unit = breakdowns.all_new_values(
       before.breakdowns,
       saved => (saved.standing == :open, saved.unit_id, saved.stage),
-      ((is_open, unit_id, stage)) => {
-        not is_open
-          or (after.present_unit(unit_id)?.stage == stage
-            and breakdowns.count_by(it => it.open_on, unit_id) <= 1)
-      },
+      ((is_open, unit_id, stage)) => not is_open or after.present_unit(unit_id)?.stage == stage,
     )
-    checks.guard_rule("an open breakdown is its unit's only one, and in its stage", is_only_one)
+    checks.guard_rule("an open breakdown's unit is in its stage", is_on_unit)
+
+    is_only_one = breakdowns.all_new_values(
+      before.breakdowns,
+      saved => (saved.standing == :open, saved.unit_id),
+      ((is_open, unit_id)) => not is_open or breakdowns.count_by(it => it.open_on, unit_id) <= 1,
+    )
+    checks.guard_rule("a unit has one open breakdown at most", is_only_one)
 
     broken_unit_stays = units.all_changes(before.units, (id, was, _) => {
-      was is none or was?.stage == after.present_unit(id)?.stage or not after.has_open_breakdown(id)
+      was is none
+        or was?.stage == after.present_unit(id)?.stage
+        or breakdowns.count_by(it => it.open_on, id) == 0
     })
 
     checks.guard_rule("a unit that has an open breakdown isn't removed", broken_unit_stays)

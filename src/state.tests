@@ -488,9 +488,10 @@ test "each change to a breakdown is recorded, as the right step, person, time an
 }
 
 test "a unit has one open breakdown at most, which is in its stage and keeps it in the plant" {
-  row = SavedBreakdown { ..spare_down(10, 12), unit_id: each("spare", "pump", "scrapped") }
-  expect broken_by_step("new", row, :reported)
-    == "an open breakdown is its unit's only one, and in its stage"
+  expect broken_by_step("new", spare_down(10, 12), :reported)
+    == "a unit has one open breakdown at most"
+  row = SavedBreakdown { ..spare_down(10, 12), unit_id: each("pump", "scrapped") }
+  expect broken_by_step("new", row, :reported) == "an open breakdown's unit is in its stage"
   removed = SavedUnit {
     stage: :filtering,
     name: "Spare",
