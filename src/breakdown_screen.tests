@@ -139,3 +139,19 @@ test "a press is stopped once if a colleague has changed the breakdown" with sce
       and breakdown_of(ivy, id).days == march_days(1, 9)
   })
 }
+
+test "an engineer's own change doesn't stop their next press" with scenarios, test_tabs {
+  play(() => {
+    (_, ivy, _) = set_up_team()
+    id = break_down(ivy, "Pump A", 3)
+    tab = ivy.open_tab("/breakdowns/{id}")
+    for last in ["2027-03-09", "2027-03-04"] {
+      tab.click("Change the expected last day")
+      tab.type("Expected last day down", last)
+      tab.click("Save")
+    }
+
+    put_back_in_service(tab)
+    expect tab.count(css(".history li")) == 4 and buttons(tab) == []
+  })
+}

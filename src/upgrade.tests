@@ -5,7 +5,7 @@ import server/scenarios { kill, move_clock, start }
 import ./account { signed_in }
 import ./main
 import ./past { outputs }
-import ./scenes { plan_of, set_capacity }
+import ./scenes { break_down, plan_of, set_capacity }
 
 const first_release = embed "first_release/"
 
@@ -28,5 +28,8 @@ test "a plant that the first release saved has always had its units, and keeps i
     tab.visit("/shutdowns/{plan_of(manager).shutdowns[0].id}")
     expect tab.texts(css(".history p"))
       == ["Plant manager approved 1–3 Mar 2027", "ivy requested 1–3 Mar 2027"]
+
+    _ = break_down(signed_in("ivy"), "Pump A", 6)
+    expect outputs(manager.open_tab("/?offset=-1"), 5, 7) == [100, 40, 80]
   })
 }
