@@ -42,7 +42,7 @@
 - Once an approved shutdown's first day has gone by, it can only be ended early, which makes today its last day. If it overruns, the engineer reports that.
 - The manager gives a reason for declining a job or withdrawing its approval.
 - A canceled shutdown stays in the list, and can't be brought back.
-- A unit stays in its stage, and can be removed only while it has no open breakdown, and no shutdowns but canceled ones. A removed unit has no lane, and its canceled jobs are listed under "Removed unit".
+- A unit stays in its stage, and can be removed only while it has no open breakdown, and no shutdowns but canceled ones. A removed unit has no lane, even for its breakdowns, and its canceled jobs are listed under "Removed unit".
 - Adding a unit, removing one or changing a capacity takes effect from today, today included. Of several changes on one day, the last counts. A removed unit still counts on its earlier days.
 - Units that the first release saved count as always having had the capacity that it saved.
 - Days before the plant had any unit are blank, with no output or limiting stage. They add to no total and are never short, even if they have a demand. Until the first unit is added, that includes today and the days ahead. If every unit is removed later, the days from then on make nothing.
