@@ -174,5 +174,11 @@ pub fn Plan.with_requests(self, days: Span) -> Schedule {
 
   approved = @approved(days)
   asked = @waiting().filter(it => it.job.days().overlaps(days)).map(it => it.job.outage())
+  prove every day in days.first..=days.last {
+    every it in @waiting() {
+      if it.job.days().has(day) { asked.has(it.job.outage()) }
+    }
+  }
+
   Schedule { ..approved, outages: approved.outages + asked }
 }
