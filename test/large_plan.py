@@ -61,16 +61,22 @@ class Client:
 
 
 class Tab:
-    """A tab of Chromium, which takes DevTools commands on descriptor 3 and answers on 4."""
+    """A tab of Chromium, which takes DevTools commands on descriptor 3 and answers on 4.
 
-    def __init__(self):
+    Each user needs their own. A page reloads if its user changes, and that can cancel the next navigation.
+    """
+
+    def __init__(self, client):
         program = next(filter(None, map(shutil.which, ["chromium", "chromium-browser", "google-chrome"])))
-        flags = ["--headless", "--no-sandbox", "--remote-debugging-pipe", f"--user-data-dir={os.getcwd()}/profile"]
+        profile = tempfile.mkdtemp(dir=os.getcwd())
+        flags = ["--headless", "--no-sandbox", "--remote-debugging-pipe", f"--user-data-dir={profile}"]
         command = ["sh", "-c", 'exec "$@" 3<&0 4>&1 >/dev/null 2>&1', "sh", program, *flags]
         self.process = subprocess.Popen(command, stdin=subprocess.PIPE, stdout=subprocess.PIPE, bufsize=0)
         self.unread, self.count, self.session, self.deadline = b"", 0, {}, time.monotonic() + 60
         target = self.send("Target.createTarget", url="about:blank")["targetId"]
         self.session = self.send("Target.attachToTarget", targetId=target, flatten=True)
+        for cookie in client.cookies.cookiejar:
+            self.send("Network.setCookie", name=cookie.name, value=cookie.value, url=URL, secure=cookie.secure)
 
     def send(self, method, **params):
         self.count += 1
@@ -86,13 +92,11 @@ class Tab:
             if (reply := json.loads(text)).get("id") == self.count:
                 return reply.get("result", {})
 
-    def check_opens(self, client, address, part):
+    def check_opens(self, address, part):
         """Fails unless the element that `part` selects is drawn in time."""
         self.deadline = time.monotonic() + SCREEN_SECONDS
         is_drawn = f"document.querySelector({json.dumps(part)}) != null"
         try:
-            for cookie in client.cookies.cookiejar:
-                self.send("Network.setCookie", name=cookie.name, value=cookie.value, url=URL, secure=cookie.secure)
             self.send("Page.navigate", url=URL + address)
             while not self.send("Runtime.evaluate", expression=is_drawn).get("result", {}).get("value"):
                 time.sleep(0.05)
@@ -211,12 +215,11 @@ def check_screens(manager):
         "/demand": "tbody tr",
         "/plant": ".stage-card",
     }
-    with contextlib.closing(Tab()) as tab:
-        for address, part in screens.items():
-            tab.check_opens(manager, address, part)
-            tab.check_opens(engineer, address, part)
-        for address in ["/new?days=90", f"/shutdowns/{longest}/edit"]:
-            tab.check_opens(engineer, address, ".months")
+    planners = {"/new?days=90": ".months", f"/shutdowns/{longest}/edit": ".months"}
+    for client, own_screens in [(manager, screens), (engineer, screens | planners)]:
+        with contextlib.closing(Tab(client)) as tab:
+            for address, part in own_screens.items():
+                tab.check_opens(address, part)
 
 
 def main():
