@@ -1,8 +1,7 @@
 # Notes
 
 ## Open questions for the owner
-- Should "The shadow saves" count the days on which a job's own unit is already stopped? It does, as it always has, since the ticket only moves the names. So case 5's job says that the shadow saves 40 m³, above "Already stopped for". "Its shadow shelters" still names a job on the same unit, too.
-- Should an overrun that hasn't started keep a real breakdown of its unit from being reported? It does, since a unit has one open breakdown at most. The engineer has to take the overrun back first.
+- What should "Approve 3 ready requests" do with requests that are each ready, but fall below demand together, such as Pumps A and B on the same day? The ticket says that confirming approves every request in the list, and rule 2 forbids that. For now all of them are listed and counted in the total, with a warning. They're approved in the list's order, and one that no longer fits is left waiting and named in the message.
 
 ## Rules that must always hold
 1. A day's output is the smallest of the three stages' total working capacities, from the units that the plant had that day. A unit that's stopped twice, by jobs or breakdowns, is only counted once.
@@ -15,6 +14,8 @@
 8. Each change to a shutdown is recorded in its history, and each new entry names the unit that the job was then on. Each change to a breakdown is recorded too, with its dates. No entry is ever edited or removed.
 9. A reported unit counts as down on every day from its first up to today, until its own stage's engineer closes the breakdown. Nobody else reports or changes one.
 10. A unit has one open breakdown at most, and can't be removed while it has one. A closed breakdown never changes.
+11. Only the manager approves the ready requests in one go. That approves nothing but requests that the list showed, on the units and dates shown.
+12. Each approval is recorded once, even if the manager presses twice or the reply is lost.
 
 ## Who may see and do what
 | Person | Sees | Does |
@@ -34,7 +35,7 @@
 - A job's cost is the output without it, less the output with it, over all its days. So two jobs that shelter each other can each cost nothing, while together they cost water.
 - Of dates that cost the same, those whose demand has been entered come first, and then the earliest. Later suggestions don't overlap earlier ones.
 - A day with no demand entered doesn't count as below demand. The cheapest dates come first even if they can't be approved yet, which is said wherever they're offered.
-- "The shadow saves" adds up the days on which a job costs less than usual, which is with nothing down. A day on which it costs more takes nothing off that.
+- "The shadow saves" adds up the days on which a job costs less than usual, which is with nothing down. A day on which it costs more takes nothing off that. Days on which the job's own unit is already stopped count too, and "Its shadow shelters" names jobs on the same unit.
 - "In the shadow of" names the jobs and breakdowns on other units that would each lower the cost by themselves. If there's none, "In the shadow of these together" names every approved job and breakdown of another stage that shares one of the cheaper days, leaving out days on which the unit is already stopped. The planner shows the list too, if it's the second kind or has a breakdown in it.
 - "Already stopped for" names every approved job and breakdown on the job's own unit that shares one of its days.
 - An engineer may ask for dates that can't be approved yet, and is warned.
@@ -50,17 +51,20 @@
 - A unit's new name applies to every day. The history names a unit by its latest name, even after it's removed. Entries that the first release saved name no unit.
 - "Saved by sharing days" is how much more would be lost if each stage had its shutdowns and breakdowns on days of its own.
 - An approval is stopped once if the job has changed or got dearer while the manager's screen was showing it, or if that screen is out of date.
+- A waiting request is ready if its card says "Demand is met" and offers no "Better dates". When two or more are, Approvals offers the manager a list of them, in the screen's order, with the additional water that they'd lose together. The list doesn't change while it's open.
+- Confirming the list leaves a request as it is if it has changed or got dearer since the list was opened, if its start has gone by, or if it no longer meets demand. The rest go ahead, even one that has since gained better dates. Costs are compared just before any is approved, so the list's own approvals make none dearer.
+- A message then says how many were approved, and names the others as the list showed them, each with its reason. Each message stays until it's dismissed or the manager leaves the screen.
 - No two units have the same name, but a removed unit's name is free again.
 - The overview points out at most eight jobs that should move, the soonest first. Declined and lapsed jobs whose start has gone by come after all the others, the latest start first.
 - The example can be loaded only while there are no units and no demand. It stays for good, so the manager is asked to confirm, and is told that a real plant will need a fresh installation.
 - When stages tie for the smallest capacity, all of them are named as limiting. The band under the chart gives their initials, which its legend explains.
 - A breakdown's report says what happened, in up to 80 characters, and its expected last day down. It starts today, needs no approval, and is never refused for demand. Its form shows which of its days would be short.
-- An overrun is a breakdown that starts the day after a job's last. It's reported while the job is under way, also says what happened, and stands whatever later happens to the job.
+- An overrun is a breakdown that starts the day after a job's last. It's reported while the job is under way, also says what happened, and stands whatever later happens to the job. It's its unit's one open breakdown even before it starts.
 - The expected last day can be changed. It can't be put before today or the first day, or more than 730 days ahead. Saving the same day again records nothing.
 - An open breakdown counts through its expected last day or today, whichever is later. Past the expected day, it's "Overdue".
 - From its first day on, "Back in service" closes a breakdown, with today as its last day down. Until its first day has gone by it can be taken back, which closes it, and it then never counts.
 - An action on a breakdown, or a report of an overrun, is refused if the breakdown or the job has changed since the screen showed it.
-- Approvals stand after a report. The warning of short days names the breakdowns on those days.
+- Approvals stand after a report. The warning of short days names the breakdowns on those days, and an "Overdue" label stands out from its red.
 - "Lost to breakdowns" is the output with every unit working, less the output with only the breakdowns counted. "Lost to shutdowns" is whatever more the shutdowns lose.
 - The overview lists the open breakdowns, overdue ones first, then by first day. The Breakdowns screen has the closed ones too.
 - A closed breakdown keeps its days after its unit is removed, and names it as in "Train 2 (removed)".
