@@ -46,6 +46,8 @@ nav .badge { color: var(--warning); background: var(--warning-soft); font-weight
 @media (min-width: 60rem) { .request-card { grid-template-columns: 18rem minmax(0, 1fr) auto } }
 .request-card .stack { --gap: .6rem }
 .short-days { display: grid; gap: .6rem }
+/* A red badge's usual tint is the warning's own. */
+.short-days .badge.danger { color: var(--destructive-foreground); background: var(--destructive-fill); font-weight: 600 }
 .advice { margin-top: .25rem; padding-left: calc(.6rem + 3px); font-size: .8125rem; color: var(--primary-text) }
 .facts { margin: 0; align-items: baseline; display: grid; grid-template-columns: auto 1fr; gap: .4rem 1rem }
 .facts dt { color: var(--muted-foreground); font-weight: 400 }
