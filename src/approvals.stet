@@ -8,6 +8,7 @@ import ../share/model
 import ../share/output { Schedule }
 import ../share/plan { Plan }
 import ../share/plant { Stage }
+import ../share/ready { Listed, Outcome }
 import ../share/roles
 import ../share/shutdown { Deed, Job, Reason, Shutdown }
 import ../share/wording
@@ -85,6 +86,41 @@ pub fn grant(edit db: State, edit tx: Tx, id: Str, saved: SavedShutdown) {
   if not schedule.meets_demand(days) {
     fail calls.invalid("This can't be approved. {wording.demand_problem(schedule, days)}")
   }
+}
+
+// Approves the requests in the manager's list, in its order, and says what became of each.
+export mutation approve_listed(edit db: State, edit tx: Tx, listed: List<Listed>) -> List<Outcome> {
+  access.check_is_manager(tx, "approve or decline a shutdown")
+  before = db.schedule(calendar.day_at(tx.now))
+  var outcomes = List<Outcome>()
+  for request in listed { outcomes.push(approve_or_leave(edit db, edit tx, before, request)) }
+  outcomes
+}
+
+// The cost is compared on `before`, which has none of the list's approvals. Demand is judged with
+// them, since requests that each fit may not fit together.
+fn approve_or_leave(edit db: State, edit tx: Tx, before: Schedule, request: Listed) -> Outcome {
+  saved = db.shutdowns.get(request.id) else return :left("There's no such shutdown.")
+  if saved.status != :requested { return :left("It has already been {saved.status.name}.") }
+
+  (outage, today) = (saved.job.outage(), calendar.day_at(tx.now))
+  if saved.revision != request.revision or outage != request.outage {
+    return :left("It has changed since the list was opened.")
+  }
+
+  if outage.days.first < today {
+    return :left("Its start date has gone by, so its engineer has to move it first.")
+  }
+
+  problem = wording.demand_problem(db.schedule(today).with_outage(outage), outage.days)
+  if not problem.is_empty() { return :left("It no longer fits. {problem}") }
+
+  loss = cost.quote(before, outage).loss
+  if loss > request.loss { return :left("It would now cost {wording.water(loss)}.") }
+
+  approved = SavedShutdown { ..saved, status: :approved }
+  history.save(edit db, edit tx, request.id, approved, :approved)
+  :approved
 }
 
 // Declines a request, or withdraws an approval.

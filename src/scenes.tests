@@ -7,6 +7,7 @@ import ../share/cost
 import ../share/output { small_plant }
 import ../share/plan { Plan }
 import ../share/plant { Stage, Unit, UnitName, Volume }
+import ../share/ready { Listed, Outcome }
 import ../share/shutdown { Job, Shutdown }
 import ./account { signed_in }
 import ./approvals
@@ -111,6 +112,15 @@ pub fn approval(person: TestClient, id: Str) -> ExportCall<()> {
   seen = shutdown_of(person, id)
   schedule = plan_of(person).approved(seen.job.days())
   Server.approvals.approve(Seen.of(seen), Seen.of(cost.quote(schedule, seen.job.outage()).loss))
+}
+
+// The call that approves a list of requests, as this person sees them now.
+pub fn list_approval(person: TestClient, ids: [Text]) -> ExportCall<List<Outcome>> {
+  current = plan_of(person)
+  Server.approvals.approve_listed(ids.map(id => {
+    seen = current.shutdown(id) else panic("it isn't in the plan")
+    Listed.of(seen, cost.quote(current.approved(seen.job.days()), seen.job.outage()).loss)
+  }))
 }
 
 pub fn approved(
