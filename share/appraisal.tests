@@ -5,13 +5,13 @@ import ./plant { Volume }
 import ./shutdown { Status }
 
 // A job whose id is its unit's, and whose window is the whole of March.
-fn job(unit_id: Str, first: Int, last: Int, status: Status) -> Shutdown {
+pub fn job(unit_id: Str, first: Int, last: Int, status: Status) -> Shutdown {
   (earliest, deadline, start) = (date_of(march(1)), date_of(march(31)), date_of(march(first)))
   details = Job { title: "Service", unit_id, length: last - first + 1, earliest, deadline, start }
   Shutdown { id: unit_id, stage: :intake, job: details, status, revision: 0 }
 }
 
-fn plan_with(shutdowns: List<Shutdown>, today: Int = 1) -> Plan {
+pub fn plan_with(shutdowns: List<Shutdown>, today: Int = 1) -> Plan {
   plant = small_plant([])
   Plan {
     today: march(today),

@@ -1,7 +1,7 @@
 // The requests that are waiting, each with what the manager needs to decide it.
 import ../../share/appraisal
 import ../../share/plan { Plan }
-import ../../share/shutdown { Shutdown }
+import ../../share/ready { Review }
 import ../../share/wording { water }
 import ../../src/overview
 import ./decisions { ManagerButtons }
@@ -10,7 +10,7 @@ import ./layout { Shell }
 
 view ApprovalsScreen() at "/approvals" in Shell {
   live current = await Server.overview.current()
-  live waiting = @current.waiting()
+  live reviews = @current.waiting().map(request => ready.review(@current, request))
 
   <title>"Approvals"</title>
   <header>
@@ -19,36 +19,36 @@ view ApprovalsScreen() at "/approvals" in Shell {
       <p>"The soonest comes first. Each is judged against everything that's already approved."</p>
     </hgroup>
   </header>
-  if @waiting.is_empty() { <p class="empty">"No requests are waiting."</p> }
+  if @reviews.is_empty() { <p class="empty">"No requests are waiting."</p> }
   <div class="stack" tabindex="-1">
-    for request in @waiting { <Request current={@current} request={request}/> }
+    for review in @reviews key review.request.id { <Request current={@current} review={review}/> }
   </div>
 }
 
-view Request(current: Plan, request: Shutdown) {
-  live outage = request.job.outage()
-  live found = appraisal.appraise(current, @outage, request.id)
+view Request(current: Plan, review: Review) {
+  live outage = review.request.job.outage()
 
+  Review { request, found, better } = review
   <article class="card request-card" aria-label={request.job.title}>
     <div class="stack">
       <JobLink current={current} planned={request}/>
       if not request.job.note.is_blank() { <p class="note muted">{request.job.note}</p> }
     </div>
     <div class="stack">
-      <CostLine found={@found}/>
+      <CostLine found={found}/>
       if current.approved(@outage.days).with_outage(@outage).least_spare(@outage.days)
             is some(spare)
-          and @found.problem.is_empty() {
+          and found.problem.is_empty() {
         <p class="status success">"Demand is met, with at least {water(spare)} a day to spare."</p>
       } else {
-        <p class="alert danger">"This can't be approved. {@found.problem}"</p>
+        <p class="alert danger">"This can't be approved. {found.problem}"</p>
       }
-      if appraisal.better_dates(current, request) is some(better) {
-        <p class="status primary">{better_text(better)}</p>
+      if better is some(offered) {
+        <p class="status primary">{better_text(offered)}</p>
       }
       <div class="columns">
-        <Shelter current={current} found={@found}/>
-        <AlreadyStopped current={current} found={@found}/>
+        <Shelter current={current} found={found}/>
+        <AlreadyStopped current={current} found={found}/>
         <RelatedJobs
           current={current}
           heading="Can't be approved along with"
@@ -58,7 +58,7 @@ view Request(current: Plan, request: Shutdown) {
     </div>
     <div class="row">
       if current.role is :manager {
-        <ManagerButtons planned={request} quote={@found.quote} today={current.today}/>
+        <ManagerButtons planned={request} quote={found.quote} today={current.today}/>
       }
     </div>
   </article>
