@@ -45,6 +45,16 @@ nav .badge { color: var(--warning); background: var(--warning-soft); font-weight
 .request-card { display: grid; gap: 1rem 2rem; align-items: start }
 @media (min-width: 60rem) { .request-card { grid-template-columns: 18rem minmax(0, 1fr) auto } }
 .request-card .stack { --gap: .6rem }
+.ready-list { width: 36rem }
+.ready-list :is(p, .list), .report p { margin: 0 }
+.ready-list .list { max-height: 45dvh; overflow-y: auto }
+.ready-list .number { white-space: nowrap }
+.together { text-align: end }
+.report { display: grid; gap: .6rem }
+.report .row { flex-wrap: nowrap }
+.left-out { display: grid; gap: .25rem 2rem }
+@media (min-width: 60rem) { .left-out { grid-template-columns: 18rem minmax(0, 1fr) } }
+.job-link strong { font-weight: 600 }
 .short-days { display: grid; gap: .6rem }
 /* A red badge's usual tint is the warning's own. */
 .short-days .badge.danger { color: var(--destructive-foreground); background: var(--destructive-fill); font-weight: 600 }

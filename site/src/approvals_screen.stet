@@ -7,10 +7,12 @@ import ../../src/overview
 import ./decisions { ManagerButtons }
 import ./job_parts { AlreadyStopped, CostLine, JobLink, RelatedJobs, Shelter, better_text }
 import ./layout { Shell }
+import ./ready_list { ApproveReady, Report, ReportMessage }
 
 view ApprovalsScreen() at "/approvals" in Shell {
   live current = await Server.overview.current()
   live reviews = @current.waiting().map(request => ready.review(@current, request))
+  var reports = List<Report>()
 
   <title>"Approvals"</title>
   <header>
@@ -18,7 +20,13 @@ view ApprovalsScreen() at "/approvals" in Shell {
       <h1>"Approvals"</h1>
       <p>"The soonest comes first. Each is judged against everything that's already approved."</p>
     </hgroup>
+    if @current.role is :manager {
+      <ApproveReady current={@current} reviews={@reviews} on.report={@reports.push(value)}/>
+    }
   </header>
+  for i, report in @reports key i {
+    <ReportMessage report={report} on.dismiss={_ = @reports.remove(i)}/>
+  }
   if @reviews.is_empty() { <p class="empty">"No requests are waiting."</p> }
   <div class="stack" tabindex="-1">
     for review in @reviews key review.request.id { <Request current={@current} review={review}/> }

@@ -1,0 +1,174 @@
+// Approving the ready requests from the screen. The cases are those of the owner's ticket.
+import calls { Seen }
+import test_tabs { BrowserTab, css }
+import server/scenarios { TestClient, becomes_true, wait }
+import ../share/calendar { date_of, march }
+import ../share/shutdown { Job }
+import ./main { play }
+import ./past { figures }
+import ./people { invited }
+import ./scenes {
+  approval, approved, job_for, list_approval, plan_of, request, revise, set_up_team, shutdown_of,
+}
+import ./history
+import ./shutdowns
+
+// Requests a job whose window is just its own dates.
+fn pinned(engineer: TestClient, unit_name: Str, first: Int, last: Int) -> Text {
+  job = job_for(engineer, unit_name, first, last)
+  engineer.send(Server.shutdowns.request(Job {
+    ..job,
+    earliest: job.start,
+    deadline: date_of(march(last)),
+  }))
+}
+
+data Round { manager: TestClient, ivy: TestClient, sam: TestClient, ids: List<Text> }
+
+// The requests of case 1. They're made out of order, and `ids` has them in the screen's.
+fn planning_round() -> Round {
+  ((manager, ivy, sam), (flo, _)) = (set_up_team(), invited("flo", :filtering_engineer))
+  (bank, pump) = (pinned(flo, "Bank 1", 17, 17), pinned(ivy, "Pump A", 3, 4))
+  train = pinned(sam, "Train 1", 10, 11)
+  Round { manager, ivy, sam, ids: [pump, train, bank] }
+}
+
+fn open_list(manager: TestClient, count: Int) -> BrowserTab {
+  tab = manager.open_tab("/approvals")
+  tab.click("Approve {count} ready requests")
+  tab
+}
+
+fn listed(tab: BrowserTab) -> List<Text> { tab.texts(css("dialog li :is(strong, small, .number)")) }
+fn total(tab: BrowserTab) -> List<Text> { tab.texts(css("dialog .together strong")) }
+fn message(tab: BrowserTab) -> List<Text> { tab.texts(css(".report :is(p, strong, small)")) }
+fn cards(tab: BrowserTab) -> List<Text> { tab.texts(css(".request-card > :first-child a")) }
+fn has_button(tab: BrowserTab) -> Bool { tab.screen().contains("ready request") }
+
+const case_1_list: List<Text> = [
+  "Service Pump A", "Pump A · 3–4 Mar 2027", "40 m³",
+  "Service Train 1", "Train 1 · 10–11 Mar 2027", "50 m³",
+  "Service Bank 1", "Bank 1 · 17 Mar 2027", "20 m³",
+]
+
+test "case 1: three ready requests are approved in one go" with scenarios, test_tabs {
+  play(() => {
+    Round { manager, ids, .. } = planning_round()
+    tab = open_list(manager, 3)
+    expect listed(tab) == case_1_list and total(tab) == ["110 m³"]
+    expect tab.count(css("dialog .alert")) == 0
+
+    tab.click("Approve all")
+    expect message(tab) == ["3 requests were approved."] and tab.count(css("dialog")) == 0
+    expect tab.is_visible("No requests are waiting.")
+    for id in ids {
+      [latest, first] =
+        manager.send(Server.history.of_shutdown(id)) else panic("it has two entries")
+      expect (latest.deed, latest.person, first.deed) == (:approved, "Plant manager", :requested)
+    }
+
+    tab.click("Overview")
+    expect figures(tab)[2] == "110 m³"
+  })
+}
+
+test "case 2: requests that share days lose less together" with scenarios, test_tabs {
+  play(() => {
+    (manager, ivy, sam) = set_up_team()
+    ids = [pinned(ivy, "Pump A", 8, 9), pinned(sam, "Train 1", 8, 9)]
+    tab = open_list(manager, 2)
+    expect tab.texts(css("dialog .number")) == ["40 m³", "50 m³"] and total(tab) == ["50 m³"]
+
+    tab.click("Approve all")
+    expect ids.all(id => shutdown_of(ivy, id).status == :approved)
+    tab.click("Overview")
+    expect tab.is_visible("Mon 8 Mar 2027: output 75 m³, demand 70 m³")
+    expect tab.is_visible("Tue 9 Mar 2027: output 75 m³, demand 70 m³")
+    expect figures(tab)[3] == "40 m³"
+  })
+}
+
+test "case 3: better dates, a short day or no demand keeps a request off the list"
+    with scenarios, test_tabs {
+  play(() => {
+    ((manager, ivy, sam), (flo, _)) = (set_up_team(), invited("flo", :filtering_engineer))
+    manager.send(approval(manager, pinned(sam, "Train 1", 10, 11)))
+    _ = (
+      request(ivy, "Pump A", 3, 4),
+      pinned(sam, "Train 2", 15, 15),
+      pinned(flo, "Bank 1", 17, 17),
+    )
+    _ = (pinned(ivy, "Pump C", 20, 20), pinned(ivy, "Pump B", 33, 33))
+    tab = open_list(manager, 2)
+    expect tab.texts(css("dialog li strong")) == ["Service Bank 1", "Service Pump C"]
+    expect total(tab) == ["40 m³"]
+
+    tab.click("Approve all")
+    expect cards(tab) == ["Service Pump A", "Service Train 2", "Service Pump B"]
+    expect not has_button(tab)
+  })
+}
+
+test "case 4: the open list stays as it is, and a changed request is left"
+    with scenarios, test_tabs {
+  play(() => {
+    Round { manager, ivy, sam, ids } = planning_round()
+    tab = open_list(manager, 3)
+    revise(sam, ids[1], job => Job { ..job, title: "New membranes" })
+    _ = pinned(ivy, "Pump B", 24, 24)
+    expect becomes_true(15s, () => cards(tab).size == 4)
+    expect listed(tab) == case_1_list and total(tab) == ["110 m³"]
+
+    tab.click("Approve all")
+    expect message(tab) == [
+      "2 requests were approved. 1 request was not:",
+      "Service Train 1",
+      "Train 1 · 10–11 Mar 2027",
+      "It has changed since the list was opened.",
+    ]
+    expect ids.map(id => shutdown_of(ivy, id).status) == [:approved, :requested, :approved]
+    expect cards(tab) == ["New membranes", "Service Pump B"]
+  })
+}
+
+test "case 5: a request that has got dearer is left" with scenarios, test_tabs {
+  play(() => {
+    ((manager, ivy, sam), (flo, _)) = (set_up_team(), invited("flo", :filtering_engineer))
+    train = approved(manager, sam, "Train 1", 8, 9)
+    ids = [pinned(ivy, "Pump A", 8, 9), pinned(flo, "Bank 1", 17, 17)]
+    tab = open_list(manager, 2)
+    sam.send(Server.shutdowns.cancel(Seen.of(shutdown_of(sam, train))))
+    expect becomes_true(15s, () => tab.texts(css(".cost strong"))[0] == "Costs 40 m³")
+    expect tab.texts(css("dialog .number")) == ["0 m³", "20 m³"] and total(tab) == ["20 m³"]
+
+    tab.click("Approve all")
+    expect message(tab) == [
+      "1 request was approved. 1 request was not:",
+      "Service Pump A",
+      "Pump A · 8–9 Mar 2027",
+      "It would now cost 40 m³.",
+    ]
+    expect ids.map(id => shutdown_of(ivy, id).status) == [:requested, :approved]
+  })
+}
+
+test "case 6: only the manager has the button, and only for two or more" with scenarios, test_tabs {
+  play(() => {
+    Round { manager, ivy, ids, .. } = planning_round()
+    before = plan_of(manager)
+    for person in [ivy, invited("oz").0] {
+      theirs = person.open_tab("/approvals")
+      expect cards(theirs).size == 3 and not has_button(theirs)
+      expect person.send(list_approval(person, ids)) fails e and e.kind == :forbidden
+    }
+
+    tab = open_list(manager, 3)
+    if each(true, false) { tab.click("Back") } else { tab.press("Escape") }
+    expect tab.count(css("dialog")) == 0 and message(tab).is_empty() and plan_of(manager) == before
+
+    tab.click("Approve: Service Pump A")
+    expect has_button(tab)
+    tab.click("Approve: Service Train 1")
+    expect cards(tab) == ["Service Bank 1"] and not has_button(tab)
+  })
+}
