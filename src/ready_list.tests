@@ -4,11 +4,13 @@ import test_tabs { BrowserTab, css }
 import server/scenarios { TestClient, becomes_true, wait }
 import ../share/calendar { date_of, march }
 import ../share/shutdown { Job }
+import ./approve_listed { times_approved }
 import ./main { play }
 import ./past { figures }
 import ./people { invited }
 import ./scenes {
-  approval, approved, job_for, list_approval, plan_of, request, revise, set_up_team, shutdown_of,
+  approval, approved, job_for, list_approval, plan_of, rename_unit, request, revise, set_up_team,
+  shutdown_of,
 }
 import ./history
 import ./shutdowns
@@ -170,5 +172,100 @@ test "case 6: only the manager has the button, and only for two or more" with sc
     expect has_button(tab)
     tab.click("Approve: Service Train 1")
     expect cards(tab) == ["Service Bank 1"] and not has_button(tab)
+  })
+}
+
+test "the list warns of requests that don't fit together, and the later is left"
+    with scenarios, test_tabs {
+  play(() => {
+    (manager, ivy, _) = set_up_team()
+    _ = (pinned(ivy, "Pump B", 4, 5), pinned(ivy, "Pump A", 3, 4))
+    tab = open_list(manager, 2)
+    problem = "On Thu 4 Mar 2027, Intake would hold output to 40 m³, which is 30 m³ below demand."
+    expect total(tab) == ["100 m³"] and tab.has_text(css("dialog .alert"), problem)
+
+    tab.click("Approve all")
+    expect message(tab) == [
+      "1 request was approved. 1 request was not:",
+      "Service Pump B",
+      "Pump B · 4–5 Mar 2027",
+      "It no longer fits. {problem}",
+    ]
+    expect cards(tab) == ["Service Pump B"]
+  })
+}
+
+test "the list stays as it is when its units are renamed and none of it is waiting"
+    with scenarios, test_tabs {
+  play(() => {
+    (Round { manager, ids, .. }, (deputy, _)) = (planning_round(), invited("di", :manager))
+    tab = open_list(manager, 3)
+    rename_unit(deputy, "Pump A", "Pump Z")
+    _ = deputy.send(list_approval(deputy, ids))
+    expect becomes_true(15s, () => cards(tab).is_empty())
+    expect listed(tab) == case_1_list and total(tab) == ["110 m³"]
+
+    tab.click("Approve all")
+    expect message(tab)[0] == "0 requests were approved. 3 requests were not:"
+    expect ids.all(id => times_approved(manager, id) == 1)
+  })
+}
+
+type Trouble = double_click | second_press | lost_reply | repeat | long_outage
+
+test "each approval is recorded once, whatever befalls the press" with scenarios, test_tabs {
+  set_time_limit(2m)
+  play(() => {
+    Round { manager, ids, .. } = planning_round()
+    tab = open_list(manager, 3)
+    match each(Trouble.all) {
+      :double_click => tab.double_click("Approve all")
+      :second_press => {
+        tab.set_network(:late_reply(5s))
+        for _ in 0..2 { tab.click("Approve all") }
+        tab.press("Escape")
+        expect tab.is_disabled("Back")
+      }
+      :lost_reply => {
+        tab.set_network(:lost_reply(1))
+        tab.click("Approve all")
+      }
+      :repeat => {
+        tab.set_network(:repeat(2s))
+        tab.click("Approve all")
+      }
+      :long_outage => {
+        tab.set_network(:lost_reply(100))
+        tab.click("Approve all")
+        wait(1m)
+        expect message(tab).is_empty() and tab.is_enabled("Back")
+        tab.set_network(:ok)
+        tab.click("Approve all")
+      }
+    }
+
+    wait(30s)
+    expect message(tab) == ["3 requests were approved."]
+    expect ids.all(id => times_approved(manager, id) == 1)
+  })
+}
+
+test "a message stays until it's dismissed or the screen is left" with scenarios, test_tabs {
+  play(() => {
+    Round { manager, ivy, .. } = planning_round()
+    tab = open_list(manager, 3)
+    tab.click("Approve all")
+    _ = (pinned(ivy, "Pump B", 20, 20), pinned(ivy, "Pump C", 21, 21))
+    wait(10m)
+    tab.click("Approve 2 ready requests")
+    tab.click("Approve all")
+    expect message(tab) == ["3 requests were approved.", "2 requests were approved."]
+
+    tab.click(css(".report:has(+ .report) button"))
+    expect message(tab) == ["2 requests were approved."]
+    tab.click("Plant")
+    expect message(tab).is_empty()
+    tab.back()
+    expect tab.is_visible("No requests are waiting.") and message(tab).is_empty()
   })
 }
