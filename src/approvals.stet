@@ -93,7 +93,10 @@ export mutation approve_listed(edit db: State, edit tx: Tx, listed: List<Listed>
   access.check_is_manager(tx, "approve or decline a shutdown")
   before = db.schedule(calendar.day_at(tx.now))
   var outcomes = List<Outcome>()
-  for request in listed { outcomes.push(approve_or_leave(edit db, edit tx, before, request)) }
+  for request in listed {
+    outcomes.push(approve_or_leave(edit db, edit tx, before, request))
+  }
+
   outcomes
 }
 

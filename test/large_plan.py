@@ -2,7 +2,8 @@
 """Runs the built server with a large plant, and 1,000 shutdowns and 300 breakdowns over two years.
 
 Each approval and refusal is compared with a model here, which shares no code with the server.
-The page is then timed in Chromium, since that's where dates are searched for.
+The page is then timed in Chromium, since that's where dates are searched for, and 200 more
+requests are approved there in one go.
 """
 import contextlib
 import datetime
@@ -22,7 +23,7 @@ URL = os.environ["URL"]
 PASSWORD = "a-long-password"
 SETTINGS = {"ADMIN_EMAIL": "manager@example.com", "ADMIN_PASSWORD": PASSWORD, "SMTP": "log"}
 CAPACITY = {"intake": 33_000, "filtering": 32_000, "salt_removal": 30_000}
-UNITS_PER_STAGE, DEMAND, JOBS, BREAKDOWNS = 20, 510_000, 1_000, 300
+UNITS_PER_STAGE, DEMAND, JOBS, BREAKDOWNS, READY = 20, 510_000, 1_000, 300, 200
 SCREEN_SECONDS = 15  # This leaves room for a slow machine.
 
 
@@ -92,16 +93,34 @@ class Tab:
             if (reply := json.loads(text)).get("id") == self.count:
                 return reply.get("result", {})
 
+    def evaluate(self, expression):
+        return self.send("Runtime.evaluate", expression=expression).get("result", {}).get("value")
+
+    def wait_until(self, expression):
+        while not (value := self.evaluate(expression)):
+            time.sleep(0.05)
+        return value
+
     def check_opens(self, address, part):
         """Fails unless the element that `part` selects is drawn in time."""
         self.deadline = time.monotonic() + SCREEN_SECONDS
-        is_drawn = f"document.querySelector({json.dumps(part)}) != null"
         try:
             self.send("Page.navigate", url=URL + address)
-            while not self.send("Runtime.evaluate", expression=is_drawn).get("result", {}).get("value"):
-                time.sleep(0.05)
+            self.wait_until(f"document.querySelector({json.dumps(part)}) != null")
         except TimeoutError:
             raise AssertionError(f"{address} wasn't drawn in {SCREEN_SECONDS} s") from None
+
+    def press(self, button, part):
+        """Presses until the element that `part` selects is drawn, and returns its text.
+
+        The server may have drawn the button before the page's script is there to hear it.
+        """
+        self.deadline = time.monotonic() + SCREEN_SECONDS
+        text = f"document.querySelector({json.dumps(part)})?.textContent"
+        try:
+            return self.wait_until(f"{text} ?? document.querySelector({json.dumps(button)})?.click()")
+        except TimeoutError:
+            raise AssertionError(f"{button} didn't bring {part} in {SCREEN_SECONDS} s") from None
 
     def close(self):
         self.process.stdin.close()  # Chromium quits when its pipe is closed.
@@ -158,7 +177,7 @@ def report_breakdowns(engineers, units, stopped):
 
 
 def fill_plan(manager):
-    """Returns how many shutdowns were approved."""
+    """Returns how many shutdowns were approved, and the units that are then stopped on each day."""
     engineers = {stage: invite_engineer(manager, stage) for stage in CAPACITY}
     units = [
         (stage, manager.call("units/add", stage=stage, details={"name": f"{stage} {n}", "capacity": capacity}))
@@ -190,7 +209,43 @@ def fill_plan(manager):
             approved += 1
             for day in days:
                 stopped[day].add(unit)
-    return approved
+    return approved, stopped
+
+
+def request_ready(manager, stopped):
+    """Requests jobs that fit together and can't be moved. Returns their ids, and what they'd lose."""
+    engineers = {stage: Client(f"{stage}@example.com") for stage in CAPACITY}
+    units = [(it["stage"], it["id"]) for it in manager.call("overview/current")["units"]]
+    chance, ids, loss = random.Random(2), set(), 0
+    while len(ids) < READY:
+        unit = stage, unit_id = chance.choice(units)
+        length = chance.choice([1, 2, 3, 5, 8, 14])
+        start = chance.randint(min(stopped), max(stopped) - length + 1)
+        days = range(start, start + length)
+        if any(output(stopped[day] | {unit}) < DEMAND for day in days):
+            continue
+        job = {
+            "title": "é" * 80, "unit_id": unit_id, "length": length, "start": date(start), "note": "é" * 1_000,
+            "earliest": date(start), "deadline": date(days[-1]),
+        }
+        ids.add(engineers[stage].call("shutdowns/request", job=job))
+        for day in days:
+            loss += output(stopped[day]) - output(stopped[day] | {unit})
+            stopped[day].add(unit)
+    return ids, loss
+
+
+def approved_ids(manager):
+    return {it["id"] for it in manager.call("overview/current")["shutdowns"] if it["status"] == "approved"}
+
+
+def check_ready_list(manager, stopped):
+    (ids, loss), before = request_ready(manager, stopped), approved_ids(manager)
+    with contextlib.closing(Tab(manager)) as tab:
+        tab.check_opens("/approvals", "main header button")
+        assert tab.press("main header button", "dialog .together strong") == f"{loss:,} m³"
+        assert tab.press("dialog button.primary", ".report p") == f"{READY} requests were approved."
+    assert approved_ids(manager) == before | ids
 
 
 def check_screens(manager):
@@ -226,11 +281,12 @@ def main():
     with server({}):  # It has to start with no settings and no data.
         pass
     with server(SETTINGS):
-        approved = fill_plan(Client(SETTINGS["ADMIN_EMAIL"]))
+        approved, stopped = fill_plan(Client(SETTINGS["ADMIN_EMAIL"]))
     assert 0 < approved < JOBS, "the plan should have both approvals and refusals"
     with server(SETTINGS):
         manager = Client(SETTINGS["ADMIN_EMAIL"])
         shutdowns = manager.call("overview/current")["shutdowns"]
+        check_ready_list(manager, stopped)
         check_screens(manager)
     assert len(shutdowns) == JOBS
     assert sum(it["status"] == "approved" for it in shutdowns) == approved

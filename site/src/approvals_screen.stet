@@ -37,6 +37,7 @@ view Request(current: Plan, review: Review) {
   live outage = review.request.job.outage()
 
   Review { request, found, better } = review
+
   <article class="card request-card" aria-label={request.job.title}>
     <div class="stack">
       <JobLink current={current} planned={request}/>

@@ -96,7 +96,10 @@ view RowName(row: Row) {
 }
 
 pub view ReportMessage(report: Report, on.dismiss) {
-  <div class="alert report {if report.left.is_empty() { "success" } else { "warning" }}" role="alert">
+  <div
+    class="alert report {if report.left.is_empty() { "success" } else { "warning" }}"
+    role="alert"
+  >
     <div class="row">
       <p>
         "{were(report.approved)} approved."
