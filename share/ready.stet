@@ -1,7 +1,8 @@
 // The requests that the manager can approve in one go.
 import ./appraisal { Appraisal }
-import ./calendar { Span }
+import ./calendar { Day, Span }
 import ./cost { Quote }
+import ./model
 import ./output { Outage, Schedule }
 import ./plan { Plan }
 import ./shutdown { Shutdown }
@@ -12,6 +13,11 @@ import ./wording
 pub data Review { request: Shutdown, found: Appraisal, better: Quote? }
 
 pub fn review(current: Plan, request: Shutdown) -> Review {
+  spec price = appraisal.true_price(current, request.job.outage(), request.id)
+  claim result.request == request and result.found.quote.price() == price
+  claim result.is_ready()
+    == (price.verdict == :fits and appraisal.better_dates(current, request) is none)
+
   Review {
     request,
     found: appraisal.appraise(current, request.job.outage(), request.id),
@@ -26,17 +32,64 @@ pub fn Review.is_ready(self) -> Bool { @found.problem.is_empty() and @better is 
 pub data Together { loss: Int, problem: Text }
 
 pub fn together(current: Plan, outages: [Outage]) -> Together {
-  days = Span {
-    first: outages.map(it => it.days.first).min() else current.today,
-    last: outages.map(it => it.days.last).max() else current.today,
+  spec whole = current.whole("")
+  spec span = span_of(outages, current.today)
+  claim every with_all: Schedule {
+    if has_added(whole, outages, with_all) {
+      result.loss == range_list(span.first, span.last + 1)
+          .sum(day => model.output(whole, day, none) - model.output(with_all, day, none))
+        and result.problem.is_empty()
+          == every it in outages { model.meets_demand(with_all, it.days, none) }
+    }
   }
 
+  days = span_of(outages, current.today)
   before = current.approved(days)
   after = Schedule { ..before, outages: before.outages + outages }
+  prove every day in days.first..=days.last {
+    model.output(before, day, none) == model.output(whole, day, none)
+  } by {
+    model.same_output(before, whole, days, day, none)
+  }
+
+  prove every with_all: Schedule {
+    if has_added(whole, outages, with_all) {
+      model.agree(after, with_all, days) and every day in days.first..=days.last {
+        model.output(after, day, none) == model.output(with_all, day, none)
+      }
+    }
+  } by {
+    prove model.agree(after, with_all, days)
+    prove every day in days.first..=days.last {
+      model.output(after, day, none) == model.output(with_all, day, none)
+    } by {
+      model.same_output(after, with_all, days, day, none)
+    }
+  }
+
   problems = outages.map(it => wording.demand_problem(after, it.days))
   Together {
     loss: days.days().sum(day => before.output(day) - after.output(day)),
     problem: problems.first_where(it => not it.is_empty()) else "",
+  }
+}
+
+// Whether `with_all` is the schedule with these outages added.
+spec fn has_added(schedule: Schedule, outages: [Outage], with_all: Schedule) -> Bool {
+  with_all.units == schedule.units
+    and identical(with_all.demand, schedule.demand)
+    and with_all.outages == schedule.outages + outages
+}
+
+// From the first of the outages' days to the last. Any day will do if there are none.
+fn span_of(outages: [Outage], today: Day) -> Span {
+  claim every it in outages {
+    result.first <= it.days.first and it.days.last <= result.last
+  }
+
+  Span {
+    first: outages.map(it => it.days.first).min() else today,
+    last: outages.map(it => it.days.last).max() else today,
   }
 }
 

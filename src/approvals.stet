@@ -2,10 +2,10 @@
 import calls { Seen }
 import server/backend { Tx }
 import ../share/appraisal
-import ../share/calendar { Day }
+import ../share/calendar { Day, Span }
 import ../share/cost
 import ../share/model
-import ../share/output { Schedule }
+import ../share/output { Outage, Schedule }
 import ../share/plan { Plan }
 import ../share/plant { Stage }
 import ../share/ready { Listed, Outcome }
@@ -14,6 +14,7 @@ import ../share/shutdown { Deed, Job, Reason, Shutdown }
 import ../share/wording
 import ./access
 import ./history
+import ./listing
 import ./overview
 import ./shutdowns
 import ./state { SavedShutdown, State }
@@ -90,32 +91,122 @@ pub fn grant(edit db: State, edit tx: Tx, id: Str, saved: SavedShutdown) {
 
 // Approves the requests in the manager's list, in its order, and says what became of each.
 export mutation approve_listed(edit db: State, edit tx: Tx, listed: List<Listed>) -> List<Outcome> {
-  access.check_is_manager(tx, "approve or decline a shutdown")
-  before = db.schedule(calendar.day_at(tx.now))
-  var outcomes = List<Outcome>()
-  for request in listed {
-    outcomes.push(approve_or_leave(edit db, edit tx, before, request))
+  claim succeeds == (roles.with_rank(old tx.role) == :manager)
+  claim if succeeds {
+    result.size == listed.size and listing.is_account(old db, db, listed, result)
   }
 
+  claim listing.only_approves(old db, db, old tx)
+
+  // A request is approved only if it's as listed, and no dearer on a screen that was up to date
+  // just before. Such a request is left only if it wouldn't meet demand beside those that weren't.
+  claim if succeeds {
+    every shown: Plan {
+      if overview.is_up_to_date(shown, old db, calendar.day_at(old tx.now)) {
+        every i, request in listed {
+          stands = listing.is_waiting_as(old db, request, calendar.day_at(old tx.now))
+            and appraisal.true_price(shown, request.outage, request.id).loss <= request.loss
+          if result[i] == :approved {
+            stands
+          } else if stands and db.shutdowns.row(request.id)?.status != :approved {
+            every after: Schedule {
+              if db.is_scheduled_as(after, calendar.day_at(old tx.now)) {
+                not model.meets_demand(after, request.outage.days, some(request.outage.unit_id))
+              }
+            }
+          }
+        }
+      }
+    }
+  }
+
+  access.check_is_manager(tx, "approve or decline a shutdown")
+  today = calendar.day_at(tx.now)
+  before = db.schedule(today)
+  prove every shown: Plan {
+    every request in listed {
+      if overview.is_up_to_date(shown, db, today) and listing.is_waiting_as(db, request, today) {
+        appraisal.true_price(shown, request.outage, request.id)
+          == model.price(before, request.outage.unit_id, request.outage.days)
+      }
+    }
+  } by {
+    if db.shutdowns.row(request.id) is some(saved) {
+      overview.page_agrees_with_server(shown, db, before, request.id, saved.job)
+    }
+  }
+
+  var outcomes = List<Outcome>(), so_far = copy before
+  for done, request in listed {
+    invariant (tx.user_id, tx.role, tx.now) == (old tx.user_id, old tx.role, old tx.now)
+    invariant outcomes.size == done and db.is_scheduled_as(so_far, today)
+    invariant listing.only_approves(old db, db, old tx)
+    invariant listing.is_account(old db, db, listed, outcomes)
+    invariant every i in 0..done {
+      if outcomes[i] == :approved {
+        listing.stands(old db, before, listed[i], today)
+          and model.meets_demand(so_far, listed[i].outage.days, none)
+      } else if listing.stands(db, before, listed[i], today) {
+        not model.meets_demand(so_far, listed[i].outage.days, some(listed[i].outage.unit_id))
+      }
+    }
+
+    outcomes.push(approve_or_leave(edit db, edit tx, before, edit so_far, request))
+  }
+
+  proof listing.any_schedule_will_do(db, so_far, today)
   outcomes
 }
 
-// The cost is compared on `before`, which has none of the list's approvals. Demand is judged with
-// them, since requests that each fit may not fit together.
-fn approve_or_leave(edit db: State, edit tx: Tx, before: Schedule, request: Listed) -> Outcome {
+// The cost is compared on `before`, which has none of the list's approvals. Demand is judged on
+// `so_far`, which has them, since requests that each fit may not fit together.
+fn approve_or_leave(
+  edit db: State,
+  edit tx: Tx,
+  before: Schedule,
+  edit so_far: Schedule,
+  request: Listed,
+) -> Outcome {
+  proved require db.is_scheduled_as(so_far, calendar.day_at(tx.now))
+  claim db.is_scheduled_as(so_far, calendar.day_at(old tx.now))
+  claim (tx.user_id, tx.role, tx.now) == (old tx.user_id, old tx.role, old tx.now)
+  claim listing.only_approves(old db, db, old tx)
+  claim db.shutdowns.differs_only_at(old db.shutdowns, request.id)
+  claim (result == :approved)
+    == (listing.stands(old db, before, request, calendar.day_at(old tx.now))
+      and model.meets_demand(old so_far, request.outage.days, some(request.outage.unit_id)))
+  claim if result == :approved {
+    db.shutdowns.row(request.id)?.status == :approved
+      and model.meets_demand(so_far, request.outage.days, none)
+  } else {
+    identical(db, old db)
+  }
+
+  // What met demand still does, and what didn't fit still doesn't.
+  claim every days: Span {
+    if model.meets_demand(old so_far, days, none) { model.meets_demand(so_far, days, none) }
+  }
+
+  claim every other: Outage {
+    if model.meets_demand(so_far, other.days, some(other.unit_id)) {
+      model.meets_demand(old so_far, other.days, some(other.unit_id))
+    }
+  }
+
   saved = db.shutdowns.get(request.id) else return :left("There's no such shutdown.")
   if saved.status != :requested { return :left("It has already been {saved.status.name}.") }
 
-  (outage, today) = (saved.job.outage(), calendar.day_at(tx.now))
+  outage = saved.job.outage()
   if saved.revision != request.revision or outage != request.outage {
     return :left("It has changed since the list was opened.")
   }
 
-  if outage.days.first < today {
+  if outage.days.first < calendar.day_at(tx.now) {
     return :left("Its start date has gone by, so its engineer has to move it first.")
   }
 
-  problem = wording.demand_problem(db.schedule(today).with_outage(outage), outage.days)
+  stopped = so_far.with_outage(outage)
+  problem = wording.demand_problem(stopped, outage.days)
   if not problem.is_empty() { return :left("It no longer fits. {problem}") }
 
   loss = cost.quote(before, outage).loss
@@ -123,6 +214,8 @@ fn approve_or_leave(edit db: State, edit tx: Tx, before: Schedule, request: List
 
   approved = SavedShutdown { ..saved, status: :approved }
   history.save(edit db, edit tx, request.id, approved, :approved)
+  proof listing.keeps_verdicts(so_far, outage, stopped)
+  so_far = stopped
   :approved
 }
 
