@@ -51,7 +51,7 @@
 - A unit's new name applies to every day. The history names a unit by its latest name, even after it's removed. Entries that the first release saved name no unit.
 - "Saved by sharing days" is how much more would be lost if each stage had its shutdowns and breakdowns on days of its own.
 - An approval is stopped once if the job has changed or got dearer while the manager's screen was showing it, or if that screen is out of date.
-- A waiting request is ready if its card says "Demand is met" and offers no "Better dates". When two or more are, Approvals offers the manager a list of them, in the screen's order, with the additional water that they'd lose together. The list doesn't change while it's open.
+- A waiting request is ready if its card says "Demand is met" and offers no "Better dates". When two or more are, Approvals offers the manager a list of them, in the screen's order, with the additional water that they'd lose together. The list doesn't change while it's open, and can't be closed while it's being sent.
 - Confirming the list leaves a request as it is if it has changed or got dearer since the list was opened, if its start has gone by, or if it no longer meets demand. The rest go ahead, even one that has since gained better dates. Costs are compared just before any is approved, so the list's own approvals make none dearer.
 - A message then says how many were approved, and names the others as the list showed them, each with its reason. Each message stays until it's dismissed or the manager leaves the screen.
 - No two units have the same name, but a removed unit's name is free again.

@@ -1,6 +1,6 @@
 # Maintenance in the Shadow
 
-A desalination plant's shutdown plan. While one team's maintenance is holding output down, another team can often stop a unit and lose no more water. This app charts output against demand, names each day's limiting stage, and shows those *shadows*. Engineers are offered the cheapest dates for each job, and the plant manager approves a shutdown only if demand is still met. Engineers also report breakdowns and overruns, which count at once and cast shadows too.
+A desalination plant's shutdown plan. While one team's maintenance is holding output down, another team can often stop a unit and lose no more water. This app charts output against demand, names each day's limiting stage, and shows those *shadows*. Engineers are offered the cheapest dates for each job, and the plant manager approves a shutdown only if demand is still met, one at a time or all the ready ones in one go. Engineers also report breakdowns and overruns, which count at once and cast shadows too.
 
 ## Starting it
     ADMIN_EMAIL=you@example.com ADMIN_PASSWORD=a-long-password stet run
@@ -26,6 +26,8 @@ Open http://127.0.0.1:8080 and sign in with those, as the plant manager. Add you
 
 It shows these of what the server accepts.
 - An approval succeeds just when a manager sends it for a waiting job that hasn't changed, the job fits demand on an up-to-date plan, and the cost that's sent is the one that the page works out from that plan.
+- A list of requests is accepted just from a manager. It changes no shutdown but those that it's sent, and only approves them, each on the unit and dates that were sent and with one entry in its history. One that's approved already is left alone, so a second press records nothing again. The reply says truly which were approved.
+- A request in that list is approved only if it's waiting, at the revision that was sent, and cost no more than was sent just before any was approved. Such a request is left only if it wouldn't meet demand beside what's then approved.
 - Requesting, moving, editing, canceling, ending early and declining succeed just when they're allowed and the job is as the person saw it. Each saves what was asked for, and changes no other shutdown. Entering demand for a run of days sets just those days.
 - Reporting a breakdown or an overrun, changing its expected last day, "Back in service" and taking it back succeed just when they're allowed, whatever the demand, and the breakdown or the job is as the engineer saw it. Each saves what was asked for, and changes no shutdown and no other breakdown.
 - Once adding, resizing or removing a unit succeeds, it holds from today on, whatever was set earlier that day, and no other unit has changed.
@@ -37,6 +39,7 @@ It shows these of the page's sums, by comparing them with the plain ones in shar
 - Every start date in a window is priced. The first suggestion costs the least of those that don't fall below demand. Ties go to dates whose demand has been entered, and then to the earliest.
 - Each later suggestion is the best of those that overlap no earlier one, and there are fewer than three only when none is left.
 - "Better dates" are the best in what's left of the job's window. They're offered just when the job can still be changed, and they cost less, or its present dates are short or have gone by.
+- A request counts as ready just when it would meet demand and has no "Better dates". What a list would lose together is the output without any of it less the output with all of it. A reason why it doesn't fit together is given just when one of its days would then miss demand or has none.
 - The warning of short days finds every day from today to 730 days ahead on which output is below demand, and no other. It leaves out days before the plant had any unit.
 - The short days that are worked out for a report's form are just those of its days that would be below demand.
 - The list of open breakdowns has all of them and no others, overdue ones first, and then by first day.
@@ -57,25 +60,28 @@ It shows these for whatever schedule and days they're given. It also shows that 
 ## What's only tested
 - The screens: that each passes the job, the window and the days that it shows, and draws the answer, including blank days and the warnings of short days and of dates that have no demand yet.
 - That Approve is stopped once if the job has got dearer while it was on the screen.
+- That the list of ready requests has those of the screen, in its order, stays as it is while it's open, and is what's sent. Also that the earlier of two that clash is the one approved, the reasons in the message, how long that stays, and that it's right after a lost reply.
 - Which jobs and breakdowns a job is in the shadow of, alone or together, or is already stopped for, and which the warning of short days names.
-- That a breakdown is labeled "Overdue", and that the day's panel and the chart tell it from a shutdown.
+- That a breakdown is labeled "Overdue", and that the day's panel and the chart tell it from a shutdown. That the label stands out in the warning was only looked at.
 - Which jobs clash with which, the water to spare, and which jobs are "worth a look", in what order.
 - That the history shows each entry's unit by its latest name.
 - That the first release's data opens, with its units counted on every earlier day. src/first_release/ is a data folder that it saved.
 - That a valid change to the units or to single cells of demand is accepted, that no two units share a name, and that an edit from a form that's out of date is refused.
 - Which day is today, signing in, invitations, and that only managers see email addresses. Everyone who is signed in may read the whole plan, so no table is private.
 
-`stet test --scripts` runs the tests, which need Node 22.15 or later, Chromium and Python 3.9 or later. They include people acting at once, lost replies, crashes, and 1,000 shutdowns and 300 breakdowns on 60 units through the built server and its screens. At that size, Approvals takes 1 to 1.5 s and the other screens under half a second. Approvals is slower if the queue is very long, and has taken 5 s with 700 requests whose windows were two years wide. It took 2.7 s with all 60 units broken down for two years.
+`stet test --scripts` runs the tests, which need Node 22.15 or later, Chromium and Python 3.9 or later. They include people acting at once, lost replies, crashes, and 1,000 shutdowns and 300 breakdowns on 60 units through the built server and its screens. At that size, Approvals takes 1 to 1.5 s and the other screens under half a second. Approvals is slower if the queue is very long, and has taken 5 s with 700 requests whose windows were two years wide. It took 2.7 s with all 60 units broken down for two years. Approving 200 ready requests takes about 1.2 s from the press to the message, of which 0.2 s is the server's. The server took 3 s over a list of 1,800.
 
 ## Finding your way
 - share/ has the sums, which the server and the page both use. Start with output.stet and cost.stet. model.stet says what they should come to.
-- src/ is the server. state.stet has the saved data and its rules, past.stet proves that those keep past days as they were, and access.stet says who may do what. The tests of the screens are here too, since they run against the real server.
+- src/ is the server. state.stet has the saved data and its rules, past.stet proves that those keep past days as they were, listing.stet says what approving a list has to come to, and access.stet says who may do what. The tests of the screens are here too, since they run against the real server.
 - site/ is the page, which starts in site/src/app.stet.
 
 The page uses Stet's look, data table and grid, dialogs, menus, toasts and tooltips. Stet has no chart, so the timeline and the calendar are drawn here. These parts were left out:
 - extra/sortable puts rows in order, and can't move a bar along dates.
 - extra/zoomable scales a picture, where the timeline has to show other days.
 - extra/panes and tabs would hide or squeeze things that are read together.
+- extra/data_table isn't used for the list of ready requests, which has a fixed order and nothing to sort, filter or select. It's the look's plain list.
+- toasts outlast the screen and hold only text, so the message after that list is the look's alert.
 - combobox isn't needed for the few units in a stage.
 
 ## Putting it online
