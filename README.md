@@ -25,7 +25,7 @@ Open http://127.0.0.1:8080 and sign in with those, as the plant manager. Add you
 - Each change to a breakdown raises its revision, and is added to its history with the right person, time, step and days.
 
 It shows these of what the server accepts.
-- An approval succeeds just when a manager sends it for a waiting job that hasn't changed, the job fits demand on an up-to-date plan, and the cost that's sent is the one that the page works out from that plan.
+- An approval by a job's own button succeeds just when a manager sends it for a waiting job that hasn't changed, the job fits demand on an up-to-date plan, and the cost that's sent is the one that the page works out from that plan.
 - A list of requests is accepted just from a manager. It changes no shutdown but those that it's sent, and only approves them, each on the unit and dates that were sent and with one entry in its history. One that's approved already is left alone, so a second press records nothing again. The reply says truly which were approved.
 - A request in that list is approved only if it's waiting, at the revision that was sent, and cost no more than was sent just before any was approved. Such a request is left only if it wouldn't meet demand beside what's then approved.
 - Requesting, moving, editing, canceling, ending early and declining succeed just when they're allowed and the job is as the person saw it. Each saves what was asked for, and changes no other shutdown. Entering demand for a run of days sets just those days.
