@@ -48,3 +48,40 @@ The open question in NOTES.md, on ready requests that don't fit together, works 
 ### What's called proved
 
 In a scratch copy I made five slips at once, and `stet prove` still passed. A resize kept the old capacity, a new unit went to the wrong stage, an out-of-date edit of a job was accepted, a decline saved another reason, and a cell of the Demand table saved 0. The program does none of these, but README.md called most of them proved.
+
+## 9 January 2027, a second review, of d1c5d53
+
+I looked where the review above didn't, and found two more bugs, both in what a screen shows. The code hasn't changed since that review, and I didn't try its three again. The cases use the plant of TICKET.md with a demand of 70, unless they say otherwise.
+
+### Bugs, worst first
+
+**1. The Demand table says that cells were changed when nothing was saved.**
+- Input: the manager pastes a column of three cells, `90`, an empty one and `95`, on days whose demand is 70.
+- Right answer: the paste is refused, and the screen says that none of it was saved. Approvals are judged by these figures, so the manager has to know which are in force.
+- What it did: it saved nothing, and wrote "Changed 3 cells" under the table. The only other message was "Demand can be changed, but not cleared.", which reads as if just the empty cell was skipped. After that's dismissed, "Changed 3 cells" stays, and all three days still have 70.
+- A column with a heading or a figure such as `92.5` in it shows "Changed 3 cells" beside "Nothing was changed." Pressing Delete on a cell shows "Changed 1 cell".
+- Seen in Chromium on the built server, with a good connection.
+
+**2. The overview doesn't say which lane is which unit, if their names are of an ordinary length.**
+- Input: name the units "Seawater intake pump 1" to "4", "Dual media filter bank 1" to "5" and "Reverse osmosis train 1" to "6". Those have 22 to 24 characters, and 40 are allowed. Approve a job on train 2, and open the overview.
+- Right answer: each lane can be told from the others, since the lane is all that says which unit a bar is on.
+- What it did: four lanes read "Seawater intake …", five "Dual media filter…" and six "Reverse osmosi…". The label has no tooltip, and the bar's tooltip doesn't name the unit. The planner's Unit box also reads "Seawater intake…" until it's opened, and nothing else on that form names the chosen unit.
+- Seen in Chromium on the built server, in a window 1,400 pixels wide. The labels get no more room at 2,560.
+
+### For the owner to decide
+
+- **A disabled manager's invitations still work.** A manager invites another address as a manager, and is then disabled. The link still made a manager's account, so someone who has left could come back that way within the week. People does list the invitation. Should disabling someone withdraw those that they sent?
+- **A unit that has ever been maintained can't be removed.** Pump A's job of 2–3 March is done. On the 11th, removing the pump is refused with "Pump A has shutdowns in the plan", while Shutdowns says "No shutdowns are planned." A done job can't be canceled, so that's for good. NOTES.md has this rule. Should done jobs stop counting, as closed breakdowns do?
+- **A refused figure is easy to miss when typing down the Demand table.** Type 81, 82.5, 83 and 84, each with Enter. The refusal of 82.5 doesn't name its day, and goes away by itself when 83 is entered. That day keeps 70. Should the message stay until it's dismissed?
+- **Lengthening a job doesn't name the jobs that lose its shadow meanwhile.** Train 1 is approved for 10–12 March, and Pump A for 10–11 March at no cost. Making Train 1's job a day longer warns that it gives up its approval, but has no "These would lose its shadow". Pump A's job then costs 40 m³, unless Train 1's is approved again. Should it be named?
+- **A late "Back in service" overstates the loss for good.** Pump A is expected down for 1–3 March, and is back on time, but the engineer only says so on the 8th. "Lost to breakdowns" is then 160 m³ and not 60, and nobody can correct it. That follows from rules 6 and 9. Is it what you want?
+
+### What I tried that held
+
+- Double clicks and a held Enter on a card's Approve button, and the browser's Back under an open question, after a request and after signing out.
+- A colleague moving a job under an open form, online and offline, and a unit removed or a role changed under the planner.
+- The Demand table with a cell selected or half typed at midnight, and runs of entries on a slow or dropped connection, leaving the screen before they were saved. The planner left open for two nights.
+- Inviting again, withdrawing and disabling, with the old links, and 60 invitations in a row. Mail queued while the relay was down arrived after a kill and a restart, and two bad addresses didn't hold up the good ones.
+- A second server on the same folder, which is refused. A data file cut in half or emptied stops the server, and one cut in its last entry loses that entry and says so in the log.
+- Searching, filtering and sorting Shutdowns, odd figures in the forms, made-up page addresses, and a browser in other time zones.
+- 5,000 jobs on 60 units, nearly all approved. Shutdowns opened in 3.2 s, and the overview, Approvals, Demand, a job and its form in a second or less.
