@@ -5,7 +5,7 @@ import ./main { play }
 import ./people { invited }
 import ./scenes { approved, plan_of, request, set_demand, set_up_plant, set_up_team }
 
-fn cells(tab: BrowserTab, day: Int) -> List<Text> {
+pub fn cells(tab: BrowserTab, day: Int) -> List<Text> {
   tab.texts(css("tbody tr[aria-rowindex='{day + 1}'] td"))
 }
 
