@@ -2,6 +2,7 @@
 import test_tabs { BrowserTab, css }
 import server/scenarios { TestClient, wait }
 import ../share/calendar { march }
+import ../share/plant { Volume }
 import ./demand { cells }
 import ./main { play }
 import ./people { invited }
@@ -13,6 +14,11 @@ fn enter(tab: BrowserTab, day: Int, text: Str) {
   tab.double_click(cell(day))
   tab.type(css("tbody input"), text)
   tab.press("enter")
+}
+
+fn paste(tab: BrowserTab, day: Int, lines: [Text]) {
+  tab.click(cell(day))
+  tab.paste(css("[role=grid]"), "{lines.join("\n")}\n")
 }
 
 fn saved(person: TestClient, day: Int) -> Int {
@@ -53,4 +59,81 @@ test "a colleague's change stops a figure and its correction, even if it's to th
     expect saved(manager, 2) == theirs and cells(tab, 2)[1] == "{theirs}"
     expect is_told(tab, "Someone has just changed the demand for Tue 2 Mar 2027.")
   })
+}
+
+// With so few days and figures, entries often meet, and repeat what a cell shows.
+type TableDay = Int where 2 <= it <= 3
+
+table Figure | volume: Volume {
+  low        | 7
+  usual      | 70
+  high       | 80
+}
+
+type Lag = prompt | late_request | late_reply | offline
+
+type Step =
+  | types(TableDay, Figure)
+  | pastes(Figure, Figure)
+  | colleague_saves(TableDay, Figure)
+  | waits
+
+type Steps = List<(Step, Lag)> where it.size <= 6
+
+test "each day's last figure is saved, unless a colleague changed it and the manager is told" (
+  steps: Steps,
+) with scenarios, test_tabs {
+  set_time_limit(5m)
+  play(() => check_steps(steps))
+}
+
+test "so is a figure that its cell still shows, when a colleague has just changed it"
+    with scenarios, test_tabs {
+  entry: Step = each(:types(2, :usual), :pastes(:usual, :usual), :pastes(:usual, :high))
+  play(() => check_steps([(:colleague_saves(2, :high), :offline), (entry, :offline)]))
+}
+
+fn check_steps(steps: Steps) {
+  (manager, (deputy, _)) = (set_up_plant(), invited("di", :manager))
+  tab = manager.open_tab("/demand")
+
+  // The figure that was entered last for each day, and whether it was the manager's.
+  var latest = Map<Int, (Int, Bool)>(), has_colleague = false
+  for (step, lag) in steps {
+    match lag {
+      :prompt => tab.set_network(:ok)
+      :offline => tab.set_network(:offline, optional: true)
+      :late_request => tab.set_network(:late_request(3s), optional: true)
+      :late_reply => tab.set_network(:late_reply(3s), optional: true)
+    }
+
+    match step {
+      :types(day, figure) => {
+        enter(tab, day, "{figure.volume}")
+        latest[day] = (figure.volume, true)
+      }
+      :pastes(first, second) => {
+        paste(tab, 2, ["{first.volume}", "{second.volume}"])
+        (latest[2], latest[3]) = ((first.volume, true), (second.volume, true))
+      }
+      :colleague_saves(day, figure) => {
+        set_demand(deputy, day, day, figure.volume)
+        latest[day] = (figure.volume, false)
+        has_colleague = true
+      }
+      :waits => wait(4s)
+    }
+  }
+
+  tab.set_network(:ok)
+  wait(45s)
+  expect has_colleague or refusals(tab).is_empty()
+  for day, (figure, is_own) in latest {
+    expect cells(tab, day)[1] == "{saved(manager, day)}"
+    if is_own and saved(manager, day) != figure {
+      expect ["{day} Mar 2027", "2–3 Mar 2027"].any(
+        days => is_told(tab, "Nothing was saved for {days}")
+      )
+    }
+  }
 }
