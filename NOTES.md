@@ -16,6 +16,7 @@
 10. A unit has one open breakdown at most, and can't be removed while it has one. A closed breakdown never changes.
 11. Only the manager approves the ready requests in one go. That approves nothing but requests that the list showed, on the units and dates shown.
 12. Each approval is recorded once, even if the manager presses twice or the reply is lost.
+13. A figure that the manager enters in the Demand table is saved, or replaced by their own later one, or they're told that it wasn't saved.
 
 ## Who may see and do what
 | Person | Sees | Does |
@@ -30,6 +31,8 @@
 - Every volume is in whole cubic meters of finished water a day, so that the stages can be compared. A stage with no units makes nothing.
 - A shutdown takes one unit out for 1 to 90 whole days. Shutdowns and demand can be entered from today to 730 days ahead.
 - A day's demand can be changed, but not cleared.
+- The Demand table saves entries in the order they were made, and shows a figure in gray italics until it's saved. A colleague's change to a day stops every entry that was made for it before the table showed that change, even one of the figure that the cell had.
+- If the server refuses an entry or can't be reached, the message names its days. It stays, on any screen, until it's dismissed or the same days are entered again.
 - Each job has a window, from its earliest start to its deadline, and its dates have to be inside that.
 - Only approved shutdowns and breakdowns count toward output, costs and suggestions. The overview can also show what the waiting requests would do.
 - A job's cost is the output without it, less the output with it, over all its days. So two jobs that shelter each other can each cost nothing, while together they cost water.

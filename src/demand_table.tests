@@ -61,6 +61,70 @@ test "a colleague's change stops a figure and its correction, even if it's to th
   })
 }
 
+test "a correction is saved though the paste before it is refused for another day"
+    with scenarios, test_tabs {
+  play(() => {
+    (manager, (deputy, _)) = (set_up_plant(), invited("di", :manager))
+    tab = manager.open_tab("/demand")
+    tab.set_network(:late_request(3s))
+    paste(tab, 2, ["7", "8"])
+    enter(tab, 2, "75")
+    set_demand(deputy, 3, 3, 90)
+    wait(15s)
+    enter(tab, 4, "76")
+    expect [2, 3, 4].map(day => saved(manager, day)) == [75, 90, 76]
+    expect is_told(tab, "Nothing was saved for 2–3 Mar 2027. Someone has just changed")
+  })
+}
+
+test "a day can be corrected while its run of days is still being saved" with scenarios, test_tabs {
+  play(() => {
+    manager = set_up_plant()
+    tab = manager.open_tab("/demand")
+    tab.type("First day", "2027-03-02")
+    tab.type("Last day", "2027-03-03")
+    tab.type("Demand, in m³ a day", "60")
+    tab.set_network(:late_reply(3s))
+    tab.click("Set demand")
+    enter(tab, 2, "70")
+    wait(15s)
+    expect [2, 3].map(day => saved(manager, day)) == [70, 60] and refusals(tab).is_empty()
+  })
+}
+
+test "a figure that an outage loses is taken off the table, and told of until it's entered again"
+    with scenarios, test_tabs {
+  play(() => {
+    manager = set_up_plant()
+    tab = manager.open_tab("/demand")
+    tab.set_network(:offline)
+    enter(tab, 2, "75")
+    expect tab.texts(css("td em")) == ["75"]
+    wait(1m)
+    tab.set_network(:ok)
+    wait(1m)
+    expect cells(tab, 2)[1] == "70" and is_told(tab, "Nothing was saved for 2 Mar 2027.")
+
+    enter(tab, 2, "75")
+    expect saved(manager, 2) == 75 and tab.count(css("td em")) == 0
+    expect not is_told(tab, "Nothing was saved")
+  })
+}
+
+test "a refusal is shown even if the manager has left the screen" with scenarios, test_tabs {
+  play(() => {
+    (manager, (deputy, _)) = (set_up_plant(), invited("di", :manager))
+    tab = manager.open_tab("/demand")
+    tab.set_network(:late_request(3s))
+    for day in [2, 3, 4] { enter(tab, day, "75") }
+    set_demand(deputy, 3, 3, 90)
+    tab.click("Plant")
+    wait(1m)
+    expect tab.address() == "/plant" and is_told(tab, "Nothing was saved for 3 Mar 2027.")
+    expect [2, 3, 4].map(day => saved(manager, day)) == [75, 90, 75]
+  })
+}
+
 // With so few days and figures, entries often meet, and repeat what a cell shows.
 type TableDay = Int where 2 <= it <= 3
 

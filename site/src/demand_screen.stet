@@ -3,6 +3,8 @@ import calls
 import fields
 import time
 import extra/data_table
+import extra/data_table/cells
+import extra/data_table/clipboard_text
 import extra/data_table/grid
 import widgets/toasts
 import ../../share/calendar { Day, Span, date_of, horizon }
@@ -12,10 +14,18 @@ import ../../share/wording { day_text, stages_text }
 import ../../src/demand { DemandChange }
 import ../../src/overview
 import ./attention { ShortDays }
+import ./demand_entries
 import ./layout { Field, Shell }
 
 // The demand is text, since a column of numbers would refuse a spreadsheet's "240,000".
-data DayRow { day: time.Date, demand: Text, output: Int?, spare: Int?, limiting: Text }
+data DayRow {
+  day: time.Date,
+  demand: Text,
+  is_saving: Bool,
+  output: Int?,
+  spare: Int?,
+  limiting: Text,
+}
 
 DayRow is fields.Fields
 
@@ -61,7 +71,7 @@ view RangeForm(today: Day) {
 }
 
 view DemandGrid(current: Plan) {
-  live rows = day_rows(current)
+  live rows = day_rows(current, demand_entries.on_their_way)
   live columns = [
     data_table.column("day", "Day", sortable: false, width: 160),
     data_table.column("demand", "Demand (m³)", sortable: false, width: 140, numeric: true),
@@ -73,19 +83,77 @@ view DemandGrid(current: Plan) {
   live cursor = grid.cursor(
     @table,
     can_edit: (_, field) => current.role is :manager and field == "demand",
-    on.edit: save(value),
+    on.edit: take_edits(value),
   )
 
-  <grid.Grid table={@table} cursor={@cursor} label="Daily demand" style.max-height="70vh">
+  // The grid leaves out a figure that its cell already shows, though a colleague may have changed
+  // that since. So `take_paste` and `take_repeat` find those, and every figure gets to the server.
+  fn take_edits(edits: List<grid.Edit<DayRow>>) {
+    is_paste =
+      @cursor.news.starts_with("Changed") and edits.any(it => not it.after.demand.is_blank())
+    if not is_paste { enter(edits.map(it => (it.before, it.after.demand))) }
+  }
+
+  fn take_paste(event: TextEvent) {
+    if current.role is :manager and not event.in_text_field and @cursor.block is some(block) {
+      enter(pasted_figures(event.text, block, @rows, @columns.size))
+    }
+  }
+
+  fn take_repeat(event: KeyEvent, editing: grid.Editing<DayRow>) {
+    if event.key is "Enter" | "Tab" and editing.text == editing.record.demand {
+      enter([(editing.record, editing.text)])
+    }
+  }
+
+  <grid.Grid
+    table={@table}
+    cursor={@cursor}
+    label="Daily demand"
+    style.max-height="70vh"
+    on.paste={take_paste(event)}
+  >
     view cell(row, field) { <DayCell row={row} field={field}/> }
+    view editor(editing) {
+      <span on.keydown={take_repeat(event, editing)}>
+        <grid.Editor cursor={@cursor} editing={editing}/>
+      </span>
+    }
   </grid.Grid>
+}
+
+const demand_column = 1
+
+// What a paste lays over the Demand column, which is nothing if it doesn't fit.
+fn pasted_figures(
+  text: Str,
+  block: cells.Block,
+  rows: [DayRow],
+  column_count: Size,
+) -> List<(DayRow, Text)> {
+  laid = cells.paste(
+    clipboard_text.read(text),
+    List.filled_by(rows.size - block.top, i => block.top + i),
+    column_count - block.left,
+    block.bottom - block.top + 1,
+    block.right - block.left + 1,
+  ) else return []
+  laid.filter_map(
+    it => it.texts.get(demand_column - block.left).map(typed => (rows[it.row], typed))
+  )
 }
 
 view DayCell(row: DayRow, field: Str) {
   match field {
     "day" => "{day_text(row.day.day_number())}"
     "demand" => {
-      if row.demand.is_empty() { <span class="muted">"Not entered"</span> } else { "{row.demand}" }
+      if row.demand.is_empty() {
+        <span class="muted">"Not entered"</span>
+      } else if row.is_saving {
+        <em class="muted" title="Not saved yet">{row.demand}</em>
+      } else {
+        "{row.demand}"
+      }
     }
     "output" => {
       output = row.output else return
@@ -103,19 +171,29 @@ view DayCell(row: DayRow, field: Str) {
   }
 }
 
-fn day_rows(current: Plan) -> List<DayRow> {
+fn day_rows(current: Plan, on_their_way: Map<Day, Volume>) -> List<DayRow> {
   days = Span { first: current.today, last: current.today + horizon }
   schedule = current.approved(days)
   days.days().map(day => {
     (wanted, output) = (schedule.demand.get(day), schedule.output(day))
-    demand = wanted.map(volume => volume.with_commas()) else ""
+    entered = on_their_way.get(day)
+    is_saving = entered is not none
+    demand = (if is_saving { entered } else { wanted }).map(volume => volume.with_commas()) else ""
     if schedule.is_blank(day) {
-      return DayRow { day: date_of(day), demand, output: none, spare: none, limiting: "" }
+      return DayRow {
+        day: date_of(day),
+        demand,
+        is_saving,
+        output: none,
+        spare: none,
+        limiting: "",
+      }
     }
 
     DayRow {
       day: date_of(day),
       demand,
+      is_saving,
       output,
       spare: wanted.map(volume => output - volume),
       limiting: stages_text(schedule.limiting_stages(day)),
@@ -123,11 +201,12 @@ fn day_rows(current: Plan) -> List<DayRow> {
   })
 }
 
-action save(edits: List<grid.Edit<DayRow>>) {
-  queue if running
-
-  changes = edits.map(edited => change_for(edited.before, edited.after.demand))
-  await Server.demand.change(changes)
+// Takes the rows as the manager saw them, each with what they entered.
+fn enter(entered: List<(DayRow, Text)>) {
+  changes = entered
+    .filter(((row, typed)) => not (row.demand.is_empty() and typed.is_empty()))
+    .map(((row, typed)) => change_for(row, typed))
+  if not changes.is_empty() { demand_entries.save(changes) }
 }
 
 fn change_for(row: DayRow, typed: Str) -> DemandChange {
