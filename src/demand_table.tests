@@ -125,6 +125,28 @@ test "a refusal is shown even if the manager has left the screen" with scenarios
   })
 }
 
+fn reports_change(tab: BrowserTab) -> Bool { tab.screen().contains("Changed") }
+
+test "a refused paste or Delete says that nothing was saved, and names the day at fault"
+    with scenarios, test_tabs {
+  play(() => {
+    manager = set_up_plant()
+    tab = manager.open_tab("/demand")
+    paste(tab, 2, ["90", each("", "92.5"), "95"])
+    expect not reports_change(tab)
+    expect is_told(tab, "Nothing was saved.") and is_told(tab, "Wed 3 Mar 2027")
+
+    tab.press("Delete")
+    expect not reports_change(tab)
+    expect is_told(tab, "Nothing was saved.") and is_told(tab, "Tue 2 Mar 2027")
+    expect [2, 3, 4].all(day => saved(manager, day) == 70 and cells(tab, day)[1] == "70")
+
+    paste(tab, 2, ["90", "92", "95"])
+    expect [2, 3, 4].map(day => saved(manager, day)) == [90, 92, 95]
+    expect tab.is_visible("Changed 3 cells") and refusals(tab).is_empty()
+  })
+}
+
 // With so few days and figures, entries often meet, and repeat what a cell shows.
 type TableDay = Int where 2 <= it <= 3
 
