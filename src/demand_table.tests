@@ -1,8 +1,9 @@
 // What becomes of the figures that the manager enters in the Demand table.
 import test_tabs { BrowserTab, css }
-import server/scenarios { TestClient, wait }
+import server/scenarios { TestClient, move_clock, wait }
 import ../share/calendar { march }
 import ../share/plant { Volume }
+import ../share/wording { day_text }
 import ./demand { cells }
 import ./main { play }
 import ./people { invited }
@@ -222,4 +223,53 @@ fn check_steps(steps: Steps) {
       )
     }
   }
+}
+
+table Pasted | text: Str | volume: Int? {
+  same       | "70"      | 70
+  other      | "1,200"   | 1_200
+  empty      | ""        | none
+  fraction   | "92.5"    | none
+  heading    | "Demand"  | none
+}
+
+type Hitch = nothing | colleague | midnight
+type Column = List<Pasted> where 1 <= it.size <= 3
+
+// Each paste is on 1 March, which is today until midnight.
+test "a paste is reported as made only once it's saved, and otherwise names its day at fault" (
+  column: Column,
+  hitch: Hitch,
+) with scenarios, test_tabs {
+  set_time_limit(5m)
+  play(() => {
+    (manager, (deputy, _)) = (set_up_plant(), invited("di", :manager))
+    tab = manager.open_tab("/demand")
+    paste(tab, 9, ["71", "72"])
+    tab.set_network(:late_request(3s), optional: true)
+    paste(tab, 1, column.map(it => Text(it.text)))
+    expect not reports_change(tab)
+
+    if hitch is :colleague { set_demand(deputy, column.size, column.size, 90) }
+    if hitch is :midnight { move_clock(24h) }
+    wait(15s)
+    at_fault = column.find_where(it => it.volume is none).map(at => at + 1) else match hitch {
+      :nothing => 0
+      :colleague => column.size
+      :midnight => 1
+    }
+
+    for at, pasted in column {
+      if hitch is :colleague and at + 1 == column.size { continue }
+      expect saved(manager, at + 1) == if at_fault == 0 { pasted.volume } else { 70 }
+    }
+
+    if at_fault == 0 {
+      changed = column.count(it => it != :same).with_noun("cell", "cells")
+      expect tab.is_visible("Changed {changed}") and refusals(tab).is_empty()
+    } else {
+      expect not reports_change(tab)
+      expect is_told(tab, "Nothing was saved") and is_told(tab, day_text(march(at_fault)))
+    }
+  })
 }
