@@ -32,6 +32,7 @@
 - A shutdown takes one unit out for 1 to 90 whole days. Shutdowns and demand can be entered from today to 730 days ahead.
 - A day's demand can be changed, but not cleared.
 - The Demand table saves entries in the order they were made, and shows a figure in gray italics until it's saved. A colleague's change to a day stops every entry that was made for it before the table showed that change, even one of the figure that the cell had.
+- A paste is saved whole or not at all, and the table says how many cells it changed only once it's saved. An empty cell, or one that isn't a whole number, gets a message that nothing was saved, which names the first day at fault and goes with the next entry.
 - If the server refuses an entry or can't be reached, the message names its days. It stays, on any screen, until it's dismissed or the same days are entered again.
 - Each job has a window, from its earliest start to its deadline, and its dates have to be inside that.
 - Only approved shutdowns and breakdowns count toward output, costs and suggestions. The overview can also show what the waiting requests would do.

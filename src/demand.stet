@@ -67,7 +67,9 @@ export mutation change(edit db: State, edit tx: Tx, changes: List<DemandChange>)
 fn check_is_open(tx: Tx, day: Day) {
   today = calendar.day_at(tx.now)
   if day < today {
-    fail calls.invalid("Demand can't be changed for a day that has gone by.")
+    fail calls.invalid(
+      "Demand can't be changed for a day that has gone by, which is {day_text(today - 1)} or earlier."
+    )
   }
 
   if day > today + horizon {

@@ -54,7 +54,7 @@ test "demand can be entered from today to the horizon, and no further" with scen
     expect set_demand(manager, 1, 5, 90) fails e and "{e}".contains("has gone by")
     expect set_demand(manager, 2, 733, 90) fails e and "{e}".contains("only be entered up to")
     expect set_demand(manager, 5, 4, 90) fails e and "{e}".contains("can't be before the first")
-    far_off = DemandChange { day: Int.max_value(), was: 1, volume: 80 }
+    far_off = DemandChange { day: each(Int.max_value(), Int.min_value()), was: 1, volume: 80 }
     expect manager.send(Server.demand.change([far_off])) fails e and e.kind is :invalid
     expect plan_of(manager).demand.get(march(2)) == 80
   })

@@ -145,6 +145,10 @@ test "a refused paste or Delete says that nothing was saved, and names the day a
     paste(tab, 2, ["90", "92", "95"])
     expect [2, 3, 4].map(day => saved(manager, day)) == [90, 92, 95]
     expect tab.is_visible("Changed 3 cells") and refusals(tab).is_empty()
+
+    tab.click("Plant")
+    tab.click("Demand")
+    expect not reports_change(tab)
   })
 }
 

@@ -10,6 +10,12 @@ import ../../src/demand { DemandChange }
 // The entries that the server hasn't answered, oldest first. An entry is one figure or one paste.
 var unanswered = List<List<DemandChange>>()
 
+// What the newest entry changes, which is only said once it's saved.
+var changed = ""
+
+// The line under the table.
+pub live progress = if @unanswered.is_empty() { @changed } else { "Saving…" }
+
 // The figures that are on their way to the server. The table shows these, so that a correction is
 // made to the manager's own last figure, and not to the one that it's about to replace.
 pub live on_their_way = latest_figures(
@@ -35,10 +41,21 @@ fn latest_figures(
   figures
 }
 
-pub fn save(entry: List<DemandChange>) {
+// `report` is what to say if it's saved.
+pub fn save(entry: List<DemandChange>, report: Str) {
+  tell.stop_for(unsent)
+  @changed = report
   @unanswered.push(entry)
   send_oldest()
 }
+
+// For an entry that can't be sent. The manager sees this at once, so it goes with their next entry.
+pub fn refuse(reason: Str) {
+  @changed = ""
+  tell(unsent, "Nothing was saved. {reason}")
+}
+
+pub fn forget_report() { @changed = "" }
 
 action send_oldest() {
   queue if running
@@ -47,7 +64,7 @@ action send_oldest() {
   days = listed(calendar.runs_of(entry.map(cell => cell.day)).map(run => span_text(run)))
   tell.stop_for(days)
   await Server.demand.change(entry) catch error {
-    @unanswered = without_oldest(@unanswered)
+    (@unanswered, @changed) = (without_oldest(@unanswered), "")
     fate = if error.kind is :uncertain { "The demand may not have been" } else { "Nothing was" }
     tell(days, "{fate} saved for {days}. {error.message}")
     return
@@ -69,8 +86,11 @@ fn without_oldest(entries: [List<DemandChange>]) -> List<List<DemandChange>> {
   rest
 }
 
-// The manager may be typing further down by now, so this stays until it's dismissed or those days
-// are sent again. Stet's own notice would go with the next entry that's sent.
+// Stands for the days of any entry that can't be sent.
+const unsent = ""
+
+// The manager may be typing further down when the server's refusal comes, so this stays until it's
+// dismissed or those days are sent again. Stet's own notice would go with the next entry.
 action tell(days: Text, message: Text) {
   restart if running for days
 

@@ -86,6 +86,24 @@ view DemandGrid(current: Plan) {
     on.edit: take_edits(value),
   )
 
+  // Takes the rows as the manager saw them, each with what they entered.
+  fn enter(entered: List<(DayRow, Text)>) {
+    filled = entered.filter(((row, typed)) => not (row.demand.is_empty() and typed.is_empty()))
+    if filled.is_empty() { return }
+
+    // The grid has already said how many cells were changed. `cancel` takes that back.
+    report = copy @cursor.news
+    if not report.is_empty() { @cursor.cancel() }
+    changes = filled.map(((row, typed)) => change_for(row, typed)) catch error {
+      demand_entries.refuse(error.message)
+      return
+    }
+
+    demand_entries.save(changes, report)
+  }
+
+  task start_afresh { demand_entries.forget_report() }
+
   // The grid leaves out a figure that its cell already shows, though a colleague may have changed
   // that since. So `take_paste` and `take_repeat` find those, and every figure gets to the server.
   fn take_edits(edits: List<grid.Edit<DayRow>>) {
@@ -120,6 +138,9 @@ view DemandGrid(current: Plan) {
       </span>
     }
   </grid.Grid>
+  <p role="status">
+    if @cursor.news.is_empty() { {demand_entries.progress} }
+  </p>
 }
 
 const demand_column = 1
@@ -201,22 +222,14 @@ fn day_rows(current: Plan, on_their_way: Map<Day, Volume>) -> List<DayRow> {
   })
 }
 
-// Takes the rows as the manager saw them, each with what they entered.
-fn enter(entered: List<(DayRow, Text)>) {
-  changes = entered
-    .filter(((row, typed)) => not (row.demand.is_empty() and typed.is_empty()))
-    .map(((row, typed)) => change_for(row, typed))
-  if not changes.is_empty() { demand_entries.save(changes) }
-}
-
 fn change_for(row: DayRow, typed: Str) -> DemandChange {
+  day = day_text(row.day.day_number())
   if typed.is_blank() {
-    fail calls.invalid("Demand can be changed, but not cleared.")
+    fail calls.invalid("{day} would be left empty. Demand can be changed, but not cleared.")
   }
 
-  volume = read_volume(typed) else fail calls.invalid(
-    "Nothing was changed. “{typed}” isn't a whole number from 0 to 10,000,000."
-  )
+  volume = read_volume(typed)
+    else fail calls.invalid("“{typed}”, for {day}, isn't a whole number from 0 to 10,000,000.")
   DemandChange { day: row.day.day_number(), was: read_volume(row.demand), volume }
 }
 
