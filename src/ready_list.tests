@@ -16,7 +16,7 @@ import ./history
 import ./shutdowns
 
 // Requests a job whose window is just its own dates.
-fn pinned(engineer: TestClient, unit_name: Str, first: Int, last: Int) -> Text {
+pub fn pinned(engineer: TestClient, unit_name: Str, first: Int, last: Int) -> Text {
   job = job_for(engineer, unit_name, first, last)
   engineer.send(Server.shutdowns.request(Job {
     ..job,
@@ -35,16 +35,16 @@ fn planning_round() -> Round {
   Round { manager, ivy, sam, ids: [pump, train, bank] }
 }
 
-fn open_list(manager: TestClient, count: Int) -> BrowserTab {
+pub fn open_list(manager: TestClient, count: Int) -> BrowserTab {
   tab = manager.open_tab("/approvals")
   tab.click("Approve {count} ready requests")
   tab
 }
 
 fn listed(tab: BrowserTab) -> List<Text> { tab.texts(css("dialog li :is(strong, small, .number)")) }
-fn total(tab: BrowserTab) -> List<Text> { tab.texts(css("dialog .together strong")) }
-fn message(tab: BrowserTab) -> List<Text> { tab.texts(css(".report :is(p, strong, small)")) }
-fn cards(tab: BrowserTab) -> List<Text> { tab.texts(css(".request-card > :first-child a")) }
+pub fn total(tab: BrowserTab) -> List<Text> { tab.texts(css("dialog .together strong")) }
+pub fn message(tab: BrowserTab) -> List<Text> { tab.texts(css(".report :is(p, strong, small)")) }
+pub fn cards(tab: BrowserTab) -> List<Text> { tab.texts(css(".request-card > :first-child a")) }
 fn has_button(tab: BrowserTab) -> Bool { tab.screen().contains("ready request") }
 
 const case_1_list: List<Text> = [
