@@ -49,6 +49,17 @@ pub fn Breakdown.outage(self, today: Day) -> Outage {
   Outage { unit_id: @unit_id, days: @days_down(today), is_breakdown: true }
 }
 
+// The units that are still down after the last day that was expected.
+pub fn overdue_units(breakdowns: [Breakdown], today: Day) -> List<Text> {
+  claim every unit_id: Text {
+    result.has(unit_id) == any it in breakdowns {
+      it.unit_id == unit_id and it.standing == :open and it.days.last < today
+    }
+  }
+
+  breakdowns.filter(it => it.condition(today) == :overdue).map(it => it.unit_id)
+}
+
 pub fn Breakdown.can_return(self, today: Day) -> Bool {
   @standing == :open and @days.first <= today
 }

@@ -63,6 +63,32 @@ pub spec fn meets_demand(schedule: Schedule, days: Span, also_down: Text?) -> Bo
   }
 }
 
+// What a stage could pass if the `overdue` units stayed down too.
+pub spec fn worst_capacity(
+  schedule: Schedule,
+  stage: Stage,
+  day: Day,
+  also_down: Text?,
+  overdue: [Text],
+) -> Int {
+  schedule.units.sum(unit => {
+    is_working =
+      also_down != unit.id and not is_down(schedule, unit.id, day) and not overdue.has(unit.id)
+    if unit.stage == stage and is_working { unit_capacity(unit, day) } else { 0 }
+  })
+}
+
+// Whether none of these days would be short, even if the `overdue` units stayed down.
+pub spec fn is_safe(schedule: Schedule, days: Span, also_down: Text?, overdue: [Text]) -> Bool {
+  every day in days.first..=days.last {
+    if schedule.demand.get(day) is some(wanted) {
+      every stage: Stage {
+        worst_capacity(schedule, stage, day, also_down, overdue) >= wanted
+      }
+    }
+  }
+}
+
 // The additional water that's lost on a day by stopping a unit.
 pub spec fn loss(schedule: Schedule, day: Day, unit_id: Text) -> Int {
   output(schedule, day, none) - output(schedule, day, some(unit_id))

@@ -26,6 +26,8 @@ pub fn Plan.open_breakdown(self, unit_id: Str) -> Breakdown? {
   @breakdowns.first_where(it => it.standing == :open and it.unit_id == unit_id)
 }
 
+pub fn Plan.overdue_units(self) -> List<Text> { breakdown.overdue_units(@breakdowns, @today) }
+
 pub fn Plan.present_units(self) -> List<Unit> { @units.filter(unit => not unit.is_removed()) }
 
 // The units that the person who asked may plan shutdowns for.

@@ -18,6 +18,16 @@ pub fn review(current: Plan, request: Shutdown) -> Review {
   claim result.is_ready()
     == (price.verdict == :fits and appraisal.better_dates(current, request) is none)
 
+  // Nothing is ready that would leave a day short if the overdue units stayed down.
+  claim if result.is_ready() {
+    model.is_safe(
+      current.whole(request.id),
+      request.job.days(),
+      some(request.job.unit_id),
+      current.overdue_units(),
+    )
+  }
+
   Review {
     request,
     found: appraisal.appraise(current, request.job.outage(), request.id),

@@ -98,6 +98,19 @@ export mutation approve_listed(edit db: State, edit tx: Tx, listed: List<Listed>
 
   claim listing.only_approves(old db, db, old tx)
 
+  // Once the whole list is in, none that was approved would have a short day if the overdue units
+  // stayed down.
+  spec overdue_before = (old db).overdue_units(calendar.day_at(old tx.now))
+  claim if succeeds {
+    every after: Schedule {
+      every i, request in listed {
+        if db.is_scheduled_as(after, calendar.day_at(old tx.now)) and result[i] == :approved {
+          model.is_safe(after, request.outage.days, none, overdue_before)
+        }
+      }
+    }
+  }
+
   // A request is approved only if it's as listed, and no dearer on a screen that was up to date
   // just before. Such a request is left only if it wouldn't meet demand beside those that weren't.
   claim if succeeds {

@@ -190,6 +190,16 @@ pub fn State.breakdown_list(self) -> List<Breakdown> {
   @breakdowns.all().to_list().map(((id, saved)) => saved.with_id(id))
 }
 
+pub fn State.overdue_units(self, today: Day) -> List<Text> {
+  claim every unit_id: Text {
+    result.has(unit_id) == any id: Text {
+      @is_open_on(id, unit_id) and @breakdowns.row(id) is some(saved) and saved.days.last < today
+    }
+  }
+
+  breakdown.overdue_units(@breakdown_list(), today)
+}
+
 // The plant, with its breakdowns and everything that has been approved.
 pub fn State.schedule(self, today: Day) -> Schedule {
   // An approval is judged by this, so it mustn't miss an approved shutdown, or count any other.
