@@ -1,7 +1,7 @@
 # Notes
 
 ## Open questions for the owner
-- What should "Approve 3 ready requests" do with requests that are each ready, but fall below demand together, such as Pumps A and B on the same day? The ticket says that confirming approves every request in the list, and rule 2 forbids that. For now all of them are listed and counted in the total, with a warning. They're approved in the list's order, and one that no longer fits is left waiting and named in the message.
+None.
 
 ## Rules that must always hold
 1. A day's output is the smallest of the three stages' total working capacities, from the units that the plant had that day. A unit that's stopped twice, by jobs or breakdowns, is only counted once.
@@ -17,6 +17,7 @@
 11. Only the manager approves the ready requests in one go. That approves nothing but requests that the list showed, on the units and dates shown.
 12. Each approval is recorded once, even if the manager presses twice or the reply is lost.
 13. A figure that the manager enters in the Demand table is saved, or replaced by their own later one, or they're told that it wasn't saved.
+14. Approving the ready requests never approves one that would have a short day if the overdue units stayed down.
 
 ## Who may see and do what
 | Person | Sees | Does |
@@ -55,8 +56,10 @@
 - A unit's new name applies to every day. The history names a unit by its latest name, even after it's removed. Entries that the first release saved name no unit.
 - "Saved by sharing days" is how much more would be lost if each stage had its shutdowns and breakdowns on days of its own.
 - An approval is stopped once if the job has changed or got dearer while the manager's screen was showing it, or if that screen is out of date.
-- A waiting request is ready if its card says "Demand is met" and offers no "Better dates". When two or more are, Approvals offers the manager a list of them, in the screen's order, with the additional water that they'd lose together. The list doesn't change while it's open, and can't be closed while it's being sent.
-- Confirming the list leaves a request as it is if it has changed or got dearer since the list was opened, if its start has gone by, or if it no longer meets demand. The rest go ahead, even one that has since gained better dates. Costs are compared just before any is approved, so the list's own approvals make none dearer.
+- A job is *at risk* if it meets demand as counted now, but one of its days would be short if every overdue unit stayed down. A waiting request's card and page say so, and so does the planner for the chosen dates. Each names all of the overdue units, and the first day that would be short. The request's own Approve button still works, and outputs, costs, totals and suggested dates take no account of the risk.
+- A waiting request is ready if its card says "Demand is met", isn't at risk and offers no "Better dates". When two or more are, Approvals offers the manager a list of them, in the screen's order, with the additional water that they'd lose together. The list doesn't change while it's open, and can't be closed while it's being sent.
+- The list warns if its requests don't all fit together, counting the overdue units as down. All are still listed and counted in its total. They're approved in its order, so the earlier of two that clash goes ahead.
+- Confirming the list leaves a request as it is if it has changed or got dearer since the list was opened, if its start has gone by, or if it no longer meets demand or is at risk when its turn comes. The rest go ahead, even one that has since gained better dates. Costs are compared just before any is approved, so the list's own approvals make none dearer.
 - A message then says how many were approved, and names the others as the list showed them, each with its reason. Each message stays until it's dismissed or the manager leaves the screen.
 - No two units have the same name, but a removed unit's name is free again.
 - The overview points out at most eight jobs that should move, the soonest first. Declined and lapsed jobs whose start has gone by come after all the others, the latest start first.

@@ -9,7 +9,8 @@ import ./shutdown { Job, Length, Shutdown }
 import ./stoppage { Stoppage }
 import ./wording
 
-// `problem` says why it couldn't be approved, and is empty if it could. `shelter` has the approved
+// `problem` says why it couldn't be approved, and is empty if it could. `risk` says why it's at
+// risk from the overdue units, and is empty if it isn't. `shelter` has the approved
 // jobs and breakdowns whose shadow it's in, and `is_joint` says that they only cast it together.
 // `on_own_unit` has those that its unit is already stopped for. `saved` is what they all save it.
 pub data Appraisal {
@@ -19,6 +20,7 @@ pub data Appraisal {
   is_joint: Bool,
   on_own_unit: List<Stoppage>,
   problem: Text,
+  risk: Text,
 }
 
 // What an outage really costs, with the whole plan counted. The code looks at fewer days.
@@ -31,6 +33,10 @@ pub fn appraise(current: Plan, outage: Outage, own_id: Str) -> Appraisal {
   claim result.quote.price() == true_price(current, outage, own_id)
   claim result.problem.is_empty() == (result.quote.verdict == :fits)
   claim result.saved == model.saving(current.whole(own_id), outage.unit_id, outage.days)
+
+  spec is_safe =
+    model.is_safe(current.whole(own_id), outage.days, some(outage.unit_id), current.overdue_units())
+  claim result.risk.is_empty() == (result.quote.verdict != :fits or is_safe)
 
   // No job is said to be in no shadow, if the overview would shade one of its days.
   claim every day in outage.days.first..=outage.days.last {
@@ -66,7 +72,11 @@ pub fn appraise(current: Plan, outage: Outage, own_id: Str) -> Appraisal {
   prove model.meets_demand(stopped, outage.days, none)
     == model.meets_demand(others, outage.days, some(outage.unit_id))
   problem = wording.demand_problem(stopped, outage.days)
-  Appraisal { quote, saved, shelter, is_joint, on_own_unit, problem }
+  overdue = current.overdue_units()
+  risk = wording.overdue_risk(stopped, outage.days, overdue)
+  proof model.same_safety_once_added(others, stopped, outage, overdue)
+  proof model.same_safety(others, current.whole(own_id), outage.days, some(outage.unit_id), overdue)
+  Appraisal { quote, saved, shelter, is_joint, on_own_unit, problem, risk }
 }
 
 // The other stages' stoppages that share a day on which the outage costs less than usual, although

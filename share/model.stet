@@ -2,7 +2,7 @@
 // this is ever run. Keep it apart from the code, so that one slip can't change both.
 import ./calendar { Day, Span }
 import ./cost { Verdict }
-import ./output { Schedule }
+import ./output { Outage, Schedule }
 import ./plant { Stage, Unit }
 
 pub spec fn is_down(schedule: Schedule, unit_id: Str, day: Day) -> Bool {
@@ -80,6 +80,8 @@ pub spec fn worst_capacity(
 
 // Whether none of these days would be short, even if the `overdue` units stayed down.
 pub spec fn is_safe(schedule: Schedule, days: Span, also_down: Text?, overdue: [Text]) -> Bool {
+  opaque
+
   every day in days.first..=days.last {
     if schedule.demand.get(day) is some(wanted) {
       every stage: Stage {
@@ -195,6 +197,24 @@ pub proof fn same_price(a: Schedule, b: Schedule, days: Span, unit_id: Text, par
     same_output(a, b, days, day, none)
     same_output(a, b, days, day, some(unit_id))
   }
+}
+
+pub proof fn same_safety(a: Schedule, b: Schedule, days: Span, also_down: Text?, overdue: [Text]) {
+  require agree(a, b, days)
+  claim is_safe(a, days, also_down, overdue) == is_safe(b, days, also_down, overdue)
+}
+
+// Adding an outage is the same, on its own days, as leaving its unit out.
+pub proof fn same_safety_once_added(
+  before: Schedule,
+  after: Schedule,
+  added: Outage,
+  overdue: [Text],
+) {
+  require after.units == before.units and identical(after.demand, before.demand)
+  require after.outages == before.outages + [added]
+  claim is_safe(after, added.days, none, overdue)
+    == is_safe(before, added.days, some(added.unit_id), overdue)
 }
 
 // With nothing shut down, only the units matter.

@@ -156,6 +156,19 @@ pub fn Schedule.with_outage(self, outage: Outage) -> Schedule {
   Schedule { ..self, outages: @outages + [outage] }
 }
 
+// The same, with these units down on all of these days too.
+pub fn Schedule.with_down(self, unit_ids: [Text], days: Span) -> Schedule {
+  claim identical(result.demand, @demand)
+  claim every day in days.first..=days.last {
+    every stage: Stage {
+      model.capacity(result, stage, day, none)
+        == model.worst_capacity(self, stage, day, none, unit_ids)
+    }
+  }
+
+  Schedule { ..self, outages: @outages + unit_ids.map(unit_id => Outage { unit_id, days }) }
+}
+
 // Stopping a unit never makes more water, so canceling a shutdown can't leave anyone short.
 pub proof fn outage_never_adds_water(schedule: Schedule, outage: Outage, day: Day) {
   claim schedule.with_outage(outage).output(day) <= schedule.output(day)

@@ -15,18 +15,16 @@ pub data Review { request: Shutdown, found: Appraisal, better: Quote? }
 pub fn review(current: Plan, request: Shutdown) -> Review {
   spec price = appraisal.true_price(current, request.job.outage(), request.id)
   claim result.request == request and result.found.quote.price() == price
-  claim result.is_ready()
-    == (price.verdict == :fits and appraisal.better_dates(current, request) is none)
 
   // Nothing is ready that would leave a day short if the overdue units stayed down.
-  claim if result.is_ready() {
-    model.is_safe(
-      current.whole(request.id),
-      request.job.days(),
-      some(request.job.unit_id),
-      current.overdue_units(),
-    )
-  }
+  spec is_safe = model.is_safe(
+    current.whole(request.id),
+    request.job.days(),
+    some(request.job.unit_id),
+    current.overdue_units(),
+  )
+  claim result.is_ready()
+    == (price.verdict == :fits and is_safe and appraisal.better_dates(current, request) is none)
 
   Review {
     request,
@@ -35,10 +33,12 @@ pub fn review(current: Plan, request: Shutdown) -> Review {
   }
 }
 
-pub fn Review.is_ready(self) -> Bool { @found.problem.is_empty() and @better is none }
+pub fn Review.is_ready(self) -> Bool {
+  @found.problem.is_empty() and @found.risk.is_empty() and @better is none
+}
 
 // `loss` is the additional water that some outages lose together. `problem` says why they couldn't
-// all be approved, and is empty if they could.
+// all be approved in one go, which counts the overdue units as down, and is empty if they could.
 pub data Together { loss: Int, problem: Text }
 
 pub fn together(current: Plan, outages: [Outage]) -> Together {
@@ -48,8 +48,10 @@ pub fn together(current: Plan, outages: [Outage]) -> Together {
     if has_added(whole, outages, with_all) {
       result.loss == range_list(span.first, span.last + 1)
           .sum(day => model.output(whole, day, none) - model.output(with_all, day, none))
-        and result.problem.is_empty()
-          == every it in outages { model.meets_demand(with_all, it.days, none) }
+        and result.problem.is_empty() == every it in outages {
+          model.meets_demand(with_all, it.days, none)
+            and model.is_safe(with_all, it.days, none, current.overdue_units())
+        }
     }
   }
 
@@ -77,10 +79,25 @@ pub fn together(current: Plan, outages: [Outage]) -> Together {
     }
   }
 
+  overdue = current.overdue_units()
+  prove every with_all: Schedule {
+    every it in outages {
+      if has_added(whole, outages, with_all) {
+        model.is_safe(after, it.days, none, overdue)
+          == model.is_safe(with_all, it.days, none, overdue)
+      }
+    }
+  } by {
+    model.same_safety(after, with_all, it.days, none, overdue)
+  }
+
   problems = outages.map(it => wording.demand_problem(after, it.days))
+  risks = outages.map(it => wording.overdue_risk(after, it.days, overdue))
   Together {
     loss: days.days().sum(day => before.output(day) - after.output(day)),
-    problem: problems.first_where(it => not it.is_empty()) else "",
+    problem: problems.first_where(it => not it.is_empty())
+      else risks.first_where(it => not it.is_empty())
+      else "",
   }
 }
 

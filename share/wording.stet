@@ -52,3 +52,19 @@ pub fn demand_problem(schedule: Schedule, days: Span) -> Text {
   unknown = days.days().first_where(day => not schedule.demand.has(day)) else return ""
   "No demand has been entered for {day_text(unknown)}."
 }
+
+// Says why these days are at risk, or is empty if they aren't. They are if they meet demand, but
+// wouldn't if the `overdue` units stayed down.
+pub fn overdue_risk(schedule: Schedule, days: Span, overdue: [Text]) -> Text {
+  claim result.is_empty()
+    == (not model.meets_demand(schedule, days, none)
+      or model.is_safe(schedule, days, none, overdue))
+
+  if overdue.is_empty() or not schedule.meets_demand(days) { return "" }
+  problem = demand_problem(schedule.with_down(overdue, days), days)
+  if problem.is_empty() { return "" }
+
+  names = schedule.units.filter(unit => overdue.has(unit.id)).map(unit => Text(unit.name))
+  (are, they_stay) = if names.size == 1 { ("is", "it stays") } else { ("are", "they stay") }
+  "{listed(names)} {are} overdue, and demand won't be met if {they_stay} down. {problem}"
+}

@@ -112,7 +112,8 @@ export mutation approve_listed(edit db: State, edit tx: Tx, listed: List<Listed>
   }
 
   // A request is approved only if it's as listed, and no dearer on a screen that was up to date
-  // just before. Such a request is left only if it wouldn't meet demand beside those that weren't.
+  // just before. Such a request is left only if it wouldn't meet demand beside those that weren't,
+  // or would be at risk.
   claim if succeeds {
     every shown: Plan {
       if overview.is_up_to_date(shown, old db, calendar.day_at(old tx.now)) {
@@ -124,7 +125,7 @@ export mutation approve_listed(edit db: State, edit tx: Tx, listed: List<Listed>
           } else if stands and db.shutdowns.row(request.id)?.status != :approved {
             every after: Schedule {
               if db.is_scheduled_as(after, calendar.day_at(old tx.now)) {
-                not model.meets_demand(after, request.outage.days, some(request.outage.unit_id))
+                not listing.fits_safely(after, request.outage, overdue_before)
               }
             }
           }
@@ -135,7 +136,7 @@ export mutation approve_listed(edit db: State, edit tx: Tx, listed: List<Listed>
 
   access.check_is_manager(tx, "approve or decline a shutdown")
   today = calendar.day_at(tx.now)
-  before = db.schedule(today)
+  (before, overdue) = (db.schedule(today), db.overdue_units(today))
   prove every shown: Plan {
     every request in listed {
       if overview.is_up_to_date(shown, db, today) and listing.is_waiting_as(db, request, today) {
@@ -159,15 +160,16 @@ export mutation approve_listed(edit db: State, edit tx: Tx, listed: List<Listed>
       if outcomes[i] == :approved {
         listing.stands(old db, before, listed[i], today)
           and model.meets_demand(so_far, listed[i].outage.days, none)
+          and model.is_safe(so_far, listed[i].outage.days, none, overdue)
       } else if listing.stands(db, before, listed[i], today) {
-        not model.meets_demand(so_far, listed[i].outage.days, some(listed[i].outage.unit_id))
+        not listing.fits_safely(so_far, listed[i].outage, overdue)
       }
     }
 
-    outcomes.push(approve_or_leave(edit db, edit tx, before, edit so_far, request))
+    outcomes.push(approve_or_leave(edit db, edit tx, before, edit so_far, overdue, request))
   }
 
-  proof listing.any_schedule_will_do(db, so_far, today)
+  proof listing.any_schedule_will_do(db, so_far, today, overdue)
   outcomes
 }
 
@@ -178,6 +180,7 @@ fn approve_or_leave(
   edit tx: Tx,
   before: Schedule,
   edit so_far: Schedule,
+  overdue: [Text],
   request: Listed,
 ) -> Outcome {
   proved require db.is_scheduled_as(so_far, calendar.day_at(tx.now))
@@ -187,22 +190,27 @@ fn approve_or_leave(
   claim db.shutdowns.differs_only_at(old db.shutdowns, request.id)
   claim (result == :approved)
     == (listing.stands(old db, before, request, calendar.day_at(old tx.now))
-      and model.meets_demand(old so_far, request.outage.days, some(request.outage.unit_id)))
+      and listing.fits_safely(old so_far, request.outage, overdue))
   claim if result == :approved {
     db.shutdowns.row(request.id)?.status == :approved
       and model.meets_demand(so_far, request.outage.days, none)
+      and model.is_safe(so_far, request.outage.days, none, overdue)
   } else {
     identical(db, old db)
   }
 
-  // What met demand still does, and what didn't fit still doesn't.
+  // What met demand still does, what was safe still is, and what didn't fit still doesn't.
   claim every days: Span {
     if model.meets_demand(old so_far, days, none) { model.meets_demand(so_far, days, none) }
   }
 
+  claim every days: Span {
+    if model.is_safe(old so_far, days, none, overdue) { model.is_safe(so_far, days, none, overdue) }
+  }
+
   claim every other: Outage {
-    if model.meets_demand(so_far, other.days, some(other.unit_id)) {
-      model.meets_demand(old so_far, other.days, some(other.unit_id))
+    if listing.fits_safely(so_far, other, overdue) {
+      listing.fits_safely(old so_far, other, overdue)
     }
   }
 
@@ -219,8 +227,8 @@ fn approve_or_leave(
   }
 
   stopped = so_far.with_outage(outage)
-  problem = wording.demand_problem(stopped, outage.days)
-  if not problem.is_empty() { return :left("It no longer fits. {problem}") }
+  proof model.same_safety_once_added(so_far, stopped, outage, overdue)
+  if misfit(stopped, outage.days, overdue) is some(reason) { return :left(reason) }
 
   loss = cost.quote(before, outage).loss
   if loss > request.loss { return :left("It would now cost {wording.water(loss)}.") }
@@ -228,8 +236,20 @@ fn approve_or_leave(
   approved = SavedShutdown { ..saved, status: :approved }
   history.save(edit db, edit tx, request.id, approved, :approved)
   proof listing.keeps_verdicts(so_far, outage, stopped)
+  proof listing.keeps_safety(so_far, outage, stopped, overdue)
   so_far = stopped
   :approved
+}
+
+// Why a list can't approve a job on these days, given the schedule with that job in it.
+fn misfit(stopped: Schedule, days: Span, overdue: [Text]) -> Text? {
+  claim (result is none)
+    == (model.meets_demand(stopped, days, none) and model.is_safe(stopped, days, none, overdue))
+
+  problem = wording.demand_problem(stopped, days)
+  if not problem.is_empty() { return "It no longer fits. {problem}" }
+  risk = wording.overdue_risk(stopped, days, overdue)
+  if risk.is_empty() { none } else { "It's at risk. {risk}" }
 }
 
 // Declines a request, or withdraws an approval.

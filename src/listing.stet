@@ -23,6 +23,12 @@ pub spec fn stands(db: State, before: Schedule, request: Listed, today: Day) -> 
     and model.price(before, request.outage.unit_id, request.outage.days).loss <= request.loss
 }
 
+// Whether an outage would meet demand, and not be at risk.
+pub spec fn fits_safely(schedule: Schedule, outage: Outage, overdue: [Text]) -> Bool {
+  model.meets_demand(schedule, outage.days, some(outage.unit_id))
+    and model.is_safe(schedule, outage.days, some(outage.unit_id), overdue)
+}
+
 // Whether the shutdowns that have changed are just the listed ones that are said to be approved,
 // and none is said to be twice.
 pub spec fn is_account(before: State, after: State, listed: [Listed], outcomes: [Outcome]) -> Bool {
@@ -105,8 +111,24 @@ pub proof fn keeps_verdicts(before: Schedule, added: Outage, after: Schedule) {
   }
 }
 
+// The same goes for one that's safe, with the overdue units down.
+pub proof fn keeps_safety(before: Schedule, added: Outage, after: Schedule, overdue: [Text]) {
+  require after.units == before.units and identical(after.demand, before.demand)
+  require after.outages == before.outages + [added]
+    and model.is_safe(after, added.days, none, overdue)
+  claim every days: Span {
+    if model.is_safe(before, days, none, overdue) { model.is_safe(after, days, none, overdue) }
+  }
+
+  claim every other: Outage {
+    if model.is_safe(after, other.days, some(other.unit_id), overdue) {
+      model.is_safe(before, other.days, some(other.unit_id), overdue)
+    }
+  }
+}
+
 // So a schedule that's kept up along the way is as good as one that's built afterward.
-pub proof fn any_schedule_will_do(db: State, kept: Schedule, today: Day) {
+pub proof fn any_schedule_will_do(db: State, kept: Schedule, today: Day, overdue: [Text]) {
   require db.is_scheduled_as(kept, today)
   claim every built: Schedule {
     every days: Span {
@@ -122,5 +144,18 @@ pub proof fn any_schedule_will_do(db: State, kept: Schedule, today: Day) {
     } by {
       model.same_output(built, kept, days, day, also_down)
     }
+  }
+
+  claim every built: Schedule {
+    every days: Span {
+      every also_down: Text? {
+        if db.is_scheduled_as(built, today) {
+          model.is_safe(built, days, also_down, overdue)
+            == model.is_safe(kept, days, also_down, overdue)
+        }
+      }
+    }
+  } by {
+    model.same_safety(built, kept, days, also_down, overdue)
   }
 }

@@ -5,7 +5,9 @@ import ../../share/ready { Review }
 import ../../share/wording { water }
 import ../../src/overview
 import ./decisions { ManagerButtons }
-import ./job_parts { AlreadyStopped, CostLine, JobLink, RelatedJobs, Shelter, better_text }
+import ./job_parts {
+  AlreadyStopped, CostLine, JobLink, RelatedJobs, RiskWarning, Shelter, better_text,
+}
 import ./layout { Shell }
 import ./ready_list { ApproveReady, Report, ReportMessage }
 
@@ -48,7 +50,10 @@ view Request(current: Plan, review: Review) {
       if current.approved(@outage.days).with_outage(@outage).least_spare(@outage.days)
             is some(spare)
           and found.problem.is_empty() {
-        <p class="status success">"Demand is met, with at least {water(spare)} a day to spare."</p>
+        <p class="status {if found.risk.is_empty() { "success" } else { "warning" }}">
+          "Demand is met, with at least {water(spare)} a day to spare."
+        </p>
+        <RiskWarning found={found}/>
       } else {
         <p class="alert danger">"This can't be approved. {found.problem}"</p>
       }

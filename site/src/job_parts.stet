@@ -48,6 +48,11 @@ pub view CostLine(found: Appraisal) {
   </p>
 }
 
+// This draws nothing unless the job depends on an overdue unit's coming back.
+pub view RiskWarning(found: Appraisal) {
+  if not found.risk.is_empty() { <p class="alert warning risk">"At risk: {found.risk}"</p> }
+}
+
 pub view Shelter(current: Plan, found: Appraisal) {
   <Related
     current={current}

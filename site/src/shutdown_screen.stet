@@ -10,7 +10,9 @@ import ../../src/overview
 import ./breakdown_forms { OverrunButton }
 import ./decisions { EngineerButtons, ManagerButtons }
 import ./job_chart { JobChart, weeks_around }
-import ./job_parts { AlreadyStopped, CostLine, PhaseBadge, RelatedJobs, Shelter, better_text }
+import ./job_parts {
+  AlreadyStopped, CostLine, PhaseBadge, RelatedJobs, RiskWarning, Shelter, better_text,
+}
 import ./layout { Shell }
 
 view ShutdownScreen(id: Text) at "/shutdowns/{id}" in Shell {
@@ -71,6 +73,7 @@ view Effect(current: Plan, planned: Shutdown) {
     lead = if planned.status is :approved { "" } else { "This can't be approved. " }
     <p class="alert danger">"{lead}{@found.problem}"</p>
   }
+  if @phase is :waiting { <RiskWarning found={@found}/> }
   if appraisal.better_dates(current, planned) is some(better) {
     <div class="alert primary better">
       <span>{better_text(better)}</span>

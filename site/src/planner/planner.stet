@@ -8,7 +8,7 @@ import ../../../share/shadow
 import ../../../share/shutdown { Job }
 import ../../../share/wording { span_text }
 import ../job_chart { JobChart }
-import ../job_parts { AlreadyStopped, CostLine, RelatedJobs, Shelter }
+import ../job_parts { AlreadyStopped, CostLine, RelatedJobs, RiskWarning, Shelter }
 import ../layout { Field }
 import ./choices { CostCalendar, Suggestions }
 
@@ -136,6 +136,7 @@ view Outcome(current: Plan, outage: Outage, own_id: Str) {
   if not @found.problem.is_empty() {
     <p class="alert warning">"As things stand, these dates can't be approved. {@found.problem}"</p>
   }
+  <RiskWarning found={@found}/>
   <RelatedJobs
     current={current}
     heading="Can't be approved along with"
