@@ -18,6 +18,7 @@ None.
 12. Each approval is recorded once, even if the manager presses twice or the reply is lost.
 13. A figure that the manager enters in the Demand table is saved, or replaced by their own later one, or they're told that it wasn't saved.
 14. Approving the ready requests never approves one that would have a short day if the overdue units stayed down.
+15. Nobody joins by an invitation whose sender has since been disabled or demoted, unless it was sent before senders were recorded.
 
 ## Who may see and do what
 | Person | Sees | Does |
@@ -29,6 +30,7 @@ None.
 
 ## Other rules that a user would notice
 - The plant's time is UTC+4.
+- Disabling or demoting a manager withdraws every unaccepted invitation that they were the last to send. Restoring them brings none back, and people who have joined stay.
 - Every volume is in whole cubic meters of finished water a day, so that the stages can be compared. A stage with no units makes nothing.
 - A shutdown takes one unit out for 1 to 90 whole days. Shutdowns and demand can be entered from today to 730 days ahead.
 - A day's demand can be changed, but not cleared.

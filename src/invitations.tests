@@ -145,3 +145,12 @@ test "someone who accepts as their sender is removed either joins for good, or i
     expect names_listed(first).has("bo") == has_joined
   })
 }
+
+test "an invitation is withdrawn even if its guest has been disabled" with scenarios {
+  play(() => {
+    ((ann, ann_id), first) = (invited("ann", :manager), signed_in("manager"))
+    _ = invite(ann, "bo", :manager)
+    for id in [id_of(first, "bo"), ann_id] { first.send(Server.people.set_disabled(id, true)) }
+    expect names_listed(first) == ["Plant manager", "ann"]
+  })
+}

@@ -108,6 +108,10 @@ pub type State {
   pub breakdowns: store.Table<Text, SavedBreakdown, store.InMemory, BreakdownIndexes> =
     store.Table(),
   pub breakdown_history: store.Table<(Text, Text), SavedStep> = store.Table(),  // by id, then age
+
+  // The id of the manager who last invited each person who hasn't accepted, by that person's id.
+  // Invitations from before this was recorded have no row.
+  pub invited_by: store.Table<Text, Text> = store.Table(),
 }
 
 pub State is store.Tables
@@ -289,12 +293,24 @@ pub State is saved_state.Stored {
   // This runs after every change. If a rule is broken, nothing is saved. Each `proved require` has
   // `stet prove` show that no mutation can break its rule.
   fn rules(before: State, after: State, edit tx: saved_state.Tx) {
-    State { names, units, demand, shutdowns, history, breakdowns, breakdown_history } = after
+    State { names, units, demand, shutdowns, history, breakdowns, breakdown_history, invited_by } =
+      after
     role = roles.with_rank(tx.role)
     today = calendar.day_at(tx.now)
 
     only_own_name = names.all_changes(before.names, (member_id, _, _) => member_id == tx.user_id)
     tx.guard_rule("only the manager sets someone else's name", only_own_name or role == :manager)
+
+    senders_are_managers = invited_by.all().values().all(id => {
+      tx.members.get(id) is some(sender)
+        and not sender.disabled
+        and sender.role == Role.manager.rank
+    })
+
+    tx.guard_rule(
+      "an invitation doesn't outlast its sender's being a manager",
+      senders_are_managers,
+    )
 
     manager_sets_units = units.all_changes(before.units, (_, _, _) => role == :manager)
     kept_units = tx.keeps_rule("only the manager changes the units", manager_sets_units)

@@ -103,6 +103,11 @@ test "only the manager sets someone else's name" {
   expect broken_rule(:intake_engineer, db => db.names.put("bo", "Bo")) is not none
 }
 
+test "an invitation has to be from someone who is a manager" {
+  expect broken_rule(:manager, db => db.invited_by.put("bo", "nobody"))
+    == "an invitation doesn't outlast its sender's being a manager"
+}
+
 test "only the manager changes the units" {
   larger = changed_unit(:intake, 10, 200)
   expect broken_rule(:manager, db => db.units.put("pump", larger)) is none

@@ -3,11 +3,32 @@
 import test_tabs { css }
 import server/scenarios { kill, move_clock, start }
 import ./account { signed_in }
+import ./invitations { joins, names_listed }
 import ./main
 import ./past { outputs }
+import ./people { id_of }
 import ./scenes { break_down, plan_of, set_capacity }
 
 const first_release = embed "first_release/"
+
+// In before_senders/, Ann is a manager, and has just invited Bo with this code.
+const before_senders = embed "before_senders/"
+const bo_code = "e21d14f298811f907c5f6dcef0fd164n"
+
+test "an invitation whose sender wasn't recorded outlasts them" with scenarios {
+  paths = before_senders.map(((name, _)) => Text("data/{name}"))
+  files = List.filled_by(paths.size, i => (paths[i][..], before_senders[i].1))
+  scenarios.run(main.main, autostart: false, files: files, () => {
+    move_clock(24h)
+    start([])
+    manager = signed_in("manager")
+
+    // A scene numbers its calls, so this one would have the key of one that the folder remembers.
+    disabling = Server.people.set_disabled(id_of(manager, "ann"), true)
+    manager.with_header("idempotency-key", "new").send(disabling)
+    expect joins(bo_code) and names_listed(manager) == ["Plant manager", "ann", "Bo"]
+  })
+}
 
 test "a plant that the first release saved has always had its units, and keeps its history"
     with scenarios, test_tabs {

@@ -1,0 +1,2 @@
+
+1203917102 10303 15 2 5431
