@@ -8,7 +8,7 @@ import ./scenes { approved, break_down, follow_up, request, set_capacity, set_up
 import ./shutdowns
 
 // The days of March that each matching element lies over, when six weeks are shown from the 1st.
-fn days_under(tab: BrowserTab, selector: Str) -> List<(Int, Int)> {
+pub fn days_under(tab: BrowserTab, selector: Str) -> List<(Int, Int)> {
   track = tab.bounding_box(css(".chart .track"))
   tab.bounding_boxes(css(selector)).map(box => {
     (left, right) = (box.x - track.x, box.x + box.width - track.x)
