@@ -52,3 +52,30 @@ test "names that start alike are shown whole, on a desk and on a phone" with sce
     check_name(manager, sam, each("Reverse osmosis train 2", longest), each(1_400, 390))
   })
 }
+
+table Letter | text: Str {
+  narrow     | "i"
+  wide       | "W"
+  arabic     | "ض"
+  space      | " x"
+}
+
+type RunLength = Int where 1 <= it <= 40
+type Window = Int where 320 <= it <= 2_560
+
+test "any name is shown whole, in any window" (runs: List<(Letter, RunLength)>, width: Window)
+    with scenarios, test_tabs {
+  set_time_limit(5m)
+  var name = "N"
+  for (letter, length) in runs {
+    for _ in 0..length {
+      if name.char_count() + letter.text.char_count() <= 40 { name.add(letter.text) }
+    }
+  }
+
+  play(() => {
+    (manager, _, sam) = set_up_team()
+    add_unit(manager, :salt_removal, name, 5)
+    check_name(manager, sam, name, width)
+  })
+}
