@@ -55,6 +55,7 @@ None.
 - Units that the first release saved count as always having had the capacity that it saved.
 - Days before the plant had any unit are blank, with no output or limiting stage. They add to no total and are never short, even if they have a demand. Until the first unit is added, that includes today and the days ahead. If every unit is removed later, the days from then on make nothing.
 - Demand may be raised, a capacity lowered or a unit removed, even if the approved plan then falls short. Approvals stand, and Overview, Demand and Plant warn everyone of the short days.
+- A unit's lane, the planner and the breakdown form show its whole name, on several lines if need be.
 - A unit's new name applies to every day. The history names a unit by its latest name, even after it's removed. Entries that the first release saved name no unit.
 - "Saved by sharing days" is how much more would be lost if each stage had its shutdowns and breakdowns on days of its own.
 - An approval is stopped once if the job has changed or got dearer while the manager's screen was showing it, or if that screen is out of date.

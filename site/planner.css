@@ -6,11 +6,12 @@ form:has(> .planner) { max-width: none }
   .planner .choices { grid-area: 1 / 2 / span 2 }
 }
 .pair { display: grid; grid-template-columns: repeat(2, minmax(0, 1fr)); gap: .75rem }
+.unit-and-days { grid-template-columns: minmax(0, 1fr) 5rem; align-items: start }
 .job-fields textarea { min-height: 2.5rem }
 
 .suggestions { display: grid; grid-template-columns: repeat(auto-fit, minmax(13rem, 1fr)); gap: .75rem }
 .suggestion {
-  display: grid; align-content: start; justify-content: start; gap: .15rem; padding: .8rem 1rem; text-align: start;
+  display: grid; align-content: start; justify-content: start; gap: .15rem; padding: .8rem 1rem; text-align: start; overflow-wrap: anywhere;
   background: var(--card); border: 1px solid var(--border); border-radius: var(--radius);
 }
 .suggestion:hover { border-color: var(--ring) }

@@ -22,6 +22,13 @@
 .with-aside { display: flex; flex-wrap: wrap; gap: 1.5rem; align-items: start }
 .with-aside > :first-child { flex: 999 1 36rem; min-width: 0 }
 .with-aside > :nth-child(2) { flex: 1 1 20rem; min-width: 0 }
+.unit-field { grid-template-columns: minmax(0, 1fr) }
+.unit-field > * { grid-area: 2 / 1 }
+.unit-field select { height: 100%; min-height: 2rem; color: transparent }
+.unit-field option { color: var(--foreground) }
+.chosen-unit { align-self: center; padding: .3rem 2rem .3rem .7rem; font-weight: 400; overflow-wrap: anywhere; pointer-events: none }
+/* High contrast makes the select's own text visible again, so the name has to cover it. */
+@media (forced-colors: active) { .chosen-unit { margin: 2px 1.75rem 2px 2px; padding-right: 0; background: Field } }
 .short-form { max-width: 26rem }
 .stage-card { border-top: 3px solid var(--stage) }
 .badge.stage { color: var(--stage); background: color-mix(in srgb, var(--stage) 12%, transparent) }
@@ -34,6 +41,7 @@ nav .badge { color: var(--warning); background: var(--warning-soft); font-weight
 
 .cost { display: flex; flex-wrap: wrap; align-items: baseline; gap: .2rem .9rem }
 .cost strong { font-size: 1.25rem; letter-spacing: -.01em }
+.risk { overflow-wrap: anywhere }
 .better { display: flex; flex-wrap: wrap; align-items: center; justify-content: space-between; gap: .5rem }
 .related { display: grid; gap: .5rem }
 .related h3 { font-size: .8125rem; color: var(--muted-foreground) }

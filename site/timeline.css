@@ -63,8 +63,10 @@
 @container (width < 4px) { .limit abbr { visibility: hidden } }
 
 .stage-name { position: sticky; left: 0; width: fit-content; margin: .7rem 0 .2rem; font-size: inherit; font-weight: 600; color: var(--stage) }
-.unit-lane { height: calc(var(--rows) * 1.5rem + 1px); border-top: 1px solid color-mix(in srgb, var(--border) 60%, transparent) }
-.bar, .bar-title { top: calc(var(--row) * 1.5rem + 2px); bottom: auto; z-index: 2; height: calc(1.5rem - 4px) }
+/* A long name wraps, which makes its lane taller. The bars stay in the middle. */
+.unit-lane .lane-label { padding-block: .15rem; line-height: 1.15; white-space: normal; overflow-wrap: anywhere }
+.unit-lane { min-height: calc(var(--rows) * 1.5rem + 1px); border-top: 1px solid color-mix(in srgb, var(--border) 60%, transparent) }
+.bar, .bar-title { top: calc(50% + (var(--row) - var(--rows) / 2) * 1.5rem + 2px); bottom: auto; z-index: 2; height: calc(1.5rem - 4px) }
 .bar a {
   display: block; height: 100%; align-content: center; padding-inline: .3rem; overflow: hidden; text-overflow: ellipsis;
   font-size: .6875rem; font-weight: 600; line-height: 1; text-decoration: none;

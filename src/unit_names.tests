@@ -53,6 +53,15 @@ test "names that start alike are shown whole, on a desk and on a phone" with sce
   })
 }
 
+test "a wide name with no space in it doesn't push the planner off a phone"
+    with scenarios, test_tabs {
+  play(() => {
+    ((manager, _, sam), name) = (set_up_team(), "W".repeat(40))
+    add_unit(manager, :salt_removal, name, 5)
+    check_name(manager, sam, name, 320)
+  })
+}
+
 table Letter | text: Str {
   narrow     | "i"
   wide       | "W"

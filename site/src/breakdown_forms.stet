@@ -11,6 +11,7 @@ import ../../share/shadow
 import ../../share/shutdown { Shutdown }
 import ../../share/wording { day_text, listed, span_text }
 import ../../src/breakdowns
+import ./job_parts { UnitField }
 import ./layout { Field }
 
 // This draws nothing for someone who has no units of their own.
@@ -44,12 +45,12 @@ view ReportDialog(current: Plan, first_choice: Text, on.close) {
     >
       <h2>"Report a breakdown"</h2>
       <p class="muted">"It counts from today, and needs no approval."</p>
-      <label>
-        "Unit"
-        <select name="unit_id" value={edit @unit_id}>
-          for unit in current.own_units() { <option value={unit.id}>{unit.name}</option> }
-        </select>
-      </label>
+      <UnitField
+        units={current.own_units()}
+        chosen_id={@unit_id}
+        name="unit_id"
+        value={edit @unit_id}
+      />
       <ReportFields
         current={current}
         unit_id={@unit_id}

@@ -8,7 +8,7 @@ import ../../../share/shadow
 import ../../../share/shutdown { Job }
 import ../../../share/wording { span_text }
 import ../job_chart { JobChart }
-import ../job_parts { AlreadyStopped, CostLine, RelatedJobs, RiskWarning, Shelter }
+import ../job_parts { AlreadyStopped, CostLine, RelatedJobs, RiskWarning, Shelter, UnitField }
 import ../layout { Field }
 import ./choices { CostCalendar, Suggestions }
 
@@ -69,14 +69,15 @@ view JobFields(current: Plan, edit draft: Draft<Job>) {
       required
       autocomplete="off"
     />
-    <div class="pair">
-      <label>
-        "Unit"
-        <select value={edit @draft.unit_id}>
-          for unit in current.own_units() { <option value={unit.id}>{unit.name}</option> }
-        </select>
-      </label>
+    <div class="pair unit-and-days">
+      <UnitField
+        units={current.own_units()}
+        chosen_id={@draft.unit_id.value()}
+        value={edit @draft.unit_id}
+      />
       <Field label="Days" type="number" value={edit @draft.length} required/>
+    </div>
+    <div class="pair">
       <Field label="Earliest start" type="date" value={edit @draft.earliest} required/>
       <Field label="Deadline" type="date" value={edit @draft.deadline} required/>
     </div>

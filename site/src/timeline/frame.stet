@@ -20,7 +20,7 @@ pub view Timeline(shown: Span, today: Day, marked: Span?, children: view()) {
 
 pub view Lane(label: Str, children: view(), ...div) {
   <div class="lane" ...>
-    <div class="lane-label">{label}</div>
+    <div class="lane-label"><span>{label}</span></div>
     <div class="track">children()</div>
   </div>
 }
