@@ -184,6 +184,18 @@ test "so is a figure that its cell still shows, when a colleague has just change
   play(() => check_steps([(:colleague_saves(2, :high), :offline), (entry, :offline)]))
 }
 
+test "leaving such a cell enters its figure too, and Escape doesn't" with scenarios, test_tabs {
+  play(() => {
+    (manager, (deputy, _)) = (set_up_plant(), invited("di", :manager))
+    (tab, is_kept) = (manager.open_tab("/demand"), each(true, false))
+    tab.double_click(cell(2))
+    set_demand(deputy, 2, 2, 90)
+    if is_kept { tab.click(cell(5)) } else { tab.press("escape") }
+    wait(15s)
+    expect saved(manager, 2) == 90 and is_told(tab, "Nothing was saved for 2 Mar 2027.") == is_kept
+  })
+}
+
 fn check_steps(steps: Steps) {
   (manager, (deputy, _)) = (set_up_plant(), invited("di", :manager))
   tab = manager.open_tab("/demand")

@@ -86,6 +86,9 @@ view DemandGrid(current: Plan) {
     on.edit: take_edits(value),
   )
 
+  // The cell that's being edited, until the grid hands it over or Escape is pressed.
+  var open: grid.Editing<DayRow>? = none
+
   // Takes the rows as the manager saw them, each with what they entered.
   fn enter(entered: List<(DayRow, Text)>) {
     filled = entered.filter(((row, typed)) => not (row.demand.is_empty() and typed.is_empty()))
@@ -107,6 +110,7 @@ view DemandGrid(current: Plan) {
   // The grid leaves out a figure that its cell already shows, though a colleague may have changed
   // that since. So `take_paste` and `take_repeat` find those, and every figure gets to the server.
   fn take_edits(edits: List<grid.Edit<DayRow>>) {
+    @open = none
     is_paste =
       @cursor.news.starts_with("Changed") and edits.any(it => not it.after.demand.is_blank())
     if not is_paste { enter(edits.map(it => (it.before, it.after.demand))) }
@@ -118,10 +122,14 @@ view DemandGrid(current: Plan) {
     }
   }
 
-  fn take_repeat(event: KeyEvent, editing: grid.Editing<DayRow>) {
-    if event.key is "Enter" | "Tab" and editing.text == editing.record.demand {
-      enter([(editing.record, editing.text)])
+  task take_repeat {
+    restart on @cursor.editing?.text
+
+    if @cursor.editing is none and @open is some(left) and left.text == left.record.demand {
+      enter([(left.record, left.text)])
     }
+
+    @open = @cursor.editing
   }
 
   <grid.Grid
@@ -133,7 +141,7 @@ view DemandGrid(current: Plan) {
   >
     view cell(row, field) { <DayCell row={row} field={field}/> }
     view editor(editing) {
-      <span on.keydown={take_repeat(event, editing)}>
+      <span on.keydown={if event.key == "Escape" { @open = none }}>
         <grid.Editor cursor={@cursor} editing={editing}/>
       </span>
     }
