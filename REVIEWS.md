@@ -1,5 +1,7 @@
 # Reviews
 
+Two of the bugs below are still open: the first review's second and third. The others are fixed. Of the questions, an overdue unit's risk and a disabled manager's invitations now have rules in NOTES.md, and the owner has settled the rest as the program stands.
+
 ## 9 January 2027, of c7387b8
 
 I found three bugs, none of them in the sums, the rule on demand or who may do what. The cases below use the plant of TICKET.md, on 1 March 2027, with a demand of 70.
