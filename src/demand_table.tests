@@ -1,7 +1,7 @@
 // What becomes of the figures that the manager enters in the Demand table.
 import test_tabs { BrowserTab, css }
 import server/scenarios { TestClient, move_clock, wait }
-import ../share/calendar { march }
+import ../share/calendar { date_of, march }
 import ../share/plant { Volume }
 import ../share/wording { day_text }
 import ./demand { cells }
@@ -241,6 +241,18 @@ fn check_steps(steps: Steps) {
   }
 }
 
+test "an entry whose fate the server can't tell is said to be in doubt" with scenarios, test_tabs {
+  play(() => {
+    tab = set_up_plant().open_tab("/demand")
+    tab.set_network(:late_request(3s))
+    paste(tab, 5, ["75"])
+    move_clock(24h)  // The server only answers for a call for 23 hours.
+    wait(15s)
+    expect is_told(tab, "The demand may not have been saved for 5 Mar 2027.")
+    expect not reports_change(tab)
+  })
+}
+
 table Pasted | text: Str | volume: Int? {
   same       | "70"      | 70
   other      | "1,200"   | 1_200
@@ -252,7 +264,7 @@ table Pasted | text: Str | volume: Int? {
 type Hitch = nothing | colleague | midnight
 type Column = List<Pasted> where 1 <= it.size <= 3
 
-// Each paste is on 1 March, which is today until midnight.
+// Each paste starts on 1 March, which is today, and takes 3 s to arrive. Midnight may come first.
 test "a paste is reported as made only once it's saved, and otherwise names its day at fault" (
   column: Column,
   hitch: Hitch,
@@ -262,12 +274,15 @@ test "a paste is reported as made only once it's saved, and otherwise names its 
     (manager, (deputy, _)) = (set_up_plant(), invited("di", :manager))
     tab = manager.open_tab("/demand")
     paste(tab, 9, ["71", "72"])
+    if hitch is :midnight {
+      move_clock(date_of(march(2)).start_of_day() - 4h - 2s - Clock.now())
+    }
+
     tab.set_network(:late_request(3s), optional: true)
     paste(tab, 1, column.map(it => Text(it.text)))
     expect not reports_change(tab)
 
     if hitch is :colleague { set_demand(deputy, column.size, column.size, 90) }
-    if hitch is :midnight { move_clock(24h) }
     wait(15s)
     at_fault = column.find_where(it => it.volume is none).map(at => at + 1) else match hitch {
       :nothing => 0
