@@ -1,4 +1,4 @@
-// A breakdown's own screen, where it's followed up. The cases are those of the owner's ticket.
+// A breakdown's own screen, where it's followed up.
 import test_tabs { BrowserTab, css }
 import server/scenarios { becomes_true, kill, move_clock, start }
 import ../share/calendar { march_days }
@@ -16,7 +16,7 @@ fn put_back_in_service(tab: BrowserTab) {
   tab.click("It's back")
 }
 
-test "case 3: a breakdown that's left alone is overdue, and keeps its days once it's closed"
+test "a breakdown that's left alone is overdue, and keeps its days once it's closed"
     with scenarios, test_tabs {
   play(() => {
     (manager, ivy, _) = set_up_team()
@@ -43,7 +43,7 @@ test "case 3: a breakdown that's left alone is overdue, and keeps its days once 
   })
 }
 
-test "case 4: a report stops an approval, until its expected last day is brought forward"
+test "a report stops an approval, until its expected last day is brought forward"
     with scenarios, test_tabs {
   play(() => {
     ((manager, ivy, _), (ian, _)) = (set_up_team(), invited("ian", :intake_engineer))
@@ -69,7 +69,7 @@ test "case 4: a report stops an approval, until its expected last day is brought
   })
 }
 
-test "case 6: a unit can be removed once it's back, and its breakdown keeps its days"
+test "a unit can be removed once it's back, and its breakdown keeps its days"
     with scenarios, test_tabs {
   play(() => {
     (manager, ivy, sam) = set_up_team()
@@ -90,7 +90,7 @@ test "case 6: a unit can be removed once it's back, and its breakdown keeps its 
   })
 }
 
-test "case 7: a report that's taken back never counts, and a later one outlasts its first day"
+test "a report that's taken back never counts, and a later one outlasts its first day"
     with scenarios, test_tabs {
   play(() => {
     (_, ivy, _) = set_up_team()

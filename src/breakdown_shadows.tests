@@ -1,11 +1,11 @@
-// What a breakdown does to the jobs around it. The cases are those of the owner's ticket.
+// What a breakdown does to the jobs around it.
 import test_tabs { css }
 import server/scenarios { move_clock }
 import ./main { play }
 import ./past { figures, outputs }
 import ./scenes { add_unit, approved, break_down, follow_up, overrun, set_up_team, shutdown_of }
 
-test "case 1: a job is offered a breakdown's shadow" with scenarios, test_tabs {
+test "a job is offered a breakdown's shadow" with scenarios, test_tabs {
   play(() => {
     (manager, ivy, sam) = set_up_team()
     _ = break_down(sam, "Train 1", 4)
@@ -33,7 +33,7 @@ test "case 1: a job is offered a breakdown's shadow" with scenarios, test_tabs {
   })
 }
 
-test "case 2: an overrun leaves the next job approved, and it's offered new dates"
+test "an overrun leaves the next job approved, and it's offered new dates"
     with scenarios, test_tabs {
   play(() => {
     (manager, ivy, _) = set_up_team()
@@ -53,8 +53,7 @@ test "case 2: an overrun leaves the next job approved, and it's offered new date
   })
 }
 
-test "case 5: a job on a broken unit is already stopped for the breakdown"
-    with scenarios, test_tabs {
+test "a job on a broken unit is already stopped for the breakdown" with scenarios, test_tabs {
   play(() => {
     (manager, ivy, _) = set_up_team()
     job = approved(manager, ivy, "Pump A", 2, 4)

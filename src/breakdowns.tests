@@ -1,4 +1,4 @@
-// What the server does with reports of breakdowns. The cases are those of the owner's ticket.
+// What the server does with reports of breakdowns.
 import tasks
 import server/scenarios { TestClient, anonymous, move_clock }
 import ../share/breakdown { Step }
@@ -52,7 +52,7 @@ test "a broken unit can't be removed, and a job that's free beside it may still 
   })
 }
 
-test "case 8: nobody but the stage's engineer reports a breakdown" with scenarios {
+test "nobody but the stage's engineer reports a breakdown" with scenarios {
   play(() => {
     (_, ivy, _) = set_up_team()
     (other, _) = invited("bo", each(:manager, :observer, :salt_removal_engineer))
@@ -64,7 +64,7 @@ test "case 8: nobody but the stage's engineer reports a breakdown" with scenario
   })
 }
 
-test "case 8: a report needs a last day from today to the horizon, and a unit takes only one"
+test "a report needs a last day from today to the horizon, and a unit takes only one"
     with scenarios {
   play(() => {
     (_, ivy, _) = set_up_team()
@@ -82,7 +82,7 @@ test "case 8: a report needs a last day from today to the horizon, and a unit ta
   })
 }
 
-test "case 8: an account can't be blank, or over 80 characters" with scenarios {
+test "an account can't be blank, or over 80 characters" with scenarios {
   play(() => {
     (_, ivy, _) = set_up_team()
     (account, is_valid) =
@@ -101,7 +101,7 @@ fn steps(person: TestClient, id: Str) -> List<Step> {
   person.send(Server.history.of_breakdown(id)).map(it => it.step)
 }
 
-test "case 8: nobody but the stage's engineers follows a breakdown up" with scenarios {
+test "nobody but the stage's engineers follows a breakdown up" with scenarios {
   play(() => {
     (_, ivy, _) = set_up_team()
     id = break_down(ivy, "Pump A", 3)
@@ -208,8 +208,7 @@ test "of two reports on a unit and its removal at once, just one is saved" with 
   })
 }
 
-test "case 8: only a job that's under way can overrun, and only its engineers say so"
-    with scenarios {
+test "only a job that's under way can overrun, and only its engineers say so" with scenarios {
   play(() => {
     (manager, ivy, sam) = set_up_team()
     (done, running) =

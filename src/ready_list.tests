@@ -1,4 +1,4 @@
-// Approving the ready requests from the screen. The cases are those of the owner's ticket.
+// Approving the ready requests from the screen.
 import calls { Seen }
 import test_tabs { BrowserTab, css }
 import server/scenarios { TestClient, becomes_true, wait }
@@ -27,7 +27,7 @@ pub fn pinned(engineer: TestClient, unit_name: Str, first: Int, last: Int) -> Te
 
 data Round { manager: TestClient, ivy: TestClient, sam: TestClient, ids: List<Text> }
 
-// The requests of case 1. They're made out of order, and `ids` has them in the screen's.
+// Three ready requests. They're made out of order, and `ids` has them in the screen's.
 fn planning_round() -> Round {
   ((manager, ivy, sam), (flo, _)) = (set_up_team(), invited("flo", :filtering_engineer))
   (bank, pump) = (pinned(flo, "Bank 1", 17, 17), pinned(ivy, "Pump A", 3, 4))
@@ -47,17 +47,17 @@ pub fn message(tab: BrowserTab) -> List<Text> { tab.texts(css(".report :is(p, st
 pub fn cards(tab: BrowserTab) -> List<Text> { tab.texts(css(".request-card > :first-child a")) }
 fn has_button(tab: BrowserTab) -> Bool { tab.screen().contains("ready request") }
 
-const case_1_list: List<Text> = [
+const round_as_listed: List<Text> = [
   "Service Pump A", "Pump A · 3–4 Mar 2027", "40 m³",
   "Service Train 1", "Train 1 · 10–11 Mar 2027", "50 m³",
   "Service Bank 1", "Bank 1 · 17 Mar 2027", "20 m³",
 ]
 
-test "case 1: three ready requests are approved in one go" with scenarios, test_tabs {
+test "three ready requests are approved in one go" with scenarios, test_tabs {
   play(() => {
     Round { manager, ids, .. } = planning_round()
     tab = open_list(manager, 3)
-    expect listed(tab) == case_1_list and total(tab) == ["110 m³"]
+    expect listed(tab) == round_as_listed and total(tab) == ["110 m³"]
     expect tab.count(css("dialog .alert")) == 0
 
     tab.click("Approve all")
@@ -74,7 +74,7 @@ test "case 1: three ready requests are approved in one go" with scenarios, test_
   })
 }
 
-test "case 2: requests that share days lose less together" with scenarios, test_tabs {
+test "requests that share days lose less together" with scenarios, test_tabs {
   play(() => {
     (manager, ivy, sam) = set_up_team()
     ids = [pinned(ivy, "Pump A", 8, 9), pinned(sam, "Train 1", 8, 9)]
@@ -90,7 +90,7 @@ test "case 2: requests that share days lose less together" with scenarios, test_
   })
 }
 
-test "case 3: better dates, a short day or no demand keeps a request off the list"
+test "better dates, a short day or no demand keeps a request off the list"
     with scenarios, test_tabs {
   play(() => {
     ((manager, ivy, sam), (flo, _)) = (set_up_team(), invited("flo", :filtering_engineer))
@@ -111,15 +111,14 @@ test "case 3: better dates, a short day or no demand keeps a request off the lis
   })
 }
 
-test "case 4: the open list stays as it is, and a changed request is left"
-    with scenarios, test_tabs {
+test "the open list stays as it is, and a changed request is left" with scenarios, test_tabs {
   play(() => {
     Round { manager, ivy, sam, ids } = planning_round()
     tab = open_list(manager, 3)
     revise(sam, ids[1], job => Job { ..job, title: "New membranes" })
     _ = pinned(ivy, "Pump B", 24, 24)
     expect becomes_true(15s, () => cards(tab).size == 4)
-    expect listed(tab) == case_1_list and total(tab) == ["110 m³"]
+    expect listed(tab) == round_as_listed and total(tab) == ["110 m³"]
 
     tab.click("Approve all")
     expect message(tab) == [
@@ -133,7 +132,7 @@ test "case 4: the open list stays as it is, and a changed request is left"
   })
 }
 
-test "case 5: a request that has got dearer is left" with scenarios, test_tabs {
+test "a request that has got dearer is left" with scenarios, test_tabs {
   play(() => {
     ((manager, ivy, sam), (flo, _)) = (set_up_team(), invited("flo", :filtering_engineer))
     train = approved(manager, sam, "Train 1", 8, 9)
@@ -154,7 +153,7 @@ test "case 5: a request that has got dearer is left" with scenarios, test_tabs {
   })
 }
 
-test "case 6: only the manager has the button, and only for two or more" with scenarios, test_tabs {
+test "only the manager has the button, and only for two or more" with scenarios, test_tabs {
   play(() => {
     Round { manager, ivy, ids, .. } = planning_round()
     before = plan_of(manager)
@@ -203,7 +202,7 @@ test "the list stays as it is when its units are renamed and none of it is waiti
     rename_unit(deputy, "Pump A", "Pump Z")
     _ = deputy.send(list_approval(deputy, ids))
     expect becomes_true(15s, () => cards(tab).is_empty())
-    expect listed(tab) == case_1_list and total(tab) == ["110 m³"]
+    expect listed(tab) == round_as_listed and total(tab) == ["110 m³"]
 
     tab.click("Approve all")
     expect message(tab)[0] == "0 requests were approved. 3 requests were not:"
