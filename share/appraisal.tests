@@ -1,27 +1,8 @@
 import ./breakdown { Breakdown }
 import ./calendar { date_of, march, march_days }
-import ./output { always, small_plant }
 import ./plant { Volume }
+import ./samples { always, small_plant, job, plan_with }
 import ./shutdown { Status }
-
-// A job whose id is its unit's, and whose window is the whole of March.
-pub fn job(unit_id: Str, first: Int, last: Int, status: Status) -> Shutdown {
-  (earliest, deadline, start) = (date_of(march(1)), date_of(march(31)), date_of(march(first)))
-  details = Job { title: "Service", unit_id, length: last - first + 1, earliest, deadline, start }
-  Shutdown { id: unit_id, stage: :intake, job: details, status, revision: 0 }
-}
-
-pub fn plan_with(shutdowns: List<Shutdown>, today: Int = 1) -> Plan {
-  plant = small_plant([])
-  Plan {
-    today: march(today),
-    role: :observer,
-    units: plant.units,
-    demand: plant.demand,
-    shutdowns,
-    breakdowns: [],
-  }
-}
 
 fn ids(shutdowns: [Shutdown]) -> List<Text> { shutdowns.map(it => it.id) }
 

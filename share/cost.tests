@@ -1,5 +1,5 @@
 import ./calendar { march, march_days }
-import ./output { outage, small_plant }
+import ./samples { small_plant, outage }
 
 test "a job costs only what the days weren't already losing" {
   // Train 1 holds output to 75 on the 3rd and 4th. Without Pump A, intake passes 80 of the 100.

@@ -1,26 +1,5 @@
 import ./calendar { march, march_days }
-import ./plant { Capacities }
-
-pub fn always(capacity: Volume) -> Capacities { Capacities { original: capacity } }
-
-// Intake can pass 120, filtering 110 and salt removal 100. Demand is 70 on each day of March.
-pub fn small_plant(outages: List<Outage>) -> Schedule {
-  units: List<Unit> = [
-    Unit { id: "pump a", stage: :intake, name: "Pump A", capacities: always(40) },
-    Unit { id: "pump b", stage: :intake, name: "Pump B", capacities: always(40) },
-    Unit { id: "pump c", stage: :intake, name: "Pump C", capacities: always(40) },
-    Unit { id: "bank 1", stage: :filtering, name: "Bank 1", capacities: always(30) },
-    Unit { id: "bank 2", stage: :filtering, name: "Bank 2", capacities: always(80) },
-    Unit { id: "train 1", stage: :salt_removal, name: "Train 1", capacities: always(25) },
-    Unit { id: "train 2", stage: :salt_removal, name: "Train 2", capacities: always(75) },
-  ]
-
-  Schedule { units, outages, demand: Map.of(march_days(1, 31).days(), day => (day, Volume(70))) }
-}
-
-pub fn outage(unit_id: Str, first: Int, last: Int) -> Outage {
-  Outage { unit_id, days: march_days(first, last) }
-}
+import ./samples { small_plant, outage }
 
 test "output follows the smallest stage, from an outage's first day to its last" {
   schedule = small_plant([outage("pump a", 2, 4), outage("train 1", 4, 5)])

@@ -1,6 +1,5 @@
-import ./appraisal { job, plan_with }
 import ./calendar { march }
-import ./output { outage, small_plant }
+import ./samples { small_plant, outage, job, plan_with }
 
 test "a request is ready unless it's short, has no demand yet or has better dates" {
   current = plan_with([job("train 1", 10, 11, :approved)])

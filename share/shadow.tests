@@ -1,5 +1,5 @@
 import ./calendar { march, march_days }
-import ./output { always, outage, small_plant }
+import ./samples { always, small_plant, outage }
 
 test "a shadow is split where its cost changes, and ends where the unit is down or would be short" {
   // Output is 75 from the 2nd to the 9th, and 80 until the 11th. Without Train 1 it's at most 75.

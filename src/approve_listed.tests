@@ -10,17 +10,13 @@ import ./main { play }
 import ./people { invited }
 import ./scenes {
   approval, approved, break_down, list_approval, move, plan_of, request, revise, set_demand,
-  set_up_team, shutdown_of, switch_unit, unit_named,
+  set_up_team, shutdown_of, switch_unit, times_approved, unit_named,
 }
 import ./approvals
 import ./history
 import ./shutdowns
 
 const changed = "It has changed since the list was opened."
-
-pub fn times_approved(person: TestClient, id: Str) -> Int {
-  person.send(Server.history.of_shutdown(id)).count(it => it.deed == :approved)
-}
 
 test "of listed requests that don't fit together, the earlier is approved" with scenarios {
   play(() => {

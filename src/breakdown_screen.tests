@@ -3,11 +3,11 @@ import test_tabs { BrowserTab, css }
 import server/scenarios { becomes_true, kill, move_clock, start }
 import ../share/calendar { march_days }
 import ./main { play }
-import ./past { figures, outputs }
 import ./people { invited }
 import ./scenes {
   approval, break_down, breakdown_of, follow_up, remove_unit, request, set_up_team, shutdown_of,
 }
+import ./screens/helpers { figures, charted_outputs }
 
 fn buttons(tab: BrowserTab) -> List<Text> { tab.texts(css("main header button")) }
 
@@ -22,7 +22,7 @@ test "a breakdown that's left alone is overdue, and keeps its days once it's clo
     (manager, ivy, _) = set_up_team()
     id = break_down(ivy, "Pump A", 2)
     move_clock(24h * 4)
-    expect outputs(manager.open_tab("/?offset=-4"), 1, 6) == [80, 80, 80, 80, 80, 100]
+    expect charted_outputs(manager.open_tab("/?offset=-4"), 1, 6) == [80, 80, 80, 80, 80, 100]
     for day in [5, 6] {
       office = manager.open_tab("/shutdowns/{request(ivy, "Pump B", day, day)}")
       expect office.is_disabled("Approve: Service Pump B") == (day == 5)
@@ -39,7 +39,8 @@ test "a breakdown that's left alone is overdue, and keeps its days once it's clo
     kill()
     start([])
     later = manager.open_tab("/?offset=-7")
-    expect outputs(later, 1, 6) == [80, 80, 80, 80, 80, 100] and figures(later)[1] == "100 m³"
+    expect charted_outputs(later, 1, 6) == [80, 80, 80, 80, 80, 100]
+      and figures(later)[1] == "100 m³"
   })
 }
 
@@ -84,7 +85,7 @@ test "a unit can be removed once it's back, and its breakdown keeps its days"
     move_clock(24h)
     remove_unit(manager, "Train 2")
     tab = manager.open_tab("/?offset=-2")
-    expect outputs(tab, 1, 2) == [25, 25] and figures(tab)[1] == "150 m³"
+    expect charted_outputs(tab, 1, 2) == [25, 25] and figures(tab)[1] == "150 m³"
     tab.visit("/breakdowns/{id}")
     expect tab.is_visible("Train 2 (removed) · 1–2 Mar 2027")
   })

@@ -2,15 +2,15 @@
 import test_tabs { css }
 import server/scenarios { move_clock }
 import ./main { play }
-import ./past { figures, outputs }
 import ./scenes { add_unit, approved, break_down, follow_up, overrun, set_up_team, shutdown_of }
+import ./screens/helpers { figures, charted_outputs }
 
 test "a job is offered a breakdown's shadow" with scenarios, test_tabs {
   play(() => {
     (manager, ivy, sam) = set_up_team()
     _ = break_down(sam, "Train 1", 4)
     tab = ivy.open_tab("/")
-    expect outputs(tab, 1, 5) == [75, 75, 75, 75, 100]
+    expect charted_outputs(tab, 1, 5) == [75, 75, 75, 75, 100]
     expect tab.attribute(css("[aria-label='Pump A'] .shadow > *"), "data-tip")
       == "Pump A can stop on 1–4 Mar 2027 and lose no more water"
 
@@ -42,7 +42,7 @@ test "an overrun leaves the next job approved, and it's offered new dates"
     move_clock(48h)
     _ = overrun(ivy, running, 5)
     tab = manager.open_tab("/?offset=-2")
-    expect outputs(tab, 3, 7) == [80, 40, 40, 80, 100]
+    expect charted_outputs(tab, 3, 7) == [80, 40, 40, 80, 100]
     expect tab.is_visible("The approved plan falls below demand on 4–5 Mar 2027.")
     expect tab.texts(css(".short-days small"))
       == ["Overrun · Pump A · 4–5 Mar 2027", "Pump B · 4–6 Mar 2027"]
@@ -59,7 +59,8 @@ test "a job on a broken unit is already stopped for the breakdown" with scenario
     job = approved(manager, ivy, "Pump A", 2, 4)
     _ = break_down(ivy, "Pump A", 3)
     tab = ivy.open_tab("/")
-    expect outputs(tab, 1, 5) == [80, 80, 80, 80, 100] and figures(tab)[1..3] == ["60 m³", "20 m³"]
+    expect charted_outputs(tab, 1, 5) == [80, 80, 80, 80, 100]
+      and figures(tab)[1..3] == ["60 m³", "20 m³"]
     tab.visit("/shutdowns/{job}")
     expect tab.texts(css(".cost strong")) == ["Costs 20 m³"]
     expect tab.texts(css(".related h3, .related a")) == ["Already stopped for", "Pump A tripped"]

@@ -8,22 +8,17 @@ import ./main { play }
 import ./people { invited }
 import ./scenes {
   FollowUp, approval, approved, break_down, breakdown_of, follow_up, follow_up_call, move, overrun,
-  plan_of, remove_unit, request, set_up_team, shutdown_of, unit_named,
+  plan_of, planned_outputs, remove_unit, request, set_up_team, shutdown_of, unit_named,
 }
 import ./units
-
-fn outputs(person: TestClient, first: Int, last: Int) -> List<Int> {
-  days = march_days(first, last)
-  schedule = plan_of(person).approved(days)
-  days.days().map(day => schedule.output(day))
-}
 
 test "a report counts at once, even below demand, and approvals stand" with scenarios {
   play(() => {
     (manager, ivy, _) = set_up_team()
     job = approved(manager, ivy, "Pump B", 2, 3)
     id = break_down(ivy, "Pump A", 2)
-    expect outputs(manager, 1, 4) == [80, 40, 80, 100] and shutdown_of(ivy, job).status == :approved
+    expect planned_outputs(manager, 1, 4) == [80, 40, 80, 100]
+      and shutdown_of(ivy, job).status == :approved
     expect manager.send(Server.history.of_breakdown(id)).map(it => (it.person, it.step, it.days))
       == [("ivy", :reported, march_days(1, 2))]
   })
@@ -34,7 +29,7 @@ test "a unit never comes back by itself, and approvals are judged by that" with 
     (manager, ivy, _) = set_up_team()
     _ = break_down(ivy, "Pump A", 2)
     move_clock(24h * 4)
-    expect outputs(manager, 1, 6) == [80, 80, 80, 80, 80, 100]
+    expect planned_outputs(manager, 1, 6) == [80, 80, 80, 80, 80, 100]
     expect approved(manager, ivy, "Pump B", 5, 5) fails e and e.message.contains("below demand")
     _ = approved(manager, ivy, "Pump B", 6, 6)
   })
@@ -127,7 +122,7 @@ test "the expected last day can be changed within the same limits" with scenario
     expect follow_up(ivy, id, :expect_through(735)) fails e
       and e.message.contains("only goes up to")
     for last in [734, 4, 4] { follow_up(ivy, id, :expect_through(last)) }
-    expect outputs(ivy, 1, 5) == [80, 80, 80, 80, 100]
+    expect planned_outputs(ivy, 1, 5) == [80, 80, 80, 80, 100]
     expect steps(ivy, id) == [:revised, :revised, :reported]
   })
 }
@@ -139,7 +134,7 @@ test "back in service makes today the last day down, whatever was expected" with
     move_clock(24h * 2)
     follow_up(ivy, id, :back_in_service)
     move_clock(24h * 2)
-    expect outputs(ivy, 1, 5) == [80, 80, 80, 100, 100]
+    expect planned_outputs(ivy, 1, 5) == [80, 80, 80, 100, 100]
     for action in follow_ups {
       expect follow_up(ivy, id, action) fails e and e.message.contains("has been closed")
     }
@@ -151,7 +146,8 @@ test "a report can be taken back only until its first day has gone by" with scen
     (_, ivy, _) = set_up_team()
     first = break_down(ivy, "Pump A", 3)
     follow_up(ivy, first, :take_back)
-    expect outputs(ivy, 1, 3) == [100, 100, 100] and steps(ivy, first) == [:taken_back, :reported]
+    expect planned_outputs(ivy, 1, 3) == [100, 100, 100]
+      and steps(ivy, first) == [:taken_back, :reported]
 
     second = break_down(ivy, "Pump A", 3)
     move_clock(11h)  // It's just after midnight in the Gulf.
@@ -244,7 +240,7 @@ test "an overrun stands whatever happens to its job" with scenarios {
       else => move(ivy, job, 10)
     }
 
-    expect outputs(ivy, 2, 6) == [100, 100, 80, 80, 100]
+    expect planned_outputs(ivy, 2, 6) == [100, 100, 80, 80, 100]
     expect remove_unit(manager, "Pump A") fails _
     expect ivy.send(Server.breakdowns.report_overrun(seen, "Late", date_of(march(9)))) fails e
       and e.code == "changed_elsewhere"
@@ -265,6 +261,6 @@ test "until an overrun starts it can only be taken back, and on its first day ei
     )
     move_clock(24h * days)
     follow_up(ivy, id, action)
-    expect outputs(ivy, 2, 4) == [80, third, 100]
+    expect planned_outputs(ivy, 2, 4) == [80, third, 100]
   })
 }

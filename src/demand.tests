@@ -4,10 +4,7 @@ import ../share/calendar { march }
 import ./main { play }
 import ./people { invited }
 import ./scenes { approved, plan_of, request, set_demand, set_up_plant, set_up_team }
-
-pub fn cells(tab: BrowserTab, day: Int) -> List<Text> {
-  tab.texts(css("tbody tr[aria-rowindex='{day + 1}'] td"))
-}
+import ./screens/helpers { demand_row, demand_cell, type_demand, paste_demand }
 
 test "the manager sets a run of days, and sees what each has to spare" with scenarios, test_tabs {
   play(() => {
@@ -16,9 +13,9 @@ test "the manager sets a run of days, and sees what each has to spare" with scen
     tab.type("Last day", "2027-03-03")
     tab.type("Demand, in m³ a day", "1,100")
     tab.click("Set demand")
-    expect cells(tab, 1) == ["Mon 1 Mar 2027", "70", "100", "30", "Salt removal"]
-    expect cells(tab, 3) == ["Wed 3 Mar 2027", "1,100", "100", "1,000 short", "Salt removal"]
-    expect cells(tab, 4)[1] == "70"
+    expect demand_row(tab, 1) == ["Mon 1 Mar 2027", "70", "100", "30", "Salt removal"]
+    expect demand_row(tab, 3) == ["Wed 3 Mar 2027", "1,100", "100", "1,000 short", "Salt removal"]
+    expect demand_row(tab, 4)[1] == "70"
   })
 }
 
@@ -26,10 +23,8 @@ test "the manager types one day's demand into the table" with scenarios, test_ta
   play(() => {
     manager = set_up_plant()
     tab = manager.open_tab("/demand")
-    tab.double_click(css("tbody tr[aria-rowindex='3'] td:nth-child(2)"))
-    tab.type(css("tbody input"), "95")
-    tab.press("enter")
-    expect cells(tab, 2) == ["Tue 2 Mar 2027", "95", "100", "5", "Salt removal"]
+    type_demand(tab, 2, "95")
+    expect demand_row(tab, 2) == ["Tue 2 Mar 2027", "95", "100", "5", "Salt removal"]
     expect plan_of(manager).demand.get(march(2)) == 95
   })
 }
@@ -64,8 +59,8 @@ test "an engineer reads the demand, but can't enter it" with scenarios, test_tab
   play(() => {
     (_, (ivy, _)) = (set_up_plant(), invited("ivy", :intake_engineer))
     tab = ivy.open_tab("/demand")
-    tab.double_click(css("tbody tr[aria-rowindex='2'] td:nth-child(2)"))
-    expect cells(tab, 1)[1] == "70" and tab.count(css("main input")) == 0
+    tab.double_click(demand_cell(1))
+    expect demand_row(tab, 1)[1] == "70" and tab.count(css("main input")) == 0
 
     refusal = "Only the plant manager can enter demand."
     lowering = DemandChange { day: march(1), was: 70, volume: 0 }
@@ -79,9 +74,8 @@ test "the manager pastes a column from a spreadsheet, and is warned of a short d
   play(() => {
     manager = set_up_plant()
     tab = manager.open_tab("/demand")
-    tab.click(css("tbody tr[aria-rowindex='3'] td:nth-child(2)"))
-    tab.paste(css("[role=grid]"), "85\n1,200\n90\n")
-    expect [1, 2, 3, 4, 5].map(day => cells(tab, day)[1]) == ["70", "85", "1,200", "90", "70"]
+    paste_demand(tab, 2, ["85", "1,200", "90"])
+    expect [1, 2, 3, 4, 5].map(day => demand_row(tab, day)[1]) == ["70", "85", "1,200", "90", "70"]
     expect tab.is_visible("The approved plan falls below demand on 3 Mar 2027.")
 
     tab.press("Delete")
@@ -95,7 +89,7 @@ test "the table's output counts approved shutdowns, and not requests" with scena
     (manager, ivy, _) = set_up_team()
     _ = (approved(manager, ivy, "Pump A", 2, 2), request(ivy, "Pump B", 2, 3))
     tab = manager.open_tab("/demand")
-    expect cells(tab, 2) == ["Tue 2 Mar 2027", "70", "80", "10", "Intake"]
-    expect cells(tab, 3)[2] == "100"
+    expect demand_row(tab, 2) == ["Tue 2 Mar 2027", "70", "80", "10", "Intake"]
+    expect demand_row(tab, 3)[2] == "100"
   })
 }

@@ -4,23 +4,10 @@ import server/scenarios { TestClient, move_clock, wait }
 import ../share/calendar { date_of, march }
 import ../share/plant { Volume }
 import ../share/wording { day_text }
-import ./demand { cells }
 import ./main { play }
 import ./people { invited }
 import ./scenes { plan_of, set_demand, set_up_plant }
-
-fn cell(day: Int) -> Text { css("tbody tr[aria-rowindex='{day + 1}'] td:nth-child(2)") }
-
-fn enter(tab: BrowserTab, day: Int, text: Str) {
-  tab.double_click(cell(day))
-  tab.type(css("tbody input"), text)
-  tab.press("enter")
-}
-
-fn paste(tab: BrowserTab, day: Int, lines: [Text]) {
-  tab.click(cell(day))
-  tab.paste(css("[role=grid]"), "{lines.join("\n")}\n")
-}
+import ./screens/helpers { demand_row, demand_cell, type_demand, paste_demand }
 
 fn saved(person: TestClient, day: Int) -> Int {
   plan_of(person).demand.get(march(day)) else panic("all of March has a demand")
@@ -40,10 +27,10 @@ test "a figure that's corrected before its reply comes is saved as corrected"
     tab = manager.open_tab("/demand")
     figures: List<Int> = if each(true, false) { [7, 70] } else { [7, 8, 80] }
     tab.set_network(:late_reply(3s))
-    for figure in figures { enter(tab, 2, "{figure}") }
+    for figure in figures { type_demand(tab, 2, "{figure}") }
     wait(15s)
     last = figures[figures.size - 1]
-    expect saved(manager, 2) == last and cells(tab, 2)[1] == "{last}"
+    expect saved(manager, 2) == last and demand_row(tab, 2)[1] == "{last}"
     expect refusals(tab).is_empty()
   })
 }
@@ -54,10 +41,10 @@ test "a colleague's change stops a figure and its correction, even if it's to th
     (manager, (deputy, _)) = (set_up_plant(), invited("di", :manager))
     (tab, theirs) = (manager.open_tab("/demand"), each(90, 7))
     tab.set_network(:late_request(3s))
-    for figure in ["7", "70"] { enter(tab, 2, figure) }
+    for figure in ["7", "70"] { type_demand(tab, 2, figure) }
     set_demand(deputy, 2, 2, theirs)
     wait(15s)
-    expect saved(manager, 2) == theirs and cells(tab, 2)[1] == "{theirs}"
+    expect saved(manager, 2) == theirs and demand_row(tab, 2)[1] == "{theirs}"
     expect is_told(tab, "Someone has just changed the demand for Tue 2 Mar 2027.")
   })
 }
@@ -68,11 +55,11 @@ test "a correction is saved though the paste before it is refused for another da
     (manager, (deputy, _)) = (set_up_plant(), invited("di", :manager))
     tab = manager.open_tab("/demand")
     tab.set_network(:late_request(3s))
-    paste(tab, 2, ["7", "8"])
-    enter(tab, 2, "75")
+    paste_demand(tab, 2, ["7", "8"])
+    type_demand(tab, 2, "75")
     set_demand(deputy, 3, 3, 90)
     wait(15s)
-    enter(tab, 4, "76")
+    type_demand(tab, 4, "76")
     expect [2, 3, 4].map(day => saved(manager, day)) == [75, 90, 76]
     expect is_told(tab, "Nothing was saved for 2–3 Mar 2027. Someone has just changed")
   })
@@ -87,7 +74,7 @@ test "a day can be corrected while its run of days is still being saved" with sc
     tab.type("Demand, in m³ a day", "60")
     tab.set_network(:late_reply(3s))
     tab.click("Set demand")
-    enter(tab, 2, "70")
+    type_demand(tab, 2, "70")
     wait(15s)
     expect [2, 3].map(day => saved(manager, day)) == [70, 60] and refusals(tab).is_empty()
   })
@@ -99,14 +86,14 @@ test "a figure that an outage loses is taken off the table, and told of until it
     manager = set_up_plant()
     tab = manager.open_tab("/demand")
     tab.set_network(:offline)
-    enter(tab, 2, "75")
+    type_demand(tab, 2, "75")
     expect tab.texts(css("td em")) == ["75"]
     wait(1m)
     tab.set_network(:ok)
     wait(1m)
-    expect cells(tab, 2)[1] == "70" and is_told(tab, "Nothing was saved for 2 Mar 2027.")
+    expect demand_row(tab, 2)[1] == "70" and is_told(tab, "Nothing was saved for 2 Mar 2027.")
 
-    enter(tab, 2, "75")
+    type_demand(tab, 2, "75")
     expect saved(manager, 2) == 75 and tab.count(css("td em")) == 0
     expect not is_told(tab, "Nothing was saved")
   })
@@ -117,7 +104,7 @@ test "a refusal is shown even if the manager has left the screen" with scenarios
     (manager, (deputy, _)) = (set_up_plant(), invited("di", :manager))
     tab = manager.open_tab("/demand")
     tab.set_network(:late_request(3s))
-    for day in [2, 3, 4] { enter(tab, day, "75") }
+    for day in [2, 3, 4] { type_demand(tab, day, "75") }
     set_demand(deputy, 3, 3, 90)
     tab.click("Plant")
     wait(1m)
@@ -133,16 +120,16 @@ test "a refused paste or Delete says that nothing was saved, and names the day a
   play(() => {
     manager = set_up_plant()
     tab = manager.open_tab("/demand")
-    paste(tab, 2, ["90", each("", "92.5"), "95"])
+    paste_demand(tab, 2, ["90", each("", "92.5"), "95"])
     expect not reports_change(tab)
     expect is_told(tab, "Nothing was saved.") and is_told(tab, "Wed 3 Mar 2027")
 
     tab.press("Delete")
     expect not reports_change(tab)
     expect is_told(tab, "Nothing was saved.") and is_told(tab, "Tue 2 Mar 2027")
-    expect [2, 3, 4].all(day => saved(manager, day) == 70 and cells(tab, day)[1] == "70")
+    expect [2, 3, 4].all(day => saved(manager, day) == 70 and demand_row(tab, day)[1] == "70")
 
-    paste(tab, 2, ["90", "92", "95"])
+    paste_demand(tab, 2, ["90", "92", "95"])
     expect [2, 3, 4].map(day => saved(manager, day)) == [90, 92, 95]
     expect tab.is_visible("Changed 3 cells") and refusals(tab).is_empty()
 
@@ -188,9 +175,9 @@ test "leaving such a cell enters its figure too, and Escape doesn't" with scenar
   play(() => {
     (manager, (deputy, _)) = (set_up_plant(), invited("di", :manager))
     (tab, is_kept) = (manager.open_tab("/demand"), each(true, false))
-    tab.double_click(cell(2))
+    tab.double_click(demand_cell(2))
     set_demand(deputy, 2, 2, 90)
-    if is_kept { tab.click(cell(5)) } else { tab.press("escape") }
+    if is_kept { tab.click(demand_cell(5)) } else { tab.press("escape") }
     wait(15s)
     expect saved(manager, 2) == 90 and is_told(tab, "Nothing was saved for 2 Mar 2027.") == is_kept
   })
@@ -212,11 +199,11 @@ fn check_steps(steps: Steps) {
 
     match step {
       :types(day, figure) => {
-        enter(tab, day, "{figure.volume}")
+        type_demand(tab, day, "{figure.volume}")
         latest[day] = (figure.volume, true)
       }
       :pastes(first, second) => {
-        paste(tab, 2, ["{first.volume}", "{second.volume}"])
+        paste_demand(tab, 2, ["{first.volume}", "{second.volume}"])
         (latest[2], latest[3]) = ((first.volume, true), (second.volume, true))
       }
       :colleague_saves(day, figure) => {
@@ -232,7 +219,7 @@ fn check_steps(steps: Steps) {
   wait(45s)
   expect has_colleague or refusals(tab).is_empty()
   for day, (figure, is_own) in latest {
-    expect cells(tab, day)[1] == "{saved(manager, day)}"
+    expect demand_row(tab, day)[1] == "{saved(manager, day)}"
     if is_own and saved(manager, day) != figure {
       expect ["{day} Mar 2027", "2–3 Mar 2027"].any(
         days => is_told(tab, "Nothing was saved for {days}")
@@ -245,7 +232,7 @@ test "an entry whose fate the server can't tell is said to be in doubt" with sce
   play(() => {
     tab = set_up_plant().open_tab("/demand")
     tab.set_network(:late_request(3s))
-    paste(tab, 5, ["75"])
+    paste_demand(tab, 5, ["75"])
     move_clock(24h)  // The server only answers for a call for 23 hours.
     wait(15s)
     expect is_told(tab, "The demand may not have been saved for 5 Mar 2027.")
@@ -273,13 +260,13 @@ test "a paste is reported as made only once it's saved, and otherwise names its 
   play(() => {
     (manager, (deputy, _)) = (set_up_plant(), invited("di", :manager))
     tab = manager.open_tab("/demand")
-    paste(tab, 9, ["71", "72"])
+    paste_demand(tab, 9, ["71", "72"])
     if hitch is :midnight {
       move_clock(date_of(march(2)).start_of_day() - 4h - 2s - Clock.now())
     }
 
     tab.set_network(:late_request(3s), optional: true)
-    paste(tab, 1, column.map(it => Text(it.text)))
+    paste_demand(tab, 1, column.map(it => Text(it.text)))
     expect not reports_change(tab)
 
     if hitch is :colleague { set_demand(deputy, column.size, column.size, 90) }

@@ -5,23 +5,13 @@ import server/scenarios { TestClient, anonymous, checkpoint, kill, start }
 import ../share/roles { Role }
 import ./account { mailed_code, signed_in }
 import ./main { play }
-import ./people { id_of, invited }
-import ./reset
+import ./people { id_of, invited, joins, names_listed }
 
 // Returns the code in their link.
 fn invite(sender: TestClient, name: Str, role: Role) -> Text {
   since = checkpoint()
   sender.send(Server.people.invite(name, "{name}@example.com", role))
   mailed_code(name, since)
-}
-
-// Uses a link, and says whether it worked.
-pub fn joins(code: Str) -> Bool {
-  anonymous().post_call(Server.reset.set_password(code, "a-password")).status() < 300
-}
-
-pub fn names_listed(manager: TestClient) -> List<Text> {
-  manager.send(Server.people.list()).map(it => it.name)
 }
 
 type Removal = disable | demote

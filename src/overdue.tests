@@ -3,10 +3,11 @@ import test_tabs { BrowserTab, css }
 import server/scenarios { TestClient, becomes_true, move_clock }
 import ./main { play }
 import ./people { invited }
-import ./ready_list { cards, message, open_list, pinned, total }
 import ./scenes {
-  add_unit, approval, break_down, follow_up, list_approval, set_up_team, shutdown_of,
+  add_unit, approval, break_down, follow_up, list_approval, request_pinned, set_up_team,
+  shutdown_of,
 }
+import ./screens/helpers { cards, open_list, list_total, list_message }
 
 data Round { manager: TestClient, ivy: TestClient, broken: Text, pump: Text }
 
@@ -15,8 +16,8 @@ fn overdue_round() -> Round {
   ((manager, ivy, sam), (flo, _)) = (set_up_team(), invited("flo", :filtering_engineer))
   broken = break_down(ivy, "Pump A", 2)
   move_clock(24h * 4)
-  _ = (pinned(flo, "Bank 1", 17, 17), pinned(sam, "Train 1", 20, 20))
-  pump = pinned(ivy, "Pump B", 6, 8)
+  _ = (request_pinned(flo, "Bank 1", 17, 17), request_pinned(sam, "Train 1", 20, 20))
+  pump = request_pinned(ivy, "Pump B", 6, 8)
   Round { manager, ivy, broken, pump }
 }
 
@@ -32,7 +33,7 @@ test "a request that's at risk isn't ready, but its own button approves it"
     Round { manager, pump, .. } = overdue_round()
     tab = open_list(manager, 2)
     expect tab.texts(css("dialog li strong")) == ["Service Bank 1", "Service Train 1"]
-    expect total(tab) == ["45 m³"] and tab.count(css("dialog .alert")) == 0
+    expect list_total(tab) == ["45 m³"] and tab.count(css("dialog .alert")) == 0
 
     tab.click("Back")
     tab.click("Approve: Service Pump B")
@@ -83,13 +84,13 @@ test "the list warns of requests that are at risk together, and the later is lef
     add_unit(manager, :intake, "Pump D", 40)
     _ = break_down(ivy, "Pump A", 2)
     move_clock(24h * 4)
-    ids = [pinned(ivy, "Pump B", 9, 10), pinned(ivy, "Pump C", 10, 11)]
+    ids = [request_pinned(ivy, "Pump B", 9, 10), request_pinned(ivy, "Pump C", 10, 11)]
     (tab, risk) = (open_list(manager, 2), pump_a_risk("Wed 10"))
-    expect risks(tab).is_empty() and total(tab) == ["20 m³"]
+    expect risks(tab).is_empty() and list_total(tab) == ["20 m³"]
     expect tab.has_text(css("dialog .alert"), "These don't all fit together. {risk}")
 
     tab.click("Approve all")
-    expect message(tab) == [
+    expect list_message(tab) == [
       "1 request was approved. 1 request was not:",
       "Service Pump C",
       "Pump C · 10–11 Mar 2027",
@@ -105,7 +106,7 @@ test "a listed request is left if units have become overdue since, and each is n
   play(() => {
     (manager, ivy, sam) = set_up_team()
     _ = (break_down(ivy, "Pump A", 1), break_down(sam, "Train 1", 1))
-    call = list_approval(manager, [pinned(ivy, "Pump B", 6, 8)])
+    call = list_approval(manager, [request_pinned(ivy, "Pump B", 6, 8)])
     move_clock(24h)
     [:left(reason)] = manager.send(call) else panic("it was approved")
     expect reason.starts_with(

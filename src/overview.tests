@@ -1,4 +1,4 @@
-// The figures here are worked out by hand, for `small_plant` in share/output.tests.
+// The figures here are worked out by hand, for `small_plant` in share/samples.tests.
 import test_tabs { BrowserTab, css }
 import server/scenarios { move_clock, wait }
 import ../share/plant { Volume }
@@ -7,6 +7,7 @@ import ./account { signed_in }
 import ./main { play }
 import ./people { invited }
 import ./scenes { approved, break_down, request, set_capacity, set_demand, set_up_team }
+import ./screens/helpers { figures, type_demand }
 
 // Output is 100, but 80 on the 2nd and 3rd, and 75 from the 4th to the 6th. Pump B is only
 // requested.
@@ -17,8 +18,6 @@ fn open_overview() -> BrowserTab {
   _ = request(ivy, "Pump B", 5, 7)
   ivy.open_tab("/")
 }
-
-fn figures(tab: BrowserTab) -> List<Text> { tab.texts(css(".stats dt + dd")) }
 
 test "the overview adds up what's approved, and then the requests too" with scenarios, test_tabs {
   play(() => {
@@ -248,11 +247,7 @@ test "whichever way the manager makes a day short, the screen that they did it o
         tab.type("Demand, in m³ a day", "81")
         tab.click("Set demand")
       }
-      :demand_cell => {
-        tab.double_click(css("tbody tr[aria-rowindex='4'] td:nth-child(2)"))
-        tab.type(css("tbody input"), "81")
-        tab.press("enter")
-      }
+      :demand_cell => type_demand(tab, 3, "81")
       :capacity => {
         tab.click("Edit Pump C")
         tab.type("Capacity, in m³ a day", "29")

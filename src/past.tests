@@ -4,8 +4,9 @@ import test_tabs { BrowserTab, css }
 import server/scenarios { TestClient, kill, move_clock, start }
 import ../share/calendar { march, march_days }
 import ../share/appraisal
-import ../share/output { Outage, small_plant }
+import ../share/output { Outage }
 import ../share/plant { Stage, UnitName }
+import ../share/samples { small_plant }
 import ../share/shadow
 import ./account { signed_in }
 import ./main { play }
@@ -14,16 +15,7 @@ import ./scenes {
   FollowUp, add_unit, approved, break_down, follow_up, overrun, plan_of, remove_unit, rename_unit,
   set_capacity, set_demand, set_up_plant, set_up_team,
 }
-
-// What the chart says of each of these days' output.
-pub fn outputs(tab: BrowserTab, first: Int, last: Int) -> List<Int?> {
-  march_days(first, last).days().map(day => {
-    label = tab.attribute(css("#day-{day}"), "aria-label") else panic("the day isn't shown")
-    (try label.cut_text("output ").1).cut(' ').0.to_int()
-  })
-}
-
-pub fn figures(tab: BrowserTab) -> List<Text> { tab.texts(css(".stats dt + dd")) }
+import ./screens/helpers { figures, charted_outputs, demand_row }
 
 test "a pump that wears out or is removed still counts on its earlier days"
     with scenarios, test_tabs {
@@ -43,7 +35,7 @@ test "a pump that wears out or is removed still counts on its earlier days"
     }
 
     tab = manager.open_tab("/?offset=-5")
-    expect outputs(tab, 1, 6) == [80, 80, 80, 100, 100, 80]
+    expect charted_outputs(tab, 1, 6) == [80, 80, 80, 100, 100, 80]
     expect figures(tab) == ["80 m³", "0 m³", "60 m³", "0 m³", "0"]
     expect tab.count(css("rect.lost")) == 3 and tab.count(css(".limit.held-down")) == 1
     tab.click("Tue 2 Mar 2027: output 80 m³, demand 70 m³")
@@ -52,7 +44,7 @@ test "a pump that wears out or is removed still counts on its earlier days"
 
     tab.visit("/shutdowns/{id}")
     expect tab.texts(css(".cost > *")) == ["Costs 60 m³"]
-    expect outputs(tab, 0, 1) == [none, 80]
+    expect charted_outputs(tab, 0, 1) == [none, 80]
   })
 }
 
@@ -66,11 +58,11 @@ test "a pump that's added during a job helps from that day, at the day's last ca
     tab = manager.open_tab("/shutdowns/{id}")
     expect tab.texts(css(".cost > *")) == ["Costs 40 m³"]
     tab.visit("/?offset=-5")
-    expect outputs(tab, 4, 7) == [80, 80, 100, 100]
+    expect charted_outputs(tab, 4, 7) == [80, 80, 100, 100]
 
     set_capacity(manager, "Pump D", 15)
     tab.reload()
-    expect outputs(tab, 4, 7) == [80, 80, 95, 95]
+    expect charted_outputs(tab, 4, 7) == [80, 80, 95, 95]
     tab.visit("/shutdowns/{id}")
     expect tab.texts(css(".cost > *")) == ["Costs 50 m³"]
   })
@@ -80,7 +72,7 @@ test "days before the plant had a unit are blank, and leave the chart's scale al
     with scenarios, test_tabs {
   play(() => {
     tab = set_up_plant().open_tab("/?offset=-2")
-    expect outputs(tab, -1, 1) == [none, none, 100]
+    expect charted_outputs(tab, -1, 1) == [none, none, 100]
     expect tab.texts(css(".tick")) == ["60 m³", "70 m³", "80 m³", "90 m³", "100 m³"]
     expect tab.attribute(css(".water"), "d") == "M2 0.0h1{"V0.0h1".repeat(39)}V100H2Z"
     expect tab.attribute(css(".limit"), "data-tip") == "Salt removal, 1 Mar – 9 Apr 2027"
@@ -99,7 +91,7 @@ test "demand that's entered before the plant has a unit makes no day short"
     manager = signed_in("manager")
     set_demand(manager, 1, 3, 70)
     tab = manager.open_tab("/demand")
-    expect tab.texts(css("tbody tr[aria-rowindex='2'] td")) == ["Mon 1 Mar 2027", "70", "", "", ""]
+    expect demand_row(tab, 1) == ["Mon 1 Mar 2027", "70", "", "", ""]
     expect tab.count(css(".short-days")) == 0
 
     // A unit that's removed on the day that it was added never counts.
@@ -108,7 +100,7 @@ test "demand that's entered before the plant has a unit makes no day short"
     move_clock(48h)
     add_unit(manager, :intake, "Pump A", 40)
     tab.visit("/?offset=-2")
-    expect outputs(tab, 1, 3) == [none, none, 0]
+    expect charted_outputs(tab, 1, 3) == [none, none, 0]
     expect figures(tab)[4] == "1" and tab.count(css("rect.short")) == 1
   })
 }
@@ -121,7 +113,7 @@ test "a plant whose units have all been removed keeps its past, and makes nothin
     for unit in small_plant([]).units { remove_unit(manager, unit.name) }
     tab = manager.open_tab("/?offset=-2")
     expect tab.is_visible("Add the units")
-    expect outputs(tab, 0, 2) == [none, 100, 0] and figures(tab)[4] == "30"
+    expect charted_outputs(tab, 0, 2) == [none, 100, 0] and figures(tab)[4] == "30"
   })
 }
 

@@ -20,6 +20,15 @@ pub fn id_of(manager: TestClient, name: Str) -> Text {
   copy (everyone.first_where(it => it.email == "{name}@example.com") else panic("not listed")).id
 }
 
+// Uses a link, and says whether it worked.
+pub fn joins(code: Str) -> Bool {
+  anonymous().post_call(Server.reset.set_password(code, "a-password")).status() < 300
+}
+
+pub fn names_listed(manager: TestClient) -> List<Text> {
+  manager.send(Server.people.list()).map(it => it.name)
+}
+
 test "the manager invites an engineer, moves them to another stage, and disables them"
     with scenarios, test_tabs {
   play(() => {

@@ -2,49 +2,28 @@
 import calls { Seen }
 import test_tabs { BrowserTab, css }
 import server/scenarios { TestClient, becomes_true, wait }
-import ../share/calendar { date_of, march }
 import ../share/shutdown { Job }
-import ./approve_listed { times_approved }
 import ./main { play }
-import ./past { figures }
 import ./people { invited }
 import ./scenes {
-  approval, approved, job_for, list_approval, plan_of, rename_unit, request, revise, set_up_team,
-  shutdown_of,
+  approval, approved, job_for, list_approval, plan_of, rename_unit, request, request_pinned, revise,
+  set_up_team, shutdown_of, times_approved,
 }
 import ./history
+import ./screens/helpers { figures, cards, open_list, list_total, list_message }
 import ./shutdowns
-
-// Requests a job whose window is just its own dates.
-pub fn pinned(engineer: TestClient, unit_name: Str, first: Int, last: Int) -> Text {
-  job = job_for(engineer, unit_name, first, last)
-  engineer.send(Server.shutdowns.request(Job {
-    ..job,
-    earliest: job.start,
-    deadline: date_of(march(last)),
-  }))
-}
 
 data Round { manager: TestClient, ivy: TestClient, sam: TestClient, ids: List<Text> }
 
 // Three ready requests. They're made out of order, and `ids` has them in the screen's.
 fn planning_round() -> Round {
   ((manager, ivy, sam), (flo, _)) = (set_up_team(), invited("flo", :filtering_engineer))
-  (bank, pump) = (pinned(flo, "Bank 1", 17, 17), pinned(ivy, "Pump A", 3, 4))
-  train = pinned(sam, "Train 1", 10, 11)
+  (bank, pump) = (request_pinned(flo, "Bank 1", 17, 17), request_pinned(ivy, "Pump A", 3, 4))
+  train = request_pinned(sam, "Train 1", 10, 11)
   Round { manager, ivy, sam, ids: [pump, train, bank] }
 }
 
-pub fn open_list(manager: TestClient, count: Int) -> BrowserTab {
-  tab = manager.open_tab("/approvals")
-  tab.click("Approve {count} ready requests")
-  tab
-}
-
 fn listed(tab: BrowserTab) -> List<Text> { tab.texts(css("dialog li :is(strong, small, .number)")) }
-pub fn total(tab: BrowserTab) -> List<Text> { tab.texts(css("dialog .together strong")) }
-pub fn message(tab: BrowserTab) -> List<Text> { tab.texts(css(".report :is(p, strong, small)")) }
-pub fn cards(tab: BrowserTab) -> List<Text> { tab.texts(css(".request-card > :first-child a")) }
 fn has_button(tab: BrowserTab) -> Bool { tab.screen().contains("ready request") }
 
 const round_as_listed: List<Text> = [
@@ -57,11 +36,11 @@ test "three ready requests are approved in one go" with scenarios, test_tabs {
   play(() => {
     Round { manager, ids, .. } = planning_round()
     tab = open_list(manager, 3)
-    expect listed(tab) == round_as_listed and total(tab) == ["110 m³"]
+    expect listed(tab) == round_as_listed and list_total(tab) == ["110 m³"]
     expect tab.count(css("dialog .alert")) == 0
 
     tab.click("Approve all")
-    expect message(tab) == ["3 requests were approved."] and tab.count(css("dialog")) == 0
+    expect list_message(tab) == ["3 requests were approved."] and tab.count(css("dialog")) == 0
     expect tab.is_visible("No requests are waiting.")
     for id in ids {
       [latest, first] =
@@ -77,9 +56,9 @@ test "three ready requests are approved in one go" with scenarios, test_tabs {
 test "requests that share days lose less together" with scenarios, test_tabs {
   play(() => {
     (manager, ivy, sam) = set_up_team()
-    ids = [pinned(ivy, "Pump A", 8, 9), pinned(sam, "Train 1", 8, 9)]
+    ids = [request_pinned(ivy, "Pump A", 8, 9), request_pinned(sam, "Train 1", 8, 9)]
     tab = open_list(manager, 2)
-    expect tab.texts(css("dialog .number")) == ["40 m³", "50 m³"] and total(tab) == ["50 m³"]
+    expect tab.texts(css("dialog .number")) == ["40 m³", "50 m³"] and list_total(tab) == ["50 m³"]
 
     tab.click("Approve all")
     expect ids.all(id => shutdown_of(ivy, id).status == :approved)
@@ -94,16 +73,16 @@ test "better dates, a short day or no demand keeps a request off the list"
     with scenarios, test_tabs {
   play(() => {
     ((manager, ivy, sam), (flo, _)) = (set_up_team(), invited("flo", :filtering_engineer))
-    manager.send(approval(manager, pinned(sam, "Train 1", 10, 11)))
+    manager.send(approval(manager, request_pinned(sam, "Train 1", 10, 11)))
     _ = (
       request(ivy, "Pump A", 3, 4),
-      pinned(sam, "Train 2", 15, 15),
-      pinned(flo, "Bank 1", 17, 17),
+      request_pinned(sam, "Train 2", 15, 15),
+      request_pinned(flo, "Bank 1", 17, 17),
     )
-    _ = (pinned(ivy, "Pump C", 20, 20), pinned(ivy, "Pump B", 33, 33))
+    _ = (request_pinned(ivy, "Pump C", 20, 20), request_pinned(ivy, "Pump B", 33, 33))
     tab = open_list(manager, 2)
     expect tab.texts(css("dialog li strong")) == ["Service Bank 1", "Service Pump C"]
-    expect total(tab) == ["40 m³"]
+    expect list_total(tab) == ["40 m³"]
 
     tab.click("Approve all")
     expect cards(tab) == ["Service Pump A", "Service Train 2", "Service Pump B"]
@@ -116,12 +95,12 @@ test "the open list stays as it is, and a changed request is left" with scenario
     Round { manager, ivy, sam, ids } = planning_round()
     tab = open_list(manager, 3)
     revise(sam, ids[1], job => Job { ..job, title: "New membranes" })
-    _ = pinned(ivy, "Pump B", 24, 24)
+    _ = request_pinned(ivy, "Pump B", 24, 24)
     expect becomes_true(15s, () => cards(tab).size == 4)
-    expect listed(tab) == round_as_listed and total(tab) == ["110 m³"]
+    expect listed(tab) == round_as_listed and list_total(tab) == ["110 m³"]
 
     tab.click("Approve all")
-    expect message(tab) == [
+    expect list_message(tab) == [
       "2 requests were approved. 1 request was not:",
       "Service Train 1",
       "Train 1 · 10–11 Mar 2027",
@@ -136,14 +115,14 @@ test "a request that has got dearer is left" with scenarios, test_tabs {
   play(() => {
     ((manager, ivy, sam), (flo, _)) = (set_up_team(), invited("flo", :filtering_engineer))
     train = approved(manager, sam, "Train 1", 8, 9)
-    ids = [pinned(ivy, "Pump A", 8, 9), pinned(flo, "Bank 1", 17, 17)]
+    ids = [request_pinned(ivy, "Pump A", 8, 9), request_pinned(flo, "Bank 1", 17, 17)]
     tab = open_list(manager, 2)
     sam.send(Server.shutdowns.cancel(Seen.of(shutdown_of(sam, train))))
     expect becomes_true(15s, () => tab.texts(css(".cost strong"))[0] == "Costs 40 m³")
-    expect tab.texts(css("dialog .number")) == ["0 m³", "20 m³"] and total(tab) == ["20 m³"]
+    expect tab.texts(css("dialog .number")) == ["0 m³", "20 m³"] and list_total(tab) == ["20 m³"]
 
     tab.click("Approve all")
-    expect message(tab) == [
+    expect list_message(tab) == [
       "1 request was approved. 1 request was not:",
       "Service Pump A",
       "Pump A · 8–9 Mar 2027",
@@ -165,7 +144,9 @@ test "only the manager has the button, and only for two or more" with scenarios,
 
     tab = open_list(manager, 3)
     if each(true, false) { tab.click("Back") } else { tab.press("Escape") }
-    expect tab.count(css("dialog")) == 0 and message(tab).is_empty() and plan_of(manager) == before
+    expect tab.count(css("dialog")) == 0
+      and list_message(tab).is_empty()
+      and plan_of(manager) == before
 
     tab.click("Approve: Service Pump A")
     expect has_button(tab)
@@ -178,13 +159,13 @@ test "the list warns of requests that don't fit together, and the later is left"
     with scenarios, test_tabs {
   play(() => {
     (manager, ivy, _) = set_up_team()
-    _ = (pinned(ivy, "Pump B", 4, 5), pinned(ivy, "Pump A", 3, 4))
+    _ = (request_pinned(ivy, "Pump B", 4, 5), request_pinned(ivy, "Pump A", 3, 4))
     tab = open_list(manager, 2)
     problem = "On Thu 4 Mar 2027, Intake would hold output to 40 m³, which is 30 m³ below demand."
-    expect total(tab) == ["100 m³"] and tab.has_text(css("dialog .alert"), problem)
+    expect list_total(tab) == ["100 m³"] and tab.has_text(css("dialog .alert"), problem)
 
     tab.click("Approve all")
-    expect message(tab) == [
+    expect list_message(tab) == [
       "1 request was approved. 1 request was not:",
       "Service Pump B",
       "Pump B · 4–5 Mar 2027",
@@ -202,10 +183,10 @@ test "the list stays as it is when its units are renamed and none of it is waiti
     rename_unit(deputy, "Pump A", "Pump Z")
     _ = deputy.send(list_approval(deputy, ids))
     expect becomes_true(15s, () => cards(tab).is_empty())
-    expect listed(tab) == round_as_listed and total(tab) == ["110 m³"]
+    expect listed(tab) == round_as_listed and list_total(tab) == ["110 m³"]
 
     tab.click("Approve all")
-    expect message(tab)[0] == "0 requests were approved. 3 requests were not:"
+    expect list_message(tab)[0] == "0 requests were approved. 3 requests were not:"
     expect ids.all(id => times_approved(manager, id) == 1)
   })
 }
@@ -237,14 +218,14 @@ test "each approval is recorded once, whatever befalls the press" with scenarios
         tab.set_network(:lost_reply(100))
         tab.click("Approve all")
         wait(1m)
-        expect message(tab).is_empty() and tab.is_enabled("Back")
+        expect list_message(tab).is_empty() and tab.is_enabled("Back")
         tab.set_network(:ok)
         tab.click("Approve all")
       }
     }
 
     wait(30s)
-    expect message(tab) == ["3 requests were approved."]
+    expect list_message(tab) == ["3 requests were approved."]
     expect ids.all(id => times_approved(manager, id) == 1)
   })
 }
@@ -254,17 +235,17 @@ test "a message stays until it's dismissed or the screen is left" with scenarios
     Round { manager, ivy, .. } = planning_round()
     tab = open_list(manager, 3)
     tab.click("Approve all")
-    _ = (pinned(ivy, "Pump B", 20, 20), pinned(ivy, "Pump C", 21, 21))
+    _ = (request_pinned(ivy, "Pump B", 20, 20), request_pinned(ivy, "Pump C", 21, 21))
     wait(10m)
     tab.click("Approve 2 ready requests")
     tab.click("Approve all")
-    expect message(tab) == ["3 requests were approved.", "2 requests were approved."]
+    expect list_message(tab) == ["3 requests were approved.", "2 requests were approved."]
 
     tab.click(css(".report:has(+ .report) button"))
-    expect message(tab) == ["2 requests were approved."]
+    expect list_message(tab) == ["2 requests were approved."]
     tab.click("Plant")
-    expect message(tab).is_empty()
+    expect list_message(tab).is_empty()
     tab.back()
-    expect tab.is_visible("No requests are waiting.") and message(tab).is_empty()
+    expect tab.is_visible("No requests are waiting.") and list_message(tab).is_empty()
   })
 }

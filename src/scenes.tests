@@ -2,16 +2,17 @@
 import calls { Edit, ExportCall, Seen }
 import server/scenarios { TestClient }
 import ../share/breakdown { Breakdown }
-import ../share/calendar { date_of, march }
+import ../share/calendar { date_of, march, march_days }
 import ../share/cost
-import ../share/output { small_plant }
 import ../share/plan { Plan }
 import ../share/plant { Stage, Unit, UnitName, Volume }
 import ../share/ready { Listed, Outcome }
+import ../share/samples { small_plant }
 import ../share/shutdown { Job, Shutdown }
 import ./account { signed_in }
 import ./approvals
 import ./breakdowns
+import ./history
 import ./people { invited }
 import ./shutdowns
 import ./units { UnitDetails }
@@ -74,6 +75,13 @@ pub fn unit_named(person: TestClient, name: Str) -> Unit {
 
 pub fn plan_of(person: TestClient) -> Plan { person.send(Server.overview.current()) }
 
+// The output on each of these days of March, by the plan that the server sends.
+pub fn planned_outputs(person: TestClient, first: Int, last: Int) -> List<Int> {
+  days = march_days(first, last)
+  schedule = plan_of(person).approved(days)
+  days.days().map(day => schedule.output(day))
+}
+
 pub fn shutdown_of(person: TestClient, id: Str) -> Shutdown {
   plan_of(person).shutdowns.first_where(it => it.id == id) else panic("it isn't in the plan")
 }
@@ -92,6 +100,16 @@ pub fn job_for(person: TestClient, unit_name: Str, first: Int, last: Int) -> Job
 
 pub fn request(engineer: TestClient, unit_name: Str, first: Int, last: Int) -> Text {
   engineer.send(Server.shutdowns.request(job_for(engineer, unit_name, first, last)))
+}
+
+// Requests a job whose window is just its own dates.
+pub fn request_pinned(engineer: TestClient, unit_name: Str, first: Int, last: Int) -> Text {
+  job = job_for(engineer, unit_name, first, last)
+  engineer.send(Server.shutdowns.request(Job {
+    ..job,
+    earliest: job.start,
+    deadline: date_of(march(last)),
+  }))
 }
 
 pub fn move(engineer: TestClient, id: Str, first: Int) {
@@ -133,6 +151,10 @@ pub fn approved(
   id = request(engineer, unit, first, last)
   manager.send(approval(manager, id))
   id
+}
+
+pub fn times_approved(person: TestClient, id: Str) -> Int {
+  person.send(Server.history.of_shutdown(id)).count(it => it.deed == :approved)
 }
 
 // Reports that a unit is down, and is expected to be through this day of March.

@@ -1,7 +1,7 @@
 // These tests break each rule in `State.rules` on purpose. The mutations never do, so nothing else
 // would notice if a rule were weakened or removed.
 import ../share/calendar { date_of, march, march_days }
-import ../share/output { always }
+import ../share/samples { always }
 
 // It's 10 March. The plant can spare its pump while demand is 50.
 fn sample_state() -> State {

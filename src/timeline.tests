@@ -5,18 +5,8 @@ import server/scenarios { wait }
 import ./main { play }
 import ./people { invited }
 import ./scenes { approved, break_down, follow_up, request, set_capacity, set_up_team, shutdown_of }
+import ./screens/helpers { days_under }
 import ./shutdowns
-
-// The days of March that each matching element lies over, when six weeks are shown from the 1st.
-pub fn days_under(tab: BrowserTab, selector: Str) -> List<(Int, Int)> {
-  track = tab.bounding_box(css(".chart .track"))
-  tab.bounding_boxes(css(selector)).map(box => {
-    (left, right) = (box.x - track.x, box.x + box.width - track.x)
-    (days_in(left / track.width) + 1, days_in(right / track.width))
-  })
-}
-
-fn days_in(share: F64) -> Int { (share * 42.0).round().to_int_clamped(-99, 99) }
 
 test "bars, shadows and limiting stages lie over their own days" with scenarios, test_tabs {
   play(() => {

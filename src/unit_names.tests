@@ -3,7 +3,7 @@ import test_tabs { BoundingBox, BrowserTab, css }
 import server/scenarios { TestClient }
 import ./main { play }
 import ./scenes { add_unit, approved, request, set_up_team }
-import ./timeline { days_under }
+import ./screens/helpers { days_under }
 
 fn is_inside(inner: BoundingBox, outer: BoundingBox) -> Bool {
   outer.x <= inner.x + 0.5

@@ -3,11 +3,10 @@
 import test_tabs { css }
 import server/scenarios { kill, move_clock, start }
 import ./account { signed_in }
-import ./invitations { joins, names_listed }
 import ./main
-import ./past { outputs }
-import ./people { id_of }
+import ./people { id_of, joins, names_listed }
 import ./scenes { break_down, plan_of, set_capacity }
+import ./screens/helpers { charted_outputs }
 
 const first_release = embed "first_release/"
 
@@ -45,12 +44,12 @@ test "a plant that the first release saved has always had its units, and keeps i
     }
 
     tab = manager.open_tab("/?offset=-6")
-    expect outputs(tab, 0, 6) == [100, 80, 80, 80, 100, 100, 80]
+    expect charted_outputs(tab, 0, 6) == [100, 80, 80, 80, 100, 100, 80]
     tab.visit("/shutdowns/{plan_of(manager).shutdowns[0].id}")
     expect tab.texts(css(".history p"))
       == ["Plant manager approved 1–3 Mar 2027", "ivy requested 1–3 Mar 2027"]
 
     _ = break_down(signed_in("ivy"), "Pump A", 6)
-    expect outputs(manager.open_tab("/?offset=-1"), 5, 7) == [100, 40, 80]
+    expect charted_outputs(manager.open_tab("/?offset=-1"), 5, 7) == [100, 40, 80]
   })
 }

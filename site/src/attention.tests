@@ -1,5 +1,5 @@
 import ../../share/calendar { date_of, march }
-import ../../share/output { small_plant }
+import ../../share/samples { small_plant }
 import ../../share/shutdown { Job, Status }
 
 type DayOfMonth = Int where 1 <= it <= 9
