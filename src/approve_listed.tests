@@ -1,10 +1,10 @@
 // The server's side of approving a list of requests in one go.
 import calls { Seen }
 import tasks
-import server/scenarios { TestClient, move_clock }
+import server/scenarios { move_clock }
 import ../share/calendar { march_days }
 import ../share/output { Outage }
-import ../share/ready { Listed, Outcome }
+import ../share/ready { Listed }
 import ../share/shutdown { Job }
 import ./main { play }
 import ./people { invited }

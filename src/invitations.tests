@@ -1,7 +1,7 @@
 // What becomes of a manager's invitations when they're disabled or demoted.
 import calls { ExportCall }
 import tasks
-import server/scenarios { TestClient, anonymous, checkpoint, kill, start }
+import server/scenarios { TestClient, checkpoint, kill, start }
 import ../share/roles { Role }
 import ./account { mailed_code, signed_in }
 import ./main { play }

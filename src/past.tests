@@ -1,6 +1,6 @@
 // A change to the units or a breakdown takes effect from today, and leaves earlier days as they
 // were.
-import test_tabs { BrowserTab, css }
+import test_tabs { css }
 import server/scenarios { TestClient, kill, move_clock, start }
 import ../share/calendar { march, march_days }
 import ../share/appraisal

@@ -1,13 +1,13 @@
 // A breakdown's own screen, where it's followed up.
 import test_tabs { BrowserTab, css }
 import server/scenarios { becomes_true, kill, move_clock, start }
-import ../share/calendar { march_days }
-import ./main { play }
-import ./people { invited }
-import ./scenes {
+import ../../share/calendar { march_days }
+import ../main { play }
+import ../people { invited }
+import ../scenes {
   approval, break_down, breakdown_of, follow_up, remove_unit, request, set_up_team, shutdown_of,
 }
-import ./screens/helpers { figures, charted_outputs }
+import ./helpers { figures, charted_outputs }
 
 fn buttons(tab: BrowserTab) -> List<Text> { tab.texts(css("main header button")) }
 

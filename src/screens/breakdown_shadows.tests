@@ -1,9 +1,9 @@
 // What a breakdown does to the jobs around it.
 import test_tabs { css }
 import server/scenarios { move_clock }
-import ./main { play }
-import ./scenes { add_unit, approved, break_down, follow_up, overrun, set_up_team, shutdown_of }
-import ./screens/helpers { figures, charted_outputs }
+import ../main { play }
+import ../scenes { add_unit, approved, break_down, follow_up, overrun, set_up_team, shutdown_of }
+import ./helpers { figures, charted_outputs }
 
 test "a job is offered a breakdown's shadow" with scenarios, test_tabs {
   play(() => {

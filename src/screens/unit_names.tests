@@ -1,9 +1,9 @@
 // A unit's whole name can be read wherever it's all that says which unit is meant.
 import test_tabs { BoundingBox, BrowserTab, css }
 import server/scenarios { TestClient }
-import ./main { play }
-import ./scenes { add_unit, approved, request, set_up_team }
-import ./screens/helpers { days_under }
+import ../main { play }
+import ../scenes { add_unit, approved, request, set_up_team }
+import ./helpers { days_under }
 
 fn is_inside(inner: BoundingBox, outer: BoundingBox) -> Bool {
   outer.x <= inner.x + 0.5

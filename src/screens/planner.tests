@@ -1,9 +1,9 @@
 // An engineer chooses dates on the page.
 import test_tabs { BrowserTab, css }
 import server/scenarios { becomes_true, wait }
-import ../share/calendar { march_days }
-import ./main { play }
-import ./scenes {
+import ../../share/calendar { march_days }
+import ../main { play }
+import ../scenes {
   approved, move, plan_of, request, set_capacity, set_demand, set_up_team, shutdown_of,
 }
 

@@ -1,13 +1,13 @@
 // What becomes of the figures that the manager enters in the Demand table.
 import test_tabs { BrowserTab, css }
 import server/scenarios { TestClient, move_clock, wait }
-import ../share/calendar { date_of, march }
-import ../share/plant { Volume }
-import ../share/wording { day_text }
-import ./main { play }
-import ./people { invited }
-import ./scenes { plan_of, set_demand, set_up_plant }
-import ./screens/helpers { demand_row, demand_cell, type_demand, paste_demand }
+import ../../share/calendar { date_of, march }
+import ../../share/plant { Volume }
+import ../../share/wording { day_text }
+import ../main { play }
+import ../people { invited }
+import ../scenes { plan_of, set_demand, set_up_plant }
+import ./helpers { demand_row, demand_cell, type_demand, paste_demand }
 
 fn saved(person: TestClient, day: Int) -> Int {
   plan_of(person).demand.get(march(day)) else panic("all of March has a demand")

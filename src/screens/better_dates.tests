@@ -2,12 +2,12 @@
 import calls { Seen }
 import test_tabs { css }
 import server/scenarios { TestClient, wait }
-import ../share/calendar { date_of, march }
-import ../share/shutdown { Job }
-import ./main { play }
-import ./scenes { approval, approved, job_for, move, set_demand, set_up_team, shutdown_of }
-import ./approvals
-import ./shutdowns
+import ../../share/calendar { date_of, march }
+import ../../share/shutdown { Job }
+import ../main { play }
+import ../scenes { approval, approved, job_for, move, set_demand, set_up_team, shutdown_of }
+import ../approvals
+import ../shutdowns
 
 // Asks for Pump A on 3–4 March, which costs 40. It would cost 20 from 31 March to 1 April, whose
 // demand hasn't been entered.

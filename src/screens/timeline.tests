@@ -1,12 +1,14 @@
 // Where things are drawn in the timeline, measured in a real browser.
 import calls { Seen }
-import test_tabs { BrowserTab, css }
+import test_tabs { css }
 import server/scenarios { wait }
-import ./main { play }
-import ./people { invited }
-import ./scenes { approved, break_down, follow_up, request, set_capacity, set_up_team, shutdown_of }
-import ./screens/helpers { days_under }
-import ./shutdowns
+import ../main { play }
+import ../people { invited }
+import ../scenes {
+  approved, break_down, follow_up, request, set_capacity, set_up_team, shutdown_of,
+}
+import ./helpers { days_under }
+import ../shutdowns
 
 test "bars, shadows and limiting stages lie over their own days" with scenarios, test_tabs {
   play(() => {

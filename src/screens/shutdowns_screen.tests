@@ -1,7 +1,8 @@
+// The screen that lists the shutdowns.
 import test_tabs { css }
 import server/scenarios { wait }
-import ./main { play }
-import ./scenes { approved, request, set_up_team }
+import ../main { play }
+import ../scenes { approved, request, set_up_team }
 
 test "the list has each open shutdown's cost, and the closed ones on request"
     with scenarios, test_tabs {

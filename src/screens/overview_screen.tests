@@ -1,13 +1,15 @@
-// The figures here are worked out by hand, for `small_plant` in share/samples.tests.
+// The overview. The figures here are worked out by hand, for `small_plant` in share/samples.tests.
 import test_tabs { BrowserTab, css }
 import server/scenarios { move_clock, wait }
-import ../share/plant { Volume }
-import ../share/roles { Role }
-import ./account { signed_in }
-import ./main { play }
-import ./people { invited }
-import ./scenes { approved, break_down, request, set_capacity, set_demand, set_up_team }
-import ./screens/helpers { figures, type_demand }
+import ../../share/plant { Volume }
+import ../../share/roles { Role }
+import ../account { signed_in }
+import ../main { play }
+import ../people { invited }
+import ../scenes {
+  approved, break_down, follow_up, overrun, request, set_capacity, set_demand, set_up_team,
+}
+import ./helpers { figures, type_demand }
 
 // Output is 100, but 80 on the 2nd and 3rd, and 75 from the 4th to the 6th. Pump B is only
 // requested.
@@ -176,6 +178,31 @@ test "so does lowering a capacity, from today to the last day that can be planne
       == is_short
     expect tab.texts(css(".short-days a"))
       == if is_short { ["Service Pump A", "Service Pump B"] } else { [] }
+  })
+}
+
+test "the overview lists open breakdowns, overdue ones first and then by first day"
+    with scenarios, test_tabs {
+  play(() => {
+    (manager, ivy, sam) = set_up_team()
+    tab = invited("ann").0.open_tab("/")
+    expect tab.texts(css(".open-breakdowns p, .open-breakdowns a")) == ["No unit is reported down."]
+    _ = (overrun(ivy, approved(manager, ivy, "Pump A", 1, 5), 7), break_down(sam, "Train 1", 4))
+    move_clock(24h)
+    _ = break_down(ivy, "Pump B", 3)
+    move_clock(24h)
+    _ = break_down(sam, "Train 2", 3)
+    follow_up(ivy, break_down(ivy, "Pump C", 3), :back_in_service)
+    move_clock(24h)
+    tab.reload()
+    expect tab.texts(css(".open-breakdowns small, .open-breakdowns .badge")) == [
+      "Breakdown · Pump B · 2–4 Mar 2027",
+      "Overdue",
+      "Breakdown · Train 2 · 3–4 Mar 2027",
+      "Overdue",
+      "Breakdown · Train 1 · 1–4 Mar 2027",
+      "Overrun · Pump A · 6–7 Mar 2027",
+    ]
   })
 }
 

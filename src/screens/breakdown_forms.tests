@@ -1,8 +1,8 @@
 // An engineer reports a breakdown or an overrun on the page.
 import test_tabs { BrowserTab, css }
 import server/scenarios { move_clock, wait }
-import ./main { play }
-import ./scenes { approved, break_down, plan_of, request, set_demand, set_up_team }
+import ../main { play }
+import ../scenes { approved, break_down, plan_of, request, set_demand, set_up_team }
 
 fn fill_in(tab: BrowserTab, account: Str, last: Str) {
   tab.type("What happened", account)

@@ -2,16 +2,16 @@
 import calls { Seen }
 import test_tabs { BrowserTab, css }
 import server/scenarios { TestClient, becomes_true, wait }
-import ../share/shutdown { Job }
-import ./main { play }
-import ./people { invited }
-import ./scenes {
-  approval, approved, job_for, list_approval, plan_of, rename_unit, request, request_pinned, revise,
+import ../../share/shutdown { Job }
+import ../main { play }
+import ../people { invited }
+import ../scenes {
+  approval, approved, list_approval, plan_of, rename_unit, request, request_pinned, revise,
   set_up_team, shutdown_of, times_approved,
 }
-import ./history
-import ./screens/helpers { figures, cards, open_list, list_total, list_message }
-import ./shutdowns
+import ../history
+import ./helpers { figures, cards, open_list, list_total, list_message }
+import ../shutdowns
 
 data Round { manager: TestClient, ivy: TestClient, sam: TestClient, ids: List<Text> }
 

@@ -1,13 +1,14 @@
+// The Approvals screen, and each request's own Approve button.
 import calls { Seen }
 import test_tabs { css }
 import server/scenarios { becomes_true, wait }
-import ./main { play }
-import ./people { invited }
-import ./scenes {
+import ../main { play }
+import ../people { invited }
+import ../scenes {
   approval, approved, move, request, set_capacity, set_demand, set_up_team, shutdown_of,
 }
-import ./approvals
-import ./shutdowns
+import ../approvals
+import ../shutdowns
 
 test "approving one request reprices the others, and rules out its rival"
     with scenarios, test_tabs {

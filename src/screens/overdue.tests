@@ -1,13 +1,13 @@
 // Requests that are at risk, because they only meet demand if an overdue unit is back in time.
 import test_tabs { BrowserTab, css }
-import server/scenarios { TestClient, becomes_true, move_clock }
-import ./main { play }
-import ./people { invited }
-import ./scenes {
+import server/scenarios { TestClient, move_clock }
+import ../main { play }
+import ../people { invited }
+import ../scenes {
   add_unit, approval, break_down, follow_up, list_approval, request_pinned, set_up_team,
   shutdown_of,
 }
-import ./screens/helpers { cards, open_list, list_total, list_message }
+import ./helpers { cards, open_list, list_total, list_message }
 
 data Round { manager: TestClient, ivy: TestClient, broken: Text, pump: Text }
 
