@@ -60,6 +60,45 @@ test "the manager pastes a column from a spreadsheet, and is warned of a short d
   })
 }
 
+test "an empty cell in a paste is passed over if its day has no demand" with scenarios, test_tabs {
+  play(() => {
+    manager = set_up_plant()
+    tab = manager.open_tab("/demand")
+    tab.click(demand_cell(1))
+    for _ in 1..31 { tab.press("ArrowDown") }  // Only the rows in view are drawn.
+    paste_demand(tab, 31, ["90", "", "95"])
+    expect [31, 32, 33].map(day => plan_of(manager).demand.get(march(day)))
+      == [some(90), none, some(95)]
+    expect tab.is_visible("Changed 2 cells")
+  })
+}
+
+test "a single pasted figure fills the selected cells" with scenarios, test_tabs {
+  play(() => {
+    manager = set_up_plant()
+    tab = manager.open_tab("/demand")
+    tab.click(demand_cell(2))
+    for _ in 0..2 { tab.press("shift+ArrowDown") }
+    tab.paste(css("[role=grid]"), "90")
+    expect [1, 2, 3, 4, 5].map(day => plan_of(manager).demand.get(march(day)))
+      == [some(70), some(90), some(90), some(90), some(70)]
+    expect tab.is_visible("Changed 3 cells")
+  })
+}
+
+test "dates that are pasted beside the figures are ignored" with scenarios, test_tabs {
+  play(() => {
+    manager = set_up_plant()
+    tab = manager.open_tab("/demand")
+    tab.click(demand_cell(2))
+    tab.press("ArrowLeft")
+    tab.paste(css("[role=grid]"), "2027-03-10\t81\n2027-03-11\t82\n")
+    expect [2, 3, 10].map(day => plan_of(manager).demand.get(march(day)))
+      == [some(81), some(82), some(70)]
+    expect tab.is_visible("Changed 2 cells. 2 cells can't be edited.")
+  })
+}
+
 test "the table's output counts approved shutdowns, and not requests" with scenarios, test_tabs {
   play(() => {
     (manager, ivy, _) = set_up_team()

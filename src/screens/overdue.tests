@@ -4,8 +4,8 @@ import server/scenarios { TestClient, move_clock }
 import ../main { play }
 import ../people { invited }
 import ../scenes {
-  add_unit, approval, break_down, follow_up, list_approval, request_pinned, set_up_team,
-  shutdown_of,
+  add_unit, approval, break_down, follow_up, list_approval, overrun, request_pinned, set_demand,
+  set_up_team, shutdown_of,
 }
 import ./helpers { cards, open_list, list_total, list_message }
 
@@ -74,6 +74,45 @@ test "the risk ends when the unit is back, or has a new last day" with scenarios
       expect tab.is_disabled("Approve: Service Pump B")
       expect manager.send(approval(manager, pump)) fails e and e.message.contains("below demand")
     }
+  })
+}
+
+// What the cards on Approvals say about demand, with their warnings of risk.
+fn verdicts(manager: TestClient) -> List<Text> {
+  manager.open_tab("/approvals").texts(css(".request-card :is(.status, .alert)"))
+}
+
+test "a request is at risk only once its demand is entered, and while that needs the overdue unit"
+    with scenarios, test_tabs {
+  play(() => {
+    (manager, ivy, _) = set_up_team()
+    _ = break_down(ivy, "Pump A", 2)
+    move_clock(24h * 4)
+    _ = request_pinned(ivy, "Pump B", 31, 32)
+    expect verdicts(manager)
+      == ["This can't be approved. No demand has been entered for Thu 1 Apr 2027."]
+
+    set_demand(manager, 32, 32, 40)
+    expect verdicts(manager)
+      == ["Demand is met, with at least 10 m³ a day to spare.", "At risk: {pump_a_risk("Wed 31")}"]
+
+    set_demand(manager, 31, 31, 40)
+    expect verdicts(manager) == ["Demand is met, with at least 40 m³ a day to spare."]
+  })
+}
+
+test "an overrun puts a request at risk from the day after its expected last"
+    with scenarios, test_tabs {
+  play(() => {
+    (manager, ivy, _) = set_up_team()
+    job = request_pinned(ivy, "Pump A", 1, 2)
+    manager.send(approval(manager, job))
+    _ = (overrun(ivy, job, 3), request_pinned(ivy, "Pump B", 10, 10))
+    is_met = "Demand is met, with at least 10 m³ a day to spare."
+    move_clock(24h * 2)
+    expect verdicts(manager) == [is_met]
+    move_clock(24h)
+    expect verdicts(manager) == [is_met, "At risk: {pump_a_risk("Wed 10")}"]
   })
 }
 

@@ -7,7 +7,8 @@ import ../account { signed_in }
 import ../main { play }
 import ../people { invited }
 import ../scenes {
-  approved, break_down, follow_up, overrun, request, set_capacity, set_demand, set_up_team,
+  approved, break_down, follow_up, overrun, request, set_capacity, set_demand, set_up_plant,
+  set_up_team,
 }
 import ./helpers { figures, type_demand }
 
@@ -178,6 +179,21 @@ test "so does lowering a capacity, from today to the last day that can be planne
       == is_short
     expect tab.texts(css(".short-days a"))
       == if is_short { ["Service Pump A", "Service Pump B"] } else { [] }
+  })
+}
+
+test "the warning names three runs of short days, and says if there are more"
+    with scenarios, test_tabs {
+  play(() => {
+    manager = set_up_plant()
+    for day in [2, 4, 5, 7, 9] { set_demand(manager, day, day, 101) }
+    (tab, lead) = (manager.open_tab("/"), "The approved plan falls below demand on")
+    expect tab.is_visible("{lead} 2 Mar 2027, 4–5 Mar 2027, 7 Mar 2027 and later days too.")
+    expect figures(tab)[4] == "5"
+
+    set_demand(manager, 9, 9, 100)
+    tab.reload()
+    expect tab.is_visible("{lead} 2 Mar 2027, 4–5 Mar 2027 and 7 Mar 2027.")
   })
 }
 

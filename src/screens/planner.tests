@@ -4,7 +4,7 @@ import server/scenarios { becomes_true, wait }
 import ../../share/calendar { march_days }
 import ../main { play }
 import ../scenes {
-  approved, move, plan_of, request, set_capacity, set_demand, set_up_team, shutdown_of,
+  add_unit, approved, move, plan_of, request, set_capacity, set_demand, set_up_team, shutdown_of,
 }
 
 fn suggestions(tab: BrowserTab) -> List<Text> {
@@ -28,6 +28,21 @@ test "an engineer is offered another team's shadow first, and requests it"
     tab.type("Job", "New seals")
     tab.click("Request approval")
     expect tab.is_visible("Waiting") and tab.is_visible("Pump A · 10–12 Mar 2027")
+  })
+}
+
+test "a stage with a unit to spare is offered the first dates, at no cost"
+    with scenarios, test_tabs {
+  play(() => {
+    (manager, ivy, _) = set_up_team()
+    add_unit(manager, :intake, "Pump D", 40)
+    tab = ivy.open_tab("/new")
+    expect tab.texts(css(".chosen-unit")) == ["Pump A"] and tab.value("Days") == "3"
+    expect tab.texts(css(".suggestion > *")) == [
+      "2–4 Mar 2027", "Costs no water", "The stage has capacity to spare",
+      "5–7 Mar 2027", "Costs no water", "The stage has capacity to spare",
+      "8–10 Mar 2027", "Costs no water", "The stage has capacity to spare",
+    ]
   })
 }
 

@@ -175,6 +175,27 @@ test "the list warns of requests that don't fit together, and the later is left"
   })
 }
 
+test "of two requests for the same days, the one that was made first goes ahead"
+    with scenarios, test_tabs {
+  play(() => {
+    (manager, ivy, _) = set_up_team()
+    ids = [request_pinned(ivy, "Pump B", 3, 4), request_pinned(ivy, "Pump A", 3, 4)]
+    tab = open_list(manager, 2)
+    expect tab.texts(css("dialog li strong")) == ["Service Pump B", "Service Pump A"]
+    expect list_total(tab) == ["120 m³"]
+    expect tab.has_text(css("dialog .alert"), "These don't all fit together.")
+
+    tab.click("Approve all")
+    expect ids.map(id => shutdown_of(ivy, id).status) == [:approved, :requested]
+    expect list_message(tab) == [
+      "1 request was approved. 1 request was not:",
+      "Service Pump A",
+      "Pump A · 3–4 Mar 2027",
+      "It no longer fits. On Wed 3 Mar 2027, Intake would hold output to 40 m³, which is 30 m³ below demand.",
+    ]
+  })
+}
+
 test "the list stays as it is when its units are renamed and none of it is waiting"
     with scenarios, test_tabs {
   play(() => {

@@ -1,8 +1,8 @@
 // A shutdown's own screen, with its history.
 import test_tabs { css }
-import server/scenarios { becomes_true, wait }
+import server/scenarios { becomes_true, move_clock, wait }
 import ../main { play }
-import ../scenes { add_unit, approved, move, request, set_up_team, shutdown_of }
+import ../scenes { add_unit, approved, move, request, set_demand, set_up_team, shutdown_of }
 
 test "a shutdown shows its cost, its shelter and better dates" with scenarios, test_tabs {
   play(() => {
@@ -101,5 +101,40 @@ test "an engineer cancels one shutdown, and ends another early" with scenarios, 
     tab.click("Cancel the shutdown")
     tab.click("Cancel it")
     expect tab.is_visible("Canceled") and not tab.is_visible("Cancel the shutdown")
+  })
+}
+
+test "an approved job that falls short is warned of until it's done" with scenarios, test_tabs {
+  play(() => {
+    (manager, ivy, _) = set_up_team()
+    address = "/shutdowns/{approved(manager, ivy, "Pump A", 3, 4)}"
+    set_demand(manager, 4, 4, 90)
+    expect manager.open_tab(address).texts(css("main .alert")) == [
+      "On Thu 4 Mar 2027, Intake would hold output to 80 m³, which is 10 m³ below demand.",
+      "Better dates: 1–2 Mar 2027. Costs 40 m³.",
+    ]
+
+    move_clock(24h * 4)
+    tab = manager.open_tab(address)
+    expect tab.is_visible("Done") and tab.is_visible("Costs 40 m³")
+    expect tab.count(css("main .alert")) == 0
+  })
+}
+
+test "a request that nobody decides in time needs new dates, and can only be declined"
+    with scenarios, test_tabs {
+  play(() => {
+    (manager, ivy, _) = set_up_team()
+    id = request(ivy, "Pump A", 3, 4)
+    move_clock(24h * 3)
+    tab = manager.open_tab("/shutdowns/{id}")
+    expect tab.texts(css("main .alert")) == [
+      "Its start date went by without approval, so it needs new dates.",
+      "Better dates: 4–5 Mar 2027. Costs 40 m³.",
+    ]
+    expect tab.texts(css("main header button")) == ["Decline"]
+
+    tab.visit("/approvals")
+    expect tab.is_visible("No requests are waiting.")
   })
 }
