@@ -43,7 +43,7 @@ fn latest_figures(
 
 // `report` is what to say if it's saved.
 pub fn save(entry: List<DemandChange>, report: Str) {
-  tell.stop_for(unsent)
+  tell.stop_for(:unsent)
   @changed = report
   @unanswered.push(entry)
   send_oldest()
@@ -52,7 +52,7 @@ pub fn save(entry: List<DemandChange>, report: Str) {
 // For an entry that can't be sent. The manager sees this at once, so it goes with their next entry.
 pub fn refuse(reason: Str) {
   @changed = ""
-  tell(unsent, "Nothing was saved. {reason}")
+  tell(:unsent, "Nothing was saved. {reason}")
 }
 
 pub fn forget_report() { @changed = "" }
@@ -62,11 +62,11 @@ action send_oldest() {
 
   entry = copy @unanswered[0]
   days = listed(calendar.runs_of(entry.map(cell => cell.day)).map(run => span_text(run)))
-  tell.stop_for(days)
+  tell.stop_for(:sent(days))
   await Server.demand.change(entry) catch error {
     (@unanswered, @changed) = (without_oldest(@unanswered), "")
     fate = if error.kind is :uncertain { "The demand may not have been" } else { "Nothing was" }
-    tell(days, "{fate} saved for {days}. {error.message}")
+    tell(:sent(days), "{fate} saved for {days}. {error.message}")
     return
   }
 
@@ -86,13 +86,13 @@ fn without_oldest(entries: [List<DemandChange>]) -> List<List<DemandChange>> {
   rest
 }
 
-// Stands for the days of any entry that can't be sent.
-const unsent = ""
+// What a message is about: an entry that couldn't be sent, or one that was sent for these days.
+type Subject = unsent | sent(days: Text)
 
 // The manager may be typing further down when the server's refusal comes, so this stays until it's
 // dismissed or those days are sent again. Stet's own notice would go with the next entry.
-action tell(days: Text, message: Text) {
-  restart if running for days
+action tell(subject: Subject, message: Text) {
+  restart if running for subject
 
   _ = await toasts.show_with_button(message, "OK", kind: :error, duration: 0s)
 }

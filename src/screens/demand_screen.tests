@@ -31,6 +31,19 @@ test "the manager types one day's demand into the table" with scenarios, test_ta
   })
 }
 
+test "typing can pass through the figure that the cell showed" with scenarios, test_tabs {
+  play(() => {
+    manager = set_up_plant()
+    tab = manager.open_tab("/demand")
+    (next_key, figure) = each(("0", 700), ("Backspace", 7))
+    tab.click(demand_cell(2))
+    for key in ["7", "0"] { tab.press(key) }
+    expect tab.value(css("tbody input")) == "70"
+    for key in [next_key, "enter"] { tab.press(key) }
+    expect plan_of(manager).demand.get(march(2)) == figure
+  })
+}
+
 test "an engineer reads the demand, but can't enter it" with scenarios, test_tabs {
   play(() => {
     (_, (ivy, _)) = (set_up_plant(), invited("ivy", :intake_engineer))
