@@ -2,25 +2,28 @@
 import ./calendar { Day, Span }
 import ./cost { Quote }
 import ./model { Price }
+import ./obstacle { Obstacle }
 import ./output { Outage, Schedule }
 import ./plan { Plan }
 import ./shadow
 import ./shutdown { Job, Length, Shutdown }
 import ./stoppage { Stoppage }
-import ./wording
 
-// `problem` says why it couldn't be approved, and is empty if it could. `risk` says why it's at
-// risk from the overdue units, and is empty if it isn't. `shelter` has the approved
-// jobs and breakdowns whose shadow it's in, and `is_joint` says that they only cast it together.
-// `on_own_unit` has those that its unit is already stopped for. `saved` is what they all save it.
+// `shelter` has the approved jobs and breakdowns whose shadow it's in, and `is_joint` says that
+// they only cast it together. `on_own_unit` has those that its unit is already stopped for. `saved`
+// is what they all save it.
 pub data Appraisal {
   quote: Quote,
   saved: Int,
   shelter: List<Stoppage>,
   is_joint: Bool,
   on_own_unit: List<Stoppage>,
-  problem: Text,
-  risk: Text,
+  obstacle: Obstacle?,
+}
+
+// The obstacle, if it's one that even the job's own Approve button is refused for.
+pub fn Appraisal.refusal(self) -> Obstacle? {
+  if @obstacle is some(:at_risk(_, _)) { none } else { @obstacle }
 }
 
 // What an outage really costs, with the whole plan counted. The code looks at fewer days.
@@ -31,12 +34,12 @@ pub spec fn true_price(current: Plan, outage: Outage, own_id: Str) -> Price {
 // `own_id` is the job's, if it has been saved, so that it isn't taken to be in its own shadow.
 pub fn appraise(current: Plan, outage: Outage, own_id: Str) -> Appraisal {
   claim result.quote.price() == true_price(current, outage, own_id)
-  claim result.problem.is_empty() == (result.quote.verdict == :fits)
+  claim (result.refusal() is none) == (result.quote.verdict == :fits)
   claim result.saved == model.saving(current.whole(own_id), outage.unit_id, outage.days)
 
   spec is_safe =
     model.is_safe(current.whole(own_id), outage.days, some(outage.unit_id), current.overdue_units())
-  claim result.risk.is_empty() == (result.quote.verdict != :fits or is_safe)
+  claim (result.obstacle is some(:at_risk(_, _))) == (result.quote.verdict == :fits and not is_safe)
 
   // No job is said to be in no shadow, if the overview would shade one of its days.
   claim every day in outage.days.first..=outage.days.last {
@@ -71,12 +74,11 @@ pub fn appraise(current: Plan, outage: Outage, own_id: Str) -> Appraisal {
   stopped = others.with_outage(outage)
   prove model.meets_demand(stopped, outage.days, none)
     == model.meets_demand(others, outage.days, some(outage.unit_id))
-  problem = wording.demand_problem(stopped, outage.days)
   overdue = current.overdue_units()
-  risk = wording.overdue_risk(stopped, outage.days, overdue)
+  in_the_way = obstacle.find(stopped, outage.days, overdue)
   proof model.same_safety_once_added(others, stopped, outage, overdue)
   proof model.same_safety(others, current.whole(own_id), outage.days, some(outage.unit_id), overdue)
-  Appraisal { quote, saved, shelter, is_joint, on_own_unit, problem, risk }
+  Appraisal { quote, saved, shelter, is_joint, on_own_unit, obstacle: in_the_way }
 }
 
 // The other stages' stoppages that share a day on which the outage costs less than usual, although

@@ -3,6 +3,7 @@ import ./calendar { date_of, march, march_days }
 import ./plant { Volume }
 import ./samples { always, small_plant, job, plan_with }
 import ./shutdown { Status }
+import ./wording
 
 fn ids(shutdowns: [Shutdown]) -> List<Text> { shutdowns.map(it => it.id) }
 
@@ -208,7 +209,8 @@ fn Booking.broken(self, id: Str) -> Breakdown {
 fn summary(found: Appraisal) -> Text {
   named =
     [found.shelter, found.on_own_unit].map(list => list.map(it => Text(it.id())).sorted().join(" "))
-  "{found.quote.loss}, {found.saved}, {found.is_joint}, {named.join(" / ")}, {found.problem}"
+  problem = found.obstacle.map(it => wording.obstacle_text(it)) else ""
+  "{found.quote.loss}, {found.saved}, {found.is_joint}, {named.join(" / ")}, {problem}"
 }
 
 test "a breakdown is priced and named just as an approved job on its days would be" (

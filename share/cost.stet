@@ -3,7 +3,8 @@ import ./calendar { Day, Span }
 import ./model { Price }
 import ./output { Outage, Schedule }
 
-// Whether a shutdown could be approved.
+// How some dates stand against demand, which is all that ranking and labeling them needs. An
+// approval is decided in obstacle.stet.
 pub type Verdict = fits | demand_unknown | short
 
 // `loss` is the additional water that's lost over all the days.

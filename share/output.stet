@@ -87,22 +87,6 @@ pub fn Schedule.least_spare(self, days: Span) -> Int? {
   days.days().filter_map(day => @demand.get(day).map(wanted => @output(day) - wanted)).min()
 }
 
-// Whether demand has been entered for all these days, and is met on each.
-pub fn Schedule.meets_demand(self, days: Span) -> Bool {
-  // Nobody goes without water: every stage can pass all that's wanted, on every one of the days.
-  claim result == every day in days.first..=days.last {
-    @demand.get(day) is some(wanted) and every stage: Stage { @capacity(stage, day) >= wanted }
-  }
-
-  claim result == model.meets_demand(self, days, none)
-
-  for day in days.first..=days.last {
-    if not @demand.has(day) or @shortfall(day) > 0 { return false }
-  }
-
-  true
-}
-
 // What a day's output would be if nothing were shut down.
 pub fn Schedule.full_output(self, day: Day) -> Int {
   claim result == model.output(model.untouched(self), day, none)

@@ -23,12 +23,3 @@ test "a stage with no units makes nothing" {
   schedule.units.retain(unit => unit.stage != :filtering)
   expect schedule.output(march(1)) == 0
 }
-
-test "demand is met by exactly enough, and not by one less, or if it's unknown" {
-  var schedule = small_plant([outage("train 1", 1, 3)])
-  schedule.demand[march(3)] = 75
-  expect schedule.meets_demand(march_days(1, 3))
-  schedule.demand[march(3)] = 76
-  expect not schedule.meets_demand(march_days(1, 3)) and schedule.shortfall(march(3)) == 1
-  expect not schedule.meets_demand(march_days(31, 32))
-}

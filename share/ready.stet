@@ -3,10 +3,10 @@ import ./appraisal { Appraisal }
 import ./calendar { Day, Span }
 import ./cost { Quote }
 import ./model
+import ./obstacle { Obstacle }
 import ./output { Outage, Schedule }
 import ./plan { Plan }
 import ./shutdown { Shutdown }
-import ./wording
 
 // What a request's card says. The search for better dates is slow, so the card and the list of
 // ready requests share one of these.
@@ -33,13 +33,11 @@ pub fn review(current: Plan, request: Shutdown) -> Review {
   }
 }
 
-pub fn Review.is_ready(self) -> Bool {
-  @found.problem.is_empty() and @found.risk.is_empty() and @better is none
-}
+pub fn Review.is_ready(self) -> Bool { @found.obstacle is none and @better is none }
 
-// `loss` is the additional water that some outages lose together. `problem` says why they couldn't
-// all be approved in one go, which counts the overdue units as down, and is empty if they could.
-pub data Together { loss: Int, problem: Text }
+// `loss` is the additional water that some outages lose together. `obstacle` is why they couldn't
+// all be approved in one go. It's only a risk if none of them has a worse one.
+pub data Together { loss: Int, obstacle: Obstacle? }
 
 pub fn together(current: Plan, outages: [Outage]) -> Together {
   spec whole = current.whole("")
@@ -48,7 +46,7 @@ pub fn together(current: Plan, outages: [Outage]) -> Together {
     if has_added(whole, outages, with_all) {
       result.loss == range_list(span.first, span.last + 1)
           .sum(day => model.output(whole, day, none) - model.output(with_all, day, none))
-        and result.problem.is_empty() == every it in outages {
+        and (result.obstacle is none) == every it in outages {
           model.meets_demand(with_all, it.days, none)
             and model.is_safe(with_all, it.days, none, current.overdue_units())
         }
@@ -91,13 +89,10 @@ pub fn together(current: Plan, outages: [Outage]) -> Together {
     model.same_safety(after, with_all, it.days, none, overdue)
   }
 
-  problems = outages.map(it => wording.demand_problem(after, it.days))
-  risks = outages.map(it => wording.overdue_risk(after, it.days, overdue))
+  obstacles = outages.filter_map(it => obstacle.find(after, it.days, overdue))
   Together {
     loss: days.days().sum(day => before.output(day) - after.output(day)),
-    problem: problems.first_where(it => not it.is_empty())
-      else risks.first_where(it => not it.is_empty())
-      else "",
+    obstacle: obstacles.min_by(it => it is :at_risk(_, _)),
   }
 }
 

@@ -1,4 +1,6 @@
-import ./calendar { march }
+import ./breakdown { Breakdown }
+import ./calendar { march, march_days }
+import ./obstacle { ShortDay }
 import ./samples { small_plant, outage, job, plan_with }
 
 test "a request is ready unless it's short, has no demand yet or has better dates" {
@@ -15,11 +17,30 @@ test "a request is ready unless it's short, has no demand yet or has better date
 test "a short day between the outages is no problem of theirs, and a clash is" {
   current = plan_with([job("train 2", 5, 5, :approved)])
   expect together(current, [outage("pump a", 7, 8), outage("pump b", 3, 4)])
-    == Together { loss: 80, problem: "" }
+    == Together { loss: 80, obstacle: none }
   expect together(current, [outage("pump a", 7, 8), outage("pump b", 8, 9)]) == Together {
     loss: 100,
-    problem: "On Mon 8 Mar 2027, Intake would hold output to 40 m³, which is 30 m³ below demand.",
+    obstacle: :short(ShortDay { day: march(8), stages: [:intake], output: 40, missing: 30 }),
   }
+}
+
+test "the obstacle that's named is the first that isn't just a risk, or else the first risk" {
+  var current = plan_with([], today: 5)
+  current.breakdowns.push(Breakdown {
+    id: "leak",
+    stage: :intake,
+    unit_id: "pump a",
+    account: "Leak",
+    overrun_of: none,
+    days: march_days(1, 2),
+    standing: :open,
+    revision: 0,
+  })
+
+  risky = [outage("pump b", 9, 9), outage("pump c", 7, 7)].list()
+  expect together(current, risky).obstacle is some(:at_risk(_, short)) and short.day == march(9)
+  worse = risky + [outage("bank 1", 32, 32), outage("train 2", 6, 6)]
+  expect together(current, worse).obstacle == :no_demand(march(32))
 }
 
 type UnitNumber = Int where 0 <= it < 7
@@ -42,5 +63,5 @@ test "outages lose together what they'd cost if they were approved one after ano
     current.shutdowns.push(planned)
   }
 
-  expect (found.loss, found.problem.is_empty()) == (loss, all_fit)
+  expect (found.loss, found.obstacle is none) == (loss, all_fit)
 }

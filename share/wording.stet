@@ -1,8 +1,7 @@
-// How amounts, dates and lists are written, on the page and in the server's refusals.
+// How amounts, dates, lists and obstacles are written, on the page and in the server's refusals.
 import time
 import ./calendar { Day, Span, date_of }
-import ./model
-import ./output { Schedule }
+import ./obstacle { Obstacle, ShortDay }
 import ./plant { Stage }
 
 pub const weekday_names: [Str; 7] = ["Mon", "Tue", "Wed", "Thu", "Fri", "Sat", "Sun"]
@@ -39,32 +38,18 @@ pub fn listed(names: [Text]) -> Text {
 
 pub fn stages_text(stages: [Stage]) -> Text { listed(stages.map(stage => Text(stage.label))) }
 
-// Says why a schedule doesn't meet demand on these days, or is empty if it does.
-pub fn demand_problem(schedule: Schedule, days: Span) -> Text {
-  claim result.is_empty() == model.meets_demand(schedule, days, none)
-
-  if days.days().first_where(day => schedule.shortfall(day) > 0) is some(day) {
-    stages = stages_text(schedule.limiting_stages(day))
-    (output, missing) = (water(schedule.output(day)), water(schedule.shortfall(day)))
-    return "On {day_text(day)}, {stages} would hold output to {output}, which is {missing} below demand."
+pub fn obstacle_text(found: Obstacle) -> Text {
+  match found {
+    :short(short) => shortage_text(short)
+    :no_demand(day) => "No demand has been entered for {day_text(day)}."
+    :at_risk(names, short) => {
+      (are, they_stay) = if names.size == 1 { ("is", "it stays") } else { ("are", "they stay") }
+      "{listed(names)} {are} overdue, and demand won't be met if {they_stay} down. {shortage_text(short)}"
+    }
   }
-
-  unknown = days.days().first_where(day => not schedule.demand.has(day)) else return ""
-  "No demand has been entered for {day_text(unknown)}."
 }
 
-// Says why these days are at risk, or is empty if they aren't. They are if they meet demand, but
-// wouldn't if the `overdue` units stayed down.
-pub fn overdue_risk(schedule: Schedule, days: Span, overdue: [Text]) -> Text {
-  claim result.is_empty()
-    == (not model.meets_demand(schedule, days, none)
-      or model.is_safe(schedule, days, none, overdue))
-
-  if overdue.is_empty() or not schedule.meets_demand(days) { return "" }
-  problem = demand_problem(schedule.with_down(overdue, days), days)
-  if problem.is_empty() { return "" }
-
-  names = schedule.units.filter(unit => overdue.has(unit.id)).map(unit => Text(unit.name))
-  (are, they_stay) = if names.size == 1 { ("is", "it stays") } else { ("are", "they stay") }
-  "{listed(names)} {are} overdue, and demand won't be met if {they_stay} down. {problem}"
+fn shortage_text(short: ShortDay) -> Text {
+  ShortDay { day, stages, output, missing } = short
+  "On {day_text(day)}, {stages_text(stages)} would hold output to {water(output)}, which is {water(missing)} below demand."
 }

@@ -5,6 +5,7 @@ import ../share/appraisal
 import ../share/calendar { Day, Span }
 import ../share/cost
 import ../share/model
+import ../share/obstacle
 import ../share/output { Outage, Schedule }
 import ../share/plan { Plan }
 import ../share/plant { Stage }
@@ -18,6 +19,8 @@ import ./listing
 import ./overview
 import ./shutdowns
 import ./state { SavedShutdown, State }
+
+const start_has_gone_by = "Its start date has gone by, so its engineer has to move it first."
 
 // `loss` is the cost that the manager was shown. Another team's move can change that, even though
 // this shutdown is as it was.
@@ -77,15 +80,13 @@ pub fn grant(edit db: State, edit tx: Tx, id: Str, saved: SavedShutdown) {
   }
 
   (days, today) = (saved.job.days(), calendar.day_at(tx.now))
-  if days.first < today {
-    fail calls.invalid("Its start date has gone by, so its engineer has to move it first.")
-  }
+  if days.first < today { fail calls.invalid(start_has_gone_by) }
 
   history.save(edit db, edit tx, id, SavedShutdown { ..saved, status: :approved }, :approved)
   schedule = db.schedule(today)
   proof approval_adds_outage(old db, db, schedule, id, saved.job, today)
-  if not schedule.meets_demand(days) {
-    fail calls.invalid("This can't be approved. {wording.demand_problem(schedule, days)}")
+  if obstacle.unmet_demand(schedule, days) is some(found) {
+    fail calls.invalid("This can't be approved. {wording.obstacle_text(found)}")
   }
 }
 
@@ -222,13 +223,14 @@ fn approve_or_leave(
     return :left("It has changed since the list was opened.")
   }
 
-  if outage.days.first < calendar.day_at(tx.now) {
-    return :left("Its start date has gone by, so its engineer has to move it first.")
-  }
+  if outage.days.first < calendar.day_at(tx.now) { return :left(start_has_gone_by) }
 
   stopped = so_far.with_outage(outage)
   proof model.same_safety_once_added(so_far, stopped, outage, overdue)
-  if misfit(stopped, outage.days, overdue) is some(reason) { return :left(reason) }
+  if obstacle.find(stopped, outage.days, overdue) is some(found) {
+    lead = if found is :at_risk(_, _) { "It's at risk." } else { "It no longer fits." }
+    return :left("{lead} {wording.obstacle_text(found)}")
+  }
 
   loss = cost.quote(before, outage).loss
   if loss > request.loss { return :left("It would now cost {wording.water(loss)}.") }
@@ -239,17 +241,6 @@ fn approve_or_leave(
   proof listing.keeps_safety(so_far, outage, stopped, overdue)
   so_far = stopped
   :approved
-}
-
-// Why a list can't approve a job on these days, given the schedule with that job in it.
-fn misfit(stopped: Schedule, days: Span, overdue: [Text]) -> Text? {
-  claim (result is none)
-    == (model.meets_demand(stopped, days, none) and model.is_safe(stopped, days, none, overdue))
-
-  problem = wording.demand_problem(stopped, days)
-  if not problem.is_empty() { return "It no longer fits. {problem}" }
-  risk = wording.overdue_risk(stopped, days, overdue)
-  if risk.is_empty() { none } else { "It's at risk. {risk}" }
 }
 
 // Declines a request, or withdraws an approval.

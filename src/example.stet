@@ -2,6 +2,7 @@
 import calls
 import server/backend { Tx }
 import ../share/calendar { Day, date_of, horizon }
+import ../share/obstacle
 import ../share/plant { Stage, Volume }
 import ../share/shutdown { Job, Length }
 import ./access
@@ -47,7 +48,7 @@ export mutation load(edit db: State, edit tx: Tx) {
   // Each approval was checked as it was made. This shows the prover that no later one spoiled it.
   schedule = db.schedule(today)
   for saved in db.shutdowns.all().values() {
-    if saved.status == :approved and not schedule.meets_demand(saved.job.days()) {
+    if saved.status == :approved and obstacle.unmet_demand(schedule, saved.job.days()) is not none {
       panic("the example's approved jobs meet its demand")
     }
   }

@@ -6,6 +6,7 @@ import server/store
 import ../share/breakdown { Account, Breakdown, Standing, Step }
 import ../share/calendar { Day, Span, horizon }
 import ../share/model
+import ../share/obstacle
 import ../share/output { Schedule }
 import ../share/plant { Capacities, Stage, Unit, UnitName, Volume }
 import ../share/roles { Role }
@@ -383,7 +384,7 @@ pub State is saved_state.Stored {
     demand_is_met = shutdowns.all_changes(before.shutdowns, (_, was, now) => {
       saved = now else return true
       not rules.is_new_approval(was, saved, today)
-        or after.schedule(today).meets_demand(saved.job.days())
+        or obstacle.unmet_demand(after.schedule(today), saved.job.days()) is none
     })
 
     kept_demand_met = tx.keeps_rule("no approval leaves output below demand", demand_is_met)

@@ -2,7 +2,7 @@
 import ../../share/appraisal
 import ../../share/plan { Plan }
 import ../../share/ready { Review }
-import ../../share/wording { water }
+import ../../share/wording { obstacle_text, water }
 import ../../src/overview
 import ./decisions { ManagerButtons }
 import ./job_parts {
@@ -47,15 +47,15 @@ view Request(current: Plan, review: Review) {
     </div>
     <div class="stack">
       <CostLine found={found}/>
-      if current.approved(@outage.days).with_outage(@outage).least_spare(@outage.days)
-            is some(spare)
-          and found.problem.is_empty() {
-        <p class="status {if found.risk.is_empty() { "success" } else { "warning" }}">
+      if found.refusal() is some(refusal) {
+        <p class="alert danger">"This can't be approved. {obstacle_text(refusal)}"</p>
+      } else {
+        spare = current.approved(@outage.days).with_outage(@outage).least_spare(@outage.days)
+          else panic("a job that can be approved has a demand on each day")
+        <p class="status {if found.obstacle is none { "success" } else { "warning" }}">
           "Demand is met, with at least {water(spare)} a day to spare."
         </p>
         <RiskWarning found={found}/>
-      } else {
-        <p class="alert danger">"This can't be approved. {found.problem}"</p>
       }
       if better is some(offered) {
         <p class="status primary">{better_text(offered)}</p>
@@ -72,7 +72,7 @@ view Request(current: Plan, review: Review) {
     </div>
     <div class="row">
       if current.role is :manager {
-        <ManagerButtons planned={request} quote={found.quote} today={current.today}/>
+        <ManagerButtons planned={request} found={found} today={current.today}/>
       }
     </div>
   </article>

@@ -4,25 +4,25 @@ import calls { Seen }
 import icons { Icon }
 import widgets/dialog
 import widgets/toasts
+import ../../share/appraisal { Appraisal }
 import ../../share/calendar { Day }
-import ../../share/cost { Quote }
 import ../../share/shutdown { Shutdown }
 import ../../src/approvals
 import ../../src/shutdowns
 
-pub view ManagerButtons(planned: Shutdown, quote: Quote, today: Day) {
+pub view ManagerButtons(planned: Shutdown, found: Appraisal, today: Day) {
   live decision = calls.deciding_on(planned)
   live verb = if planned.status is :approved { "Withdraw approval" } else { "Decline" }
   var is_declining = false
 
   // The cost changes as the manager watches, and they may have read it when it was lowest. Sending
   // that stops a press after a rise, and not after a fall, which their own approvals often cause.
-  var lowest_loss = quote.loss
+  var lowest_loss = found.quote.loss
 
   task follow_cost {
-    restart on quote.loss
+    restart on found.quote.loss
 
-    @lowest_loss = min(@lowest_loss, quote.loss)
+    @lowest_loss = min(@lowest_loss, found.quote.loss)
   }
 
   if planned.can_change(today) and planned.status is not :declined {
@@ -34,11 +34,11 @@ pub view ManagerButtons(planned: Shutdown, quote: Quote, today: Day) {
     <button
       class="primary"
       aria-label="Approve: {planned.job.title}"
-      disabled={quote.verdict is not :fits}
+      disabled={found.refusal() is not none}
       on.click={
         agreed_loss = @lowest_loss
         // The refusal names the new cost, so the next press agrees to it.
-        @lowest_loss = quote.loss
+        @lowest_loss = found.quote.loss
         // allow(unchecked-edit): `deciding_on` would stop a press after a fall too.
         await Server.approvals.approve(@decision.seen, Seen.of(agreed_loss))
         toasts.show("“{planned.job.title}” is approved.", kind: :success)

@@ -7,7 +7,7 @@ import ../../share/plan { Plan }
 import ../../share/plant { Unit }
 import ../../share/shutdown { Phase, Shutdown }
 import ../../share/stoppage { Stoppage }
-import ../../share/wording { span_text, water }
+import ../../share/wording { obstacle_text, span_text, water }
 
 pub view PhaseBadge(phase: Phase) { <span class="badge {phase.tone}">{phase.label}</span> }
 
@@ -64,7 +64,9 @@ pub view CostLine(found: Appraisal) {
 
 // This draws nothing unless the job depends on an overdue unit's coming back.
 pub view RiskWarning(found: Appraisal) {
-  if not found.risk.is_empty() { <p class="alert warning risk">"At risk: {found.risk}"</p> }
+  if found.obstacle is some(risk) and risk is :at_risk(_, _) {
+    <p class="alert warning risk">"At risk: {obstacle_text(risk)}"</p>
+  }
 }
 
 pub view Shelter(current: Plan, found: Appraisal) {

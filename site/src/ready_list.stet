@@ -4,7 +4,7 @@ import widgets/dialog
 import ../../share/plan { Plan }
 import ../../share/plant { Stage }
 import ../../share/ready { Listed, Outcome, Review, Together }
-import ../../share/wording { span_text, water }
+import ../../share/wording { obstacle_text, span_text, water }
 import ../../src/approvals
 
 data Row { title: Text, stage: Stage, unit: Text, listed: Listed }
@@ -74,9 +74,9 @@ pub view ApproveReady(current: Plan, reviews: [Review], on.report: Report) {
         <p class="together">
           "Additional water lost together: " <strong>{water(shown.together.loss)}</strong>
         </p>
-        if not shown.together.problem.is_empty() {
+        if shown.together.obstacle is some(found) {
           <p class="alert warning">
-            "These don't all fit together. {shown.together.problem} They're approved in this order, and any that no longer fits is left waiting."
+            "These don't all fit together. {obstacle_text(found)} They're approved in this order, and any that no longer fits is left waiting."
           </p>
         }
         <footer>

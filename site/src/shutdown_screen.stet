@@ -1,10 +1,10 @@
 // One shutdown: what it costs, which jobs it depends on, and what has happened to it.
 import widgets/relative_time { RelativeTime }
-import ../../share/appraisal
+import ../../share/appraisal { Appraisal }
 import ../../share/calendar { date_of }
 import ../../share/plan { Plan }
 import ../../share/shutdown { Shutdown }
-import ../../share/wording { day_text, span_text }
+import ../../share/wording { day_text, obstacle_text, span_text }
 import ../../src/history { Entry }
 import ../../src/overview
 import ./breakdown_forms { OverrunButton }
@@ -20,13 +20,14 @@ view ShutdownScreen(id: Text) at "/shutdowns/{id}" in Shell {
   live entries = await Server.history.of_shutdown(id)
 
   if @current.shutdown(id) is some(planned) {
-    <Heading current={@current} planned={planned}/>
+    found = appraisal.appraise(@current, planned.job.outage(), planned.id)
+    <Heading current={@current} planned={planned} found={found}/>
     <div class="with-aside">
       <div class="stack">
         if planned.status is :canceled {
           <p class="empty">"This shutdown was canceled, so it has no effect on output."</p>
         } else {
-          <Effect current={@current} planned={planned}/>
+          <Effect current={@current} planned={planned} found={found}/>
         }
       </div>
       <div class="stack">
@@ -39,7 +40,7 @@ view ShutdownScreen(id: Text) at "/shutdowns/{id}" in Shell {
   }
 }
 
-view Heading(current: Plan, planned: Shutdown) {
+view Heading(current: Plan, planned: Shutdown, found: Appraisal) {
   <title>{planned.job.title}</title>
   <header>
     <hgroup>
@@ -52,8 +53,7 @@ view Heading(current: Plan, planned: Shutdown) {
     </hgroup>
     <div class="row">
       if current.role is :manager {
-        quote = appraisal.quote_for(current, planned)
-        <ManagerButtons planned={planned} quote={quote} today={current.today}/>
+        <ManagerButtons planned={planned} found={found} today={current.today}/>
       } else if current.role.stage() == planned.stage {
         <OverrunButton current={current} planned={planned}/>
         <EngineerButtons planned={planned} today={current.today}/>
@@ -62,18 +62,17 @@ view Heading(current: Plan, planned: Shutdown) {
   </header>
 }
 
-view Effect(current: Plan, planned: Shutdown) {
+view Effect(current: Plan, planned: Shutdown, found: Appraisal) {
   live outage = planned.job.outage()
-  live found = appraisal.appraise(current, @outage, planned.id)
   live phase = planned.phase(current.today)
 
   if @phase is :lapsed {
     <p class="alert danger">"Its start date went by without approval, so it needs new dates."</p>
-  } else if not @found.problem.is_empty() and @phase is not :done {
+  } else if found.refusal() is some(refusal) and @phase is not :done {
     lead = if planned.status is :approved { "" } else { "This can't be approved. " }
-    <p class="alert danger">"{lead}{@found.problem}"</p>
+    <p class="alert danger">"{lead}{obstacle_text(refusal)}"</p>
   }
-  if @phase is :waiting { <RiskWarning found={@found}/> }
+  if @phase is :waiting { <RiskWarning found={found}/> }
   if appraisal.better_dates(current, planned) is some(better) {
     <div class="alert primary better">
       <span>{better_text(better)}</span>
@@ -88,7 +87,7 @@ view Effect(current: Plan, planned: Shutdown) {
     </div>
   }
   <div class="card stack">
-    <CostLine found={@found}/>
+    <CostLine found={found}/>
     <JobChart
       current={current}
       outage={@outage}
@@ -96,8 +95,8 @@ view Effect(current: Plan, planned: Shutdown) {
       shown={weeks_around(@outage.days)}
     />
     <div class="columns">
-      <Shelter current={current} found={@found}/>
-      <AlreadyStopped current={current} found={@found}/>
+      <Shelter current={current} found={found}/>
+      <AlreadyStopped current={current} found={found}/>
       <RelatedJobs
         current={current}
         heading="Its shadow shelters"

@@ -6,7 +6,7 @@ import ../../../share/output { Outage }
 import ../../../share/plan { Plan }
 import ../../../share/shadow
 import ../../../share/shutdown { Job }
-import ../../../share/wording { span_text }
+import ../../../share/wording { obstacle_text, span_text }
 import ../job_chart { JobChart }
 import ../job_parts { AlreadyStopped, CostLine, RelatedJobs, RiskWarning, Shelter, UnitField }
 import ../layout { Field }
@@ -134,8 +134,10 @@ view Outcome(current: Plan, outage: Outage, own_id: Str) {
     <Shelter current={current} found={@found}/>
   }
   <AlreadyStopped current={current} found={@found}/>
-  if not @found.problem.is_empty() {
-    <p class="alert warning">"As things stand, these dates can't be approved. {@found.problem}"</p>
+  if @found.refusal() is some(refusal) {
+    <p class="alert warning">
+      "As things stand, these dates can't be approved. {obstacle_text(refusal)}"
+    </p>
   }
   <RiskWarning found={@found}/>
   <RelatedJobs
