@@ -27,12 +27,12 @@ pub fn Appraisal.refusal(self) -> Obstacle? {
 }
 
 // What an outage really costs, with the whole plan counted. The code looks at fewer days.
-pub spec fn true_price(current: Plan, outage: Outage, own_id: Str) -> Price {
+pub spec fn true_price(current: Plan, outage: Outage, own_id: Text?) -> Price {
   model.price(current.whole(own_id), outage.unit_id, outage.days)
 }
 
 // `own_id` is the job's, if it has been saved, so that it isn't taken to be in its own shadow.
-pub fn appraise(current: Plan, outage: Outage, own_id: Str) -> Appraisal {
+pub fn appraise(current: Plan, outage: Outage, own_id: Text?) -> Appraisal {
   claim result.quote.price() == true_price(current, outage, own_id)
   claim (result.refusal() is none) == (result.quote.verdict == :fits)
   claim result.saved == model.saving(current.whole(own_id), outage.unit_id, outage.days)
@@ -48,7 +48,7 @@ pub fn appraise(current: Plan, outage: Outage, own_id: Str) -> Appraisal {
     model.shaded_day_saves(current.whole(own_id), outage.unit_id, outage.days, day)
   }
 
-  others = current.approved(outage.days, except: own_id)
+  others = current.schedule(outage.days, except: own_id)
   proof model.same_price(others, current.whole(own_id), outage.days, outage.unit_id, outage.days)
   quote = cost.quote(others, outage)
   alone = shadow.loss_alone(others, outage)
@@ -104,7 +104,7 @@ pub fn quote_for(current: Plan, planned: Shutdown) -> Quote {
   claim result.price() == true_price(current, planned.job.outage(), planned.id)
 
   outage = planned.job.outage()
-  others = current.approved(outage.days, except: planned.id)
+  others = current.schedule(outage.days, except: planned.id)
   proof model.same_price(
     others,
     current.whole(planned.id),
@@ -115,8 +115,8 @@ pub fn quote_for(current: Plan, planned: Shutdown) -> Quote {
   cost.quote(others, outage)
 }
 
-// Enough of a job to look for its dates. `own_id` is empty for a new job.
-pub data Search { own_id: Text, unit_id: Text, length: Length, window: Span }
+// Enough of a job to look for its dates. `own_id` is none for a new job.
+pub data Search { own_id: Text?, unit_id: Text, length: Length, window: Span }
 
 pub spec fn Search.price_at(self, current: Plan, first: Day) -> Price {
   model.price(current.whole(@own_id), @unit_id, Span { first, last: first + @length - 1 })
@@ -127,7 +127,7 @@ pub fn Search.quotes(self, current: Plan) -> List<Quote> {
   claim result.size == max(0, @window.length() - @length + 1)
   claim every i, offered in result { offered.price() == @price_at(current, @window.first + i) }
 
-  others = current.approved(@window, except: @own_id)
+  others = current.schedule(@window, except: @own_id)
   quotes = cost.quotes_in(others, @unit_id, @length, @window)
   prove every i, offered in quotes { offered.price() == @price_at(current, @window.first + i) } by {
     model.same_price(others, current.whole(@own_id), @window, @unit_id, offered.days)
@@ -186,15 +186,15 @@ fn dearer_after(current: Plan, changed: Shutdown, jobs: [Shutdown]) -> List<Shut
 
 // The waiting requests that this outage couldn't be approved beside, though each fits by itself.
 // The job's old dates don't count against either, since a move gives them up.
-pub fn rivals(current: Plan, outage: Outage, own_id: Str) -> List<Shutdown> {
-  others = current.approved(outage.days, except: own_id)
+pub fn rivals(current: Plan, outage: Outage, own_id: Text?) -> List<Shutdown> {
+  others = current.schedule(outage.days, except: own_id)
   if cost.quote(others, outage).verdict == :short { return [] }
   current.waiting().filter(other => {
     rival = other.job.outage()
     other.id != own_id
       and rival.days.overlaps(outage.days)
       and cost.quote(others.with_outage(rival), outage).verdict == :short
-      and cost.quote(current.approved(rival.days, except: own_id), rival).verdict != :short
+      and cost.quote(current.schedule(rival.days, except: own_id), rival).verdict != :short
   })
 }
 

@@ -61,7 +61,11 @@ fn plan_with_small_pumps(shutdowns: List<Shutdown>) -> Plan {
 }
 
 fn loss_beside(others: List<Shutdown>, own: Shutdown, days: Span) -> Int {
-  appraise(plan_with_small_pumps(others), Outage { unit_id: own.job.unit_id, days }, "").quote.loss
+  appraise(
+    plan_with_small_pumps(others),
+    Outage { unit_id: own.job.unit_id, days },
+    none,
+  ).quote.loss
 }
 
 test "a saving names the jobs that each cast its shadow, or else all that do so together" (
@@ -173,7 +177,7 @@ test "a search counts a shadow that began before its window, and not the job's o
   current = plan_with([job("train 1", 1, 4, :approved), job("pump a", 6, 7, :approved)])
   search = Search { own_id: "pump a", unit_id: "pump a", length: 2, window: march_days(4, 7) }
   expect search.quotes(current).map(it => it.loss) == [20, 40, 40]
-  expect Search { ..search, own_id: "" }.quotes(current).map(it => it.loss) == [20, 20, 0]
+  expect Search { ..search, own_id: none }.quotes(current).map(it => it.loss) == [20, 20, 0]
 }
 
 test "a joint shadow leaves out the job itself, requests, and work on days that are no cheaper" {
@@ -230,5 +234,5 @@ test "a breakdown is priced and named just as an approved job on its days would 
   }
 
   outage = own.saved("own").job.outage()
-  expect summary(appraise(mixed, outage, "")) == summary(appraise(as_jobs, outage, ""))
+  expect summary(appraise(mixed, outage, none)) == summary(appraise(as_jobs, outage, none))
 }

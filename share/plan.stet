@@ -64,7 +64,7 @@ pub spec fn Plan.has_breakdowns_of(self, schedule: Schedule, days: Span) -> Bool
 // The breakdowns and everything that has been approved, on any day, apart from the shutdown whose
 // id is `except`. The claims about the page's figures go by this, and the server's schedule is
 // proved to match it.
-pub spec fn Plan.whole(self, except: Str) -> Schedule {
+pub spec fn Plan.whole(self, except: Text?) -> Schedule {
   // A request, a job that was declined or canceled, and the job's own old dates cast no shadow.
   claim every day: Day {
     every unit_id: Text {
@@ -80,9 +80,8 @@ pub spec fn Plan.whole(self, except: Str) -> Schedule {
   Schedule { units: @units, outages: counted.map(it => it.job.outage()) + broken, demand: @demand }
 }
 
-// The breakdowns and the schedule that has been approved, apart from the shutdown whose id is
-// `except`. It's only right for these days, which keeps it small.
-pub fn Plan.approved(self, days: Span, except: Str = "") -> Schedule {
+// The same as `whole`, but only right for these days, which keeps it small.
+pub fn Plan.schedule(self, days: Span, except: Text? = none) -> Schedule {
   claim model.agree(result, @whole(except), days)
   claim @has_breakdowns_of(result, days)
 
@@ -169,12 +168,12 @@ pub fn Plan.with_requests(self, days: Span) -> Schedule {
   claim every day in days.first..=days.last {
     result.demand.get(day) == @demand.get(day) and every unit_id: Text {
       model.is_down(result, unit_id, day)
-        == (model.is_down(@whole(""), unit_id, day)
+        == (model.is_down(@whole(none), unit_id, day)
           or any it in @waiting() { it.job.stops(unit_id, day) })
     }
   }
 
-  approved = @approved(days)
+  counted = @schedule(days)
   asked = @waiting().filter(it => it.job.days().overlaps(days)).map(it => it.job.outage())
   prove every day in days.first..=days.last {
     every it in @waiting() {
@@ -182,5 +181,5 @@ pub fn Plan.with_requests(self, days: Span) -> Schedule {
     }
   }
 
-  Schedule { ..approved, outages: approved.outages + asked }
+  Schedule { ..counted, outages: counted.outages + asked }
 }

@@ -40,7 +40,7 @@ pub fn Review.is_ready(self) -> Bool { @found.obstacle is none and @better is no
 pub data Together { loss: Int, obstacle: Obstacle? }
 
 pub fn together(current: Plan, outages: [Outage]) -> Together {
-  spec whole = current.whole("")
+  spec whole = current.whole(none)
   spec span = span_of(outages, current.today)
   claim every with_all: Schedule {
     if has_added(whole, outages, with_all) {
@@ -54,7 +54,7 @@ pub fn together(current: Plan, outages: [Outage]) -> Together {
   }
 
   days = span_of(outages, current.today)
-  before = current.approved(days)
+  before = current.schedule(days)
   after = Schedule { ..before, outages: before.outages + outages }
   prove every day in days.first..=days.last {
     model.output(before, day, none) == model.output(whole, day, none)

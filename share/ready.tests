@@ -57,7 +57,7 @@ test "outages lose together what they'd cost if they were approved one after ano
 
   var loss = 0, all_fit = true
   for planned in jobs {
-    quote = appraisal.appraise(current, planned.job.outage(), "").quote
+    quote = appraisal.appraise(current, planned.job.outage(), none).quote
     loss += quote.loss
     all_fit = all_fit and quote.verdict == :fits
     current.shutdowns.push(planned)

@@ -128,16 +128,16 @@ pub fn shortages(current: Plan) -> List<Span> {
   claim every day: Day {
     (any run in result { run.first <= day <= run.last })
       == (current.today <= day <= current.today + horizon
-        and not model.is_blank(current.whole(""), day)
-        and model.is_short(current.whole(""), day, none))
+        and not model.is_blank(current.whole(none), day)
+        and model.is_short(current.whole(none), day, none))
   }
 
   ahead = Span { first: current.today, last: current.today + horizon }
-  schedule = current.approved(ahead)
+  schedule = current.schedule(ahead)
   prove every day in ahead.first..=ahead.last {
-    model.is_short(schedule, day, none) == model.is_short(current.whole(""), day, none)
+    model.is_short(schedule, day, none) == model.is_short(current.whole(none), day, none)
   } by {
-    model.same_output(schedule, current.whole(""), ahead, day, none)
+    model.same_output(schedule, current.whole(none), ahead, day, none)
   }
 
   calendar.runs_of(short_days(schedule, ahead))
@@ -148,17 +148,17 @@ pub fn shortages_with(current: Plan, outage: Outage) -> List<Span> {
   claim every day: Day {
     (any run in result { run.first <= day <= run.last })
       == (outage.days.has(day)
-        and not model.is_blank(current.whole(""), day)
-        and model.is_short(current.whole(""), day, some(outage.unit_id)))
+        and not model.is_blank(current.whole(none), day)
+        and model.is_short(current.whole(none), day, some(outage.unit_id)))
   }
 
-  others = current.approved(outage.days)
+  others = current.schedule(outage.days)
   schedule = others.with_outage(outage)
   prove every day in outage.days.first..=outage.days.last {
     model.is_short(schedule, day, none)
-      == model.is_short(current.whole(""), day, some(outage.unit_id))
+      == model.is_short(current.whole(none), day, some(outage.unit_id))
   } by {
-    model.same_output(others, current.whole(""), outage.days, day, some(outage.unit_id))
+    model.same_output(others, current.whole(none), outage.days, day, some(outage.unit_id))
   }
 
   calendar.runs_of(short_days(schedule, outage.days))

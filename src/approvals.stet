@@ -82,7 +82,13 @@ pub fn grant(edit db: State, edit tx: Tx, id: Str, saved: SavedShutdown) {
   (days, today) = (saved.job.days(), calendar.day_at(tx.now))
   if days.first < today { fail calls.invalid(start_has_gone_by) }
 
-  history.save(edit db, edit tx, id, SavedShutdown { ..saved, status: :approved }, :approved)
+  history.save_shutdown(
+    edit db,
+    edit tx,
+    id,
+    SavedShutdown { ..saved, status: :approved },
+    :approved,
+  )
   schedule = db.schedule(today)
   proof approval_adds_outage(old db, db, schedule, id, saved.job, today)
   if obstacle.unmet_demand(schedule, days) is some(found) {
@@ -236,7 +242,7 @@ fn approve_or_leave(
   if loss > request.loss { return :left("It would now cost {wording.water(loss)}.") }
 
   approved = SavedShutdown { ..saved, status: :approved }
-  history.save(edit db, edit tx, request.id, approved, :approved)
+  history.save_shutdown(edit db, edit tx, request.id, approved, :approved)
   proof listing.keeps_verdicts(so_far, outage, stopped)
   proof listing.keeps_safety(so_far, outage, stopped, overdue)
   so_far = stopped
@@ -262,7 +268,14 @@ export mutation decline(edit db: State, edit tx: Tx, seen: Seen<Shutdown>, reaso
 
   seen.check_unchanged(saved.with_id(id))
   deed: Deed = if saved.status == :approved { :withdrawn } else { :declined }
-  history.save(edit db, edit tx, id, SavedShutdown { ..saved, status: :declined }, deed, reason)
+  history.save_shutdown(
+    edit db,
+    edit tx,
+    id,
+    SavedShutdown { ..saved, status: :declined },
+    deed,
+    reason,
+  )
 }
 
 // So judging the schedule after an approval is the same as pricing the job before it.

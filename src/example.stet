@@ -39,7 +39,7 @@ export mutation load(edit db: State, edit tx: Tx) {
   for example in ExampleJob.all {
     invariant only_adds_jobs(bare, db, old tx)
     invariant (tx.user_id, tx.role, tx.now) == (old tx.user_id, old tx.role, old tx.now)
-    invariant history.records_changes(old db, db)
+    invariant history.records_shutdown_changes(old db, db)
     invariant if (old db).is_valid() { db.is_valid() }
 
     add_job(edit db, edit tx, example)
@@ -119,7 +119,7 @@ spec fn only_adds_jobs(before: State, after: State, tx: Tx) -> Bool {
 fn add_job(edit db: State, edit tx: Tx, example: ExampleJob) {
   claim (tx.user_id, tx.role, tx.now) == (old tx.user_id, old tx.role, old tx.now)
   claim only_adds_jobs(old db, db, old tx)
-  claim history.records_changes(old db, db)
+  claim history.records_shutdown_changes(old db, db)
   claim if (old db).is_valid() { db.is_valid() }
 
   today = calendar.day_at(tx.now)
@@ -134,6 +134,6 @@ fn add_job(edit db: State, edit tx: Tx, example: ExampleJob) {
 
   unit = db.present_unit(job.unit_id) else panic("the example's jobs are on its units")
   saved = SavedShutdown { stage: unit.stage, job }
-  id = history.add(edit db, edit tx, saved)
+  id = history.add_shutdown(edit db, edit tx, saved)
   if example.is_approved { approvals.grant(edit db, edit tx, id, saved) }
 }

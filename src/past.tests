@@ -300,7 +300,7 @@ test "whatever is done to the units or befalls them, each day's figures come fro
     current = plan_of(manager)
     for at, plain in days {
       (day, span) = (march(at + 1), march_days(at + 1, at + 1))
-      schedule = current.approved(march_days(1, 31))
+      schedule = current.schedule(march_days(1, 31))
       expect schedule.output(day) == plain.output()
       expect schedule.limiting_stages(day)
         == Stage.all.filter(it => plain.passes(it) == plain.output())
@@ -311,7 +311,7 @@ test "whatever is done to the units or befalls them, each day's figures come fro
         == plain.without_jobs().output() - plain.output()
       for index, unit in plain.units {
         unit_id = current.units.first_where(it => it.name == unit.name)?.id else panic("it's gone")
-        found = appraisal.appraise(current, Outage { unit_id, days: span }, "")
+        found = appraisal.appraise(current, Outage { unit_id, days: span }, none)
         expect found.quote.loss == plain.loss(index)
         expect found.saved == max(0, plain.restarted().loss(index) - plain.loss(index))
       }

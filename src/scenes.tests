@@ -78,7 +78,7 @@ pub fn plan_of(person: TestClient) -> Plan { person.send(Server.overview.current
 // The output on each of these days of March, by the plan that the server sends.
 pub fn planned_outputs(person: TestClient, first: Int, last: Int) -> List<Int> {
   days = march_days(first, last)
-  schedule = plan_of(person).approved(days)
+  schedule = plan_of(person).schedule(days)
   days.days().map(day => schedule.output(day))
 }
 
@@ -128,7 +128,7 @@ pub fn revise(engineer: TestClient, id: Str, changed: fn(Job) -> Job) {
 // The call that approves a shutdown, as this person sees it now.
 pub fn approval(person: TestClient, id: Str) -> ExportCall<()> {
   seen = shutdown_of(person, id)
-  schedule = plan_of(person).approved(seen.job.days())
+  schedule = plan_of(person).schedule(seen.job.days())
   Server.approvals.approve(Seen.of(seen), Seen.of(cost.quote(schedule, seen.job.outage()).loss))
 }
 
@@ -137,7 +137,7 @@ pub fn list_approval(person: TestClient, ids: [Text]) -> ExportCall<List<Outcome
   current = plan_of(person)
   Server.approvals.approve_listed(ids.map(id => {
     seen = current.shutdown(id) else panic("it isn't in the plan")
-    Listed.of(seen, cost.quote(current.approved(seen.job.days()), seen.job.outage()).loss)
+    Listed.of(seen, cost.quote(current.schedule(seen.job.days()), seen.job.outage()).loss)
   }))
 }
 

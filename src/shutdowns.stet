@@ -32,7 +32,7 @@ export mutation request(edit db: State, edit tx: Tx, job: Job) -> Text {
 
   unit = access.unit_to_stop(db, tx, job.unit_id)
   check_dates(job, calendar.day_at(tx.now))
-  history.add(edit db, edit tx, SavedShutdown { stage: unit.stage, job })
+  history.add_shutdown(edit db, edit tx, SavedShutdown { stage: unit.stage, job })
 }
 
 // `status` is the one that the engineer saw, so they can't give up an approval without knowing.
@@ -74,7 +74,13 @@ export mutation revise(
 
   deed = revision_kind(saved, job) else return job
   new_status: Status = if deed == :edited { saved.status } else { :requested }
-  history.save(edit db, edit tx, id, SavedShutdown { ..saved, job, status: new_status }, deed)
+  history.save_shutdown(
+    edit db,
+    edit tx,
+    id,
+    SavedShutdown { ..saved, job, status: new_status },
+    deed,
+  )
   job
 }
 
@@ -96,7 +102,13 @@ export mutation cancel(edit db: State, edit tx: Tx, seen: Seen<Shutdown>) {
   saved = access.own_shutdown(db, tx, id)
   check_can_change(saved.with_id(id), calendar.day_at(tx.now))
   seen.check_unchanged(saved.with_id(id))
-  history.save(edit db, edit tx, id, SavedShutdown { ..saved, status: :canceled }, :canceled)
+  history.save_shutdown(
+    edit db,
+    edit tx,
+    id,
+    SavedShutdown { ..saved, status: :canceled },
+    :canceled,
+  )
 }
 
 // Makes today the last day. That can only add to output, so the approval stands.
@@ -121,7 +133,7 @@ export mutation end_early(edit db: State, edit tx: Tx, seen: Seen<Shutdown>) {
   }
 
   job = Job { ..saved.job, length: today - saved.job.days().first + 1 }
-  history.save(edit db, edit tx, id, SavedShutdown { ..saved, job }, :ended_early)
+  history.save_shutdown(edit db, edit tx, id, SavedShutdown { ..saved, job }, :ended_early)
 }
 
 pub fn check_can_change(current: Shutdown, today: Day) {

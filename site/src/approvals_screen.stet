@@ -50,7 +50,7 @@ view Request(current: Plan, review: Review) {
       if found.refusal() is some(refusal) {
         <p class="alert danger">"This can't be approved. {obstacle_text(refusal)}"</p>
       } else {
-        spare = current.approved(@outage.days).with_outage(@outage).least_spare(@outage.days)
+        spare = current.schedule(@outage.days).with_outage(@outage).least_spare(@outage.days)
           else panic("a job that can be approved has a demand on each day")
         <p class="status {if found.obstacle is none { "success" } else { "warning" }}">
           "Demand is met, with at least {water(spare)} a day to spare."

@@ -3,7 +3,7 @@ import widgets/relative_time { RelativeTime }
 import ../../share/breakdown { Breakdown }
 import ../../share/plan { Plan }
 import ../../share/wording { day_text, span_text }
-import ../../src/history { StepEntry }
+import ../../src/history { BreakdownEntry }
 import ../../src/overview
 import ./breakdown_forms { FollowUpButtons }
 import ./job_parts { ConditionBadge, RelatedJobs }
@@ -75,7 +75,7 @@ view Details(current: Plan, broken: Breakdown) {
   </article>
 }
 
-view History(entries: [StepEntry]) {
+view History(entries: [BreakdownEntry]) {
   <article class="card stack">
     <h2>"History"</h2>
     <ol class="history">

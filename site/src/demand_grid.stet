@@ -151,7 +151,7 @@ expect read_volume(each("", "1,5", "2.5", "-1", "10,000,001")) is none
 
 fn day_rows(current: Plan, on_their_way: Map<Day, Volume>) -> List<DayRow> {
   days = Span { first: current.today, last: current.today + horizon }
-  schedule = current.approved(days)
+  schedule = current.schedule(days)
   days.days().map(day => {
     (wanted, entered) = (schedule.demand.get(day), on_their_way.get(day))
     shown = if entered is none { wanted } else { entered }

@@ -6,13 +6,13 @@ import ./timeline/chart { ChartLegend, OutputChart }
 import ./timeline/frame { Timeline }
 
 // `own_id` is the job's, if it has been saved. `on.pick` hears of a day that's clicked.
-pub view JobChart(current: Plan, outage: Outage, own_id: Str, shown: Span, on.pick: Day) {
-  live others = current.approved(shown, except: own_id)
+pub view JobChart(current: Plan, outage: Outage, own_id: Text?, shown: Span, on.pick: Day) {
+  live others = current.schedule(shown, except: own_id)
   var focused: Day? = none
 
   <Timeline shown={shown} today={current.today} marked={outage.days}>
     <OutputChart
-      approved={@others}
+      counted={@others}
       proposed={@others.with_outage(outage)}
       shown={shown}
       picked={@focused else outage.days.first}

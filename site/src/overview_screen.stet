@@ -29,12 +29,12 @@ view OverviewScreen(
     @current.today + @offset.clamp(-10 * horizon, horizon),
     if @is_quarter { 91 } else { 42 },
   )
-  live approved = @current.approved(@shown)
-  live proposed = if @with_requests { @current.with_requests(@shown) } else { @approved }
+  live counted = @current.schedule(@shown)
+  live proposed = if @with_requests { @current.with_requests(@shown) } else { @counted }
   var clicked: Day? = none
   live picked = if @clicked is some(day) and @shown.has(day) { day } else { @shown.first }
 
-  if @approved.is_blank(@current.today) {
+  if @counted.is_blank(@current.today) {
     <div class="empty">
       <Icon name={icons.droplets}/>
       <h1>"The plant has no units yet"</h1>
@@ -74,14 +74,14 @@ view OverviewScreen(
       </div>
       <Timeline shown={@shown} today={@current.today} marked={Span.starting(@picked, 1)}>
         <OutputChart
-          approved={@approved}
+          counted={@counted}
           proposed={@proposed}
           shown={@shown}
           picked={@picked}
           on.pick={@clicked = value}
         />
         for stage in Stage.all key stage {
-          <StageLanes current={@current} approved={@approved} stage={stage} shown={@shown}/>
+          <StageLanes current={@current} counted={@counted} stage={stage} shown={@shown}/>
         }
       </Timeline>
       <ChartLegend added={if @with_requests { "Lost to waiting requests" } else { none }}>
@@ -120,7 +120,7 @@ view Period(edit offset: Int, edit is_quarter: Bool) {
 }
 
 view Figures(current: Plan, schedule: Schedule, shown: Span) {
-  live now = current.approved(Span.starting(current.today, 1))
+  live now = current.schedule(Span.starting(current.today, 1))
   live short = shadow.short_days(schedule, shown).size
   live unknown = shown.days().count(day => day >= current.today and not schedule.demand.has(day))
   live period = "in these {shown.length() / 7} weeks"

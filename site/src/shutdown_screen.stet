@@ -5,7 +5,7 @@ import ../../share/calendar { date_of }
 import ../../share/plan { Plan }
 import ../../share/shutdown { Shutdown }
 import ../../share/wording { day_text, obstacle_text, span_text }
-import ../../src/history { Entry }
+import ../../src/history { ShutdownEntry }
 import ../../src/overview
 import ./breakdown_forms { OverrunButton }
 import ./decisions { EngineerButtons, ManagerButtons }
@@ -130,7 +130,7 @@ view Details(planned: Shutdown) {
   </article>
 }
 
-view History(entries: [Entry]) {
+view History(entries: [ShutdownEntry]) {
   <article class="card stack">
     <h2>"History"</h2>
     <ol class="history">

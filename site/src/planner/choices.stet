@@ -11,7 +11,7 @@ import ../job_parts { cost_text }
 pub view Suggestions(
   current: Plan,
   unit_id: Str,
-  own_id: Str,
+  own_id: Text?,
   quotes: [Quote],
   start: Day?,
   on.pick: Day,
@@ -42,7 +42,7 @@ pub view Suggestions(
   </div>
 }
 
-fn reason(current: Plan, outage: Outage, own_id: Str) -> Text {
+fn reason(current: Plan, outage: Outage, own_id: Text?) -> Text {
   found = appraisal.appraise(current, outage, own_id)
   if found.is_joint {
     has_breakdown = found.shelter.any(it => it is :breakdown(_))

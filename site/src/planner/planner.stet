@@ -12,8 +12,8 @@ import ../job_parts { AlreadyStopped, CostLine, RelatedJobs, RiskWarning, Shelte
 import ../layout { Field }
 import ./choices { CostCalendar, Suggestions }
 
-// `own_id` is empty for a new job. `children` is the end of the form, with its buttons.
-pub view Planner(current: Plan, own_id: Str, edit draft: Draft<Job>, children: view()) {
+// `own_id` is none for a new job. `children` is the end of the form, with its buttons.
+pub view Planner(current: Plan, own_id: Text?, edit draft: Draft<Job>, children: view()) {
   live search = search_in(@draft, own_id, current.today)
   live chosen = chosen_days(@draft, @search)
 
@@ -48,7 +48,7 @@ pub view Planner(current: Plan, own_id: Str, edit draft: Draft<Job>, children: v
 }
 
 // The window is cut down to the days that can be planned, since a date can be half typed.
-fn search_in(draft: Draft<Job>, own_id: Str, today: Day) -> Search? {
+fn search_in(draft: Draft<Job>, own_id: Text?, today: Day) -> Search? {
   (unit_id, length) = (try draft.unit_id.value(), try draft.length.value())
   window = try shutdown.open_window(try draft.earliest.value(), try draft.deadline.value(), today)
   if window.length() < length { none } else { Search { own_id, unit_id, length, window } }
@@ -102,7 +102,7 @@ view Choices(current: Plan, search: Search, chosen: Span?, on.pick: Day) {
     <h2>"Water lost, in m³, for each start date"</h2>
     <CostCalendar
       quotes={@quotes}
-      usual={shadow.loss_alone(current.approved(@outage.days), @outage)}
+      usual={shadow.loss_alone(current.schedule(@outage.days), @outage)}
       chosen={chosen}
       on.pick={on.pick(value)}
     />
@@ -122,7 +122,7 @@ view Choices(current: Plan, search: Search, chosen: Span?, on.pick: Day) {
   }
 }
 
-view Outcome(current: Plan, outage: Outage, own_id: Str) {
+view Outcome(current: Plan, outage: Outage, own_id: Text?) {
   live found = appraisal.appraise(current, outage, own_id)
 
   <h2>{span_text(outage.days)}</h2>

@@ -42,7 +42,7 @@ view NewForm(current: Plan, unit: Unit, start: time.Date?, length: Length) {
       router.push("/shutdowns/{id}")
     }
   >
-    <Planner current={current} own_id="" draft={edit @draft}>
+    <Planner current={current} own_id={none} draft={edit @draft}>
       <button class="primary">"Request approval"</button>
     </Planner>
   </form>
@@ -54,7 +54,7 @@ fn suggest(edit draft: Draft<Job>, current: Plan, unit: Unit, start: time.Date?,
   wanted = start.map(date => date.day_number().clamp(current.today, last_day))
   first = min(current.today + 1, wanted else last_day)
   window = Span { first, last: min(last_day, max(first + 55, (wanted else first) + length - 1)) }
-  best = Search { own_id: "", unit_id: unit.id, length, window }.best(current)
+  best = Search { own_id: none, unit_id: unit.id, length, window }.best(current)
 
   draft.unit_id.set(unit.id)
   draft.length.set(length)

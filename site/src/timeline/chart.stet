@@ -7,33 +7,33 @@ import ./frame { Lane, Stretch }
 import ./scale { Axis }
 
 // `full` is the output with every unit working, `broken` with only the breakdowns counted, and
-// `approved` without whatever is only proposed.
+// `counted` without whatever is only proposed.
 data Point {
   day: Day,
   full: Int,
   broken: Int,
-  approved: Int,
+  counted: Int,
   output: Int,
   demand: Int?,
   limiting: List<Stage>,
 }
 
-// `proposed` is `approved` with more outages, or else the same. The chart shows what those add.
+// `proposed` is `counted` with more outages, or else the same. The chart shows what those add.
 pub view OutputChart(
-  approved: Schedule,
+  counted: Schedule,
   proposed: Schedule,
   shown: Span,
   picked: Day,
   on.pick: Day,
 ) {
-  live only_breakdowns = approved.only_breakdowns()
+  live only_breakdowns = counted.only_breakdowns()
 
   // Blank days have no point. They all come before the others.
-  live points = shown.days().filter(day => not approved.is_blank(day)).map(day => Point {
+  live points = shown.days().filter(day => not counted.is_blank(day)).map(day => Point {
     day,
-    full: approved.full_output(day),
+    full: counted.full_output(day),
     broken: @only_breakdowns.output(day),
-    approved: approved.output(day),
+    counted: counted.output(day),
     output: proposed.output(day),
     demand: proposed.demand.get(day).map(volume => Int(volume)),
     limiting: proposed.limiting_stages(day),
@@ -81,8 +81,8 @@ view Plot(points: [Point], axis: Axis, shown: Span) {
     for i, point in points key i {
       x = @left + i
       <Gap class="broken" x={x} high={point.full} low={point.broken} axis={axis}/>
-      <Gap class="lost" x={x} high={point.broken} low={point.approved} axis={axis}/>
-      <Gap class="added" x={x} high={point.approved} low={point.output} axis={axis}/>
+      <Gap class="lost" x={x} high={point.broken} low={point.counted} axis={axis}/>
+      <Gap class="added" x={x} high={point.counted} low={point.output} axis={axis}/>
       <Gap class="short" x={x} high={point.demand else 0} low={point.output} axis={axis}/>
     }
     <path class="output-line" d={@output_line}/>

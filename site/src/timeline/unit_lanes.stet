@@ -10,19 +10,19 @@ import ../../../share/stoppage { Stoppage }
 import ../../../share/wording { span_text, water }
 import ./frame { Lane, Stretch }
 
-pub view StageLanes(current: Plan, approved: Schedule, stage: Stage, shown: Span) {
+pub view StageLanes(current: Plan, counted: Schedule, stage: Stage, shown: Span) {
   <div class={stage.name}>
     <h3 class="stage-name">{stage.label}</h3>
     for unit in current.present_units() if unit.stage == stage {
-      <UnitLane current={current} approved={approved} unit={unit} shown={shown}/>
+      <UnitLane current={current} counted={counted} unit={unit} shown={shown}/>
     }
   </div>
 }
 
-view UnitLane(current: Plan, approved: Schedule, unit: Unit, shown: Span) {
+view UnitLane(current: Plan, counted: Schedule, unit: Unit, shown: Span) {
   live rows = stack_up(stoppages_on(current, unit, shown), current.today)
   live shadows =
-    shown.since(current.today).map(ahead => shadow.shadows_for(approved, unit.id, ahead))
+    shown.since(current.today).map(ahead => shadow.shadows_for(counted, unit.id, ahead))
 
   <Lane
     label={unit.name}
