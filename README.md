@@ -91,7 +91,7 @@ The figures are proved against the plain sums in share/model.stet. They count ev
 
 ## Finding your way
 - share/ has the sums, which the server and the page both use. Start with output.stet and cost.stet. model.stet says what they should come to.
-- src/ is the server. state.stet has the saved data and its rules, past.stet proves that those keep past days as they were, listing.stet says what approving a list has to come to, and access.stet says who may do what. The tests of the screens are here too, since they run against the real server.
+- src/ is the server. state.stet has the saved data and its rules, past.stet proves that those keep past days as they were, approve_listed_spec.stet says what approving a list has to come to, and access.stet says who may do what. The tests of the screens are here too, since they run against the real server.
 - site/ is the page, which starts in site/src/app.stet.
 
 The page uses Stet's look, data table and grid, dialogs, menus, toasts and tooltips. Stet has no chart, so the timeline and the calendar are drawn here. These parts were left out:

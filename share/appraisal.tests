@@ -202,7 +202,7 @@ fn Booking.broken(self, id: Str) -> Breakdown {
     id,
     stage,
     unit_id: details.unit_id,
-    account: "Leak",
+    description: "Leak",
     overrun_of: none,
     days: details.days(),
     standing: if @is_approved { :open } else { :taken_back },

@@ -1,9 +1,11 @@
 // A breakdown is a unit that really is down, whatever was planned. It needs nobody's approval.
+import json { Json }
 import ./calendar { Day, Span }
 import ./output { Outage }
 import ./plant { Stage }
 
-pub type Account = Text
+// What happened to a unit, in its engineer's words.
+pub type Description = Text
   where not it.is_blank() and it.char_count() <= 80, "Say what happened, in up to 80 characters."
 
 pub type Standing = open | back_in_service | taken_back
@@ -15,12 +17,14 @@ pub data Breakdown {
   key id: Text,
   stage: Stage,
   unit_id: Text,
-  account: Account,
+  description: Description,
   overrun_of: Text?,
   days: Span,
   standing: Standing,
   revision: Int,
 }
+
+pub Breakdown is Json { description as "account" }
 
 // Whether this has a unit down on a day, as things stand today.
 pub spec fn Breakdown.stops(self, unit_id: Str, day: Day, today: Day) -> Bool {

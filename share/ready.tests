@@ -30,7 +30,7 @@ test "the obstacle that's named is the first that isn't just a risk, or else the
     id: "leak",
     stage: :intake,
     unit_id: "pump a",
-    account: "Leak",
+    description: "Leak",
     overrun_of: none,
     days: march_days(1, 2),
     standing: :open,

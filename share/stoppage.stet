@@ -17,7 +17,7 @@ pub fn Stoppage.id(self) -> Str {
 pub fn Stoppage.title(self) -> Str {
   match self {
     :job(planned) => planned.job.title
-    :breakdown(broken) => broken.account
+    :breakdown(broken) => broken.description
   }
 }
 

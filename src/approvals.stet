@@ -14,8 +14,8 @@ import ../share/roles
 import ../share/shutdown { Deed, Job, Reason, Shutdown }
 import ../share/wording
 import ./access
+import ./approve_listed_spec as list_spec
 import ./history
-import ./listing
 import ./overview
 import ./shutdowns
 import ./state { SavedShutdown, State }
@@ -100,10 +100,10 @@ pub fn grant(edit db: State, edit tx: Tx, id: Str, saved: SavedShutdown) {
 export mutation approve_listed(edit db: State, edit tx: Tx, listed: List<Listed>) -> List<Outcome> {
   claim succeeds == (roles.with_rank(old tx.role) == :manager)
   claim if succeeds {
-    result.size == listed.size and listing.is_account(old db, db, listed, result)
+    result.size == listed.size and list_spec.is_true_reply(old db, db, listed, result)
   }
 
-  claim listing.only_approves(old db, db, old tx)
+  claim list_spec.only_approves(old db, db, old tx)
 
   // Once the whole list is in, none that was approved would have a short day if the overdue units
   // stayed down.
@@ -125,14 +125,14 @@ export mutation approve_listed(edit db: State, edit tx: Tx, listed: List<Listed>
     every shown: Plan {
       if overview.is_up_to_date(shown, old db, calendar.day_at(old tx.now)) {
         every i, request in listed {
-          stands = listing.is_waiting_as(old db, request, calendar.day_at(old tx.now))
+          stands = list_spec.is_waiting_as(old db, request, calendar.day_at(old tx.now))
             and appraisal.true_price(shown, request.outage, request.id).loss <= request.loss
           if result[i] == :approved {
             stands
           } else if stands and db.shutdowns.row(request.id)?.status != :approved {
             every after: Schedule {
               if db.is_scheduled_as(after, calendar.day_at(old tx.now)) {
-                not listing.fits_safely(after, request.outage, overdue_before)
+                not list_spec.fits_safely(after, request.outage, overdue_before)
               }
             }
           }
@@ -146,7 +146,7 @@ export mutation approve_listed(edit db: State, edit tx: Tx, listed: List<Listed>
   (before, overdue) = (db.schedule(today), db.overdue_units(today))
   prove every shown: Plan {
     every request in listed {
-      if overview.is_up_to_date(shown, db, today) and listing.is_waiting_as(db, request, today) {
+      if overview.is_up_to_date(shown, db, today) and list_spec.is_waiting_as(db, request, today) {
         appraisal.true_price(shown, request.outage, request.id)
           == model.price(before, request.outage.unit_id, request.outage.days)
       }
@@ -161,22 +161,22 @@ export mutation approve_listed(edit db: State, edit tx: Tx, listed: List<Listed>
   for done, request in listed {
     invariant (tx.user_id, tx.role, tx.now) == (old tx.user_id, old tx.role, old tx.now)
     invariant outcomes.size == done and db.is_scheduled_as(so_far, today)
-    invariant listing.only_approves(old db, db, old tx)
-    invariant listing.is_account(old db, db, listed, outcomes)
+    invariant list_spec.only_approves(old db, db, old tx)
+    invariant list_spec.is_true_reply(old db, db, listed, outcomes)
     invariant every i in 0..done {
       if outcomes[i] == :approved {
-        listing.stands(old db, before, listed[i], today)
+        list_spec.stands(old db, before, listed[i], today)
           and model.meets_demand(so_far, listed[i].outage.days, none)
           and model.is_safe(so_far, listed[i].outage.days, none, overdue)
-      } else if listing.stands(db, before, listed[i], today) {
-        not listing.fits_safely(so_far, listed[i].outage, overdue)
+      } else if list_spec.stands(db, before, listed[i], today) {
+        not list_spec.fits_safely(so_far, listed[i].outage, overdue)
       }
     }
 
     outcomes.push(approve_or_leave(edit db, edit tx, before, edit so_far, overdue, request))
   }
 
-  proof listing.any_schedule_will_do(db, so_far, today, overdue)
+  proof list_spec.any_schedule_will_do(db, so_far, today, overdue)
   outcomes
 }
 
@@ -193,11 +193,11 @@ fn approve_or_leave(
   proved require db.is_scheduled_as(so_far, calendar.day_at(tx.now))
   claim db.is_scheduled_as(so_far, calendar.day_at(old tx.now))
   claim (tx.user_id, tx.role, tx.now) == (old tx.user_id, old tx.role, old tx.now)
-  claim listing.only_approves(old db, db, old tx)
+  claim list_spec.only_approves(old db, db, old tx)
   claim db.shutdowns.differs_only_at(old db.shutdowns, request.id)
   claim (result == :approved)
-    == (listing.stands(old db, before, request, calendar.day_at(old tx.now))
-      and listing.fits_safely(old so_far, request.outage, overdue))
+    == (list_spec.stands(old db, before, request, calendar.day_at(old tx.now))
+      and list_spec.fits_safely(old so_far, request.outage, overdue))
   claim if result == :approved {
     db.shutdowns.row(request.id)?.status == :approved
       and model.meets_demand(so_far, request.outage.days, none)
@@ -216,8 +216,8 @@ fn approve_or_leave(
   }
 
   claim every other: Outage {
-    if listing.fits_safely(so_far, other, overdue) {
-      listing.fits_safely(old so_far, other, overdue)
+    if list_spec.fits_safely(so_far, other, overdue) {
+      list_spec.fits_safely(old so_far, other, overdue)
     }
   }
 
@@ -243,8 +243,8 @@ fn approve_or_leave(
 
   approved = SavedShutdown { ..saved, status: :approved }
   history.save_shutdown(edit db, edit tx, request.id, approved, :approved)
-  proof listing.keeps_verdicts(so_far, outage, stopped)
-  proof listing.keeps_safety(so_far, outage, stopped, overdue)
+  proof list_spec.keeps_verdicts(so_far, outage, stopped)
+  proof list_spec.keeps_safety(so_far, outage, stopped, overdue)
   so_far = stopped
   :approved
 }

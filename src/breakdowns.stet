@@ -3,7 +3,7 @@
 import calls { Seen }
 import time
 import server/backend { Tx }
-import ../share/breakdown { Account, Breakdown, Standing }
+import ../share/breakdown { Description, Breakdown, Standing }
 import ../share/calendar { Day, Span, horizon }
 import ../share/roles
 import ../share/shutdown { Shutdown }
@@ -31,11 +31,18 @@ spec fn may_follow_up(db: State, tx: Tx, seen: Breakdown) -> Bool {
     and roles.with_rank(tx.role).stage() == seen.stage
 }
 
-spec fn is_reported(db: State, id: Str, unit_id: Str, account: Str, first: Day, last: Day) -> Bool {
+spec fn is_reported(
+  db: State,
+  id: Str,
+  unit_id: Str,
+  description: Str,
+  first: Day,
+  last: Day,
+) -> Bool {
   db.breakdowns.row(id) is some(saved)
     and saved.standing == :open
     and saved.unit_id == unit_id
-    and saved.account == account
+    and saved.description == description
     and (saved.days.first, saved.days.last) == (first, last)
 }
 
@@ -49,11 +56,12 @@ spec fn changes_only(before: State, after: State, id: Text) -> Bool {
     and identical(after.shutdowns, before.shutdowns)
 }
 
+// `account` is the name that callers send the description by.
 export mutation report(
   edit db: State,
   edit tx: Tx,
   unit_id: Text,
-  account: Account,
+  account: Description,
   expected_last: time.Date,
 ) -> Text {
   spec first = calendar.day_at(old tx.now)
@@ -66,7 +74,7 @@ export mutation report(
   unit = access.unit_to_report(db, tx, unit_id)
   today = calendar.day_at(tx.now)
   days = expected_days(today, expected_last, today)
-  add(edit db, edit tx, SavedBreakdown { stage: unit.stage, unit_id, account, days })
+  add(edit db, edit tx, SavedBreakdown { stage: unit.stage, unit_id, description: account, days })
 }
 
 // It starts the day after the job's last, and stands whatever later happens to the job.
@@ -74,7 +82,7 @@ export mutation report_overrun(
   edit db: State,
   edit tx: Tx,
   seen: Seen<Shutdown>,
-  account: Account,
+  account: Description,
   expected_last: time.Date,
 ) -> Text {
   spec job = seen.value.job
@@ -103,7 +111,7 @@ export mutation report_overrun(
   add(edit db, edit tx, SavedBreakdown {
     stage: unit.stage,
     unit_id,
-    account,
+    description: account,
     overrun_of: job_id,
     days,
   })

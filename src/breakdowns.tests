@@ -11,6 +11,7 @@ import ./scenes {
   plan_of, planned_outputs, remove_unit, request, set_up_team, shutdown_of, unit_named,
 }
 import ./units
+import ./overview
 
 test "a report counts at once, even below demand, and approvals stand" with scenarios {
   play(() => {
@@ -77,16 +78,25 @@ test "a report needs a last day from today to the horizon, and a unit takes only
   })
 }
 
-test "an account can't be blank, or over 80 characters" with scenarios {
+test "a description can't be blank, or over 80 characters" with scenarios {
   play(() => {
     (_, ivy, _) = set_up_team()
-    (account, is_valid) =
+    (description, is_valid) =
       each(("", false), ("  ", false), ("é".repeat(81)[..], false), ("é".repeat(80)[..], true))
     unit_id = unit_named(ivy, "Pump A").id
-    body = `{"unit_id":"` + unit_id + `","account":"` + account + `","expected_last":"2027-03-03"}`
+    body =
+      `{"unit_id":"` + unit_id + `","account":"` + description + `","expected_last":"2027-03-03"}`
     reply = ivy.post("/_calls/breakdowns/report", body)
     expect reply.contains("Say what happened") == not is_valid
     expect plan_of(ivy).breakdowns.size == if is_valid { 1 } else { 0 }
+  })
+}
+
+test "a description is sent to the page as `account`" with scenarios {
+  play(() => {
+    (_, ivy, _) = set_up_team()
+    _ = break_down(ivy, "Pump A", 3)
+    expect ivy.post_call(Server.overview.current()).contains(`"account":"Pump A tripped"`)
   })
 }
 

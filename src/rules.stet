@@ -96,7 +96,7 @@ pub fn keeps_past_capacities(was: SavedUnit?, now: SavedUnit?, today: Day) -> Bo
   saved.capacities.before(today) == (was?.capacities else Capacities {}).before(today)
 }
 
-// Whether an entry in a shutdown's history is a true account of how its row changed.
+// Whether an entry in a shutdown's history says truly how its row changed.
 pub fn describes(event: SavedEvent, was: SavedShutdown?, now: SavedShutdown?) -> Bool {
   saved = now else return false
   if event.days != saved.job.days() or event.unit_id != saved.job.unit_id { return false }
@@ -151,7 +151,7 @@ pub fn has_fair_days(now: SavedBreakdown, today: Day) -> Bool {
   }
 }
 
-// Whether an entry in a breakdown's history is a true account of how its row changed.
+// Whether an entry in a breakdown's history says truly how its row changed.
 pub fn describes_step(entry: SavedStep, was: SavedBreakdown?, now: SavedBreakdown?) -> Bool {
   saved = now else return false
   if entry.days != saved.days { return false }

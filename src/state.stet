@@ -3,7 +3,7 @@
 import server/members
 import server/saved_state
 import server/store
-import ../share/breakdown { Account, Breakdown, Standing, Step }
+import ../share/breakdown { Description, Breakdown, Standing, Step }
 import ../share/calendar { Day, Span, horizon }
 import ../share/model
 import ../share/obstacle
@@ -76,16 +76,18 @@ pub data SavedEvent {
 pub data SavedBreakdown {
   stage: Stage,
   unit_id: Text,
-  account: Account,
+  description: Description,
   overrun_of: Text? = none,
   days: Span,
   standing: Standing = :open,
   revision: Int = 0,
 }
 
+pub SavedBreakdown is store.Row { description as "account" }
+
 pub fn SavedBreakdown.with_id(self, id: Str) -> Breakdown {
-  SavedBreakdown { stage, unit_id, account, overrun_of, days, standing, revision } = self
-  Breakdown { id, stage, unit_id, account, overrun_of, days, standing, revision }
+  SavedBreakdown { stage, unit_id, description, overrun_of, days, standing, revision } = self
+  Breakdown { id, stage, unit_id, description, overrun_of, days, standing, revision }
 }
 
 pub data BreakdownIndexes { open_on: store.Index<Text> }  // by unit id

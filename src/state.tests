@@ -41,7 +41,7 @@ fn sample_state() -> State {
 
 fn spare_down(first: Int, last: Int, standing: Standing = :open) -> SavedBreakdown {
   days = march_days(first, last)
-  SavedBreakdown { stage: :filtering, unit_id: "spare", account: "Leak", days, standing }
+  SavedBreakdown { stage: :filtering, unit_id: "spare", description: "Leak", days, standing }
 }
 
 fn step_entry(step: Step, days: Span) -> SavedStep {
@@ -430,11 +430,11 @@ test "an overrun starts the day after a job that's under way on its unit" {
     == if is_fair { none } else { some(stays_as_reported) }
 }
 
-test "a breakdown keeps its unit, its account and its first day, and its revision goes up" {
+test "a breakdown keeps its unit, its description and its first day, and its revision goes up" {
   row = spare_down(7, 12)
   altered = each(
     SavedBreakdown { ..row, unit_id: "filtering" },
-    SavedBreakdown { ..row, account: "Nothing much" },
+    SavedBreakdown { ..row, description: "Nothing much" },
     spare_down(6, 12),
     spare_down(8, 12),
   )

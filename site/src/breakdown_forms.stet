@@ -11,7 +11,7 @@ import ../../share/shadow
 import ../../share/shutdown { Shutdown }
 import ../../share/wording { day_text, listed, span_text }
 import ../../src/breakdowns
-import ./job_parts { UnitField }
+import ./job_parts
 import ./layout { Field }
 
 // This draws nothing for someone who has no units of their own.
@@ -45,7 +45,7 @@ view ReportDialog(current: Plan, first_choice: Text, on.close) {
     >
       <h2>"Report a breakdown"</h2>
       <p class="muted">"It counts from today, and needs no approval."</p>
-      <UnitField
+      <layout.UnitField
         units={current.own_units()}
         chosen_id={@unit_id}
         name="unit_id"
@@ -96,7 +96,7 @@ view ReportFields(current: Plan, unit_id: Str, first: Day, on.cancel) {
   if current.open_breakdown(unit_id) is some(broken) {
     <p class="alert warning">
       "This unit already has an open breakdown: "
-      <a href="/breakdowns/{broken.id}">{broken.account}</a>
+      <a href="/breakdowns/{broken.id}">{broken.description}</a>
     </p>
   }
   <Field label="What happened" name="account" required autocomplete="off"/>

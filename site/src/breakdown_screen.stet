@@ -34,10 +34,10 @@ view BreakdownScreen(id: Text) at "/breakdowns/{id}" in Shell {
 }
 
 view Heading(current: Plan, broken: Breakdown) {
-  <title>{broken.account}</title>
+  <title>{broken.description}</title>
   <header>
     <hgroup>
-      <h1>{broken.account}</h1>
+      <h1>{broken.description}</h1>
       <p class="row {broken.stage.name}">
         <ConditionBadge condition={broken.condition(current.today)}/>
         <span class="badge stage">{broken.stage.label}</span>

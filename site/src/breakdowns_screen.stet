@@ -14,7 +14,7 @@ import ./layout { Shell }
 
 data BreakdownRow {
   id: Text,
-  account: Text,
+  description: Text,
   kind: Text,
   stage: Stage,
   unit: Text,
@@ -52,7 +52,7 @@ fn columns() -> List<data_table.Column> {
   stages = Stage.all.map(stage => FilterOption { value: stage.name, label: stage.label })
   conditions = Condition.all.map(it => FilterOption { value: it.name, label: it.label })
   [
-    data_table.column("account", "What happened", cell_class: "wrap"),
+    data_table.column("description", "What happened", cell_class: "wrap"),
     data_table.column("kind", "Kind"),
     data_table.column("stage", "Stage", options: stages),
     data_table.column("unit", "Unit"),
@@ -64,7 +64,7 @@ fn columns() -> List<data_table.Column> {
 fn row_for(current: Plan, broken: Breakdown) -> BreakdownRow {
   BreakdownRow {
     id: broken.id,
-    account: broken.account,
+    description: broken.description,
     kind: broken.kind(),
     stage: broken.stage,
     unit: current.broken_unit_name(broken),
@@ -76,7 +76,7 @@ fn row_for(current: Plan, broken: Breakdown) -> BreakdownRow {
 
 view BreakdownCell(row: BreakdownRow, field: Str) {
   match field {
-    "account" => <a class="row-link" href="/breakdowns/{row.id}">{row.account}</a>
+    "description" => <a class="row-link" href="/breakdowns/{row.id}">{row.description}</a>
     "kind" => "{row.kind}"
     "stage" => <span class="badge stage {row.stage.name}">{row.stage.label}</span>
     "unit" => "{row.unit}"

@@ -4,7 +4,6 @@ import ../../share/appraisal { Appraisal }
 import ../../share/breakdown { Breakdown, Condition }
 import ../../share/cost { Quote }
 import ../../share/plan { Plan }
-import ../../share/plant { Unit }
 import ../../share/shutdown { Phase, Shutdown }
 import ../../share/stoppage { Stoppage }
 import ../../share/wording { obstacle_text, span_text, water }
@@ -20,19 +19,6 @@ pub view PlanButton(current: Plan) {
   if current.role.stage() is not none {
     <a class="button primary" href="/new"><Icon name={icons.plus}/>"Plan a shutdown"</a>
   }
-}
-
-// A select can't wrap its text, so the chosen unit's name is drawn over it.
-pub view UnitField(units: [Unit], chosen_id: Text?, ...select) {
-  <label class="unit-field">
-    "Unit"
-    <select ...>
-      for unit in units { <option value={unit.id}>{unit.name}</option> }
-    </select>
-    <span class="chosen-unit" aria-hidden="true">
-      if units.first_where(it => it.id == chosen_id) is some(unit) { {unit.name} }
-    </span>
-  </label>
 }
 
 pub fn cost_text(quote: Quote) -> Text {
@@ -112,7 +98,7 @@ pub view BreakdownLink(current: Plan, broken: Breakdown) {
   live days = span_text(broken.days_down(current.today))
 
   <div class="job-link breakdown">
-    <a href="/breakdowns/{broken.id}">{broken.account}</a>
+    <a href="/breakdowns/{broken.id}">{broken.description}</a>
     <small>"{broken.kind()} · {current.broken_unit_name(broken)} · {@days}"</small>
     if broken.condition(current.today) is :overdue { <ConditionBadge condition={:overdue}/> }
   </div>

@@ -9,6 +9,7 @@ import widgets/tooltips
 import ../../src/account { Me }
 import ../../src/overview
 import ./sign_in { SignInAgain }
+import ../../share/plant { Unit }
 
 // Goes around every screen.
 view Layout(children: view()) {
@@ -84,3 +85,16 @@ view AccountMenu(me: Me) {
 // An input and its label. If what's typed is refused, Stet puts the reason after the label, inside
 // the div.
 pub view Field(label: Str, ...input) {<div><label>{label} <input .../></label></div>}
+
+// A select can't wrap its text, so the chosen unit's name is drawn over it.
+pub view UnitField(units: [Unit], chosen_id: Text?, ...select) {
+  <label class="unit-field">
+    "Unit"
+    <select ...>
+      for unit in units { <option value={unit.id}>{unit.name}</option> }
+    </select>
+    <span class="chosen-unit" aria-hidden="true">
+      if units.first_where(it => it.id == chosen_id) is some(unit) { {unit.name} }
+    </span>
+  </label>
+}

@@ -4,8 +4,8 @@ import server/scenarios { move_clock, wait }
 import ../main { play }
 import ../scenes { approved, break_down, plan_of, request, set_demand, set_up_team }
 
-fn fill_in(tab: BrowserTab, account: Str, last: Str) {
-  tab.type("What happened", account)
+fn fill_in(tab: BrowserTab, description: Str, last: Str) {
+  tab.type("What happened", description)
   tab.type("Expected last day down", last)
 }
 
@@ -61,7 +61,7 @@ test "an overrun is reported from its job, while that's under way" with scenario
   })
 }
 
-test "the form explains a blank account, and a unit that's already reported"
+test "the form explains a blank description, and a unit that's already reported"
     with scenarios, test_tabs {
   play(() => {
     (manager, ivy, _) = set_up_team()

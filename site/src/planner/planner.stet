@@ -8,7 +8,7 @@ import ../../../share/shadow
 import ../../../share/shutdown { Job }
 import ../../../share/wording { obstacle_text, span_text }
 import ../job_chart { JobChart }
-import ../job_parts { AlreadyStopped, CostLine, RelatedJobs, RiskWarning, Shelter, UnitField }
+import ../job_parts { AlreadyStopped, CostLine, RelatedJobs, RiskWarning, Shelter }
 import ../layout { Field }
 import ./choices { CostCalendar, Suggestions }
 
@@ -70,7 +70,7 @@ view JobFields(current: Plan, edit draft: Draft<Job>) {
       autocomplete="off"
     />
     <div class="pair unit-and-days">
-      <UnitField
+      <layout.UnitField
         units={current.own_units()}
         chosen_id={@draft.unit_id.value()}
         value={edit @draft.unit_id}

@@ -91,12 +91,11 @@ view Bar(stoppage: Stoppage, row: Int, shown: Span, next_start: Day, today: Day)
       </Stretch>
     }
     :breakdown(broken) => {
-      tip =
-        "{broken.kind()}: {broken.account}, {span_text(@days)} ({broken.condition(today).label})"
+      tip = "{broken.kind()}: {broken.description}, {span_text(@days)} ({broken.condition(today).label})"
       <Stretch shown={shown} days={@days} class="bar breakdown" style.--row="{row}">
         <a href="/breakdowns/{broken.id}" aria-label={tip} data-tip={tip}>
           <Icon name={icons.triangle_alert}/>
-          <span class.sr-only={@is_title_after}>{broken.account}</span>
+          <span class.sr-only={@is_title_after}>{broken.description}</span>
         </a>
       </Stretch>
     }

@@ -1,4 +1,4 @@
-// What approving a list of requests has to come to. None of this is ever run.
+// The specification of `approvals.approve_listed`, with its lemmas. None of this is ever run.
 import server/backend { Tx }
 import ../share/calendar { Day, Span }
 import ../share/model
@@ -31,7 +31,12 @@ pub spec fn fits_safely(schedule: Schedule, outage: Outage, overdue: [Text]) -> 
 
 // Whether the shutdowns that have changed are just the listed ones that are said to be approved,
 // and none is said to be twice.
-pub spec fn is_account(before: State, after: State, listed: [Listed], outcomes: [Outcome]) -> Bool {
+pub spec fn is_true_reply(
+  before: State,
+  after: State,
+  listed: [Listed],
+  outcomes: [Outcome],
+) -> Bool {
   outcomes.size <= listed.size
     and (every id: Text {
       identical(after.shutdowns.row(id), before.shutdowns.row(id))
