@@ -1,5 +1,5 @@
 // Who may do what. Queries and mutations ask these functions, and don't test the user themselves.
-// A mutation passes its transaction, since the rules in state.stet go by the role that's in that.
+// A mutation passes its transaction, since the rules in rules/ go by the role that's in that.
 import calls
 import server/backend { Tx, User }
 import ../share/plant { Stage }

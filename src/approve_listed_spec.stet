@@ -5,7 +5,7 @@ import ../share/model
 import ../share/output { Outage, Schedule }
 import ../share/plant { Stage }
 import ../share/ready { Listed, Outcome }
-import ./rules
+import ./rules/shutdown_rules
 import ./state { State }
 
 // Whether a request is waiting just as the list showed it, on the same unit and dates.
@@ -71,7 +71,11 @@ pub spec fn only_approves(before: State, after: State, tx: Tx) -> Bool {
       or (was is none
         and now is some(event)
         and (event.user_id, event.at, event.deed) == (tx.user_id, tx.now, :approved)
-        and rules.describes(event, before.shutdowns.row(key.0), after.shutdowns.row(key.0)))
+        and shutdown_rules.describes(
+          event,
+          before.shutdowns.row(key.0),
+          after.shutdowns.row(key.0),
+        ))
   }
 
   identical(after.units, before.units)

@@ -3,7 +3,7 @@
 import calls { Seen }
 import time
 import server/backend { Tx }
-import ../share/breakdown { Description, Breakdown, Standing }
+import ../share/breakdown { Breakdown, Description, Standing }
 import ../share/calendar { Day, Span, horizon }
 import ../share/roles
 import ../share/shutdown { Shutdown }

@@ -8,7 +8,8 @@ import ../share/shutdown { Job, Length }
 import ./access
 import ./approvals
 import ./history
-import ./rules
+import ./rules/shutdown_rules
+import ./rules/unit_rules
 import ./state { SavedShutdown, SavedUnit, State }
 
 // `wait` is how many days from today the job starts.
@@ -60,7 +61,7 @@ fn add_units(edit db: State, stage: Stage, kind: Str, count: Int, capacity: Volu
   for number in 1..=count {
     invariant every id: Text {
       (was, now) = (old db.units.row(id), db.units.row(id))
-      identical(now, was) or (was is none and rules.keeps_past_capacities(none, now, today))
+      identical(now, was) or (was is none and unit_rules.keeps_past_capacities(none, now, today))
     }
 
     db.units.insert(
@@ -95,7 +96,7 @@ spec fn only_adds_jobs(before: State, after: State, tx: Tx) -> Bool {
     identical(now, was)
       or (was is none
         and now is some(added)
-        and rules.has_open_dates(none, added, calendar.day_at(tx.now)))
+        and shutdown_rules.has_open_dates(none, added, calendar.day_at(tx.now)))
   }
 
   has_only_new_entries = every key: (Text, Text) {
@@ -105,7 +106,7 @@ spec fn only_adds_jobs(before: State, after: State, tx: Tx) -> Bool {
         and before.shutdowns.row(key.0) is none
         and now is some(event)
         and (event.user_id, event.at) == (tx.user_id, tx.now)
-        and rules.describes(event, none, after.shutdowns.row(key.0)))
+        and shutdown_rules.describes(event, none, after.shutdowns.row(key.0)))
   }
 
   identical(after.units, before.units)

@@ -4,7 +4,9 @@ import ../share/calendar { Day }
 import ../share/model
 import ../share/output { Schedule }
 import ../share/plant { Stage, Unit }
-import ./rules
+import ./rules/breakdown_rules
+import ./rules/shutdown_rules
+import ./rules/unit_rules
 import ./state { State }
 
 // `after` may be looked at on any later day, so this covers the time that passes between changes
@@ -29,15 +31,15 @@ spec fn keeps_units(before: State, after: State, today: Day) -> Bool {
   every id: Text {
     (was, now) = (before.units.row(id), after.units.row(id))
     was == now
-      or (rules.keeps_past_capacities(was, now, today)
+      or (unit_rules.keeps_past_capacities(was, now, today)
         and (was is none or was?.stage == now?.stage))
   }
 }
 
 spec fn keeps_shutdowns(before: State, after: State, today: Day) -> Bool {
   every id: Text {
-    rules.past_outage(before.shutdowns.row(id), today)
-      == rules.past_outage(after.shutdowns.row(id), today)
+    shutdown_rules.past_outage(before.shutdowns.row(id), today)
+      == shutdown_rules.past_outage(after.shutdowns.row(id), today)
   }
 }
 
@@ -45,9 +47,9 @@ spec fn keeps_breakdowns(before: State, after: State, today: Day) -> Bool {
   every id: Text {
     (was, now) = (before.breakdowns.row(id), after.breakdowns.row(id))
     was == now
-      or (now is some(saved) and rules.has_fair_days(saved, today) and match was {
-        some(earlier) => earlier.standing == :open and rules.keeps_report(earlier, saved)
-        none => rules.is_fair_report(saved, before, today)
+      or (now is some(saved) and breakdown_rules.has_fair_days(saved, today) and match was {
+        some(earlier) => earlier.standing == :open and breakdown_rules.keeps_report(earlier, saved)
+        none => breakdown_rules.is_fair_report(saved, before, today)
       })
   }
 }

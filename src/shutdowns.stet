@@ -7,7 +7,7 @@ import ../share/shutdown { Deed, Job, Shutdown, Status }
 import ../share/wording { day_text }
 import ./access
 import ./history
-import ./rules
+import ./rules/shutdown_rules
 import ./state { SavedShutdown, State }
 
 // Whether the user may ask for this job. It needn't be one that could be approved.
@@ -15,7 +15,7 @@ spec fn may_ask_for(db: State, tx: Tx, job: Job) -> Bool {
   today = calendar.day_at(tx.now)
   db.present_unit(job.unit_id) is some(unit)
     and roles.with_rank(tx.role).stage() == unit.stage
-    and rules.is_inside_window(job)
+    and shutdown_rules.is_inside_window(job)
     and today <= job.days().first
     and job.deadline.day_number() <= today + horizon
 }
