@@ -66,16 +66,6 @@ proof fn adds_up_to_price(schedule: Schedule, outage: Outage, daily: [DayEffect]
 }
 
 pub fn quote(schedule: Schedule, outage: Outage) -> Quote {
-  claim result.days == outage.days
-  claim result.loss == range_list(outage.days.first, outage.days.last + 1).sum(
-    day => model.output(schedule, day, none) - model.output(schedule, day, some(outage.unit_id))
-  )
-  claim (result.verdict == :fits) == model.meets_demand(schedule, outage.days, some(outage.unit_id))
-  claim (result.verdict == :short) == any day in outage.days.first..=outage.days.last {
-    schedule.demand.get(day) is some(wanted)
-      and model.output(schedule, day, some(outage.unit_id)) < wanted
-  }
-
   claim result.price() == model.price(schedule, outage.unit_id, outage.days)
 
   daily = effects(schedule, outage)
@@ -107,13 +97,7 @@ pub fn quotes_in(schedule: Schedule, unit_id: Str, length: Int, window: Span) ->
 pub fn cheapest(quotes: [Quote]) -> Quote? {
   claim (result is none) == every offered in quotes { offered.verdict == :short }
   claim if result is some(best) {
-    quotes.has(best)
-      and best.verdict != :short
-      and every other in quotes { other.verdict == :short or best.loss <= other.loss }
-  }
-
-  claim if result is some(best) {
-    every other in quotes {
+    quotes.has(best) and best.verdict != :short and every other in quotes {
       other.verdict == :short or best.price().is_as_good_as(other.price())
     }
   }

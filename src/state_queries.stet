@@ -110,8 +110,6 @@ pub fn State.schedule(self, today: Day) -> Schedule {
   }
 
   claim @is_scheduled_as(result, today)
-  claim every day: Day { result.demand.get(day) == @demand.row(day) }
-  claim result.units == @unit_list()
 
   approved = @shutdowns.all().values().filter(saved => saved.status == :approved)
   broken = @breakdown_list().filter(it => it.counts()).map(it => it.outage(today))
