@@ -90,6 +90,10 @@ pub fn together(current: Plan, outages: [Outage]) -> Together {
   }
 
   obstacles = outages.filter_map(it => obstacle.find(after, it.days, overdue))
+  prove obstacles.is_empty() == every it in outages {
+    model.meets_demand(after, it.days, none) and model.is_safe(after, it.days, none, overdue)
+  }
+
   Together {
     loss: days.days().sum(day => before.output(day) - after.output(day)),
     obstacle: obstacles.min_by(it => it is :at_risk(_, _)),

@@ -2,6 +2,7 @@
 import calls
 import server/backend { Tx }
 import ../share/calendar { Day, date_of, horizon }
+import ../share/model
 import ../share/obstacle
 import ../share/plant { Stage, Volume }
 import ../share/shutdown { Job, Length }
@@ -48,7 +49,12 @@ export mutation load(edit db: State, edit tx: Tx) {
 
   // Each approval was checked as it was made. This shows the prover that no later one spoiled it.
   schedule = db.schedule(today)
-  for saved in db.shutdowns.all().values() {
+  jobs = db.shutdowns.all().values()
+  for done, saved in jobs {
+    invariant every i in 0..done {
+      jobs[i].status != :approved or model.meets_demand(schedule, jobs[i].job.days(), none)
+    }
+
     if saved.status == :approved and obstacle.unmet_demand(schedule, saved.job.days()) is not none {
       panic("the example's approved jobs meet its demand")
     }

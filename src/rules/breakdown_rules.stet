@@ -9,24 +9,13 @@ pub fn check_change(before: State, after: State, edit tx: Tx) {
   check_who_acts(before, after, edit tx)
   check_reports(before, after, edit tx)
   check_history(before, after, edit tx)
-}
 
-fn check_who_acts(before: State, after: State, edit tx: Tx) {
-  role = roles.with_rank(tx.role)
-
-  by_own_stage = tx.keeps_rule(
-    "engineers report and change only their own stage's breakdowns",
-    after.breakdowns.all_changes(before.breakdowns, (_, was, now) => {
-      now is some(saved)
-        and role.stage() == saved.stage
-        and (was is none or was?.stage == saved.stage)
-    }),
-  )
-  proved require by_own_stage
-
-  // Until one of its own stage's engineers closes the breakdown, a reported unit is down on each
-  // day from its first, whichever day it has got to and whatever was expected.
   if not tx.skips_proof {
+    proved require if has_one_open_at_most(before) { has_one_open_at_most(after) }
+
+    // Until one of its own stage's engineers closes the breakdown, a reported unit is down on each
+    // day from its first, whichever day it has got to and whatever was expected.
+    role = roles.with_rank(tx.role)
     proved require if before.is_valid() {
       every id: Text {
         if before.breakdowns.row(id) is some(was) and was.standing == :open {
@@ -42,6 +31,20 @@ fn check_who_acts(before: State, after: State, edit tx: Tx) {
       }
     }
   }
+}
+
+fn check_who_acts(before: State, after: State, edit tx: Tx) {
+  role = roles.with_rank(tx.role)
+
+  by_own_stage = tx.keeps_rule(
+    "engineers report and change only their own stage's breakdowns",
+    after.breakdowns.all_changes(before.breakdowns, (_, was, now) => {
+      now is some(saved)
+        and role.stage() == saved.stage
+        and (was is none or was?.stage == saved.stage)
+    }),
+  )
+  proved require by_own_stage
 }
 
 fn check_reports(before: State, after: State, edit tx: Tx) {
@@ -70,10 +73,6 @@ fn check_reports(before: State, after: State, edit tx: Tx) {
     }),
   )
   proved require last_day_is_open
-
-  if not tx.skips_proof {
-    proved require if has_one_open_at_most(before) { has_one_open_at_most(after) }
-  }
 }
 
 fn check_history(before: State, after: State, edit tx: Tx) {
@@ -103,8 +102,9 @@ fn check_history(before: State, after: State, edit tx: Tx) {
   proved require entries_are_true
 }
 
-// What's true of the rows whoever saved them, which is enough for `are_valid`.
-pub fn check_rows(before: State, after: State, edit checks: Checks) {
+// What's true of the rows whoever saved them. It's inline so that the proof in `State.invariants`
+// can see that it's enough for `are_valid`.
+pub inline fn check_rows(before: State, after: State, edit checks: Checks) {
   has_unit = after.breakdowns.all_new_values(
     before.breakdowns,
     saved => (saved.standing == :open, saved.unit_id, saved.stage),

@@ -12,6 +12,17 @@ pub fn check_change(before: State, after: State, edit tx: Tx) {
   check_who_acts(before, after, edit tx)
   check_status_and_dates(before, after, edit tx)
   check_history(before, after, edit tx)
+
+  // No engineer stops another team's unit or frees it, whatever the job is filed under.
+  if not tx.skips_proof {
+    role = roles.with_rank(tx.role)
+    proved require if before.is_valid() and role != :manager {
+      every id: Text {
+        (was, now) = (before.shutdowns.row(id), after.shutdowns.row(id))
+        was == now or (is_on_own_unit(before, was, role) and is_on_own_unit(before, now, role))
+      }
+    }
+  }
 }
 
 fn check_who_acts(before: State, after: State, edit tx: Tx) {
@@ -33,16 +44,6 @@ fn check_who_acts(before: State, after: State, edit tx: Tx) {
     }),
   )
   proved require manager_decides
-
-  // No engineer stops another team's unit or frees it, whatever the job is filed under.
-  if not tx.skips_proof {
-    proved require if before.is_valid() and role != :manager {
-      every id: Text {
-        (was, now) = (before.shutdowns.row(id), after.shutdowns.row(id))
-        was == now or (is_on_own_unit(before, was, role) and is_on_own_unit(before, now, role))
-      }
-    }
-  }
 }
 
 fn check_status_and_dates(before: State, after: State, edit tx: Tx) {
@@ -130,8 +131,9 @@ fn check_history(before: State, after: State, edit tx: Tx) {
   proved require revision_rises
 }
 
-// What's true of the rows whoever saved them, which is enough for `are_valid`.
-pub fn check_rows(before: State, after: State, edit checks: Checks) {
+// What's true of the rows whoever saved them. It's inline so that the proof in `State.invariants`
+// can see that it's enough for `are_valid`.
+pub inline fn check_rows(before: State, after: State, edit checks: Checks) {
   has_unit = after.shutdowns.all_new_values(
     before.shutdowns,
     saved => (saved.status == :canceled, saved.job.unit_id, saved.stage),
