@@ -25,16 +25,16 @@ None.
 - Only a manager sees email addresses, gives roles and disables people. They can demote or disable another manager, but not themselves.
 
 ### Days and output
-- The plant's time is UTC+4. Shutdowns, demand and a breakdown's expected last day can be entered from today to 730 days ahead.
+- The plant's time is UTC+4.
 - Every volume is in whole cubic meters of finished water a day. A stage with no units makes nothing.
 - Days before the plant had any unit are blank, with no output or limiting stage. They add to no total and are never short. Until the first unit is added, that includes today and the days ahead. If every unit is removed later, the days from then on make nothing.
 - Stages that tie for the smallest capacity are all named as limiting. The band under the chart gives their initials.
 - Only approved shutdowns and breakdowns count toward output, costs and suggestions. The overview can also show what the waiting requests would do.
-- Demand may be raised, a capacity lowered, a unit removed or a breakdown reported, even if the plan then falls short. Overview, Demand and Plant warn everyone of the first three runs of short days, and name the jobs and breakdowns on all of them. A day with no demand entered isn't short.
+- Demand may be raised, a capacity lowered, a unit removed or a breakdown reported, even if the plan then falls short. Approvals stand, and Overview, Demand and Plant warn everyone of the first three runs of short days, and name the jobs and breakdowns on all of them. A day with no demand entered isn't short.
 - "Lost to breakdowns" is the output with every unit working, less the output with only the breakdowns counted. "Lost to shutdowns" is whatever more the shutdowns lose. "Saved by sharing days" is how much more would be lost if each stage had its shutdowns and breakdowns on days of its own.
 
 ### Units
-- Adding a unit, removing one or changing a capacity takes effect from today, today included. Of several changes on one day, the last counts. Units that the first release saved have always had the capacity that it saved.
+- Of several changes to a unit on one day, the last counts, for all of that day. Units that the first release saved have always had the capacity that it saved.
 - A unit stays in its stage, and can be removed only while all of its shutdowns are canceled. It then has no lane, its canceled jobs are listed under "Removed unit", and its breakdowns name it as in "Train 2 (removed)".
 - A unit can't take another's name, even in other capitals or with spaces around it, but a doubled, no-break or zero-width space makes a different name. A removed unit's name is free again.
 - A new name applies to every day and to the history, even after the unit is removed. Entries that the first release saved name no unit.
@@ -42,16 +42,15 @@ None.
 - The example plant can be loaded only while there are no units and no demand, and the manager is asked to confirm.
 
 ### Demand
-- A day's demand can be changed, but not cleared.
 - The Demand table saves entries in the order they were made, and shows a figure in gray italics until it's saved. A colleague's change to a day stops every entry that was made for it before the table showed that change, even one of the figure that the cell had.
 - A paste is saved whole or not at all, and the table says how many cells it changed only once it's saved. A single figure fills all of the selected Demand cells.
 - An empty cell is passed over if its day has no demand. Any other cell that isn't a whole number gets a message that nothing was saved, which names the first day at fault.
 - If the server refuses an entry or can't be reached, the message names its days. It stays, on any screen, until it's dismissed or the same days are entered again.
 
 ### Shutdowns
-- A shutdown takes one unit out for 1 to 90 whole days, which have to be inside its window, from its earliest start to its deadline. An engineer may ask for dates that can't be approved yet, and is warned.
-- Changing only a job's title, note or window keeps its approval. Saving a declined job asks again. A canceled one stays in the list, and can't be brought back.
-- Once an approved shutdown's first day has gone by, it can only be ended early, which makes today its last day.
+- A shutdown takes one unit out for 1 to 90 whole days, and its window runs from its earliest start to its deadline. An engineer may ask for dates that can't be approved yet, and is warned.
+- Changing only a job's title, note or window keeps its approval. Saving a declined job asks again. A canceled one stays in the list.
+- Ending a job early makes today its last day.
 
 ### Costs and shadows
 - A job's cost is the output without it, less the output with it, over all its days. So two jobs that shelter each other can each cost nothing, while together they cost water.
@@ -72,7 +71,7 @@ None.
 ### Breakdowns
 - A report says what happened, in up to 80 characters, and the expected last day down. It starts today and needs no approval, and its form shows which of its days would be short.
 - An overrun is a breakdown that starts the day after a job's last. It's reported while the job is under way, and stands whatever later happens to the job.
-- An open breakdown counts through its expected last day or today, whichever is later. That day can be changed, but not to before the first day. Saving the same day again records nothing.
+- An open breakdown counts through its expected last day or today, whichever is later. That day can be set from today to 730 days ahead, and not before the first day. Saving the same day again records nothing.
 - From its first day on, "Back in service" closes a breakdown, with today as its last day down. Until its first day has gone by it can be taken back, which closes it, and it then never counts.
 - An action on a breakdown, or a report of an overrun, is refused if the breakdown or the job has changed since the screen showed it.
 - The overview lists the open breakdowns, overdue ones first, then by first day. The Breakdowns screen has the closed ones too. An "Overdue" label stands out even in the red warning of short days.

@@ -1,10 +1,11 @@
-import test_tabs
+import test_tabs { css }
 import server/scenarios { move_clock }
 import ../share/plant { Stage }
 import ./account { signed_in }
 import ./main { play }
 import ./people { invited }
 import ./scenes { add_unit, plan_of, remove_unit, set_demand }
+import ./screens/helpers { figures }
 
 const not_empty = "The example can only be loaded into an empty plant."
 
@@ -55,6 +56,37 @@ test "the example can follow units that were removed, and leaves their days alon
     tab.click("Load it")
     expect tab.is_visible("Mon 1 Mar 2027: output 50 m³, demand not entered")
     expect tab.is_visible("Tue 2 Mar 2027: output 300,000 m³, demand 228,000 m³")
+  })
+}
+
+test "README.md's walk-through shows the figures that it gives" with scenarios, test_tabs {
+  play(() => {
+    office = signed_in("manager").open_tab("/")
+    office.click("Load an example plant")
+    office.click("Load it")
+    expect figures(office) == ["300,000 m³", "0 m³", "870,000 m³", "360,000 m³", "0"]
+
+    tab = invited("ivy", :intake_engineer).0.open_tab("/")
+    tab.click("Plan a shutdown")
+    expect tab.texts(css(".chosen-unit")) == ["Intake pump 1"]
+      and tab.value("Start") == "2027-03-08"
+    expect tab.texts(css(".suggestion > *"))[..5] == [
+      "8–10 Mar 2027",
+      "Costs no water",
+      "In the shadow of RO train 2",
+      "15–17 Mar 2027",
+      "Costs 27,000 m³",
+    ]
+    expect tab.is_visible("The shadow saves 135,000 m³")
+    tab.type("Job", "Replace seals")
+    tab.click("Request approval")
+
+    office.visit("/approvals")
+    expect office.texts(css("[aria-label='Replace seals'] .status"))
+      == ["Demand is met, with at least 19,000 m³ a day to spare."]
+    office.click("Approve: Replace seals")
+    office.click("Overview")
+    expect figures(office) == ["300,000 m³", "0 m³", "870,000 m³", "495,000 m³", "0"]
   })
 }
 
