@@ -52,7 +52,14 @@ export mutation set_days(
 // Saves all of the changes or none of them.
 export mutation change(edit db: State, edit tx: Tx, changes: List<DemandChange>) {
   access.check_is_manager(tx, "enter demand")
+
+  spec today = calendar.day_at(tx.now)
   for cell in changes {
+    invariant every day: Day {
+      db.demand.row(day) == old db.demand.row(day)
+        or (db.demand.row(day) is not none and today <= day <= today + horizon)
+    }
+
     check_is_open(tx, cell.day)
     if db.demand.get(cell.day) != cell.was {
       fail calls.invalid(
